@@ -1,0 +1,141 @@
+// Where a hull is at each instant, as a chain of legs that have closed forms.
+//
+// Everything in this folder is in meters, seconds and radians. x is east, y is north, and a
+// positive angle is counterclockwise. Time 0 is the start of the look-ahead period.
+
+import math { pi }
+import vectors { Vec2, vec2 }
+
+pub type Vector = Vec2<F64>
+
+// A hull is all the points within `radius` of its keel, a segment that reaches `half_length` ahead
+// of its position and as far astern. A channel edge is a hull at rest with no radius.
+pub data Hull { half_length: F64, radius: F64 }
+
+// `heading` is a unit vector.
+pub data Pose { position: Vector, heading: Vector }
+
+// A stretch of time with one rate of turn and one acceleration. `pose` and `speed` are those at
+// `start`.
+pub data Leg {
+  start: F64,
+  end: F64,
+  pose: Pose,
+  speed: F64,
+  acceleration: F64 = 0.0,
+  turn_rate: F64 = 0.0,
+}
+
+// The legs run from time 0 to the end of the look-ahead period, each starting as the last one ends.
+pub data Track { hull: Hull, legs: List<Leg> } where legs.size > 0
+
+// A stretch of time in which the heading or the speed changes by `rate` each second.
+pub data Ramp { start: F64 = 0.0, end: F64 = 0.0, rate: F64 = 0.0 }
+
+// A known pose and speed at `time`, which is 0 or earlier, and the changes that follow. The swings
+// are in order and don't overlap.
+pub data Motion {
+  time: F64 = 0.0,
+  pose: Pose,
+  speed: F64 = 0.0,
+  swings: List<Ramp> = [],
+  speed_change: Ramp = Ramp {},
+}
+
+// No leg turns further than this, so that the series in `pose_at` is good to 1e-14.
+const max_leg_angle = pi / 2.0
+
+// 1/2!, 1/3! and so on.
+const series: [F64; 18] = inverse_factorials()
+
+fn inverse_factorials() -> [F64; 18] {
+  var terms = [0.5; 18]
+  for n in 1..18 { terms[n] = terms[n - 1] / F64(n + 2) }
+  terms
+}
+
+// Treats vectors as complex numbers, with z = i * angle. One series, for (e^z - 1 - z) / z^2, then
+// gives the rotation and both integrals of the motion. It has no branch or division, so it
+// vectorizes, and a straight leg needs no special case.
+pub inline fn Leg.pose_at(self, time: F64) -> Pose {
+  elapsed = time - @start
+  angle = @turn_rate * elapsed
+  z_squared = -angle * angle
+  second = vec2(alternate_terms(0, z_squared), angle * alternate_terms(1, z_squared))
+  first = vec2(1.0 - angle * second.y, angle * second.x)
+  rotation = vec2(1.0 - angle * first.y, angle * first.x)
+  run = (first * @speed + (first - second) * (@acceleration * elapsed)) * elapsed
+  Pose {
+    position: @pose.position + run.rotate(@pose.heading),
+    heading: rotation.rotate(@pose.heading),
+  }
+}
+
+// The polynomial in x whose coefficients are every other term of the series.
+inline fn alternate_terms(from: Int, x: F64) -> F64 {
+  require 0 <= from <= 1
+
+  x2 = x * x
+  x4 = x2 * x2
+  low = series[from] + series[from + 2] * x + (series[from + 4] + series[from + 6] * x) * x2
+  high = series[from + 8] + series[from + 10] * x + (series[from + 12] + series[from + 14] * x) * x2
+  low + (high + series[from + 16] * x4) * x4
+}
+
+pub inline fn Leg.speed_at(self, time: F64) -> F64 { @speed + @acceleration * (time - @start) }
+
+// Follows a motion, and keeps the part from time 0 to `horizon`.
+pub fn Track.of_motion(hull: Hull, motion: Motion, horizon: F64) -> Track {
+  var legs = List<Leg>()
+  var leg = Leg { start: motion.time, end: motion.time, pose: motion.pose, speed: motion.speed }
+  for end in motion.leg_ends(horizon) {
+    start = leg.end
+    swing = motion.swings.get(motion.swings.partition_point(swing => swing.end <= start))
+    leg = Leg {
+      start,
+      end,
+      pose: leg.pose_at(start),
+      speed: leg.speed_at(start),
+      acceleration: motion.speed_change.rate_at(start),
+      turn_rate: if swing is some(next) { next.rate_at(start) } else { 0.0 },
+    }
+
+    if start >= 0.0 and end < horizon { legs.push(leg) }
+  }
+
+  legs.push(leg)
+  Track { hull, legs }
+}
+
+// A fixed segment, which may be a single point.
+pub fn Track.of_segment(from: Vector, to: Vector, horizon: F64) -> Track {
+  pose = Pose { position: (from + to) / 2.0, heading: (to - from).normalize() else vec2(1.0, 0.0) }
+  hull = Hull { half_length: (to - from).length() / 2.0, radius: 0.0 }
+  Track { hull, legs: [Leg { start: 0.0, end: horizon, pose, speed: 0.0 }] }
+}
+
+fn Ramp.rate_at(self, time: F64) -> F64 {
+  if @start <= time < @end { @rate } else { 0.0 }
+}
+
+// The times at which a leg has to end, in order. The last is `horizon`.
+fn Motion.leg_ends(self, horizon: F64) -> List<F64> {
+  var times: List<F64> = [0.0, @speed_change.start, @speed_change.end]
+  for swing in @swings {
+    end = min(swing.end, horizon)
+    if end <= swing.start { continue }
+    angle = swing.rate.abs() * (end - swing.start)
+    count = (angle / max_leg_angle).ceil().to_int() else panic("a swing's angle is finite")
+    for i in 0..count {
+      times.push(swing.start + (end - swing.start) * F64(i) / F64(count))
+    }
+
+    times.push(end)
+  }
+
+  times.retain(time => @time < time < horizon)
+  times.sort()
+  times.dedup()
+  times.push(horizon)
+  times
+}
