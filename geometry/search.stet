@@ -1,0 +1,269 @@
+// Finds the closest approach of eight tracks at once, one in each vector lane.
+//
+// Time is cut into spans in which both hulls keep to one leg. keels.nearest is exact for a span of
+// steady motion, and `chord_error` bounds how wrong it can be for any other, so each span gives a
+// floor and a ceiling for the gap. A span is halved while its floor is too far below the lowest
+// ceiling. Nothing is sampled, so no pass is brief enough to be missed.
+
+import vectors { vec2 }
+import ./keels { Sweep, greater, lesser, tie }
+import ./track { Hull, Leg, Pose, Track }
+
+// How far below the true gap a distance may be.
+pub const tolerance = 0.05
+
+// How early the time of a contact may be.
+pub const contact_resolution = 0.1
+
+pub const lanes = 8
+
+type Lane = Int where 0 <= it < lanes
+type Row = [F64; lanes]
+
+// The gap between the hulls is never less than `distance`, and at `time` it's within the tolerance
+// of it. If they overlap, the distance is 0 and the time is when they first touch. `other` is the
+// index of the track that's approached.
+pub data Approach { distance: F64, time: F64, other: Int }
+
+// Up to `lanes` tracks side by side. `legs[n]` has the nth leg of each.
+pub type Block { legs: List<LegRow> }
+
+data LegRow {
+  half_length: Row,
+  radius: Row,
+  start: Row,
+  end: Row,
+  x: Row,
+  y: Row,
+  heading_x: Row,
+  heading_y: Row,
+  speed: Row,
+  acceleration: Row,
+  turn_rate: Row,
+}
+
+// One of a block's leg rows, against one leg of another track.
+data Pairing { row: Int, other: Int, leg: Int }
+
+// A span of time in each lane, and a floor under the gap in it. The floor is infinite in a lane
+// whose two legs have no time in common.
+data Span { start: Row, end: Row, floor: Row }
+
+// What's known so far. The gap is at least `floor` in all the spans that are finished with, and the
+// gap to `other` at `time` is at most `ceiling`.
+data Bounds { floor: Row, ceiling: Row, time: Row, other: [Int; lanes] }
+
+const far = F64.infinity()
+
+// Spare lanes repeat the last track, and a short track repeats its last leg.
+pub fn Block.new(tracks: [Track]) -> Block {
+  require 1 <= tracks.size <= lanes
+
+  var depth: Size = 0
+  for track in tracks { depth = max(depth, track.legs.size) }
+  Block { legs: List.filled_by(depth, n => LegRow.new(tracks, n)) }
+}
+
+fn LegRow.new(tracks: [Track], n: Size) -> LegRow {
+  require tracks.size >= 1
+
+  LegRow {
+    half_length: gather(tracks, n, (hull, _) => hull.half_length),
+    radius: gather(tracks, n, (hull, _) => hull.radius),
+    start: gather(tracks, n, (_, leg) => leg.start),
+    end: gather(tracks, n, (_, leg) => leg.end),
+    x: gather(tracks, n, (_, leg) => leg.pose.position.x),
+    y: gather(tracks, n, (_, leg) => leg.pose.position.y),
+    heading_x: gather(tracks, n, (_, leg) => leg.pose.heading.x),
+    heading_y: gather(tracks, n, (_, leg) => leg.pose.heading.y),
+    speed: gather(tracks, n, (_, leg) => leg.speed),
+    acceleration: gather(tracks, n, (_, leg) => leg.acceleration),
+    turn_rate: gather(tracks, n, (_, leg) => leg.turn_rate),
+  }
+}
+
+fn gather(tracks: [Track], n: Size, field: fn(Hull, Leg) -> F64) -> Row {
+  require tracks.size >= 1
+
+  var row = [0.0; lanes]
+  for k in 0..lanes {
+    track = tracks[min(k, tracks.size - 1)]
+    row[k] = field(track.hull, track.legs[min(n, track.legs.size - 1)])
+  }
+
+  row
+}
+
+inline fn LegRow.hull(self, k: Lane) -> Hull {
+  Hull { half_length: @half_length[k], radius: @radius[k] }
+}
+
+inline fn LegRow.leg(self, k: Lane) -> Leg {
+  Leg {
+    start: @start[k],
+    end: @end[k],
+    pose: Pose { position: vec2(@x[k], @y[k]), heading: vec2(@heading_x[k], @heading_y[k]) },
+    speed: @speed[k],
+    acceleration: @acceleration[k],
+    turn_rate: @turn_rate[k],
+  }
+}
+
+// Each lane's closest approach to any of `others`, with their hulls grown by `padding` all round.
+// If there are no others, the distances are infinite.
+pub simd fn Block.approaches(self, others: [Track], padding: F64 = 0.0) -> [Approach; lanes] {
+  var bounds = Bounds {
+    floor: [far; lanes],
+    ceiling: [far; lanes],
+    time: [far; lanes],
+    other: [0; lanes],
+  }
+
+  var pending = Deque<(Pairing, Span)>()
+  for other, track in others {
+    hull = Hull { ..track.hull, radius: track.hull.radius + padding }
+    for leg_index, leg in track.legs {
+      for row_index, row in @legs {
+        var span = Span.common(row, leg)
+        if not span.has_time() { continue }
+        span.measure(row, hull, leg, other, edit bounds)
+        if not bounds.settle(span) {
+          pending.push_back((Pairing { row: row_index, other, leg: leg_index }, span))
+        }
+      }
+    }
+  }
+
+  // Breadth first, so that the ceilings have come down before any span is followed far.
+  while pending.pop_front() is some((pairing, span)) {
+    if bounds.settle(span) { continue }
+    track = others[pairing.other]
+    hull = Hull { ..track.hull, radius: track.hull.radius + padding }
+    var halves = span.halves()
+    for edit half in halves {
+      half.measure(@legs[pairing.row], hull, track.legs[pairing.leg], pairing.other, edit bounds)
+    }
+
+    put_lower_first(edit halves)
+    for half in halves {
+      if not bounds.settle(half) { pending.push_back((pairing, half)) }
+    }
+  }
+
+  var found = [Approach { distance: far, time: far, other: 0 }; lanes]
+  for k in 0..lanes {
+    found[k] = Approach { distance: bounds.floor[k], time: bounds.time[k], other: bounds.other[k] }
+  }
+
+  found
+}
+
+inline fn Span.common(row: LegRow, leg: Leg) -> Span {
+  var span = Span { start: row.start, end: row.end, floor: [far; lanes] }
+  for k in 0..lanes {
+    span.start[k] = greater(row.start[k], leg.start)
+    span.end[k] = lesser(row.end[k], leg.end)
+  }
+
+  span
+}
+
+inline fn Span.has_time(self) -> Bool {
+  var found: u64 = 0
+  for k in 0..lanes {
+    found |= if @start[k] <= @end[k] { u64(1) << k } else { 0 }
+  }
+
+  found != 0
+}
+
+inline fn Span.halves(self) -> [Span; 2] {
+  var middle = [0.0; lanes]
+  for k in 0..lanes { middle[k] = (@start[k] + @end[k]) * 0.5 }
+  [Span { ..self, end: middle }, Span { ..self, start: middle }]
+}
+
+// Gathers each lane's more promising half into one span, so that the other can usually be dropped.
+inline fn put_lower_first(edit halves: [Span; 2]) {
+  (early, late) = (halves[0], halves[1])
+  for k in 0..lanes {
+    swaps = late.floor[k] < early.floor[k]
+    halves[0].start[k] = if swaps { late.start[k] } else { early.start[k] }
+    halves[1].start[k] = if swaps { early.start[k] } else { late.start[k] }
+    halves[0].end[k] = if swaps { late.end[k] } else { early.end[k] }
+    halves[1].end[k] = if swaps { early.end[k] } else { late.end[k] }
+    halves[0].floor[k] = lesser(early.floor[k], late.floor[k])
+    halves[1].floor[k] = greater(early.floor[k], late.floor[k])
+  }
+}
+
+// Works out the span's floors, and lowers the ceilings that it can.
+simd fn Span.measure(
+  edit self,
+  row: LegRow,
+  hull: Hull,
+  leg: Leg,
+  other: Int,
+  edit bounds: Bounds,
+) {
+  for k in 0..lanes {
+    (start, end) = (@start[k], @end[k])
+    (own_hull, own_leg) = (row.hull(k), row.leg(k))
+    nearest = keels.nearest(sweep(own_hull, own_leg, start, end), sweep(hull, leg, start, end))
+    gap = nearest.distance - own_hull.radius - hull.radius
+    error = chord_error(own_hull, own_leg, hull, leg, start, end)
+    ceiling = if start <= end { greater(gap + error, 0.0) } else { far }
+    @floor[k] = if start <= end { greater(gap - error, 0.0) } else { far }
+
+    pins_contact = (ceiling == 0.0) & (end - start <= contact_resolution)
+    time = if pins_contact { start } else { start + (end - start) * nearest.fraction }
+    is_better = (ceiling < bounds.ceiling[k] - tie)
+      | ((ceiling < bounds.ceiling[k] + tie) & (time < bounds.time[k]))
+    bounds.time[k] = if is_better { time } else { bounds.time[k] }
+    bounds.other[k] = if is_better { other } else { bounds.other[k] }
+    bounds.ceiling[k] = lesser(ceiling, bounds.ceiling[k])
+  }
+}
+
+// Finishes with a span and returns true, unless in some lane it may hide a closer pass or an
+// earlier contact than the best so far.
+inline fn Bounds.settle(edit self, span: Span) -> Bool {
+  var open: u64 = 0
+  for k in 0..lanes {
+    may_be_closer = span.floor[k] < @ceiling[k] - tolerance
+    may_touch_sooner = (span.floor[k] == 0.0)
+      & (span.start[k] < @time[k])
+      & (span.end[k] - span.start[k] > contact_resolution)
+    open |= if may_be_closer | may_touch_sooner { u64(1) << k } else { 0 }
+  }
+
+  if open != 0 { return false }
+  for k in 0..lanes { @floor[k] = lesser(@floor[k], span.floor[k]) }
+  true
+}
+
+inline fn sweep(hull: Hull, leg: Leg, start: F64, end: F64) -> Sweep {
+  Sweep { half_length: hull.half_length, from: leg.pose_at(start), to: leg.pose_at(end) }
+}
+
+// How far an end of either keel can stray from its chord, in the other hull's frame. A point whose
+// acceleration is at most A strays by at most A * t^2 / 8. In a frame that turns at a steady rate
+// w, a point at range r that moves at v seems to accelerate by up to 2 * w * v + w^2 * r more.
+inline fn chord_error(a_hull: Hull, a: Leg, b_hull: Hull, b: Leg, start: F64, end: F64) -> F64 {
+  seconds = end - start
+  (a_speed, a_acceleration) = keel_end_limits(a_hull, a)
+  (b_speed, b_acceleration) = keel_end_limits(b_hull, b)
+  speed = a_speed + b_speed
+  offset = a.pose_at(start).position - b.pose_at(start).position
+  range = offset.length() + a_hull.half_length + b_hull.half_length + speed * seconds
+  rate = greater(a.turn_rate.abs(), b.turn_rate.abs())
+  acceleration = a_acceleration + b_acceleration + rate * (2.0 * speed + rate * range)
+  acceleration * seconds * seconds * 0.125
+}
+
+// The most speed and acceleration that an end of the keel has on a leg.
+inline fn keel_end_limits(hull: Hull, leg: Leg) -> (F64, F64) {
+  rate = leg.turn_rate.abs()
+  speed = greater(leg.speed.abs(), leg.speed_at(leg.end)) + hull.half_length * rate
+  (speed, leg.acceleration.abs() + speed * rate)
+}
