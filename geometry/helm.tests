@@ -1,0 +1,19 @@
+fn swings_of(orders: [(F64, F64, F64)]) -> List<(F64, F64, F64)> {
+  found = swings(orders.map(((time, angle, rate)) => Order { time, angle, rate }))
+  found.map(swing => (swing.start, swing.end, swing.rate))
+}
+
+test "orders are carried out by their times, however they're listed" {
+  expect swings_of([]) == []
+  expect swings_of([(10.0, -1.0, 0.5), (0.0, 1.0, 0.25)]) == [(0.0, 4.0, 0.25), (10.0, 12.0, -0.5)]
+}
+
+test "an order in the middle of a turn takes over what's left of it" {
+  expect swings_of([(0.0, 1.0, 0.25), (2.0, 1.0, 0.5)]) == [(0.0, 2.0, 0.25), (2.0, 5.0, 0.5)]
+  expect swings_of([(0.0, 1.0, 0.25), (2.0, -1.0, 0.5)]) == [(0.0, 2.0, 0.25), (2.0, 3.0, -0.5)]
+  expect swings_of([(0.0, 1.0, 0.25), (2.0, -0.5, 0.5)]) == [(0.0, 2.0, 0.25)]
+}
+
+test "an order to turn by nothing doesn't change a turn's rate" {
+  expect swings_of([(0.0, 1.0, 0.25), (2.0, 0.0, 0.5)]) == [(0.0, 4.0, 0.25)]
+}
