@@ -5,11 +5,15 @@
 
 pub module
 
-part inputs
+part inputs, encounters
 
 import vectors { vec2 }
 import ./geometry/helm { Order }
+import ./geometry/search { Block, lanes }
 import ./geometry/track { Hull, Motion, Pose, Track, Vector }
+
+// A reported distance may be less than the true one by this many meters. It isn't more.
+pub const tolerance = search.tolerance
 
 // How every answer names a vessel, so that none can leave out that her position is stale.
 pub data Target { id: Int, is_stale: Bool }
@@ -21,6 +25,10 @@ pub type Scene { plots: List<Plot>, edges: List<Edge>, settings: Settings }
 data Plot { target: Target, knots: F64, orders: List<Order>, track: Track }
 
 const meters_per_second_per_knot = 1852.0 / 3600.0
+
+// A margin has to be kept by a millimeter, which is far more than rounding can add to a distance.
+// This also means that hulls that touch don't keep a margin of 0.
+const rounding_allowance = 0.001
 
 pub fn Scene.new(vessels: [Vessel], edges: [Edge], settings: Settings) -> Scene fails Problem {
   settings.validate()
@@ -81,3 +89,9 @@ fn helm_order(time: F64, degrees_to_starboard: F64, degrees_per_minute: F64) -> 
 }
 
 fn Point.vector(self) -> Vector { vec2(@east, @north) }
+
+fn Settings.keeps_margin(self, distance: F64) -> Bool { distance >= @margin + rounding_allowance }
+
+fn duration(seconds: F64) -> Duration {
+  Duration.from_float_seconds(seconds) else panic("an approach is within the look-ahead period")
+}

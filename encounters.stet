@@ -1,0 +1,78 @@
+// When each pair of vessels will be closest.
+
+part of harbor
+
+pub data Encounter {
+  // `first` has the lower id.
+  first: Target,
+  second: Target,
+  // The least open water between the two hulls in the look-ahead period, or 0 if they touch.
+  distance: F64,
+  // How long from now that is. For hulls that touch, it's the first touch.
+  closest_in: Duration,
+  // When they first come within the margin, which is 0s if they already are, or none if they don't.
+  margin_lost_in: Duration?,
+}
+
+// Every pair of vessels, once. Those that lose the margin come first, by how soon they do. Ties,
+// and the pairs that keep it, go by distance.
+pub fn Scene.encounters(self) -> List<Encounter> {
+  tracks = @plots.map(plot => plot.track)
+  blocks = tracks.chunks(lanes).map(chunk => Block.new(chunk))
+  var encounters = List<Encounter>()
+  for later, plot in @plots {
+    for earlier, pass in passes(blocks, later, tracks[later..later + 1], @settings) {
+      encounters.push(Encounter.new(@plots[earlier].target, plot.target, pass))
+    }
+  }
+
+  sort_by_urgency(edit encounters)
+  encounters
+}
+
+// An encounter's numbers, with its times in seconds.
+data Pass { distance: F64, closest_at: F64, margin_lost_at: F64? }
+
+// How `other`, a single track, passes each of the first `count` tracks in the blocks.
+fn passes(blocks: [Block], count: Size, other: [Track], settings: Settings) -> List<Pass> {
+  var passes = List<Pass>()
+  for block in blocks[..count.ceil_div(lanes)] {
+    closest = block.approaches(other)
+    wanted = closest.first_items(count - passes.size)
+
+    // The margin is lost when a hull that has been grown by the margin first touches the other.
+    is_clear = wanted.all(approach => settings.keeps_margin(approach.distance))
+    grown = if is_clear {
+      closest
+    } else {
+      block.approaches(other, settings.margin + rounding_allowance)
+    }
+
+    for k, approach in wanted {
+      lost_at = min(grown[k].time, approach.time)
+      passes.push(Pass {
+        distance: approach.distance,
+        closest_at: approach.time,
+        margin_lost_at: if settings.keeps_margin(approach.distance) { none } else { lost_at },
+      })
+    }
+  }
+
+  passes
+}
+
+fn Encounter.new(a: Target, b: Target, pass: Pass) -> Encounter {
+  Encounter {
+    first: if a.id < b.id { a } else { b },
+    second: if a.id < b.id { b } else { a },
+    distance: pass.distance,
+    closest_in: duration(pass.closest_at),
+    margin_lost_in: pass.margin_lost_at.map(time => duration(time)),
+  }
+}
+
+// Two stable sorts, with the key that matters most last.
+fn sort_by_urgency(edit encounters: List<Encounter>) {
+  encounters.sort_by(encounter => encounter.distance)
+  encounters.sort_by_int(encounter => encounter.margin_lost_in?.micros() else Int.max_value())
+}
