@@ -1,6 +1,7 @@
 // Vessels and scenes for the other tests to start from.
 
-import harbor { Edge, Point, Settings, Vessel }
+import harbor { Edge, Point, Settings, Turn, Vessel }
+import random { Rng }
 
 pub const now = Moment.from_seconds(1_800_000_000)
 pub const settings = Settings { now, look_ahead: 10m, margin: 100.0 }
@@ -23,4 +24,33 @@ pub fn ship(id: Int, east: F64, north: F64, course: F64 = 0.0, speed: F64 = 0.0)
 
 pub fn edge(points: [(F64, F64)]) -> Edge {
   Edge { points: points.map(((east, north)) => Point { east, north }) }
+}
+
+pub fn between(edit rng: Rng, low: F64, high: F64) -> F64 { low + (high - low) * rng.float() }
+
+// Anything from a launch to a tanker, within `spread` of the origin. Her report may be stale, and
+// her turns may overlap or have begun already.
+pub fn random_vessel(edit rng: Rng, id: Int, spread: F64) -> Vessel {
+  var turns = List<Turn>()
+  for _ in 0..rng.below(4) {
+    turns.push(Turn {
+      starts_at: now + 10s * rng.between(-8, 16),
+      degrees: between(edit rng, -200.0, 200.0),
+      rate: between(edit rng, 5.0, 180.0),
+    })
+  }
+
+  Vessel {
+    id,
+    position: Point {
+      east: between(edit rng, -spread, spread),
+      north: between(edit rng, -spread, spread),
+    },
+    reported_at: now - 1ms * rng.below(40_000),
+    course: between(edit rng, -360.0, 720.0),
+    speed: if rng.chance(0.2) { 0.0 } else { between(edit rng, 0.0, 25.0) },
+    length: between(edit rng, 5.0, 350.0),
+    beam: between(edit rng, 2.0, 50.0),
+    turns,
+  }
 }

@@ -1,0 +1,119 @@
+// The plain version. It steps each vessel through time and measures the hulls at every step. It
+// uses only the package's input types, so that a mistake in the package isn't repeated here.
+
+import harbor { Point, Settings, Vessel }
+
+const step = 0.25
+const knot = 1852.0 / 3600.0
+
+data Order { time: F64, degrees: F64, rate: F64 }
+
+// Times are in seconds from now. There's a position for each step after `start`.
+pub data Voyage { vessel: Vessel, start: F64, orders: List<Order>, positions: List<Point> = [] }
+
+pub fn voyage(vessel: Vessel, settings: Settings) -> Voyage {
+  orders = vessel.turns.filter(turn => turn.degrees != 0.0).map(turn => {
+    Order {
+      time: (turn.starts_at - settings.now).float_seconds(),
+      degrees: turn.degrees,
+      rate: turn.rate,
+    }
+  })
+
+  start = (vessel.reported_at - settings.now).float_seconds()
+  Voyage { vessel, start, orders }.sailed(settings)
+}
+
+fn Voyage.sailed(take self, settings: Settings) -> Voyage {
+  @orders.sort_by(order => order.time)
+  var position = @vessel.position, time = @start
+  while time <= settings.look_ahead.float_seconds() + step {
+    @positions.push(position)
+    position = @advance(position, time, time + step)
+    time += step
+  }
+
+  self
+}
+
+// How many degrees she has turned since her first order.
+fn Voyage.turned(self, time: F64) -> F64 {
+  var ordered = 0.0, turned = 0.0
+  for i, order in @orders {
+    if order.time > time { break }
+    ordered += order.degrees
+    until = min(time, @orders.get(i + 1)?.time else time)
+    most = order.rate * (until - order.time) / 60.0
+    turned += (ordered - turned).clamp(-most, most)
+  }
+
+  turned
+}
+
+fn Voyage.course(self, time: F64) -> F64 {
+  (@vessel.course + @turned(time) - @turned(@start)).to_radians()
+}
+
+// Simpson's rule.
+fn Voyage.advance(self, position: Point, from: F64, to: F64) -> Point {
+  var moved = position
+  for (time, weight) in [(from, 1.0), ((from + to) / 2.0, 4.0), (to, 1.0)] {
+    moved = ahead(moved, @course(time), @vessel.speed * knot * (to - from) * weight / 6.0)
+  }
+
+  moved
+}
+
+fn ahead(point: Point, course: F64, meters: F64) -> Point {
+  Point { east: point.east + meters * course.sin(), north: point.north + meters * course.cos() }
+}
+
+fn Voyage.keel(self, time: F64) -> (Point, Point) {
+  index = ((time - @start) / step).floor().to_int() else panic("the time is finite")
+  position = @advance(@positions[index], @start + F64(index) * step, time)
+  course = @course(time)
+  (ahead(position, course, @vessel.length / 2.0), ahead(position, course, -@vessel.length / 2.0))
+}
+
+// The open water between two hulls. It's negative if they overlap.
+pub fn Voyage.gap(self, other: Voyage, time: F64) -> F64 {
+  between_segments(@keel(time), other.keel(time)) - (@vessel.beam + other.vessel.beam) / 2.0
+}
+
+fn between_segments(one: (Point, Point), other: (Point, Point)) -> F64 {
+  ((a, b), (c, d)) = (one, other)
+  if side(a, b, c) * side(a, b, d) < 0.0 and side(c, d, a) * side(c, d, b) < 0.0 { return 0.0 }
+  min(min(to_segment(a, c, d), to_segment(b, c, d)), min(to_segment(c, a, b), to_segment(d, a, b)))
+}
+
+fn side(a: Point, b: Point, point: Point) -> F64 {
+  (b.east - a.east) * (point.north - a.north) - (b.north - a.north) * (point.east - a.east)
+}
+
+fn to_segment(point: Point, a: Point, b: Point) -> F64 {
+  (dx, dy) = (b.east - a.east, b.north - a.north)
+  (px, py) = (point.east - a.east, point.north - a.north)
+  along = if a == b { 0.0 } else { ((px * dx + py * dy) / (dx * dx + dy * dy)).clamp(0.0, 1.0) }
+  (px - along * dx).hypot(py - along * dy)
+}
+
+// The least gap from now until `end`. It looks at every step, and then closely around each dip.
+pub fn least(end: F64, gap: fn(F64) -> F64) -> F64 {
+  count = (end / step).ceil().to_int() else panic("the time is finite")
+  gaps = List.filled_by(count + 1, i => gap(min(F64(i) * step, end)))
+  var least = F64.infinity()
+  for i, here in gaps {
+    least = min(least, here)
+    is_dip = (i == 0 or here < gaps[i - 1] - 1e-6) and (i == count or here <= gaps[i + 1] + 1e-6)
+    if not is_dip { continue }
+    var low = max(F64(i - 1) * step, 0.0), high = min(F64(i + 1) * step, end)
+    for _ in 0..25 {
+      third = (high - low) / 3.0
+      if gap(low + third) < gap(high - third) { high -= third } else { low += third }
+    }
+
+    least = min(least, gap(low))
+  }
+
+  least
+}
