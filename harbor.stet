@@ -5,12 +5,12 @@
 
 pub module
 
-part inputs, encounters
+part inputs, encounters, maneuvers
 
 import vectors { vec2 }
 import ./geometry/helm { Order }
 import ./geometry/search { Block, lanes }
-import ./geometry/track { Hull, Motion, Pose, Track, Vector }
+import ./geometry/track { Hull, Motion, Pose, Ramp, Track, Vector }
 
 // A reported distance may be less than the true one by this many meters. It isn't more.
 pub const tolerance = search.tolerance

@@ -33,12 +33,28 @@ pub data Settings {
   stale_after: Duration = 30s,
 }
 
+// The maneuvers to try, which are each course change with each speed change, and how the ship
+// handles. A change of 0 is always tried too.
+pub data Fan {
+  // Degrees to starboard. The default is from 60 to port to 60 to starboard, by twos.
+  course_changes: List<F64> = List.filled_by(61, i => F64(2 * i - 60)),
+  // Knots. Taking off more than the ship's speed stops her. The default takes off up to 10, and
+  // adds none, since she may have none to spare.
+  speed_changes: List<F64> = List.filled_by(11, i => F64(-i)),
+  // Degrees a minute.
+  turn_rate: F64,
+  // Knots a minute, whether she's gaining speed or losing it.
+  acceleration: F64,
+}
+
 // A Text here says which value is wrong, and what it has to be.
 pub type Problem =
   | bad_settings(Text)
   | bad_vessel(Int, Text)
   | bad_edge(Int, Text)
+  | bad_fan(Text)
   | duplicate_id(Int)
+  | unknown_id(Int)
 
 pub Problem is Shown {
   fn text(self) -> Text {
@@ -46,7 +62,9 @@ pub Problem is Shown {
       :bad_settings(reason) => "settings: {reason}"
       :bad_vessel(id, reason) => "vessel {id}: {reason}"
       :bad_edge(index, reason) => "edge {index}: {reason}"
+      :bad_fan(reason) => "fan: {reason}"
       :duplicate_id(id) => "more than one vessel has the id {id}"
+      :unknown_id(id) => "no vessel has the id {id}"
     }
   }
 }
@@ -58,6 +76,8 @@ table Quantity | low: F64 | high: F64 | unit: Str {
   hull_size    | 0.01     | 1e5       | "m"
   margin       | 0.0      | 1e8       | "m"
   speed        | 0.0      | 1000.0    | "knots"
+  speed_change | -1000.0  | 1000.0    | "knots"
+  acceleration | 0.001    | 1000.0    | "knots a minute"
   turn_angle   | -360.0   | 360.0     | "degrees"
   turn_rate    | 0.001    | 3600.0    | "degrees a minute"
 }
@@ -116,5 +136,16 @@ fn Vessel.validate(self, now: Moment) {
     }
   } catch e {
     fail Problem.bad_vessel(@id, e.reason)
+  }
+}
+
+fn Fan.validate(self) {
+  {
+    for change in @course_changes { Quantity.turn_angle.validate("a course change", change) }
+    for change in @speed_changes { Quantity.speed_change.validate("a speed change", change) }
+    Quantity.turn_rate.validate("turn_rate", @turn_rate)
+    Quantity.acceleration.validate("acceleration", @acceleration)
+  } catch e {
+    fail Problem.bad_fan(e.reason)
   }
 }

@@ -27,3 +27,24 @@ pub fn swings(orders: [Order]) -> List<Ramp> {
 
   swings
 }
+
+// Moves an order that was planned at a steady `speed`, for a ship that starts at time 0 to change
+// to `new_speed`. It's given when she has run the same distance, or never if she stops short. If
+// she's slower by then, so is the turn, which keeps its radius.
+pub fn Order.at_same_place(self, speed: F64, new_speed: F64, change: Ramp) -> Order? {
+  if @time <= 0.0 or speed == 0.0 or new_speed == speed { return self }
+  run = speed * @time
+  run_while_changing = (speed + new_speed) / 2.0 * change.end
+  if run < run_while_changing {
+    // Rounding can take the square just below 0 as she stops.
+    speed_there = max(speed * speed + 2.0 * change.rate * run, 0.0).sqrt()
+    return @moved(2.0 * run / (speed + speed_there), speed_there / speed)
+  }
+
+  if new_speed == 0.0 { return none }
+  @moved(change.end + (run - run_while_changing) / new_speed, new_speed / speed)
+}
+
+fn Order.moved(self, time: F64, speed_ratio: F64) -> Order {
+  Order { time, angle: @angle, rate: @rate * min(speed_ratio, 1.0) }
+}

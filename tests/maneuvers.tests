@@ -1,0 +1,77 @@
+import harbor { Chart, Edge, Fan, Scene, Target, Trial, Turn, Vessel, tolerance }
+import ./samples { cruising, edge, now, settings, ship }
+
+const handling = Fan { turn_rate: 30.0, acceleration: 4.0 }
+const northbound = ship(1, 0.0, 0.0, 0.0, cruising)
+
+fn chart(vessels: [Vessel], edges: [Edge] = [], fan: Fan = handling) -> Chart {
+  Scene.new(vessels, edges, settings).chart(1, fan)
+}
+
+fn trial(chart: Chart, degrees: F64, knots: F64) -> Trial {
+  found =
+    chart.trials.first_where(trial => (trial.course_change, trial.speed_change) == (degrees, knots))
+  found else panic("the chart has no such trial")
+}
+
+test "a ship that's alone is clear whatever she does" {
+  trials = chart([Vessel { ..northbound, speed: 14.0 }]).trials
+  expect trials.size == 671
+  expect trials.all(trial => trial.is_clear and trial.nearest is none)
+}
+
+test "the changes are sorted, include no change, and go no slower than a stop" {
+  fan = Fan { ..handling, course_changes: [10.0, -5.0, 10.0], speed_changes: [2.0, -20.0, -30.0] }
+  found = chart([northbound], [], fan)
+  expect found.course_changes == [-5.0, 0.0, 10.0] and found.speed_changes == [-cruising, 0.0, 2.0]
+  expect (found.trials[5].course_change, found.trials[5].speed_change) == (10.0, 0.0)
+  expect chart([northbound], [], Fan { ..fan, course_changes: [], speed_changes: [] }).trials.size
+    == 1
+}
+
+test "a trial names what's in its way" {
+  bank = edge([(-400.0, -5000.0), (-400.0, 0.0), (-400.0, 5000.0)])
+  found = chart([northbound, ship(2, 0.0, 2000.0)], [edge([(9000.0, 0.0)]), bank])
+  expect trial(found, 0.0, 0.0).nearest?.hazard == :vessel(Target { id: 2, is_stale: false })
+  expect trial(found, -20.0, 0.0).nearest?.hazard == :edge(1)
+  expect [-20.0, 0.0, 20.0].map(degrees => trial(found, degrees, 0.0).is_clear)
+    == [false, false, true]
+}
+
+test "a ship takes room to stop" {
+  stop = trial(chart([northbound], [edge([(0.0, 500.0)])]), 0.0, -cruising)
+  run = 5.0 / 2.0 * (cruising / 4.0 * 60.0)
+  expect stop.nearest is some(nearest) and nearest.distance.is_near(500.0 - 60.0 - run, tolerance)
+  expect not stop.is_clear
+}
+
+test "a launch that crosses in an instant isn't missed" {
+  launch = Vessel { ..ship(2, -20_011.0, 0.0, 90.0, 900.0), length: 1.0, beam: 0.5 }
+  expect not trial(chart([ship(1, 0.0, -160.0), launch]), 0.0, 0.0).is_clear
+  expect trial(chart([ship(1, 0.0, -160.5), launch]), 0.0, 0.0).is_clear
+}
+
+test "a ship that slows down still follows a bend" {
+  inbound = Vessel {
+    ..northbound,
+    turns: [Turn { starts_at: now + 200s, degrees: 90.0, rate: 30.0 }],
+  }
+
+  inner = edge([(200.0, -500.0), (200.0, 1100.0), (500.0, 1380.0), (4000.0, 1380.0)])
+  outer = edge([(-200.0, -500.0), (-200.0, 1780.0), (4000.0, 1780.0)])
+  found = chart([inbound], [inner, outer])
+  expect found.speed_changes.all(knots => trial(found, 0.0, knots).is_clear)
+  expect not trial(found, 10.0, 0.0).is_clear
+}
+
+test "a bad fan or id is refused" {
+  expect chart([ship(2, 0.0, 0.0)]) fails :unknown_id(1)
+  fans = [
+    Fan { ..handling, course_changes: [F64.nan()] },
+    Fan { ..handling, speed_changes: [F64.infinity()] },
+    Fan { ..handling, turn_rate: 0.0 },
+    Fan { ..handling, acceleration: -1.0 },
+  ]
+
+  for fan in fans { expect chart([northbound], [], fan) fails :bad_fan(_) }
+}
