@@ -1,9 +1,9 @@
 // Compares the package with the plain version, on random harbors.
 
-import harbor { Scene, Settings }
+import harbor { Edge, Fan, Hazard, Scene, Settings, Target }
 import random
-import ./plain
-import ./samples { between, now, random_vessel }
+import ./plain { Voyage }
+import ./samples { between, now, random_edge, random_vessel }
 
 // These are README.md's figures, and aren't taken from the package.
 const tolerance = 0.05
@@ -52,6 +52,55 @@ test "encounters agree with the plain version" (seed: u32) {
       expect_kept(settings.margin, lost, time => a.gap(b, time))
     } else {
       expect gap >= settings.margin - slack
+    }
+  }
+}
+
+fn gap_to(hazard: Hazard, own: Voyage, voyages: [Voyage], edges: [Edge], time: F64) -> F64 {
+  match hazard {
+    :vessel(target) => own.gap(voyages[target.id], time)
+    :edge(index) => own.gap_to_edge(edges[index], time)
+  }
+}
+
+test "a clear trial keeps its margin in the plain version, and a blocked one doesn't" (seed: u32) {
+  set_time_limit(120s)
+  var rng = random.new(seed)
+  settings = Settings { now, look_ahead: 150s, margin: between(edit rng, 0.0, 200.0) }
+  spread = [700.0, 1500.0][rng.below(2)]
+  vessels = List.filled_by(rng.between(2, 6), id => random_vessel(edit rng, id, spread))
+  edges = List.filled_by(rng.below(4), _ => random_edge(edit rng, spread))
+  fan = Fan {
+    course_changes: List.filled_by(3, _ => between(edit rng, -120.0, 120.0)),
+    speed_changes: List.filled_by(2, _ => between(edit rng, -20.0, 10.0)),
+    turn_rate: between(edit rng, 10.0, 180.0),
+    acceleration: between(edit rng, 1.0, 30.0),
+  }
+
+  voyages = vessels.map(vessel => plain.voyage(vessel, settings))
+  hazards = List.filled_by(edges.size, index => Hazard.edge(index))
+    + voyages[1..].map(other => Hazard.vessel(Target {
+      id: other.vessel.id,
+      is_stale: other.start < -30.0,
+    }))
+
+  for trial in Scene.new(vessels, edges, settings).chart(0, fan).trials {
+    own = voyages[0].altered(trial.course_change, trial.speed_change, fan, settings)
+    gaps =
+      hazards.map(hazard => plain.least(horizon, time => gap_to(hazard, own, voyages, edges, time)))
+    gap = gaps.min() else panic("there's another vessel")
+    nearest = trial.nearest else panic("there's another vessel")
+    expect_distance(nearest.distance, gap)
+    expect hazards.has(nearest.hazard)
+    expect_reached(
+      nearest.distance,
+      nearest.closest_in,
+      time => gap_to(nearest.hazard, own, voyages, edges, time),
+    )
+    if trial.is_clear {
+      expect gap >= settings.margin - slack
+    } else {
+      expect gap < settings.margin + tolerance + slack
     }
   }
 }

@@ -1,7 +1,7 @@
 // The plain version. It steps each vessel through time and measures the hulls at every step. It
 // uses only the package's input types, so that a mistake in the package isn't repeated here.
 
-import harbor { Point, Settings, Vessel }
+import harbor { Edge, Fan, Point, Settings, Vessel }
 
 const step = 0.25
 const knot = 1852.0 / 3600.0
@@ -9,7 +9,14 @@ const knot = 1852.0 / 3600.0
 data Order { time: F64, degrees: F64, rate: F64 }
 
 // Times are in seconds from now. There's a position for each step after `start`.
-pub data Voyage { vessel: Vessel, start: F64, orders: List<Order>, positions: List<Point> = [] }
+pub data Voyage {
+  vessel: Vessel,
+  start: F64,
+  orders: List<Order>,
+  speed_change: F64 = 0.0,
+  acceleration: F64 = 1.0,
+  positions: List<Point> = [],
+}
 
 pub fn voyage(vessel: Vessel, settings: Settings) -> Voyage {
   orders = vessel.turns.filter(turn => turn.degrees != 0.0).map(turn => {
@@ -22,6 +29,52 @@ pub fn voyage(vessel: Vessel, settings: Settings) -> Voyage {
 
   start = (vessel.reported_at - settings.now).float_seconds()
   Voyage { vessel, start, orders }.sailed(settings)
+}
+
+// The same voyage, with a change of course and speed that starts now.
+pub fn Voyage.altered(self, degrees: F64, knots: F64, fan: Fan, settings: Settings) -> Voyage {
+  vessel = Vessel { ..@vessel, position: @position(0.0), course: @course(0.0).to_degrees() }
+  var altered = Voyage {
+    vessel,
+    start: 0.0,
+    orders: [],
+    speed_change: knots,
+    acceleration: fan.acceleration,
+  }
+
+  for order in @orders {
+    if order.time <= 0.0 or vessel.speed == 0.0 {
+      altered.orders.push(order)
+    } else {
+      time = altered.time_to_run(vessel.speed * order.time)
+      rate = order.rate * min(altered.speed(time) / vessel.speed, 1.0)
+      altered.orders.push(Order { time, degrees: order.degrees, rate })
+    }
+  }
+
+  if degrees != 0.0 {
+    altered.orders.push(Order { time: 0.0, degrees, rate: fan.turn_rate })
+  }
+
+  altered.sailed(settings)
+}
+
+fn Voyage.speed(self, time: F64) -> F64 {
+  most = @acceleration * max(time, 0.0) / 60.0
+  @vessel.speed + @speed_change.clamp(-most, most)
+}
+
+// By bisection. If she never gets that far, it's a time long after any test's look-ahead period.
+fn Voyage.time_to_run(self, knot_seconds: F64) -> F64 {
+  var low = 0.0, high = 1e6
+  for _ in 0..60 {
+    time = (low + high) / 2.0
+    changing = min(time, 60.0 * @speed_change.abs() / @acceleration)
+    run = @speed(changing / 2.0) * changing + @speed(time) * (time - changing)
+    if run < knot_seconds { low = time } else { high = time }
+  }
+
+  high
 }
 
 fn Voyage.sailed(take self, settings: Settings) -> Voyage {
@@ -58,7 +111,7 @@ fn Voyage.course(self, time: F64) -> F64 {
 fn Voyage.advance(self, position: Point, from: F64, to: F64) -> Point {
   var moved = position
   for (time, weight) in [(from, 1.0), ((from + to) / 2.0, 4.0), (to, 1.0)] {
-    moved = ahead(moved, @course(time), @vessel.speed * knot * (to - from) * weight / 6.0)
+    moved = ahead(moved, @course(time), @speed(time) * knot * (to - from) * weight / 6.0)
   }
 
   moved
@@ -68,9 +121,13 @@ fn ahead(point: Point, course: F64, meters: F64) -> Point {
   Point { east: point.east + meters * course.sin(), north: point.north + meters * course.cos() }
 }
 
-fn Voyage.keel(self, time: F64) -> (Point, Point) {
+fn Voyage.position(self, time: F64) -> Point {
   index = ((time - @start) / step).floor().to_int() else panic("the time is finite")
-  position = @advance(@positions[index], @start + F64(index) * step, time)
+  @advance(@positions[index], @start + F64(index) * step, time)
+}
+
+fn Voyage.keel(self, time: F64) -> (Point, Point) {
+  position = @position(time)
   course = @course(time)
   (ahead(position, course, @vessel.length / 2.0), ahead(position, course, -@vessel.length / 2.0))
 }
@@ -78,6 +135,16 @@ fn Voyage.keel(self, time: F64) -> (Point, Point) {
 // The open water between two hulls. It's negative if they overlap.
 pub fn Voyage.gap(self, other: Voyage, time: F64) -> F64 {
   between_segments(@keel(time), other.keel(time)) - (@vessel.beam + other.vessel.beam) / 2.0
+}
+
+pub fn Voyage.gap_to_edge(self, edge: Edge, time: F64) -> F64 {
+  keel = @keel(time)
+  var least = F64.infinity()
+  for i, point in edge.points {
+    least = min(least, between_segments(keel, (edge.points[max(i - 1, 0)], point)))
+  }
+
+  least - @vessel.beam / 2.0
 }
 
 fn between_segments(one: (Point, Point), other: (Point, Point)) -> F64 {

@@ -54,3 +54,16 @@ pub fn random_vessel(edit rng: Rng, id: Int, spread: F64) -> Vessel {
     turns,
   }
 }
+
+// A line of up to four points, which starts within `spread` of the origin.
+pub fn random_edge(edit rng: Rng, spread: F64) -> Edge {
+  var points: List<(F64, F64)> = [
+    (between(edit rng, -spread, spread), between(edit rng, -spread, spread)),
+  ]
+  for i in 0..rng.below(4) {
+    (east, north) = points[i]
+    points.push((east + between(edit rng, -900.0, 900.0), north + between(edit rng, -900.0, 900.0)))
+  }
+
+  edge(points)
+}
