@@ -5,7 +5,7 @@
 
 pub module
 
-part inputs, encounters, maneuvers
+part inputs, encounters, maneuvers, suggestion
 
 import vectors { vec2 }
 import ./geometry/helm { Order }

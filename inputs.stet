@@ -45,6 +45,8 @@ pub data Fan {
   turn_rate: F64,
   // Knots a minute, whether she's gaining speed or losing it.
   acceleration: F64,
+  // When changes are compared, one knot counts as this many degrees.
+  degrees_per_knot: F64 = 5.0,
 }
 
 // A Text here says which value is wrong, and what it has to be.
@@ -78,6 +80,7 @@ table Quantity | low: F64 | high: F64 | unit: Str {
   speed        | 0.0      | 1000.0    | "knots"
   speed_change | -1000.0  | 1000.0    | "knots"
   acceleration | 0.001    | 1000.0    | "knots a minute"
+  weight       | 0.001    | 1e6       | "degrees"
   turn_angle   | -360.0   | 360.0     | "degrees"
   turn_rate    | 0.001    | 3600.0    | "degrees a minute"
 }
@@ -145,6 +148,7 @@ fn Fan.validate(self) {
     for change in @speed_changes { Quantity.speed_change.validate("a speed change", change) }
     Quantity.turn_rate.validate("turn_rate", @turn_rate)
     Quantity.acceleration.validate("acceleration", @acceleration)
+    Quantity.weight.validate("degrees_per_knot", @degrees_per_knot)
   } catch e {
     fail Problem.bad_fan(e.reason)
   }

@@ -12,6 +12,8 @@ pub data Clearance { hazard: Hazard, distance: F64, closest_in: Duration }
 pub data Trial {
   course_change: F64,
   speed_change: F64,
+  // The two changes together, in degrees, by the fan's `degrees_per_knot`.
+  change_size: F64,
   // This is none if the ship is alone, with no edges.
   nearest: Clearance?,
   // Whether she keeps the margin from everything, throughout the look-ahead period.
@@ -50,7 +52,8 @@ pub fn Scene.chart(self, id: Int, fan: Fan) -> Chart fails Problem {
       }
 
       is_clear = @settings.keeps_margin(approaches[k].distance)
-      trials.push(Trial { course_change, speed_change, nearest, is_clear })
+      change_size = course_change.abs() + speed_change.abs() * fan.degrees_per_knot
+      trials.push(Trial { course_change, speed_change, change_size, nearest, is_clear })
     }
   }
 
