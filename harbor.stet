@@ -5,7 +5,7 @@
 
 pub module
 
-part inputs, encounters, maneuvers, suggestion
+part inputs, encounters, maneuvers, suggestion, drawing
 
 import vectors { vec2 }
 import ./geometry/helm { Order }
