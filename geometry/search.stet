@@ -7,7 +7,7 @@
 
 import vectors { vec2 }
 import ./keels { Sweep, greater, lesser, tie }
-import ./track { Hull, Leg, Pose, Track }
+import ./track { Disk, Hull, Leg, Pose, Track }
 
 // How far below the true gap a distance may be.
 pub const tolerance = 0.05
@@ -40,6 +40,9 @@ data LegRow {
   speed: Row,
   acceleration: Row,
   turn_rate: Row,
+  disk_velocity_x: Row,
+  disk_velocity_y: Row,
+  drift: Row,
 }
 
 // One of a block's leg rows, against one leg of another track.
@@ -68,27 +71,31 @@ fn LegRow.new(tracks: [Track], n: Size) -> LegRow {
   require tracks.size >= 1
 
   LegRow {
-    half_length: gather(tracks, n, (hull, _) => hull.half_length),
-    radius: gather(tracks, n, (hull, _) => hull.radius),
-    start: gather(tracks, n, (_, leg) => leg.start),
-    end: gather(tracks, n, (_, leg) => leg.end),
-    x: gather(tracks, n, (_, leg) => leg.pose.position.x),
-    y: gather(tracks, n, (_, leg) => leg.pose.position.y),
-    heading_x: gather(tracks, n, (_, leg) => leg.pose.heading.x),
-    heading_y: gather(tracks, n, (_, leg) => leg.pose.heading.y),
-    speed: gather(tracks, n, (_, leg) => leg.speed),
-    acceleration: gather(tracks, n, (_, leg) => leg.acceleration),
-    turn_rate: gather(tracks, n, (_, leg) => leg.turn_rate),
+    half_length: gather(tracks, n, (hull, _, _) => hull.half_length),
+    radius: gather(tracks, n, (hull, _, _) => hull.radius),
+    start: gather(tracks, n, (_, leg, _) => leg.start),
+    end: gather(tracks, n, (_, leg, _) => leg.end),
+    x: gather(tracks, n, (_, leg, _) => leg.pose.position.x),
+    y: gather(tracks, n, (_, leg, _) => leg.pose.position.y),
+    heading_x: gather(tracks, n, (_, leg, _) => leg.pose.heading.x),
+    heading_y: gather(tracks, n, (_, leg, _) => leg.pose.heading.y),
+    speed: gather(tracks, n, (_, leg, _) => leg.speed),
+    acceleration: gather(tracks, n, (_, leg, _) => leg.acceleration),
+    turn_rate: gather(tracks, n, (_, leg, _) => leg.turn_rate),
+    disk_velocity_x: gather(tracks, n, (_, _, disk) => disk.velocity.x),
+    disk_velocity_y: gather(tracks, n, (_, _, disk) => disk.velocity.y),
+    drift: gather(tracks, n, (_, _, disk) => disk.drift),
   }
 }
 
-fn gather(tracks: [Track], n: Size, field: fn(Hull, Leg) -> F64) -> Row {
+fn gather(tracks: [Track], n: Size, field: fn(Hull, Leg, Disk) -> F64) -> Row {
   require tracks.size >= 1
 
   var row = [0.0; lanes]
   for k in 0..lanes {
     track = tracks[min(k, tracks.size - 1)]
-    row[k] = field(track.hull, track.legs[min(n, track.legs.size - 1)])
+    index = min(n, track.legs.size - 1)
+    row[k] = field(track.hull, track.legs[index], track.disks[index])
   }
 
   row
@@ -96,6 +103,10 @@ fn gather(tracks: [Track], n: Size, field: fn(Hull, Leg) -> F64) -> Row {
 
 inline fn LegRow.hull(self, k: Lane) -> Hull {
   Hull { half_length: @half_length[k], radius: @radius[k] }
+}
+
+inline fn LegRow.disk(self, k: Lane) -> Disk {
+  Disk { velocity: vec2(@disk_velocity_x[k], @disk_velocity_y[k]), drift: @drift[k] }
 }
 
 inline fn LegRow.leg(self, k: Lane) -> Leg {
@@ -120,30 +131,19 @@ pub simd fn Block.approaches(self, others: [Track], padding: F64 = 0.0) -> [Appr
   }
 
   var pending = Deque<(Pairing, Span)>()
-  for other, track in others {
-    hull = Hull { ..track.hull, radius: track.hull.radius + padding }
-    for leg_index, leg in track.legs {
-      for row_index, row in @legs {
-        var span = Span.common(row, leg)
-        if not span.has_time() { continue }
-        span.measure(row, hull, leg, other, edit bounds)
-        if not bounds.settle(span) {
-          pending.push_back((Pairing { row: row_index, other, leg: leg_index }, span))
-        }
-      }
-    }
+  (candidates, limit) = @screen(others, padding)
+  for (pairing, screened) in candidates {
+    if not screened.reaches(limit) { continue }
+    var span = screened
+    span.measure(self, others, pairing, padding, edit bounds)
+    if not bounds.settle(span) { pending.push_back((pairing, span)) }
   }
 
   // Breadth first, so that the ceilings have come down before any span is followed far.
   while pending.pop_front() is some((pairing, span)) {
     if bounds.settle(span) { continue }
-    track = others[pairing.other]
-    hull = Hull { ..track.hull, radius: track.hull.radius + padding }
     var halves = span.halves()
-    for edit half in halves {
-      half.measure(@legs[pairing.row], hull, track.legs[pairing.leg], pairing.other, edit bounds)
-    }
-
+    for edit half in halves { half.measure(self, others, pairing, padding, edit bounds) }
     put_lower_first(edit halves)
     for half in halves {
       if not bounds.settle(half) { pending.push_back((pairing, half)) }
@@ -158,20 +158,51 @@ pub simd fn Block.approaches(self, others: [Track], padding: F64 = 0.0) -> [Appr
   found
 }
 
-inline fn Span.common(row: LegRow, leg: Leg) -> Span {
-  var span = Span { start: row.start, end: row.end, floor: [far; lanes] }
-  for k in 0..lanes {
-    span.start[k] = greater(row.start[k], leg.start)
-    span.end[k] = lesser(row.end[k], leg.end)
+// A quick first pass, on each leg's disk. Returns the spans that may hold a closest approach, and a
+// limit that each lane's least gap doesn't exceed.
+inline fn Block.screen(self, others: [Track], padding: F64) -> (List<(Pairing, Span)>, Row) {
+  var candidates = List<(Pairing, Span)>(), limit = [far; lanes]
+  for other, track in others {
+    hull = track.hull
+    for leg_index, leg in track.legs {
+      disk = track.disks[leg_index]
+      for row_index, row in @legs {
+        var span = Span { start: row.start, end: row.end, floor: [far; lanes] }
+        for k in 0..lanes {
+          (start, end) = (greater(row.start[k], leg.start), lesser(row.end[k], leg.end))
+          apart = between_centers(row.leg(k), row.disk(k), leg, disk, start, end)
+          gap = if start <= end { apart - row.radius[k] - (hull.radius + padding) } else { far }
+          drift = row.drift[k] + (disk.drift + tie)
+          span.start[k] = start
+          span.end[k] = end
+          span.floor[k] = greater(gap - drift - row.half_length[k] - hull.half_length, 0.0)
+          limit[k] = lesser(limit[k], greater(gap + drift, 0.0))
+        }
+
+        if span.reaches(limit) {
+          candidates.push((Pairing { row: row_index, other, leg: leg_index }, span))
+        }
+      }
+    }
   }
 
-  span
+  (candidates, limit)
 }
 
-inline fn Span.has_time(self) -> Bool {
+// The least distance between two disks' centers from `start` to `end`.
+inline fn between_centers(a: Leg, a_disk: Disk, b: Leg, b_disk: Disk, start: F64, end: F64) -> F64 {
+  offset = (a.pose.position + a_disk.velocity * (start - a.start))
+    - (b.pose.position + b_disk.velocity * (start - b.start))
+  velocity = a_disk.velocity - b_disk.velocity
+  squared_speed = velocity.length_squared()
+  closest_after = if squared_speed > 0.0 { -offset.dot(velocity) / squared_speed } else { 0.0 }
+  (offset + velocity * lesser(greater(closest_after, 0.0), end - start)).length()
+}
+
+inline fn Span.reaches(self, limit: Row) -> Bool {
   var found: u64 = 0
   for k in 0..lanes {
-    found |= if @start[k] <= @end[k] { u64(1) << k } else { 0 }
+    found |= if @floor[k] <= limit[k] { u64(1) << k } else { 0 }
   }
 
   found != 0
@@ -197,15 +228,19 @@ inline fn put_lower_first(edit halves: [Span; 2]) {
   }
 }
 
-// Works out the span's floors, and lowers the ceilings that it can.
+// Raises the span's floors and lowers the ceilings, as far as the keels' chords allow.
 simd fn Span.measure(
   edit self,
-  row: LegRow,
-  hull: Hull,
-  leg: Leg,
-  other: Int,
+  block: Block,
+  others: [Track],
+  pairing: Pairing,
+  padding: F64,
   edit bounds: Bounds,
 ) {
+  row = block.legs[pairing.row]
+  other = pairing.other
+  leg = others[other].legs[pairing.leg]
+  hull = Hull { ..others[other].hull, radius: others[other].hull.radius + padding }
   for k in 0..lanes {
     (start, end) = (@start[k], @end[k])
     (own_hull, own_leg) = (row.hull(k), row.leg(k))
@@ -213,7 +248,7 @@ simd fn Span.measure(
     gap = nearest.distance - own_hull.radius - hull.radius
     error = chord_error(own_hull, own_leg, hull, leg, start, end)
     ceiling = if start <= end { greater(gap + error, 0.0) } else { far }
-    @floor[k] = if start <= end { greater(gap - error, 0.0) } else { far }
+    @floor[k] = if start <= end { greater(gap - error, @floor[k]) } else { far }
 
     pins_contact = (ceiling == 0.0) & (end - start <= contact_resolution)
     time = if pins_contact { start } else { start + (end - start) * nearest.fraction }

@@ -26,8 +26,13 @@ pub data Leg {
   turn_rate: F64 = 0.0,
 }
 
+// A disk that holds the hull throughout a leg. It starts at the leg's position and moves steadily,
+// and the middle of the hull stays within `drift` of its center.
+pub data Disk { velocity: Vector, drift: F64 }
+
 // The legs run from time 0 to the end of the look-ahead period, each starting as the last one ends.
-pub data Track { hull: Hull, legs: List<Leg> } where legs.size > 0
+pub data Track { hull: Hull, legs: List<Leg>, disks: List<Disk> }
+  where legs.size > 0 and disks.size == legs.size
 
 // A stretch of time in which the heading or the speed changes by `rate` each second.
 pub data Ramp { start: F64 = 0.0, end: F64 = 0.0, rate: F64 = 0.0 }
@@ -84,7 +89,23 @@ inline fn alternate_terms(from: Int, x: F64) -> F64 {
 
 pub inline fn Leg.speed_at(self, time: F64) -> F64 { @speed + @acceleration * (time - @start) }
 
-// Follows a motion, and keeps the part from time 0 to `horizon`.
+// The disk follows the leg's chord. A point whose acceleration is at most A strays from its chord
+// by at most A * t^2 / 8.
+fn Leg.disk(self) -> Disk {
+  seconds = @end - @start
+  acceleration = @acceleration.abs() + max(@speed, @speed_at(@end)) * @turn_rate.abs()
+  run = Leg { ..self, pose: Pose { ..@pose, position: vec2(0.0, 0.0) } }.pose_at(@end).position
+  Disk { velocity: run / seconds, drift: acceleration * seconds * seconds / 8.0 }
+}
+
+fn Track.new(hull: Hull, take legs: List<Leg>) -> Track {
+  require legs.size > 0
+
+  disks = legs.map(leg => leg.disk())
+  Track { hull, legs, disks }
+}
+
+// Follows a motion, and keeps the part from time 0 to `horizon`, which is after 0.
 pub fn Track.of_motion(hull: Hull, motion: Motion, horizon: F64) -> Track {
   var legs = List<Leg>()
   var leg = Leg { start: motion.time, end: motion.time, pose: motion.pose, speed: motion.speed }
@@ -104,14 +125,14 @@ pub fn Track.of_motion(hull: Hull, motion: Motion, horizon: F64) -> Track {
   }
 
   legs.push(leg)
-  Track { hull, legs }
+  Track.new(hull, legs)
 }
 
 // A fixed segment, which may be a single point.
 pub fn Track.of_segment(from: Vector, to: Vector, horizon: F64) -> Track {
   pose = Pose { position: (from + to) / 2.0, heading: (to - from).normalize() else vec2(1.0, 0.0) }
   hull = Hull { half_length: (to - from).length() / 2.0, radius: 0.0 }
-  Track { hull, legs: [Leg { start: 0.0, end: horizon, pose, speed: 0.0 }] }
+  Track.new(hull, [Leg { start: 0.0, end: horizon, pose, speed: 0.0 }])
 }
 
 fn Ramp.rate_at(self, time: F64) -> F64 {
