@@ -2,8 +2,9 @@
 //
 // Time is cut into spans in which both hulls keep to one leg. keels.nearest is exact for a span of
 // steady motion, and `chord_error` bounds how wrong it can be for any other, so each span gives a
-// floor and a ceiling for the gap. A span is halved while its floor is too far below the lowest
-// ceiling. Nothing is sampled, so no pass is brief enough to be missed.
+// floor and a ceiling for the gap. While a span's floor is too far below the lowest ceiling, it's
+// cut into eight slices, which then have a lane each. Nothing is sampled, so no pass is brief
+// enough to be missed.
 
 import vectors { vec2 }
 import ./keels { Sweep, greater, lesser, tie }
@@ -48,9 +49,14 @@ data LegRow {
 // One of a block's leg rows, against one leg of another track.
 data Pairing { row: Int, other: Int, leg: Int }
 
-// A span of time in each lane, and a floor under the gap in it. The floor is infinite in a lane
-// whose two legs have no time in common.
-data Span { start: Row, end: Row, floor: Row }
+// A span of time, and a floor under the gap in it.
+data Span { start: F64, end: F64, floor: F64 }
+
+// A span in each lane. The floor is infinite in a lane whose two legs have no time in common.
+data SpanRow { start: Row, end: Row, floor: Row }
+
+// In each lane's span, the gap is at least `floor`, and at `time` it's at most `ceiling`.
+data Estimates { floor: Row, ceiling: Row, time: Row }
 
 // What's known so far. The gap is at least `floor` in all the spans that are finished with, and the
 // gap to `other` at `time` is at most `ceiling`.
@@ -130,23 +136,36 @@ pub simd fn Block.approaches(self, others: [Track], padding: F64 = 0.0) -> [Appr
     other: [0; lanes],
   }
 
-  var pending = Deque<(Pairing, Span)>()
+  var pending = Deque<(Lane, Pairing, Span)>()
   (candidates, limit) = @screen(others, padding)
-  for (pairing, screened) in candidates {
-    if not screened.reaches(limit) { continue }
-    var span = screened
-    span.measure(self, others, pairing, padding, edit bounds)
-    if not bounds.settle(span) { pending.push_back((pairing, span)) }
+  for (pairing, spans) in candidates {
+    if not spans.reaches(limit) { continue }
+    (hull, leg) = pairing.other_leg(others, padding)
+    estimates = estimate_lanes(@legs[pairing.row], hull, leg, spans)
+    for k in 0..lanes {
+      bounds.offer(k, estimates.ceiling[k], estimates.time[k], pairing.other)
+    }
+
+    for k in 0..lanes {
+      span = Span { start: spans.start[k], end: spans.end[k], floor: estimates.floor[k] }
+      if not bounds.settle(k, span) { pending.push_back((k, pairing, span)) }
+    }
   }
 
   // Breadth first, so that the ceilings have come down before any span is followed far.
-  while pending.pop_front() is some((pairing, span)) {
-    if bounds.settle(span) { continue }
-    var halves = span.halves()
-    for edit half in halves { half.measure(self, others, pairing, padding, edit bounds) }
-    put_lower_first(edit halves)
-    for half in halves {
-      if not bounds.settle(half) { pending.push_back((pairing, half)) }
+  while pending.pop_front() is some((lane, pairing, span)) {
+    if bounds.settle(lane, span) { continue }
+    row = @legs[pairing.row]
+    (hull, leg) = pairing.other_leg(others, padding)
+    slices = span.slices()
+    estimates = estimate_slices(row.hull(lane), row.leg(lane), hull, leg, slices)
+    for k in 0..lanes {
+      bounds.offer(lane, estimates.ceiling[k], estimates.time[k], pairing.other)
+    }
+
+    for k in 0..lanes {
+      slice = Span { start: slices.start[k], end: slices.end[k], floor: estimates.floor[k] }
+      if not bounds.settle(lane, slice) { pending.push_back((lane, pairing, slice)) }
     }
   }
 
@@ -160,27 +179,27 @@ pub simd fn Block.approaches(self, others: [Track], padding: F64 = 0.0) -> [Appr
 
 // A quick first pass, on each leg's disk. Returns the spans that may hold a closest approach, and a
 // limit that each lane's least gap doesn't exceed.
-inline fn Block.screen(self, others: [Track], padding: F64) -> (List<(Pairing, Span)>, Row) {
-  var candidates = List<(Pairing, Span)>(), limit = [far; lanes]
+inline fn Block.screen(self, others: [Track], padding: F64) -> (List<(Pairing, SpanRow)>, Row) {
+  var candidates = List<(Pairing, SpanRow)>(), limit = [far; lanes]
   for other, track in others {
     hull = track.hull
     for leg_index, leg in track.legs {
       disk = track.disks[leg_index]
       for row_index, row in @legs {
-        var span = Span { start: row.start, end: row.end, floor: [far; lanes] }
+        var spans = SpanRow { start: row.start, end: row.end, floor: [far; lanes] }
         for k in 0..lanes {
           (start, end) = (greater(row.start[k], leg.start), lesser(row.end[k], leg.end))
           apart = between_centers(row.leg(k), row.disk(k), leg, disk, start, end)
           gap = if start <= end { apart - row.radius[k] - (hull.radius + padding) } else { far }
           drift = row.drift[k] + (disk.drift + tie)
-          span.start[k] = start
-          span.end[k] = end
-          span.floor[k] = greater(gap - drift - row.half_length[k] - hull.half_length, 0.0)
+          spans.start[k] = start
+          spans.end[k] = end
+          spans.floor[k] = greater(gap - drift - row.half_length[k] - hull.half_length, 0.0)
           limit[k] = lesser(limit[k], greater(gap + drift, 0.0))
         }
 
-        if span.reaches(limit) {
-          candidates.push((Pairing { row: row_index, other, leg: leg_index }, span))
+        if spans.reaches(limit) {
+          candidates.push((Pairing { row: row_index, other, leg: leg_index }, spans))
         }
       }
     }
@@ -199,7 +218,7 @@ inline fn between_centers(a: Leg, a_disk: Disk, b: Leg, b_disk: Disk, start: F64
   (offset + velocity * lesser(greater(closest_after, 0.0), end - start)).length()
 }
 
-inline fn Span.reaches(self, limit: Row) -> Bool {
+inline fn SpanRow.reaches(self, limit: Row) -> Bool {
   var found: u64 = 0
   for k in 0..lanes {
     found |= if @floor[k] <= limit[k] { u64(1) << k } else { 0 }
@@ -208,73 +227,77 @@ inline fn Span.reaches(self, limit: Row) -> Bool {
   found != 0
 }
 
-inline fn Span.halves(self) -> [Span; 2] {
-  var middle = [0.0; lanes]
-  for k in 0..lanes { middle[k] = (@start[k] + @end[k]) * 0.5 }
-  [Span { ..self, end: middle }, Span { ..self, start: middle }]
+inline fn Pairing.other_leg(self, others: [Track], padding: F64) -> (Hull, Leg) {
+  track = others[@other]
+  (Hull { ..track.hull, radius: track.hull.radius + padding }, track.legs[@leg])
 }
 
-// Gathers each lane's more promising half into one span, so that the other can usually be dropped.
-inline fn put_lower_first(edit halves: [Span; 2]) {
-  (early, late) = (halves[0], halves[1])
+inline fn Span.slices(self) -> SpanRow {
+  var slices = SpanRow { start: [0.0; lanes], end: [0.0; lanes], floor: [@floor; lanes] }
+  width = (@end - @start) / F64(lanes)
   for k in 0..lanes {
-    swaps = late.floor[k] < early.floor[k]
-    halves[0].start[k] = if swaps { late.start[k] } else { early.start[k] }
-    halves[1].start[k] = if swaps { early.start[k] } else { late.start[k] }
-    halves[0].end[k] = if swaps { late.end[k] } else { early.end[k] }
-    halves[1].end[k] = if swaps { early.end[k] } else { late.end[k] }
-    halves[0].floor[k] = lesser(early.floor[k], late.floor[k])
-    halves[1].floor[k] = greater(early.floor[k], late.floor[k])
+    slices.start[k] = @start + width * F64(k)
+    slices.end[k] = @start + width * F64(k + 1)
   }
+
+  slices
 }
 
-// Raises the span's floors and lowers the ceilings, as far as the keels' chords allow.
-simd fn Span.measure(
-  edit self,
-  block: Block,
-  others: [Track],
-  pairing: Pairing,
-  padding: F64,
-  edit bounds: Bounds,
-) {
-  row = block.legs[pairing.row]
-  other = pairing.other
-  leg = others[other].legs[pairing.leg]
-  hull = Hull { ..others[other].hull, radius: others[other].hull.radius + padding }
+// Notes that a lane's gap to `other` is at most `ceiling` at `time`.
+inline fn Bounds.offer(edit self, k: Lane, ceiling: F64, time: F64, other: Int) {
+  is_better = (ceiling < @ceiling[k] - tie) | ((ceiling < @ceiling[k] + tie) & (time < @time[k]))
+  @time[k] = if is_better { time } else { @time[k] }
+  @other[k] = if is_better { other } else { @other[k] }
+  @ceiling[k] = lesser(ceiling, @ceiling[k])
+}
+
+// Finishes with a span and returns true, unless it may hide a closer pass or an earlier contact
+// than the lane's best so far.
+inline fn Bounds.settle(edit self, k: Lane, span: Span) -> Bool {
+  may_be_closer = span.floor < @ceiling[k] - tolerance
+  may_touch_sooner =
+    span.floor == 0.0 and span.start < @time[k] and span.end - span.start > contact_resolution
+  if may_be_closer or may_touch_sooner { return false }
+  @floor[k] = lesser(@floor[k], span.floor)
+  true
+}
+
+simd fn estimate_lanes(row: LegRow, hull: Hull, leg: Leg, spans: SpanRow) -> Estimates {
+  estimate(k => (row.hull(k), row.leg(k)), hull, leg, spans)
+}
+
+simd fn estimate_slices(
+  own_hull: Hull,
+  own_leg: Leg,
+  hull: Hull,
+  leg: Leg,
+  slices: SpanRow,
+) -> Estimates {
+  estimate(_ => (own_hull, own_leg), hull, leg, slices)
+}
+
+inline fn estimate(
+  own: fn(Lane) -> (Hull, Leg),
+  hull: Hull,
+  leg: Leg,
+  spans: SpanRow,
+) -> Estimates {
+  var found = Estimates { floor: [far; lanes], ceiling: [far; lanes], time: [far; lanes] }
   for k in 0..lanes {
-    (start, end) = (@start[k], @end[k])
-    (own_hull, own_leg) = (row.hull(k), row.leg(k))
+    (start, end) = (spans.start[k], spans.end[k])
+    (own_hull, own_leg) = own(k)
     nearest = keels.nearest(sweep(own_hull, own_leg, start, end), sweep(hull, leg, start, end))
     gap = nearest.distance - own_hull.radius - hull.radius
     error = chord_error(own_hull, own_leg, hull, leg, start, end)
-    ceiling = if start <= end { greater(gap + error, 0.0) } else { far }
-    @floor[k] = if start <= end { greater(gap - error, @floor[k]) } else { far }
+    found.floor[k] = greater(gap - error, spans.floor[k])
+    found.ceiling[k] = if start <= end { greater(gap + error, 0.0) } else { far }
 
-    pins_contact = (ceiling == 0.0) & (end - start <= contact_resolution)
-    time = if pins_contact { start } else { start + (end - start) * nearest.fraction }
-    is_better = (ceiling < bounds.ceiling[k] - tie)
-      | ((ceiling < bounds.ceiling[k] + tie) & (time < bounds.time[k]))
-    bounds.time[k] = if is_better { time } else { bounds.time[k] }
-    bounds.other[k] = if is_better { other } else { bounds.other[k] }
-    bounds.ceiling[k] = lesser(ceiling, bounds.ceiling[k])
-  }
-}
-
-// Finishes with a span and returns true, unless in some lane it may hide a closer pass or an
-// earlier contact than the best so far.
-inline fn Bounds.settle(edit self, span: Span) -> Bool {
-  var open: u64 = 0
-  for k in 0..lanes {
-    may_be_closer = span.floor[k] < @ceiling[k] - tolerance
-    may_touch_sooner = (span.floor[k] == 0.0)
-      & (span.start[k] < @time[k])
-      & (span.end[k] - span.start[k] > contact_resolution)
-    open |= if may_be_closer | may_touch_sooner { u64(1) << k } else { 0 }
+    // A contact's time is rounded down, so that a warning is never late.
+    pins_contact = (gap + error <= 0.0) & (end - start <= contact_resolution)
+    found.time[k] = if pins_contact { start } else { start + (end - start) * nearest.fraction }
   }
 
-  if open != 0 { return false }
-  for k in 0..lanes { @floor[k] = lesser(@floor[k], span.floor[k]) }
-  true
+  found
 }
 
 inline fn sweep(hull: Hull, leg: Leg, start: F64, end: F64) -> Sweep {
