@@ -1,0 +1,88 @@
+// Inputs at the ends of the ranges that are accepted.
+
+import harbor { Fan, Point, Scene, Settings, Turn, Vessel, tolerance }
+import random { Rng }
+import ./samples { edge, now, random_vessel, settings }
+
+fn pick<T: Copy>(edit rng: Rng, choices: [T]) -> T { choices[rng.below(choices.size)] }
+
+fn extreme_coordinate(edit rng: Rng) -> F64 { pick(edit rng, [-1e8, 0.0, 1e-300, 500.0, 1e8]) }
+
+fn extreme_vessel(edit rng: Rng, id: Int, oldest: Duration) -> Vessel {
+  turns = List.filled_by(rng.below(3), _ => Turn {
+    starts_at: now + pick(edit rng, [-100_000_000h, -1us, 0s, 1us, 1h, 100_000_000h]),
+    degrees: pick(edit rng, [-360.0, 0.0, 1e-300, 360.0]),
+    rate: pick(edit rng, [0.001, 3600.0]),
+  })
+
+  Vessel {
+    id,
+    position: Point { east: extreme_coordinate(edit rng), north: extreme_coordinate(edit rng) },
+    reported_at: now - pick(edit rng, [0s, 0s, 1us, oldest]),
+    course: pick(edit rng, [0.0, 90.0, 45.0, -1e300]),
+    speed: pick(edit rng, [0.0, 1e-320, 1e-9, 1000.0]),
+    length: pick(edit rng, [0.01, 1e5]),
+    beam: pick(edit rng, [0.01, 1e5]),
+    turns,
+  }
+}
+
+fn expect_finite_answers(seed: Int, oldest: Duration) {
+  var rng = random.new(seed)
+  look_ahead = pick(edit rng, [1us, 10m, 168h])
+  vessels = List.filled_by(3, id => extreme_vessel(edit rng, id, oldest))
+  points = List.filled_by(2, _ => (extreme_coordinate(edit rng), extreme_coordinate(edit rng)))
+  scene = Scene.new(vessels, [edge(points)], Settings {
+    now,
+    look_ahead,
+    margin: pick(edit rng, [0.0, 1e8]),
+  })
+
+  for pair in scene.encounters() {
+    expect 0.0 <= pair.distance < 1e16 and 0s <= pair.closest_in <= look_ahead
+  }
+
+  fan = Fan {
+    course_changes: [pick(edit rng, [-360.0, 1e-300])],
+    speed_changes: [pick(edit rng, [-1000.0, 1e-300, 1000.0])],
+    turn_rate: pick(edit rng, [0.001, 3600.0]),
+    acceleration: pick(edit rng, [0.001, 1000.0]),
+  }
+
+  for trial in scene.chart(0, fan).trials {
+    expect trial.nearest is some(nearest)
+      and 0.0 <= nearest.distance < 1e16
+      and 0s <= nearest.closest_in <= look_ahead
+  }
+}
+
+test "extreme inputs get finite answers, within the look-ahead period" (seed: u8) {
+  set_time_limit(120s)
+  expect_finite_answers(seed, 24h)
+}
+
+// The search's work grows with the square root of a turning vessel's range. These are carried far
+// off the Earth, and can take seconds, so they get fewer seeds.
+test "so do reports that are thousands of years old" {
+  set_time_limit(120s)
+  expect_finite_answers(each(0..12), 100_000_000h)
+}
+
+fn distances_by_pair(vessels: [Vessel]) -> List<F64> {
+  encounters = Scene.new(vessels, [], settings).encounters()
+  encounters.sorted_by(pair => (pair.first.id, pair.second.id)).map(pair => pair.distance)
+}
+
+test "distances don't depend on the grid's origin or the order of the vessels" (seed: u32) {
+  var rng = random.new(seed)
+  vessels = List.filled_by(12, id => random_vessel(edit rng, id, 2000.0))
+  moved = vessels.reversed().map(vessel => {
+    Vessel {
+      ..vessel,
+      position: Point { east: vessel.position.east + 9.9e7, north: vessel.position.north - 9.9e7 },
+    }
+  })
+
+  expected = distances_by_pair(vessels)
+  for i, distance in distances_by_pair(moved) { expect distance.is_near(expected[i], tolerance) }
+}
