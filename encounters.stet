@@ -17,11 +17,25 @@ pub data Encounter {
 // Every pair of vessels, once. Those that lose the margin come first, by how soon they do. Ties,
 // and the pairs that keep it, go by distance.
 pub fn Scene.encounters(self) -> List<Encounter> {
+  claim every pair in result { pair.is_among(@plots) }
+  claim has_no_repeats(result) and 2 * result.size == @plots.size * (@plots.size - 1)
+  claim is_by_urgency(result)
+
   tracks = @plots.map(plot => plot.track)
   blocks = tracks.chunks(lanes).map(chunk => Block.new(chunk))
   var encounters = List<Encounter>()
   for later, plot in @plots {
+    invariant has_no_repeats(encounters) and 2 * encounters.size == later * (later - 1)
+    invariant every pair in encounters { pair.is_among(@plots[..later]) }
+
+    spec before = encounters.size
     for earlier, pass in passes(blocks, later, tracks[later..later + 1], @settings) {
+      invariant encounters.size == before + earlier and has_no_repeats(encounters)
+      invariant every i in 0..before { encounters[i].is_among(@plots[..later]) }
+      invariant every i in before..encounters.size {
+        encounters[i].is_between(@plots[i - before].target, plot.target)
+      }
+
       encounters.push(Encounter.new(@plots[earlier].target, plot.target, pass))
     }
   }
@@ -35,10 +49,14 @@ data Pass { distance: F64, closest_at: F64, margin_lost_at: F64? }
 
 // How `other`, a single track, passes each of the first `count` tracks in the blocks.
 fn passes(blocks: [Block], count: Size, other: [Track], settings: Settings) -> List<Pass> {
+  claim result.size == count
+
   var passes = List<Pass>()
-  for block in blocks[..count.ceil_div(lanes)] {
+  for index, block in blocks[..count.ceil_div(lanes)] {
+    invariant passes.size == min(index * lanes, count)
+
     closest = block.approaches(other)
-    wanted = closest.first_items(count - passes.size)
+    wanted = closest.first_items(count - index * lanes)
 
     // The margin is lost when a hull that has been grown by the margin first touches the other.
     is_clear = wanted.all(approach => settings.keeps_margin(approach.distance))
@@ -62,6 +80,8 @@ fn passes(blocks: [Block], count: Size, other: [Track], settings: Settings) -> L
 }
 
 fn Encounter.new(a: Target, b: Target, pass: Pass) -> Encounter {
+  claim if a.id != b.id { result.is_between(a, b) }
+
   Encounter {
     first: if a.id < b.id { a } else { b },
     second: if a.id < b.id { b } else { a },
@@ -73,6 +93,39 @@ fn Encounter.new(a: Target, b: Target, pass: Pass) -> Encounter {
 
 // Two stable sorts, with the key that matters most last.
 fn sort_by_urgency(edit encounters: List<Encounter>) {
+  claim is_permutation(encounters, old encounters) and is_by_urgency(encounters)
+
   encounters.sort_by(encounter => encounter.distance)
   encounters.sort_by_int(encounter => encounter.margin_lost_in?.micros() else Int.max_value())
+}
+
+// The claims above are written in these terms. Targets are compared with their stale flags.
+
+spec fn Encounter.is_between(self, a: Target, b: Target) -> Bool {
+  @first.id < @second.id and ((@first == a and @second == b) or (@first == b and @second == a))
+}
+
+spec fn Encounter.is_among(self, plots: [Plot]) -> Bool {
+  @first.id < @second.id
+    and (any plot in plots { plot.target == @first })
+    and any plot in plots { plot.target == @second }
+}
+
+spec fn has_no_repeats(pairs: [Encounter]) -> Bool {
+  every i in 0..pairs.size {
+    every j in 0..i {
+      pairs[i].first.id != pairs[j].first.id or pairs[i].second.id != pairs[j].second.id
+    }
+  }
+}
+
+// Whatever is listed before a pair that loses the margin loses it too, and no later.
+spec fn is_by_urgency(pairs: [Encounter]) -> Bool {
+  every i in 0..pairs.size {
+    every j in 0..i {
+      if pairs[i].margin_lost_in is some(time) {
+        pairs[j].margin_lost_in is some(sooner) and sooner <= time
+      }
+    }
+  }
 }

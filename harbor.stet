@@ -20,6 +20,9 @@ pub data Target { id: Int, is_stale: Bool }
 
 // The traffic and the channel at one moment, checked and projected over the look-ahead period.
 pub type Scene { plots: List<Plot>, edges: List<Edge>, settings: Settings }
+  claim every i in 0..@plots.size {
+    every j in 0..i { @plots[i].target.id != @plots[j].target.id }
+  }
 
 // A vessel's predicted track, and the plan that it came from.
 data Plot { target: Target, knots: F64, orders: List<Order>, track: Track }
@@ -31,6 +34,24 @@ const meters_per_second_per_knot = 1852.0 / 3600.0
 const rounding_allowance = 0.001
 
 pub fn Scene.new(vessels: [Vessel], edges: [Edge], settings: Settings) -> Scene fails Problem {
+  // The scene has just the vessels that it was given, each flagged exactly if her report is too
+  // old.
+  claim if succeeds {
+    every vessel in vessels {
+      any plot in result.plots { stands_for(plot.target, vessel, settings) }
+    }
+  }
+
+  claim if succeeds {
+    every plot in result.plots {
+      any vessel in vessels { stands_for(plot.target, vessel, settings) }
+    }
+  }
+
+  claim if succeeds {
+    result.plots.size == vessels.size and identical(result.settings, settings)
+  }
+
   settings.validate()
   for index, edge in edges { edge.validate(index) }
   var plots = List<Plot>(), ids = Set<Int>()
@@ -46,8 +67,17 @@ pub fn Scene.new(vessels: [Vessel], edges: [Edge], settings: Settings) -> Scene 
   Scene { plots, edges, settings }
 }
 
+spec fn stands_for(target: Target, vessel: Vessel, settings: Settings) -> Bool {
+  target.id == vessel.id
+    and target.is_stale == (settings.now - vessel.reported_at > settings.stale_after)
+}
+
 // The ids of the vessels whose positions are older than `stale_after`, in ascending order.
 pub fn Scene.stale_ids(self) -> List<Int> {
+  claim every plot in @plots {
+    if plot.target.is_stale { result.has(plot.target.id) }
+  }
+
   var ids = List<Int>()
   for plot in @plots {
     if plot.target.is_stale { ids.push(plot.target.id) }
@@ -90,7 +120,11 @@ fn helm_order(time: F64, degrees_to_starboard: F64, degrees_per_minute: F64) -> 
 
 fn Point.vector(self) -> Vector { vec2(@east, @north) }
 
-fn Settings.keeps_margin(self, distance: F64) -> Bool { distance >= @margin + rounding_allowance }
+fn Settings.keeps_margin(self, distance: F64) -> Bool {
+  claim if result { distance >= @margin }
+
+  distance - @margin >= rounding_allowance
+}
 
 fn duration(seconds: F64) -> Duration {
   Duration.from_float_seconds(seconds) else panic("an approach is within the look-ahead period")

@@ -33,6 +33,16 @@ pub type Chart {
 // Tries each maneuver for the ship that has this id. It starts now, and the other vessels keep to
 // their plans.
 pub fn Scene.chart(self, id: Int, fan: Fan) -> Chart fails Problem {
+  claim if succeeds {
+    every plot in @plots {
+      if plot.target.is_stale { result.stale_ids.has(plot.target.id) }
+    }
+  }
+
+  claim if succeeds {
+    every trial in result.trials { trial.respects(@settings.margin) }
+  }
+
   own = @plots.first_where(plot => plot.target.id == id) else fail :unknown_id(id)
   fan.validate()
   course_changes = axis(fan.course_changes)
@@ -42,9 +52,13 @@ pub fn Scene.chart(self, id: Int, fan: Fan) -> Chart fails Problem {
   horizon = @settings.look_ahead.float_seconds()
   var trials = List<Trial>()
   for batch in maneuvers.chunks(lanes) {
+    invariant every trial in trials { trial.respects(@settings.margin) }
+
     tracks = batch.map(((degrees, knots)) => own.trial_track(degrees, knots, fan, horizon))
     approaches = Block.new(tracks).approaches(hazard_tracks)
     for k, (course_change, speed_change) in batch {
+      invariant every trial in trials { trial.respects(@settings.margin) }
+
       nearest: Clearance? = if hazards.is_empty() {
         none
       } else {
@@ -58,6 +72,10 @@ pub fn Scene.chart(self, id: Int, fan: Fan) -> Chart fails Problem {
   }
 
   Chart { course_changes, speed_changes, trials, stale_ids: @stale_ids() }
+}
+
+spec fn Trial.respects(self, margin: F64) -> Bool {
+  if @is_clear and @nearest is some(nearest) { nearest.distance >= margin } else { true }
 }
 
 fn axis(changes: [F64]) -> List<F64> {
