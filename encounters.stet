@@ -26,6 +26,8 @@ pub fn Scene.encounters(self) -> List<Encounter> {
   var encounters = List<Encounter>()
   for later, plot in @plots {
     invariant has_no_repeats(encounters) and 2 * encounters.size == later * (later - 1)
+
+    // No pair so far has this vessel in it, so the pairs that she adds are all new.
     invariant every pair in encounters { pair.is_among(@plots[..later]) }
 
     spec before = encounters.size

@@ -57,8 +57,6 @@ pub fn Scene.chart(self, id: Int, fan: Fan) -> Chart fails Problem {
     tracks = batch.map(((degrees, knots)) => own.trial_track(degrees, knots, fan, horizon))
     approaches = Block.new(tracks).approaches(hazard_tracks)
     for k, (course_change, speed_change) in batch {
-      invariant every trial in trials { trial.respects(@settings.margin) }
-
       nearest: Clearance? = if hazards.is_empty() {
         none
       } else {

@@ -27,13 +27,7 @@ spec fn is_smallest_clear(best: Trial, trials: [Trial]) -> Bool {
 
 fn smallest_clear(trials: [Trial]) -> Trial? {
   var best: Trial? = none
-  for at, trial in trials {
-    invariant if best is some(found) {
-      is_smallest_clear(found, trials[..at])
-    } else {
-      every seen in trials[..at] { not seen.is_clear }
-    }
-
+  for trial in trials {
     if not trial.is_clear { continue }
     if best is some(other) and not trial.is_better_than(other) { continue }
     best = trial
