@@ -13,3 +13,14 @@ SPEC.md leaves these open. Each has the answer that the package gives today.
 3. Each pair of vessels is listed once, with the most urgent first.
 4. A stale position is always flagged.
 5. Distances match a plain version's within the tolerance, and never promise more room than there is.
+
+## Other rules
+- A hull is everything within half a beam of a keel as long as the vessel. That covers a square bow's corners, and so reaches half a beam past the bow and the stern.
+- A vessel points along her course and turns about her middle, at a steady rate, even if she's stopped.
+- A turn that's ordered during another adds to what's left of it, and sets the rate for both. A trial's course change is such an order.
+- If a trial changes her speed, a planned turn starts after the same distance run, or never if she stops short. If she's slower as it starts, its rate is lower in proportion.
+- A margin has to be kept by a millimeter. So in a turn or a change of speed, a pass up to about 5 cm outside the margin may count as losing it.
+- A ship that's already inside the margin has no clear trial, even if she's drawing away.
+- An edge has no inside or outside. It's kept clear of from either side.
+- The time of a first touch, or of losing the margin, may be up to 0.1 s early. Any other time of closest approach is one at which the gap is within the tolerance of its least. For steady vessels, it's the earliest at which it's least.
+- A report from after `now` is refused, as are a repeated id, an edge with no points, a look-ahead of 0 or of over a week, and a number outside its range in inputs.stet.
