@@ -17,12 +17,11 @@ pub data Encounter {
 // Every pair of vessels, once. Those that lose the margin come first, by how soon they do. Ties,
 // and the pairs that keep it, go by distance.
 pub fn Scene.encounters(self) -> List<Encounter> {
-  claim every pair in result { pair.is_among(@plots) }
-  claim has_no_repeats(result) and 2 * result.size == @plots.size * (@plots.size - 1)
-  claim is_by_urgency(result)
+  tested claim every pair in result { pair.is_among(@plots) }
+  tested claim has_no_repeats(result) and 2 * result.size == @plots.size * (@plots.size - 1)
+  tested claim is_by_urgency(result)
 
   tracks = @plots.map(plot => plot.track)
-  blocks = tracks.chunks(lanes).map(chunk => Block.new(chunk))
   var encounters = List<Encounter>()
   for later, plot in @plots {
     invariant has_no_repeats(encounters) and 2 * encounters.size == later * (later - 1)
@@ -31,7 +30,7 @@ pub fn Scene.encounters(self) -> List<Encounter> {
     invariant every pair in encounters { pair.is_among(@plots[..later]) }
 
     spec before = encounters.size
-    for earlier, pass in passes(blocks, later, tracks[later..later + 1], @settings) {
+    for earlier, pass in passes(tracks, later, @settings) {
       invariant encounters.size == before + earlier and has_no_repeats(encounters)
       invariant every i in 0..before { encounters[i].is_among(@plots[..later]) }
       invariant every i in before..encounters.size {
@@ -49,36 +48,21 @@ pub fn Scene.encounters(self) -> List<Encounter> {
 // An encounter's numbers, with its times in seconds.
 data Pass { distance: F64, closest_at: F64, margin_lost_at: F64? }
 
-// How `other`, a single track, passes each of the first `count` tracks in the blocks.
-fn passes(blocks: [Block], count: Size, other: [Track], settings: Settings) -> List<Pass> {
-  claim result.size == count
+// How the track at `later` passes each one before it.
+fn passes(tracks: [Track], later: Size, settings: Settings) -> List<Pass> {
+  tested claim result.size == later
 
-  var passes = List<Pass>()
-  for index, block in blocks[..count.ceil_div(lanes)] {
-    invariant passes.size == min(index * lanes, count)
-
-    closest = block.approaches(other)
-    wanted = closest.first_items(count - index * lanes)
+  horizon = settings.look_ahead.float_seconds()
+  pairs.approaches(tracks, later, horizon).map(approach => {
+    var pass = Pass { distance: approach.distance, closest_at: approach.time, margin_lost_at: none }
+    if settings.keeps_margin(approach.distance) { return pass }
 
     // The margin is lost when a hull that has been grown by the margin first touches the other.
-    is_clear = wanted.all(approach => settings.keeps_margin(approach.distance))
-    grown = if is_clear {
-      closest
-    } else {
-      block.approaches(other, settings.margin + rounding_allowance)
-    }
-
-    for k, approach in wanted {
-      lost_at = min(grown[k].time, approach.time)
-      passes.push(Pass {
-        distance: approach.distance,
-        closest_at: approach.time,
-        margin_lost_at: if settings.keeps_margin(approach.distance) { none } else { lost_at },
-      })
-    }
-  }
-
-  passes
+    pair = [tracks[approach.other], tracks[later]]
+    grown = pairs.approaches(pair, 1, horizon, settings.margin + rounding_allowance)
+    pass.margin_lost_at = min(grown[0].time, approach.time)
+    pass
+  })
 }
 
 fn Encounter.new(a: Target, b: Target, pass: Pass) -> Encounter {
@@ -113,20 +97,20 @@ spec fn Encounter.is_among(self, plots: [Plot]) -> Bool {
     and any plot in plots { plot.target == @second }
 }
 
-spec fn has_no_repeats(pairs: [Encounter]) -> Bool {
-  every i in 0..pairs.size {
+spec fn has_no_repeats(listed: [Encounter]) -> Bool {
+  every i in 0..listed.size {
     every j in 0..i {
-      pairs[i].first.id != pairs[j].first.id or pairs[i].second.id != pairs[j].second.id
+      listed[i].first.id != listed[j].first.id or listed[i].second.id != listed[j].second.id
     }
   }
 }
 
 // Whatever is listed before a pair that loses the margin loses it too, and no later.
-spec fn is_by_urgency(pairs: [Encounter]) -> Bool {
-  every i in 0..pairs.size {
+spec fn is_by_urgency(listed: [Encounter]) -> Bool {
+  every i in 0..listed.size {
     every j in 0..i {
-      if pairs[i].margin_lost_in is some(time) {
-        pairs[j].margin_lost_in is some(sooner) and sooner <= time
+      if listed[i].margin_lost_in is some(time) {
+        listed[j].margin_lost_in is some(sooner) and sooner <= time
       }
     }
   }

@@ -9,6 +9,7 @@ part inputs, encounters, maneuvers, suggestion, drawing
 
 import vectors { vec2 }
 import ./geometry/helm { Order }
+import ./geometry/pairs
 import ./geometry/search { Block, lanes }
 import ./geometry/track { Hull, Motion, Pose, Ramp, Track, Vector }
 

@@ -5,7 +5,8 @@
 // where that hull's keel lies still on the x axis. Each end is taken to move along a chord there,
 // which is exact unless a hull is turning or changing speed.
 
-import vectors { vec2 }
+import vectors { Vec2, vec2 }
+import ./floats { cross, dot, greater, lesser, stepped, within }
 import ./track { Pose, Vector }
 
 // Distances that differ by less than this are equal, and the earlier one is chosen. Otherwise
@@ -42,15 +43,6 @@ pub inline fn nearest(a: Sweep, b: Sweep) -> Nearest {
   }
 }
 
-// One instruction each, where `min` and `max` take several to handle NaNs, which can't occur here.
-pub inline fn lesser(a: F64, b: F64) -> F64 {
-  if a < b { a } else { b }
-}
-
-pub inline fn greater(a: F64, b: F64) -> F64 {
-  if a > b { a } else { b }
-}
-
 inline fn Candidate.fraction_within(self, squared_limit: F64) -> F64 {
   if @squared_distance <= squared_limit { @fraction } else { 1.0 }
 }
@@ -85,4 +77,49 @@ inline fn chord_to_keel(from: Vector, to: Vector, half_length: F64) -> Candidate
   point = from + step * fraction
   overhang = greater(point.x.abs() - half_length, 0.0)
   Candidate { squared_distance: overhang * overhang + point.y * point.y, fraction }
+}
+
+// `heading` is a unit vector.
+pub data Keel<T: Float> { heading: Vec2<T>, half_length: T }
+
+// The shortest vector from keel `b` to keel `a`, whose middle is at `offset` from b's. It starts at
+// a's nearest point to where their lines meet, and goes to the nearest on b, and back. If they're
+// parallel, any start will do.
+pub inline fn between<T: Float + Ordered>(offset: Vec2<T>, a: Keel<T>, b: Keel<T>) -> Vec2<T> {
+  cosine = dot(a.heading, b.heading)
+  meeting = a.limited(cross(b.heading, offset) / cross(a.heading, b.heading))
+  along_b = b.limited(meeting.mul_add(cosine, dot(offset, b.heading)))
+  along_a = a.limited(along_b.mul_add(cosine, -dot(offset, a.heading)))
+  stepped(stepped(offset, b.heading, -along_b), a.heading, along_a)
+}
+
+inline fn Keel.limited<T: Float + Ordered>(self, along: T) -> T {
+  within(along, -@half_length, @half_length)
+}
+
+// When two keels that don't turn are first nearest, as the offset changes steadily by `step`. It's
+// a fraction of the step, from 0 to 1. If they cross, it's any time at which they're crossed.
+//
+// The vectors between their points fill a parallelogram, whose nearest corner passes abeam of the
+// origin. The distance is convex in time, so a time outside the step is moved to its nearer end.
+pub inline fn nearest_fraction(offset: Vector, step: Vector, a: Keel<F64>, b: Keel<F64>) -> F64 {
+  side = within(cross(offset, step) / (width(a, step).abs() + width(b, step).abs()), -1.0, 1.0)
+  ahead = dot(offset, step) + lead(a, step, side) + lead(b, step, side)
+  squared_step = dot(step, step)
+  if squared_step > tie * tie { within(-ahead / squared_step, 0.0, 1.0) } else { 0.0 }
+}
+
+inline fn width(keel: Keel<F64>, step: Vector) -> F64 {
+  cross(step, keel.heading) * keel.half_length
+}
+
+// How far along `step` the keel's end on that side is. If both are as near, it's the leading one.
+inline fn lead(keel: Keel<F64>, step: Vector, side: F64) -> F64 {
+  (across, along) = (width(keel, step), dot(step, keel.heading) * keel.half_length)
+  is_parallel = across * across <= dot(step, step) * (tie * tie / 16.0)
+  if is_parallel {
+    along.abs()
+  } else {
+    along * if across < 0.0 { -side } else { side }
+  }
 }

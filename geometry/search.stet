@@ -7,7 +7,8 @@
 // enough to be missed.
 
 import vectors { vec2 }
-import ./keels { Sweep, greater, lesser, tie }
+import ./floats { greater, lesser }
+import ./keels { Sweep, tie }
 import ./track { Disk, Hull, Leg, Pose, Track }
 
 // How far below the true gap a distance may be.

@@ -5,6 +5,7 @@
 
 import math { pi }
 import vectors { Vec2, vec2 }
+import ./floats { greater, rotated, stepped }
 
 pub type Vector = Vec2<F64>
 
@@ -59,21 +60,25 @@ fn inverse_factorials() -> [F64; 18] {
   terms
 }
 
+pub inline fn Leg.pose_at(self, time: F64) -> Pose {
+  (run, heading) = @progress(time)
+  Pose { position: @pose.position + run, heading }
+}
+
+// How far she has moved since the leg began, and her heading.
+//
 // Treats vectors as complex numbers, with z = i * angle. One series, for (e^z - 1 - z) / z^2, then
 // gives the rotation and both integrals of the motion. It has no branch or division, so it
 // vectorizes, and a straight leg needs no special case.
-pub inline fn Leg.pose_at(self, time: F64) -> Pose {
+pub inline fn Leg.progress(self, time: F64) -> (Vector, Vector) {
   elapsed = time - @start
   angle = @turn_rate * elapsed
   z_squared = -angle * angle
   second = vec2(alternate_terms(0, z_squared), angle * alternate_terms(1, z_squared))
-  first = vec2(1.0 - angle * second.y, angle * second.x)
-  rotation = vec2(1.0 - angle * first.y, angle * first.x)
-  run = (first * @speed + (first - second) * (@acceleration * elapsed)) * elapsed
-  Pose {
-    position: @pose.position + run.rotate(@pose.heading),
-    heading: rotation.rotate(@pose.heading),
-  }
+  first = vec2((-angle).mul_add(second.y, 1.0), angle * second.x)
+  rotation = vec2((-angle).mul_add(first.y, 1.0), angle * first.x)
+  run = stepped(first * @speed, first - second, @acceleration * elapsed) * elapsed
+  (rotated(run, @pose.heading), rotated(rotation, @pose.heading))
 }
 
 // The polynomial in x whose coefficients are every other term of the series.
@@ -82,16 +87,39 @@ inline fn alternate_terms(from: Int, x: F64) -> F64 {
 
   x2 = x * x
   x4 = x2 * x2
-  low = series[from] + series[from + 2] * x + (series[from + 4] + series[from + 6] * x) * x2
-  high = series[from + 8] + series[from + 10] * x + (series[from + 12] + series[from + 14] * x) * x2
-  low + (high + series[from + 16] * x4) * x4
+  low = two_terms(from + 4, x).mul_add(x2, two_terms(from, x))
+  high = two_terms(from + 12, x).mul_add(x2, two_terms(from + 8, x))
+  series[from + 16].mul_add(x4, high).mul_add(x4, low)
 }
+
+inline fn two_terms(from: Int, x: F64) -> F64 { series[from + 2].mul_add(x, series[from]) }
 
 pub inline fn Leg.speed_at(self, time: F64) -> F64 { @speed + @acceleration * (time - @start) }
 
+pub inline fn Leg.is_steady(self) -> Bool { (@turn_rate == 0.0) & (@acceleration == 0.0) }
+
+// The most acceleration that any point of a keel has between two times.
+pub inline fn Leg.most_acceleration(self, half_length: F64, from: F64, to: F64) -> F64 {
+  rate = @turn_rate.abs()
+  speed = greater(@speed_at(from), @speed_at(to)).abs()
+  half_length.mul_add(rate, speed).mul_add(rate, @acceleration.abs())
+}
+
+// The index of the leg that `time` is in. Where two meet, it's the later.
+pub inline fn leg_at(legs: [Leg], time: F64) -> Int {
+  var first = 0, count = legs.size
+  while count > 1 {
+    half = count >> 1
+    first += half * Int(legs[first + half].start <= time)
+    count -= half
+  }
+
+  first
+}
+
 // The disk follows the leg's chord. A point whose acceleration is at most A strays from its chord
 // by at most A * t^2 / 8.
-fn Leg.disk(self) -> Disk {
+simd fn Leg.disk(self) -> Disk {
   seconds = @end - @start
   acceleration = @acceleration.abs() + max(@speed, @speed_at(@end)) * @turn_rate.abs()
   run = Leg { ..self, pose: Pose { ..@pose, position: vec2(0.0, 0.0) } }.pose_at(@end).position
@@ -106,7 +134,7 @@ fn Track.new(hull: Hull, take legs: List<Leg>) -> Track {
 }
 
 // Follows a motion, and keeps the part from time 0 to `horizon`, which is after 0.
-pub fn Track.of_motion(hull: Hull, motion: Motion, horizon: F64) -> Track {
+pub simd fn Track.of_motion(hull: Hull, motion: Motion, horizon: F64) -> Track {
   var legs = List<Leg>()
   var leg = Leg { start: motion.time, end: motion.time, pose: motion.pose, speed: motion.speed }
   for end in motion.leg_ends(horizon) {

@@ -1,0 +1,142 @@
+// Finds closest approaches, for many questions at once.
+//
+// Spans of time wait in a queue, one in each vector lane, whichever question they're for. Each span
+// gives a floor and a ceiling for the gap. While its floor is too far below the question's lowest
+// ceiling, or it may hide an earlier contact, its halves go back in the queue.
+
+import ./floats { greater, lesser }
+import ./keels { tie }
+import ./spans { EstimateRow, Half, Span, SpanRow, Sweep, contact_resolution, lanes }
+import ./track { Hull, Leg }
+
+// How far below the true gap a distance may be.
+pub const tolerance = 0.05
+
+// Hulls that overlap by less than this, and only for an instant, may not count as a first touch.
+const graze = 1e-4
+
+// A span this short isn't cut. No hull moves a millimeter in it.
+const instant = 1e-8
+
+// Enough spans to keep the vector units busy, and few enough to stay in the fastest cache.
+const batch = 8 * lanes
+
+// The gap is at least `distance` in all the spans that are finished with, and the gap to `other` at
+// `time` is at most `ceiling`. Once they all are, the two are within the tolerance. If the hulls
+// overlap, the distance is 0 and the time is when they first touch.
+pub data Approach {
+  distance: F64 = F64.infinity(),
+  ceiling: F64 = F64.infinity(),
+  time: F64 = F64.infinity(),
+  other: Int = 0,
+}
+
+// A hull, and its legs in order.
+pub data Path { hull: Hull, legs: [Leg] }
+
+// Which of the solver's approaches a span is for, and the caller's number for what's approached.
+pub data Label { question: Int, other: Int }
+
+pub type Solver {
+  // One for each question. Push one to ask another, and read them after `finish`.
+  pub approaches: List<Approach> = [],
+  waiting: Queue = Queue {},
+  running: Queue = Queue {},
+  estimates: List<EstimateRow> = [],
+}
+
+// There's a label for each span. Any lanes after those hold leftovers.
+data Queue { labels: List<Label> = [], rows: List<SpanRow> = [] }
+
+pub fn Solver.new() -> Solver { Solver {} }
+
+// Has the question take account of the gap between two paths from `start` to `end`.
+pub inline fn Solver.add(edit self, label: Label, a: Path, b: Path, start: F64, end: F64) {
+  var i = track.leg_at(a.legs, start), j = track.leg_at(b.legs, start), from = start
+  loop {
+    (a_leg, b_leg) = (a.legs[i], b.legs[j])
+    to = lesser(lesser(a_leg.end, b_leg.end), end)
+    @waiting.push(label, Span {
+      a: Sweep { half_length: a.hull.half_length, leg: a_leg },
+      b: Sweep { half_length: b.hull.half_length, leg: b_leg },
+      radius: a.hull.radius + b.hull.radius,
+      start: from,
+      end: to,
+    })
+
+    while @waiting.labels.size >= batch { @run() }
+    if to == end { return }
+    (i, j, from) = (i + Int(a_leg.end == to), j + Int(b_leg.end == to), to)
+  }
+}
+
+pub fn Solver.finish(edit self) {
+  while not @waiting.labels.is_empty() { @run() }
+}
+
+simd fn Solver.run(edit self) {
+  swap(edit @waiting, edit @running)
+  @waiting.labels.clear()
+  row_count = @running.labels.size.ceil_div(lanes)
+  while @estimates.size < row_count { @estimates.push(EstimateRow.new()) }
+  spans.estimate(@running.rows[..row_count], edit @estimates[..row_count])
+
+  // All the ceilings come down before any span is cut.
+  for i, label in @running.labels {
+    found = @estimates[i / lanes]
+    @approaches[label.question].offer(found.ceiling[i % lanes], found.time[i % lanes], label.other)
+  }
+
+  for i, label in @running.labels {
+    found = @estimates[i / lanes]
+    edit approach = @approaches[label.question]
+    if approach.settle_clear(found.floor[i % lanes]) { continue }
+    span = @running.rows[i / lanes].get(i % lanes)
+    for half in found.halves(i % lanes, span) {
+      start = approach.settle(half, label.other) else continue
+      @waiting.push(label, Span { ..span, start, end: half.end })
+    }
+  }
+}
+
+inline fn Queue.push(edit self, label: Label, span: Span) {
+  at = @labels.size
+  if at == @rows.size * lanes { @rows.push(SpanRow.new()) }
+  @rows[at / lanes].put(at % lanes, span)
+  @labels.push(label)
+}
+
+// Notes that the gap to `other` is at most `ceiling` at `time`.
+inline fn Approach.offer(edit self, ceiling: F64, time: F64, other: Int) {
+  is_better = (ceiling < @ceiling - tie) | ((ceiling < @ceiling + tie) & (time < @time))
+  @time = if is_better { time } else { @time }
+  @other = if is_better { other } else { @other }
+  @ceiling = lesser(ceiling, @ceiling)
+}
+
+// Finishes with a span and returns true, if it has no contact and no pass much closer than the best
+// so far.
+inline fn Approach.settle_clear(edit self, floor: F64) -> Bool {
+  if floor <= 0.0 or floor < @ceiling - tolerance { return false }
+  @distance = lesser(@distance, floor)
+  true
+}
+
+// Finishes with as much of a half as it can, and returns the start of any that's left.
+inline fn Approach.settle(edit self, half: Half, other: Int) -> F64? {
+  if @settle_clear(half.floor) { return none }
+  if half.end - half.start > instant and half.start_gap > 0.0 {
+    if half.floor > 0.0 { return half.start }
+
+    // A contact's time is rounded down, so that a warning is never late.
+    touch = half.earliest_touch()
+    is_brief = half.end - touch <= contact_resolution
+    if is_brief and half.end_gap <= 0.0 { @offer(0.0, touch, other) }
+    has_touched = @ceiling == 0.0 and @time <= touch
+    only_grazes = is_brief and half.floor > -graze and @ceiling <= tolerance
+    if not (has_touched or only_grazes) { return touch }
+  }
+
+  @distance = lesser(@distance, greater(half.floor, 0.0))
+  none
+}
