@@ -128,13 +128,16 @@ inline fn Approach.settle(edit self, half: Half, other: Int) -> F64? {
   if half.end - half.start > instant and half.start_gap > 0.0 {
     if half.floor > 0.0 { return half.start }
 
+    // Until a contact is certain, the time before it may still hold the closest pass.
+    touches = @ceiling == 0.0
+    start = if touches { half.earliest_touch() } else { half.start }
+    is_brief = half.end - start <= contact_resolution
+
     // A contact's time is rounded down, so that a warning is never late.
-    touch = half.earliest_touch()
-    is_brief = half.end - touch <= contact_resolution
-    if is_brief and half.end_gap <= 0.0 { @offer(0.0, touch, other) }
-    has_touched = @ceiling == 0.0 and @time <= touch
+    if is_brief and half.end_gap <= 0.0 { @offer(0.0, start, other) }
+    has_touched = touches and @time <= start
     only_grazes = is_brief and half.floor > -graze and @ceiling <= tolerance
-    if not (has_touched or only_grazes) { return touch }
+    if not (has_touched or only_grazes) { return start }
   }
 
   @distance = lesser(@distance, greater(half.floor, 0.0))

@@ -89,3 +89,11 @@ test "padding finds when a margin is lost" {
 test "open water is infinitely clear" {
   expect approach(ship(0.0, 0.0, 5.0), []).distance == F64.infinity()
 }
+
+test "a near miss is measured even where a contact couldn't be ruled out at first" {
+  (angle, gap) = (each(0.0, 0.01, 0.05, 0.2, 0.5, 1.0), each(0.5, 5.0, 30.0))
+  range = 490.0 - gap
+  found =
+    approach(ship(0.0, 0.0, 5.0, 0.01), [post(range * angle.sin(), 500.0 - range * angle.cos())])
+  expect gap - tolerance <= found.distance <= gap + tie
+}
