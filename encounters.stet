@@ -21,7 +21,7 @@ pub fn Scene.encounters(self) -> List<Encounter> {
   tested claim has_no_repeats(result) and 2 * result.size == @plots.size * (@plots.size - 1)
   tested claim is_by_urgency(result)
 
-  tracks = @plots.map(plot => plot.track)
+  all_pairs = Pairs.new(@fleet)
   var encounters = List<Encounter>()
   for later, plot in @plots {
     invariant has_no_repeats(encounters) and 2 * encounters.size == later * (later - 1)
@@ -30,7 +30,7 @@ pub fn Scene.encounters(self) -> List<Encounter> {
     invariant every pair in encounters { pair.is_among(@plots[..later]) }
 
     spec before = encounters.size
-    for earlier, pass in passes(tracks, later, @settings) {
+    for earlier, pass in passes(all_pairs, later, @settings) {
       invariant encounters.size == before + earlier and has_no_repeats(encounters)
       invariant every i in 0..before { encounters[i].is_among(@plots[..later]) }
       invariant every i in before..encounters.size {
@@ -49,20 +49,23 @@ pub fn Scene.encounters(self) -> List<Encounter> {
 data Pass { distance: F64, closest_at: F64, margin_lost_at: F64? }
 
 // How the track at `later` passes each one before it.
-fn passes(tracks: [Track], later: Size, settings: Settings) -> List<Pass> {
+fn passes(all_pairs: Pairs, later: Size, settings: Settings) -> List<Pass> {
   tested claim result.size == later
 
-  horizon = settings.look_ahead.float_seconds()
-  pairs.approaches(tracks, later, horizon).map(approach => {
-    var pass = Pass { distance: approach.distance, closest_at: approach.time, margin_lost_at: none }
-    if settings.keeps_margin(approach.distance) { return pass }
-
-    // The margin is lost when a hull that has been grown by the margin first touches the other.
-    pair = [tracks[approach.other], tracks[later]]
-    grown = pairs.approaches(pair, 1, horizon, settings.margin + rounding_allowance)
-    pass.margin_lost_at = min(grown[0].time, approach.time)
-    pass
+  closest = all_pairs.approaches(later, later + 1)
+  var passes = closest.map(found => Pass {
+    distance: found.distance,
+    closest_at: found.time,
+    margin_lost_at: none,
   })
+
+  lost =
+    closest.filter(found => not settings.keeps_margin(found.distance)).map(found => (later, found))
+  for i, time in all_pairs.times_within(settings.margin + rounding_allowance, lost) {
+    passes[lost[i].1.other].margin_lost_at = time
+  }
+
+  passes
 }
 
 fn Encounter.new(a: Target, b: Target, pass: Pass) -> Encounter {

@@ -8,8 +8,9 @@ pub module
 part inputs, encounters, maneuvers, suggestion, drawing
 
 import vectors { vec2 }
+import ./geometry/fleet { Fleet }
 import ./geometry/helm { Order }
-import ./geometry/pairs
+import ./geometry/pairs { Pairs }
 import ./geometry/search { Block, lanes }
 import ./geometry/track { Hull, Motion, Pose, Ramp, Track, Vector }
 
@@ -20,13 +21,14 @@ pub const tolerance = search.tolerance
 pub data Target { id: Int, is_stale: Bool }
 
 // The traffic and the channel at one moment, checked and projected over the look-ahead period.
-pub type Scene { plots: List<Plot>, edges: List<Edge>, settings: Settings }
+// The fleet has a track for each plot, in the same order.
+pub type Scene { plots: List<Plot>, fleet: Fleet, edges: List<Edge>, settings: Settings }
   claim every i in 0..@plots.size {
     every j in 0..i { @plots[i].target.id != @plots[j].target.id }
   }
 
-// A vessel's predicted track, and the plan that it came from.
-data Plot { target: Target, knots: F64, orders: List<Order>, track: Track }
+// The plan that a vessel's track came from.
+data Plot { target: Target, knots: F64, orders: List<Order>, leg_count: Size }
 
 const meters_per_second_per_knot = 1852.0 / 3600.0
 
@@ -55,17 +57,20 @@ pub fn Scene.new(vessels: [Vessel], edges: [Edge], settings: Settings) -> Scene 
 
   settings.validate()
   for index, edge in edges { edge.validate(index) }
-  var plots = List<Plot>(), ids = Set<Int>()
+  var plots = List<Plot>(), tracks = List<Track>(), ids = Set<Int>()
   for vessel in vessels {
     vessel.validate(settings.now)
     if ids.has(vessel.id) { fail :duplicate_id(vessel.id) }
     ids.add(vessel.id)
-    plots.push(Plot.new(vessel, settings))
+    (plot, predicted) = predict(vessel, settings)
+    plots.push(plot)
+    tracks.push(predicted)
   }
 
-  // Tracks are searched in blocks, and a block takes as long as its track with the most legs.
-  plots.sort_by_int(plot => plot.track.legs.size)
-  Scene { plots, edges, settings }
+  // Steady tracks come first, since their pairs have a closed form. Both sorts are stable.
+  plots.sort_by_int(plot => plot.leg_count)
+  tracks.sort_by_int(predicted => predicted.legs.size)
+  Scene { plots, fleet: Fleet.new(tracks, settings.look_ahead.float_seconds()), edges, settings }
 }
 
 spec fn stands_for(target: Target, vessel: Vessel, settings: Settings) -> Bool {
@@ -88,7 +93,7 @@ pub fn Scene.stale_ids(self) -> List<Int> {
   ids
 }
 
-fn Plot.new(vessel: Vessel, settings: Settings) -> Plot {
+fn predict(vessel: Vessel, settings: Settings) -> (Plot, Track) {
   age = settings.now - vessel.reported_at
   orders = vessel.turns.map(turn => {
     helm_order((turn.starts_at - settings.now).float_seconds(), turn.degrees, turn.rate)
@@ -103,12 +108,9 @@ fn Plot.new(vessel: Vessel, settings: Settings) -> Plot {
   }
 
   hull = Hull { half_length: vessel.length / 2.0, radius: vessel.beam / 2.0 }
-  Plot {
-    target: Target { id: vessel.id, is_stale: age > settings.stale_after },
-    knots: vessel.speed,
-    orders,
-    track: Track.of_motion(hull, motion, settings.look_ahead.float_seconds()),
-  }
+  predicted = Track.of_motion(hull, motion, settings.look_ahead.float_seconds())
+  target = Target { id: vessel.id, is_stale: age > settings.stale_after }
+  (Plot { target, knots: vessel.speed, orders, leg_count: predicted.legs.size }, predicted)
 }
 
 fn helm_order(time: F64, degrees_to_starboard: F64, degrees_per_minute: F64) -> Order {

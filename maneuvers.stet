@@ -43,7 +43,8 @@ pub fn Scene.chart(self, id: Int, fan: Fan) -> Chart fails Problem {
     every trial in result.trials { trial.respects(@settings.margin) }
   }
 
-  own = @plots.first_where(plot => plot.target.id == id) else fail :unknown_id(id)
+  index = @plots.find_where(plot => plot.target.id == id) else fail :unknown_id(id)
+  (own, planned) = (@plots[index], @fleet.tracks[index])
   fan.validate()
   course_changes = axis(fan.course_changes)
   speed_changes = axis(fan.speed_changes.map(change => max(change, -own.knots)))
@@ -54,7 +55,7 @@ pub fn Scene.chart(self, id: Int, fan: Fan) -> Chart fails Problem {
   for batch in maneuvers.chunks(lanes) {
     invariant every trial in trials { trial.respects(@settings.margin) }
 
-    tracks = batch.map(((degrees, knots)) => own.trial_track(degrees, knots, fan, horizon))
+    tracks = batch.map(((degrees, knots)) => own.trial_track(planned, degrees, knots, fan, horizon))
     approaches = Block.new(tracks).approaches(hazard_tracks)
     for k, (course_change, speed_change) in batch {
       nearest: Clearance? = if hazards.is_empty() {
@@ -95,10 +96,10 @@ fn clearance(approach: search.Approach, hazards: [Hazard]) -> Clearance {
 // Every other vessel and every segment of an edge, and their tracks in the same order.
 fn Scene.hazards_to(self, id: Int) -> (List<Hazard>, List<Track>) {
   var hazards = List<Hazard>(), tracks = List<Track>()
-  for plot in @plots {
+  for i, plot in @plots {
     if plot.target.id == id { continue }
     hazards.push(:vessel(plot.target))
-    tracks.push(plot.track)
+    tracks.push(@fleet.tracks[i])
   }
 
   horizon = @settings.look_ahead.float_seconds()
@@ -117,8 +118,15 @@ fn Scene.hazards_to(self, id: Int) -> (List<Hazard>, List<Track>) {
 }
 
 // The course change is one more helm order, on top of those that were planned.
-fn Plot.trial_track(self, degrees: F64, knots: F64, fan: Fan, horizon: F64) -> Track {
-  present = @track.legs[0]
+fn Plot.trial_track(
+  self,
+  planned: Track,
+  degrees: F64,
+  knots: F64,
+  fan: Fan,
+  horizon: F64,
+) -> Track {
+  present = planned.legs[0]
   speed_change = Ramp {
     end: knots.abs() / fan.acceleration * 60.0,
     rate: fan.acceleration.copysign(knots) * meters_per_second_per_knot / 60.0,
@@ -135,5 +143,5 @@ fn Plot.trial_track(self, degrees: F64, knots: F64, fan: Fan, horizon: F64) -> T
     speed_change,
   }
 
-  Track.of_motion(@track.hull, motion, horizon)
+  Track.of_motion(planned.hull, motion, horizon)
 }

@@ -7,7 +7,7 @@
 import ./floats { greater, lesser }
 import ./keels { tie }
 import ./spans { EstimateRow, Half, Span, SpanRow, Sweep, contact_resolution, lanes }
-import ./track { Hull, Leg }
+import ./track { Path }
 
 // How far below the true gap a distance may be.
 pub const tolerance = 0.05
@@ -30,9 +30,6 @@ pub data Approach {
   time: F64 = F64.infinity(),
   other: Int = 0,
 }
-
-// A hull, and its legs in order.
-pub data Path { hull: Hull, legs: [Leg] }
 
 // Which of the solver's approaches a span is for, and the caller's number for what's approached.
 pub data Label { question: Int, other: Int }

@@ -1,6 +1,6 @@
 import math { pi }
 import vectors { vec2 }
-import ./track { Pose, Track }
+import ./track { Hull, Pose, Track }
 
 const hull = Hull { half_length: 50.0, radius: 10.0 }
 const horizon = 300.0
@@ -25,13 +25,7 @@ fn approaches(ships: [Track], others: [Track], padding: F64 = 0.0) -> List<Appro
         legs: passed.legs,
       }
 
-      solver.add(
-        Label { question, other },
-        Path { hull: own.hull, legs: own.legs },
-        grown,
-        0.0,
-        horizon,
-      )
+      solver.add(Label { question, other }, own.path(), grown, 0.0, horizon)
     }
   }
 

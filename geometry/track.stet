@@ -35,6 +35,12 @@ pub data Disk { velocity: Vector, drift: F64 }
 pub data Track { hull: Hull, legs: List<Leg>, disks: List<Disk> }
   where legs.size > 0 and disks.size == legs.size
 
+// A hull, and some of its legs in order.
+pub data Path { hull: Hull, legs: [Leg] }
+
+// How a leg starts, in either size of float.
+pub data Rates<T: Float> { heading: Vec2<T>, speed: T, acceleration: T, turn_rate: T }
+
 // A stretch of time in which the heading or the speed changes by `rate` each second.
 pub data Ramp { start: F64 = 0.0, end: F64 = 0.0, rate: F64 = 0.0 }
 
@@ -66,19 +72,46 @@ pub inline fn Leg.pose_at(self, time: F64) -> Pose {
 }
 
 // How far she has moved since the leg began, and her heading.
-//
+pub inline fn Leg.progress(self, time: F64) -> (Vector, Vector) {
+  rates = Rates {
+    heading: @pose.heading,
+    speed: @speed,
+    acceleration: @acceleration,
+    turn_rate: @turn_rate,
+  }
+
+  rates.progress(time - @start, (from, x) => alternate_terms(from, x))
+}
+
+pub inline fn Leg.rough_rates(self) -> Rates<F32> {
+  Rates {
+    heading: @pose.heading.to_f32(),
+    speed: F32(@speed),
+    acceleration: F32(@acceleration),
+    turn_rate: F32(@turn_rate),
+  }
+}
+
+// Like `Leg.progress`, with as much of the series as 32-bit floats can use.
+pub inline fn rough_progress(rates: Rates<F32>, elapsed: F32) -> (Vec2<F32>, Vec2<F32>) {
+  rates.progress(elapsed, (from, x) => {
+    x2 = x * x
+    high = two_rough_terms(from + 8, x).mul_add(x2, two_rough_terms(from + 4, x))
+    high.mul_add(x2, two_rough_terms(from, x))
+  })
+}
+
 // Treats vectors as complex numbers, with z = i * angle. One series, for (e^z - 1 - z) / z^2, then
 // gives the rotation and both integrals of the motion. It has no branch or division, so it
 // vectorizes, and a straight leg needs no special case.
-pub inline fn Leg.progress(self, time: F64) -> (Vector, Vector) {
-  elapsed = time - @start
+inline fn Rates.progress(self, elapsed: T, terms: fn(Int, T) -> T) -> (Vec2<T>, Vec2<T>) {
   angle = @turn_rate * elapsed
   z_squared = -angle * angle
-  second = vec2(alternate_terms(0, z_squared), angle * alternate_terms(1, z_squared))
+  second = vec2(terms(0, z_squared), angle * terms(1, z_squared))
   first = vec2((-angle).mul_add(second.y, 1.0), angle * second.x)
   rotation = vec2((-angle).mul_add(first.y, 1.0), angle * first.x)
   run = stepped(first * @speed, first - second, @acceleration * elapsed) * elapsed
-  (rotated(run, @pose.heading), rotated(rotation, @pose.heading))
+  (rotated(run, @heading), rotated(rotation, @heading))
 }
 
 // The polynomial in x whose coefficients are every other term of the series.
@@ -93,6 +126,10 @@ inline fn alternate_terms(from: Int, x: F64) -> F64 {
 }
 
 inline fn two_terms(from: Int, x: F64) -> F64 { series[from + 2].mul_add(x, series[from]) }
+
+inline fn two_rough_terms(from: Int, x: F32) -> F32 {
+  F32(series[from + 2]).mul_add(x, F32(series[from]))
+}
 
 pub inline fn Leg.speed_at(self, time: F64) -> F64 { @speed + @acceleration * (time - @start) }
 
@@ -162,6 +199,10 @@ pub fn Track.of_segment(from: Vector, to: Vector, horizon: F64) -> Track {
   hull = Hull { half_length: (to - from).length() / 2.0, radius: 0.0 }
   Track.new(hull, [Leg { start: 0.0, end: horizon, pose, speed: 0.0 }])
 }
+
+pub inline fn Track.path(self) -> Path { Path { hull: @hull, legs: @legs } }
+
+pub fn Track.is_steady(self) -> Bool { @legs.size == 1 and @legs[0].is_steady() }
 
 fn Ramp.rate_at(self, time: F64) -> F64 {
   if @start <= time < @end { @rate } else { 0.0 }

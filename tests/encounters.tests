@@ -30,6 +30,10 @@ test "hulls that touch don't keep even a margin of 0" {
   expect encounters([ship(1, 0.0, 0.0, 90.0), ship(2, 0.0, 0.0)], 0.0)[0].margin_lost_in == 0s
 }
 
+test "ships under way that overlap already touch now" {
+  expect encounters([ship(1, -55.0, 0.0, 90.0, cruising), ship(2, 0.0, 0.0)])[0].closest_in == 0s
+}
+
 test "ships that are parting, or keeping station, are closest now" {
   ahead = ship(2, 300.0, 400.0, 37.0, each(10.0, 12.0))
   expect encounters([ship(1, 0.0, 0.0, 37.0, 10.0), ahead])[0].closest_in == 0s

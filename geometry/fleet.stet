@@ -1,0 +1,32 @@
+// All the tracks of a scene, with their sketches.
+
+import vectors { vec2 }
+import ./sketch { Grid, Sketch }
+import ./track { Track, Vector }
+
+pub type Fleet {
+  pub readonly grid: Grid,
+  pub readonly tracks: List<Track>,
+  pub readonly sketches: List<Sketch>,
+} where sketches.size == tracks.size
+
+pub fn Fleet.new(take tracks: List<Track>, horizon: F64) -> Fleet {
+  grid = Grid { origin: middle(tracks), horizon }
+  sketches = tracks.map(track => Sketch.new(track, grid))
+  Fleet { grid, tracks, sketches }
+}
+
+// Sketches are sharpest near their origin. This is the median of a few positions, so that one stray
+// report doesn't blur them all.
+fn middle(tracks: [Track]) -> Vector {
+  if tracks.is_empty() { return vec2(0.0, 0.0) }
+  var x = [0.0; 7], y = [0.0; 7]
+  for i in 0..7 {
+    position = tracks[i * tracks.size / 7].legs[0].pose.position
+    (x[i], y[i]) = (position.x, position.y)
+  }
+
+  x.sort()
+  y.sort()
+  vec2(x[3], y[3])
+}

@@ -1,0 +1,61 @@
+// Random tracks, and the answer that the solver gives when nothing is ruled out first.
+
+import random { Rng }
+import vectors { vec2 }
+import ./helm { Order }
+import ./solver { Approach, Label, Solver }
+import ./track { Hull, Motion, Path, Pose, Ramp, Track }
+
+pub const horizons = [1.0, 150.0, 900.0, 7200.0, 604_800.0]
+pub const spreads = [300.0, 1500.0, 10_000.0, 1e7]
+
+pub fn between(edit rng: Rng, low: F64, high: F64) -> F64 { low + (high - low) * rng.float() }
+
+pub fn random_hull(edit rng: Rng) -> Hull {
+  Hull { half_length: between(edit rng, 2.0, 175.0), radius: between(edit rng, 1.0, 25.0) }
+}
+
+// A motion from within `spread` of the origin. One in four is steady.
+pub fn random_motion(edit rng: Rng, spread: F64, horizon: F64) -> Motion {
+  angle = between(edit rng, 0.0, 7.0)
+  position = vec2(between(edit rng, -spread, spread), between(edit rng, -spread, spread))
+  pose = Pose { position, heading: vec2(angle.cos(), angle.sin()) }
+  speed = if rng.chance(0.2) { 0.0 } else { between(edit rng, 0.0, 13.0) }
+  if rng.chance(0.25) { return Motion { pose, speed } }
+  orders = List.filled_by(rng.below(6), _ => Order {
+    time: between(edit rng, -0.1, 1.0) * horizon,
+    angle: between(edit rng, -3.0, 3.0),
+    rate: between(edit rng, 0.001, 0.05),
+  })
+
+  end = between(edit rng, 10.0, 600.0)
+  rate = if rng.chance(0.5) { 0.0 } else { between(edit rng, -speed, 5.0) / end }
+  Motion { pose, speed, swings: helm.swings(orders), speed_change: Ramp { end, rate } }
+}
+
+pub fn random_track(edit rng: Rng, spread: F64, horizon: F64) -> Track {
+  hull = random_hull(edit rng)
+  Track.of_motion(hull, random_motion(edit rng, spread, horizon), horizon)
+}
+
+// The closest approach to any of the others, with the hull grown by `padding`.
+pub fn unsifted(own: Track, others: [Track], horizon: F64, padding: F64 = 0.0) -> Approach {
+  var search = Solver.new()
+  search.approaches.push(Approach {})
+  grown = Path { hull: Hull { ..own.hull, radius: own.hull.radius + padding }, legs: own.legs }
+  for other, passed in others {
+    search.add(Label { question: 0, other }, grown, passed.path(), 0.0, horizon)
+  }
+
+  search.finish()
+  search.approaches[0]
+}
+
+// The true gap is between each one's distance and its ceiling.
+pub fn expect_alike(found: Approach, expected: Approach) {
+  expect found.distance <= expected.ceiling + 1e-5 and expected.distance <= found.ceiling + 1e-5
+  expect found.ceiling - solver.tolerance <= found.distance <= found.ceiling + 1e-5
+  if found.ceiling == 0.0 and expected.ceiling == 0.0 {
+    expect (found.time - expected.time).abs() <= 0.1
+  }
+}

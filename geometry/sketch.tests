@@ -1,0 +1,39 @@
+import random
+import ./samples { horizons, random_track, spreads }
+
+// The strip starts after `first` steps, and each of its intervals is `steps` long.
+fn expect_holds_keel(strip: Strip, shape: Shape, path: Track, grid: Grid, first: Int, steps: Int) {
+  for along in [-path.hull.half_length, path.hull.half_length] {
+    ends = List.filled_by(
+      marks,
+      k => grid.origin + strip.position(k).to_f64() + strip.heading(k).to_f64() * along,
+    )
+    for k in 0..intervals {
+      swing = (strip.heading(k + 1) - strip.heading(k)).length() * shape.half_length
+      expect swing <= shape.swing * F32(steps) + shape.error
+      for s in [0.0, 0.1, 0.5, 0.8, 1.0] {
+        time = grid.step() * (F64(first) + F64(steps) * (F64(k) + s))
+        pose = path.legs[track.leg_at(path.legs, time)].pose_at(time)
+        stray = (pose.position + pose.heading * along - ends[k].mix(ends[k + 1], s)).length()
+
+        // The other half of the error is for the sieve's own rounding.
+        expect stray <= F64(strip.bend[k]) * s * (1.0 - s) + F64(shape.error) / 2.0
+      }
+    }
+  }
+}
+
+test "a keel's ends stay as near to their chords as a sketch says" (seed: u32) {
+  var rng = random.new(seed)
+  grid = Grid { origin: vec2(100.0, -200.0), horizon: horizons[rng.below(horizons.size)] }
+  spread = spreads[rng.below(spreads.size)]
+  path = random_track(edit rng, spread, grid.horizon)
+  sketch = Sketch.new(path, grid)
+  expect_holds_keel(sketch.whole, sketch.shape, path, grid, 0, intervals)
+  for window in 0..intervals {
+    sketch.with_window(
+      window,
+      strip => expect_holds_keel(strip, sketch.shape, path, grid, window * intervals, 1),
+    )
+  }
+}
