@@ -9,8 +9,16 @@ pub data Order { time: F64, angle: F64, rate: F64 }
 
 // Orders that have the same time are given in the order of the list.
 pub fn swings(orders: [Order]) -> List<Ramp> {
-  by_time = orders.filter(order => order.angle != 0.0).sorted_by(order => order.time)
+  if orders.is_sorted_by(order => order.time) and orders.all(order => order.angle != 0.0) {
+    return carry_out(orders)
+  }
+
+  carry_out(orders.filter(order => order.angle != 0.0).sorted_by(order => order.time))
+}
+
+fn carry_out(by_time: [Order]) -> List<Ramp> {
   var swings = List<Ramp>(), angle_left = 0.0
+  swings.reserve_exact(by_time.size)
   for i, order in by_time {
     angle_left += order.angle
     if angle_left == 0.0 or order.rate == 0.0 { continue }

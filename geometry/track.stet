@@ -5,7 +5,7 @@
 
 import math { pi }
 import vectors { Vec2, vec2 }
-import ./floats { greater, rotated, stepped }
+import ./floats { greater, lesser, rotated, stepped }
 
 pub type Vector = Vec2<F64>
 
@@ -172,25 +172,39 @@ fn Track.new(hull: Hull, take legs: List<Leg>) -> Track {
 
 // Follows a motion, and keeps the part from time 0 to `horizon`, which is after 0.
 pub simd fn Track.of_motion(hull: Hull, motion: Motion, horizon: F64) -> Track {
-  var legs = List<Leg>()
-  var leg = Leg { start: motion.time, end: motion.time, pose: motion.pose, speed: motion.speed }
-  for end in motion.leg_ends(horizon) {
-    start = leg.end
-    swing = motion.swings.get(motion.swings.partition_point(swing => swing.end <= start))
-    leg = Leg {
-      start,
-      end,
-      pose: leg.pose_at(start),
-      speed: leg.speed_at(start),
-      acceleration: motion.speed_change.rate_at(start),
-      turn_rate: if swing is some(next) { next.rate_at(start) } else { 0.0 },
-    }
-
-    if start >= 0.0 and end < horizon { legs.push(leg) }
+  var legs = List<Leg>(), leg = motion.first_leg(horizon)
+  legs.reserve_exact(
+    2 * motion.swings.count(swing => swing.end > 0.0 and swing.start < horizon) + 1
+  )
+  while leg.end < horizon {
+    legs.push(leg)
+    leg = motion.leg_after(leg, horizon)
   }
 
   legs.push(leg)
   Track.new(hull, legs)
+}
+
+// The leg that starts at time 0.
+pub inline fn Motion.first_leg(self, horizon: F64) -> Leg {
+  var leg = Leg { start: @time, end: @time, pose: @pose, speed: @speed }
+  while leg.end <= 0.0 { leg = @leg_after(leg, horizon) }
+  leg
+}
+
+// The leg that follows one which ends before `horizon`.
+pub inline fn Motion.leg_after(self, last: Leg, horizon: F64) -> Leg {
+  start = last.end
+  swing = @swings.get(@swings.partition_point(swing => swing.end <= start)) else Ramp {}
+  limit = if start < 0.0 { 0.0 } else { horizon }
+  Leg {
+    start,
+    end: lesser(limit, lesser(@speed_change.change_after(start), swing.cut_after(start, horizon))),
+    pose: last.pose_at(start),
+    speed: last.speed_at(start),
+    acceleration: @speed_change.rate_at(start),
+    turn_rate: swing.rate_at(start),
+  }
 }
 
 // A fixed segment, which may be a single point.
@@ -208,24 +222,22 @@ fn Ramp.rate_at(self, time: F64) -> F64 {
   if @start <= time < @end { @rate } else { 0.0 }
 }
 
-// The times at which a leg has to end, in order. The last is `horizon`.
-fn Motion.leg_ends(self, horizon: F64) -> List<F64> {
-  var times: List<F64> = [0.0, @speed_change.start, @speed_change.end]
-  for swing in @swings {
-    end = min(swing.end, horizon)
-    if end <= swing.start { continue }
-    angle = swing.rate.abs() * (end - swing.start)
-    count = (angle / max_leg_angle).ceil().to_int() else panic("a swing's angle is finite")
-    for i in 0..count {
-      times.push(swing.start + (end - swing.start) * F64(i) / F64(count))
-    }
+// When the ramp next starts or ends.
+inline fn Ramp.change_after(self, time: F64) -> F64 {
+  if time < @start { @start } else if time < @end { @end } else { F64.infinity() }
+}
 
-    times.push(end)
+// When a swing next needs a new leg. A wide one is cut into equal parts.
+inline fn Ramp.cut_after(self, time: F64, horizon: F64) -> F64 {
+  seconds = lesser(@end, horizon) - @start
+  angle = @rate.abs() * seconds
+  if angle > max_leg_angle and time >= @start {
+    count = (angle / max_leg_angle).ceil().to_int() else panic("a swing's angle is finite")
+    for i in 1..count {
+      cut = @start + seconds * F64(i) / F64(count)
+      if cut > time { return cut }
+    }
   }
 
-  times.retain(time => @time < time < horizon)
-  times.sort()
-  times.dedup()
-  times.push(horizon)
-  times
+  @change_after(time)
 }
