@@ -11,11 +11,12 @@ import vectors { vec2 }
 import ./geometry/fleet { Fleet }
 import ./geometry/helm { Order }
 import ./geometry/pairs { Pairs }
-import ./geometry/search { Block, lanes }
-import ./geometry/track { Hull, Motion, Pose, Ramp, Track, Vector }
+import ./geometry/solver { Approach }
+import ./geometry/track { Hull, Leg, Motion, Pose, Ramp, Segment, Track, Vector }
+import ./geometry/trials { Hazards }
 
 // A reported distance may be less than the true one by this many meters. It isn't more.
-pub const tolerance = search.tolerance
+pub const tolerance = solver.tolerance
 
 // How every answer names a vessel, so that none can leave out that her position is stale.
 pub data Target { id: Int, is_stale: Bool }

@@ -30,16 +30,19 @@ pub type Chart {
   pub readonly stale_ids: List<Int>,
 }
 
+// How many trials of one speed are searched together.
+const group_size = 64
+
 // Tries each maneuver for the ship that has this id. It starts now, and the other vessels keep to
 // their plans.
 pub fn Scene.chart(self, id: Int, fan: Fan) -> Chart fails Problem {
-  claim if succeeds {
+  tested claim if succeeds {
     every plot in @plots {
       if plot.target.is_stale { result.stale_ids.has(plot.target.id) }
     }
   }
 
-  claim if succeeds {
+  tested claim if succeeds {
     every trial in result.trials { trial.respects(@settings.margin) }
   }
 
@@ -48,23 +51,24 @@ pub fn Scene.chart(self, id: Int, fan: Fan) -> Chart fails Problem {
   fan.validate()
   course_changes = axis(fan.course_changes)
   speed_changes = axis(fan.speed_changes.map(change => max(change, -own.knots)))
-  maneuvers = speed_changes.flat_map(knots => course_changes.map(degrees => (degrees, knots)))
-  (hazards, hazard_tracks) = @hazards_to(id)
-  horizon = @settings.look_ahead.float_seconds()
+  (segments, edge_ends) = @segments()
+  hazards = Hazards.new(@fleet, index, segments)
+  groups = speed_changes.flat_map(
+    knots => course_changes.chunks(group_size).map(courses => (courses, knots))
+  )
+  approaches = groups.map(((courses, knots)) => {
+    hazards.approaches(planned.hull, own.motions(planned.legs[0], courses, knots, fan))
+  })
+
   var trials = List<Trial>()
-  for batch in maneuvers.chunks(lanes) {
+  trials.reserve_exact(course_changes.size * speed_changes.size)
+  for group, (courses, speed_change) in groups {
     invariant every trial in trials { trial.respects(@settings.margin) }
 
-    tracks = batch.map(((degrees, knots)) => own.trial_track(planned, degrees, knots, fan, horizon))
-    approaches = Block.new(tracks).approaches(hazard_tracks)
-    for k, (course_change, speed_change) in batch {
-      nearest: Clearance? = if hazards.is_empty() {
-        none
-      } else {
-        clearance(approaches[k], hazards)
-      }
-
-      is_clear = @settings.keeps_margin(approaches[k].distance)
+    for k, course_change in courses {
+      approach = approaches[group][k]
+      nearest = @clearance(approach, edge_ends)
+      is_clear = @settings.keeps_margin(approach.distance)
       change_size = course_change.abs() + speed_change.abs() * fan.degrees_per_knot
       trials.push(Trial { course_change, speed_change, change_size, nearest, is_clear })
     }
@@ -85,48 +89,41 @@ fn axis(changes: [F64]) -> List<F64> {
   axis
 }
 
-fn clearance(approach: search.Approach, hazards: [Hazard]) -> Clearance {
-  Clearance {
-    hazard: hazards[approach.other],
-    distance: approach.distance,
-    closest_in: duration(approach.time),
+// `edge_ends` is the second result of `segments`.
+fn Scene.clearance(self, approach: Approach, edge_ends: [Size]) -> Clearance? {
+  if @plots.size == 1 and @edges.is_empty() { return none }
+  hazard = if @plots.get(approach.other) is some(plot) {
+    Hazard.vessel(plot.target)
+  } else {
+    Hazard.edge(edge_ends.partition_point(end => end <= approach.other - @plots.size))
   }
+
+  Clearance { hazard, distance: approach.distance, closest_in: duration(approach.time) }
 }
 
-// Every other vessel and every segment of an edge, and their tracks in the same order.
-fn Scene.hazards_to(self, id: Int) -> (List<Hazard>, List<Track>) {
-  var hazards = List<Hazard>(), tracks = List<Track>()
-  for i, plot in @plots {
-    if plot.target.id == id { continue }
-    hazards.push(:vessel(plot.target))
-    tracks.push(@fleet.tracks[i])
-  }
-
-  horizon = @settings.look_ahead.float_seconds()
-  for index, edge in @edges {
+// Every segment of every edge, and where in that list each edge ends.
+fn Scene.segments(self) -> (List<Segment>, List<Size>) {
+  var segments = List<Segment>(), ends = List<Size>()
+  segments.reserve_exact(@edges.sum(edge => edge.points.size))
+  for edge in @edges {
     // An edge of one point is one segment, of no length.
     last = edge.points.size - 1
     for i in 0..max(last, 1) {
-      hazards.push(:edge(index))
-      tracks.push(
-        Track.of_segment(edge.points[i].vector(), edge.points[min(i + 1, last)].vector(), horizon)
-      )
+      segments.push(Segment {
+        from: edge.points[i].vector(),
+        to: edge.points[min(i + 1, last)].vector(),
+      })
     }
+
+    ends.push(segments.size)
   }
 
-  (hazards, tracks)
+  (segments, ends)
 }
 
-// The course change is one more helm order, on top of those that were planned.
-fn Plot.trial_track(
-  self,
-  planned: Track,
-  degrees: F64,
-  knots: F64,
-  fan: Fan,
-  horizon: F64,
-) -> Track {
-  present = planned.legs[0]
+// Her motion after each course change, with one change of speed. A course change is one more helm
+// order, on top of those that were planned.
+fn Plot.motions(self, present: Leg, course_changes: [F64], knots: F64, fan: Fan) -> List<Motion> {
   speed_change = Ramp {
     end: knots.abs() / fan.acceleration * 60.0,
     rate: fan.acceleration.copysign(knots) * meters_per_second_per_knot / 60.0,
@@ -135,13 +132,11 @@ fn Plot.trial_track(
   new_speed = (@knots + knots) * meters_per_second_per_knot
   var orders =
     @orders.filter_map(order => order.at_same_place(present.speed, new_speed, speed_change))
-  orders.push(helm_order(0.0, degrees, fan.turn_rate))
-  motion = Motion {
-    pose: present.pose,
-    speed: present.speed,
-    swings: helm.swings(orders),
-    speed_change,
-  }
-
-  Track.of_motion(planned.hull, motion, horizon)
+  orders.sort_by(order => order.time)
+  place = orders.partition_point(order => order.time <= 0.0)
+  orders.insert(place, helm_order(0.0, 0.0, fan.turn_rate))
+  course_changes.map(degrees => {
+    orders[place] = helm_order(0.0, degrees, fan.turn_rate)
+    Motion { pose: present.pose, speed: present.speed, swings: helm.swings(orders), speed_change }
+  })
 }

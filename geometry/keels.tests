@@ -2,12 +2,18 @@ const east = vec2(1.0, 0.0)
 const north = vec2(0.0, 1.0)
 
 // A keel 20 m long that moves without turning.
-fn keel(heading: Vector, from: Vector, to: Vector) -> Sweep {
-  Sweep {
-    half_length: 10.0,
-    from: Pose { position: from, heading },
-    to: Pose { position: to, heading },
-  }
+data Moving { keel: Keel<F64>, from: Vector, to: Vector }
+
+data Nearest { distance: F64, fraction: F64 }
+
+fn keel(heading: Vector, from: Vector, to: Vector) -> Moving {
+  Moving { keel: Keel { heading, half_length: 10.0 }, from, to }
+}
+
+fn nearest(a: Moving, b: Moving) -> Nearest {
+  (offset, step) = (a.from - b.from, (a.to - a.from) - (b.to - b.from))
+  fraction = nearest_fraction(offset, step, a.keel, b.keel)
+  Nearest { distance: between(offset + step * fraction, a.keel, b.keel).length(), fraction }
 }
 
 // The distance and the fraction for a keel that moves past one lying east and west at the origin.

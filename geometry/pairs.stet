@@ -7,7 +7,7 @@ import cpu/simd512
 import ./fleet { Fleet }
 import ./floats { dot, greater, lesser, stepped }
 import ./keels { Keel, tie }
-import ./sieve { Gaps, Intervals }
+import ./sieve { Gaps, Intervals, Known }
 import ./sketch { intervals }
 import ./solver { Approach, Label, Solver }
 import ./spans { Lane, Row, VectorRow, lanes, zeros }
@@ -192,7 +192,7 @@ inline fn Sifter.find_windows(edit self, fleet: Fleet, pairs: [Pair], padding: F
   var count: Size = 0
   for place, pair in pairs {
     (a, b) = (fleet.sketches[pair.later].shape.grown(padding), fleet.sketches[pair.earlier].shape)
-    windows = @gaps[place].suspects(a, b, @ceilings[place], true)
+    windows = @gaps[place].suspects(a, b, @ceilings[place], Known { start: true, end: true })
     @suspects[count] = Suspect { place: u32(place), intervals: windows }
     count += Int(windows != 0)
   }
@@ -240,7 +240,8 @@ inline fn Sifter.find_steps(
     Suspect { place, window, .. } = @suspects[i]
     pair = pairs[place]
     (a, b) = (fleet.sketches[pair.later].shape.grown(padding), fleet.sketches[pair.earlier].shape)
-    steps = @gaps[i].suspects(a, b, @ceilings[place], window == intervals - 1)
+    steps =
+      @gaps[i].suspects(a, b, @ceilings[place], Known { start: true, end: window == intervals - 1 })
     @suspects[count] = Suspect { place, window, intervals: steps }
     count += Int(steps != 0)
   }

@@ -4,7 +4,7 @@ import random { Rng }
 import vectors { vec2 }
 import ./helm { Order }
 import ./solver { Approach, Label, Solver }
-import ./track { Hull, Motion, Path, Pose, Ramp, Track }
+import ./track { Hull, Leg, Motion, Path, Pose, Ramp, Segment, Track, Vector }
 
 pub const horizons = [1.0, 150.0, 900.0, 7200.0, 604_800.0]
 pub const spreads = [300.0, 1500.0, 10_000.0, 1e7]
@@ -36,6 +36,11 @@ pub fn random_motion(edit rng: Rng, spread: F64, horizon: F64) -> Motion {
 pub fn random_track(edit rng: Rng, spread: F64, horizon: F64) -> Track {
   hull = random_hull(edit rng)
   Track.of_motion(hull, random_motion(edit rng, spread, horizon), horizon)
+}
+
+pub fn fixed(from: Vector, to: Vector, horizon: F64) -> Track {
+  (hull, pose) = Segment { from, to }.at_rest()
+  Track { hull, legs: [Leg { start: 0.0, end: horizon, pose, speed: 0.0 }] }
 }
 
 // The closest approach to any of the others, with the hull grown by `padding`.

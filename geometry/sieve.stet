@@ -8,7 +8,10 @@ import ./sketch { Grid, Interval, Row, Shape, Strip, intervals, marks, zeros }
 // Bit k stands for interval k.
 pub type Intervals = u32
 
-pub const all_intervals: Intervals = (1 << intervals) - 1
+const all_intervals: Intervals = (1 << intervals) - 1
+
+// Whether a strip's first and last marks are measured exactly somewhere else.
+pub data Known { start: Bool, end: Bool }
 
 // How two keels lie at each mark, and how they move in the interval after it. A vector between
 // their points changes by at most the root of `squared_step`.
@@ -49,16 +52,9 @@ pub inline fn Gaps.ceiling(self, a: Shape, b: Shape) -> F32 {
 // The intervals that have to be solved, given the least ceiling of the marks that were measured.
 // In the others, the gap stays above that of the nearest mark, or the hulls have already touched.
 //
-// A mark that may be the nearest is solved with the interval that it ends, so the caller has to
-// measure time 0 itself. The last mark needn't be solved if `is_end_known`, unless there may be a
-// first touch to find.
-pub inline fn Gaps.suspects(
-  self,
-  a: Shape,
-  b: Shape,
-  ceiling: F32,
-  is_end_known: Bool,
-) -> Intervals {
+// A mark that may be the nearest is solved with an interval beside it, unless it's known. Even so,
+// there may be a first touch to find before the last one.
+pub inline fn Gaps.suspects(self, a: Shape, b: Shape, ceiling: F32, known: Known) -> Intervals {
   (radius, error) = (a.radius + b.radius, a.error + b.error)
   level = greater(ceiling, 0.0) + radius
   var spare = zeros, overlaps: u32 = 0
@@ -80,9 +76,11 @@ pub inline fn Gaps.suspects(
     ends_near |= if next_spare == 0.0 { u32(1) << k } else { 0 }
   }
 
-  skips_end = is_end_known & (ceiling > 2.0 * error)
+  skips_end = known.end & (ceiling > 2.0 * error)
   before_overlap = (overlaps -% 1) & ~overlaps
-  ((~safe & all_intervals) | (ends_near & (all_intervals >> Int(skips_end)))) & before_overlap
+  near = ends_near & (all_intervals >> Int(skips_end))
+  (((~safe & all_intervals) | near) & before_overlap)
+    | u32(Int((spare[0] == 0.0) & (not known.start)))
 }
 
 // The time from the first of some steps in a window to the last.

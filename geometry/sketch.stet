@@ -18,7 +18,7 @@ pub type Interval = Int where 0 <= it < intervals
 pub type Row = [F32; marks]
 
 pub const zeros: Row = [F32(0); marks]
-const counting: Row = arrays.filled_by(k => F32(k))
+pub const counting: Row = arrays.filled_by(k => F32(k))
 
 // Rounding adds less than this to a gap, as a share of the lengths that go into it.
 const rounding = 1e-6

@@ -18,6 +18,10 @@ const graze = 1e-4
 // A span this short isn't cut. No hull moves a millimeter in it.
 const instant = 1e-8
 
+// A time this long, in seconds, has hardly been sifted, so a rough test rules out most of its
+// spans.
+const long_time = 100.0
+
 // Enough spans to keep the vector units busy, and few enough to stay in the fastest cache.
 const batch = 8 * lanes
 
@@ -53,13 +57,21 @@ pub inline fn Solver.add(edit self, label: Label, a: Path, b: Path, start: F64, 
   loop {
     (a_leg, b_leg) = (a.legs[i], b.legs[j])
     to = lesser(lesser(a_leg.end, b_leg.end), end)
-    @waiting.push(label, Span {
+    span = Span {
       a: Sweep { half_length: a.hull.half_length, leg: a_leg },
       b: Sweep { half_length: b.hull.half_length, leg: b_leg },
       radius: a.hull.radius + b.hull.radius,
       start: from,
       end: to,
-    })
+    }
+
+    if end - start < long_time {
+      @waiting.push(label, span)
+    } else {
+      approach = @approaches[label.question]
+      if approach.has_touched_by(from) { return }
+      if not span.stays_beyond(approach.ceiling) { @waiting.push(label, span) }
+    }
 
     while @waiting.labels.size >= batch { @run() }
     if to == end { return }
@@ -111,6 +123,8 @@ inline fn Approach.offer(edit self, ceiling: F64, time: F64, other: Int) {
   @ceiling = lesser(ceiling, @ceiling)
 }
 
+inline fn Approach.has_touched_by(self, time: F64) -> Bool { @ceiling == 0.0 and @time <= time }
+
 // Finishes with a span and returns true, if it has no contact and no pass much closer than the best
 // so far.
 inline fn Approach.settle_clear(edit self, floor: F64) -> Bool {
@@ -126,15 +140,13 @@ inline fn Approach.settle(edit self, half: Half, other: Int) -> F64? {
     if half.floor > 0.0 { return half.start }
 
     // Until a contact is certain, the time before it may still hold the closest pass.
-    touches = @ceiling == 0.0
-    start = if touches { half.earliest_touch() } else { half.start }
+    start = if @ceiling == 0.0 { half.earliest_touch() } else { half.start }
     is_brief = half.end - start <= contact_resolution
 
     // A contact's time is rounded down, so that a warning is never late.
     if is_brief and half.end_gap <= 0.0 { @offer(0.0, start, other) }
-    has_touched = touches and @time <= start
     only_grazes = is_brief and half.floor > -graze and @ceiling <= tolerance
-    if not (has_touched or only_grazes) { return start }
+    if not (@has_touched_by(start) or only_grazes) { return start }
   }
 
   @distance = lesser(@distance, greater(half.floor, 0.0))

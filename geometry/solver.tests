@@ -1,5 +1,6 @@
 import math { pi }
 import vectors { vec2 }
+import ./samples { fixed }
 import ./track { Hull, Pose, Track }
 
 const hull = Hull { half_length: 50.0, radius: 10.0 }
@@ -12,7 +13,7 @@ fn ship(x: F64, y: F64, speed: F64, turn_rate: F64 = 0.0) -> Track {
   Track.of_motion(hull, track.Motion { pose, speed, swings: [swing] }, horizon)
 }
 
-fn post(x: F64, y: F64) -> Track { Track.of_segment(vec2(x, y), vec2(x, y), horizon) }
+fn post(x: F64, y: F64) -> Track { fixed(vec2(x, y), vec2(x, y), horizon) }
 
 // Each ship's closest approach to any of the others, with their hulls grown by `padding`.
 fn approaches(ships: [Track], others: [Track], padding: F64 = 0.0) -> List<Approach> {
@@ -57,7 +58,7 @@ test "a ship keeps one distance from the center of her turn" {
 }
 
 test "a bow swings wide of the turning circle, toward a wall" {
-  wall = Track.of_segment(vec2(600.0, -2000.0), vec2(600.0, 2000.0), horizon)
+  wall = fixed(vec2(600.0, -2000.0), vec2(600.0, 2000.0), horizon)
   gap = 600.0 - 500.0.hypot(50.0) - 10.0
   expect gap - tolerance <= approach(ship(0.0, 0.0, 5.0, 0.01), [wall]).distance <= gap
 }
@@ -69,7 +70,7 @@ test "a collision is timed at the first touch of the first thing that's hit" {
 }
 
 test "a first touch is found in a turn too" {
-  wall = Track.of_segment(vec2(-2000.0, 35.0), vec2(2000.0, 35.0), horizon)
+  wall = fixed(vec2(-2000.0, 35.0), vec2(2000.0, 35.0), horizon)
   found = approach(ship(0.0, 0.0, 0.0, 0.01), [wall])
   touch = pi / 6.0 / 0.01
   expect found.distance == 0.0 and touch - contact_resolution <= found.time <= touch

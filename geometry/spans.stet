@@ -199,6 +199,17 @@ pub inline fn Half.earliest_touch(self) -> F64 {
   @start + (@end - @start) * within(2.0 * (@start_gap - tie) / (fall + root), 0.0, 1.0)
 }
 
+// Whether the hulls were too far apart as their legs began to come within `gap` by the span's end.
+pub inline fn Span.stays_beyond(self, gap: F64) -> Bool {
+  offset = @a.leg.pose.position - @b.leg.pose.position
+  range = @a.reach(@end) + @b.reach(@end) + @radius + gap + tie
+  dot(offset, offset) > range * range
+}
+
+inline fn Sweep.reach(self, time: F64) -> F64 {
+  @half_length + greater(@leg.speed, @leg.speed_at(time)) * (time - @leg.start)
+}
+
 inline fn Span.is_steady(self) -> Bool { @a.leg.is_steady() & @b.leg.is_steady() }
 
 inline fn Sweep.keel(self, heading: Vector) -> Keel<F64> {

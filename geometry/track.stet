@@ -27,16 +27,14 @@ pub data Leg {
   turn_rate: F64 = 0.0,
 }
 
-// A disk that holds the hull throughout a leg. It starts at the leg's position and moves steadily,
-// and the middle of the hull stays within `drift` of its center.
-pub data Disk { velocity: Vector, drift: F64 }
-
 // The legs run from time 0 to the end of the look-ahead period, each starting as the last one ends.
-pub data Track { hull: Hull, legs: List<Leg>, disks: List<Disk> }
-  where legs.size > 0 and disks.size == legs.size
+pub data Track { hull: Hull, legs: List<Leg> } where legs.size > 0
 
 // A hull, and some of its legs in order.
 pub data Path { hull: Hull, legs: [Leg] }
+
+// A part of an edge, which may be a single point.
+pub data Segment { from: Vector, to: Vector }
 
 // How a leg starts, in either size of float.
 pub data Rates<T: Float> { heading: Vec2<T>, speed: T, acceleration: T, turn_rate: T }
@@ -154,22 +152,6 @@ pub inline fn leg_at(legs: [Leg], time: F64) -> Int {
   first
 }
 
-// The disk follows the leg's chord. A point whose acceleration is at most A strays from its chord
-// by at most A * t^2 / 8.
-simd fn Leg.disk(self) -> Disk {
-  seconds = @end - @start
-  acceleration = @acceleration.abs() + max(@speed, @speed_at(@end)) * @turn_rate.abs()
-  run = Leg { ..self, pose: Pose { ..@pose, position: vec2(0.0, 0.0) } }.pose_at(@end).position
-  Disk { velocity: run / seconds, drift: acceleration * seconds * seconds / 8.0 }
-}
-
-fn Track.new(hull: Hull, take legs: List<Leg>) -> Track {
-  require legs.size > 0
-
-  disks = legs.map(leg => leg.disk())
-  Track { hull, legs, disks }
-}
-
 // Follows a motion, and keeps the part from time 0 to `horizon`, which is after 0.
 pub simd fn Track.of_motion(hull: Hull, motion: Motion, horizon: F64) -> Track {
   var legs = List<Leg>(), leg = motion.first_leg(horizon)
@@ -182,7 +164,7 @@ pub simd fn Track.of_motion(hull: Hull, motion: Motion, horizon: F64) -> Track {
   }
 
   legs.push(leg)
-  Track.new(hull, legs)
+  Track { hull, legs }
 }
 
 // The leg that starts at time 0.
@@ -207,11 +189,21 @@ pub inline fn Motion.leg_after(self, last: Leg, horizon: F64) -> Leg {
   }
 }
 
-// A fixed segment, which may be a single point.
-pub fn Track.of_segment(from: Vector, to: Vector, horizon: F64) -> Track {
-  pose = Pose { position: (from + to) / 2.0, heading: (to - from).normalize() else vec2(1.0, 0.0) }
-  hull = Hull { half_length: (to - from).length() / 2.0, radius: 0.0 }
-  Track.new(hull, [Leg { start: 0.0, end: horizon, pose, speed: 0.0 }])
+pub inline fn Motion.top_speed(self) -> F64 {
+  @speed + greater(@speed_change.rate * (@speed_change.end - @speed_change.start), 0.0)
+}
+
+pub inline fn Motion.top_turn_rate(self) -> F64 {
+  var top = 0.0
+  for swing in @swings { top = greater(top, swing.rate.abs()) }
+  top
+}
+
+// One that's too short to have a direction lies east and west.
+pub inline fn Segment.at_rest(self) -> (Hull, Pose) {
+  length = (@to - @from).length_squared().sqrt()
+  heading = if length > 1e-100 { (@to - @from) / length } else { vec2(1.0, 0.0) }
+  (Hull { half_length: length / 2.0, radius: 0.0 }, Pose { position: (@from + @to) / 2.0, heading })
 }
 
 pub inline fn Track.path(self) -> Path { Path { hull: @hull, legs: @legs } }

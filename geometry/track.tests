@@ -46,8 +46,8 @@ test "only the part of a swing after the known pose counts" {
 }
 
 test "a segment lies still between its ends, even if they're the same" {
-  track = Track.of_segment(vec2(0.0, 0.0), vec2(0.0, 80.0), 60.0)
-  expect track.hull == Hull { half_length: 40.0, radius: 0.0 }
-  expect track.last_pose() == Pose { position: vec2(0.0, 40.0), heading: vec2(0.0, 1.0) }
-  expect Track.of_segment(vec2(0.0, 0.0), vec2(0.0, 0.0), 60.0).last_pose() == eastward
+  (body, pose) = Segment { from: vec2(0.0, 0.0), to: vec2(0.0, 80.0) }.at_rest()
+  expect body == Hull { half_length: 40.0, radius: 0.0 }
+  expect pose == Pose { position: vec2(0.0, 40.0), heading: vec2(0.0, 1.0) }
+  expect Segment { from: vec2(0.0, 0.0), to: vec2(0.0, 0.0) }.at_rest().1 == eastward
 }

@@ -1,0 +1,182 @@
+// The water that a hull sweeps in one window, for ruling out 16 hazards at once.
+
+import vectors { Vec2, vec2 }
+import ./floats { cross, dot, greater, stepped, within }
+import ./sketch { Interval, Mark, Row, Shape, Strip, intervals, marks, zeros }
+
+type Rough = Vec2<F32>
+
+// A keel whose middle goes steadily from `middle - half_run` to `middle + half_run`. The hazard
+// stays within `padding` of it. The heading may be shorter than a unit.
+pub data Swath { middle: Rough, half_run: Rough, heading: Rough, half_length: F32, padding: F32 }
+
+// A box that moves in the same way. It reaches `along` each way on its axis, and `across` to each
+// side. Anything that comes within `padding` of it is of interest.
+pub data Watch {
+  middle: Rough,
+  half_run: Rough,
+  axis: Rough,
+  along: F32,
+  across: F32,
+  padding: F32,
+}
+
+// Each swath has a number that the caller chooses.
+pub type Swaths { rows: List<SwathRow> = [], count: Size = 0 }
+
+data SwathRow {
+  x: Row = zeros,
+  y: Row = zeros,
+  run_x: Row = zeros,
+  run_y: Row = zeros,
+  heading_x: Row = zeros,
+  heading_y: Row = zeros,
+  half_length: Row = zeros,
+  padding: Row = zeros,
+  numbers: [u32; marks] = [u32(0); marks],
+}
+
+// `whole` is the strip that has a mark for each window.
+pub inline fn Swath.new(whole: Strip, shape: Shape, window: Interval) -> Swath {
+  (from, to) = (whole.position(window), whole.position(window + 1))
+  swing = whole.heading(window + 1) - whole.heading(window)
+  stray = dot(swing, swing).sqrt() * shape.half_length * 0.5 + whole.bend[window] * 0.25
+  Swath {
+    middle: (from + to) * 0.5,
+    half_run: (to - from) * 0.5,
+    heading: stepped(whole.heading(window), swing, 0.5),
+    half_length: shape.half_length,
+    padding: stray + shape.radius + shape.error,
+  }
+}
+
+// Watches for anything within `range` of a hull, in the window that a strip covers.
+pub inline fn Watch.new(strip: Strip, shape: Shape, range: F32) -> Watch {
+  (from, to) = (strip.position(0), strip.position(intervals))
+  (axis, step) = (strip.heading(marks / 2), (to - from) * (1.0 / F32(intervals)))
+  var along = zeros, across = zeros
+  for k in 0..marks {
+    (stray, heading) =
+      (strip.position(k) - stepped(from, step, sketch.counting[k]), strip.heading(k))
+    bend = greater(strip.bend[k], strip.bend[(k + intervals) % marks]) * 0.25
+    along[k] = -dot(axis, heading).abs().mul_add(shape.half_length, dot(axis, stray).abs() + bend)
+    across[k] =
+      -cross(axis, heading).abs().mul_add(shape.half_length, cross(axis, stray).abs() + bend)
+  }
+
+  Watch {
+    middle: (from + to) * 0.5,
+    half_run: (to - from) * 0.5,
+    axis,
+    along: -sketch.least(along)[0],
+    across: -sketch.least(across)[0],
+    padding: range + shape.radius + shape.error,
+  }
+}
+
+// One watch that sees all that these do.
+pub inline fn Watch.around(watches: [Watch]) -> Watch {
+  var all = Watch { ..watches[watches.size / 2], along: 0.0, across: 0.0, padding: 0.0 }
+  for watch in watches {
+    (offset, run) = (watch.middle - all.middle, watch.half_run - all.half_run)
+    (cosine, sine) = (dot(all.axis, watch.axis).abs(), cross(all.axis, watch.axis).abs())
+    along = dot(all.axis, offset).abs() + dot(all.axis, run).abs() + watch.padding
+    across = cross(all.axis, offset).abs() + cross(all.axis, run).abs() + watch.padding
+    all.along = greater(all.along, along + watch.along * cosine + watch.across * sine)
+    all.across = greater(all.across, across + watch.along * sine + watch.across * cosine)
+  }
+
+  all
+}
+
+pub fn Swaths.new(capacity: Size) -> Swaths {
+  var swaths = Swaths {}
+  swaths.rows.reserve_exact(capacity.ceil_div(marks))
+  swaths
+}
+
+pub inline fn Swaths.push(edit self, number: Int, swath: Swath) {
+  if @count == @rows.size * marks { @rows.push(SwathRow {}) }
+  edit row = @rows[@count / marks]
+  k = @count % marks
+  (row.x[k], row.y[k]) = (swath.middle.x, swath.middle.y)
+  (row.run_x[k], row.run_y[k]) = (swath.half_run.x, swath.half_run.y)
+  (row.heading_x[k], row.heading_y[k]) = (swath.heading.x, swath.heading.y)
+  (row.half_length[k], row.padding[k], row.numbers[k]) =
+    (swath.half_length, swath.padding, u32(number))
+  @count += 1
+}
+
+pub fn Swaths.clear(edit self) { @count = 0 }
+
+// Visits the swaths that the watch may see, in order.
+pub inline fn Swaths.each_seen(self, watch: Watch, visit: fn(Int, Swath)) {
+  for first in 0..@count by 4 * marks {
+    rows = @rows[first / marks..min(first + 4 * marks, @count).ceil_div(marks)]
+    var seen: u64 = 0
+    for i, row in rows { seen |= row.seen_by(watch) <<% (i * marks) }
+    seen &= u64.max_value() >> max(first + 4 * marks - @count, 0)
+    while seen != 0 {
+      at = seen.trailing_zeros()
+      row = rows[at / marks]
+      visit(row.numbers[at % marks], row.get(at % marks))
+      seen &= seen - 1
+    }
+  }
+}
+
+// As the window starts, some hazard is no further than this from a keel.
+pub inline fn Swaths.nearest_at_start(
+  self,
+  position: Rough,
+  heading: Rough,
+  half_length: F32,
+) -> F32 {
+  var nearest = [F32.infinity(); marks]
+  for i, row in @rows {
+    in_use = F32(@count - i * marks)
+    for k in 0..marks {
+      swath = row.get(k)
+      offset = swath.middle - swath.half_run - position
+      apart = stepped(offset, heading, -within(dot(offset, heading), -half_length, half_length))
+      distance = dot(apart, apart).sqrt() + swath.padding
+      nearest[k] = if (sketch.counting[k] < in_use) & (distance < nearest[k]) {
+        distance
+      } else {
+        nearest[k]
+      }
+    }
+  }
+
+  sketch.least(nearest)[0]
+}
+
+// Bit k is set unless lane k's keel stays out of range of the box, as seen along its two axes.
+inline fn SwathRow.seen_by(self, watch: Watch) -> u64 {
+  var seen: u32 = 0
+  for k in 0..marks {
+    (swath, axis) = (@get(k), watch.axis)
+    (offset, run) = (swath.middle - watch.middle, swath.half_run - watch.half_run)
+    length = dot(axis, swath.heading).abs().mul_add(swath.half_length, watch.along)
+    width = cross(axis, swath.heading).abs().mul_add(swath.half_length, watch.across)
+    apart = vec2(
+      greater(dot(axis, offset).abs() - dot(axis, run).abs() - length, 0.0),
+      greater(cross(axis, offset).abs() - cross(axis, run).abs() - width, 0.0),
+    )
+
+    range = swath.padding + watch.padding
+    seen |= if dot(apart, apart) <= range * range { u32(1) << k } else { 0 }
+  }
+
+  seen
+}
+
+inline fn SwathRow.get(self, k: Mark) -> Swath {
+  Swath {
+    middle: vec2(@x[k], @y[k]),
+    half_run: vec2(@run_x[k], @run_y[k]),
+    heading: vec2(@heading_x[k], @heading_y[k]),
+    half_length: @half_length[k],
+    padding: @padding[k],
+  }
+}

@@ -1,0 +1,31 @@
+import random
+import ./samples {
+  between, expect_alike, horizons, random_hull, random_motion, random_track, spreads, unsifted,
+}
+import ./track { Track }
+
+test "ruling hazards out loses no trial's closest approach" (seed: u32) {
+  set_time_limit(120s)
+  var rng = random.new(seed)
+  (horizon, spread) = (horizons[rng.below(horizons.size)], 3.0 * spreads[rng.below(spreads.size)])
+  tracks = List.filled_by(rng.between(2, 20), _ => random_track(edit rng, spread, horizon))
+  segments = List.filled_by(rng.below(80), _ => {
+    from = vec2(between(edit rng, -spread, spread), between(edit rng, -spread, spread))
+    size = [0.0, 30.0, 2000.0][rng.below(3)]
+    Segment {
+      from,
+      to: from + vec2(between(edit rng, -size, size), between(edit rng, -size, size)),
+    }
+  })
+
+  (hull, pose) = (random_hull(edit rng), tracks[0].legs[0].pose)
+  motions = List.filled_by(5, _ => Motion { ..random_motion(edit rng, spread, horizon), pose })
+  numbered = tracks + segments.map(segment => samples.fixed(segment.from, segment.to, horizon))
+  fleet = Fleet.new(tracks, horizon)
+  for i, found in Hazards.new(fleet, 0, segments).approaches(hull, motions) {
+    own = Track.of_motion(hull, motions[i], horizon)
+    expect found.other != 0
+    expect_alike(found, unsifted(own, numbered[1..], horizon))
+    expect_alike(found, unsifted(own, [numbered[found.other]], horizon))
+  }
+}
