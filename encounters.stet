@@ -14,6 +14,16 @@ pub data Encounter {
   margin_lost_in: Duration?,
 }
 
+const nobody = Target { id: 0, is_stale: false }
+
+const blank = Encounter {
+  first: nobody,
+  second: nobody,
+  distance: 0.0,
+  closest_in: 0s,
+  margin_lost_in: none,
+}
+
 // Every pair of vessels, once. Those that lose the margin come first, by how soon they do. Ties,
 // and the pairs that keep it, go by distance.
 pub fn Scene.encounters(self) -> List<Encounter> {
@@ -22,66 +32,95 @@ pub fn Scene.encounters(self) -> List<Encounter> {
   tested claim is_by_urgency(result)
 
   all_pairs = Pairs.new(@fleet)
-  var encounters = List<Encounter>()
-  for later, plot in @plots {
-    invariant has_no_repeats(encounters) and 2 * encounters.size == later * (later - 1)
+  targets = @plots.map(plot => plot.target)
+  bounds = ranking.batch_bounds(targets.size)
+  searched = List.filled_by(
+    bounds.size - 1,
+    i => search_batch(all_pairs, bounds[i], bounds[i + 1], targets, @settings),
+  )
+  var urgent = List<Encounter>(), batches = List<Batch>()
+  for (losing, keeping) in take searched {
+    urgent.append(losing)
+    batches.push(keeping)
+  }
 
-    // No pair so far has this vessel in it, so the pairs that she adds are all new.
-    invariant every pair in encounters { pair.is_among(@plots[..later]) }
-
-    spec before = encounters.size
-    for earlier, pass in passes(all_pairs, later, @settings) {
-      invariant encounters.size == before + earlier and has_no_repeats(encounters)
-      invariant every i in 0..before { encounters[i].is_among(@plots[..later]) }
-      invariant every i in before..encounters.size {
-        encounters[i].is_between(@plots[i - before].target, plot.target)
+  // The urgent pairs are the first part of the list, and each band of distance is another.
+  var ends: List<Int> = [0, urgent.size]
+  for band, size in ranking.band_sizes(batches) { ends.push(ends[band + 1] + size) }
+  var encounters = List.filled(ends[ends.size - 1], blank)
+  for part in 0..ends.size - 1 {
+    edit listed = encounters[ends[part]..ends[part + 1]]
+    if part == 0 {
+      listed.copy_from(urgent)
+      sort_by_urgency(edit listed)
+    } else if not listed.is_empty() {
+      for i, pass in ranking.sorted_band(batches, part - 1) {
+        listed[i] = Encounter.new(pass, targets)
       }
-
-      encounters.push(Encounter.new(@plots[earlier].target, plot.target, pass))
     }
   }
 
-  sort_by_urgency(edit encounters)
   encounters
 }
 
-// An encounter's numbers, with its times in seconds.
-data Pass { distance: F64, closest_at: F64, margin_lost_at: F64? }
+// How each vessel from `first` up to `end` passes those before her: the encounters that lose the
+// margin, and the passes that keep it.
+simd fn search_batch(
+  all_pairs: Pairs,
+  first: Size,
+  end: Size,
+  targets: [Target],
+  settings: Settings,
+) -> (List<Encounter>, Batch) {
+  approaches = all_pairs.approaches(first, end)
+  var losing = List<(Size, Approach)>(), row: Size = 0
+  for later in first..end {
+    for approach in approaches[row..row + later] {
+      if not settings.keeps_margin(approach.distance) { losing.push((later, approach)) }
+    }
 
-// How the track at `later` passes each one before it.
-fn passes(all_pairs: Pairs, later: Size, settings: Settings) -> List<Pass> {
-  tested claim result.size == later
-
-  closest = all_pairs.approaches(later, later + 1)
-  var passes = closest.map(found => Pass {
-    distance: found.distance,
-    closest_at: found.time,
-    margin_lost_at: none,
-  })
-
-  lost =
-    closest.filter(found => not settings.keeps_margin(found.distance)).map(found => (later, found))
-  for i, time in all_pairs.times_within(settings.margin + rounding_allowance, lost) {
-    passes[lost[i].1.other].margin_lost_at = time
+    row += later
   }
 
-  passes
+  times = all_pairs.times_within(settings.margin + rounding_allowance, losing)
+  urgent = List.filled_by(losing.size, i => {
+    (later, Approach { distance, time, other, .. }) = losing[i]
+    pass = Pass { distance, time: duration(time), later: u32(later), earlier: u32(other) }
+    Encounter { ..Encounter.new(pass, targets), margin_lost_in: duration(times[i]) }
+  })
+
+  keeping = Batch.new(
+    first,
+    end,
+    approaches,
+    approach => if settings.keeps_margin(approach.distance) { approach.distance } else { none },
+    approach => duration(approach.time),
+  )
+
+  (urgent, keeping)
 }
 
-fn Encounter.new(a: Target, b: Target, pass: Pass) -> Encounter {
+// An encounter that keeps the margin.
+inline fn Encounter.new(pass: Pass, targets: [Target]) -> Encounter {
+  spec a = targets[pass.earlier]
+  spec b = targets[pass.later]
+
   claim if a.id != b.id { result.is_between(a, b) }
 
+  is_in_order = targets[pass.earlier].id < targets[pass.later].id
+  first = if is_in_order { pass.earlier } else { pass.later }
+  second = if is_in_order { pass.later } else { pass.earlier }
   Encounter {
-    first: if a.id < b.id { a } else { b },
-    second: if a.id < b.id { b } else { a },
+    first: targets[first],
+    second: targets[second],
     distance: pass.distance,
-    closest_in: duration(pass.closest_at),
-    margin_lost_in: pass.margin_lost_at.map(time => duration(time)),
+    closest_in: pass.time,
+    margin_lost_in: none,
   }
 }
 
 // Two stable sorts, with the key that matters most last.
-fn sort_by_urgency(edit encounters: List<Encounter>) {
+fn sort_by_urgency(edit encounters: [Encounter]) {
   claim is_permutation(encounters, old encounters) and is_by_urgency(encounters)
 
   encounters.sort_by(encounter => encounter.distance)

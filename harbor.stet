@@ -14,6 +14,7 @@ import ./geometry/pairs { Pairs }
 import ./geometry/solver { Approach }
 import ./geometry/track { Hull, Leg, Motion, Pose, Ramp, Segment, Track, Vector }
 import ./geometry/trials { Hazards }
+import ./ranking { Batch, Pass }
 
 // A reported distance may be less than the true one by this many meters. It isn't more.
 pub const tolerance = solver.tolerance

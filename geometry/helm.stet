@@ -33,6 +33,7 @@ fn carry_out(by_time: [Order]) -> List<Ramp> {
     }
   }
 
+  swings.retain(swing => swing.end > swing.start)
   swings
 }
 

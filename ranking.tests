@@ -1,0 +1,50 @@
+import random
+
+// Passes that are exactly this far apart are left out.
+const unwanted = 7.0
+
+fn ranked(count: Size, passes: [Pass]) -> List<Pass> {
+  bounds = batch_bounds(count)
+  batches = List.filled_by(bounds.size - 1, i => {
+    own = passes.filter(pass => bounds[i] <= pass.later < bounds[i + 1])
+    Batch.new(
+      bounds[i],
+      bounds[i + 1],
+      own,
+      pass => if pass.distance == unwanted { none } else { pass.distance },
+      pass => pass.time,
+    )
+  })
+
+  sizes = band_sizes(batches)
+  bands = List.filled_by(sizes.size, band => sorted_band(batches, band))
+  expect bands.map(band => band.size) == sizes
+  bands.flatten()
+}
+
+test "the bands together are a stable sort by distance" (seed: u32) {
+  var rng = random.new(seed)
+  count = rng.below(70)
+  (least, spread) =
+    ([0.0, 300.0, 1e14][rng.below(3)], [0.0, 1e-12, 10.0, 20_000.0, 1e15][rng.below(5)])
+  var passes = List<Pass>()
+  for later in 0..count {
+    for earlier in 0..later {
+      distance = if rng.chance(0.2) { F64(rng.below(10)) } else { least + spread * rng.float() }
+      time = [0s, 168h, 1us * rng.below(900_000_000)][rng.below(3)]
+      passes.push(Pass { distance, time, later: u32(later), earlier: u32(earlier) })
+    }
+  }
+
+  expect ranked(count, passes)
+    == passes.filter(pass => pass.distance != unwanted).sorted_by(pass => pass.distance)
+}
+
+test "a batch's pairs fit their bits, for more tracks than any memory could list the pairs of" {
+  count = each(0, 1, 2, 300, 5000, 1_000_000)
+  bounds = batch_bounds(count)
+  expect bounds.first() == 0 and bounds.last() == count
+  for i in 1..bounds.size {
+    expect (bounds[i] - bounds[i - 1]) << u64(bounds[i]).bit_width() <= 1 << pair_bits
+  }
+}
