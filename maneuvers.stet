@@ -57,7 +57,7 @@ pub fn Scene.chart(self, id: Int, fan: Fan) -> Chart fails Problem {
     knots => course_changes.chunks(group_size).map(courses => (courses, knots))
   )
   approaches = groups.map(((courses, knots)) => {
-    hazards.approaches(planned.hull, own.motions(planned.legs[0], courses, knots, fan))
+    hazards.approaches(own.motions(planned.legs[0], courses, knots, fan))
   })
 
   var trials = List<Trial>()

@@ -1,19 +1,30 @@
 // All the tracks of a scene, with their sketches.
 
 import vectors { vec2 }
-import ./sketch { Grid, Sketch }
-import ./track { Track, Vector }
+import cpu/simd512
+import ./sketch { Block, Grid, Interval, Sketch, marks }
+import ./track { Path, Track, Vector }
 
 pub type Fleet {
   pub readonly grid: Grid,
   pub readonly tracks: List<Track>,
   pub readonly sketches: List<Sketch>,
+  pub readonly blocks: List<Block>,
 } where sketches.size == tracks.size
 
-pub fn Fleet.new(take tracks: List<Track>, horizon: F64) -> Fleet {
+pub simd fn Fleet.new(take tracks: List<Track>, horizon: F64) -> Fleet {
+  simd512.enable()
   grid = Grid { origin: middle(tracks), horizon }
   sketches = tracks.map(track => Sketch.new(track, grid))
-  Fleet { grid, tracks, sketches }
+  var blocks = List.filled(tracks.size.ceil_div(marks), Block {})
+  for i, drawn in sketches { blocks[i / marks].put(i % marks, drawn) }
+  Fleet { grid, tracks, sketches, blocks }
+}
+
+// A track from the start of a window on.
+pub inline fn Fleet.path(self, index: Int, window: Interval) -> Path {
+  whole = @tracks[index]
+  Path { hull: whole.hull, legs: whole.legs[@sketches[index].first_legs[window]..] }
 }
 
 // Sketches are sharpest near their origin. This is the median of a few positions, so that one stray

@@ -8,14 +8,14 @@ import ./fleet { Fleet }
 import ./floats { dot, greater, lesser, stepped }
 import ./keels { Keel, tie }
 import ./sieve { Gaps, Intervals, Known }
-import ./sketch { intervals }
+import ./sketch { Strip, intervals, marks }
 import ./solver { Approach, Label, Solver }
 import ./spans { Lane, Row, VectorRow, lanes, zeros }
-import ./track { Hull, Path, Track, Vector }
+import ./track { Hull, Track, Vector }
 
 // How many pairs are sifted together. Each stage has its own loop over them, which is short enough
 // for the processor to overlap several pairs, and has no branch that's hard to predict.
-const batch = 64
+const batch_size = 4 * marks
 
 // A hull at the start and at the end of the look-ahead period, in which she moves by `run`.
 data Ends { hull: Hull, position: Vector, run: Vector, first_heading: Vector, last_heading: Vector }
@@ -32,17 +32,23 @@ data EndsRow {
 // The first `steady_count` tracks are steady.
 pub type Pairs { fleet: read Fleet, ends: List<EndsRow>, steady_count: Size }
 
-// Two tracks' indexes, and the number of the solver's question about them.
-data Pair { later: u32, earlier: u32, question: Int }
-
 // Some intervals for the pair at this place in a batch. If they're steps, they're in `window`.
 data Suspect { place: u32 = 0, window: u32 = 0, intervals: Intervals = 0 }
 
-// Scratch space for one batch.
+// The pairs of the track at `later`, whose hull is grown by `padding`, with those from `earlier`
+// on. The solver's questions about them start at `question`.
+data Batch { later: Size, padding: F64 = 0.0, earlier: Size, question: Size }
+
+// Scratch space. `own` has the later track's strip for each window, and `ceilings` has an item for
+// each place in the batch. `others` and `gaps` have one for each suspect window.
 data Sifter {
+  own: [Strip; intervals] = [Strip {}; intervals],
+  ceilings: [F32; batch_size] = [F32(0); batch_size],
+  windows: List<Suspect> = [],
+  window_count: Size = 0,
+  others: List<Strip> = [],
   gaps: List<Gaps> = [],
-  ceilings: [F32; batch] = [F32(0); batch],
-  suspects: List<Suspect> = [],
+  steps: List<Suspect> = [],
 }
 
 pub fn Pairs.new(fleet: Fleet) -> Pairs {
@@ -55,7 +61,7 @@ pub fn Pairs.new(fleet: Fleet) -> Pairs {
 // How each track from `first` up to `end` passes each one before it, in that order.
 pub simd fn Pairs.approaches(self, first: Size, end: Size) -> List<Approach> {
   simd512.enable()
-  var search = Solver.new(), sifter = Sifter {}, waiting = List<Pair>()
+  var search = Solver.new(), sifter = Sifter {}
   search.approaches.reserve_exact((end - first) * (first + end - 1) / 2)
   for later in first..end {
     base = search.approaches.size
@@ -77,12 +83,14 @@ pub simd fn Pairs.approaches(self, first: Size, end: Size) -> List<Approach> {
       continue
     }
 
-    waiting.clear()
-    for earlier in 0..later {
-      waiting.push(Pair { later: u32(later), earlier: u32(earlier), question: base + earlier })
+    own = @fleet.sketches[later]
+    whole = own.whole()
+    for window in 0..intervals { sifter.own[window] = own.window(window) }
+    for earlier in 0..later by batch_size {
+      batch = Batch { later, earlier, question: base + earlier }
+      sifter.find_windows(@fleet, batch, whole)
+      sifter.sift(@fleet, batch, edit search)
     }
-
-    for group in waiting.chunks(batch) { sifter.sift(@fleet, group, 0.0, edit search) }
   }
 
   search.finish()
@@ -92,17 +100,17 @@ pub simd fn Pairs.approaches(self, first: Size, end: Size) -> List<Approach> {
 // When each pair of tracks, whose closest approach is given, first comes within `margin`. That's
 // when a hull that has been grown by the margin first touches the other.
 pub simd fn Pairs.times_within(self, margin: F64, passes: [(Size, Approach)]) -> List<F64> {
-  var search = Solver.new(), sifter = Sifter {}, waiting = List<Pair>()
+  var search = Solver.new(), sifter = Sifter {}
   for question, (later, closest) in passes {
     gap_now = first_gap(@ends_of(later), @ends_of(closest.other))
     (gap, time) = if gap_now <= margin { (gap_now, 0.0) } else { (closest.ceiling, closest.time) }
     search.approaches.push(Approach { ceiling: greater(gap - margin, 0.0), time })
-    if gap_now > margin {
-      waiting.push(Pair { later: u32(later), earlier: u32(closest.other), question })
-    }
+    if gap_now <= margin { continue }
+    batch = Batch { later, padding: margin, earlier: closest.other, question }
+    sifter.find_one_pairs_windows(@fleet, batch)
+    sifter.sift(@fleet, batch, edit search)
   }
 
-  for group in waiting.chunks(batch) { sifter.sift(@fleet, group, margin, edit search) }
   search.finish()
   List.filled_by(passes.size, i => lesser(search.approaches[i].time, passes[i].1.time))
 }
@@ -152,98 +160,94 @@ inline fn gap(a: Ends, b: Ends, between_keels: Vector) -> F64 {
   greater(dot(between_keels, between_keels).sqrt() - (a.hull.radius + b.hull.radius), 0.0)
 }
 
-// Gives the solver the steps in which each pair may be closer than it is at either end, with the
-// later hull grown by `padding`.
-simd fn Sifter.sift(edit self, fleet: Fleet, pairs: [Pair], padding: F64, edit search: Solver) {
-  require pairs.size <= batch
-
+// Lists the pairs that have suspect windows. `whole` is the later track's strip.
+simd fn Sifter.find_windows(edit self, fleet: Fleet, batch: Batch, whole: Strip) {
   simd512.enable()
-  @suspects.grow_to(pairs.size * intervals + 1, Suspect {})
-  window_count = @find_windows(fleet, pairs, padding)
-  count = @find_steps(fleet, pairs, padding, window_count)
-  for suspect in @suspects[..count] {
-    pair = pairs[suspect.place]
-    (own, other) = (fleet.tracks[pair.later], fleet.tracks[pair.earlier])
-    grown = Path { hull: Hull { ..own.hull, radius: own.hull.radius + padding }, legs: own.legs }
-    (start, end) = sieve.extent(suspect.intervals, suspect.window, fleet.grid)
-    search.add(
-      Label { question: pair.question, other: pair.earlier },
-      grown,
-      other.path(),
-      start,
-      end,
-    )
-  }
-}
-
-// Lists each suspect window by itself, and returns how many there are.
-inline fn Sifter.find_windows(edit self, fleet: Fleet, pairs: [Pair], padding: F64) -> Size {
-  @gaps.grow_to(pairs.size, Gaps {})
-  for place, pair in pairs {
-    (a, b) = (fleet.sketches[pair.later], fleet.sketches[pair.earlier])
-    @gaps[place].measure(a.whole, a.shape, b.whole, b.shape, intervals)
+  (shape, size) = (fleet.sketches[batch.later].shape, min(batch.later - batch.earlier, batch_size))
+  var found = [u32(0); batch_size]
+  for at in 0..size by marks {
+    (ceilings, windows) =
+      sieve.suspect_windows(whole, shape, fleet.blocks[(batch.earlier + at) / marks])
+    @ceilings[at..at + marks].copy_from(ceilings)
+    found[at..at + marks].copy_from(windows)
   }
 
-  for place, pair in pairs {
-    (a, b) = (fleet.sketches[pair.later].shape.grown(padding), fleet.sketches[pair.earlier].shape)
-    @ceilings[place] = @gaps[place].ceiling(a, b)
-  }
-
+  @windows.grow_to(size * intervals + 1, Suspect {})
   var count: Size = 0
-  for place, pair in pairs {
-    (a, b) = (fleet.sketches[pair.later].shape.grown(padding), fleet.sketches[pair.earlier].shape)
-    windows = @gaps[place].suspects(a, b, @ceilings[place], Known { start: true, end: true })
-    @suspects[count] = Suspect { place: u32(place), intervals: windows }
+  for place, windows in found[..size] {
+    @windows[count] = Suspect { place: u32(place), intervals: windows }
     count += Int(windows != 0)
   }
 
-  // Each keeps its first window, and puts any others at the end of the list.
-  var next: Size = 0
-  while next < count {
-    Suspect { place, intervals: windows, .. } = @suspects[next]
-    @suspects[next].window = u32(windows.trailing_zeros())
-    others = windows & (windows - 1)
-    @suspects[count] = Suspect { place, intervals: others }
-    count += Int(others != 0)
-    next += 1
-  }
-
-  count
+  @window_count = count
 }
 
-// Replaces the suspect windows with their suspect steps, and returns how many have any.
-inline fn Sifter.find_steps(
-  edit self,
-  fleet: Fleet,
-  pairs: [Pair],
-  padding: F64,
-  windows: Size,
-) -> Size {
-  @gaps.grow_to(windows, Gaps {})
-  for i, suspect in @suspects[..windows] {
-    pair = pairs[suspect.place]
-    (a, b) = (fleet.sketches[pair.later], fleet.sketches[pair.earlier])
-    edit gaps = @gaps[i]
-    a.with_window(suspect.window, a_strip => {
-      b.with_window(suspect.window, b_strip => gaps.measure(a_strip, a.shape, b_strip, b.shape, 1))
-    })
+// Does the same for a batch of one, and draws just the later track's strips that it needs.
+simd fn Sifter.find_one_pairs_windows(edit self, fleet: Fleet, batch: Batch) {
+  simd512.enable()
+  (own, other) = (fleet.sketches[batch.later], fleet.sketches[batch.earlier])
+  shape = own.shape.grown(batch.padding)
+  var gaps = Gaps {}
+  gaps.measure(own.whole(), shape, other.whole(), other.shape, intervals)
+  @ceilings[0] = gaps.ceiling(shape, other.shape)
+  var windows = gaps.suspects(shape, other.shape, @ceilings[0], Known { start: true, end: true })
+  @windows.grow_to(intervals + 1, Suspect {})
+  (@windows[0], @window_count) = (Suspect { intervals: windows }, Int(windows != 0))
+  while windows != 0 {
+    @own[windows.trailing_zeros()] = own.window(windows.trailing_zeros())
+    windows &= windows - 1
+  }
+}
+
+// Gives the solver the suspect steps of the listed pairs' suspect windows.
+simd fn Sifter.sift(edit self, fleet: Fleet, batch: Batch, edit search: Solver) {
+  simd512.enable()
+  count = @split_windows()
+  @others.grow_to(count, Strip {})
+  @gaps.grow_to(count, Gaps {})
+  @steps.grow_to(count, Suspect {})
+  (windows, sketches) = (@windows[..count], fleet.sketches[batch.earlier..])
+  edit others = @others[..count]
+  edit gaps = @gaps[..count]
+  edit steps = @steps[..count]
+  shape = fleet.sketches[batch.later].shape.grown(batch.padding)
+  for i, suspect in windows { others[i] = sketches[suspect.place].window(suspect.window) }
+  for i, Suspect { place, window, .. } in windows {
+    gaps[i].measure(@own[window], shape, others[i], sketches[place].shape, 1)
   }
 
-  for i, suspect in @suspects[..windows] {
-    pair = pairs[suspect.place]
-    (a, b) = (fleet.sketches[pair.later].shape.grown(padding), fleet.sketches[pair.earlier].shape)
-    @ceilings[suspect.place] = lesser(@ceilings[suspect.place], @gaps[i].ceiling(a, b))
+  for i, Suspect { place, .. } in windows {
+    @ceilings[place] = lesser(@ceilings[place], gaps[i].ceiling(shape, sketches[place].shape))
   }
 
-  var count: Size = 0
-  for i in 0..windows {
-    Suspect { place, window, .. } = @suspects[i]
-    pair = pairs[place]
-    (a, b) = (fleet.sketches[pair.later].shape.grown(padding), fleet.sketches[pair.earlier].shape)
-    steps =
-      @gaps[i].suspects(a, b, @ceilings[place], Known { start: true, end: window == intervals - 1 })
-    @suspects[count] = Suspect { place, window, intervals: steps }
-    count += Int(steps != 0)
+  var found: Size = 0
+  for i, Suspect { place, window, .. } in windows {
+    known = Known { start: window == 0, end: window == intervals - 1 }
+    suspects = gaps[i].suspects(shape, sketches[place].shape, @ceilings[place], known)
+    steps[found] = Suspect { place, window, intervals: suspects }
+    found += Int(suspects != 0)
+  }
+
+  for Suspect { place, window, intervals: suspects } in steps[..found] {
+    own = fleet.path(batch.later, window).grown(batch.padding)
+    label = Label { question: batch.question + place, other: batch.earlier + place }
+    (start, end) = sieve.extent(suspects, window, fleet.grid)
+    search.add(label, own, fleet.path(label.other, window), start, end)
+  }
+}
+
+// Each listed pair keeps its first window, and puts any others at the end of the list. Returns how
+// many there are in all.
+inline fn Sifter.split_windows(edit self) -> Size {
+  edit listed = @windows[..]
+  var next: Size = 0, count = @window_count
+  while next < count {
+    Suspect { place, intervals: windows, .. } = listed[next]
+    listed[next].window = u32(windows.trailing_zeros())
+    rest = windows & (windows - 1)
+    listed[count] = Suspect { place, intervals: rest }
+    count += Int(rest != 0)
+    next += 1
   }
 
   count

@@ -5,9 +5,8 @@
 
 import arrays
 import vectors { Vec2, vec2 }
-import cpu/simd512
-import ./floats { greater, lesser }
-import ./track { Hull, Leg, Track, Vector }
+import ./floats { greater, lesser, within }
+import ./track { Hull, Leg, Rates, Track, Vector }
 
 // A strip has a mark at each end of each of its intervals, and those fill one vector.
 pub const intervals = 15
@@ -22,6 +21,9 @@ pub const counting: Row = arrays.filled_by(k => F32(k))
 
 // Rounding adds less than this to a gap, as a share of the lengths that go into it.
 const rounding = 1e-6
+
+// Rounding takes less than this many steps off the length of a leg.
+const time_rounding = F32(3e-5)
 
 // Sketches can be compared if they're on the same grid. Their positions are relative to `origin`.
 pub data Grid { origin: Vector, horizon: F64 }
@@ -40,8 +42,33 @@ pub data Strip {
 // most `swing`.
 pub data Shape { half_length: F32, radius: F32, error: F32, swing: F32 }
 
-// `whole` has a mark for each window. A steady track doesn't store its windows.
-pub type Sketch { pub readonly whole: Strip, pub readonly shape: Shape, windows: List<Strip> }
+// A leg whose unit of time is a step. At its start, the velocity of an end of the keel changes at
+// once by `kink`. After that, no point of the keel accelerates by more than `curve`.
+pub data RoughLeg {
+  start: F32,
+  end: F32,
+  position: Vec2<F32>,
+  rates: Rates<F32>,
+  kink: F32,
+  curve: F32,
+}
+
+// Window n starts in the leg at `first_legs[n]`.
+pub type Sketch {
+  pub readonly shape: Shape,
+  is_steady: Bool,
+  legs: List<RoughLeg>,
+  pub readonly first_legs: [u32; marks],
+}
+
+// Sixteen sketches side by side, with one in each lane. `poses[n]` is for the start of window n.
+pub data Block {
+  poses: [Strip; marks] = [Strip {}; marks],
+  half_length: Row = zeros,
+  radius: Row = zeros,
+  error: Row = zeros,
+  swing: Row = zeros,
+}
 
 // The time after this many steps.
 pub inline fn Grid.time(self, steps: Int) -> F64 {
@@ -72,77 +99,125 @@ pub inline fn Shape.grown(self, padding: F64) -> Shape {
   Shape { ..self, radius: @radius + F32(padding), error: @error + F32(padding * rounding) }
 }
 
-pub simd fn Sketch.new(path: Track, grid: Grid) -> Sketch {
-  simd512.enable()
-  var speed = 0.0, turn_rate = 0.0
-  for leg in path.legs {
+// `last_rate` is the rate of turn on the leg before.
+pub inline fn RoughLeg.new(hull: Hull, leg: Leg, last_rate: F64, grid: Grid) -> RoughLeg {
+  (step, steps_per_second) = (grid.step(), 1.0 / grid.step())
+  RoughLeg {
+    start: F32(leg.start * steps_per_second),
+    end: F32(leg.end * steps_per_second),
+    position: (leg.pose.position - grid.origin).to_f32(),
+    rates: Rates {
+      heading: leg.pose.heading.to_f32(),
+      speed: F32(leg.speed * step),
+      acceleration: F32(leg.acceleration * (step * step)),
+      turn_rate: F32(leg.turn_rate * step),
+    },
+    kink: F32((leg.turn_rate - last_rate).abs() * hull.half_length * step),
+    curve: F32(leg.most_acceleration(hull.half_length, leg.start, leg.end) * (step * step)),
+  }
+}
+
+pub inline fn Sketch.new(path: Track, grid: Grid) -> Sketch {
+  var speed = 0.0, turn_rate = 0.0, last_rate = path.legs[0].turn_rate
+  legs = path.legs.map(leg => {
     speed = greater(speed, greater(leg.speed, leg.speed_at(leg.end)))
     turn_rate = greater(turn_rate, leg.turn_rate.abs())
-  }
+    RoughLeg.new(path.hull, leg, replace(edit last_rate, leg.turn_rate), grid)
+  })
 
-  var windows = List<Strip>(), first = 0
-  if not path.is_steady() {
-    windows.reserve_exact(intervals)
-    for window in 0..intervals {
-      while path.legs[first].end <= grid.time(window * intervals) { first += 1 }
-      windows.push(Strip.of_window(path.hull, path.legs[first..], grid, window))
+  starts: [F64; marks] = arrays.filled_by(n => grid.time(n * intervals))
+  var first_legs = [u32(0); marks]
+  for leg in path.legs[1..] {
+    for n in 0..marks {
+      first_legs[n] += if leg.start <= starts[n] { 1 } else { 0 }
     }
   }
 
-  Sketch {
-    whole: Strip.new(path.hull, path.legs, grid.origin, 0.0, grid.time(intervals)),
-    shape: Shape.new(path.hull, path.legs[0].pose.position, speed, turn_rate, grid),
-    windows,
-  }
+  shape = Shape.new(path.hull, path.legs[0].pose.position, speed, turn_rate, grid)
+  Sketch { shape, is_steady: path.is_steady(), legs, first_legs }
 }
 
-// Calls `use` with the strip for one window.
-pub inline fn Sketch.with_window(self, window: Interval, use: fn(Strip)) {
-  if @windows.get(window) is some(strip) { return use(strip) }
-  var strip = copy @whole
-  step = (@whole.position(window + 1) - @whole.position(window)) * (1.0 / F32(intervals))
+// The strip that has a mark for each window.
+pub inline fn Sketch.whole(self) -> Strip { Strip.new(@legs, 0, intervals) }
+
+pub inline fn Sketch.window(self, window: Interval) -> Strip {
+  if not @is_steady {
+    return Strip.of_window(@legs[@first_legs[window]..@first_legs[window + 1] + 1], window)
+  }
+
+  RoughLeg { position, rates, .. } = @legs[0]
+  var strip = Strip { heading_x: [rates.heading.x; marks], heading_y: [rates.heading.y; marks] }
   for k in 0..marks {
-    strip.x[k] = counting[k].mul_add(step.x, @whole.x[window])
-    strip.y[k] = counting[k].mul_add(step.y, @whole.y[window])
-  }
-
-  use(strip)
-}
-
-// The window starts in the first of the legs.
-pub inline fn Strip.of_window(hull: Hull, legs: [Leg], grid: Grid, window: Interval) -> Strip {
-  Strip.new(hull, legs, grid.origin, grid.time(window * intervals), grid.step())
-}
-
-// Each leg writes all the marks from its start on, over those of the legs before.
-//
-// A point strays from its chord by at most s * (1 - s) * t times the total change in its velocity,
-// and half of that if the change is spread evenly. Where the rate of turn changes, an end of the
-// keel changes its velocity at once.
-inline fn Strip.new(hull: Hull, legs: [Leg], origin: Vector, start: F64, seconds: F64) -> Strip {
-  var strip = Strip {}, last_rate = legs[0].turn_rate
-  per_second = 1.0 / seconds
-  for leg in legs {
-    (from, to) = (F32((leg.start - start) * per_second), F32((leg.end - start) * per_second))
-    if from > F32(intervals) { break }
-    acceleration = leg.most_acceleration(hull.half_length, leg.start, leg.end)
-    curve = F32(acceleration * lesser(leg.end - leg.start, seconds / 2.0) * seconds)
-    kink = F32((leg.turn_rate - last_rate).abs() * hull.half_length * seconds)
-    last_rate = leg.turn_rate
-    (position, rates) = ((leg.pose.position - origin).to_f32(), leg.rough_rates())
-    for k in 0..marks {
-      (run, heading) = track.rough_progress(rates, (counting[k] - from) * F32(seconds))
-      (has_begun, begins_by_next) = (from <= counting[k], from < counting[k] + 1.0)
-      strip.x[k] = if has_begun { position.x + run.x } else { strip.x[k] }
-      strip.y[k] = if has_begun { position.y + run.y } else { strip.y[k] }
-      strip.heading_x[k] = if has_begun { heading.x } else { strip.heading_x[k] }
-      strip.heading_y[k] = if has_begun { heading.y } else { strip.heading_y[k] }
-      strip.bend[k] += if begins_by_next & (to >= counting[k]) { curve } else { 0.0 }
-      strip.bend[k] += if begins_by_next & (from >= counting[k]) { kink } else { 0.0 }
-    }
+    run = (counting[k] + F32(window * intervals)) * rates.speed
+    strip.x[k] = run.mul_add(rates.heading.x, position.x)
+    strip.y[k] = run.mul_add(rates.heading.y, position.y)
   }
 
   strip
+}
+
+// The legs are those that cover the window.
+pub inline fn Strip.of_window(legs: [RoughLeg], window: Interval) -> Strip {
+  Strip.new(legs, window * intervals, 1)
+}
+
+// The strip starts after `first` steps, and each of its intervals is `steps` long. Each lane picks
+// the last leg that has begun by its mark.
+//
+// In an interval of length t, a point strays from its chord by at most s * (1 - s) * t times the
+// total change in its velocity, and half of that if the change is spread evenly.
+inline fn Strip.new(legs: [RoughLeg], first: Int, steps: Int) -> Strip {
+  var strip = Strip {}, times = zeros
+  var start = zeros, speed = zeros, acceleration = zeros, turn_rate = zeros
+  length = F32(steps)
+  for k in 0..marks { times[k] = counting[k].mul_add(length, F32(first)) }
+  for leg in legs {
+    (kink, curve) = (leg.kink * length, leg.curve * length)
+    for k in 0..marks {
+      (has_begun, begins_by_next) = (leg.start <= times[k], leg.start < times[k] + length)
+      strip.x[k] = if has_begun { leg.position.x } else { strip.x[k] }
+      strip.y[k] = if has_begun { leg.position.y } else { strip.y[k] }
+      strip.heading_x[k] = if has_begun { leg.rates.heading.x } else { strip.heading_x[k] }
+      strip.heading_y[k] = if has_begun { leg.rates.heading.y } else { strip.heading_y[k] }
+      start[k] = if has_begun { leg.start } else { start[k] }
+      speed[k] = if has_begun { leg.rates.speed } else { speed[k] }
+      acceleration[k] = if has_begun { leg.rates.acceleration } else { acceleration[k] }
+      turn_rate[k] = if has_begun { leg.rates.turn_rate } else { turn_rate[k] }
+      overlap = lesser(leg.end, times[k] + length) - greater(leg.start, times[k]) + time_rounding
+      strip.bend[k] = curve.mul_add(within(overlap, 0.0, length / 2.0), strip.bend[k])
+      strip.bend[k] += if begins_by_next & (leg.start >= times[k]) { kink } else { 0.0 }
+    }
+  }
+
+  for k in 0..marks {
+    rates = Rates {
+      heading: strip.heading(k),
+      speed: speed[k],
+      acceleration: acceleration[k],
+      turn_rate: turn_rate[k],
+    }
+
+    (run, heading) = track.rough_progress(rates, times[k] - start[k])
+    (strip.x[k], strip.y[k]) = (strip.x[k] + run.x, strip.y[k] + run.y)
+    (strip.heading_x[k], strip.heading_y[k]) = (heading.x, heading.y)
+  }
+
+  strip
+}
+
+pub inline fn Block.put(edit self, k: Mark, sketch: Sketch) {
+  (whole, shape) = (sketch.whole(), sketch.shape)
+  for n, edit pose in @poses {
+    (pose.x[k], pose.y[k], pose.bend[k]) = (whole.x[n], whole.y[n], whole.bend[n])
+    (pose.heading_x[k], pose.heading_y[k]) = (whole.heading_x[n], whole.heading_y[n])
+  }
+
+  (@half_length[k], @radius[k]) = (shape.half_length, shape.radius)
+  (@error[k], @swing[k]) = (shape.error, shape.swing)
+}
+
+pub inline fn Block.shape(self, k: Mark) -> Shape {
+  Shape { half_length: @half_length[k], radius: @radius[k], error: @error[k], swing: @swing[k] }
 }
 
 pub inline fn Strip.position(self, k: Mark) -> Vec2<F32> { vec2(@x[k], @y[k]) }

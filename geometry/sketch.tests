@@ -13,7 +13,7 @@ fn expect_holds_keel(strip: Strip, shape: Shape, path: Track, grid: Grid, first:
       expect swing <= shape.swing * F32(steps) + shape.error
       for s in [0.0, 0.1, 0.5, 0.8, 1.0] {
         time = grid.step() * (F64(first) + F64(steps) * (F64(k) + s))
-        pose = path.legs[track.leg_at(path.legs, time)].pose_at(time)
+        pose = path.legs[path.legs.count(leg => leg.start <= time) - 1].pose_at(time)
         stray = (pose.position + pose.heading * along - ends[k].mix(ends[k + 1], s)).length()
 
         // The other half of the error is for the sieve's own rounding.
@@ -29,11 +29,8 @@ test "a keel's ends stay as near to their chords as a sketch says" (seed: u32) {
   spread = spreads[rng.below(spreads.size)]
   path = random_track(edit rng, spread, grid.horizon)
   sketch = Sketch.new(path, grid)
-  expect_holds_keel(sketch.whole, sketch.shape, path, grid, 0, intervals)
+  expect_holds_keel(sketch.whole(), sketch.shape, path, grid, 0, intervals)
   for window in 0..intervals {
-    sketch.with_window(
-      window,
-      strip => expect_holds_keel(strip, sketch.shape, path, grid, window * intervals, 1),
-    )
+    expect_holds_keel(sketch.window(window), sketch.shape, path, grid, window * intervals, 1)
   }
 }

@@ -1,8 +1,9 @@
 // The water that a hull sweeps in one window, for ruling out 16 hazards at once.
 
 import vectors { Vec2, vec2 }
-import ./floats { cross, dot, greater, stepped, within }
-import ./sketch { Interval, Mark, Row, Shape, Strip, intervals, marks, zeros }
+import ./fleet { Fleet }
+import ./floats { cross, dot, greater, stepped }
+import ./sketch { Block, Interval, Mark, Row, Shape, Strip, intervals, marks, zeros }
 
 type Rough = Vec2<F32>
 
@@ -36,18 +37,22 @@ data SwathRow {
   numbers: [u32; marks] = [u32(0); marks],
 }
 
-// `whole` is the strip that has a mark for each window.
-pub inline fn Swath.new(whole: Strip, shape: Shape, window: Interval) -> Swath {
-  (from, to) = (whole.position(window), whole.position(window + 1))
-  swing = whole.heading(window + 1) - whole.heading(window)
-  stray = dot(swing, swing).sqrt() * shape.half_length * 0.5 + whole.bend[window] * 0.25
-  Swath {
-    middle: (from + to) * 0.5,
-    half_run: (to - from) * 0.5,
-    heading: stepped(whole.heading(window), swing, 0.5),
-    half_length: shape.half_length,
-    padding: stray + shape.radius + shape.error,
+inline fn SwathRow.new(block: Block, window: Interval) -> SwathRow {
+  var row = SwathRow {}
+  (from, to) = (block.poses[window], block.poses[window + 1])
+  for k in 0..marks {
+    (shape, swing) = (block.shape(k), to.heading(k) - from.heading(k))
+    stray = dot(swing, swing).sqrt() * shape.half_length * 0.5 + from.bend[k] * 0.25
+    row.put(k, Swath {
+      middle: (from.position(k) + to.position(k)) * 0.5,
+      half_run: (to.position(k) - from.position(k)) * 0.5,
+      heading: stepped(from.heading(k), swing, 0.5),
+      half_length: shape.half_length,
+      padding: stray + shape.radius + shape.error,
+    })
   }
+
+  row
 }
 
 // Watches for anything within `range` of a hull, in the window that a strip covers.
@@ -98,13 +103,24 @@ pub fn Swaths.new(capacity: Size) -> Swaths {
 pub inline fn Swaths.push(edit self, number: Int, swath: Swath) {
   if @count == @rows.size * marks { @rows.push(SwathRow {}) }
   edit row = @rows[@count / marks]
-  k = @count % marks
-  (row.x[k], row.y[k]) = (swath.middle.x, swath.middle.y)
-  (row.run_x[k], row.run_y[k]) = (swath.half_run.x, swath.half_run.y)
-  (row.heading_x[k], row.heading_y[k]) = (swath.heading.x, swath.heading.y)
-  (row.half_length[k], row.padding[k], row.numbers[k]) =
-    (swath.half_length, swath.padding, u32(number))
+  row.put(@count % marks, swath)
+  row.numbers[@count % marks] = u32(number)
   @count += 1
+}
+
+// Adds each of a fleet's swaths that the watch may see in a window, except that of the track at
+// `own`.
+pub inline fn Swaths.add_seen(edit self, fleet: Fleet, own: Int, window: Interval, watch: Watch) {
+  for i, block in fleet.blocks {
+    row = SwathRow.new(block, window)
+    var seen = row.seen_by(watch)
+    while seen != 0 {
+      k = seen.trailing_zeros()
+      number = i * marks + k
+      if number != own and number < fleet.tracks.size { @push(number, row.get(k)) }
+      seen &= seen - 1
+    }
+  }
 }
 
 pub fn Swaths.clear(edit self) { @count = 0 }
@@ -123,32 +139,6 @@ pub inline fn Swaths.each_seen(self, watch: Watch, visit: fn(Int, Swath)) {
       seen &= seen - 1
     }
   }
-}
-
-// As the window starts, some hazard is no further than this from a keel.
-pub inline fn Swaths.nearest_at_start(
-  self,
-  position: Rough,
-  heading: Rough,
-  half_length: F32,
-) -> F32 {
-  var nearest = [F32.infinity(); marks]
-  for i, row in @rows {
-    in_use = F32(@count - i * marks)
-    for k in 0..marks {
-      swath = row.get(k)
-      offset = swath.middle - swath.half_run - position
-      apart = stepped(offset, heading, -within(dot(offset, heading), -half_length, half_length))
-      distance = dot(apart, apart).sqrt() + swath.padding
-      nearest[k] = if (sketch.counting[k] < in_use) & (distance < nearest[k]) {
-        distance
-      } else {
-        nearest[k]
-      }
-    }
-  }
-
-  sketch.least(nearest)[0]
 }
 
 // Bit k is set unless lane k's keel stays out of range of the box, as seen along its two axes.
@@ -179,4 +169,11 @@ inline fn SwathRow.get(self, k: Mark) -> Swath {
     half_length: @half_length[k],
     padding: @padding[k],
   }
+}
+
+inline fn SwathRow.put(edit self, k: Mark, swath: Swath) {
+  (@x[k], @y[k]) = (swath.middle.x, swath.middle.y)
+  (@run_x[k], @run_y[k]) = (swath.half_run.x, swath.half_run.y)
+  (@heading_x[k], @heading_y[k]) = (swath.heading.x, swath.heading.y)
+  (@half_length[k], @padding[k]) = (swath.half_length, swath.padding)
 }

@@ -81,15 +81,6 @@ pub inline fn Leg.progress(self, time: F64) -> (Vector, Vector) {
   rates.progress(time - @start, (from, x) => alternate_terms(from, x))
 }
 
-pub inline fn Leg.rough_rates(self) -> Rates<F32> {
-  Rates {
-    heading: @pose.heading.to_f32(),
-    speed: F32(@speed),
-    acceleration: F32(@acceleration),
-    turn_rate: F32(@turn_rate),
-  }
-}
-
 // Like `Leg.progress`, with as much of the series as 32-bit floats can use.
 pub inline fn rough_progress(rates: Rates<F32>, elapsed: F32) -> (Vec2<F32>, Vec2<F32>) {
   rates.progress(elapsed, (from, x) => {
@@ -140,16 +131,13 @@ pub inline fn Leg.most_acceleration(self, half_length: F64, from: F64, to: F64) 
   half_length.mul_add(rate, speed).mul_add(rate, @acceleration.abs())
 }
 
-// The index of the leg that `time` is in. Where two meet, it's the later.
+// The index of the leg that `time` is in. Where two meet, it's the later, so the time has to be
+// before the last one's end.
 pub inline fn leg_at(legs: [Leg], time: F64) -> Int {
-  var first = 0, count = legs.size
-  while count > 1 {
-    half = count >> 1
-    first += half * Int(legs[first + half].start <= time)
-    count -= half
-  }
-
-  first
+  // It's nearly always one of the first two, and this step has no branch to mispredict.
+  var index = Int(legs[0].end <= time)
+  while legs[index].end <= time { index += 1 }
+  index
 }
 
 // Follows a motion, and keeps the part from time 0 to `horizon`, which is after 0.
@@ -207,6 +195,10 @@ pub inline fn Segment.at_rest(self) -> (Hull, Pose) {
 }
 
 pub inline fn Track.path(self) -> Path { Path { hull: @hull, legs: @legs } }
+
+pub inline fn Path.grown(self, padding: F64) -> Path {
+  Path { hull: Hull { ..@hull, radius: @hull.radius + padding }, legs: @legs }
+}
 
 pub fn Track.is_steady(self) -> Bool { @legs.size == 1 and @legs[0].is_steady() }
 

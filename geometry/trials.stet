@@ -7,12 +7,12 @@
 import vectors { Vec2, vec2 }
 import cpu/simd512
 import ./fleet { Fleet }
-import ./floats { greater, lesser }
+import ./floats { dot, greater, lesser, stepped, within }
 import ./sieve { Gaps, Intervals }
-import ./sketch { Grid, Interval, Shape, Strip, intervals, marks }
+import ./sketch { Grid, Interval, RoughLeg, Shape, Strip, intervals, marks }
 import ./solver { Approach, Label, Solver }
 import ./swaths { Swath, Swaths, Watch }
-import ./track { Hull, Leg, Motion, Path, Segment }
+import ./track { Hull, Leg, Motion, Path, Pose, Segment, Vector }
 
 // About how many sightings are sifted together.
 const batch = 64
@@ -20,11 +20,12 @@ const batch = 64
 // A hazard's number is its index in the fleet. The segments' numbers follow those.
 pub type Hazards {
   fleet: read Fleet,
+  own: Int,
   segments: [Segment],
   posts: List<Post>,
-  // The fleet's swaths in each window.
-  moving: List<Swaths>,
   fixed: Swaths,
+  // The hull's gap to something is at most this at time 0.
+  gap_now: F64,
 }
 
 // A segment's sketch.
@@ -45,59 +46,66 @@ data Runner {
 // A hazard that the runner at `place` may come near in the present window, and in which steps.
 data Sighting { place: u32, hazard: u32, steps: Intervals = 0 }
 
-// `strips` and `watches` have an item for each runner.
+// `strips` and `watches` have an item for each runner, and `others` and `gaps` for each sighting.
 data Search {
   hull: Hull,
   solver: Solver,
   runners: List<Runner>,
   legs: List<Leg> = [],
+  rough_legs: List<RoughLeg> = [],
   strips: List<Strip> = [],
   watches: List<Watch> = [],
   nearby: Swaths = Swaths.new(0),
   sightings: List<Sighting> = [],
+  others: List<Strip> = [],
   gaps: List<Gaps> = [],
+  suspects: List<Sighting> = [],
 }
 
 // Everything but the track at `own`.
 pub simd fn Hazards.new(fleet: Fleet, own: Int, segments: [Segment]) -> Hazards {
-  var moving = List.filled_by(intervals, _ => Swaths.new(fleet.sketches.size))
-  for number, other in fleet.sketches {
-    if number == own { continue }
-    for window in 0..intervals {
-      moving[window].push(number, Swath.new(other.whole, other.shape, window))
+  (hull, pose) = (fleet.tracks[own].hull, fleet.tracks[own].legs[0].pose)
+  var least = F64.infinity()
+  for number, other in fleet.tracks {
+    if number != own {
+      least = lesser(least, squared_range(hull, pose, other.legs[0].pose.position))
     }
   }
 
   var posts = List<Post>(), fixed = Swaths.new(segments.size)
   posts.reserve_exact(segments.size)
   for i, segment in segments {
+    least = lesser(least, squared_range(hull, pose, segment.from))
     post = Post.new(segment, fleet.grid)
     posts.push(post)
     fixed.push(fleet.tracks.size + i, post.swath())
   }
 
-  Hazards { fleet, segments, posts, moving, fixed }
+  // This is rounded up by more than a 32-bit float can take off.
+  gap_now = least.sqrt() * (1.0 + 1e-6) - hull.radius
+  Hazards { fleet, own, segments, posts, fixed, gap_now }
 }
 
-// The motions all start from one pose, at time 0. It's fastest if they stay near each other. If
+// From the keel to a point.
+inline fn squared_range(hull: Hull, pose: Pose, point: Vector) -> F64 {
+  offset = point - pose.position
+  along = within(dot(offset, pose.heading), -hull.half_length, hull.half_length)
+  stepped(offset, pose.heading, -along).length_squared()
+}
+
+// The motions all start as the hull's own track does. It's fastest if they stay near each other. If
 // there are no hazards, the distances are infinite.
-pub simd fn Hazards.approaches(self, hull: Hull, motions: [Motion]) -> List<Approach> {
+pub simd fn Hazards.approaches(self, motions: [Motion]) -> List<Approach> {
   require motions.size > 0
 
   simd512.enable()
-  (grid, pose) = (@fleet.grid, motions[0].pose)
-  (position, heading) = ((pose.position - grid.origin).to_f32(), pose.heading.to_f32())
-  nearest = lesser(
-    @moving[0].nearest_at_start(position, heading, F32(hull.half_length)),
-    @fixed.nearest_at_start(position, heading, F32(hull.half_length)),
-  )
-
+  (grid, hull) = (@fleet.grid, @fleet.tracks[@own].hull)
   var search = Search { hull, solver: Solver.new(), runners: [] }
   search.solver.approaches.grow_to(motions.size, Approach {})
   search.runners.reserve_exact(motions.size)
   for question, motion in motions {
-    shape = Shape.new(hull, pose.position, motion.top_speed(), motion.top_turn_rate(), grid)
-    ceiling = nearest - shape.radius + shape.error
+    shape = Shape.new(hull, motion.pose.position, motion.top_speed(), motion.top_turn_rate(), grid)
+    ceiling = F32(@gap_now) + shape.error
     search.runners.push(Runner { question, ceiling, shape, leg: motion.first_leg(grid.horizon) })
   }
 
@@ -128,9 +136,16 @@ simd fn Search.advance(edit self, motions: [Motion], grid: Grid, window: Interva
     runner.end_leg = @legs.size
   }
 
+  @rough_legs.clear()
+  var last_rate = 0.0
+  for leg in @legs {
+    // A runner's first leg has begun by the first mark, so the rate before it doesn't matter.
+    @rough_legs.push(RoughLeg.new(@hull, leg, replace(edit last_rate, leg.turn_rate), grid))
+  }
+
   @strips.grow_to(@runners.size, Strip {})
   for place, runner in @runners {
-    @strips[place] = Strip.of_window(@hull, @legs[runner.first_leg..runner.end_leg], grid, window)
+    @strips[place] = Strip.of_window(@rough_legs[runner.first_leg..runner.end_leg], window)
   }
 
   @watches.clear()
@@ -143,7 +158,7 @@ simd fn Search.look_around(edit self, hazards: Hazards, window: Interval) {
   simd512.enable()
   all = Watch.around(@watches)
   @nearby.clear()
-  hazards.moving[window].each_seen(all, (number, swath) => @nearby.push(number, swath))
+  @nearby.add_seen(hazards.fleet, hazards.own, window, all)
   hazards.fixed.each_seen(all, (number, swath) => @nearby.push(number, swath))
   for place in 0..@watches.size {
     @nearby.each_seen(@watches[place], (number, _) => {
@@ -159,16 +174,12 @@ simd fn Search.look_around(edit self, hazards: Hazards, window: Interval) {
 // Lowers the runners' ceilings by what they've sighted, and gives the solver the suspect steps.
 simd fn Search.sift(edit self, hazards: Hazards, window: Interval) {
   simd512.enable()
+  @others.grow_to(@sightings.size, Strip {})
   @gaps.grow_to(@sightings.size, Gaps {})
-  for i, sighting in @sightings {
-    (own, shape) = (@strips[sighting.place], @runners[sighting.place].shape)
-    other_shape = hazards.shape(sighting.hazard)
-    edit gaps = @gaps[i]
-    hazards.with_window(
-      sighting.hazard,
-      window,
-      other => gaps.measure(own, shape, other, other_shape, 1),
-    )
+  @suspects.grow_to(@sightings.size, Sighting { place: 0, hazard: 0 })
+  for i, sighting in @sightings { @others[i] = hazards.strip(sighting.hazard, window) }
+  for i, Sighting { place, hazard, .. } in @sightings {
+    @gaps[i].measure(@strips[place], @runners[place].shape, @others[i], hazards.shape(hazard), 1)
   }
 
   for i, sighting in @sightings {
@@ -178,21 +189,20 @@ simd fn Search.sift(edit self, hazards: Hazards, window: Interval) {
   }
 
   var count: Size = 0
-  for i in 0..@sightings.size {
-    Sighting { place, hazard, .. } = @sightings[i]
+  for i, Sighting { place, hazard, .. } in @sightings {
     runner = @runners[place]
     known = sieve.Known { start: window > 0, end: false }
     steps = @gaps[i].suspects(runner.shape, hazards.shape(hazard), runner.ceiling, known)
-    @sightings[count] = Sighting { place, hazard, steps }
+    @suspects[count] = Sighting { place, hazard, steps }
     count += Int(steps != 0)
   }
 
-  for sighting in @sightings[..count] {
+  for sighting in @suspects[..count] {
     runner = @runners[sighting.place]
     own = Path { hull: @hull, legs: @legs[runner.first_leg..runner.end_leg] }
     label = Label { question: runner.question, other: sighting.hazard }
     (start, end) = sieve.extent(sighting.steps, window, hazards.fleet.grid)
-    hazards.with_path(sighting.hazard, other => @solver.add(label, own, other, start, end))
+    hazards.with_path(sighting.hazard, window, other => @solver.add(label, own, other, start, end))
   }
 
   @sightings.clear()
@@ -202,19 +212,19 @@ inline fn Hazards.shape(self, number: Int) -> Shape {
   @fleet.sketches.get(number)?.shape else @posts[number - @fleet.tracks.size].shape
 }
 
-inline fn Hazards.with_window(self, number: Int, window: Interval, use: fn(Strip)) {
-  if @fleet.sketches.get(number) is some(vessel) { return vessel.with_window(window, use) }
+inline fn Hazards.strip(self, number: Int, window: Interval) -> Strip {
+  if @fleet.sketches.get(number) is some(vessel) { return vessel.window(window) }
   Post { position, heading, .. } = @posts[number - @fleet.tracks.size]
-  use(Strip {
+  Strip {
     x: [position.x; marks],
     y: [position.y; marks],
     heading_x: [heading.x; marks],
     heading_y: [heading.y; marks],
-  })
+  }
 }
 
-inline fn Hazards.with_path(self, number: Int, use: fn(Path)) {
-  if @fleet.tracks.get(number) is some(vessel) { return use(vessel.path()) }
+inline fn Hazards.with_path(self, number: Int, window: Interval, use: fn(Path)) {
+  if number < @fleet.tracks.size { return use(@fleet.path(number, window)) }
   (hull, pose) = @segments[number - @fleet.tracks.size].at_rest()
   use(Path { hull, legs: [Leg { start: 0.0, end: @fleet.grid.horizon, pose, speed: 0.0 }] })
 }

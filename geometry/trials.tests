@@ -1,7 +1,5 @@
 import random
-import ./samples {
-  between, expect_alike, horizons, random_hull, random_motion, random_track, spreads, unsifted,
-}
+import ./samples { between, expect_alike, horizons, random_motion, random_track, spreads, unsifted }
 import ./track { Track }
 
 test "ruling hazards out loses no trial's closest approach" (seed: u32) {
@@ -18,11 +16,11 @@ test "ruling hazards out loses no trial's closest approach" (seed: u32) {
     }
   })
 
-  (hull, pose) = (random_hull(edit rng), tracks[0].legs[0].pose)
+  (hull, pose) = (tracks[0].hull, tracks[0].legs[0].pose)
   motions = List.filled_by(5, _ => Motion { ..random_motion(edit rng, spread, horizon), pose })
   numbered = tracks + segments.map(segment => samples.fixed(segment.from, segment.to, horizon))
   fleet = Fleet.new(tracks, horizon)
-  for i, found in Hazards.new(fleet, 0, segments).approaches(hull, motions) {
+  for i, found in Hazards.new(fleet, 0, segments).approaches(motions) {
     own = Track.of_motion(hull, motions[i], horizon)
     expect found.other != 0
     expect_alike(found, unsifted(own, numbered[1..], horizon))
