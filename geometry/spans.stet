@@ -7,7 +7,7 @@
 import arrays
 import vectors { vec2 }
 import cpu/simd512
-import ./floats { dot, greater, lesser, within }
+import ./floats { dot, greater, lesser, rotated, within }
 import ./keels { Keel, tie }
 import ./track { Leg, Pose, Vector }
 
@@ -51,6 +51,10 @@ pub data VectorRow { x: Row = zeros, y: Row = zeros }
 // Two keels at one instant. `offset` is from b's middle to a's. `normal` is the direction from b's
 // nearest point to a's, or zero if they cross.
 data Sample { offset: Vector, a_heading: Vector, b_heading: Vector, normal: Vector, distance: F64 }
+
+// Throughout a span, the acceleration of any point of keel a, less that of any point of b, is
+// within `spread` of `at_start`. Its size is at most `most`.
+data Pull { at_start: Vector, spread: F64, most: F64 }
 
 data SampleRow {
   offset: VectorRow = VectorRow {},
@@ -113,7 +117,8 @@ inline fn EstimateRow.place_probes(edit self, spans: SpanRow) {
   for k in 0..lanes {
     (span, from, to) = (spans.get(k), @at_start.get(k), @at_end.get(k))
     (seconds, step) = (span.end - span.start, to.offset - from.offset)
-    (lowest, floor) = dip(from.distance, to.distance, span.sag(from, to, seconds))
+    pull = span.pull(from)
+    (lowest, floor) = dip(from.distance, to.distance, span.sag(pull, from, to, seconds))
     steady = keels.nearest_fraction(
       from.offset,
       step,
@@ -138,8 +143,9 @@ inline fn EstimateRow.conclude(edit self, spans: SpanRow) {
     (from, middle, to) = (@at_start.get(k), @at_probe.get(k), @at_end.get(k))
     is_exact = span.is_steady() & (to.distance > span.radius)
     floor = if is_exact { middle.distance - span.radius } else { @floor[k] }
-    early_sag = span.sag(from, middle, probe - span.start)
-    late_sag = span.sag(middle, to, span.end - probe)
+    pull = span.pull(from)
+    early_sag = span.sag(pull, from, middle, probe - span.start)
+    late_sag = span.sag(pull, middle, to, span.end - probe)
     early_floor = greater(dip(from.distance, middle.distance, early_sag).1 - span.radius, floor)
     late_floor = greater(dip(middle.distance, to.distance, late_sag).1 - span.radius, floor)
     (@half_sags[0][k], @half_sags[1][k]) = (early_sag, late_sag)
@@ -158,18 +164,34 @@ inline fn EstimateRow.conclude(edit self, spans: SpanRow) {
 //
 // Let p be the vector between any two points of the keels, and n a blend of the two normals. Then
 // |p| >= n.p / |n|, and at each sample n.p is at least the distance. If p moves along its chord, n.p
-// sags by the change in n times the change in p. An acceleration of A adds at most A * t^2 / 2. And
-// |n| < 1 between the samples, which gives some of that back.
-inline fn Span.sag(self, from: Sample, to: Sample, seconds: F64) -> F64 {
+// sags by the change in n times the change in p. An acceleration of at most A along n adds at most
+// A * t^2 / 2. And |n| < 1 between the samples, which gives some of that back.
+inline fn Span.sag(self, pull: Pull, from: Sample, to: Sample, seconds: F64) -> F64 {
   swing = to.normal - from.normal
   on_chords = dot(swing, to.offset - from.offset)
     + dot(swing, to.a_heading - from.a_heading).abs() * @a.half_length
     + dot(swing, to.b_heading - from.b_heading).abs() * @b.half_length
-  acceleration = @a.leg.most_acceleration(@a.half_length, @start, @end)
-    + @b.leg.most_acceleration(@b.half_length, @start, @end)
+  outward = greater(dot(from.normal, pull.at_start), dot(to.normal, pull.at_start))
+  acceleration = lesser(outward + pull.spread, pull.most)
   sag = greater((acceleration * 0.5).mul_add(seconds * seconds, on_chords), 0.0)
   least = greater(sag.mul_add(-0.25, lesser(from.distance, to.distance)), 0.0)
   greater((least * -0.5).mul_add(dot(swing, swing), sag), 0.0)
+}
+
+inline fn Span.pull(self, from: Sample) -> Pull {
+  (a, b) = (@a.pull(from.a_heading, @start, @end), @b.pull(from.b_heading, @start, @end))
+  Pull { at_start: a.at_start - b.at_start, spread: a.spread + b.spread, most: a.most + b.most }
+}
+
+// The middle's acceleration turns with the hull and changes with her speed, and the other points
+// circle the middle.
+inline fn Sweep.pull(self, heading: Vector, start: F64, end: F64) -> Pull {
+  (rate, most) = (@leg.turn_rate.abs(), @leg.most_acceleration(@half_length, start, end))
+  Pull {
+    at_start: rotated(vec2(@leg.acceleration, @leg.speed_at(start) * @leg.turn_rate), heading),
+    spread: (most + @leg.acceleration.abs()).mul_add(end - start, @half_length * rate) * rate,
+    most,
+  }
 }
 
 // Where a sagging line is lowest, as a fraction, and its height there.

@@ -120,7 +120,7 @@ inline fn two_rough_terms(from: Int, x: F32) -> F32 {
   F32(series[from + 2]).mul_add(x, F32(series[from]))
 }
 
-pub inline fn Leg.speed_at(self, time: F64) -> F64 { @speed + @acceleration * (time - @start) }
+pub inline fn Leg.speed_at(self, time: F64) -> F64 { @acceleration.mul_add(time - @start, @speed) }
 
 pub inline fn Leg.is_steady(self) -> Bool { (@turn_rate == 0.0) & (@acceleration == 0.0) }
 
