@@ -14,16 +14,6 @@ pub data Encounter {
   margin_lost_in: Duration?,
 }
 
-const nobody = Target { id: 0, is_stale: false }
-
-const blank = Encounter {
-  first: nobody,
-  second: nobody,
-  distance: 0.0,
-  closest_in: 0s,
-  margin_lost_in: none,
-}
-
 // Every pair of vessels, once. Those that lose the margin come first, by how soon they do. Ties,
 // and the pairs that keep it, go by distance.
 pub fn Scene.encounters(self) -> List<Encounter> {
@@ -34,7 +24,7 @@ pub fn Scene.encounters(self) -> List<Encounter> {
   all_pairs = Pairs.new(@fleet)
   targets = @plots.map(plot => plot.target)
   bounds = ranking.batch_bounds(targets.size)
-  searched = List.filled_by(
+  searched = parallel.filled_by(
     bounds.size - 1,
     i => search_batch(all_pairs, bounds[i], bounds[i + 1], targets, @settings),
   )
@@ -44,23 +34,17 @@ pub fn Scene.encounters(self) -> List<Encounter> {
     batches.push(keeping)
   }
 
-  // The urgent pairs are the first part of the list, and each band of distance is another.
-  var ends: List<Int> = [0, urgent.size]
-  for band, size in ranking.band_sizes(batches) { ends.push(ends[band + 1] + size) }
-  var encounters = List.filled(ends[ends.size - 1], blank)
-  for part in 0..ends.size - 1 {
-    edit listed = encounters[ends[part]..ends[part + 1]]
-    if part == 0 {
-      listed.copy_from(urgent)
-      sort_by_urgency(edit listed)
-    } else if not listed.is_empty() {
-      for i, pass in ranking.sorted_band(batches, part - 1) {
-        listed[i] = Encounter.new(pass, targets)
-      }
-    }
-  }
+  // The urgent pairs are sorted as one more job, beside the bands.
+  sizes = ranking.band_sizes(batches)
+  (_, bands) = parallel.both_complete(
+    () => sort_by_urgency(edit urgent),
+    () => parallel.filled_by(sizes.size, band => ranking.sorted_band(batches, band)),
+  )
 
-  encounters
+  // The caller's own thread writes the list, which is then in its cache.
+  urgent.reserve_exact(sizes.sum())
+  ranking.each_pass(batches, bands, pass => urgent.push(Encounter.new(pass, targets)))
+  urgent
 }
 
 // How each vessel from `first` up to `end` passes those before her: the encounters that lose the
@@ -72,30 +56,22 @@ simd fn search_batch(
   targets: [Target],
   settings: Settings,
 ) -> (List<Encounter>, Batch) {
-  approaches = all_pairs.approaches(first, end)
-  var losing = List<(Size, Approach)>(), row: Size = 0
-  for later in first..end {
-    for approach in approaches[row..row + later] {
-      if not settings.keeps_margin(approach.distance) { losing.push((later, approach)) }
+  var losing = List<(Size, Approach)>()
+  keeping = Batch.new(first, end, all_pairs.approaches(first, end), (later, approach) => {
+    if settings.keeps_margin(approach.distance) {
+      return (approach.distance, duration(approach.time))
     }
 
-    row += later
-  }
+    losing.push((later, approach))
+    none
+  })
 
   times = all_pairs.times_within(settings.margin + rounding_allowance, losing)
   urgent = List.filled_by(losing.size, i => {
     (later, Approach { distance, time, other, .. }) = losing[i]
-    pass = Pass { distance, time: duration(time), later: u32(later), earlier: u32(other) }
+    pass = Pass { distance, time: duration(time), later, earlier: other }
     Encounter { ..Encounter.new(pass, targets), margin_lost_in: duration(times[i]) }
   })
-
-  keeping = Batch.new(
-    first,
-    end,
-    approaches,
-    approach => if settings.keeps_margin(approach.distance) { approach.distance } else { none },
-    approach => duration(approach.time),
-  )
 
   (urgent, keeping)
 }

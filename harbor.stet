@@ -7,6 +7,7 @@ pub module
 
 part inputs, encounters, maneuvers, suggestion, drawing
 
+import parallel
 import vectors { vec2 }
 import ./geometry/fleet { Fleet }
 import ./geometry/helm { Order }

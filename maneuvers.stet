@@ -56,7 +56,7 @@ pub fn Scene.chart(self, id: Int, fan: Fan) -> Chart fails Problem {
   groups = speed_changes.flat_map(
     knots => course_changes.chunks(group_size).map(courses => (courses, knots))
   )
-  approaches = groups.map(((courses, knots)) => {
+  approaches = parallel.map(groups, ((courses, knots)) => {
     hazards.approaches(own.motions(planned.legs[0], courses, knots, fan))
   })
 

@@ -3,13 +3,20 @@
 // sorted. Both are counting sorts on the bits of the distance, and keep ties in order.
 
 // How the track at `later` passes an earlier one. The distance isn't negative.
-pub data Pass { distance: F64 = 0.0, time: Duration = 0s, later: u32 = 0, earlier: u32 = 0 }
+pub data Pass { distance: F64, time: Duration, later: Size, earlier: Size }
+
+type Bits = Int where 0 <= it <= pair_bits
 
 // The passes of the tracks from `first` on. Band n is from `starts[n]` up to `starts[n + 1]`.
-pub type Batch { first: Size, earlier_bits: Int, starts: List<u32>, passes: List<Packed> }
+pub type Batch { first: Size, earlier_bits: Bits, starts: List<u32>, passes: List<Packed> }
 
 // Above `pair_bits`, `code` has the time in microseconds, which takes 40 bits for a week.
 data Packed { distance: F64 = 0.0, code: u64 = 0 }
+
+// Where a pass is kept.
+pub data Place { batch: u32 = 0, index: u32 = 0 }
+
+data Entry { distance: F64 = 0.0, place: Place = Place {} }
 
 const pair_bits = 24
 
@@ -37,41 +44,40 @@ pub fn batch_bounds(count: Size) -> List<Size> {
 }
 
 // `found` has an item for each track from `first` up to `end` with each track before it, in that
-// order. Those with no distance are left out.
+// order. `measure` gets each one and its later track, and returns its distance and time, or none
+// to leave it out.
 pub inline fn Batch.new<T>(
   first: Size,
   end: Size,
   found: [T],
-  distance_of: fn(T) -> F64?,
-  time_of: fn(T) -> Duration,
+  measure: fn(Size, T) -> (F64, Duration)?,
 ) -> Batch {
   earlier_bits = u64(end).bit_width()
   if (end - first) << earlier_bits > 1 << pair_bits { panic("batch_bounds keeps batches small") }
 
-  // Each count starts two places up, so that using it as a cursor leaves the next band's start.
-  var starts: List<u32> = [0, 0]
-  for item in found {
-    at = band_of(distance_of(item) else continue) + 2
-    if at >= starts.size { starts.grow_to(at + 1, 0) }
-    starts[at] += 1
-  }
-
-  for at in 1..starts.size { starts[at] += starts[at - 1] }
-  var passes = List.filled(starts.pop() else 0, Packed {}), row: Size = 0
+  var unsorted = List.filled(found.size, Packed {}), count: Size = 0, row: Size = 0
   for later in first..end {
     for earlier, item in found[row..row + later] {
-      distance = distance_of(item) else continue
-      pair = ((later - first) << earlier_bits) + earlier
-      edit cursor = starts[band_of(distance) + 1]
-      passes[cursor] = Packed {
-        distance,
-        code: (u64(time_of(item).micros()) << pair_bits) | u64(pair),
-      }
-
-      cursor += 1
+      (distance, time) = measure(later, item) else continue
+      pair = ((later - first) << earlier_bits) | earlier
+      unsorted[count] = Packed { distance, code: (u64(time.micros()) << pair_bits) | u64(pair) }
+      count += 1
     }
 
     row += later
+  }
+
+  // Each count starts two places up, so that using it as a cursor leaves the next band's start.
+  bands = unsorted[..count].map(packed => band_of(packed.distance))
+  var starts = List.filled(Int(bands.max() else 0) + 3, u32(0))
+  for band in bands { starts[Int(band) + 2] += 1 }
+  for at in 1..starts.size { starts[at] += starts[at - 1] }
+  starts.pop()
+  var passes = List.filled(count, Packed {})
+  for i, band in bands {
+    edit cursor = starts[Int(band) + 1]
+    passes[cursor] = unsorted[i]
+    cursor += 1
   }
 
   Batch { first, earlier_bits, starts, passes }
@@ -83,49 +89,69 @@ pub fn band_sizes(batches: [Batch]) -> List<Size> {
   List.filled_by(count, band => batches.sum(batch => batch.band(band).size))
 }
 
-// All the passes in a band, nearest first.
-pub simd fn sorted_band(batches: [Batch], band: Int) -> List<Pass> {
+// The places of all the passes in a band, nearest first.
+pub simd fn sorted_band(batches: [Batch], band: Int) -> List<Place> {
   count = batches.sum(batch => batch.band(band).size)
-  slot_bits = u64(count).bit_width()
-  var cursors = List.filled(1 << slot_bits, 0)
+  slot_bits = u64(count).bit_width() + 1
+  var slots = List<u32>()
+  slots.reserve_exact(count)
   for batch in batches {
-    for packed in batch.band(band) { cursors[slot_of(packed.distance, slot_bits)] += 1 }
+    for packed in batch.band(band) { slots.push(slot_of(packed.distance, slot_bits)) }
   }
 
-  var total = 0, fullest = 0
-  for edit cursor in cursors {
-    (cursor, total, fullest) = (total, total + cursor, max(fullest, cursor))
-  }
+  var cursors = List.filled(1 << slot_bits, u32(0))
+  for slot in slots { cursors[slot] += 1 }
+  is_crowded = (cursors.max() else 0) > crowded
+  var total: u32 = 0
+  for edit cursor in cursors { (cursor, total) = (total, total + cursor) }
+  var entries = List.filled(count, Entry {}), at: Size = 0
+  for number, batch in batches {
+    passes = batch.band(band)
+    start = batch.starts.get(band) else continue
+    for i, slot in slots[at..at + passes.size] {
+      edit cursor = cursors[slot]
+      entries[cursor] = Entry {
+        distance: passes[i].distance,
+        place: Place { batch: u32(number), index: u32(start + i) },
+      }
 
-  var passes = List.filled(count, Pass {})
-  for batch in batches {
-    for packed in batch.band(band) {
-      edit cursor = cursors[slot_of(packed.distance, slot_bits)]
-      passes[cursor] = batch.unpack(packed)
       cursor += 1
     }
+
+    at += passes.size
   }
 
-  if fullest > crowded {
-    passes.sort_by(pass => pass.distance)
-  } else {
-    insertion_sort(edit passes)
-  }
-
-  passes
+  if is_crowded { entries.sort_by(entry => entry.distance) } else { insertion_sort(edit entries) }
+  entries.map(entry => entry.place)
 }
 
-inline fn insertion_sort(edit passes: [Pass]) {
-  for i in 1..passes.size {
-    if passes[i - 1].distance <= passes[i].distance { continue }
-    pass = passes[i]
+inline fn insertion_sort(edit entries: [Entry]) {
+  for i in 1..entries.size {
+    if entries[i - 1].distance <= entries[i].distance { continue }
+    entry = entries[i]
     var at = i
-    while at > 0 and passes[at - 1].distance > pass.distance {
-      passes[at] = passes[at - 1]
+    while at > 0 and entries[at - 1].distance > entry.distance {
+      entries[at] = entries[at - 1]
       at -= 1
     }
 
-    passes[at] = pass
+    entries[at] = entry
+  }
+}
+
+// Visits the passes in order, given the result of `sorted_band` for each band.
+pub inline fn each_pass(batches: [Batch], bands: [List<Place>], visit: fn(Pass)) {
+  for band, places in bands {
+    // Other cores wrote these. Asking for them all at once is faster than waiting for each.
+    for batch in batches {
+      passes = batch.band(band)
+      for i in 0..passes.size by 4 { passes.prefetch(i) }
+    }
+
+    for place in places {
+      batch = batches[place.batch]
+      visit(batch.unpack(batch.passes[place.index]))
+    }
   }
 }
 
@@ -134,20 +160,20 @@ inline fn Batch.band(self, band: Int) -> [Packed] {
 }
 
 inline fn Batch.unpack(self, packed: Packed) -> Pass {
-  pair = u32(packed.code & ((1 << pair_bits) - 1))
+  pair = Int(packed.code & ((1 << pair_bits) - 1))
   Pass {
     distance: packed.distance,
     time: 1us * Int(packed.code >> pair_bits),
-    later: u32(@first) + (pair >> @earlier_bits),
-    earlier: pair & ((u32(1) << @earlier_bits) - 1),
+    later: @first + (pair >> @earlier_bits),
+    earlier: pair & ((1 << @earlier_bits) - 1),
   }
 }
 
 // A greater distance never has a lesser key.
 inline fn key_of(distance: F64) -> u64 { (distance + key_offset).bits() - key_offset.bits() }
 
-inline fn band_of(distance: F64) -> Int { Int(key_of(distance) >> band_shift) }
+inline fn band_of(distance: F64) -> u16 { u16(key_of(distance) >> band_shift) }
 
-inline fn slot_of(distance: F64, bits: Int) -> Int {
-  Int((key_of(distance) & ((1 << band_shift) - 1)) >> (band_shift - bits))
+inline fn slot_of(distance: F64, bits: Int) -> u32 {
+  u32((key_of(distance) & ((1 << band_shift) - 1)) >> (band_shift - bits))
 }

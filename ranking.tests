@@ -7,19 +7,19 @@ fn ranked(count: Size, passes: [Pass]) -> List<Pass> {
   bounds = batch_bounds(count)
   batches = List.filled_by(bounds.size - 1, i => {
     own = passes.filter(pass => bounds[i] <= pass.later < bounds[i + 1])
-    Batch.new(
-      bounds[i],
-      bounds[i + 1],
-      own,
-      pass => if pass.distance == unwanted { none } else { pass.distance },
-      pass => pass.time,
-    )
+    Batch.new(bounds[i], bounds[i + 1], own, (_, pass) => if pass.distance == unwanted {
+      none
+    } else {
+      (pass.distance, pass.time)
+    })
   })
 
   sizes = band_sizes(batches)
   bands = List.filled_by(sizes.size, band => sorted_band(batches, band))
   expect bands.map(band => band.size) == sizes
-  bands.flatten()
+  var listed = List<Pass>()
+  each_pass(batches, bands, pass => listed.push(pass))
+  listed
 }
 
 test "the bands together are a stable sort by distance" (seed: u32) {
@@ -32,7 +32,7 @@ test "the bands together are a stable sort by distance" (seed: u32) {
     for earlier in 0..later {
       distance = if rng.chance(0.2) { F64(rng.below(10)) } else { least + spread * rng.float() }
       time = [0s, 168h, 1us * rng.below(900_000_000)][rng.below(3)]
-      passes.push(Pass { distance, time, later: u32(later), earlier: u32(earlier) })
+      passes.push(Pass { distance, time, later, earlier })
     }
   }
 
