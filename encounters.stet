@@ -14,6 +14,19 @@ pub data Encounter {
   margin_lost_in: Duration?,
 }
 
+// A stretch of the list of encounters that one thread fills in.
+type Part = losing(Int) | keeping(Band)
+
+const nobody = Target { id: 0, is_stale: false }
+
+const blank = Encounter {
+  first: nobody,
+  second: nobody,
+  distance: 0.0,
+  closest_in: 0s,
+  margin_lost_in: none,
+}
+
 // Every pair of vessels, once. Those that lose the margin come first, by how soon they do. Ties,
 // and the pairs that keep it, go by distance.
 pub fn Scene.encounters(self) -> List<Encounter> {
@@ -23,57 +36,61 @@ pub fn Scene.encounters(self) -> List<Encounter> {
 
   all_pairs = Pairs.new(@fleet)
   targets = @plots.map(plot => plot.target)
-  bounds = ranking.batch_bounds(targets.size)
-  searched = parallel.filled_by(
-    bounds.size - 1,
-    i => search_batch(all_pairs, bounds[i], bounds[i + 1], targets, @settings),
+  ranked = Ranking.new(
+    targets.size,
+    rows => all_pairs.approaches(rows.first, rows.end),
+    approach => (approach.distance, duration(approach.time)),
+    distance => @settings.keeps_margin(distance),
   )
-  var urgent = List<Encounter>(), batches = List<Batch>()
-  for (losing, keeping) in take searched {
-    urgent.append(losing)
-    batches.push(keeping)
+
+  // The list has a part for each batch's pairs that lose the margin, and then one for each band.
+  var parts = List<Part>(), ends: List<Int> = [0], total = 0
+  for batch in 0..ranked.batch_count() {
+    if ranked.set_aside_count(batch) == 0 { continue }
+    total += ranked.set_aside_count(batch)
+    parts.push(:losing(batch))
+    ends.push(total)
   }
 
-  // The urgent pairs are sorted as one more job, beside the bands.
-  sizes = ranking.band_sizes(batches)
-  (_, bands) = parallel.both_complete(
-    () => sort_by_urgency(edit urgent),
-    () => parallel.filled_by(sizes.size, band => ranking.sorted_band(batches, band)),
-  )
+  losing_count = total
+  for band in 1..ranking.band_count {
+    size = ranked.band_size(band)
+    if size == 0 { continue }
+    total += size
+    parts.push(:keeping(band))
+    ends.push(total)
+  }
 
-  // The caller's own thread writes the list, which is then in its cache.
-  urgent.reserve_exact(sizes.sum())
-  ranking.each_pass(batches, bands, pass => urgent.push(Encounter.new(pass, targets)))
-  urgent
+  var encounters = List.filled(total, blank)
+  parallel.parts(edit encounters, ends, (i, edit listed) => match parts[i] {
+    :losing(batch) =>
+      list_losing(ranked.set_aside(batch), all_pairs, targets, @settings, edit listed)
+    :keeping(band) => {
+      for k, pass in ranked.sorted_band(band) { listed[k] = Encounter.new(pass, targets) }
+    }
+  })
+
+  sort_by_urgency(edit encounters[..losing_count])
+  encounters
 }
 
-// How each vessel from `first` up to `end` passes those before her: the encounters that lose the
-// margin, and the passes that keep it.
-simd fn search_batch(
+// Lists passes that lose the margin, with when they do.
+fn list_losing(
+  passes: [Pass],
   all_pairs: Pairs,
-  first: Size,
-  end: Size,
   targets: [Target],
   settings: Settings,
-) -> (List<Encounter>, Batch) {
-  var losing = List<(Size, Approach)>()
-  keeping = Batch.new(first, end, all_pairs.approaches(first, end), (later, approach) => {
-    if settings.keeps_margin(approach.distance) {
-      return (approach.distance, duration(approach.time))
-    }
-
-    losing.push((later, approach))
-    none
+  edit listed: [Encounter],
+) {
+  closest = passes.map(pass => Closest {
+    later: pass.later,
+    earlier: pass.earlier,
+    time: pass.time.float_seconds(),
   })
 
-  times = all_pairs.times_within(settings.margin + rounding_allowance, losing)
-  urgent = List.filled_by(losing.size, i => {
-    (later, Approach { distance, time, other, .. }) = losing[i]
-    pass = Pass { distance, time: duration(time), later, earlier: other }
-    Encounter { ..Encounter.new(pass, targets), margin_lost_in: duration(times[i]) }
-  })
-
-  (urgent, keeping)
+  for i, time in all_pairs.times_within(settings.margin + rounding_allowance, closest) {
+    listed[i] = Encounter { ..Encounter.new(passes[i], targets), margin_lost_in: duration(time) }
+  }
 }
 
 // An encounter that keeps the margin.

@@ -11,11 +11,11 @@ import parallel
 import vectors { vec2 }
 import ./geometry/fleet { Fleet }
 import ./geometry/helm { Order }
-import ./geometry/pairs { Pairs }
+import ./geometry/pairs { Closest, Pairs }
 import ./geometry/solver { Approach }
 import ./geometry/track { Hull, Leg, Motion, Pose, Ramp, Segment, Track, Vector }
 import ./geometry/trials { Hazards }
-import ./ranking { Batch, Pass }
+import ./ranking { Band, Pass, Ranking }
 
 // A reported distance may be less than the true one by this many meters. It isn't more.
 pub const tolerance = solver.tolerance

@@ -53,20 +53,30 @@ pub fn Scene.chart(self, id: Int, fan: Fan) -> Chart fails Problem {
   speed_changes = axis(fan.speed_changes.map(change => max(change, -own.knots)))
   (segments, edge_ends) = @segments()
   hazards = Hazards.new(@fleet, index, segments)
-  groups = speed_changes.flat_map(
-    knots => course_changes.chunks(group_size).map(courses => (courses, knots))
-  )
-  approaches = parallel.map(groups, ((courses, knots)) => {
-    hazards.approaches(own.motions(planned.legs[0], courses, knots, fan))
+  width = course_changes.size
+  var bounds: List<Int> = [0]
+  for row in 0..speed_changes.size {
+    for column in 0..width by group_size {
+      bounds.push(row * width + min(column + group_size, width))
+    }
+  }
+
+  var approaches = List.filled(width * speed_changes.size, Approach {})
+  parallel.parts(edit approaches, bounds, (group, edit found) => {
+    (row, column) = (bounds[group] / width, bounds[group] % width)
+    courses = course_changes[column..column + found.size]
+    found.copy_from(
+      hazards.approaches(own.motions(planned.legs[0], courses, speed_changes[row], fan))
+    )
   })
 
   var trials = List<Trial>()
-  trials.reserve_exact(course_changes.size * speed_changes.size)
-  for group, (courses, speed_change) in groups {
+  trials.reserve_exact(approaches.size)
+  for row, speed_change in speed_changes {
     invariant every trial in trials { trial.respects(@settings.margin) }
 
-    for k, course_change in courses {
-      approach = approaches[group][k]
+    for column, course_change in course_changes {
+      approach = approaches[row * width + column]
       nearest = @clearance(approach, edge_ends)
       is_clear = @settings.keeps_margin(approach.distance)
       change_size = course_change.abs() + speed_change.abs() * fan.degrees_per_knot

@@ -1,25 +1,21 @@
 import random
 
-// Passes that are exactly this far apart are left out.
+// Passes that are exactly this far apart are set aside.
 const unwanted = 7.0
 
 fn ranked(count: Size, passes: [Pass]) -> List<Pass> {
-  bounds = batch_bounds(count)
-  batches = List.filled_by(bounds.size - 1, i => {
-    own = passes.filter(pass => bounds[i] <= pass.later < bounds[i + 1])
-    Batch.new(bounds[i], bounds[i + 1], own, (_, pass) => if pass.distance == unwanted {
-      none
-    } else {
-      (pass.distance, pass.time)
-    })
-  })
+  found = Ranking.new(
+    count,
+    rows => passes.filter(pass => rows.first <= pass.later < rows.end),
+    pass => (pass.distance, pass.time),
+    distance => distance != unwanted,
+  )
 
-  sizes = band_sizes(batches)
-  bands = List.filled_by(sizes.size, band => sorted_band(batches, band))
-  expect bands.map(band => band.size) == sizes
-  var listed = List<Pass>()
-  each_pass(batches, bands, pass => listed.push(pass))
-  listed
+  aside = List.filled_by(found.batch_count(), batch => found.set_aside(batch))
+  expect aside.flatten() == passes.filter(pass => pass.distance == unwanted)
+  bands = List.filled_by(band_count - 1, i => found.sorted_band(i + 1))
+  for i, band in bands { expect band.size == found.band_size(i + 1) }
+  bands.flatten()
 }
 
 test "the bands together are a stable sort by distance" (seed: u32) {
@@ -32,7 +28,7 @@ test "the bands together are a stable sort by distance" (seed: u32) {
     for earlier in 0..later {
       distance = if rng.chance(0.2) { F64(rng.below(10)) } else { least + spread * rng.float() }
       time = [0s, 168h, 1us * rng.below(900_000_000)][rng.below(3)]
-      passes.push(Pass { distance, time, later, earlier })
+      passes.push(Pass { distance, time, later: u32(later), earlier: u32(earlier) })
     }
   }
 

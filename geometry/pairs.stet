@@ -32,6 +32,9 @@ data EndsRow {
 // The first `steady_count` tracks are steady.
 pub type Pairs { fleet: read Fleet, ends: List<EndsRow>, steady_count: Size }
 
+// Two tracks' indexes, and when they're closest.
+pub data Closest { later: Size, earlier: Size, time: F64 }
+
 // Some intervals for the pair at this place in a batch. If they're steps, they're in `window`.
 data Suspect { place: u32 = 0, window: u32 = 0, intervals: Intervals = 0 }
 
@@ -97,22 +100,21 @@ pub simd fn Pairs.approaches(self, first: Size, end: Size) -> List<Approach> {
   search.approaches
 }
 
-// When each pair of tracks, whose closest approach is given, first comes within `margin`. That's
-// when a hull that has been grown by the margin first touches the other.
-pub simd fn Pairs.times_within(self, margin: F64, passes: [(Size, Approach)]) -> List<F64> {
+// When each pair first comes within `margin`, or when they're closest if they never quite do.
+// That's when a hull that has been grown by the margin first touches the other.
+pub simd fn Pairs.times_within(self, margin: F64, passes: [Closest]) -> List<F64> {
   var search = Solver.new(), sifter = Sifter {}
-  for question, (later, closest) in passes {
-    gap_now = first_gap(@ends_of(later), @ends_of(closest.other))
-    (gap, time) = if gap_now <= margin { (gap_now, 0.0) } else { (closest.ceiling, closest.time) }
-    search.approaches.push(Approach { ceiling: greater(gap - margin, 0.0), time })
-    if gap_now <= margin { continue }
-    batch = Batch { later, padding: margin, earlier: closest.other, question }
+  for question, Closest { later, earlier, time } in passes {
+    is_within = first_gap(@ends_of(later), @ends_of(earlier)) <= margin
+    search.approaches.push(Approach { ceiling: 0.0, time: if is_within { 0.0 } else { time } })
+    if is_within { continue }
+    batch = Batch { later, padding: margin, earlier, question }
     sifter.find_one_pairs_windows(@fleet, batch)
     sifter.sift(@fleet, batch, edit search)
   }
 
   search.finish()
-  List.filled_by(passes.size, i => lesser(search.approaches[i].time, passes[i].1.time))
+  search.approaches.map(approach => approach.time)
 }
 
 // Adds an approach for each earlier track, with all that their ends tell about it.

@@ -14,7 +14,7 @@ test "sifting loses no pair's closest approach, or its first time within a margi
       other = tracks[earlier..earlier + 1]
       expect_alike(found, unsifted(own, other, horizon))
       if found.ceiling >= 100.0 { continue }
-      time = pairs.times_within(100.0, [(later, found)])[0]
+      time = pairs.times_within(100.0, [Closest { later, earlier, time: found.time }])[0]
       expect (time - unsifted(own, other, horizon, 100.0).time).abs() <= 0.1
     }
   }
