@@ -65,13 +65,15 @@ pub fn Scene.encounters(self) -> List<Encounter> {
   parallel.parts(edit encounters, ends, (i, edit listed) => match parts[i] {
     :losing(batch) =>
       list_losing(ranked.set_aside(batch), all_pairs, targets, @settings, edit listed)
-    :keeping(band) => {
-      for k, pass in ranked.sorted_band(band) { listed[k] = Encounter.new(pass, targets) }
-    }
+    :keeping(band) => list_keeping(ranked, band, targets, edit listed)
   })
 
   sort_by_urgency(edit encounters[..losing_count])
   encounters
+}
+
+simd fn list_keeping(ranked: Ranking, band: Band, targets: [Target], edit listed: [Encounter]) {
+  ranked.each_in_band(band, (place, pass) => { listed[place] = Encounter.new(pass, targets) })
 }
 
 // Lists passes that lose the margin, with when they do.

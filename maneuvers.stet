@@ -53,30 +53,24 @@ pub fn Scene.chart(self, id: Int, fan: Fan) -> Chart fails Problem {
   speed_changes = axis(fan.speed_changes.map(change => max(change, -own.knots)))
   (segments, edge_ends) = @segments()
   hazards = Hazards.new(@fleet, index, segments)
-  width = course_changes.size
-  var bounds: List<Int> = [0]
-  for row in 0..speed_changes.size {
-    for column in 0..width by group_size {
-      bounds.push(row * width + min(column + group_size, width))
-    }
-  }
+  groups_in_row = course_changes.size.ceil_div(group_size)
+  groups = parallel.filled_by(speed_changes.size * groups_in_row, i => {
+    courses = course_changes.chunk_up_to(i % groups_in_row, group_size)
+    motions = own.motions(planned.legs[0], courses, speed_changes[i / groups_in_row], fan)
 
-  var approaches = List.filled(width * speed_changes.size, Approach {})
-  parallel.parts(edit approaches, bounds, (group, edit found) => {
-    (row, column) = (bounds[group] / width, bounds[group] % width)
-    courses = course_changes[column..column + found.size]
-    found.copy_from(
-      hazards.approaches(own.motions(planned.legs[0], courses, speed_changes[row], fan))
-    )
+    // An array, since a list would be freed by another thread, and be slow to be used again.
+    var found = [Approach {}; group_size]
+    found[..courses.size].copy_from(hazards.approaches(motions))
+    found
   })
 
   var trials = List<Trial>()
-  trials.reserve_exact(approaches.size)
+  trials.reserve_exact(course_changes.size * speed_changes.size)
   for row, speed_change in speed_changes {
     invariant every trial in trials { trial.respects(@settings.margin) }
 
     for column, course_change in course_changes {
-      approach = approaches[row * width + column]
+      approach = groups[row * groups_in_row + column / group_size][column % group_size]
       nearest = @clearance(approach, edge_ends)
       is_clear = @settings.keeps_margin(approach.distance)
       change_size = course_change.abs() + speed_change.abs() * fan.degrees_per_knot

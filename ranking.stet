@@ -1,23 +1,24 @@
 // Sorts passes by distance, in two stages that can each be shared among threads. Each batch of
 // passes is split into bands of distance, and then each band is gathered from the batches and
-// sorted. Both are counting sorts on the bits of the distance, and keep ties in order.
+// sorted. Both go by the bits of the distance, and keep ties in order.
 //
 // Threads write into a list that the caller made, and return none of their own. Memory that one
 // thread allocates and another frees is slow to be used again, and tripled a replay's peak.
 
 import parallel
+import sorted/numbers
 
 // How the track at `later` passes an earlier one. The distance isn't negative.
 pub data Pass { distance: F64 = 0.0, time: Duration = 0s, later: u32 = 0, earlier: u32 = 0 }
 
-// A pass for each pair of some tracks.
-pub type Ranking { passes: List<Packed>, batches: List<Batch> }
+// A pass for each pair of some tracks. Each batch has `room` for as many as the largest.
+pub type Ranking { passes: List<Packed>, batches: List<Batch>, room: Size }
 
 // The pairs of each track from `first` up to `end` with those before it.
 pub data Rows { first: Size, end: Size }
 
 // In the batch's part of the passes, band n is from `starts[n]` up to `starts[n + 1]`.
-data Batch { rows: Rows, starts: [u32; band_count + 2] }
+data Batch { rows: Rows, starts: [u32; band_count + 2] = [u32(0); band_count + 2] }
 
 // Above `pair_bits`, `code` has the time in microseconds, which takes 40 bits for a week. Below, it
 // has the pair's place in its batch.
@@ -33,9 +34,6 @@ const band_shift = 49
 
 pub type Band = Int where 0 <= it < band_count
 
-// More passes than this in one slot would make an insertion sort slow.
-const crowded = 32
-
 // `search` returns an item for each pair in some rows, by the later track and then the earlier.
 // `measure` gives an item's distance and time. It's set aside unless its distance `is_ranked`.
 pub inline fn Ranking.new<T>(
@@ -45,70 +43,71 @@ pub inline fn Ranking.new<T>(
   is_ranked: pure fn(F64) -> Bool,
 ) -> Ranking {
   bounds = batch_bounds(track_count)
-  var passes = List.filled(pairs_among(track_count), Packed {})
-  batches = parallel.map_parts(
-    edit passes,
-    bounds.map(count => pairs_among(count)),
-    (i, edit part) => {
-      rows = Rows { first: bounds[i], end: bounds[i + 1] }
-      Batch.new(rows, search(rows), measure, is_ranked, edit part)
-    },
-  )
+  var batches = List.filled_by(bounds.size - 1, i => Batch {
+    rows: Rows { first: bounds[i], end: bounds[i + 1] },
+  })
 
-  Ranking { passes, batches }
+  room = batches.map(batch => batch.rows.pair_count()).max() else 0
+  var passes = List.filled(room * batches.size, Packed {})
+  parallel.each_index(batches.size, i => {
+    edit part = passes.chunk(i, room)
+    edit batch = batches[i]
+    batch.fill(search(batch.rows), measure, is_ranked, edit part)
+  })
+
+  Ranking { passes, batches, room }
 }
 
 pub fn Ranking.batch_count(self) -> Size { @batches.size }
 
 pub fn Ranking.set_aside(self, batch: Int) -> List<Pass> {
   rows = @batches[batch].rows
-  @band(@batches[batch], 0).map(packed => rows.unpack(packed))
+  @band(batch, 0).map(packed => rows.unpack(packed))
 }
 
-pub fn Ranking.set_aside_count(self, batch: Int) -> Size { @band(@batches[batch], 0).size }
+pub fn Ranking.set_aside_count(self, batch: Int) -> Size { @band(batch, 0).size }
 
 pub fn Ranking.band_size(self, band: Band) -> Int {
   @batches.sum(batch => Int(batch.starts[band + 1]) - batch.starts[band])
 }
 
-// All the passes in a band, nearest first.
-pub simd fn Ranking.sorted_band(self, band: Band) -> List<Pass> {
+// Visits the passes in a band, nearest first, with their places in that order.
+//
+// What's sorted is a 32-bit key for each, which has its index, and above that as much of its
+// distance as fits. The few whose keys don't tell them apart are then sorted by their distances.
+pub inline fn Ranking.each_in_band(self, band: Band, visit: fn(Int, Pass)) {
   count = @band_size(band)
-  slot_bits = u64(count).bit_width()
-  var slots = List.filled(count, u32(0)), at: Size = 0
-  for batch in @batches {
-    passes = @band(batch, band)
-    edit own = slots[at..at + passes.size]
-    for i, packed in passes { own[i] = slot_of(packed.distance, slot_bits) }
-    at += passes.size
+  index_bits = u64(count).bit_width()
+  var passes = List<Pass>(), keys = List<u32>()
+  passes.reserve_exact(count)
+  keys.reserve_exact(count)
+  for number, batch in @batches {
+    (found, first) = (@band(number, band), passes.size)
+    for packed in found { passes.push(batch.rows.unpack(packed)) }
+    for i, packed in found {
+      keys.push((slot_of(packed.distance, 32 - index_bits) << index_bits) | u32(first + i))
+    }
   }
 
-  var cursors = List.filled(1 << slot_bits, u32(0))
-  for slot in slots { cursors[slot] += 1 }
-  is_crowded = cursors.any(size => size > crowded)
-  var total: u32 = 0
-  for edit cursor in cursors { (cursor, total) = (total, total + cursor) }
-  var sorted = List.filled(count, Pass {})
-  at = 0
-  for batch in @batches {
-    passes = @band(batch, band)
-    for i, slot in slots[at..at + passes.size] {
-      edit cursor = cursors[slot]
-      sorted[cursor] = batch.rows.unpack(passes[i])
-      cursor += 1
+  numbers.sort_u32s(edit keys)
+  index_mask = (u32(1) << index_bits) - 1
+  var start: Size = 0
+  for end in 1..=keys.size {
+    if end < keys.size and keys[end] ^ keys[start] <= index_mask { continue }
+    if end - start > 1 {
+      keys[start..end].sort_by(key => passes[key & index_mask].distance)
     }
 
-    at += passes.size
+    start = end
   }
 
-  if is_crowded { sorted.sort_by(pass => pass.distance) } else { insertion_sort(edit sorted) }
-  sorted
+  for place, key in keys { visit(place, passes[key & index_mask]) }
 }
 
 // Where to cut this many tracks into batches, from 0 to `count`. There are enough to keep several
 // threads busy, and each is small enough for a core's cache and for `pair_bits`.
 fn batch_bounds(count: Size) -> List<Size> {
-  wanted = (pairs_among(count) / 16).clamp(512, 16_384)
+  wanted = (pairs_among(count) / 32).clamp(512, 16_384)
   var bounds: List<Size> = [0], pairs = 0
   for later in 0..count {
     pairs += later
@@ -121,16 +120,16 @@ fn batch_bounds(count: Size) -> List<Size> {
   bounds
 }
 
-simd fn Batch.new<T>(
-  rows: Rows,
+simd fn Batch.fill<T>(
+  edit self,
   found: [T],
   measure: pure fn(T) -> (F64, Duration),
   is_ranked: pure fn(F64) -> Bool,
   edit passes: [Packed],
-) -> Batch {
-  require found.size == passes.size,
-    (rows.end - rows.first) << rows.earlier_bits() <= 1 << pair_bits
+) {
+  require (@rows.end - @rows.first) << @rows.earlier_bits() <= 1 << pair_bits
 
+  rows = @rows
   bands = found.map(item => if is_ranked(measure(item).0) { band_of(measure(item).0) } else { 0 })
 
   // Each count starts two places up, so that using it as a cursor leaves the next band's start.
@@ -154,26 +153,15 @@ simd fn Batch.new<T>(
     at += later
   }
 
-  Batch { rows, starts }
+  @starts = starts
 }
 
-inline fn insertion_sort(edit passes: [Pass]) {
-  for i in 1..passes.size {
-    if passes[i - 1].distance <= passes[i].distance { continue }
-    pass = passes[i]
-    var at = i
-    while at > 0 and passes[at - 1].distance > pass.distance {
-      passes[at] = passes[at - 1]
-      at -= 1
-    }
-
-    passes[at] = pass
-  }
+inline fn Ranking.band(self, batch: Int, band: Band) -> [Packed] {
+  starts = @batches[batch].starts
+  @passes.chunk(batch, @room)[starts[band]..starts[band + 1]]
 }
 
-inline fn Ranking.band(self, batch: Batch, band: Band) -> [Packed] {
-  @passes[pairs_among(batch.rows.first)..][batch.starts[band]..batch.starts[band + 1]]
-}
+inline fn Rows.pair_count(self) -> Int { pairs_among(@end) - pairs_among(@first) }
 
 inline fn Rows.earlier_bits(self) -> Int { u64(@end).bit_width() }
 

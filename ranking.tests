@@ -13,7 +13,16 @@ fn ranked(count: Size, passes: [Pass]) -> List<Pass> {
 
   aside = List.filled_by(found.batch_count(), batch => found.set_aside(batch))
   expect aside.flatten() == passes.filter(pass => pass.distance == unwanted)
-  bands = List.filled_by(band_count - 1, i => found.sorted_band(i + 1))
+  bands = List.filled_by(band_count - 1, i => {
+    var band = List<Pass>()
+    found.each_in_band(i + 1, (place, pass) => {
+      expect place == band.size
+      band.push(pass)
+    })
+
+    band
+  })
+
   for i, band in bands { expect band.size == found.band_size(i + 1) }
   bands.flatten()
 }
