@@ -38,8 +38,10 @@ pub fn Scene.encounters(self) -> List<Encounter> {
   targets = @plots.map(plot => plot.target)
   ranked = Ranking.new(
     targets.size,
-    rows => all_pairs.approaches(rows.first, rows.end),
-    approach => (approach.distance, duration(approach.time)),
+    (first, end) => {
+      Approaches { distances, times, .. } = all_pairs.approaches(first, end)
+      (distances, times)
+    },
     distance => @settings.keeps_margin(distance),
   )
 

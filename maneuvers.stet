@@ -57,10 +57,11 @@ pub fn Scene.chart(self, id: Int, fan: Fan) -> Chart fails Problem {
   groups = parallel.filled_by(speed_changes.size * groups_in_row, i => {
     courses = course_changes.chunk_up_to(i % groups_in_row, group_size)
     motions = own.motions(planned.legs[0], courses, speed_changes[i / groups_in_row], fan)
+    approaches = hazards.approaches(motions)
 
     // An array, since a list would be freed by another thread, and be slow to be used again.
     var found = [Approach {}; group_size]
-    found[..courses.size].copy_from(hazards.approaches(motions))
+    for k in 0..courses.size { found[k] = approaches.get(k) }
     found
   })
 

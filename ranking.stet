@@ -6,25 +6,31 @@
 // thread allocates and another frees is slow to be used again, and tripled a replay's peak.
 
 import parallel
+import cpu/simd512
 import sorted/numbers
 
-// How the track at `later` passes an earlier one. The distance isn't negative.
-pub data Pass { distance: F64 = 0.0, time: Duration = 0s, later: u32 = 0, earlier: u32 = 0 }
+// How the track at `later` passes an earlier one.
+pub data Pass { distance: F64, time: Duration, later: Size, earlier: Size }
 
 // A pass for each pair of some tracks. Each batch has `room` for as many as the largest.
-pub type Ranking { passes: List<Packed>, batches: List<Batch>, room: Size }
+//
+// Above `pair_bits`, a pass's code has its time in microseconds, which takes 40 bits for a week.
+// Below, it has the later track's place in its batch, and then the earlier track in `track_bits`.
+pub type Ranking {
+  batches: List<Batch>,
+  room: Size,
+  track_bits: Bits,
+  distances: List<F64>,
+  codes: List<u64>,
+}
 
-// The pairs of each track from `first` up to `end` with those before it.
-pub data Rows { first: Size, end: Size }
-
-// In the batch's part of the passes, band n is from `starts[n]` up to `starts[n + 1]`.
-data Batch { rows: Rows, starts: [u32; band_count + 2] = [u32(0); band_count + 2] }
-
-// Above `pair_bits`, `code` has the time in microseconds, which takes 40 bits for a week. Below, it
-// has the pair's place in its batch.
-data Packed { distance: F64 = 0.0, code: u64 = 0 }
+// The pairs of each track from `first` up to `end` with those before it. In the batch's room, band
+// n is from `starts[n]` up to `starts[n + 1]`.
+data Batch { first: Size, end: Size, starts: [u32; band_count + 2] = [u32(0); band_count + 2] }
 
 const pair_bits = 24
+
+type Bits = Int where 0 <= it <= pair_bits
 
 // Band 0 has the passes that are set aside. After it, there are eight bands for each doubling of a
 // distance plus `key_offset` meters, and the last has everything that's further.
@@ -34,38 +40,40 @@ const band_shift = 49
 
 pub type Band = Int where 0 <= it < band_count
 
-// `search` returns an item for each pair in some rows, by the later track and then the earlier.
-// `measure` gives an item's distance and time. It's set aside unless its distance `is_ranked`.
-pub inline fn Ranking.new<T>(
+// `search(first, end)` returns the distances of a batch's pairs and their times in seconds, by the
+// later track and then the earlier. Neither is negative. A pass is set aside unless its distance
+// `is_ranked`.
+pub inline fn Ranking.new(
   track_count: Size,
-  search: pure fn(Rows) -> List<T>,
-  measure: pure fn(T) -> (F64, Duration),
+  search: pure fn(Size, Size) -> (List<F64>, List<F64>),
   is_ranked: pure fn(F64) -> Bool,
 ) -> Ranking {
-  bounds = batch_bounds(track_count)
-  var batches = List.filled_by(bounds.size - 1, i => Batch {
-    rows: Rows { first: bounds[i], end: bounds[i + 1] },
-  })
-
-  room = batches.map(batch => batch.rows.pair_count()).max() else 0
-  var passes = List.filled(room * batches.size, Packed {})
+  var batches = plan_batches(track_count)
+  room = batches.map(batch => pairs_among(batch.end) - pairs_among(batch.first)).max() else 0
+  track_bits = u64(track_count).bit_width()
+  var distances = List.filled(room * batches.size, 0.0), codes = List.filled(distances.size, u64(0))
   parallel.each_index(batches.size, i => {
-    edit part = passes.chunk(i, room)
     edit batch = batches[i]
-    batch.fill(search(batch.rows), measure, is_ranked, edit part)
+    (found, times) = search(batch.first, batch.end)
+    bands = bands_of(found, is_ranked)
+    encoded = batch.encode(times, track_bits)
+    batch.split(bands, found, encoded, edit distances.chunk(i, room), edit codes.chunk(i, room))
   })
 
-  Ranking { passes, batches, room }
+  Ranking { batches, room, track_bits, distances, codes }
 }
 
 pub fn Ranking.batch_count(self) -> Size { @batches.size }
 
-pub fn Ranking.set_aside(self, batch: Int) -> List<Pass> {
-  rows = @batches[batch].rows
-  @band(batch, 0).map(packed => rows.unpack(packed))
+pub fn Ranking.set_aside(self, batch: Size) -> List<Pass> {
+  (start, end) = @extent(batch, 0)
+  List.filled_by(end - start, i => {
+    code = @codes[start + i]
+    @decode(@distances[start + i], code, @first_pair(batch) + pair_of(code))
+  })
 }
 
-pub fn Ranking.set_aside_count(self, batch: Int) -> Size { @band(batch, 0).size }
+pub fn Ranking.set_aside_count(self, batch: Size) -> Size { @batches[batch].starts[1] }
 
 pub fn Ranking.band_size(self, band: Band) -> Int {
   @batches.sum(batch => Int(batch.starts[band + 1]) - batch.starts[band])
@@ -78,101 +86,126 @@ pub fn Ranking.band_size(self, band: Band) -> Int {
 pub inline fn Ranking.each_in_band(self, band: Band, visit: fn(Int, Pass)) {
   count = @band_size(band)
   index_bits = u64(count).bit_width()
-  var passes = List<Pass>(), keys = List<u32>()
-  passes.reserve_exact(count)
+  var distances = List<F64>(), codes = List<u64>(), pairs = List<u64>(), keys = List<u32>()
+  distances.reserve_exact(count)
+  codes.reserve_exact(count)
+  pairs.reserve_exact(count)
   keys.reserve_exact(count)
-  for number, batch in @batches {
-    (found, first) = (@band(number, band), passes.size)
-    for packed in found { passes.push(batch.rows.unpack(packed)) }
-    for i, packed in found {
-      keys.push((slot_of(packed.distance, 32 - index_bits) << index_bits) | u32(first + i))
-    }
+  for batch in 0..@batches.size {
+    ((start, end), first_pair) = (@extent(batch, band), @first_pair(batch))
+    distances.extend(@distances[start..end])
+    codes.extend(@codes[start..end])
+    for code in @codes[start..end] { pairs.push(first_pair + pair_of(code)) }
   }
 
+  index_mask = u32((1 << index_bits) - 1)
+  for i, distance in distances { keys.push((within_band(distance) & ~index_mask) | u32(i)) }
   numbers.sort_u32s(edit keys)
-  index_mask = (u32(1) << index_bits) - 1
   var start: Size = 0
-  for end in 1..=keys.size {
-    if end < keys.size and keys[end] ^ keys[start] <= index_mask { continue }
-    if end - start > 1 {
-      keys[start..end].sort_by(key => passes[key & index_mask].distance)
-    }
-
+  while start + 1 < keys.size {
+    var end = start + 1
+    while end < keys.size and keys[end] ^ keys[start] <= index_mask { end += 1 }
+    if end - start > 1 { keys[start..end].sort_by(key => distances[key & index_mask]) }
     start = end
   }
 
-  for place, key in keys { visit(place, passes[key & index_mask]) }
+  for place, key in keys {
+    i = key & index_mask
+    visit(place, @decode(distances[i], codes[i], pairs[i]))
+  }
 }
 
-// Where to cut this many tracks into batches, from 0 to `count`. There are enough to keep several
-// threads busy, and each is small enough for a core's cache and for `pair_bits`.
-fn batch_bounds(count: Size) -> List<Size> {
-  wanted = (pairs_among(count) / 32).clamp(512, 16_384)
-  var bounds: List<Size> = [0], pairs = 0
-  for later in 0..count {
-    pairs += later
-    if pairs >= wanted or later == count - 1 {
-      bounds.push(later + 1)
-      pairs = 0
+// There are enough batches to keep several threads busy, and each is small enough for a core's
+// cache and for `pair_bits`.
+fn plan_batches(track_count: Size) -> List<Batch> {
+  most_pairs = (pairs_among(track_count) / 32).clamp(512, 16_384)
+  most_tracks = (1 << pair_bits) >> u64(track_count).bit_width()
+  var batches = List<Batch>(), first: Size = 0
+  for end in 1..=track_count {
+    is_full = pairs_among(end) - pairs_among(first) >= most_pairs or end - first == most_tracks
+    if is_full or end == track_count {
+      batches.push(Batch { first, end })
+      first = end
     }
   }
 
-  bounds
+  batches
 }
 
-simd fn Batch.fill<T>(
-  edit self,
-  found: [T],
-  measure: pure fn(T) -> (F64, Duration),
-  is_ranked: pure fn(F64) -> Bool,
-  edit passes: [Packed],
-) {
-  require (@rows.end - @rows.first) << @rows.earlier_bits() <= 1 << pair_bits
+simd fn bands_of(distances: [F64], is_ranked: pure fn(F64) -> Bool) -> List<u8> {
+  simd512.enable()
+  var bands = List.filled(distances.size, u8(0))
+  for i, distance in distances {
+    band = u8(key_of(distance) >> band_shift) + 1
+    bands[i] = if is_ranked(distance) { band } else { 0 }
+  }
 
-  rows = @rows
-  bands = found.map(item => if is_ranked(measure(item).0) { band_of(measure(item).0) } else { 0 })
+  bands
+}
 
-  // Each count starts two places up, so that using it as a cursor leaves the next band's start.
-  var starts = [u32(0); band_count + 2]
-  for band in bands { starts[Int(band) + 2] += 1 }
-  for at in 1..starts.size { starts[at] += starts[at - 1] }
-  var at: Size = 0
-  for later in rows.first..rows.end {
-    (row, row_bands) = (u64((later - rows.first) << rows.earlier_bits()), bands[at..at + later])
-    for earlier, item in found[at..at + later] {
-      (distance, time) = measure(item)
-      edit cursor = starts[Int(row_bands[earlier]) + 1]
-      passes[cursor] = Packed {
-        distance,
-        code: (u64(time.micros()) << pair_bits) | row | u64(earlier),
-      }
-
-      cursor += 1
+simd fn Batch.encode(self, times: [F64], track_bits: Bits) -> List<u64> {
+  simd512.enable()
+  var codes = List.filled(times.size, u64(0)), at: Size = 0
+  for later in @first..@end {
+    place = u64(later - @first) << track_bits
+    edit row = codes[at..at + later]
+    for earlier, time in times[at..at + later] {
+      row[earlier] = (micros(time) << pair_bits) | place | u64(earlier)
     }
 
     at += later
   }
 
+  codes
+}
+
+// A counting sort by band. Each count starts two places up, so that using it as a cursor leaves the
+// next band's start.
+fn Batch.split(
+  edit self,
+  bands: [u8],
+  found: [F64],
+  encoded: [u64],
+  edit distances: [F64],
+  edit codes: [u64],
+) {
+  require found.size == bands.size, encoded.size == bands.size, codes.size == distances.size
+
+  var starts = [u32(0); band_count + 2]
+  for band in bands { starts[Int(band) + 2] += 1 }
+  for at in 1..starts.size { starts[at] += starts[at - 1] }
+  for i, band in bands {
+    edit cursor = starts[Int(band) + 1]
+    (distances[cursor], codes[cursor]) = (found[i], encoded[i])
+    cursor += 1
+  }
+
   @starts = starts
 }
 
-inline fn Ranking.band(self, batch: Int, band: Band) -> [Packed] {
-  starts = @batches[batch].starts
-  @passes.chunk(batch, @room)[starts[band]..starts[band + 1]]
+inline fn Ranking.extent(self, batch: Size, band: Band) -> (Int, Int) {
+  (offset, starts) = (batch * @room, @batches[batch].starts[band..])
+  (offset + starts[0], offset + starts[1])
 }
 
-inline fn Rows.pair_count(self) -> Int { pairs_among(@end) - pairs_among(@first) }
+// A pair is the later track, and then the earlier in `track_bits`. A code's counts from this.
+inline fn Ranking.first_pair(self, batch: Size) -> u64 { u64(@batches[batch].first) << @track_bits }
 
-inline fn Rows.earlier_bits(self) -> Int { u64(@end).bit_width() }
+inline fn pair_of(code: u64) -> u64 { code & ((1 << pair_bits) - 1) }
 
-inline fn Rows.unpack(self, packed: Packed) -> Pass {
-  pair = u32(packed.code & ((1 << pair_bits) - 1))
+inline fn Ranking.decode(self, distance: F64, code: u64, pair: u64) -> Pass {
   Pass {
-    distance: packed.distance,
-    time: Duration.checked_from_micros(Int(packed.code >> pair_bits)) else panic("40 bits fit"),
-    later: u32(@first) + (pair >> @earlier_bits()),
-    earlier: pair & ((u32(1) << @earlier_bits()) - 1),
+    distance,
+    time: Duration.checked_from_micros(Int(code >> pair_bits)) else panic("40 bits fit"),
+    later: Int(pair >> @track_bits),
+    earlier: Int(pair & ((u64(1) << @track_bits) - 1)),
   }
+}
+
+// Floats from 2^52 up are whole numbers, so adding that rounds one into the low bits. Unlike
+// `Duration.from_float_seconds`, this vectorizes.
+inline fn micros(seconds: F64) -> u64 {
+  (seconds * 1e6 + F64(1 << 52)).bits() - F64(1 << 52).bits()
 }
 
 inline fn pairs_among(count: Size) -> Int { count * (count - 1) / 2 }
@@ -182,8 +215,7 @@ inline fn key_of(distance: F64) -> u64 {
   min((distance + key_offset).bits() - key_offset.bits(), ((band_count - 1) << band_shift) - 1)
 }
 
-inline fn band_of(distance: F64) -> u8 { u8(key_of(distance) >> band_shift) + 1 }
-
-inline fn slot_of(distance: F64, bits: Int) -> u32 {
-  u32((key_of(distance) & ((1 << band_shift) - 1)) >> (band_shift - bits))
+// The 32 bits of the key that follow its band.
+inline fn within_band(distance: F64) -> u32 {
+  u32((key_of(distance) & ((1 << band_shift) - 1)) >> (band_shift - 32))
 }

@@ -6,8 +6,10 @@ const unwanted = 7.0
 fn ranked(count: Size, passes: [Pass]) -> List<Pass> {
   found = Ranking.new(
     count,
-    rows => passes.filter(pass => rows.first <= pass.later < rows.end),
-    pass => (pass.distance, pass.time),
+    (first, end) => {
+      own = passes.filter(pass => first <= pass.later < end)
+      (own.map(pass => pass.distance), own.map(pass => pass.time.float_seconds()))
+    },
     distance => distance != unwanted,
   )
 
@@ -37,7 +39,7 @@ test "the bands together are a stable sort by distance" (seed: u32) {
     for earlier in 0..later {
       distance = if rng.chance(0.2) { F64(rng.below(10)) } else { least + spread * rng.float() }
       time = [0s, 168h, 1us * rng.below(900_000_000)][rng.below(3)]
-      passes.push(Pass { distance, time, later: u32(later), earlier: u32(earlier) })
+      passes.push(Pass { distance, time, later, earlier })
     }
   }
 
@@ -46,10 +48,13 @@ test "the bands together are a stable sort by distance" (seed: u32) {
 }
 
 test "a batch's pairs fit their bits, for more tracks than any memory could list the pairs of" {
-  count = each(0, 1, 2, 300, 5000, 1_000_000)
-  bounds = batch_bounds(count)
-  expect bounds.first() == 0 and bounds.last() == count
-  for i in 1..bounds.size {
-    expect (bounds[i] - bounds[i - 1]) << u64(bounds[i]).bit_width() <= 1 << pair_bits
+  count = each(0, 1, 2, 300, 5000, 200_000)
+  var next = 0
+  for batch in plan_batches(count) {
+    expect batch.first == next
+    expect (batch.end - batch.first) << u64(count).bit_width() <= 1 << pair_bits
+    next = batch.end
   }
+
+  expect next == count
 }

@@ -9,7 +9,7 @@ import ./floats { dot, greater, lesser, stepped }
 import ./keels { Keel, tie }
 import ./sieve { Gaps, Intervals, Known }
 import ./sketch { Strip, intervals, marks }
-import ./solver { Approach, Label, Solver }
+import ./solver { Approach, Approaches, Label, Solver }
 import ./spans { Lane, Row, VectorRow, lanes, zeros }
 import ./track { Hull, Track, Vector }
 
@@ -62,25 +62,18 @@ pub fn Pairs.new(fleet: Fleet) -> Pairs {
 }
 
 // How each track from `first` up to `end` passes each one before it, in that order.
-pub simd fn Pairs.approaches(self, first: Size, end: Size) -> List<Approach> {
+pub simd fn Pairs.approaches(self, first: Size, end: Size) -> Approaches {
   simd512.enable()
-  var search = Solver.new(), sifter = Sifter {}
-  search.approaches.reserve_exact((end - first) * (first + end - 1) / 2)
+  var search = Solver.new((end - first) * (first + end - 1) / 2), sifter = Sifter {}
   for later in first..end {
-    base = search.approaches.size
-    @open_questions(later, edit search.approaches)
+    base = (later - first) * (first + later - 1) / 2
+    @measure_ends(later, edit search.approaches, base)
     if later < @steady_count {
       // All that's left to find is the first touch of those that collide.
       for earlier in 0..later {
-        if search.approaches[base + earlier].distance > 0.0 { continue }
+        if search.approaches.distances[base + earlier] > 0.0 { continue }
         (own, other) = (@fleet.tracks[later].path(), @fleet.tracks[earlier].path())
-        search.add(
-          Label { question: base + earlier, other: earlier },
-          own,
-          other,
-          0.0,
-          @fleet.grid.horizon,
-        )
+        search.add(Label.new(base + earlier, earlier), own, other, 0.0, @fleet.grid.horizon)
       }
 
       continue
@@ -103,10 +96,14 @@ pub simd fn Pairs.approaches(self, first: Size, end: Size) -> List<Approach> {
 // When each pair first comes within `margin`, or when they're closest if they never quite do.
 // That's when a hull that has been grown by the margin first touches the other.
 pub simd fn Pairs.times_within(self, margin: F64, passes: [Closest]) -> List<F64> {
-  var search = Solver.new(), sifter = Sifter {}
+  var search = Solver.new(passes.size), sifter = Sifter {}
   for question, Closest { later, earlier, time } in passes {
     is_within = first_gap(@ends_of(later), @ends_of(earlier)) <= margin
-    search.approaches.push(Approach { ceiling: 0.0, time: if is_within { 0.0 } else { time } })
+    search.approaches.put(question, Approach {
+      ceiling: 0.0,
+      time: if is_within { 0.0 } else { time },
+    })
+
     if is_within { continue }
     batch = Batch { later, padding: margin, earlier, question }
     sifter.find_one_pairs_windows(@fleet, batch)
@@ -114,40 +111,49 @@ pub simd fn Pairs.times_within(self, margin: F64, passes: [Closest]) -> List<F64
   }
 
   search.finish()
-  search.approaches.map(approach => approach.time)
+  search.approaches.times
 }
 
-// Adds an approach for each earlier track, with all that their ends tell about it.
-inline fn Pairs.open_questions(self, later: Size, edit approaches: List<Approach>) {
+// Notes all that the tracks' ends tell about one's approach to each before it, from `base` on.
+inline fn Pairs.measure_ends(self, later: Size, edit approaches: Approaches, base: Size) {
   (own, horizon) = (@ends_of(later), @fleet.grid.horizon)
+  edit distances = approaches.distances[base..base + later]
+  edit times = approaches.times[base..base + later]
   for index, row in @ends[..later.ceil_div(lanes)] {
-    var gaps = zeros, fractions = zeros
+    var gaps = zeros, seconds = zeros
     if later < @steady_count {
-      for k in 0..lanes { (gaps[k], fractions[k]) = steady_approach(own, row.get(k)) }
+      for k in 0..lanes {
+        (gaps[k], seconds[k]) = steady_approach(own, row.get(k), horizon)
+      }
     } else {
-      for k in 0..lanes { (gaps[k], fractions[k]) = nearer_end(own, row.get(k)) }
+      for k in 0..lanes { (gaps[k], seconds[k]) = nearer_end(own, row.get(k), horizon) }
     }
 
-    for k in 0..min(later - index * lanes, lanes) {
-      (time, other) = (fractions[k] * horizon, index * lanes + k)
-      approaches.push(Approach { distance: gaps[k], ceiling: gaps[k], time, other })
+    at = index * lanes
+    if at + lanes <= later {
+      distances[at..at + lanes].copy_from(gaps)
+      times[at..at + lanes].copy_from(seconds)
+    } else {
+      for k in 0..later - at { (distances[at + k], times[at + k]) = (gaps[k], seconds[k]) }
     }
   }
+
+  approaches.ceilings[base..base + later].copy_from(distances)
 }
 
-// The least gap between two steady hulls, and how far through the period it is.
-inline fn steady_approach(a: Ends, b: Ends) -> (F64, F64) {
+// The least gap between two steady hulls, and its time.
+inline fn steady_approach(a: Ends, b: Ends, horizon: F64) -> (F64, F64) {
   (offset, step) = (a.position - b.position, a.run - b.run)
   (a_keel, b_keel) = (a.keel(a.first_heading), b.keel(b.first_heading))
   fraction = keels.nearest_fraction(offset, step, a_keel, b_keel)
-  (gap(a, b, keels.between(stepped(offset, step, fraction), a_keel, b_keel)), fraction)
+  (gap(a, b, keels.between(stepped(offset, step, fraction), a_keel, b_keel)), fraction * horizon)
 }
 
-inline fn nearer_end(a: Ends, b: Ends) -> (F64, F64) {
+inline fn nearer_end(a: Ends, b: Ends, horizon: F64) -> (F64, F64) {
   offset = (a.position - b.position) + (a.run - b.run)
   first = first_gap(a, b)
   last = gap(a, b, keels.between(offset, a.keel(a.last_heading), b.keel(b.last_heading)))
-  (lesser(first, last), if last < first - tie { 1.0 } else { 0.0 })
+  (lesser(first, last), if last < first - tie { horizon } else { 0.0 })
 }
 
 inline fn first_gap(a: Ends, b: Ends) -> F64 {
@@ -232,7 +238,7 @@ simd fn Sifter.sift(edit self, fleet: Fleet, batch: Batch, edit search: Solver) 
 
   for Suspect { place, window, intervals: suspects } in steps[..found] {
     own = fleet.path(batch.later, window).grown(batch.padding)
-    label = Label { question: batch.question + place, other: batch.earlier + place }
+    label = Label.new(batch.question + place, batch.earlier + place)
     (start, end) = sieve.extent(suspects, window, fleet.grid)
     search.add(label, own, fleet.path(label.other, window), start, end)
   }

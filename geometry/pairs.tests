@@ -10,8 +10,9 @@ test "sifting loses no pair's closest approach, or its first time within a margi
   fleet = Fleet.new(tracks, horizon)
   pairs = Pairs.new(fleet)
   for later, own in tracks {
-    for earlier, found in pairs.approaches(later, later + 1) {
-      other = tracks[earlier..earlier + 1]
+    approaches = pairs.approaches(later, later + 1)
+    for earlier in 0..later {
+      (found, other) = (approaches.get(earlier), tracks[earlier..earlier + 1])
       expect_alike(found, unsifted(own, other, horizon))
       if found.ceiling >= 100.0 { continue }
       time = pairs.times_within(100.0, [Closest { later, earlier, time: found.time }])[0]

@@ -4,7 +4,7 @@ import random { Rng }
 import vectors { vec2 }
 import ./helm { Order }
 import ./solver { Approach, Label, Solver }
-import ./track { Hull, Leg, Motion, Path, Pose, Ramp, Segment, Track, Vector }
+import ./track { Hull, Leg, Motion, Pose, Ramp, Segment, Track, Vector }
 
 pub const horizons = [1.0, 150.0, 900.0, 7200.0, 604_800.0]
 pub const spreads = [300.0, 1500.0, 10_000.0, 1e7]
@@ -45,15 +45,14 @@ pub fn fixed(from: Vector, to: Vector, horizon: F64) -> Track {
 
 // The closest approach to any of the others, with the hull grown by `padding`.
 pub fn unsifted(own: Track, others: [Track], horizon: F64, padding: F64 = 0.0) -> Approach {
-  var search = Solver.new()
-  search.approaches.push(Approach {})
-  grown = Path { hull: Hull { ..own.hull, radius: own.hull.radius + padding }, legs: own.legs }
+  var search = Solver.new(1)
+  grown = own.path().grown(padding)
   for other, passed in others {
-    search.add(Label { question: 0, other }, grown, passed.path(), 0.0, horizon)
+    search.add(Label.new(0, other), grown, passed.path(), 0.0, horizon)
   }
 
   search.finish()
-  search.approaches[0]
+  search.approaches.get(0)
 }
 
 // The true gap is between each one's distance and its ceiling.

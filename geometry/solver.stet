@@ -32,15 +32,23 @@ pub data Approach {
   distance: F64 = F64.infinity(),
   ceiling: F64 = F64.infinity(),
   time: F64 = F64.infinity(),
-  other: Int = 0,
+  other: u32 = 0,
+}
+
+// A list for each field, so that vectors can fill them and read them.
+pub data Approaches {
+  distances: List<F64>,
+  ceilings: List<F64>,
+  times: List<F64>,
+  others: List<u32>,
 }
 
 // Which of the solver's approaches a span is for, and the caller's number for what's approached.
-pub data Label { question: Int, other: Int }
+pub data Label { question: u32, other: u32 }
 
 pub type Solver {
-  // One for each question. Push one to ask another, and read them after `finish`.
-  pub approaches: List<Approach> = [],
+  // One for each question. Put in what's already known, and read them after `finish`.
+  pub approaches: Approaches,
   waiting: Queue = Queue {},
   running: Queue = Queue {},
   estimates: List<EstimateRow> = [],
@@ -49,7 +57,30 @@ pub type Solver {
 // There's a label for each span. Any lanes after those hold leftovers.
 data Queue { labels: List<Label> = [], rows: List<SpanRow> = [] }
 
-pub fn Solver.new() -> Solver { Solver {} }
+pub fn Solver.new(questions: Size) -> Solver {
+  unknown = Approach {}
+  approaches = Approaches {
+    distances: List.filled(questions, unknown.distance),
+    ceilings: List.filled(questions, unknown.ceiling),
+    times: List.filled(questions, unknown.time),
+    others: List.filled(questions, unknown.other),
+  }
+
+  Solver { approaches }
+}
+
+pub inline fn Label.new(question: Int, other: Int) -> Label {
+  Label { question: u32(question), other: u32(other) }
+}
+
+pub inline fn Approaches.get(self, i: Int) -> Approach {
+  Approach { distance: @distances[i], ceiling: @ceilings[i], time: @times[i], other: @others[i] }
+}
+
+pub inline fn Approaches.put(edit self, i: Int, approach: Approach) {
+  (@distances[i], @ceilings[i]) = (approach.distance, approach.ceiling)
+  (@times[i], @others[i]) = (approach.time, approach.other)
+}
 
 // Has the question take account of the gap between two paths from `start` to `end`.
 pub inline fn Solver.add(edit self, label: Label, a: Path, b: Path, start: F64, end: F64) {
@@ -68,7 +99,7 @@ pub inline fn Solver.add(edit self, label: Label, a: Path, b: Path, start: F64, 
     if end - start < long_time {
       @waiting.push(label, span)
     } else {
-      approach = @approaches[label.question]
+      approach = @approaches.get(label.question)
       if approach.has_touched_by(from) { return }
       if not span.stays_beyond(approach.ceiling) { @waiting.push(label, span) }
     }
@@ -93,18 +124,26 @@ simd fn Solver.run(edit self) {
   // All the ceilings come down before any span is cut.
   for i, label in @running.labels {
     found = @estimates[i / lanes]
-    @approaches[label.question].offer(found.ceiling[i % lanes], found.time[i % lanes], label.other)
+    var approach = @approaches.get(label.question)
+    approach.offer(found.ceiling[i % lanes], found.time[i % lanes], label.other)
+    @approaches.put(label.question, approach)
   }
 
   for i, label in @running.labels {
     found = @estimates[i / lanes]
-    edit approach = @approaches[label.question]
-    if approach.settle_clear(found.floor[i % lanes]) { continue }
+    var approach = @approaches.get(label.question)
+    if approach.settle_clear(found.floor[i % lanes]) {
+      @approaches.distances[label.question] = approach.distance
+      continue
+    }
+
     span = @running.rows[i / lanes].get(i % lanes)
     for half in found.halves(i % lanes, span) {
       start = approach.settle(half, label.other) else continue
       @waiting.push(label, Span { ..span, start, end: half.end })
     }
+
+    @approaches.put(label.question, approach)
   }
 }
 
@@ -116,7 +155,7 @@ inline fn Queue.push(edit self, label: Label, span: Span) {
 }
 
 // Notes that the gap to `other` is at most `ceiling` at `time`.
-inline fn Approach.offer(edit self, ceiling: F64, time: F64, other: Int) {
+inline fn Approach.offer(edit self, ceiling: F64, time: F64, other: u32) {
   is_better = (ceiling < @ceiling - tie) | ((ceiling < @ceiling + tie) & (time < @time))
   @time = if is_better { time } else { @time }
   @other = if is_better { other } else { @other }
@@ -134,7 +173,7 @@ inline fn Approach.settle_clear(edit self, floor: F64) -> Bool {
 }
 
 // Finishes with as much of a half as it can, and returns the start of any that's left.
-inline fn Approach.settle(edit self, half: Half, other: Int) -> F64? {
+inline fn Approach.settle(edit self, half: Half, other: u32) -> F64? {
   if @settle_clear(half.floor) { return none }
   if half.end - half.start > instant and half.start_gap > 0.0 {
     if half.floor > 0.0 { return half.start }

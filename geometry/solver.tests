@@ -17,21 +17,15 @@ fn post(x: F64, y: F64) -> Track { fixed(vec2(x, y), vec2(x, y), horizon) }
 
 // Each ship's closest approach to any of the others, with their hulls grown by `padding`.
 fn approaches(ships: [Track], others: [Track], padding: F64 = 0.0) -> List<Approach> {
-  var solver = Solver.new()
+  var solver = Solver.new(ships.size)
   for question, own in ships {
-    solver.approaches.push(Approach {})
     for other, passed in others {
-      grown = Path {
-        hull: Hull { ..passed.hull, radius: passed.hull.radius + padding },
-        legs: passed.legs,
-      }
-
-      solver.add(Label { question, other }, own.path(), grown, 0.0, horizon)
+      solver.add(Label.new(question, other), own.path(), passed.path().grown(padding), 0.0, horizon)
     }
   }
 
   solver.finish()
-  solver.approaches
+  List.filled_by(ships.size, i => solver.approaches.get(i))
 }
 
 fn approach(own: Track, others: [Track], padding: F64 = 0.0) -> Approach {

@@ -10,7 +10,7 @@ import ./fleet { Fleet }
 import ./floats { dot, greater, lesser, stepped, within }
 import ./sieve { Gaps, Intervals }
 import ./sketch { Grid, Interval, RoughLeg, Shape, Strip, intervals, marks }
-import ./solver { Approach, Label, Solver }
+import ./solver { Approaches, Label, Solver }
 import ./swaths { Swath, Swaths, Watch }
 import ./track { Hull, Leg, Motion, Path, Pose, Segment, Vector }
 
@@ -95,13 +95,12 @@ inline fn squared_range(hull: Hull, pose: Pose, point: Vector) -> F64 {
 
 // The motions all start as the hull's own track does. It's fastest if they stay near each other. If
 // there are no hazards, the distances are infinite.
-pub simd fn Hazards.approaches(self, motions: [Motion]) -> List<Approach> {
+pub simd fn Hazards.approaches(self, motions: [Motion]) -> Approaches {
   require motions.size > 0
 
   simd512.enable()
   (grid, hull) = (@fleet.grid, @fleet.tracks[@own].hull)
-  var search = Search { hull, solver: Solver.new(), runners: [] }
-  search.solver.approaches.grow_to(motions.size, Approach {})
+  var search = Search { hull, solver: Solver.new(motions.size), runners: [] }
   search.runners.reserve_exact(motions.size)
   for question, motion in motions {
     shape = Shape.new(hull, motion.pose.position, motion.top_speed(), motion.top_turn_rate(), grid)
@@ -200,7 +199,7 @@ simd fn Search.sift(edit self, hazards: Hazards, window: Interval) {
   for sighting in @suspects[..count] {
     runner = @runners[sighting.place]
     own = Path { hull: @hull, legs: @legs[runner.first_leg..runner.end_leg] }
-    label = Label { question: runner.question, other: sighting.hazard }
+    label = Label.new(runner.question, sighting.hazard)
     (start, end) = sieve.extent(sighting.steps, window, hazards.fleet.grid)
     hazards.with_path(sighting.hazard, window, other => @solver.add(label, own, other, start, end))
   }

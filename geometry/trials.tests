@@ -20,8 +20,9 @@ test "ruling hazards out loses no trial's closest approach" (seed: u32) {
   motions = List.filled_by(5, _ => Motion { ..random_motion(edit rng, spread, horizon), pose })
   numbered = tracks + segments.map(segment => samples.fixed(segment.from, segment.to, horizon))
   fleet = Fleet.new(tracks, horizon)
-  for i, found in Hazards.new(fleet, 0, segments).approaches(motions) {
-    own = Track.of_motion(hull, motions[i], horizon)
+  approaches = Hazards.new(fleet, 0, segments).approaches(motions)
+  for i, motion in motions {
+    (found, own) = (approaches.get(i), Track.of_motion(hull, motion, horizon))
     expect found.other != 0
     expect_alike(found, unsifted(own, numbered[1..], horizon))
     expect_alike(found, unsifted(own, [numbered[found.other]], horizon))
