@@ -36,14 +36,11 @@ pub fn Scene.encounters(self) -> List<Encounter> {
 
   all_pairs = Pairs.new(@fleet)
   targets = @plots.map(plot => plot.target)
-  ranked = Ranking.new(
-    targets.size,
-    (first, end) => {
-      Approaches { distances, times, .. } = all_pairs.approaches(first, end)
-      (distances, times)
-    },
-    distance => @settings.keeps_margin(distance),
-  )
+  count = ranking.pairs_among(targets.size)
+  var encounters = List<Encounter>()
+  encounters.reserve_exact(count)
+  (ranked, _) =
+    parallel.both_complete(() => @rank(all_pairs), () => encounters.grow_to(count, blank))
 
   // The list has a part for each batch's pairs that lose the margin, and then one for each band.
   var parts = List<Part>(), ends: List<Int> = [0], total = 0
@@ -63,7 +60,6 @@ pub fn Scene.encounters(self) -> List<Encounter> {
     ends.push(total)
   }
 
-  var encounters = List.filled(total, blank)
   parallel.parts(edit encounters, ends, (i, edit listed) => match parts[i] {
     :losing(batch) =>
       list_losing(ranked.set_aside(batch), all_pairs, targets, @settings, edit listed)
@@ -72,6 +68,17 @@ pub fn Scene.encounters(self) -> List<Encounter> {
 
   sort_by_urgency(edit encounters[..losing_count])
   encounters
+}
+
+fn Scene.rank(self, all_pairs: Pairs) -> Ranking {
+  Ranking.new(
+    @plots.size,
+    (first, end) => {
+      Approaches { distances, times, .. } = all_pairs.approaches(first, end)
+      (distances, times)
+    },
+    distance => @settings.keeps_margin(distance),
+  )
 }
 
 simd fn list_keeping(ranked: Ranking, band: Band, targets: [Target], edit listed: [Encounter]) {

@@ -2,31 +2,30 @@
 // passes is split into bands of distance, and then each band is gathered from the batches and
 // sorted. Both go by the bits of the distance, and keep ties in order.
 //
-// Threads write into a list that the caller made, and return none of their own. Memory that one
+// Threads write into lists that the caller made, and return none of their own. Memory that one
 // thread allocates and another frees is slow to be used again, and tripled a replay's peak.
 
-import parallel
 import cpu/simd512
 import sorted/numbers
 
 // How the track at `later` passes an earlier one.
 pub data Pass { distance: F64, time: Duration, later: Size, earlier: Size }
 
-// A pass for each pair of some tracks. Each batch has `room` for as many as the largest.
+// A pass for each pair of some tracks, whose indexes fit in `track_bits`.
+pub type Ranking { batches: List<Batch>, track_bits: Bits }
+
+// The passes of each track from `first` up to `end` with those before it. Band n is from
+// `starts[n]` up to `starts[n + 1]`.
 //
 // Above `pair_bits`, a pass's code has its time in microseconds, which takes 40 bits for a week.
-// Below, it has the later track's place in its batch, and then the earlier track in `track_bits`.
-pub type Ranking {
-  batches: List<Batch>,
-  room: Size,
-  track_bits: Bits,
-  distances: List<F64>,
-  codes: List<u64>,
+// Below, it has the later track's place in the batch, and then the earlier track in `track_bits`.
+data Batch {
+  first: Size,
+  end: Size,
+  starts: [u32; band_count + 2] = [u32(0); band_count + 2],
+  distances: List<F64> = [],
+  codes: List<u64> = [],
 }
-
-// The pairs of each track from `first` up to `end` with those before it. In the batch's room, band
-// n is from `starts[n]` up to `starts[n + 1]`.
-data Batch { first: Size, end: Size, starts: [u32; band_count + 2] = [u32(0); band_count + 2] }
 
 const pair_bits = 24
 
@@ -49,31 +48,32 @@ pub inline fn Ranking.new(
   is_ranked: pure fn(F64) -> Bool,
 ) -> Ranking {
   var batches = plan_batches(track_count)
-  room = batches.map(batch => pairs_among(batch.end) - pairs_among(batch.first)).max() else 0
+  for edit batch in batches {
+    count = pairs_among(batch.end) - pairs_among(batch.first)
+    batch.distances.reserve_exact(count)
+    batch.codes.reserve_exact(count)
+  }
+
   track_bits = u64(track_count).bit_width()
-  var distances = List.filled(room * batches.size, 0.0), codes = List.filled(distances.size, u64(0))
-  parallel.each_index(batches.size, i => {
-    edit batch = batches[i]
-    (found, times) = search(batch.first, batch.end)
-    bands = bands_of(found, is_ranked)
-    encoded = batch.encode(times, track_bits)
-    batch.split(bands, found, encoded, edit distances.chunk(i, room), edit codes.chunk(i, room))
+  batches.parallel_each((_, edit batch) => {
+    (distances, times) = search(batch.first, batch.end)
+    batch.split(bands_of(distances, is_ranked), distances, batch.encode(times, track_bits))
   })
 
-  Ranking { batches, room, track_bits, distances, codes }
+  Ranking { batches, track_bits }
 }
 
 pub fn Ranking.batch_count(self) -> Size { @batches.size }
 
-pub fn Ranking.set_aside(self, batch: Size) -> List<Pass> {
-  (start, end) = @extent(batch, 0)
-  List.filled_by(end - start, i => {
-    code = @codes[start + i]
-    @decode(@distances[start + i], code, @first_pair(batch) + pair_of(code))
+pub fn Ranking.set_aside(self, number: Size) -> List<Pass> {
+  batch = @batches[number]
+  List.filled_by(@set_aside_count(number), i => {
+    code = batch.codes[i]
+    @decode(batch.distances[i], code, @first_pair(batch) + pair_of(code))
   })
 }
 
-pub fn Ranking.set_aside_count(self, batch: Size) -> Size { @batches[batch].starts[1] }
+pub fn Ranking.set_aside_count(self, number: Size) -> Size { @batches[number].starts[1] }
 
 pub fn Ranking.band_size(self, band: Band) -> Int {
   @batches.sum(batch => Int(batch.starts[band + 1]) - batch.starts[band])
@@ -91,11 +91,11 @@ pub inline fn Ranking.each_in_band(self, band: Band, visit: fn(Int, Pass)) {
   codes.reserve_exact(count)
   pairs.reserve_exact(count)
   keys.reserve_exact(count)
-  for batch in 0..@batches.size {
-    ((start, end), first_pair) = (@extent(batch, band), @first_pair(batch))
-    distances.extend(@distances[start..end])
-    codes.extend(@codes[start..end])
-    for code in @codes[start..end] { pairs.push(first_pair + pair_of(code)) }
+  for batch in @batches {
+    (start, end, first_pair) = (batch.starts[band], batch.starts[band + 1], @first_pair(batch))
+    distances.extend(batch.distances[start..end])
+    codes.extend(batch.codes[start..end])
+    for code in batch.codes[start..end] { pairs.push(first_pair + pair_of(code)) }
   }
 
   index_mask = u32((1 << index_bits) - 1)
@@ -161,35 +161,25 @@ simd fn Batch.encode(self, times: [F64], track_bits: Bits) -> List<u64> {
 
 // A counting sort by band. Each count starts two places up, so that using it as a cursor leaves the
 // next band's start.
-fn Batch.split(
-  edit self,
-  bands: [u8],
-  found: [F64],
-  encoded: [u64],
-  edit distances: [F64],
-  edit codes: [u64],
-) {
-  require found.size == bands.size, encoded.size == bands.size, codes.size == distances.size
+fn Batch.split(edit self, bands: [u8], distances: [F64], codes: [u64]) {
+  require distances.size == bands.size, codes.size == bands.size
 
+  @distances.grow_to(bands.size, 0.0)
+  @codes.grow_to(bands.size, 0)
   var starts = [u32(0); band_count + 2]
   for band in bands { starts[Int(band) + 2] += 1 }
   for at in 1..starts.size { starts[at] += starts[at - 1] }
   for i, band in bands {
     edit cursor = starts[Int(band) + 1]
-    (distances[cursor], codes[cursor]) = (found[i], encoded[i])
+    (@distances[cursor], @codes[cursor]) = (distances[i], codes[i])
     cursor += 1
   }
 
   @starts = starts
 }
 
-inline fn Ranking.extent(self, batch: Size, band: Band) -> (Int, Int) {
-  (offset, starts) = (batch * @room, @batches[batch].starts[band..])
-  (offset + starts[0], offset + starts[1])
-}
-
 // A pair is the later track, and then the earlier in `track_bits`. A code's counts from this.
-inline fn Ranking.first_pair(self, batch: Size) -> u64 { u64(@batches[batch].first) << @track_bits }
+inline fn Ranking.first_pair(self, batch: Batch) -> u64 { u64(batch.first) << @track_bits }
 
 inline fn pair_of(code: u64) -> u64 { code & ((1 << pair_bits) - 1) }
 
@@ -208,7 +198,7 @@ inline fn micros(seconds: F64) -> u64 {
   (seconds * 1e6 + F64(1 << 52)).bits() - F64(1 << 52).bits()
 }
 
-inline fn pairs_among(count: Size) -> Int { count * (count - 1) / 2 }
+pub inline fn pairs_among(count: Size) -> Int { count * (count - 1) / 2 }
 
 // A greater distance never has a lesser key.
 inline fn key_of(distance: F64) -> u64 {
