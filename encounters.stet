@@ -60,11 +60,18 @@ pub fn Scene.encounters(self) -> List<Encounter> {
     ends.push(total)
   }
 
-  parallel.parts(edit encounters, ends, (i, edit listed) => match parts[i] {
-    :losing(batch) =>
-      list_losing(ranked.set_aside(batch), all_pairs, targets, @settings, edit listed)
-    :keeping(band) => list_keeping(ranked, band, targets, edit listed)
-  })
+  // A few vessels' list isn't worth waking a thread for.
+  if ranked.batch_count() > 1 {
+    parallel.parts(
+      edit encounters,
+      ends,
+      (i, edit listed) => @list(parts[i], ranked, all_pairs, targets, edit listed),
+    )
+  } else {
+    for i, part in parts {
+      @list(part, ranked, all_pairs, targets, edit encounters[ends[i]..ends[i + 1]])
+    }
+  }
 
   sort_by_urgency(edit encounters[..losing_count])
   encounters
@@ -81,26 +88,32 @@ fn Scene.rank(self, all_pairs: Pairs) -> Ranking {
   )
 }
 
-simd fn list_keeping(ranked: Ranking, band: Band, targets: [Target], edit listed: [Encounter]) {
-  ranked.each_in_band(band, (place, pass) => { listed[place] = Encounter.new(pass, targets) })
-}
-
-// Lists passes that lose the margin, with when they do.
-fn list_losing(
-  passes: [Pass],
+simd fn Scene.list(
+  self,
+  part: Part,
+  ranked: Ranking,
   all_pairs: Pairs,
   targets: [Target],
-  settings: Settings,
   edit listed: [Encounter],
 ) {
-  closest = passes.map(pass => Closest {
-    later: pass.later,
-    earlier: pass.earlier,
-    time: pass.time.float_seconds(),
-  })
+  match part {
+    :keeping(band) =>
+      ranked.each_in_band(band, (place, pass) => { listed[place] = Encounter.new(pass, targets) })
+    :losing(batch) => {
+      passes = ranked.set_aside(batch)
+      closest = passes.map(pass => Closest {
+        later: pass.later,
+        earlier: pass.earlier,
+        time: pass.time.float_seconds(),
+      })
 
-  for i, time in all_pairs.times_within(settings.margin + rounding_allowance, closest) {
-    listed[i] = Encounter { ..Encounter.new(passes[i], targets), margin_lost_in: duration(time) }
+      for i, time in all_pairs.times_within(@settings.margin + rounding_allowance, closest) {
+        listed[i] = Encounter {
+          ..Encounter.new(passes[i], targets),
+          margin_lost_in: duration(time),
+        }
+      }
+    }
   }
 }
 

@@ -7,6 +7,7 @@
 
 import cpu/simd512
 import sorted/numbers
+import ./geometry/scratch { with_room }
 
 // How the track at `later` passes an earlier one.
 pub data Pass { distance: F64, time: Duration, later: Size, earlier: Size }
@@ -86,11 +87,8 @@ pub fn Ranking.band_size(self, band: Band) -> Int {
 pub inline fn Ranking.each_in_band(self, band: Band, visit: fn(Int, Pass)) {
   count = @band_size(band)
   index_bits = u64(count).bit_width()
-  var distances = List<F64>(), codes = List<u64>(), pairs = List<u64>(), keys = List<u32>()
-  distances.reserve_exact(count)
-  codes.reserve_exact(count)
-  pairs.reserve_exact(count)
-  keys.reserve_exact(count)
+  var distances = with_room<F64>(count), codes = with_room<u64>(count)
+  var pairs = with_room<u64>(count), keys = with_room<u32>(count)
   for batch in @batches {
     (start, end, first_pair) = (batch.starts[band], batch.starts[band + 1], @first_pair(batch))
     distances.extend(batch.distances[start..end])

@@ -7,6 +7,7 @@ import cpu/simd512
 import ./fleet { Fleet }
 import ./floats { dot, greater, lesser, stepped }
 import ./keels { Keel, tie }
+import ./scratch { with_room }
 import ./sieve { Gaps, Intervals, Known }
 import ./sketch { Strip, intervals, marks }
 import ./solver { Approach, Approaches, Label, Solver }
@@ -47,11 +48,11 @@ data Batch { later: Size, padding: F64 = 0.0, earlier: Size, question: Size }
 data Sifter {
   own: [Strip; intervals] = [Strip {}; intervals],
   ceilings: [F32; batch_size] = [F32(0); batch_size],
-  windows: List<Suspect> = [],
+  windows: List<Suspect> = with_room(batch_size * intervals + 1),
   window_count: Size = 0,
-  others: List<Strip> = [],
-  gaps: List<Gaps> = [],
-  steps: List<Suspect> = [],
+  others: List<Strip> = with_room(3 * batch_size),
+  gaps: List<Gaps> = with_room(3 * batch_size),
+  steps: List<Suspect> = with_room(3 * batch_size),
 }
 
 pub fn Pairs.new(fleet: Fleet) -> Pairs {

@@ -6,6 +6,7 @@
 
 import ./floats { greater, lesser }
 import ./keels { tie }
+import ./scratch { with_room }
 import ./spans { EstimateRow, Half, Span, SpanRow, Sweep, contact_resolution, lanes }
 import ./track { Path }
 
@@ -49,13 +50,16 @@ pub data Label { question: u32, other: u32 }
 pub type Solver {
   // One for each question. Put in what's already known, and read them after `finish`.
   pub approaches: Approaches,
-  waiting: Queue = Queue {},
-  running: Queue = Queue {},
-  estimates: List<EstimateRow> = [],
+  waiting: Queue,
+  running: Queue,
+  estimates: List<EstimateRow>,
 }
 
 // There's a label for each span. Any lanes after those hold leftovers.
-data Queue { labels: List<Label> = [], rows: List<SpanRow> = [] }
+data Queue {
+  labels: List<Label> = with_room(batch),
+  rows: List<SpanRow> = with_room(batch / lanes),
+}
 
 pub fn Solver.new(questions: Size) -> Solver {
   unknown = Approach {}
@@ -66,7 +70,7 @@ pub fn Solver.new(questions: Size) -> Solver {
     others: List.filled(questions, unknown.other),
   }
 
-  Solver { approaches }
+  Solver { approaches, waiting: Queue {}, running: Queue {}, estimates: with_room(batch / lanes) }
 }
 
 pub inline fn Label.new(question: Int, other: Int) -> Label {

@@ -3,6 +3,7 @@
 import vectors { Vec2, vec2 }
 import ./fleet { Fleet }
 import ./floats { cross, dot, greater, stepped }
+import ./scratch { with_room }
 import ./sketch { Block, Interval, Mark, Row, Shape, Strip, intervals, marks, zeros }
 
 type Rough = Vec2<F32>
@@ -23,7 +24,7 @@ pub data Watch {
 }
 
 // Each swath has a number that the caller chooses.
-pub type Swaths { rows: List<SwathRow> = [], count: Size = 0 }
+pub type Swaths { rows: List<SwathRow>, count: Size = 0 }
 
 data SwathRow {
   x: Row = zeros,
@@ -94,11 +95,7 @@ pub inline fn Watch.around(watches: [Watch]) -> Watch {
   all
 }
 
-pub fn Swaths.new(capacity: Size) -> Swaths {
-  var swaths = Swaths {}
-  swaths.rows.reserve_exact(capacity.ceil_div(marks))
-  swaths
-}
+pub fn Swaths.new(capacity: Size) -> Swaths { Swaths { rows: with_room(capacity.ceil_div(marks)) } }
 
 pub inline fn Swaths.push(edit self, number: Int, swath: Swath) {
   if @count == @rows.size * marks { @rows.push(SwathRow {}) }

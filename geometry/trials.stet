@@ -8,6 +8,7 @@ import vectors { Vec2, vec2 }
 import cpu/simd512
 import ./fleet { Fleet }
 import ./floats { dot, greater, lesser, stepped, within }
+import ./scratch { with_room }
 import ./sieve { Gaps, Intervals }
 import ./sketch { Grid, Interval, RoughLeg, Shape, Strip, intervals, marks }
 import ./solver { Approaches, Label, Solver }
@@ -51,15 +52,15 @@ data Search {
   hull: Hull,
   solver: Solver,
   runners: List<Runner>,
-  legs: List<Leg> = [],
-  rough_legs: List<RoughLeg> = [],
-  strips: List<Strip> = [],
-  watches: List<Watch> = [],
-  nearby: Swaths = Swaths.new(0),
-  sightings: List<Sighting> = [],
-  others: List<Strip> = [],
-  gaps: List<Gaps> = [],
-  suspects: List<Sighting> = [],
+  legs: List<Leg>,
+  rough_legs: List<RoughLeg>,
+  strips: List<Strip>,
+  watches: List<Watch>,
+  nearby: Swaths = Swaths.new(2 * batch),
+  sightings: List<Sighting> = with_room(2 * batch),
+  others: List<Strip> = with_room(2 * batch),
+  gaps: List<Gaps> = with_room(2 * batch),
+  suspects: List<Sighting> = with_room(2 * batch),
 }
 
 // Everything but the track at `own`.
@@ -72,8 +73,7 @@ pub simd fn Hazards.new(fleet: Fleet, own: Int, segments: [Segment]) -> Hazards 
     }
   }
 
-  var posts = List<Post>(), fixed = Swaths.new(segments.size)
-  posts.reserve_exact(segments.size)
+  var posts = with_room<Post>(segments.size), fixed = Swaths.new(segments.size)
   for i, segment in segments {
     least = lesser(least, squared_range(hull, pose, segment.from))
     post = Post.new(segment, fleet.grid)
@@ -100,8 +100,16 @@ pub simd fn Hazards.approaches(self, motions: [Motion]) -> Approaches {
 
   simd512.enable()
   (grid, hull) = (@fleet.grid, @fleet.tracks[@own].hull)
-  var search = Search { hull, solver: Solver.new(motions.size), runners: [] }
-  search.runners.reserve_exact(motions.size)
+  var search = Search {
+    hull,
+    solver: Solver.new(motions.size),
+    runners: with_room(motions.size),
+    legs: with_room(3 * motions.size),
+    rough_legs: with_room(3 * motions.size),
+    strips: with_room(motions.size),
+    watches: with_room(motions.size),
+  }
+
   for question, motion in motions {
     shape = Shape.new(hull, motion.pose.position, motion.top_speed(), motion.top_turn_rate(), grid)
     ceiling = F32(@gap_now) + shape.error
