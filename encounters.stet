@@ -34,11 +34,12 @@ pub fn Scene.encounters(self) -> List<Encounter> {
   tested claim has_no_repeats(result) and 2 * result.size == @plots.size * (@plots.size - 1)
   tested claim is_by_urgency(result)
 
-  all_pairs = Pairs.new(@fleet)
-  targets = @plots.map(plot => plot.target)
-  count = ranking.pairs_among(targets.size)
+  // The list is filled with blanks while the search runs, so that threads can then write its parts.
+  count = ranking.pairs_among(@plots.size)
   var encounters = List<Encounter>()
   encounters.reserve_exact(count)
+  all_pairs = Pairs.new(@fleet)
+  targets = @plots.map(plot => plot.target)
   (ranked, _) =
     parallel.both_complete(() => @rank(all_pairs), () => encounters.grow_to(count, blank))
 
