@@ -71,10 +71,27 @@ test "losing the margin sooner is more urgent than passing closer" {
   expect pairs[..6] == [(6, 7), (5, 6), (1, 3), (1, 2), (1, 4), (5, 7)]
 }
 
-test "each pair is listed once, however the vessels fill the lanes" {
-  count = each(2, 7, 8, 9, 16, 17, 30)
+test "each pair is listed once, however the vessels fill the lanes and the batches" {
+  count = each(2, 7, 8, 9, 16, 17, 30, 33, 34, 70)
   found = encounters(List.filled_by(count, id => ship(id, 200.0 * F64(id), 0.0)))
   expect found.size == count * (count - 1) / 2
   expect Set.of(found.map(pair => (pair.first.id, pair.second.id))).size == found.size
   expect found.all(pair => pair.distance == 200.0 * F64(pair.second.id - pair.first.id) - 20.0)
+}
+
+test "each pair of many turning ships gets its own distance" {
+  turns: List<Turn> = [Turn { starts_at: now + 1m, degrees: 90.0, rate: 30.0 }]
+  found = encounters(List.filled_by(70, id => Vessel {
+    ..ship(id, 200.0 * F64(id), 0.0, 0.0, cruising),
+    turns,
+  }))
+
+  expect Set.of(found.map(pair => (pair.first.id, pair.second.id))).size == 70 * 69 / 2
+
+  // They start abreast, and end in line ahead.
+  for pair in found {
+    gap = 200.0 * F64(pair.second.id - pair.first.id) - 120.0
+    expect gap - tolerance <= pair.distance <= gap + 1e-6
+    expect (pair.margin_lost_in is none) == (gap > 100.0)
+  }
 }

@@ -29,6 +29,26 @@ test "the changes are sorted, include no change, and go no slower than a stop" {
     == 1
 }
 
+test "each trial of a wide fan is the same as it is in a fan of its own" {
+  (vessels, edges) = ([northbound, ship(2, 0.0, 5000.0)], [edge([(4500.0, 0.0)])])
+  wide = Fan {
+    ..handling,
+    course_changes: List.filled_by(130, i => F64(i - 40)),
+    speed_changes: [-2.0],
+  }
+
+  found = chart(vessels, edges, wide)
+  for degrees in [-40.0, 23.0, 24.0, 87.0, 88.0, 89.0] {
+    alone = chart(vessels, edges, Fan { ..wide, course_changes: [degrees] })
+    for knots in [-2.0, 0.0] {
+      expect trial(found, degrees, knots).nearest is some(nearest)
+        and trial(alone, degrees, knots).nearest is some(expected)
+        and nearest.hazard == expected.hazard
+        and nearest.distance.is_near(expected.distance, tolerance)
+    }
+  }
+}
+
 test "a trial names what's in its way" {
   bank = edge([(-400.0, -5000.0), (-400.0, 0.0), (-400.0, 5000.0)])
   found = chart([northbound, ship(2, 0.0, 2000.0)], [edge([(9000.0, 0.0)]), bank])

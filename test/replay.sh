@@ -1,0 +1,18 @@
+#!/bin/sh
+# `stet test` uses no threads or vector instructions, so this runs the built replay. Its answers have
+# to be the same on any number of cores, for the usual port and for one of 2,000 vessels.
+set -eu
+
+folder=$(mktemp -d)
+trap 'rm -rf "$folder"' EXIT
+stet build bench/replay/main.stet -o "$folder/replay"
+
+check() {
+  STET_CORES=1 "$folder/replay" "$1" "$2" > "$folder/one"
+  STET_CORES=4 "$folder/replay" "$1" "$2" > "$folder/four"
+  grep "pairs: $(($1 * $2 * ($2 - 1) / 2))," "$folder/one"
+  test "$(head -n 1 "$folder/one")" = "$(head -n 1 "$folder/four")"
+}
+
+check 200 300
+check 1 2000
