@@ -36,13 +36,13 @@ const group_size = 64
 // Tries each maneuver for the ship that has this id. It starts now, and the other vessels keep to
 // their plans.
 pub fn Scene.chart(self, id: Int, fan: Fan) -> Chart fails Problem {
-  tested claim if succeeds {
+  claim if succeeds {
     every plot in @plots {
       if plot.target.is_stale { result.stale_ids.has(plot.target.id) }
     }
   }
 
-  tested claim if succeeds {
+  claim if succeeds {
     every trial in result.trials { trial.respects(@settings.margin) }
   }
 
