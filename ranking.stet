@@ -176,7 +176,8 @@ fn Batch.split(edit self, bands: [u8], distances: [F64], codes: [u64]) {
   @starts = starts
 }
 
-// A pair is the later track, and then the earlier in `track_bits`. A code's counts from this.
+// A pair is the later track, and then the earlier in `track_bits`. The pair in a code is
+// relative to this one.
 inline fn Ranking.first_pair(self, batch: Batch) -> u64 { u64(batch.first) << @track_bits }
 
 inline fn pair_of(code: u64) -> u64 { code & ((1 << pair_bits) - 1) }

@@ -3,7 +3,6 @@
 //
 // The look-ahead period is cut into 15 windows, and each of those into 15 steps.
 
-import arrays
 import vectors { Vec2, vec2 }
 import ./floats { greater, lesser, within }
 import ./track { Hull, Leg, Rates, Track, Vector }
@@ -17,7 +16,10 @@ pub type Interval = Int where 0 <= it < intervals
 pub type Row = [F32; marks]
 
 pub const zeros: Row = [F32(0); marks]
-pub const counting: Row = arrays.filled_by(k => F32(k))
+
+pub const counting: Row = [
+  0.0, 1.0, 2.0, 3.0, 4.0, 5.0, 6.0, 7.0, 8.0, 9.0, 10.0, 11.0, 12.0, 13.0, 14.0, 15.0,
+]
 
 // Rounding adds less than this to a gap, as a share of the lengths that go into it.
 const rounding = 1e-6
@@ -125,8 +127,8 @@ pub inline fn Sketch.new(path: Track, grid: Grid) -> Sketch {
     RoughLeg.new(path.hull, leg, replace(edit last_rate, leg.turn_rate), grid)
   })
 
-  starts: [F64; marks] = arrays.filled_by(n => grid.time(n * intervals))
-  var first_legs = [u32(0); marks]
+  var starts = [0.0; marks], first_legs = [u32(0); marks]
+  for n in 0..marks { starts[n] = grid.time(n * intervals) }
   for leg in path.legs[1..] {
     for n in 0..marks {
       first_legs[n] += if leg.start <= starts[n] { 1 } else { 0 }

@@ -4,7 +4,6 @@
 // exact for steady motion. For any other, `sag` bounds the gap at every instant between two
 // measurements, so no pass is brief enough to be missed.
 
-import arrays
 import vectors { vec2 }
 import cpu/simd512
 import ./floats { dot, greater, lesser, rotated, within }
@@ -202,16 +201,26 @@ inline fn dip(from: F64, to: F64, sag: F64) -> (F64, F64) {
 }
 
 pub inline fn EstimateRow.halves(self, k: Lane, span: Span) -> [Half; 2] {
-  times = [span.start, @probe[k], span.end]
-  distances = [@at_start.distance[k], @at_probe.distance[k], @at_end.distance[k]]
-  arrays.filled_by(i => Half {
-    start: times[i],
-    end: times[i + 1],
-    start_gap: distances[i] - span.radius,
-    end_gap: distances[i + 1] - span.radius,
-    sag: @half_sags[i][k],
-    floor: @half_floors[i][k],
-  })
+  (probe, probe_gap) = (@probe[k], @at_probe.distance[k] - span.radius)
+  early = Half {
+    start: span.start,
+    end: probe,
+    start_gap: @at_start.distance[k] - span.radius,
+    end_gap: probe_gap,
+    sag: @half_sags[0][k],
+    floor: @half_floors[0][k],
+  }
+
+  late = Half {
+    start: probe,
+    end: span.end,
+    start_gap: probe_gap,
+    end_gap: @at_end.distance[k] - span.radius,
+    sag: @half_sags[1][k],
+    floor: @half_floors[1][k],
+  }
+
+  [early, late]
 }
 
 // The hulls, which start apart, don't touch before this time.
