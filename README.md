@@ -79,24 +79,31 @@ Change course by 14 degrees and speed by 0 knots, but check on: yacht.
 ```
 
 ## Speed
-The vector code is in geometry/search.stet. It works on eight pairs or eight trials at once, in 64-bit floats, so that large grid coordinates keep their precision. These times are from bench/main.stet, on one core of an AMD EPYC with AVX-512. With only AVX2 they're up to twice as long.
+bench/replay replays a passage through a busy port, with 300 vessels, 1,000 edge segments and a look-ahead of 15 minutes. Each second it makes a scene, reads its 44,850 encounters, and charts 671 trials. That takes **1.7 ms on four cores, or 3.5 ms on one,** and the program peaks at 8.5 MB, or 6 MB on one core. Build it with `stet build bench/replay/main.stet -o tmp/replay`.
+
+All times are for an AMD EPYC with AVX-512. With only AVX2 they're about half as long again. These are from bench/main.stet, an open harbor, on four cores and then on one:
 
 | Vessels | All encounters | 671 trials, against them and 500 edge segments |
 |-:|-:|-:|
-| 50 | 0.3 ms | 2.6 ms |
-| 300 | 12 ms | 4.5 ms |
-| 1,000 | 150 ms | 7.5 ms |
+| 50 | 0.07 ms, 0.06 ms | 0.2 ms, 0.5 ms |
+| 300 | 0.6 ms, 1.7 ms | 0.2 ms, 0.7 ms |
+| 1,000 | 7 ms, 22 ms | 0.1 ms, 0.3 ms |
 
-The list of encounters grows with the square of the traffic. 5,000 vessels take 5 s and 1.2 GB.
+The list of encounters grows with the square of the traffic. 5,000 vessels in the port take 0.8 s and 0.9 GB. A long look-ahead is slower too: with a week's, the port's chart takes 17 ms on four cores.
+
+`encounters` and `chart` use the cores that are idle, unless you set `STET_CORES=1`. The answers are the same on any number.
+
+The search is in geometry/, and has two stages. The first works on 16 lanes of 32-bit floats, and only rules out the hazards and times that can't hold a closest approach (sketch, swaths and sieve). The second measures what's left in eight lanes of 64-bit floats, so that large grid coordinates keep their precision (spans and solver). pairs.stet and trials.stet run them, and ranking.stet sorts the encounters.
 
 ## What's proved
 These hold for every call that returns an answer.
-- Each pair of vessels is listed exactly once. Pairs that are reported to lose the margin come before the others, soonest first.
-- In every encounter, a vessel is flagged exactly if her report is older than the limit. Every stale vessel is in the list of stale ids of the scene, of each chart and of its suggestion, which is then never a plain `:clear`.
+- A scene flags a vessel exactly if her report is older than the limit. Every stale vessel is in the list of stale ids of the scene, of each chart and of its suggestion, which is then never a plain `:clear`.
 - A trial that's marked clear never reports a distance below the margin.
 - If any trial is marked clear, one of those is suggested, and none of them has a smaller `change_size`.
 
 ## What's only tested
-The geometry is only tested, and so **that a suggested maneuver really keeps its margin is tested, and not proved.** The tests compare encounters and every trial of a chart with a plain version (tests/plain.tests), which steps the vessels through time, on random harbors. Others use passes worked out by hand, and inputs at the ends of their ranges.
+The geometry is only tested, and so **that a suggested maneuver really keeps its margin is tested, and not proved.** The tests compare encounters and trials with a plain version (tests/plain.tests), which steps the vessels through time, on random harbors and on samples of the busy port. Others check each stage's error bounds, and use passes worked out by hand, and inputs at the ends of their ranges.
 
-Also only tested are the order by distance, how a change's size is worked out, ties, the stale flag on a trial's nearest vessel, the drawing, which inputs are refused, and that the search ends without a panic.
+These rules on the list of encounters are stated as claims, but are only tested: **that each pair of vessels is listed exactly once,** that pairs which lose the margin come first, soonest first, and that each encounter carries its vessels' stale flags.
+
+Also only tested are the order by distance, how a change's size is worked out, ties, the stale flag on a trial's nearest vessel, the drawing, which inputs are refused, that the number of cores changes no answer, and that the search ends without a panic.
