@@ -22,6 +22,7 @@ SPEC.md leaves these open. Each has the answer that the package gives today.
 - A margin has to be kept by a millimeter. So in a turn or a change of speed, a pass up to about 5 cm outside the margin may count as losing it.
 - A ship that's already inside the margin has no clear trial, even if she's drawing away.
 - An edge has no inside or outside. It's kept clear of from either side.
-- The time of a first touch, or of losing the margin, may be up to 0.1 s early. An overlap of under 0.1 mm that lasts under 0.1 s may not count as the first touch. Any other time of closest approach is one at which the gap is within the tolerance of its least. For steady vessels, it's the earliest at which it's least.
+- The time of a first touch, or of losing the margin, may be up to 0.1 s early, and is never late. Any other time of closest approach is one at which the gap is within the tolerance of its least. For steady vessels, it's the earliest at which it's least.
+- Hulls that miss by under 0.01 mm may count as touching, since rounding could hide an overlap there.
 - If a trial comes as near to two things, within the tolerance, or hits them within 0.1 s of each other, it may name either.
 - A report from after `now` is refused, as are a repeated id, an edge with no points, a look-ahead of 0 or of over a week, and a number outside its range in inputs.stet.

@@ -72,7 +72,7 @@ pub simd fn Pairs.approaches(self, first: Size, end: Size) -> Approaches {
     if later < @steady_count {
       // All that's left to find is the first touch of those that collide.
       for earlier in 0..later {
-        if search.approaches.distances[base + earlier] > 0.0 { continue }
+        if search.approaches.distances[base + earlier] > spans.floor_error { continue }
         (own, other) = (@fleet.tracks[later].path(), @fleet.tracks[earlier].path())
         search.add(Label.new(base + earlier, earlier), own, other, 0.0, @fleet.grid.horizon)
       }

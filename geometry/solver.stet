@@ -7,14 +7,16 @@
 import ./floats { greater, lesser }
 import ./keels { tie }
 import ./scratch { with_room }
-import ./spans { EstimateRow, Half, Span, SpanRow, Sweep, contact_resolution, lanes }
+import ./spans {
+  EstimateRow, Half, Span, SpanRow, Sweep, contact_resolution, floor_error, lanes, touching,
+}
 import ./track { Path }
 
 // How far below the true gap a distance may be.
 pub const tolerance = 0.05
 
-// Hulls that overlap by less than this, and only for an instant, may not count as a first touch.
-const graze = 1e-4
+// A caller's time is rounded to the nearest one of these.
+const microsecond = 1e-6
 
 // A span this short isn't cut. No hull moves a millimeter in it.
 const instant = 1e-8
@@ -171,7 +173,7 @@ inline fn Approach.has_touched_by(self, time: F64) -> Bool { @ceiling == 0.0 and
 // Finishes with a span and returns true, if it has no contact and no pass much closer than the best
 // so far.
 inline fn Approach.settle_clear(edit self, floor: F64) -> Bool {
-  if floor <= 0.0 or floor < @ceiling - tolerance { return false }
+  if floor <= floor_error or floor < @ceiling - tolerance { return false }
   @distance = lesser(@distance, floor)
   true
 }
@@ -179,19 +181,26 @@ inline fn Approach.settle_clear(edit self, floor: F64) -> Bool {
 // Finishes with as much of a half as it can, and returns the start of any that's left.
 inline fn Approach.settle(edit self, half: Half, other: u32) -> F64? {
   if @settle_clear(half.floor) { return none }
-  if half.end - half.start > instant and half.start_gap > 0.0 {
-    if half.floor > 0.0 { return half.start }
-
-    // Until a contact is certain, the time before it may still hold the closest pass.
-    start = if @ceiling == 0.0 { half.earliest_touch() } else { half.start }
-    is_brief = half.end - start <= contact_resolution
-
-    // A contact's time is rounded down, so that a warning is never late.
-    if is_brief and half.end_gap <= 0.0 { @offer(0.0, start, other) }
-    only_grazes = is_brief and half.floor > -graze and @ceiling <= tolerance
-    if not (@has_touched_by(start) or only_grazes) { return start }
+  if half.end - half.start <= instant or half.start_gap <= touching {
+    if half.floor <= floor_error { @touch(half.start, other) }
+    @distance = lesser(@distance, greater(half.floor, 0.0))
+    return none
   }
 
-  @distance = lesser(@distance, greater(half.floor, 0.0))
+  if half.floor > floor_error { return half.start }
+
+  // Until a contact is certain, the time before it may still hold the closest pass.
+  start = if @ceiling == 0.0 { half.earliest_touch() } else { half.start }
+  is_brief = half.end - start <= contact_resolution - 2.0 * microsecond
+  if is_brief and half.end_gap <= touching { @touch(start, other) }
+  if not @has_touched_by(start) { return start }
+  @distance = 0.0
   none
+}
+
+// Notes a contact at `time` or just after it. It's put a little earlier, so that no rounding makes
+// a warning late.
+inline fn Approach.touch(edit self, time: F64, other: u32) {
+  @offer(0.0, greater(time - microsecond, 0.0), other)
+  @distance = 0.0
 }

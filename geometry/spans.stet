@@ -15,6 +15,13 @@ pub const lanes = 8
 // How early the time of a contact may be.
 pub const contact_resolution = 0.1
 
+// A floor may be this much too high, so one that's no higher doesn't rule out a contact.
+pub const floor_error = 2.0 * tie
+
+// Hulls that are measured to be this near count as touching. It's above `floor_error`, so cutting a
+// span finely enough always either finds a contact or rules one out.
+pub const touching = 2.0 * floor_error
+
 pub type Lane = Int where 0 <= it < lanes
 pub type Row = [F64; lanes]
 
@@ -128,7 +135,7 @@ inline fn EstimateRow.place_probes(edit self, spans: SpanRow) {
     // If the span ends in contact, the probe aims just past the first touch.
     closing = greater(from.distance - to.distance, -dot(from.normal, step))
     to_touch = seconds * (from.distance - span.radius) / closing + contact_resolution / 2.0
-    ends_apart = to.distance > span.radius
+    ends_apart = to.distance - span.radius > touching
     aim = if ends_apart { seconds * lowest } else { to_touch }
     cut = within(aim, seconds * least_cut, seconds * (1.0 - least_cut))
     @probe[k] = span.start + if span.is_steady() & ends_apart { seconds * steady } else { cut }
@@ -140,7 +147,7 @@ inline fn EstimateRow.conclude(edit self, spans: SpanRow) {
   for k in 0..lanes {
     (span, probe) = (spans.get(k), @probe[k])
     (from, middle, to) = (@at_start.get(k), @at_probe.get(k), @at_end.get(k))
-    is_exact = span.is_steady() & (to.distance > span.radius)
+    is_exact = span.is_steady() & (to.distance - span.radius > touching)
     floor = if is_exact { middle.distance - span.radius } else { @floor[k] }
     pull = span.pull(from)
     early_sag = span.sag(pull, from, middle, probe - span.start)
@@ -225,9 +232,9 @@ pub inline fn EstimateRow.halves(self, k: Lane, span: Span) -> [Half; 2] {
 
 // The hulls, which start apart, don't touch before this time.
 pub inline fn Half.earliest_touch(self) -> F64 {
-  fall = @start_gap - @end_gap + @sag
-  root = greater(fall * fall - 4.0 * @sag * @start_gap, 0.0).sqrt()
-  @start + (@end - @start) * within(2.0 * (@start_gap - tie) / (fall + root), 0.0, 1.0)
+  (room, fall) = (@start_gap - floor_error, @start_gap - @end_gap + @sag)
+  root = greater(fall * fall - 4.0 * @sag * room, 0.0).sqrt()
+  @start + (@end - @start) * within(2.0 * room / (fall + root), 0.0, 1.0)
 }
 
 // Whether the hulls were too far apart as their legs began to come within `gap` by the span's end.
