@@ -102,7 +102,7 @@ These hold for every call that returns an answer.
 - If any trial is marked clear, one of those is suggested, and none of them has a smaller `change_size`.
 
 ## What's only tested
-The geometry is only tested, and so **that a suggested maneuver really keeps its margin is tested, and not proved.** The tests compare encounters and trials with a plain version (tests/plain.tests), which steps the vessels through time, on random harbors and on samples of the busy port. Others check each stage's error bounds, and use passes worked out by hand, and inputs at the ends of their ranges.
+The geometry is only tested, and so **that a suggested maneuver really keeps its margin is tested, and not proved.** The tests compare encounters and trials with a plain version (compare/plain.stet), which steps the vessels through time, on random harbors and on samples of the busy port. Others check each stage's error bounds, and use passes worked out by hand, and inputs at the ends of their ranges.
 
 These rules on the list of encounters are stated as claims, but are only tested: **that each pair of vessels is listed exactly once,** that pairs which lose the margin come first, soonest first, and that each encounter carries its vessels' stale flags.
 

@@ -1,53 +1,12 @@
-// Compares the package with the plain version, on random harbors and on a busy port.
+// Compares the package with the plain version, on small harbors and samples of a busy port.
+// test/compare.sh does the same for the built code, on larger ones.
 
-import harbor { Edge, Encounter, Fan, Hazard, Scene, Settings, Target, Trial }
+import harbor { Clearance, Encounter, Fan, Scene, Settings, Target, Trial }
 import random
 import /bench/replay/traffic { Port }
-import ./plain { Voyage }
-import ./samples { between, now, random_edge, random_vessel }
-
-// These are README.md's figures, and aren't taken from the package.
-const tolerance = 0.05
-const contact_resolution = 0.1
-
-// The plain version's own error.
-const slack = 0.005
-
-fn expect_distance(reported: F64, gap: F64) {
-  expect gap - tolerance - slack <= reported <= max(gap, 0.0) + slack
-}
-
-// Expects that the gap is down to `level` at `time`, or just after it.
-fn expect_reached(level: F64, time: Duration, gap: fn(F64) -> F64) {
-  from = time.float_seconds()
-  expect plain.least(contact_resolution, after => gap(from + after)) <= level + tolerance + slack
-}
-
-// Expects that the gap isn't below `level` until `time`.
-fn expect_kept(level: F64, time: Duration, gap: fn(F64) -> F64) {
-  expect time == 0s or plain.least(time.float_seconds(), gap) >= level - tolerance - slack
-}
-
-fn expect_plain_encounter(pair: Encounter, voyages: [Voyage], settings: Settings) {
-  (a, b) = (voyages[pair.first.id], voyages[pair.second.id])
-  expect (pair.first.is_stale, pair.second.is_stale) == (a.start < -30.0, b.start < -30.0)
-  gap = plain.least(settings.look_ahead.float_seconds(), time => a.gap(b, time))
-  expect_distance(pair.distance, gap)
-  expect_reached(pair.distance, pair.closest_in, time => a.gap(b, time))
-  if gap < 0.0 { expect_kept(0.0, pair.closest_in, time => a.gap(b, time)) }
-  if pair.margin_lost_in is some(lost) {
-    expect_reached(settings.margin, lost, time => a.gap(b, time))
-    expect_kept(settings.margin, lost, time => a.gap(b, time))
-  } else {
-    expect gap >= settings.margin - slack
-  }
-}
-
-fn expect_every_pair_by_urgency(encounters: [Encounter], vessel_count: Size) {
-  expect encounters.size == vessel_count * (vessel_count - 1) / 2
-  expect Set.of(encounters.map(pair => (pair.first.id, pair.second.id))).size == encounters.size
-  expect encounters.map(pair => (pair.margin_lost_in else 1h, pair.distance)).is_sorted()
-}
+import /compare/agreement { Disagreement, Model }
+import /compare/plain
+import ./samples { between, cruising, now, random_edge, random_vessel, ship }
 
 test "encounters agree with the plain version" (seed: u32) {
   set_time_limit(120s)
@@ -55,63 +14,20 @@ test "encounters agree with the plain version" (seed: u32) {
   settings = Settings { now, look_ahead: 150s, margin: between(edit rng, 0.0, 200.0) }
   spread = [400.0, 1500.0, 20_000.0][rng.below(3)]
   vessels = List.filled_by(rng.between(2, 11), id => random_vessel(edit rng, id, spread))
-  voyages = vessels.map(vessel => plain.voyage(vessel, settings))
+  model = Model.new(vessels, [], settings)
   encounters = Scene.new(vessels, [], settings).encounters()
-  expect_every_pair_by_urgency(encounters, vessels.size)
-  for pair in encounters { expect_plain_encounter(pair, voyages, settings) }
+  expect model.check_listing(encounters) succeeds
+  for pair in encounters { expect model.check_encounter(pair) succeeds }
 }
 
 // The plain version is too slow for all 44,850 pairs, so it gets a sample that favors urgent ones.
 test "a busy port's encounters agree with the plain version" {
   set_time_limit(120s)
   (vessels, settings) = (Port.new(300, 1).vessels(200), traffic.settings(200))
-  voyages = vessels.map(vessel => plain.voyage(vessel, settings))
+  model = Model.new(vessels, [], settings)
   encounters = Scene.new(vessels, [], settings).encounters()
-  expect_every_pair_by_urgency(encounters, vessels.size)
-  for i in 0..=encounters.size.isqrt() {
-    expect_plain_encounter(encounters[i * i], voyages, settings)
-  }
-}
-
-fn gap_to(hazard: Hazard, own: Voyage, voyages: [Voyage], edges: [Edge], time: F64) -> F64 {
-  match hazard {
-    :vessel(target) => own.gap(voyages[target.id], time)
-    :edge(index) => own.gap_to_edge(edges[index], time)
-  }
-}
-
-// The trial is for the first of the voyages.
-fn expect_plain_trial(
-  trial: Trial,
-  fan: Fan,
-  voyages: [Voyage],
-  edges: [Edge],
-  settings: Settings,
-) {
-  hazards = List.filled_by(edges.size, index => Hazard.edge(index))
-    + voyages[1..].map(other => Hazard.vessel(Target {
-      id: other.vessel.id,
-      is_stale: other.start < -30.0,
-    }))
-
-  horizon = settings.look_ahead.float_seconds()
-  own = voyages[0].altered(trial.course_change, trial.speed_change, fan, settings)
-  gaps =
-    hazards.map(hazard => plain.least(horizon, time => gap_to(hazard, own, voyages, edges, time)))
-  gap = gaps.min() else panic("there's another vessel")
-  nearest = trial.nearest else panic("there's another vessel")
-  expect_distance(nearest.distance, gap)
-  expect hazards.has(nearest.hazard)
-  expect_reached(
-    nearest.distance,
-    nearest.closest_in,
-    time => gap_to(nearest.hazard, own, voyages, edges, time),
-  )
-  if trial.is_clear {
-    expect gap >= settings.margin - slack
-  } else {
-    expect gap < settings.margin + tolerance + slack
-  }
+  expect model.check_listing(encounters) succeeds
+  for i in 0..=encounters.size.isqrt() { expect model.check_encounter(encounters[i * i]) succeeds }
 }
 
 test "a clear trial keeps its margin in the plain version, and a blocked one doesn't" (seed: u32) {
@@ -128,9 +44,9 @@ test "a clear trial keeps its margin in the plain version, and a blocked one doe
     acceleration: between(edit rng, 1.0, 30.0),
   }
 
-  voyages = vessels.map(vessel => plain.voyage(vessel, settings))
+  model = Model.new(vessels, edges, settings)
   for trial in Scene.new(vessels, edges, settings).chart(0, fan).trials {
-    expect_plain_trial(trial, fan, voyages, edges, settings)
+    expect model.check_trial(trial, fan) succeeds
   }
 }
 
@@ -138,9 +54,51 @@ test "a winding channel's chart agrees with the plain version" {
   set_time_limit(120s)
   busy = Port.new(24, 1)
   (vessels, edges, settings) = (busy.vessels(200), busy.edges(50), traffic.settings(200))
-  voyages = vessels.map(vessel => plain.voyage(vessel, settings))
+  model = Model.new(vessels, edges, settings)
   fan = Fan { turn_rate: 25.0, acceleration: 1.5 }
   trials = Scene.new(vessels, edges, settings).chart(traffic.own_id, fan).trials
   expect trials.any(trial => trial.is_clear) and trials.any(trial => not trial.is_clear)
-  for i in 0..trials.size by 30 { expect_plain_trial(trials[i], fan, voyages, edges, settings) }
+  for i in 0..trials.size by 30 { expect model.check_trial(trials[i], fan) succeeds }
+}
+
+test "the plain version finds the same gap when it skips the time that can't matter" (seed: u32) {
+  var rng = random.new(seed)
+  settings = Settings { now, look_ahead: 150s, margin: 0.0 }
+  a = plain.voyage(random_vessel(edit rng, 0, 1000.0), settings)
+  b = plain.voyage(random_vessel(edit rng, 1, 1000.0), settings)
+  gap = plain.least(150.0, time => a.gap(b, time))
+  for limit in [gap - 1.0, gap + 0.1, gap + 500.0] {
+    found = plain.least_below(limit, a.top_speed() + b.top_speed(), 150.0, time => a.gap(b, time))
+    expect found.is_near(min(limit, gap), 1e-3)
+  }
+}
+
+test "the comparison notices an answer that's slightly wrong" {
+  vessels = [ship(0, 0.0, 0.0, 0.0, cruising), ship(1, 90.0, 1000.0), ship(2, 0.0, 2000.0)]
+  scene = Scene.new(vessels, [], samples.settings)
+  model = Model.new(vessels, [], samples.settings)
+  [pass, crash, moored] = scene.encounters() else panic("three vessels make three pairs")
+  expect model.check_listing([pass, crash, moored]) succeeds
+  for listed in [[crash, pass, moored], [pass, crash, crash]] {
+    expect model.check_listing(listed) fails Disagreement { .. }
+  }
+
+  wrong = [
+    Encounter { ..pass, distance: pass.distance + 0.01 },
+    Encounter { ..pass, distance: pass.distance - 0.06 },
+    Encounter { ..pass, closest_in: pass.closest_in - 2s },
+    Encounter { ..pass, margin_lost_in: none },
+    Encounter { ..pass, margin_lost_in: pass.margin_lost_in.map(time => time + 102ms) },
+    Encounter { ..pass, second: Target { id: 1, is_stale: true } },
+    Encounter { ..crash, closest_in: 376s + 2ms },
+    Encounter { ..crash, closest_in: 376s - 102ms },
+  ]
+
+  for pair in wrong { expect model.check_encounter(pair) fails Disagreement { .. } }
+  fan = Fan { course_changes: [], speed_changes: [], turn_rate: 30.0, acceleration: 1.0 }
+  trial = scene.chart(0, fan).trials[0]
+  passed = Clearance { hazard: :vessel(pass.second), distance: 70.0, closest_in: pass.closest_in }
+  expect model.check_trial(trial, fan) succeeds
+  expect model.check_trial(Trial { ..trial, is_clear: true }, fan) fails Disagreement { .. }
+  expect model.check_trial(Trial { ..trial, nearest: passed }, fan) fails Disagreement { .. }
 }

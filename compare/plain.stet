@@ -4,6 +4,10 @@
 import harbor { Edge, Fan, Point, Settings, Vessel }
 
 const step = 0.25
+
+// How many seconds `least_below` steps through at a time.
+const stretch = 15.0
+
 const knot = 1852.0 / 3600.0
 
 data Order { time: F64, degrees: F64, rate: F64 }
@@ -62,6 +66,12 @@ pub fn Voyage.altered(self, degrees: F64, knots: F64, fan: Fan, settings: Settin
 fn Voyage.speed(self, time: F64) -> F64 {
   most = @acceleration * max(time, 0.0) / 60.0
   @vessel.speed + @speed_change.clamp(-most, most)
+}
+
+// No point of her keel ever moves faster than this many meters a second.
+pub fn Voyage.top_speed(self) -> F64 {
+  rate = @orders.map(order => order.rate).max() else 0.0
+  (@vessel.speed + max(@speed_change, 0.0)) * knot + rate.to_radians() / 60.0 * @vessel.length / 2.0
 }
 
 // By bisection. If she never gets that far, it's a time long after any test's look-ahead period.
@@ -183,4 +193,22 @@ pub fn least(end: F64, gap: fn(F64) -> F64) -> F64 {
   }
 
   least
+}
+
+// The same as `min(limit, least(end, gap))`, for a gap that changes by at most `closing` a second.
+// It skips the time in which the gap can't have closed to the limit.
+pub fn least_below(limit: F64, closing: F64, end: F64, gap: fn(F64) -> F64) -> F64 {
+  if closing == 0.0 { return min(limit, gap(0.0)) }
+  var found = limit, time = 0.0
+  while time <= end {
+    wait = (gap(time) - found) / closing
+    if wait > step {
+      time += wait
+    } else {
+      found = min(found, least(min(stretch, end - time), after => gap(time + after)))
+      time += stretch
+    }
+  }
+
+  found
 }

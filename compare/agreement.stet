@@ -1,0 +1,120 @@
+// Checks the package's answers against the plain version.
+
+import harbor { Edge, Encounter, Fan, Hazard, Settings, Target, Trial, Vessel }
+import ./plain { Voyage }
+
+// These are README.md's and NOTES.md's figures, and aren't taken from the package.
+const tolerance = 0.05
+const contact_resolution = 0.1
+
+// The plain version's own error.
+const slack = 0.005
+
+pub data Disagreement { rule: Text }
+
+// The plain version's view of a scene. Each vessel's id is her index.
+pub type Model { voyages: List<Voyage>, edges: List<Edge>, settings: Settings }
+
+pub fn Model.new(vessels: [Vessel], edges: [Edge], settings: Settings) -> Model {
+  Model { voyages: vessels.map(vessel => plain.voyage(vessel, settings)), edges, settings }
+}
+
+// Checks the list as a whole, but not what it says of each pair.
+pub fn Model.check_listing(self, encounters: [Encounter]) fails Disagreement {
+  (count, ids) = (@voyages.size, encounters.map(pair => (pair.first.id, pair.second.id)))
+  check(ids.all(((first, second)) => 0 <= first < second < count), "a pair is two of the vessels")
+  check(ids.size == count * (count - 1) / 2, "every pair is listed")
+  check(Set.of(ids).size == ids.size, "no pair is listed twice")
+  never_lost = @settings.look_ahead + 1s
+  urgency = encounters.map(pair => (pair.margin_lost_in else never_lost, pair.distance))
+  check(urgency.is_sorted(), "the most urgent pair is first")
+}
+
+pub fn Model.check_encounter(self, pair: Encounter) fails Disagreement {
+  for target in [pair.first, pair.second] {
+    check(target == @target(target.id), "a vessel is flagged just if she's stale")
+  }
+
+  (own, other, margin) = (@voyages[pair.first.id], Hazard.vessel(pair.second), @settings.margin)
+  gap = @check_closest(own, [other], other, pair.distance, pair.closest_in)
+  lost = pair.margin_lost_in else return check(gap >= margin - slack, "a lost margin is reported")
+  check(@reaches(own, other, margin + tolerance, lost), "the margin is lost at its time")
+  check(@keeps(own, [other], margin, lost), "the time of losing the margin isn't late")
+}
+
+// The trial is for the first of the vessels.
+pub fn Model.check_trial(self, trial: Trial, fan: Fan) fails Disagreement {
+  hazards = List.filled_by(@edges.size, index => Hazard.edge(index))
+    + @voyages[1..].map(other => Hazard.vessel(@target(other.vessel.id)))
+  nearest = trial.nearest else return check(hazards.is_empty(), "a trial has something nearest")
+  check(hazards.has(nearest.hazard), "the nearest thing is one of the others, with her flag")
+  own = @voyages[0].altered(trial.course_change, trial.speed_change, fan, @settings)
+  gap = @check_closest(own, hazards, nearest.hazard, nearest.distance, nearest.closest_in)
+  if trial.is_clear {
+    check(gap >= @settings.margin - slack, "a clear trial keeps the margin")
+  } else {
+    check(gap < @settings.margin + tolerance + slack, "a trial that keeps the margin is clear")
+  }
+}
+
+// Checks a closest approach to any of the hazards, and returns the true gap.
+fn Model.check_closest(
+  self,
+  own: Voyage,
+  hazards: [Hazard],
+  nearest: Hazard,
+  distance: F64,
+  time: Duration,
+) -> F64 {
+  // A touch that's confirmed is as close as she can come.
+  if distance == 0.0 {
+    check(@reaches(own, nearest, 0.0, time), "the hulls touch at their time")
+    check(@keeps(own, hazards, 0.0, time), "the time of a first touch isn't late")
+    return 0.0
+  }
+
+  gap = @least(own, hazards, distance + 2.0 * tolerance, @settings.look_ahead)
+  check(0.0 < distance <= gap + slack, "a distance promises no more room than there is")
+  check(distance >= gap - tolerance - slack, "a distance is within the tolerance")
+  check(@reaches(own, nearest, distance + tolerance, time), "the hulls are closest at their time")
+  gap
+}
+
+// Whether the gap is down to `level` at `time`, or just after it.
+fn Model.reaches(self, own: Voyage, hazard: Hazard, level: F64, time: Duration) -> Bool {
+  from = time.float_seconds()
+  0s <= time <= @settings.look_ahead
+    and plain.least(contact_resolution, after => @gap(own, hazard, from + after)) <= level + slack
+}
+
+// Whether no gap is below `level` until `time`.
+fn Model.keeps(self, own: Voyage, hazards: [Hazard], level: F64, time: Duration) -> Bool {
+  time == 0s or @least(own, hazards, level, time) >= level - slack
+}
+
+// The least gap to any of the hazards until `end`, or `limit` if that's less.
+fn Model.least(self, own: Voyage, hazards: [Hazard], limit: F64, end: Duration) -> F64 {
+  var least = limit
+  for hazard in hazards {
+    closing = own.top_speed()
+      + if hazard is :vessel(target) { @voyages[target.id].top_speed() } else { 0.0 }
+    least = plain.least_below(least, closing, end.float_seconds(), time => @gap(own, hazard, time))
+  }
+
+  least
+}
+
+fn Model.gap(self, own: Voyage, hazard: Hazard, time: F64) -> F64 {
+  match hazard {
+    :vessel(target) => own.gap(@voyages[target.id], time)
+    :edge(index) => own.gap_to_edge(@edges[index], time)
+  }
+}
+
+fn Model.target(self, id: Int) -> Target {
+  Target { id, is_stale: @voyages[id].start < -@settings.stale_after.float_seconds() }
+}
+
+fn check(holds: Bool, rule: Str) {
+  if not holds { fail Disagreement { rule } }
+}
