@@ -26,6 +26,8 @@ pub data Target { id: Int, is_stale: Bool }
 // The traffic and the channel at one moment, checked and projected over the look-ahead period.
 // The fleet has a track for each plot, in the same order.
 pub type Scene { plots: List<Plot>, fleet: Fleet, edges: List<Edge>, settings: Settings }
+  where fleet.tracks.size == plots.size
+  claim 0.0 <= @settings.margin <= 1e8 and every plot in @plots { plot.knots >= 0.0 }
   claim every i in 0..@plots.size {
     every j in 0..i { @plots[i].target.id != @plots[j].target.id }
   }
@@ -44,24 +46,34 @@ pub fn Scene.new(vessels: [Vessel], edges: [Edge], settings: Settings) -> Scene 
   // old.
   claim if succeeds {
     every vessel in vessels {
-      any plot in result.plots { stands_for(plot.target, vessel, settings) }
+      any plot in result.plots { stands_for(plot, vessel, settings) }
     }
   }
 
   claim if succeeds {
     every plot in result.plots {
-      any vessel in vessels { stands_for(plot.target, vessel, settings) }
+      any vessel in vessels { stands_for(plot, vessel, settings) }
     }
   }
 
   claim if succeeds {
-    result.plots.size == vessels.size and identical(result.settings, settings)
+    result.plots.size == vessels.size
+      and identical(result.edges, edges)
+      and identical(result.settings, settings)
   }
 
   settings.validate()
   for index, edge in edges { edge.validate(index) }
   var plots = List<Plot>(), tracks = List<Track>(), ids = Set<Int>()
-  for vessel in vessels {
+  for at, vessel in vessels {
+    invariant plots.size == at and tracks.size == at
+    invariant every i, plot in plots {
+      stands_for(plot, vessels[i], settings) and plot.knots >= 0.0
+    }
+
+    invariant every plot in plots { ids.has(plot.target.id) }
+    invariant plots.all_distinct(plot => plot.target.id)
+
     vessel.validate(settings.now)
     if ids.has(vessel.id) { fail :duplicate_id(vessel.id) }
     ids.add(vessel.id)
@@ -76,16 +88,15 @@ pub fn Scene.new(vessels: [Vessel], edges: [Edge], settings: Settings) -> Scene 
   Scene { plots, fleet: Fleet.new(tracks, settings.look_ahead.float_seconds()), edges, settings }
 }
 
-spec fn stands_for(target: Target, vessel: Vessel, settings: Settings) -> Bool {
-  target.id == vessel.id
-    and target.is_stale == (settings.now - vessel.reported_at > settings.stale_after)
+spec fn stands_for(plot: Plot, vessel: Vessel, settings: Settings) -> Bool {
+  plot.target.id == vessel.id
+    and plot.target.is_stale == (settings.now - vessel.reported_at > settings.stale_after)
+    and identical(plot.knots, vessel.speed)
 }
 
 // The ids of the vessels whose positions are older than `stale_after`, in ascending order.
 pub fn Scene.stale_ids(self) -> List<Int> {
-  claim every plot in @plots {
-    if plot.target.is_stale { result.has(plot.target.id) }
-  }
+  claim are_stale_ids(result, @plots) and result.is_sorted()
 
   var ids = List<Int>()
   for plot in @plots {
@@ -96,7 +107,17 @@ pub fn Scene.stale_ids(self) -> List<Int> {
   ids
 }
 
+// Every stale vessel's id is there, and no other.
+spec fn are_stale_ids(ids: [Int], plots: [Plot]) -> Bool {
+  (every plot in plots { not plot.target.is_stale or ids.has(plot.target.id) })
+    and every id in ids {
+      any plot in plots { plot.target.is_stale and plot.target.id == id }
+    }
+}
+
 fn predict(vessel: Vessel, settings: Settings) -> (Plot, Track) {
+  claim stands_for(result.0, vessel, settings)
+
   age = settings.now - vessel.reported_at
   orders = vessel.turns.map(turn => {
     helm_order((turn.starts_at - settings.now).float_seconds(), turn.degrees, turn.rate)
@@ -128,6 +149,7 @@ fn Point.vector(self) -> Vector { vec2(@east, @north) }
 
 fn Settings.keeps_margin(self, distance: F64) -> Bool {
   claim if result { distance >= @margin }
+  claim if 0.0 <= @margin <= 1e8 and distance >= @margin + 0.0011 { result }
 
   distance - @margin >= rounding_allowance
 }

@@ -28,7 +28,7 @@ pub type Chart {
   pub readonly trials: List<Trial>,
   // The whole chart rests on these vessels' stale positions, which may include the ship's own.
   pub readonly stale_ids: List<Int>,
-}
+} where trials.size == speed_changes.size * course_changes.size
 
 // How many trials of one speed are searched together.
 const group_size = 64
@@ -36,21 +36,26 @@ const group_size = 64
 // Tries each maneuver for the ship that has this id. It starts now, and the other vessels keep to
 // their plans.
 pub fn Scene.chart(self, id: Int, fan: Fan) -> Chart fails Problem {
+  claim if succeeds { are_stale_ids(result.stale_ids, @plots) }
+
+  // The chart has the fan's changes and no others, and a trial for each course at each speed.
   claim if succeeds {
-    every plot in @plots {
-      if plot.target.is_stale { result.stale_ids.has(plot.target.id) }
+    any own in @plots {
+      own.target.id == id and fan.has_axes(result.course_changes, result.speed_changes, own.knots)
     }
   }
 
   claim if succeeds {
-    every trial in result.trials { trial.respects(@settings.margin) }
+    is_grid(result.trials, result.course_changes, result.speed_changes)
+  }
+
+  claim if succeeds {
+    every trial in result.trials { @is_judged(trial, fan) }
   }
 
   index = @plots.find_where(plot => plot.target.id == id) else fail :unknown_id(id)
   (own, planned) = (@plots[index], @fleet.tracks[index])
-  fan.validate()
-  course_changes = axis(fan.course_changes)
-  speed_changes = axis(fan.speed_changes.map(change => max(change, -own.knots)))
+  (course_changes, speed_changes) = fan.axes(own.knots)
   (segments, edge_ends) = @segments()
   hazards = Hazards.new(@fleet, index, segments)
   groups_in_row = course_changes.size.ceil_div(group_size)
@@ -68,25 +73,54 @@ pub fn Scene.chart(self, id: Int, fan: Fan) -> Chart fails Problem {
   var trials = List<Trial>()
   trials.reserve_exact(course_changes.size * speed_changes.size)
   for row, speed_change in speed_changes {
-    invariant every trial in trials { trial.respects(@settings.margin) }
+    invariant is_grid(trials, course_changes, speed_changes[..row])
+    invariant every trial in trials { @is_judged(trial, fan) }
 
     for column, course_change in course_changes {
+      invariant trials.size == row * course_changes.size + column
+      invariant is_grid(trials[..trials.size - column], course_changes, speed_changes[..row])
+      invariant every k in 0..column {
+        trials[trials.size - column + k].is_for(course_changes[k], speed_change)
+      }
+
+      invariant every trial in trials { @is_judged(trial, fan) }
+
       approach = groups[row * groups_in_row + column / group_size][column % group_size]
-      nearest = @clearance(approach, edge_ends)
-      is_clear = @settings.keeps_margin(approach.distance)
-      change_size = course_change.abs() + speed_change.abs() * fan.degrees_per_knot
-      trials.push(Trial { course_change, speed_change, change_size, nearest, is_clear })
+      trials.push(@trial(course_change, speed_change, fan, @clearance(approach, edge_ends)))
     }
   }
 
   Chart { course_changes, speed_changes, trials, stale_ids: @stale_ids() }
 }
 
-spec fn Trial.respects(self, margin: F64) -> Bool {
-  if @is_clear and @nearest is some(nearest) { nearest.distance >= margin } else { true }
+fn Scene.trial(
+  self,
+  course_change: F64,
+  speed_change: F64,
+  fan: Fan,
+  nearest: Clearance?,
+) -> Trial {
+  change_size = course_change.abs() + speed_change.abs() * fan.degrees_per_knot
+  is_clear = if nearest is some(clearance) {
+    @settings.keeps_margin(clearance.distance)
+  } else {
+    true
+  }
+
+  Trial { course_change, speed_change, change_size, nearest, is_clear }
+}
+
+// The course changes and the speed changes to try, for a ship that's making `knots`.
+fn Fan.axes(self, knots: F64) -> (List<F64>, List<F64>) {
+  claim if succeeds and knots >= 0.0 { @has_axes(result.0, result.1, knots) }
+
+  @validate()
+  (axis(@course_changes), axis(@speed_changes.map(change => max(change, -knots))))
 }
 
 fn axis(changes: [F64]) -> List<F64> {
+  claim if changes.all(change => not change.is_nan()) { is_axis(result, changes) }
+
   var axis = changes.filter(change => change != 0.0)
   axis.push(0.0)
   axis.sort()
@@ -144,4 +178,50 @@ fn Plot.motions(self, present: Leg, course_changes: [F64], knots: F64, fan: Fan)
     orders[place] = helm_order(0.0, degrees, fan.turn_rate)
     Motion { pose: present.pose, speed: present.speed, swings: helm.swings(orders), speed_change }
   })
+}
+
+// The claims above are written in these terms.
+
+spec fn Fan.has_axes(self, courses: [F64], speeds: [F64], knots: F64) -> Bool {
+  is_axis(courses, @course_changes)
+    and is_axis(speeds, @speed_changes.map(change => max(change, -knots)))
+}
+
+// These changes and 0, each once, in ascending order.
+spec fn is_axis(listed: [F64], changes: [F64]) -> Bool {
+  listed.has(0.0)
+    and (every change in changes { listed.has(change) })
+    and (every change in listed { change == 0.0 or changes.has(change) })
+    and every i in 1..listed.size { listed[i - 1] < listed[i] }
+}
+
+spec fn is_grid(trials: [Trial], courses: [F64], speeds: [F64]) -> Bool {
+  trials.size == speeds.size * courses.size and every row, speed in speeds {
+    every column, course in courses { trials[row * courses.size + column].is_for(course, speed) }
+  }
+}
+
+spec fn Trial.is_for(self, course_change: F64, speed_change: F64) -> Bool {
+  identical(@course_change, course_change) and identical(@speed_change, speed_change)
+}
+
+// Only a ship that's alone has nothing nearest, and she's clear. Any other trial is blocked if its
+// distance is below the margin, and clear if it's a little over a millimeter above.
+spec fn Scene.is_judged(self, trial: Trial, fan: Fan) -> Bool {
+  size = trial.course_change.abs() + trial.speed_change.abs() * fan.degrees_per_knot
+  is_alone = @plots.size == 1 and @edges.is_empty()
+  identical(trial.change_size, size) and match trial.nearest {
+    none => is_alone and trial.is_clear
+    some(nearest) => not is_alone
+      and (if trial.is_clear {
+        nearest.distance >= @settings.margin
+      } else {
+        not (nearest.distance >= @settings.margin + 0.0011)
+      })
+      and (if nearest.hazard is :vessel(target) {
+        any plot in @plots { plot.target == target }
+      } else {
+        true
+      })
+  }
 }
