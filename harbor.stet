@@ -12,6 +12,7 @@ import vectors { vec2 }
 import ./geometry/fleet { Fleet }
 import ./geometry/helm { Order }
 import ./geometry/pairs { Closest, Pairs }
+import ./geometry/recheck
 import ./geometry/solver { Approach, Approaches }
 import ./geometry/track { Hull, Leg, Motion, Pose, Ramp, Segment, Track, Vector }
 import ./geometry/trials { Hazards }

@@ -30,6 +30,9 @@ pub type Chart {
   pub readonly stale_ids: List<Int>,
 } where trials.size == speed_changes.size * course_changes.size
 
+// Every segment of every edge, and where in that list each edge ends.
+data Shore { segments: List<Segment>, edge_ends: List<Size> }
+
 // How many trials of one speed are searched together.
 const group_size = 64
 
@@ -53,11 +56,18 @@ pub fn Scene.chart(self, id: Int, fan: Fan) -> Chart fails Problem {
     every trial in result.trials { @is_judged(trial, fan) }
   }
 
+  // The trial that it suggests has passed a second search, which has no 32-bit stage.
+  claim if succeeds and smallest_clear(result.trials) is some(best) {
+    any index, own in @plots {
+      own.target.id == id and @search_again(index, fan, @shore(), best).distance >= @settings.margin
+    }
+  }
+
   index = @plots.find_where(plot => plot.target.id == id) else fail :unknown_id(id)
   (own, planned) = (@plots[index], @fleet.tracks[index])
   (course_changes, speed_changes) = fan.axes(own.knots)
-  (segments, edge_ends) = @segments()
-  hazards = Hazards.new(@fleet, index, segments)
+  shore = @shore()
+  hazards = Hazards.new(@fleet, index, shore.segments)
   groups_in_row = course_changes.size.ceil_div(group_size)
   groups = parallel.filled_by(speed_changes.size * groups_in_row, i => {
     courses = course_changes.chunk_up_to(i % groups_in_row, group_size)
@@ -86,10 +96,11 @@ pub fn Scene.chart(self, id: Int, fan: Fan) -> Chart fails Problem {
       invariant every trial in trials { @is_judged(trial, fan) }
 
       approach = groups[row * groups_in_row + column / group_size][column % group_size]
-      trials.push(@trial(course_change, speed_change, fan, @clearance(approach, edge_ends)))
+      trials.push(@trial(course_change, speed_change, fan, @clearance(approach, shore)))
     }
   }
 
+  @confirm_suggestion(index, fan, shore, edit trials)
   Chart { course_changes, speed_changes, trials, stale_ids: @stale_ids() }
 }
 
@@ -128,20 +139,18 @@ fn axis(changes: [F64]) -> List<F64> {
   axis
 }
 
-// `edge_ends` is the second result of `segments`.
-fn Scene.clearance(self, approach: Approach, edge_ends: [Size]) -> Clearance? {
+fn Scene.clearance(self, approach: Approach, shore: Shore) -> Clearance? {
   if @plots.size == 1 and @edges.is_empty() { return none }
   hazard = if @plots.get(approach.other) is some(plot) {
     Hazard.vessel(plot.target)
   } else {
-    Hazard.edge(edge_ends.partition_point(end => end <= approach.other - @plots.size))
+    Hazard.edge(shore.edge_ends.partition_point(end => end <= approach.other - @plots.size))
   }
 
   Clearance { hazard, distance: approach.distance, closest_in: duration(approach.time) }
 }
 
-// Every segment of every edge, and where in that list each edge ends.
-fn Scene.segments(self) -> (List<Segment>, List<Size>) {
+fn Scene.shore(self) -> Shore {
   var segments = List<Segment>(), ends = List<Size>()
   segments.reserve_exact(@edges.sum(edge => edge.points.size))
   for edge in @edges {
@@ -157,7 +166,7 @@ fn Scene.segments(self) -> (List<Segment>, List<Size>) {
     ends.push(segments.size)
   }
 
-  (segments, ends)
+  Shore { segments, edge_ends: ends }
 }
 
 // Her motion after each course change, with one change of speed. A course change is one more helm

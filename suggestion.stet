@@ -25,12 +25,50 @@ spec fn is_smallest_clear(best: Trial, trials: [Trial]) -> Bool {
   }
 }
 
-fn smallest_clear(trials: [Trial]) -> Trial? {
-  var best: Trial? = none
-  for trial in trials {
+// Searches again for the trial that would be suggested. If that search finds her nearer to
+// something than the margin, its answer stands, and the next smallest change is tried. The two can
+// differ within the tolerance, so that isn't a sign of a bug.
+fn Scene.confirm_suggestion(self, own: Size, fan: Fan, shore: Shore, edit trials: [Trial]) {
+  require own < @plots.size
+  claim if smallest_clear(trials) is some(best) {
+    @search_again(own, fan, shore, best).distance >= @settings.margin
+  }
+
+  claim every i, was in old trials {
+    trials[i].is_for(was.course_change, was.speed_change)
+      and (identical(trials[i], was) or @is_judged(trials[i], fan))
+  }
+
+  while find_smallest_clear(trials) is some(at) {
+    decreases trials.count(trial => trial.is_clear)
+
+    Trial { course_change, speed_change, .. } = trials[at]
+    approach = @search_again(own, fan, shore, trials[at])
+    if @settings.keeps_margin(approach.distance) { return }
+    nearest = @clearance(approach, shore) else panic("a ship that's alone keeps any margin")
+    trials[at] = @trial(course_change, speed_change, fan, nearest)
+  }
+}
+
+fn Scene.search_again(self, own: Size, fan: Fan, shore: Shore, trial: Trial) -> Approach {
+  require own < @plots.size
+
+  present = @fleet.tracks[own].legs[0]
+  motions = @plots[own].motions(present, [trial.course_change], trial.speed_change, fan)
+  limit = @settings.margin + 2.0 * tolerance
+  recheck.nearest(@fleet.tracks, shore.segments, own, motions[0], @fleet.grid.horizon, limit)
+}
+
+fn smallest_clear(trials: [Trial]) -> Trial? { trials[try find_smallest_clear(trials)] }
+
+fn find_smallest_clear(trials: [Trial]) -> Size? {
+  claim if result is some(at) { at < trials.size and trials[at].is_clear }
+
+  var best: Size? = none
+  for at, trial in trials {
     if not trial.is_clear { continue }
-    if best is some(other) and not trial.is_better_than(other) { continue }
-    best = trial
+    if best is some(other) and not trial.is_better_than(trials[other]) { continue }
+    best = at
   }
 
   best

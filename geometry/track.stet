@@ -194,6 +194,11 @@ pub inline fn Segment.at_rest(self) -> (Hull, Pose) {
   (Hull { half_length: length / 2.0, radius: 0.0 }, Pose { position: (@from + @to) / 2.0, heading })
 }
 
+pub inline fn Segment.with_path(self, horizon: F64, use: fn(Path)) {
+  (hull, pose) = @at_rest()
+  use(Path { hull, legs: [Leg { start: 0.0, end: horizon, pose, speed: 0.0 }] })
+}
+
 pub inline fn Track.path(self) -> Path { Path { hull: @hull, legs: @legs } }
 
 pub inline fn Path.grown(self, padding: F64) -> Path {

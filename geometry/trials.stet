@@ -232,8 +232,7 @@ inline fn Hazards.strip(self, number: Int, window: Interval) -> Strip {
 
 inline fn Hazards.with_path(self, number: Int, window: Interval, use: fn(Path)) {
   if number < @fleet.tracks.size { return use(@fleet.path(number, window)) }
-  (hull, pose) = @segments[number - @fleet.tracks.size].at_rest()
-  use(Path { hull, legs: [Leg { start: 0.0, end: @fleet.grid.horizon, pose, speed: 0.0 }] })
+  @segments[number - @fleet.tracks.size].with_path(@fleet.grid.horizon, use)
 }
 
 inline fn Post.new(segment: Segment, grid: Grid) -> Post {
