@@ -93,7 +93,7 @@ The list of encounters grows with the square of the traffic. 5,000 vessels in th
 
 `encounters` and `chart` use the cores that are idle, unless you set `STET_CORES=1`. The answers are the same on any number.
 
-The search is in geometry/, and has two stages. The first works on 16 lanes of 32-bit floats, and only rules out the hazards and times that can't hold a closest approach (sketch, swaths and sieve). The second measures what's left in eight lanes of 64-bit floats, so that large grid coordinates keep their precision (spans and solver). pairs.stet and trials.stet run them, and ranking.stet sorts the encounters.
+The search is in geometry/, and has two stages. The first works on 16 lanes of 32-bit floats, and only rules out the hazards and times that can't hold a closest approach (sketch, swaths and sieve). The second measures what's left in eight lanes of 64-bit floats, so that large grid coordinates keep their precision (spans and solver). pairs.stet and trials.stet run them, and ranking/ sorts the encounters.
 
 ## What's proved
 These hold for every call that returns an answer.

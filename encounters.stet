@@ -14,9 +14,6 @@ pub data Encounter {
   margin_lost_in: Duration?,
 }
 
-// A stretch of the list of encounters that one thread fills in.
-type Part = losing(Int) | keeping(Band)
-
 const nobody = Target { id: 0, is_stale: false }
 
 const blank = Encounter {
@@ -34,87 +31,77 @@ pub fn Scene.encounters(self) -> List<Encounter> {
   tested claim has_no_repeats(result) and 2 * result.size == @plots.size * (@plots.size - 1)
   tested claim is_by_urgency(result)
 
+  count = TrackCount.of(@plots.size) else panic("no memory could list so many encounters")
+
   // The list is filled with blanks while the search runs, so that threads can then write its parts.
-  count = ranking.pairs_among(@plots.size)
-  var encounters = List<Encounter>()
-  encounters.reserve_exact(count)
+  var encounters = with_room<Encounter>(pairs_among(count))
   all_pairs = Pairs.new(@fleet)
   targets = @plots.map(plot => plot.target)
-  (ranked, _) =
-    parallel.both_complete(() => @rank(all_pairs), () => encounters.grow_to(count, blank))
-
-  // The list has a part for each batch's pairs that lose the margin, and then one for each band.
-  var parts = List<Part>(), ends: List<Int> = [0], total = 0
-  for batch in 0..ranked.batch_count() {
-    if ranked.set_aside_count(batch) == 0 { continue }
-    total += ranked.set_aside_count(batch)
-    parts.push(:losing(batch))
-    ends.push(total)
-  }
-
-  losing_count = total
-  for band in 1..ranking.band_count {
-    size = ranked.band_size(band)
-    if size == 0 { continue }
-    total += size
-    parts.push(:keeping(band))
-    ends.push(total)
-  }
+  (ranked, _) = parallel.both_complete(
+    () => @rank(count, all_pairs),
+    () => encounters.grow_to(pairs_among(count), blank),
+  )
 
   // A few vessels' list isn't worth waking a thread for.
+  ends = ranked.ends()
   if ranked.batch_count() > 1 {
-    parallel.parts(
-      edit encounters,
-      ends,
-      (i, edit listed) => @list(parts[i], ranked, all_pairs, targets, edit listed),
-    )
+    parallel.parts(edit encounters, ends, (part, edit listed) => {
+      list(ranked, part, all_pairs, targets, edit listed)
+    })
   } else {
-    for i, part in parts {
-      @list(part, ranked, all_pairs, targets, edit encounters[ends[i]..ends[i + 1]])
+    for part in 0..ends.size - 1 {
+      list(ranked, part, all_pairs, targets, edit encounters[ends[part]..ends[part + 1]])
     }
   }
 
-  sort_by_urgency(edit encounters[..losing_count])
+  sort_by_urgency(edit encounters[..ends[ranked.batch_count()]])
   encounters
 }
 
-fn Scene.rank(self, all_pairs: Pairs) -> Ranking {
-  Ranking.new(
-    @plots.size,
-    (first, end) => {
-      Approaches { distances, times, .. } = all_pairs.approaches(first, end)
-      (distances, times)
-    },
-    distance => @settings.keeps_margin(distance),
-  )
+fn Scene.rank(self, count: TrackCount, all_pairs: Pairs) -> Ranking {
+  Ranking.new(count, @settings.least_gap(), (first, end) => {
+    Approaches { distances, times, .. } = all_pairs.approaches(first, end)
+    (distances, times)
+  })
 }
 
-simd fn Scene.list(
-  self,
-  part: Part,
+// Fills in one part of the list.
+inline fn list(
   ranked: Ranking,
+  part: Size,
   all_pairs: Pairs,
   targets: [Target],
   edit listed: [Encounter],
 ) {
-  match part {
-    :keeping(band) =>
-      ranked.each_in_band(band, (place, pass) => { listed[place] = Encounter.new(pass, targets) })
-    :losing(batch) => {
-      passes = ranked.set_aside(batch)
-      closest = passes.map(pass => Closest {
-        later: pass.later,
-        earlier: pass.earlier,
-        time: pass.time.float_seconds(),
-      })
+  if listed.is_empty() { return }
+  if part < ranked.batch_count() {
+    list_losing(ranked.passes(part), all_pairs, ranked.least, targets, edit listed)
+  } else {
+    list_keeping(ranked.passes(part), targets, edit listed)
+  }
+}
 
-      for i, time in all_pairs.times_within(@settings.margin + rounding_allowance, closest) {
-        listed[i] = Encounter {
-          ..Encounter.new(passes[i], targets),
-          margin_lost_in: duration(time),
-        }
-      }
-    }
+fn list_losing(
+  passes: [Pass],
+  all_pairs: Pairs,
+  least_gap: F64,
+  targets: [Target],
+  edit listed: [Encounter],
+) {
+  closest = passes.map(pass => Closest {
+    later: pass.later,
+    earlier: pass.earlier,
+    time: pass.time.float_seconds(),
+  })
+
+  for i, time in all_pairs.times_within(least_gap, closest) {
+    listed[i] = Encounter { ..Encounter.new(passes[i], targets), margin_lost_in: duration(time) }
+  }
+}
+
+simd fn list_keeping(passes: [Pass], targets: [Target], edit listed: [Encounter]) {
+  for place, i in bands.nearest_first(passes.map(pass => pass.distance)) {
+    listed[place] = Encounter.new(passes[i], targets)
   }
 }
 

@@ -13,10 +13,13 @@ import ./geometry/fleet { Fleet }
 import ./geometry/helm { Order }
 import ./geometry/pairs { Closest, Pairs }
 import ./geometry/recheck
+import ./geometry/scratch { with_room }
 import ./geometry/solver { Approach, Approaches }
 import ./geometry/track { Hull, Leg, Motion, Pose, Ramp, Segment, Track, Vector }
 import ./geometry/trials { Hazards }
-import ./ranking { Band, Pass, Ranking }
+import ./ranking/bands
+import ./ranking/batches { Pass, TrackCount, pairs_among }
+import ./ranking/ranking { Ranking }
 
 // A reported distance may be less than the true one by this many meters. It isn't more.
 pub const tolerance = solver.tolerance
@@ -149,11 +152,13 @@ fn helm_order(time: F64, degrees_to_starboard: F64, degrees_per_minute: F64) -> 
 fn Point.vector(self) -> Vector { vec2(@east, @north) }
 
 fn Settings.keeps_margin(self, distance: F64) -> Bool {
-  claim if result { distance >= @margin }
+  claim if 0.0 <= @margin <= 1e8 and result { distance >= @margin }
   claim if 0.0 <= @margin <= 1e8 and distance >= @margin + 0.0011 { result }
 
-  distance - @margin >= rounding_allowance
+  distance >= @least_gap()
 }
+
+fn Settings.least_gap(self) -> F64 { @margin + rounding_allowance }
 
 fn duration(seconds: F64) -> Duration {
   Duration.from_float_seconds(seconds) else panic("an approach is within the look-ahead period")

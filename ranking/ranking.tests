@@ -1,0 +1,42 @@
+import random
+
+// Passes that are nearer than this are set aside.
+const least_ranked = 3.0
+
+fn ranked(count: Size, passes: [Pass]) -> List<Pass> {
+  found = Ranking.new(count, least_ranked, (first, end) => {
+    own = passes.filter(pass => first <= pass.later < end)
+    (own.map(pass => pass.distance), own.map(pass => pass.time.float_seconds()))
+  })
+
+  var listed = List<Pass>()
+  for part, end in found.ends()[1..] {
+    own = found.passes(part)
+    order = bands.nearest_first(own.map(pass => pass.distance))
+    listed += if part < found.batch_count() { own } else { order.map(i => own[i]) }
+    expect listed.size == end
+  }
+
+  listed
+}
+
+test "the bands together are a stable sort by distance" (seed: u32) {
+  var rng = random.new(seed)
+  count = rng.below(70)
+  (least, spread) = (
+    [0.0, least_ranked, 300.0, 1e14][rng.below(4)],
+    [0.0, 1e-12, 10.0, 20_000.0, 1e15][rng.below(5)],
+  )
+  var passes = List<Pass>()
+  for later in 0..count {
+    for earlier in 0..later {
+      distance = if rng.chance(0.2) { F64(rng.below(10)) } else { least + spread * rng.float() }
+      time = [0s, 168h, 1us * rng.below(900_000_000)][rng.below(3)]
+      passes.push(Pass { distance, time, later: u32(later), earlier: u32(earlier) })
+    }
+  }
+
+  expect ranked(count, passes)
+    == passes.filter(pass => pass.distance < least_ranked)
+      + passes.filter(pass => pass.distance >= least_ranked).sorted_by(pass => pass.distance)
+}
