@@ -1,5 +1,7 @@
 // Orders distances by their bits: first into bands, and then within one.
 
+must only panic explicitly
+
 import cpu/simd512
 import sorted/numbers
 
@@ -17,10 +19,24 @@ pub inline fn band_of(distance: F64, least: F64) -> Band {
 }
 
 pub simd fn bands_of(distances: [F64], least: F64) -> List<Band> {
+  claim result.size == distances.size
+  claim every i, distance in distances { result[i] == band_of(distance, least) }
+
   simd512.enable()
   var bands = List<Band>.filled(distances.size, 0)
   for i, distance in distances { bands[i] = band_of(distance, least) }
   bands
+}
+
+// A band's distances are all less than those of any later one.
+pub proof fn bands_are_in_order(a: F64, b: F64, least: F64) {
+  claim if least >= 0.0 and 0 < band_of(a, least) < band_of(b, least) { a < b }
+
+  key_keeps_order(b, a)
+}
+
+pub spec fn is_in_band(distance: F64, band: Int) -> Bool {
+  distance >= 0.0 and (key_of(distance) >> band_shift) + 1 == band
 }
 
 // The indexes of some distances that are all in one band, nearest first.
@@ -28,23 +44,115 @@ pub simd fn bands_of(distances: [F64], least: F64) -> List<Band> {
 // What's sorted is a 32-bit key for each, which has its index, and above that as much of its
 // distance as fits. The few whose keys don't tell them apart are then sorted by their distances.
 pub simd fn nearest_first(distances: [F64]) -> List<u32> {
-  simd512.enable()
-  count = u32.of(distances.size) else panic("no memory could list so many encounters")
-  index_mask = u32((1 << count.bit_width()) - 1)
-  var keys = List.filled(distances.size, u32(0))
-  for i, distance in distances { keys[i] = (within_band(distance) & ~index_mask) | u32(i) }
-  numbers.sort_u32s(edit keys)
-  var start: Size = 0
-  while start + 1 < keys.size {
-    var end = start + 1
-    while end < keys.size and keys[end] ^ keys[start] <= index_mask { end += 1 }
-    if end - start > 1 { keys[start..end].sort_by(key => distances[key & index_mask]) }
-    start = end
+  proved require any band in 1..band_count {
+    every distance in distances { is_in_band(distance, band) }
   }
 
-  for edit key in keys { key &= index_mask }
+  claim result.size == distances.size and result.all_distinct(i => i)
+  claim every i in result { i < distances.size }
+  claim every i in 0..result.size {
+    every j in 0..i { distances[result[j]] <= distances[result[i]] }
+  }
+
+  simd512.enable()
+  mask = index_mask(u32.of(distances.size) else panic("no memory could list so many encounters"))
+  var keys = keys_of(distances, mask)
+  numbers.sort_u32s(edit keys)
+  prove every key in keys { is_key(key, distances, mask) }
+  prove keys.all_distinct(key => key & mask)
+  prove every i in 0..keys.size {
+    every j in 0..i { keys[j] <= keys[i] }
+  }
+
+  proof sorted_keys(keys, distances, mask)
+  sort_ties(edit keys, distances, mask)
+  spec tied = keys
+  for at, edit key in keys {
+    invariant every i in 0..keys.size {
+      keys[i] == if i < at { tied[i] & mask } else { tied[i] }
+    }
+
+    key &= mask
+  }
+
   keys
 }
+
+// Enough low bits for any index below `count`.
+inline fn index_mask(count: u32) -> u32 {
+  claim is_mask(result) and count <= result
+
+  u32((1 << count.bit_width()) - 1)
+}
+
+inline fn keys_of(distances: [F64], mask: u32) -> List<u32> {
+  proved require is_mask(mask) and distances.size <= mask
+  claim result.size == distances.size
+  claim every i, key in result { key & mask == i and is_key(key, distances, mask) }
+
+  var keys = List.filled(distances.size, u32(0))
+  for i, distance in distances {
+    invariant every j in 0..i { keys[j] & mask == j and is_key(keys[j], distances, mask) }
+
+    keys[i] = with_index(within_band(distance), u32(i), mask)
+  }
+
+  keys
+}
+
+inline fn with_index(high: u32, index: u32, mask: u32) -> u32 {
+  claim if is_mask(mask) and index <= mask {
+    result & mask == index and rough(result, mask) == rough(high, mask)
+  }
+
+  (high & ~mask) | index
+}
+
+// Sorts each run of keys that differ only in their indexes.
+inline fn sort_ties(edit keys: [u32], distances: [F64], mask: u32) {
+  proved require are_roughly_sorted(keys, distances, mask)
+  claim is_permutation(keys, old keys)
+  claim every key in keys { key & mask < distances.size }
+  claim are_nearest(keys, keys.size, distances, mask)
+
+  var start: Size = 0
+  while start + 1 < keys.size {
+    invariant start <= keys.size and is_permutation(keys, old keys)
+    invariant are_roughly_sorted(keys, distances, mask)
+    invariant are_nearest(keys, start, distances, mask)
+
+    var end = start + 1
+    while end < keys.size and rough(keys[end], mask) == rough(keys[start], mask) {
+      invariant start < end <= keys.size
+      invariant every i in start..end { rough(keys[i], mask) == rough(keys[start], mask) }
+
+      end += 1
+    }
+
+    prove every i in end..keys.size { rough(keys[start], mask) < rough(keys[i], mask) }
+    if end - start > 1 { sort_run(edit keys, start, end, distances, mask) }
+    start = end
+  }
+}
+
+inline fn sort_run(edit keys: [u32], start: Size, end: Size, distances: [F64], mask: u32) {
+  proved require start <= end <= keys.size
+  proved require every key in keys { key & mask < distances.size and distances[key & mask] >= 0.0 }
+  claim is_permutation(keys, old keys)
+  claim every i in 0..keys.size { start <= i < end or keys[i] == (old keys)[i] }
+  claim every i in start..end {
+    any j in start..end { keys[i] == (old keys)[j] }
+  }
+
+  claim every i in start..end {
+    every j in start..i { distances[keys[j] & mask] <= distances[keys[i] & mask] }
+  }
+
+  keys[start..end].sort_by(key => distances[key & mask])
+}
+
+// The part of a key that comes from its distance.
+inline fn rough(key: u32, mask: u32) -> u32 { key | mask }
 
 // A greater distance never has a lesser key.
 inline fn key_of(distance: F64) -> u64 {
@@ -54,4 +162,82 @@ inline fn key_of(distance: F64) -> u64 {
 // The 32 bits of the key that follow its band.
 inline fn within_band(distance: F64) -> u32 {
   u32((key_of(distance) & ((1 << band_shift) - 1)) >> (band_shift - 32))
+}
+
+spec fn is_mask(mask: u32) -> Bool { mask & (mask +% 1) == 0 }
+
+spec fn is_key(key: u32, distances: [F64], mask: u32) -> Bool {
+  key & mask < distances.size
+    and rough(key, mask) == rough(within_band(distances[key & mask]), mask)
+}
+
+// The keys' rough parts are in order, and a lesser one always stands for a lesser distance.
+spec fn are_roughly_sorted(keys: [u32], distances: [F64], mask: u32) -> Bool {
+  (every key in keys { key & mask < distances.size and distances[key & mask] >= 0.0 })
+    and (every i in 0..keys.size {
+      every j in 0..i { rough(keys[j], mask) <= rough(keys[i], mask) }
+    })
+    and every a in keys {
+      every b in keys {
+        rough(a, mask) >= rough(b, mask) or distances[a & mask] < distances[b & mask]
+      }
+    }
+}
+
+// Each of the first `count` keys is at least as near as all that follow it.
+spec fn are_nearest(keys: [u32], count: Int, distances: [F64], mask: u32) -> Bool {
+  require every key in keys { key & mask < distances.size }
+
+  every i in 0..keys.size {
+    every j in 0..min(i, count) { distances[keys[j] & mask] <= distances[keys[i] & mask] }
+  }
+}
+
+proof fn sorted_keys(keys: [u32], distances: [F64], mask: u32) {
+  require any band in 1..band_count {
+    every distance in distances { is_in_band(distance, band) }
+  }
+
+  require is_mask(mask), every key in keys { is_key(key, distances, mask) }
+  require every i in 0..keys.size {
+    every j in 0..i { keys[j] <= keys[i] }
+  }
+
+  claim are_roughly_sorted(keys, distances, mask)
+
+  prove every a in keys {
+    every b in keys { a > b or rough(a, mask) <= rough(b, mask) }
+  } by {
+    rough_keeps_order(a, b, mask)
+  }
+
+  prove every a in keys {
+    every b in keys {
+      rough(a, mask) >= rough(b, mask) or distances[a & mask] < distances[b & mask]
+    }
+  } by {
+    within_band_keeps_order(distances[b & mask], distances[a & mask])
+    rough_keeps_order(within_band(distances[b & mask]), within_band(distances[a & mask]), mask)
+  }
+}
+
+proof fn rough_keeps_order(a: u32, b: u32, mask: u32) {
+  claim if is_mask(mask) and a <= b { rough(a, mask) <= rough(b, mask) }
+}
+
+proof fn key_keeps_order(a: F64, b: F64) {
+  claim if 0.0 <= a <= b { key_of(a) <= key_of(b) }
+
+  if 0.0 <= a <= b {
+    prove key_offset <= a + key_offset <= b + key_offset
+    prove key_offset.bits() <= (a + key_offset).bits() <= (b + key_offset).bits()
+  }
+}
+
+proof fn within_band_keeps_order(a: F64, b: F64) {
+  claim if 0.0 <= a <= b and key_of(a) >> band_shift == key_of(b) >> band_shift {
+    within_band(a) <= within_band(b)
+  }
+
+  key_keeps_order(a, b)
 }
