@@ -12,10 +12,12 @@ import ./counting { below, next_band, origin, place, seen, sorts_by_band }
 const track_bits = 18
 const pair_bits = 24
 const most_seconds = 1e6
-const most_tracks = 1 << (pair_bits - track_bits)
+const most_rows = 1 << (pair_bits - track_bits)
 
 // A list of this many tracks' encounters would take two terabytes.
-pub type TrackCount = Int where 0 <= it <= 1 << track_bits
+pub const max_tracks = 1 << track_bits
+
+pub type TrackCount = Int where 0 <= it <= max_tracks
 
 // How the track at `later` passes an earlier one.
 pub data Pass { distance: F64, time: Duration, later: u32, earlier: u32 }
@@ -29,7 +31,7 @@ pub type Batch {
   distances: List<F64>,
   codes: List<u64>,
 }
-  claim @first < @end <= @first + most_tracks
+  claim @first < @end <= @first + most_rows
 
 // There are enough batches to keep several threads busy, and each is small enough for a core's
 // cache and for `pair_bits`.
@@ -39,11 +41,11 @@ pub fn plan(track_count: TrackCount) -> List<Batch> {
   most_pairs = (pairs_among(track_count) / 32).clamp(512, 16_384)
   var batches = List<Batch>(), first: TrackCount = 0
   for end in 1..track_count + 1 {
-    invariant cover(batches, first) and first < end <= first + most_tracks
+    invariant cover(batches, first) and first < end <= first + most_rows
     invariant end <= track_count or first == track_count
 
     count = pairs_among(end) - pairs_among(first)
-    if count >= most_pairs or end - first == most_tracks or end == track_count {
+    if count >= most_pairs or end - first == most_rows or end == track_count {
       batches.push(Batch { first, end, distances: with_room(count), codes: with_room(count) })
       first = end
     }
@@ -139,7 +141,7 @@ fn starts_of(wanted: [Band]) -> [u32; band_count + 1] {
 }
 
 simd fn encode(first: TrackCount, end: TrackCount, times: [F64]) -> List<u64> {
-  proved require first < end <= first + most_tracks
+  proved require first < end <= first + most_rows
   proved require times.size == pairs_among(end) - pairs_among(first)
   claim result.size == times.size <= 1 << pair_bits and are_pairs(result, result.size, first, end)
 
@@ -166,7 +168,7 @@ simd fn encode(first: TrackCount, end: TrackCount, times: [F64]) -> List<u64> {
 }
 
 inline fn encode_row(row: Size, times: [F64], edit codes: [u64]) {
-  proved require row < most_tracks and codes.size == times.size <= 1 << track_bits
+  proved require row < most_rows and codes.size == times.size <= 1 << track_bits
   claim every earlier, code in codes { row_of(code) == row and earlier_of(code) == earlier }
 
   for earlier, time in times {
@@ -177,14 +179,14 @@ inline fn encode_row(row: Size, times: [F64], edit codes: [u64]) {
 }
 
 inline fn code_of(time: u64, row: u64, earlier: u64) -> u64 {
-  claim if row < most_tracks and earlier < 1 << track_bits {
+  claim if row < most_rows and earlier < 1 << track_bits {
     row_of(result) == row and earlier_of(result) == earlier
   }
 
   (time <<% pair_bits) | (row <<% track_bits) | earlier
 }
 
-inline fn row_of(code: u64) -> Int { Int((code >> track_bits) & (most_tracks - 1)) }
+inline fn row_of(code: u64) -> Int { Int((code >> track_bits) & (most_rows - 1)) }
 
 inline fn earlier_of(code: u64) -> Int { Int(code & ((1 << track_bits) - 1)) }
 
@@ -219,6 +221,15 @@ pub spec fn Batch.has_starts(self) -> Bool {
     and @starts[band_count] == @codes.size
     and @distances.size == @codes.size
     and every band in 0..band_count { @starts[band] <= @starts[band + 1] <= @codes.size }
+}
+
+pub spec fn Batch.has(self, band: Int, pass: Pass) -> Bool {
+  0 <= band < band_count
+    and any at in Int(@starts[band])..Int(@starts[band + 1]) { @holds(at, pass) }
+}
+
+pub spec fn Pass.is_same_pair(self, other: Pass) -> Bool {
+  @later == other.later and @earlier == other.earlier
 }
 
 // Whether this is the pass that's stored at `at`, apart from its time.

@@ -5,9 +5,11 @@
 // Threads write into lists that the caller made, and return none of their own. Memory that one
 // thread allocates and another frees is slow to be used again, and tripled a replay's peak.
 
+must only panic explicitly
+
 import /geometry/scratch { with_room }
-import ./bands { Band, band_count }
-import ./batches { Batch, Pass, TrackCount }
+import ./bands { Band, band_count, band_of }
+import ./batches { Batch, Pass, TrackCount, cover, pairs_among }
 
 // A pass for each pair of some tracks, in parts. There's first a part for each batch, with its
 // passes that are nearer than `least`, and then one for each band of the others.
@@ -16,6 +18,7 @@ pub type Ranking {
   pub readonly least: F64,
   batches: List<Batch>,
 }
+  claim cover(@batches, @track_count) and are_filled(@batches, @least)
 
 // `search(first, end)` returns the distances of a batch's pairs and their times in seconds, by the
 // later track and then the earlier.
@@ -24,8 +27,12 @@ pub inline fn Ranking.new(
   least: F64,
   search: pure fn(Size, Size) -> (List<F64>, List<F64>),
 ) -> Ranking {
+  claim result.track_count == track_count and identical(result.least, least)
+
   var planned = batches.plan(track_count)
-  planned.parallel_each((_, edit batch) => {
+  planned.parallel_each((at, edit batch) => {
+    invariant cover(planned, track_count) and every i in 0..at { planned[i].is_filled(least) }
+
     (distances, times) = search(batch.first, batch.end)
     batch.fill(distances, times, least)
   })
@@ -37,31 +44,189 @@ pub fn Ranking.batch_count(self) -> Size { @batches.size }
 
 // In a list of all the passes, part n goes from `ends[n]` up to `ends[n + 1]`.
 pub fn Ranking.ends(self) -> List<Int> {
+  claim @are_ends(result)
+
   var ends = with_room<Int>(@batches.size + band_count), total = 0
-  for batch in @batches {
+  proof counts_fit(@batches, @least, @track_count)
+  for at, batch in @batches {
+    invariant ends.size == at and every part in 0..at { ends[part] == @start(part) }
+    invariant total == below(@batches[..at], 1) and 0 <= total <= at << 32
+
     ends.push(total)
     total += batch.starts[1]
   }
 
-  for band in 1..band_count + 1 { ends.push(count_below(@batches, band)) }
+  for band in 1..band_count + 1 {
+    invariant ends.size == @batches.size + band - 1
+    invariant every part, end in ends { end == @start(part) }
+
+    ends.push(count_below(@batches, band))
+  }
+
+  prove every part in 1..ends.size {
+    0 <= @start(part - 1) <= @start(part) <= pairs_among(@track_count)
+  } by {
+    parts_follow(self, part - 1)
+  }
+
   ends
 }
 
 // A part's passes, in no particular order.
 pub inline fn Ranking.passes(self, part: Size) -> List<Pass> {
+  proved require part < @part_count()
+  claim result.size == @start(part + 1) - @start(part) and are_different(result)
+  claim every pass in result { @has(part, pass) }
+  claim every pass in result { pass.earlier < pass.later < @track_count }
+  claim every pass in result { band_of(pass.distance, @least) == @band(part) }
+
+  proof counts_fit(@batches, @least, @track_count)
+  proof batches_are_apart(@batches, @track_count)
   if part < @batches.size {
-    gather(@batches[part..part + 1], 0)
+    gather(@batches[part..part + 1], 0, proof_only(@least))
   } else {
-    gather(@batches, u8(part - @batches.size + 1))
+    gather(@batches, u8(part - @batches.size + 1), proof_only(@least))
   }
 }
 
 inline fn count_below(from: [Batch], band: Int) -> Int {
-  from.sum(batch => Int(batch.starts[band]))
+  proved require 0 <= band <= band_count and from.size <= batches.max_tracks
+  claim result == below(from, band) and result >= 0
+
+  var total = 0
+  for at, batch in from {
+    invariant total == below(from[..at], band) and 0 <= total <= at << 32
+
+    total += batch.starts[band]
+  }
+
+  total
 }
 
-simd fn gather(from: [Batch], band: Band) -> List<Pass> {
+simd fn gather(from: [Batch], band: Band, least: ProofOnly<F64>) -> List<Pass> {
+  proved require are_filled(from, least) and are_apart(from) and from.size <= batches.max_tracks
+  claim result.size == below(from, band + 1) - below(from, band) and are_different(result)
+  claim every pass in result {
+    any batch in from { batch.has(band, pass) }
+  }
+
   var passes = with_room<Pass>(count_below(from, band + 1) - count_below(from, band))
-  for batch in from { batch.add_band(band, edit passes) }
+  for at, batch in from {
+    invariant passes.size == below(from[..at], band + 1) - below(from[..at], band)
+    invariant every pass in passes {
+      any i in 0..at { from[i].has(band, pass) }
+    }
+
+    invariant every pass in passes { at > 0 and pass.later < from[at - 1].end }
+    invariant are_different(passes)
+
+    batch.add_band(band, edit passes)
+  }
+
   passes
+}
+
+// No pair is in two parts, and the bands' parts are in order of distance.
+pub proof fn parts_are_in_order(ranked: Ranking, early: Int, a: Pass, late: Int, b: Pass) {
+  require early < late, ranked.has(early, a), ranked.has(late, b)
+  claim not a.is_same_pair(b)
+  claim if early >= ranked.batch_count() and ranked.least >= 0.0 { a.distance < b.distance }
+
+  batches_are_apart(ranked.batches, ranked.track_count)
+  prove band_of(a.distance, ranked.least) == ranked.band(early)
+  prove band_of(b.distance, ranked.least) == ranked.band(late)
+  bands.bands_are_in_order(a.distance, b.distance, ranked.least)
+}
+
+// The claims above are written in these terms.
+
+pub spec fn Ranking.part_count(self) -> Int { @batches.size + band_count - 1 }
+
+pub spec fn Ranking.band(self, part: Int) -> Int { max(part - @batches.size + 1, 0) }
+
+pub spec fn Ranking.has(self, part: Int, pass: Pass) -> Bool {
+  opaque
+
+  if 0 <= part < @batches.size { return @batches[part].has(0, pass) }
+  part >= 0 and any batch in @batches { batch.has(@band(part), pass) }
+}
+
+// How many passes are in the parts before this one.
+pub spec fn Ranking.start(self, part: Int) -> Int {
+  require 0 <= part <= @part_count()
+
+  if part < @batches.size { below(@batches[..part], 1) } else { below(@batches, @band(part)) }
+}
+
+pub spec fn Ranking.are_ends(self, ends: [Int]) -> Bool {
+  ends.size == @part_count() + 1
+    and ends[0] == 0
+    and ends[@part_count()] == pairs_among(@track_count)
+    and (every part, end in ends { end == @start(part) })
+    and every part in 1..ends.size {
+      0 <= ends[part - 1] <= ends[part] <= pairs_among(@track_count)
+    }
+}
+
+pub spec fn are_different(passes: [Pass]) -> Bool {
+  every i in 0..passes.size {
+    every j in 0..i { not passes[i].is_same_pair(passes[j]) }
+  }
+}
+
+// How many passes are in the bands before this one.
+spec fn below(from: [Batch], band: Int) -> Int {
+  from.sum(batch => Int(batch.starts.get(band) else 0))
+}
+
+spec fn are_filled(from: [Batch], least: F64) -> Bool {
+  every batch in from { batch.is_filled(least) }
+}
+
+spec fn are_apart(from: [Batch]) -> Bool {
+  every i in 0..from.size {
+    every j in 0..i { from[j].end <= from[i].first }
+  }
+}
+
+proof fn batches_are_apart(from: [Batch], end: Int) {
+  require cover(from, end)
+  decreases from.size
+  claim are_apart(from) and from.size <= end and every batch in from { batch.end <= end }
+
+  if from.size > 0 {
+    batches_are_apart(from[..from.size - 1], from[from.size - 1].first)
+  }
+}
+
+proof fn counts_fit(from: [Batch], least: F64, end: TrackCount) {
+  require cover(from, end), are_filled(from, least)
+  decreases from.size
+  claim from.size <= end and below(from, band_count) == pairs_among(end)
+
+  if from.size > 0 {
+    counts_fit(from[..from.size - 1], least, from[from.size - 1].first)
+  }
+}
+
+proof fn bands_follow(from: [Batch], least: F64, band: Int) {
+  require are_filled(from, least), 0 <= band < band_count
+  decreases from.size
+  claim 0 <= below(from, band) <= below(from, band + 1) <= below(from, band_count)
+
+  if from.size > 0 { bands_follow(from[..from.size - 1], least, band) }
+}
+
+proof fn parts_follow(ranked: Ranking, part: Int) {
+  require 0 <= part < ranked.part_count()
+  claim 0 <= ranked.start(part) <= ranked.start(part + 1) <= pairs_among(ranked.track_count)
+
+  counts_fit(ranked.batches, ranked.least, ranked.track_count)
+  bands_follow(ranked.batches, ranked.least, max(ranked.band(part), 1))
+  if part < ranked.batches.size { batches_follow(ranked.batches, part) }
+}
+
+proof fn batches_follow(from: [Batch], at: Int) {
+  require 0 <= at < from.size
+  claim 0 <= below(from[..at], 1) <= below(from[..at + 1], 1) <= below(from, 1)
 }
