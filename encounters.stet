@@ -27,9 +27,13 @@ const blank = Encounter {
 // Every pair of vessels, once. Those that lose the margin come first, by how soon they do. Ties,
 // and the pairs that keep it, go by distance.
 pub fn Scene.encounters(self) -> List<Encounter> {
-  tested claim every pair in result { pair.is_among(@plots) }
-  tested claim has_no_repeats(result) and 2 * result.size == @plots.size * (@plots.size - 1)
-  tested claim is_by_urgency(result)
+  // With no repeats, a list of this size has every pair.
+  claim every pair in result { pair.is_among(@plots) }
+  claim has_no_repeats(result) and 2 * result.size == @plots.size * (@plots.size - 1)
+  claim is_by_urgency(result)
+  claim every pair in result {
+    is_verdict(pair.margin_lost_in is none, pair.distance, @settings.margin)
+  }
 
   count = TrackCount.of(@plots.size) else panic("no memory could list so many encounters")
 
@@ -42,101 +46,50 @@ pub fn Scene.encounters(self) -> List<Encounter> {
     () => encounters.grow_to(pairs_among(count), blank),
   )
 
-  // A few vessels' list isn't worth waking a thread for.
   ends = ranked.ends()
-  if ranked.batch_count() > 1 {
-    parallel.parts(edit encounters, ends, (part, edit listed) => {
-      list(ranked, part, all_pairs, targets, edit listed)
-    })
-  } else {
-    for part in 0..ends.size - 1 {
-      list(ranked, part, all_pairs, targets, edit encounters[ends[part]..ends[part + 1]])
-    }
+  list_all(ranked, ends, all_pairs, targets, edit encounters)
+  proof parts_make_a_list(encounters, ranked, ends, targets)
+  prove every pair in encounters { pair.is_among(@plots) }
+  prove every pair in encounters {
+    is_verdict(pair.margin_lost_in is none, pair.distance, @settings.margin)
   }
 
-  sort_by_urgency(edit encounters[..ends[ranked.batch_count()]])
+  sort_by_urgency(edit encounters, ends[ranked.batch_count()])
   encounters
 }
 
 fn Scene.rank(self, count: TrackCount, all_pairs: Pairs) -> Ranking {
+  claim result.track_count == count and identical(result.least, @settings.least_gap())
+
   Ranking.new(count, @settings.least_gap(), (first, end) => {
     Approaches { distances, times, .. } = all_pairs.approaches(first, end)
     (distances, times)
   })
 }
 
-// Fills in one part of the list.
-inline fn list(
-  ranked: Ranking,
-  part: Size,
-  all_pairs: Pairs,
-  targets: [Target],
-  edit listed: [Encounter],
-) {
-  if listed.is_empty() { return }
-  if part < ranked.batch_count() {
-    list_losing(ranked.passes(part), all_pairs, ranked.least, targets, edit listed)
-  } else {
-    list_keeping(ranked.passes(part), targets, edit listed)
-  }
-}
+// Only those that lose the margin are out of order.
+fn sort_by_urgency(edit listed: [Encounter], losing_count: Size) {
+  proved require losing_count <= listed.size and are_in_step(listed)
+  proved require every i, pair in listed { (pair.margin_lost_in is none) == (i >= losing_count) }
+  claim is_permutation(listed, old listed) and has_no_repeats(listed)
+  claim is_by_urgency(listed)
 
-fn list_losing(
-  passes: [Pass],
-  all_pairs: Pairs,
-  least_gap: F64,
-  targets: [Target],
-  edit listed: [Encounter],
-) {
-  closest = passes.map(pass => Closest {
-    later: pass.later,
-    earlier: pass.earlier,
-    time: pass.time.float_seconds(),
-  })
-
-  for i, time in all_pairs.times_within(least_gap, closest) {
-    listed[i] = Encounter { ..Encounter.new(passes[i], targets), margin_lost_in: duration(time) }
-  }
-}
-
-simd fn list_keeping(passes: [Pass], targets: [Target], edit listed: [Encounter]) {
-  for place, i in bands.nearest_first(passes.map(pass => pass.distance)) {
-    listed[place] = Encounter.new(passes[i], targets)
-  }
-}
-
-// An encounter that keeps the margin.
-inline fn Encounter.new(pass: Pass, targets: [Target]) -> Encounter {
-  spec a = targets[pass.earlier]
-  spec b = targets[pass.later]
-
-  claim if a.id != b.id { result.is_between(a, b) }
-
-  is_in_order = targets[pass.earlier].id < targets[pass.later].id
-  first = if is_in_order { pass.earlier } else { pass.later }
-  second = if is_in_order { pass.later } else { pass.earlier }
-  Encounter {
-    first: targets[first],
-    second: targets[second],
-    distance: pass.distance,
-    closest_in: pass.time,
-    margin_lost_in: none,
-  }
+  prove has_no_repeats(listed)
+  sort_losing(edit listed[..losing_count])
+  prove is_permutation(listed, old listed)
 }
 
 // Two stable sorts, with the key that matters most last.
-fn sort_by_urgency(edit encounters: [Encounter]) {
-  claim is_permutation(encounters, old encounters) and is_by_urgency(encounters)
+fn sort_losing(edit losing: [Encounter]) {
+  proved require every pair in losing { pair.margin_lost_in is not none }
+  claim every pair in losing { pair.margin_lost_in is not none }
+  claim is_permutation(losing, old losing) and is_by_urgency(losing)
 
-  encounters.sort_by(encounter => encounter.distance)
-  encounters.sort_by_int(encounter => encounter.margin_lost_in?.micros() else Int.max_value())
+  losing.sort_by(pair => pair.distance)
+  losing.sort_by_int(pair => pair.margin_lost_in?.micros() else Int.max_value())
 }
 
 // The claims above are written in these terms. Targets are compared with their stale flags.
-
-spec fn Encounter.is_between(self, a: Target, b: Target) -> Bool {
-  @first.id < @second.id and ((@first == a and @second == b) or (@first == b and @second == a))
-}
 
 spec fn Encounter.is_among(self, plots: [Plot]) -> Bool {
   @first.id < @second.id
@@ -152,13 +105,18 @@ spec fn has_no_repeats(listed: [Encounter]) -> Bool {
   }
 }
 
-// Whatever is listed before a pair that loses the margin loses it too, and no later.
 spec fn is_by_urgency(listed: [Encounter]) -> Bool {
   every i in 0..listed.size {
-    every j in 0..i {
-      if listed[i].margin_lost_in is some(time) {
-        listed[j].margin_lost_in is some(sooner) and sooner <= time
-      }
-    }
+    every j in 0..i { listed[j].is_as_urgent_as(listed[i]) }
+  }
+}
+
+spec fn Encounter.is_as_urgent_as(self, other: Encounter) -> Bool {
+  match (@margin_lost_in, other.margin_lost_in) {
+    (some(time), some(later)) =>
+      time < later or (time == later and not (@distance > other.distance))
+    (some(_), none) => true
+    (none, some(_)) => false
+    (none, none) => @distance <= other.distance
   }
 }

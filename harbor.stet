@@ -5,7 +5,7 @@
 
 pub module
 
-part inputs, encounters, maneuvers, suggestion, drawing
+part inputs, encounters, listing, maneuvers, suggestion, drawing
 
 import parallel
 import vectors { vec2 }
@@ -151,14 +151,18 @@ fn helm_order(time: F64, degrees_to_starboard: F64, degrees_per_minute: F64) -> 
 
 fn Point.vector(self) -> Vector { vec2(@east, @north) }
 
-fn Settings.keeps_margin(self, distance: F64) -> Bool {
-  claim if 0.0 <= @margin <= 1e8 and result { distance >= @margin }
-  claim if 0.0 <= @margin <= 1e8 and distance >= @margin + 0.0011 { result }
+fn Settings.keeps_margin(self, distance: F64) -> Bool { distance >= @least_gap() }
 
-  distance >= @least_gap()
+fn Settings.least_gap(self) -> F64 {
+  claim if 0.0 <= @margin <= 1e8 { @margin < result <= @margin + 0.0011 }
+
+  @margin + rounding_allowance
 }
 
-fn Settings.least_gap(self) -> F64 { @margin + rounding_allowance }
+// A distance counts as keeping the margin only if it's above it, and always if it's 1.1 mm above.
+spec fn is_verdict(is_kept: Bool, distance: F64, margin: F64) -> Bool {
+  if is_kept { distance > margin } else { not (distance >= margin + 0.0011) }
+}
 
 fn duration(seconds: F64) -> Duration {
   Duration.from_float_seconds(seconds) else panic("an approach is within the look-ahead period")

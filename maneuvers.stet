@@ -214,23 +214,20 @@ spec fn Trial.is_for(self, course_change: F64, speed_change: F64) -> Bool {
   identical(@course_change, course_change) and identical(@speed_change, speed_change)
 }
 
-// Only a ship that's alone has nothing nearest, and she's clear. Any other trial is blocked if its
-// distance is below the margin, and clear if it's a little over a millimeter above.
+// Only a ship that's alone has nothing nearest, and she's clear.
 spec fn Scene.is_judged(self, trial: Trial, fan: Fan) -> Bool {
   size = trial.course_change.abs() + trial.speed_change.abs() * fan.degrees_per_knot
   is_alone = @plots.size == 1 and @edges.is_empty()
   identical(trial.change_size, size) and match trial.nearest {
     none => is_alone and trial.is_clear
     some(nearest) => not is_alone
-      and (if trial.is_clear {
-        nearest.distance >= @settings.margin
-      } else {
-        not (nearest.distance >= @settings.margin + 0.0011)
-      })
-      and (if nearest.hazard is :vessel(target) {
-        any plot in @plots { plot.target == target }
-      } else {
-        true
-      })
+      and @is_flagged(nearest.hazard)
+      and is_verdict(trial.is_clear, nearest.distance, @settings.margin)
   }
+}
+
+// A vessel that's named has her own stale flag.
+spec fn Scene.is_flagged(self, hazard: Hazard) -> Bool {
+  :vessel(target) = hazard else return true
+  any plot in @plots { plot.target == target }
 }

@@ -148,7 +148,7 @@ inline fn sort_run(edit keys: [u32], start: Size, end: Size, distances: [F64], m
     every j in start..i { distances[keys[j] & mask] <= distances[keys[i] & mask] }
   }
 
-  keys[start..end].sort_by(key => distances[key & mask])
+  keys[start..end].sort_by(key => distances.get(key & mask) else panic("a sort makes up no keys"))
 }
 
 // The part of a key that comes from its distance.

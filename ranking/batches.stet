@@ -3,7 +3,7 @@
 must only panic explicitly
 
 import cpu/simd512
-import /geometry/scratch { with_room }
+import ../geometry/scratch { with_room }
 import ./bands { Band, band_count }
 import ./counting { below, next_band, origin, place, seen, sorts_by_band }
 

@@ -7,7 +7,7 @@
 
 must only panic explicitly
 
-import /geometry/scratch { with_room }
+import ../geometry/scratch { with_room }
 import ./bands { Band, band_count, band_of }
 import ./batches { Batch, Pass, TrackCount, cover, pairs_among }
 
