@@ -65,16 +65,26 @@ pub fn Pairs.new(fleet: Fleet) -> Pairs {
 // How each track from `first` up to `end` passes each one before it, in that order.
 pub simd fn Pairs.approaches(self, first: Size, end: Size) -> Approaches {
   simd512.enable()
-  var search = Solver.new((end - first) * (first + end - 1) / 2), sifter = Sifter {}
+  var known = Approaches.unknown((end - first) * (first + end - 1) / 2)
+  for later in first..end {
+    @measure_ends(later, edit known, (later - first) * (first + later - 1) / 2)
+  }
+
+  var search = Solver.new(known), sifter = Sifter {}
   for later in first..end {
     base = (later - first) * (first + later - 1) / 2
-    @measure_ends(later, edit search.approaches, base)
     if later < @steady_count {
       // All that's left to find is the first touch of those that collide.
       for earlier in 0..later {
         if search.approaches.distances[base + earlier] > spans.floor_error { continue }
         (own, other) = (@fleet.tracks[later].path(), @fleet.tracks[earlier].path())
-        search.add(Label.new(base + earlier, earlier), own, other, 0.0, @fleet.grid.horizon)
+        search.add(
+          Label { question: base + earlier, other: earlier },
+          own,
+          other,
+          0.0,
+          @fleet.grid.horizon,
+        )
       }
 
       continue
@@ -91,28 +101,26 @@ pub simd fn Pairs.approaches(self, first: Size, end: Size) -> Approaches {
   }
 
   search.finish()
-  search.approaches
 }
 
 // When each pair first comes within `margin`, or when they're closest if they never quite do.
 // That's when a hull that has been grown by the margin first touches the other.
 pub simd fn Pairs.times_within(self, margin: F64, passes: [Closest]) -> List<F64> {
-  var search = Solver.new(passes.size), sifter = Sifter {}
+  var known = Approaches.unknown(passes.size)
   for question, Closest { later, earlier, time } in passes {
     is_within = first_gap(@ends_of(later), @ends_of(earlier)) <= margin
-    search.approaches.put(question, Approach {
-      ceiling: 0.0,
-      time: if is_within { 0.0 } else { time },
-    })
+    known.put(question, Approach { ceiling: 0.0, time: if is_within { 0.0 } else { time } })
+  }
 
-    if is_within { continue }
+  var search = Solver.new(known), sifter = Sifter {}
+  for question, Closest { later, earlier, .. } in passes {
+    if search.approaches.times[question] == 0.0 { continue }
     batch = Batch { later, padding: margin, earlier, question }
     sifter.find_one_pairs_windows(@fleet, batch)
     sifter.sift(@fleet, batch, edit search)
   }
 
-  search.finish()
-  search.approaches.times
+  search.finish().times
 }
 
 // Notes all that the tracks' ends tell about one's approach to each before it, from `base` on.
@@ -239,7 +247,7 @@ simd fn Sifter.sift(edit self, fleet: Fleet, batch: Batch, edit search: Solver) 
 
   for Suspect { place, window, intervals: suspects } in steps[..found] {
     own = fleet.path(batch.later, window).grown(batch.padding)
-    label = Label.new(batch.question + place, batch.earlier + place)
+    label = Label { question: batch.question + place, other: batch.earlier + place }
     (start, end) = sieve.extent(suspects, window, fleet.grid)
     search.add(label, own, fleet.path(label.other, window), start, end)
   }

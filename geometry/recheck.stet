@@ -1,7 +1,9 @@
 // Measures one motion against every hazard, for the whole look-ahead period. Unlike trials.stet, it
 // uses no 32-bit floats, so its answer doesn't rest on their error bounds.
 
-import ./solver { Approach, Label, Solver }
+must only panic explicitly
+
+import ./solver { Approach, Approaches, Label, Solver }
 import ./track { Motion, Segment, Track }
 
 // What the hull at `own` comes nearest to, if she follows `motion`. Hazards are numbered as in
@@ -17,19 +19,25 @@ pub simd fn nearest(
   require own < tracks.size
 
   followed = Track.of_motion(tracks[own].hull, motion, horizon)
-  var search = Solver.new(1)
-  search.approaches.put(0, Approach { distance: limit, ceiling: limit })
+  var known = Approaches.unknown(1)
+  known.put(0, Approach { distance: limit, ceiling: limit })
+  var search = Solver.new(known)
   for number, other in tracks {
     if number == own { continue }
-    search.add(Label.new(0, number), followed.path(), other.path(), 0.0, horizon)
+    search.add(Label { question: 0, other: number }, followed.path(), other.path(), 0.0, horizon)
   }
 
   for i, segment in segments {
     segment.with_path(horizon, other => {
-      search.add(Label.new(0, tracks.size + i), followed.path(), other, 0.0, horizon)
+      search.add(
+        Label { question: 0, other: tracks.size + i },
+        followed.path(),
+        other,
+        0.0,
+        horizon,
+      )
     })
   }
 
-  search.finish()
-  search.approaches.get(0)
+  search.finish().get(0)
 }

@@ -3,7 +3,7 @@
 import random { Rng }
 import vectors { vec2 }
 import ./helm { Order }
-import ./solver { Approach, Label, Solver }
+import ./solver { Approach, Approaches, Label, Solver }
 import ./track { Hull, Leg, Motion, Pose, Ramp, Segment, Track, Vector }
 
 pub const horizons = [1.0, 150.0, 900.0, 7200.0, 604_800.0]
@@ -45,14 +45,13 @@ pub fn fixed(from: Vector, to: Vector, horizon: F64) -> Track {
 
 // The closest approach to any of the others, with the hull grown by `padding`.
 pub fn unsifted(own: Track, others: [Track], horizon: F64, padding: F64 = 0.0) -> Approach {
-  var search = Solver.new(1)
+  var search = Solver.new(Approaches.unknown(1))
   grown = own.path().grown(padding)
   for other, passed in others {
-    search.add(Label.new(0, other), grown, passed.path(), 0.0, horizon)
+    search.add(Label { question: 0, other }, grown, passed.path(), 0.0, horizon)
   }
 
-  search.finish()
-  search.approaches.get(0)
+  search.finish().get(0)
 }
 
 // The true gap is between each one's distance and its ceiling.

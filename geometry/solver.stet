@@ -4,6 +4,8 @@
 // gives a floor and a ceiling for the gap. While its floor is too far below the question's lowest
 // ceiling, or it may hide an earlier contact, its halves go back in the queue.
 
+must only panic explicitly
+
 import ./floats { greater, lesser }
 import ./keels { tie }
 import ./scratch { with_room }
@@ -21,6 +23,10 @@ const microsecond = 1e-6
 // A span this short isn't cut. No hull moves a millimeter in it.
 const instant = 1e-8
 
+// Every two rounds take at least a sixteenth off a span, so half this many cut a week to an
+// instant.
+const most_rounds = 2000
+
 // A time this long, in seconds, has hardly been sifted, so a rough test rules out most of its
 // spans.
 const long_time = 100.0
@@ -35,7 +41,7 @@ pub data Approach {
   distance: F64 = F64.infinity(),
   ceiling: F64 = F64.infinity(),
   time: F64 = F64.infinity(),
-  other: u32 = 0,
+  other: Size = 0,
 }
 
 // A list for each field, so that vectors can fill them and read them.
@@ -43,55 +49,72 @@ pub data Approaches {
   distances: List<F64>,
   ceilings: List<F64>,
   times: List<F64>,
-  others: List<u32>,
-}
+  others: List<Size>,
+} where distances.size == ceilings.size == times.size == others.size
 
 // Which of the solver's approaches a span is for, and the caller's number for what's approached.
-pub data Label { question: u32, other: u32 }
+pub data Label { question: Size, other: Size }
 
+// There's an approach for each question.
 pub type Solver {
-  // One for each question. Put in what's already known, and read them after `finish`.
-  pub approaches: Approaches,
+  pub readonly approaches: Approaches,
   waiting: Queue,
   running: Queue,
   estimates: List<EstimateRow>,
 }
+  claim every label in @waiting.labels { label.question < @approaches.size() }
 
 // There's a label for each span. Any lanes after those hold leftovers.
 data Queue {
   labels: List<Label> = with_room(batch),
   rows: List<SpanRow> = with_room(batch / lanes),
-}
+} where labels.size <= rows.size * lanes
 
-pub fn Solver.new(questions: Size) -> Solver {
-  unknown = Approach {}
-  approaches = Approaches {
-    distances: List.filled(questions, unknown.distance),
-    ceilings: List.filled(questions, unknown.ceiling),
-    times: List.filled(questions, unknown.time),
-    others: List.filled(questions, unknown.other),
-  }
+// It starts from what's already known of each question.
+pub fn Solver.new(take approaches: Approaches) -> Solver {
+  claim result.size() == old approaches.size()
 
   Solver { approaches, waiting: Queue {}, running: Queue {}, estimates: with_room(batch / lanes) }
 }
 
-pub inline fn Label.new(question: Int, other: Int) -> Label {
-  Label { question: u32(question), other: u32(other) }
+pub inline fn Solver.size(self) -> Size { @approaches.size() }
+
+pub fn Approaches.unknown(count: Size) -> Approaches {
+  claim result.size() == count
+
+  unknown = Approach {}
+  Approaches {
+    distances: List.filled(count, unknown.distance),
+    ceilings: List.filled(count, unknown.ceiling),
+    times: List.filled(count, unknown.time),
+    others: List<Size>.filled(count, unknown.other),
+  }
 }
 
-pub inline fn Approaches.get(self, i: Int) -> Approach {
+pub inline fn Approaches.size(self) -> Size { @distances.size }
+
+pub inline fn Approaches.get(self, i: Size) -> Approach {
+  proved require i < @size()
+
   Approach { distance: @distances[i], ceiling: @ceilings[i], time: @times[i], other: @others[i] }
 }
 
-pub inline fn Approaches.put(edit self, i: Int, approach: Approach) {
+pub inline fn Approaches.put(edit self, i: Size, approach: Approach) {
+  proved require i < @size()
+
   (@distances[i], @ceilings[i]) = (approach.distance, approach.ceiling)
   (@times[i], @others[i]) = (approach.time, approach.other)
 }
 
 // Has the question take account of the gap between two paths from `start` to `end`.
 pub inline fn Solver.add(edit self, label: Label, a: Path, b: Path, start: F64, end: F64) {
+  proved require label.question < @size()
+  claim @size() == old @size()
+
   var i = track.leg_at(a.legs, start), j = track.leg_at(b.legs, start), from = start
-  loop {
+  while i < a.legs.size and j < b.legs.size {
+    decreases (a.legs.size - i) + (b.legs.size - j)
+
     (a_leg, b_leg) = (a.legs[i], b.legs[j])
     to = lesser(lesser(a_leg.end, b_leg.end), end)
     span = Span {
@@ -110,17 +133,38 @@ pub inline fn Solver.add(edit self, label: Label, a: Path, b: Path, start: F64, 
       if not span.stays_beyond(approach.ceiling) { @waiting.push(label, span) }
     }
 
-    while @waiting.labels.size >= batch { @run() }
+    if @waiting.labels.size >= batch { @run_until_below(batch) }
     if to == end { return }
-    (i, j, from) = (i + Int(a_leg.end == to), j + Int(b_leg.end == to), to)
+    is_a_first = a_leg.end < b_leg.end
+    (i, j, from) = (i + Int(is_a_first | (a_leg.end == to)), j + Int(not is_a_first), to)
   }
+
+  panic("each path lasts to the end")
 }
 
-pub fn Solver.finish(edit self) {
-  while not @waiting.labels.is_empty() { @run() }
+pub fn Solver.finish(take self) -> Approaches {
+  claim result.size() == old @size()
+
+  @run_until_below(1)
+  @approaches
 }
 
+// Works until fewer than `count` spans are waiting.
+fn Solver.run_until_below(edit self, count: Size) {
+  claim @size() == old @size()
+
+  for _ in 0..most_rounds {
+    if @waiting.labels.size < count { return }
+    @run()
+  }
+
+  panic("each span is settled once it's down to an instant")
+}
+
+// One round, which settles or cuts every span that's waiting.
 simd fn Solver.run(edit self) {
+  claim @size() == old @size()
+
   swap(edit @waiting, edit @running)
   @waiting.labels.clear()
   row_count = @running.labels.size.ceil_div(lanes)
@@ -161,7 +205,7 @@ inline fn Queue.push(edit self, label: Label, span: Span) {
 }
 
 // Notes that the gap to `other` is at most `ceiling` at `time`.
-inline fn Approach.offer(edit self, ceiling: F64, time: F64, other: u32) {
+inline fn Approach.offer(edit self, ceiling: F64, time: F64, other: Size) {
   is_better = (ceiling < @ceiling - tie) | ((ceiling < @ceiling + tie) & (time < @time))
   @time = if is_better { time } else { @time }
   @other = if is_better { other } else { @other }
@@ -179,7 +223,7 @@ inline fn Approach.settle_clear(edit self, floor: F64) -> Bool {
 }
 
 // Finishes with as much of a half as it can, and returns the start of any that's left.
-inline fn Approach.settle(edit self, half: Half, other: u32) -> F64? {
+inline fn Approach.settle(edit self, half: Half, other: Size) -> F64? {
   if @settle_clear(half.floor) { return none }
   if half.end - half.start <= instant or half.start_gap <= touching {
     if half.floor <= floor_error { @touch(half.start, other) }
@@ -200,7 +244,7 @@ inline fn Approach.settle(edit self, half: Half, other: u32) -> F64? {
 
 // Notes a contact at `time` or just after it. It's put a little earlier, so that no rounding makes
 // a warning late.
-inline fn Approach.touch(edit self, time: F64, other: u32) {
+inline fn Approach.touch(edit self, time: F64, other: Size) {
   @offer(0.0, greater(time - microsecond, 0.0), other)
   @distance = 0.0
 }

@@ -17,15 +17,15 @@ fn post(x: F64, y: F64) -> Track { fixed(vec2(x, y), vec2(x, y), horizon) }
 
 // Each ship's closest approach to any of the others, with their hulls grown by `padding`.
 fn approaches(ships: [Track], others: [Track], padding: F64 = 0.0) -> List<Approach> {
-  var solver = Solver.new(ships.size)
+  var solver = Solver.new(Approaches.unknown(ships.size))
   for question, own in ships {
     for other, passed in others {
-      solver.add(Label.new(question, other), own.path(), passed.path().grown(padding), 0.0, horizon)
+      solver.add(Label { question, other }, own.path(), passed.path().grown(padding), 0.0, horizon)
     }
   }
 
-  solver.finish()
-  List.filled_by(ships.size, i => solver.approaches.get(i))
+  found = solver.finish()
+  List.filled_by(ships.size, i => found.get(i))
 }
 
 fn approach(own: Track, others: [Track], padding: F64 = 0.0) -> Approach {

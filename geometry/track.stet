@@ -3,6 +3,8 @@
 // Everything in this folder is in meters, seconds and radians. x is east, y is north, and a
 // positive angle is counterclockwise. Time 0 is the start of the look-ahead period.
 
+must only panic explicitly
+
 import math { pi }
 import vectors { Vec2, vec2 }
 import ./floats { greater, lesser, rotated, stepped }
@@ -131,12 +133,12 @@ pub inline fn Leg.most_acceleration(self, half_length: F64, from: F64, to: F64) 
   half_length.mul_add(rate, speed).mul_add(rate, @acceleration.abs())
 }
 
-// The index of the leg that `time` is in. Where two meet, it's the later, so the time has to be
-// before the last one's end.
-pub inline fn leg_at(legs: [Leg], time: F64) -> Int {
+// The index of the leg that `time` is in, or the number of legs if they've all ended. Where two
+// meet, it's the later.
+pub inline fn leg_at(legs: [Leg], time: F64) -> Size {
   // It's nearly always one of the first two, and this step has no branch to mispredict.
-  var index = Int(legs[0].end <= time)
-  while legs[index].end <= time { index += 1 }
+  var index = Int(not legs.is_empty() and legs[0].end <= time)
+  while index < legs.size and legs[index].end <= time { index += 1 }
   index
 }
 
@@ -146,24 +148,42 @@ pub simd fn Track.of_motion(hull: Hull, motion: Motion, horizon: F64) -> Track {
   legs.reserve_exact(
     2 * motion.swings.count(swing => swing.end > 0.0 and swing.start < horizon) + 1
   )
-  while leg.end < horizon {
-    legs.push(leg)
-    leg = motion.leg_after(leg, horizon)
-  }
-
   legs.push(leg)
+  motion.follow(edit leg, horizon, horizon, next => legs.push(next))
   Track { hull, legs }
 }
 
 // The leg that starts at time 0.
 pub inline fn Motion.first_leg(self, horizon: F64) -> Leg {
   var leg = Leg { start: @time, end: @time, pose: @pose, speed: @speed }
-  while leg.end <= 0.0 { leg = @leg_after(leg, horizon) }
-  leg
+  @follow(edit leg, 0.0, horizon, _ => {})
+  @leg_after(leg, horizon)
+}
+
+// Moves on to each next leg and visits it, until one lasts to `time`.
+pub inline fn Motion.follow(self, edit leg: Leg, time: F64, horizon: F64, visit: fn(Leg)) {
+  var to_go = floats_above(leg.end)
+  while leg.end < time {
+    decreases to_go
+
+    leg = @leg_after(leg, horizon)
+    left = floats_above(leg.end)
+    if left >= to_go { panic("a leg ends after it starts") }
+    to_go = left
+    visit(leg)
+  }
+}
+
+// How many bit patterns stand for greater floats. It's a whole number that falls as time goes on.
+inline fn floats_above(time: F64) -> u64 {
+  bits = time.bits()
+  if bits >= 1 << 63 { bits } else { (1 << 63) - 1 - bits }
 }
 
 // The leg that follows one which ends before `horizon`.
-pub inline fn Motion.leg_after(self, last: Leg, horizon: F64) -> Leg {
+inline fn Motion.leg_after(self, last: Leg, horizon: F64) -> Leg {
+  claim if last.end < horizon { result.end > last.end }
+
   start = last.end
   swing = @swings.get(@swings.partition_point(swing => swing.end <= start)) else Ramp {}
   limit = if start < 0.0 { 0.0 } else { horizon }

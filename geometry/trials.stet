@@ -102,7 +102,7 @@ pub simd fn Hazards.approaches(self, motions: [Motion]) -> Approaches {
   (grid, hull) = (@fleet.grid, @fleet.tracks[@own].hull)
   var search = Search {
     hull,
-    solver: Solver.new(motions.size),
+    solver: Solver.new(Approaches.unknown(motions.size)),
     runners: with_room(motions.size),
     legs: with_room(3 * motions.size),
     rough_legs: with_room(3 * motions.size),
@@ -124,7 +124,6 @@ pub simd fn Hazards.approaches(self, motions: [Motion]) -> Approaches {
   }
 
   search.solver.finish()
-  search.solver.approaches
 }
 
 // Follows each runner through a window.
@@ -135,11 +134,7 @@ simd fn Search.advance(edit self, motions: [Motion], grid: Grid, window: Interva
   for edit runner in @runners {
     runner.first_leg = @legs.size
     @legs.push(runner.leg)
-    while runner.leg.end < end {
-      runner.leg = motions[runner.question].leg_after(runner.leg, grid.horizon)
-      @legs.push(runner.leg)
-    }
-
+    motions[runner.question].follow(edit runner.leg, end, grid.horizon, leg => @legs.push(leg))
     runner.end_leg = @legs.size
   }
 
@@ -207,7 +202,7 @@ simd fn Search.sift(edit self, hazards: Hazards, window: Interval) {
   for sighting in @suspects[..count] {
     runner = @runners[sighting.place]
     own = Path { hull: @hull, legs: @legs[runner.first_leg..runner.end_leg] }
-    label = Label.new(runner.question, sighting.hazard)
+    label = Label { question: runner.question, other: sighting.hazard }
     (start, end) = sieve.extent(sighting.steps, window, hazards.fleet.grid)
     hazards.with_path(sighting.hazard, window, other => @solver.add(label, own, other, start, end))
   }
