@@ -59,6 +59,7 @@ pub fn Scene.encounters(self) -> List<Encounter> {
 }
 
 fn Scene.rank(self, count: TrackCount, all_pairs: Pairs) -> Ranking {
+  proved require all_pairs.track_count() == count
   claim result.track_count == count and identical(result.least, @settings.least_gap())
 
   Ranking.new(count, @settings.least_gap(), (first, end) => {

@@ -10,6 +10,7 @@ fn list_all(
   targets: [Target],
   edit listed: [Encounter],
 ) {
+  proved require all_pairs.track_count() == targets.size
   proved require is_for(ranked, targets) and ranked.are_ends(ends)
   proved require listed.size == pairs_among(ranked.track_count)
   claim are_parts(listed, ranked, ends, ranked.part_count(), targets)
@@ -40,6 +41,7 @@ fn list_part(
   targets: [Target],
   edit listed: [Encounter],
 ) {
+  proved require all_pairs.track_count() == targets.size
   proved require is_for(ranked, targets) and part < ranked.part_count()
   proved require listed.size == ranked.start(part + 1) - ranked.start(part)
   claim are_in_step(listed) and every pair in listed { pair.is_from(ranked, part, targets) }
@@ -61,6 +63,7 @@ fn list_losing(
   targets: [Target],
   edit listed: [Encounter],
 ) {
+  proved require all_pairs.track_count() == targets.size
   proved require can_list(passes, targets) and listed.size == passes.size
   claim every i, pair in listed {
     pair.shows(passes[i], targets) and pair.margin_lost_in is not none

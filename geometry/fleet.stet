@@ -1,8 +1,10 @@
 // All the tracks of a scene, with their sketches.
 
+must only panic explicitly
+
 import vectors { vec2 }
 import cpu/simd512
-import ./sketch { Block, Grid, Interval, Sketch, marks }
+import ./sketch { Block, Grid, Interval, Sketch, intervals, marks }
 import ./track { Path, Track, Vector }
 
 pub type Fleet {
@@ -10,9 +12,14 @@ pub type Fleet {
   pub readonly tracks: List<Track>,
   pub readonly sketches: List<Sketch>,
   pub readonly blocks: List<Block>,
-} where sketches.size == tracks.size
+} where sketches.size == tracks.size, tracks.size <= blocks.size * marks
+  claim every i, drawn in @sketches {
+    every n in 0..intervals { drawn.first_legs[n] < @tracks[i].legs.size }
+  }
 
 pub simd fn Fleet.new(take tracks: List<Track>, horizon: F64) -> Fleet {
+  claim result.tracks.size == old tracks.size
+
   simd512.enable()
   grid = Grid { origin: middle(tracks), horizon }
   sketches = tracks.map(track => Sketch.new(track, grid))
@@ -22,7 +29,9 @@ pub simd fn Fleet.new(take tracks: List<Track>, horizon: F64) -> Fleet {
 }
 
 // A track from the start of a window on.
-pub inline fn Fleet.path(self, index: Int, window: Interval) -> Path {
+pub inline fn Fleet.path(self, index: Size, window: Interval) -> Path {
+  proved require index < @tracks.size
+
   whole = @tracks[index]
   Path { hull: whole.hull, legs: whole.legs[@sketches[index].first_legs[window]..] }
 }

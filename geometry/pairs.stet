@@ -3,6 +3,8 @@
 // Two steady tracks have a closed form. Any other pair is measured now and at the horizon, and then
 // sifted, first by windows and then by steps. Only the few steps that are left go to the solver.
 
+must only panic explicitly
+
 import cpu/simd512
 import ./fleet { Fleet }
 import ./floats { dot, greater, lesser, stepped }
@@ -32,16 +34,21 @@ data EndsRow {
 
 // The first `steady_count` tracks are steady.
 pub type Pairs { fleet: read Fleet, ends: List<EndsRow>, steady_count: Size }
+  where fleet.tracks.size <= ends.size * lanes
 
 // Two tracks' indexes, and when they're closest.
 pub data Closest { later: Size, earlier: Size, time: F64 }
 
-// Some intervals for the pair at this place in a batch. If they're steps, they're in `window`.
-data Suspect { place: u32 = 0, window: u32 = 0, intervals: Intervals = 0 }
+type Place = u32 where it < batch_size
+type Window = u32 where it < intervals
 
-// The pairs of the track at `later`, whose hull is grown by `padding`, with those from `earlier`
-// on. The solver's questions about them start at `question`.
-data Batch { later: Size, padding: F64 = 0.0, earlier: Size, question: Size }
+// Some intervals for the pair at this place in a batch. If they're steps, they're in `window`.
+data Suspect { place: Place = 0, window: Window = 0, intervals: Intervals = 0 }
+
+// The pairs of the track at `later`, whose hull is grown by `padding`, with `size` of those from
+// `earlier` on. The solver's questions about them start at `question`.
+data Batch { later: Size, padding: F64 = 0.0, earlier: Size, size: Size = 1, question: Size }
+  where 0 < size <= batch_size, earlier + size <= later
 
 // Scratch space. `own` has the later track's strip for each window, and `ceilings` has an item for
 // each place in the batch. `others` and `gaps` have one for each suspect window.
@@ -56,56 +63,100 @@ data Sifter {
 }
 
 pub fn Pairs.new(fleet: Fleet) -> Pairs {
+  claim result.track_count() == fleet.tracks.size
+
   var ends = List.filled(fleet.tracks.size.ceil_div(lanes), EndsRow {})
   for i, track in fleet.tracks { ends[i / lanes].put(i % lanes, Ends.new(track)) }
   steady_count = fleet.tracks.find_where(track => not track.is_steady()) else fleet.tracks.size
   Pairs { fleet, ends, steady_count }
 }
 
+pub inline fn Pairs.track_count(self) -> Size { @fleet.tracks.size }
+
 // How each track from `first` up to `end` passes each one before it, in that order.
 pub simd fn Pairs.approaches(self, first: Size, end: Size) -> Approaches {
+  proved require first <= end <= min(@track_count(), 1 << 24)
+  claim 2 * result.size() == end * (end - 1) - first * (first - 1)
+
   simd512.enable()
-  var known = Approaches.unknown((end - first) * (first + end - 1) / 2)
+  var known = Approaches.unknown(pairs_between(first, end))
   for later in first..end {
-    @measure_ends(later, edit known, (later - first) * (first + later - 1) / 2)
+    invariant known.size() == pairs_between(first, end)
+
+    proof row_fits(first, later, end)
+    @measure_ends(later, edit known, pairs_between(first, later))
   }
 
   var search = Solver.new(known), sifter = Sifter {}
   for later in first..end {
-    base = (later - first) * (first + later - 1) / 2
+    invariant search.size() == pairs_between(first, end)
+
+    proof row_fits(first, later, end)
     if later < @steady_count {
-      // All that's left to find is the first touch of those that collide.
-      for earlier in 0..later {
-        if search.approaches.distances[base + earlier] > spans.floor_error { continue }
-        (own, other) = (@fleet.tracks[later].path(), @fleet.tracks[earlier].path())
-        search.add(
-          Label { question: base + earlier, other: earlier },
-          own,
-          other,
-          0.0,
-          @fleet.grid.horizon,
-        )
-      }
-
-      continue
-    }
-
-    own = @fleet.sketches[later]
-    whole = own.whole()
-    for window in 0..intervals { sifter.own[window] = own.window(window) }
-    for earlier in 0..later by batch_size {
-      batch = Batch { later, earlier, question: base + earlier }
-      sifter.find_windows(@fleet, batch, whole)
-      sifter.sift(@fleet, batch, edit search)
+      @add_collisions(later, edit search, pairs_between(first, later))
+    } else {
+      sifter.sift_row(@fleet, later, edit search, pairs_between(first, later))
     }
   }
 
   search.finish()
 }
 
+// How many pairs have their later track from `first` up to `end`.
+inline fn pairs_between(first: Size, end: Size) -> Size {
+  proved require first <= end <= 1 << 24
+  claim 2 * result == end * (end - 1) - first * (first - 1)
+
+  end * (end - 1) / 2 - first * (first - 1) / 2
+}
+
+proof fn row_fits(first: Size, later: Size, end: Size) {
+  require first <= later < end <= 1 << 24
+  claim pairs_between(first, later) + later <= pairs_between(first, end)
+
+  prove (end - later - 1) * (end + later) >= 0
+}
+
+// All that's left to find for a steady track is its first touch of those that it collides with.
+inline fn Pairs.add_collisions(self, later: Size, edit search: Solver, base: Size) {
+  proved require later < @track_count() and base + later <= search.size()
+  claim search.size() == old search.size()
+
+  for earlier in 0..later {
+    if search.approaches.distances[base + earlier] > spans.floor_error { continue }
+    (own, other) = (@fleet.tracks[later].path(), @fleet.tracks[earlier].path())
+    label = Label { question: base + earlier, other: earlier }
+    search.add(label, own, other, 0.0, @fleet.grid.horizon)
+  }
+}
+
+// Sifts the pairs of one track with all those before it.
+inline fn Sifter.sift_row(edit self, fleet: Fleet, later: Size, edit search: Solver, base: Size) {
+  proved require later < fleet.tracks.size and base + later <= search.size()
+  claim search.size() == old search.size()
+
+  own = fleet.sketches[later]
+  whole = own.whole()
+  for window in 0..intervals { @own[window] = own.window(window) }
+  for earlier in 0..later by batch_size {
+    batch = Batch {
+      later,
+      earlier,
+      size: min(later - earlier, batch_size),
+      question: base + earlier,
+    }
+
+    @find_windows(fleet, batch, whole)
+    @sift(fleet, batch, edit search)
+  }
+}
+
 // When each pair first comes within `margin`, or when they're closest if they never quite do.
 // That's when a hull that has been grown by the margin first touches the other.
 pub simd fn Pairs.times_within(self, margin: F64, passes: [Closest]) -> List<F64> {
+  proved require every pass in passes { pass.earlier < pass.later < @track_count() }
+  claim result.size == passes.size
+
   var known = Approaches.unknown(passes.size)
   for question, Closest { later, earlier, time } in passes {
     is_within = first_gap(@ends_of(later), @ends_of(earlier)) <= margin
@@ -125,6 +176,9 @@ pub simd fn Pairs.times_within(self, margin: F64, passes: [Closest]) -> List<F64
 
 // Notes all that the tracks' ends tell about one's approach to each before it, from `base` on.
 inline fn Pairs.measure_ends(self, later: Size, edit approaches: Approaches, base: Size) {
+  proved require later < @track_count() and base + later <= approaches.size()
+  claim approaches.size() == old approaches.size()
+
   (own, horizon) = (@ends_of(later), @fleet.grid.horizon)
   edit distances = approaches.distances[base..base + later]
   edit times = approaches.times[base..base + later]
@@ -179,9 +233,12 @@ inline fn gap(a: Ends, b: Ends, between_keels: Vector) -> F64 {
 
 // Lists the pairs that have suspect windows. `whole` is the later track's strip.
 simd fn Sifter.find_windows(edit self, fleet: Fleet, batch: Batch, whole: Strip) {
+  proved require batch.later < fleet.tracks.size
+  claim @has_windows(batch)
+
   simd512.enable()
-  (shape, size) = (fleet.sketches[batch.later].shape, min(batch.later - batch.earlier, batch_size))
-  var found = [u32(0); batch_size]
+  (shape, size) = (fleet.sketches[batch.later].shape, batch.size)
+  var found = [Intervals(0); batch_size]
   for at in 0..size by marks {
     (ceilings, windows) =
       sieve.suspect_windows(whole, shape, fleet.blocks[(batch.earlier + at) / marks])
@@ -192,6 +249,8 @@ simd fn Sifter.find_windows(edit self, fleet: Fleet, batch: Batch, whole: Strip)
   @windows.grow_to(size * intervals + 1, Suspect {})
   var count: Size = 0
   for place, windows in found[..size] {
+    invariant count <= place and are_suspects(@windows, count, batch)
+
     @windows[count] = Suspect { place: u32(place), intervals: windows }
     count += Int(windows != 0)
   }
@@ -201,6 +260,9 @@ simd fn Sifter.find_windows(edit self, fleet: Fleet, batch: Batch, whole: Strip)
 
 // Does the same for a batch of one, and draws just the later track's strips that it needs.
 simd fn Sifter.find_one_pairs_windows(edit self, fleet: Fleet, batch: Batch) {
+  proved require batch.later < fleet.tracks.size
+  claim @has_windows(batch)
+
   simd512.enable()
   (own, other) = (fleet.sketches[batch.later], fleet.sketches[batch.earlier])
   shape = own.shape.grown(batch.padding)
@@ -218,8 +280,12 @@ simd fn Sifter.find_one_pairs_windows(edit self, fleet: Fleet, batch: Batch) {
 
 // Gives the solver the suspect steps of the listed pairs' suspect windows.
 simd fn Sifter.sift(edit self, fleet: Fleet, batch: Batch, edit search: Solver) {
+  proved require batch.later < fleet.tracks.size and batch.question + batch.size <= search.size()
+  proved require @has_windows(batch)
+  claim search.size() == old search.size()
+
   simd512.enable()
-  count = @split_windows()
+  count = @split_windows(proof_only(batch))
   @others.grow_to(count, Strip {})
   @gaps.grow_to(count, Gaps {})
   @steps.grow_to(count, Suspect {})
@@ -239,6 +305,8 @@ simd fn Sifter.sift(edit self, fleet: Fleet, batch: Batch, edit search: Solver) 
 
   var found: Size = 0
   for i, Suspect { place, window, .. } in windows {
+    invariant found <= i and every k in 0..found { steps[k].place < batch.size }
+
     known = Known { start: window == 0, end: window == intervals - 1 }
     suspects = gaps[i].suspects(shape, sketches[place].shape, @ceilings[place], known)
     steps[found] = Suspect { place, window, intervals: suspects }
@@ -255,10 +323,17 @@ simd fn Sifter.sift(edit self, fleet: Fleet, batch: Batch, edit search: Solver) 
 
 // Each listed pair keeps its first window, and puts any others at the end of the list. Returns how
 // many there are in all.
-inline fn Sifter.split_windows(edit self) -> Size {
+inline fn Sifter.split_windows(edit self, batch: ProofOnly<Batch>) -> Size {
+  proved require @has_windows(batch)
+  claim are_suspects(@windows, result, batch)
+
   edit listed = @windows[..]
   var next: Size = 0, count = @window_count
   while next < count {
+    invariant next <= count and are_suspects(listed, count, batch)
+    invariant next + listed[next..count].sum(suspect => windows_left(suspect)) < listed.size
+
+    prove listed[next..count].sum(suspect => windows_left(suspect)) >= count - next
     Suspect { place, intervals: windows, .. } = listed[next]
     listed[next].window = u32(windows.trailing_zeros())
     rest = windows & (windows - 1)
@@ -268,6 +343,21 @@ inline fn Sifter.split_windows(edit self) -> Size {
   }
 
   count
+}
+
+// There's room for every window of each listed pair.
+spec fn Sifter.has_windows(self, batch: Batch) -> Bool {
+  @window_count * intervals < @windows.size and are_suspects(@windows, @window_count, batch)
+}
+
+spec fn are_suspects(listed: [Suspect], count: Int, batch: Batch) -> Bool {
+  count <= listed.size
+    and every i in 0..count { listed[i].place < batch.size and listed[i].intervals != 0 }
+}
+
+// From a pair's first suspect window on.
+spec fn windows_left(suspect: Suspect) -> Int {
+  max(intervals - suspect.intervals.trailing_zeros(), 1)
 }
 
 simd fn Ends.new(track: Track) -> Ends {

@@ -6,7 +6,7 @@ import ./keels { Keel }
 import ./sketch { Block, Grid, Interval, Mark, Row, Shape, Strip, intervals, marks, zeros }
 
 // Bit k stands for interval k.
-pub type Intervals = u32
+pub type Intervals = u32 where it < 1 << intervals
 
 const all_intervals: Intervals = (1 << intervals) - 1
 
@@ -122,7 +122,7 @@ pub inline fn suspect_windows(
     }
   }
 
-  var windows = [u32(0); marks]
+  var windows = [Intervals(0); marks]
   for k in 0..marks {
     found = Findings { safe: safe[k], ends_near: ends_near[k], overlaps: overlaps[k] }
     windows[k] = Pairing.new(shape, block.shape(k)).suspects(found, ceilings[k], true)

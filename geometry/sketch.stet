@@ -3,6 +3,8 @@
 //
 // The look-ahead period is cut into 15 windows, and each of those into 15 steps.
 
+must only panic explicitly
+
 import vectors { Vec2, vec2 }
 import ./floats { greater, lesser, within }
 import ./track { Hull, Leg, Rates, Track, Vector }
@@ -60,8 +62,9 @@ pub type Sketch {
   pub readonly shape: Shape,
   is_steady: Bool,
   legs: List<RoughLeg>,
-  pub readonly first_legs: [u32; marks],
+  pub readonly first_legs: [Size; marks],
 }
+  claim every n in 0..intervals { @first_legs[n] <= @first_legs[n + 1] < @legs.size }
 
 // Sixteen sketches side by side, with one in each lane. `poses[n]` is for the start of window n.
 pub data Block {
@@ -120,6 +123,8 @@ pub inline fn RoughLeg.new(hull: Hull, leg: Leg, last_rate: F64, grid: Grid) -> 
 }
 
 pub inline fn Sketch.new(path: Track, grid: Grid) -> Sketch {
+  claim every n in 0..intervals { result.first_legs[n] < path.legs.size }
+
   var speed = 0.0, turn_rate = 0.0, last_rate = path.legs[0].turn_rate
   legs = path.legs.map(leg => {
     speed = greater(speed, greater(leg.speed, leg.speed_at(leg.end)))
@@ -127,12 +132,14 @@ pub inline fn Sketch.new(path: Track, grid: Grid) -> Sketch {
     RoughLeg.new(path.hull, leg, replace(edit last_rate, leg.turn_rate), grid)
   })
 
-  var starts = [0.0; marks], first_legs = [u32(0); marks]
-  for n in 0..marks { starts[n] = grid.time(n * intervals) }
-  for leg in path.legs[1..] {
-    for n in 0..marks {
-      first_legs[n] += if leg.start <= starts[n] { 1 } else { 0 }
-    }
+  var first_legs = [Size(0); marks], at: Size = 0
+  for n in 1..marks {
+    invariant at < path.legs.size and first_legs[n - 1] == at
+    invariant every k in 1..n { first_legs[k - 1] <= first_legs[k] <= at }
+
+    start = grid.time(n * intervals)
+    while at + 1 < path.legs.size and path.legs[at + 1].start <= start { at += 1 }
+    first_legs[n] = at
   }
 
   shape = Shape.new(path.hull, path.legs[0].pose.position, speed, turn_rate, grid)
