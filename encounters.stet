@@ -62,10 +62,16 @@ fn Scene.rank(self, count: TrackCount, all_pairs: Pairs) -> Ranking {
   proved require all_pairs.track_count() == count
   claim result.track_count == count and identical(result.least, @settings.least_gap())
 
-  Ranking.new(count, @settings.least_gap(), (first, end) => {
-    Approaches { distances, times, .. } = all_pairs.approaches(first, end)
-    (distances, times)
+  least = @settings.least_gap()
+  var planned = batches.plan(count)
+  planned.parallel_each((at, edit batch) => {
+    invariant batches.cover(planned, count) and every i in 0..at { planned[i].is_filled(least) }
+
+    found = all_pairs.approaches(batch.first, batch.end)
+    batch.fill(found.distances, found.times, least)
   })
+
+  Ranking.new(count, least, planned)
 }
 
 // Only those that lose the margin are out of order.

@@ -5,6 +5,9 @@
 
 pub module
 
+// So every index and sum is proved safe, here and in the modules that this imports.
+must only panic explicitly
+
 part inputs, encounters, listing, maneuvers, suggestion, drawing
 
 import parallel
@@ -14,7 +17,7 @@ import ./geometry/helm { Order }
 import ./geometry/pairs { Closest, Pairs }
 import ./geometry/recheck
 import ./geometry/scratch { with_room }
-import ./geometry/solver { Approach, Approaches }
+import ./geometry/solver { Approach }
 import ./geometry/track { Hull, Leg, Motion, Pose, Ramp, Segment, Track, Vector }
 import ./geometry/trials { Hazards }
 import ./ranking/bands
@@ -32,6 +35,7 @@ pub data Target { id: Int, is_stale: Bool }
 pub type Scene { plots: List<Plot>, fleet: Fleet, edges: List<Edge>, settings: Settings }
   where fleet.tracks.size == plots.size
   claim 0.0 <= @settings.margin <= 1e8 and every plot in @plots { plot.knots >= 0.0 }
+  claim every edge in @edges { edge.points.size > 0 }
   claim every i in 0..@plots.size {
     every j in 0..i { @plots[i].target.id != @plots[j].target.id }
   }

@@ -113,6 +113,8 @@ fn Settings.validate(self) {
 }
 
 fn Edge.validate(self, index: Int) {
+  claim if succeeds { @points.size > 0 }
+
   {
     if @points.is_empty() { fail Invalid { reason: "points can't be empty" } }
     for point in @points { point.validate() }

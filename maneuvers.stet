@@ -68,6 +68,7 @@ pub fn Scene.chart(self, id: Int, fan: Fan) -> Chart fails Problem {
   (course_changes, speed_changes) = fan.axes(own.knots)
   shore = @shore()
   hazards = Hazards.new(@fleet, index, shore.segments)
+  count = speed_changes.size.checked_mul(course_changes.size) else out_of_memory()
   groups_in_row = course_changes.size.ceil_div(group_size)
   groups = parallel.filled_by(speed_changes.size * groups_in_row, i => {
     courses = course_changes.chunk_up_to(i % groups_in_row, group_size)
@@ -81,7 +82,7 @@ pub fn Scene.chart(self, id: Int, fan: Fan) -> Chart fails Problem {
   })
 
   var trials = List<Trial>()
-  trials.reserve_exact(course_changes.size * speed_changes.size)
+  trials.reserve_exact(count)
   for row, speed_change in speed_changes {
     invariant is_grid(trials, course_changes, speed_changes[..row])
     invariant every trial in trials { @is_judged(trial, fan) }
@@ -152,8 +153,9 @@ fn Scene.clearance(self, approach: Approach, shore: Shore) -> Clearance? {
 
 fn Scene.shore(self) -> Shore {
   var segments = List<Segment>(), ends = List<Size>()
-  segments.reserve_exact(@edges.sum(edge => edge.points.size))
   for edge in @edges {
+    segments.reserve(edge.points.size)
+
     // An edge of one point is one segment, of no length.
     last = edge.points.size - 1
     for i in 0..max(last, 1) {
@@ -172,6 +174,8 @@ fn Scene.shore(self) -> Shore {
 // Her motion after each course change, with one change of speed. A course change is one more helm
 // order, on top of those that were planned.
 fn Plot.motions(self, present: Leg, course_changes: [F64], knots: F64, fan: Fan) -> List<Motion> {
+  claim result.size == course_changes.size
+
   speed_change = Ramp {
     end: knots.abs() / fan.acceleration * 60.0,
     rate: fan.acceleration.copysign(knots) * meters_per_second_per_knot / 60.0,

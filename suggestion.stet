@@ -29,7 +29,7 @@ spec fn is_smallest_clear(best: Trial, trials: [Trial]) -> Bool {
 // something than the margin, its answer stands, and the next smallest change is tried. The two can
 // differ within the tolerance, so that isn't a sign of a bug.
 fn Scene.confirm_suggestion(self, own: Size, fan: Fan, shore: Shore, edit trials: [Trial]) {
-  require own < @plots.size
+  proved require own < @plots.size
   claim if smallest_clear(trials) is some(best) {
     @search_again(own, fan, shore, best).distance >= @settings.margin
   }
@@ -39,9 +39,10 @@ fn Scene.confirm_suggestion(self, own: Size, fan: Fan, shore: Shore, edit trials
       and (identical(trials[i], was) or @is_judged(trials[i], fan))
   }
 
-  while find_smallest_clear(trials) is some(at) {
-    decreases trials.count(trial => trial.is_clear)
+  for rounds_left in reverse 0..trials.size {
+    invariant trials.count(trial => trial.is_clear) <= rounds_left
 
+    at = find_smallest_clear(trials) else return
     Trial { course_change, speed_change, .. } = trials[at]
     approach = @search_again(own, fan, shore, trials[at])
     if @settings.keeps_margin(approach.distance) { return }
@@ -51,7 +52,7 @@ fn Scene.confirm_suggestion(self, own: Size, fan: Fan, shore: Shore, edit trials
 }
 
 fn Scene.search_again(self, own: Size, fan: Fan, shore: Shore, trial: Trial) -> Approach {
-  require own < @plots.size
+  proved require own < @plots.size
 
   present = @fleet.tracks[own].legs[0]
   motions = @plots[own].motions(present, [trial.course_change], trial.speed_change, fan)

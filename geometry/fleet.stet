@@ -1,7 +1,5 @@
 // All the tracks of a scene, with their sketches.
 
-must only panic explicitly
-
 import vectors { vec2 }
 import cpu/simd512
 import ./sketch { Block, Grid, Interval, Sketch, intervals, marks }

@@ -3,8 +3,6 @@
 // Two steady tracks have a closed form. Any other pair is measured now and at the horizon, and then
 // sifted, first by windows and then by steps. Only the few steps that are left go to the solver.
 
-must only panic explicitly
-
 import cpu/simd512
 import ./fleet { Fleet }
 import ./floats { dot, greater, lesser, stepped }

@@ -1,8 +1,6 @@
 // Measures one motion against every hazard, for the whole look-ahead period. Unlike trials.stet, it
 // uses no 32-bit floats, so its answer doesn't rest on their error bounds.
 
-must only panic explicitly
-
 import ./solver { Approach, Approaches, Label, Solver }
 import ./track { Motion, Segment, Track }
 
@@ -16,7 +14,7 @@ pub simd fn nearest(
   horizon: F64,
   limit: F64,
 ) -> Approach {
-  require own < tracks.size
+  proved require own < tracks.size
 
   followed = Track.of_motion(tracks[own].hull, motion, horizon)
   var known = Approaches.unknown(1)

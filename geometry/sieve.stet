@@ -8,6 +8,9 @@ import ./sketch { Block, Grid, Interval, Mark, Row, Shape, Strip, intervals, mar
 // Bit k stands for interval k.
 pub type Intervals = u32 where it < 1 << intervals
 
+// How many steps make one interval of a strip.
+pub type Steps = Int where 1 <= it <= intervals
+
 const all_intervals: Intervals = (1 << intervals) - 1
 
 // Whether a strip's first and last marks are measured exactly somewhere else.
@@ -31,7 +34,7 @@ pub inline fn Gaps.measure(
   a_shape: Shape,
   b: Strip,
   b_shape: Shape,
-  steps: Int,
+  steps: Steps,
 ) {
   var x = zeros, y = zeros
   for k in 0..marks {
@@ -145,7 +148,7 @@ inline fn squared_distance(
 }
 
 // (step + swing)^2 is at most 9/8 step^2 + 9 swing^2, which needs no root.
-inline fn squared_step(step: Vec2<F32>, a: Shape, b: Shape, steps: Int) -> F32 {
+inline fn squared_step(step: Vec2<F32>, a: Shape, b: Shape, steps: Steps) -> F32 {
   swing = (a.swing + b.swing) * F32(3 * steps)
   dot(step, step).mul_add(1.125, swing * swing)
 }

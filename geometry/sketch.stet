@@ -3,8 +3,6 @@
 //
 // The look-ahead period is cut into 15 windows, and each of those into 15 steps.
 
-must only panic explicitly
-
 import vectors { Vec2, vec2 }
 import ./floats { greater, lesser, within }
 import ./track { Hull, Leg, Rates, Track, Vector }

@@ -4,8 +4,6 @@
 // gives a floor and a ceiling for the gap. While its floor is too far below the question's lowest
 // ceiling, or it may hide an earlier contact, its halves go back in the queue.
 
-must only panic explicitly
-
 import ./floats { greater, lesser }
 import ./keels { tie }
 import ./scratch { with_room }

@@ -24,7 +24,7 @@ pub data Watch {
 }
 
 // Each swath has a number that the caller chooses.
-pub type Swaths { rows: List<SwathRow>, count: Size = 0 }
+pub type Swaths { rows: List<SwathRow>, count: Size = 0 } where count <= rows.size * marks
 
 data SwathRow {
   x: Row = zeros,
@@ -35,7 +35,7 @@ data SwathRow {
   heading_y: Row = zeros,
   half_length: Row = zeros,
   padding: Row = zeros,
-  numbers: [u32; marks] = [u32(0); marks],
+  numbers: [Size; marks] = [Size(0); marks],
 }
 
 inline fn SwathRow.new(block: Block, window: Interval) -> SwathRow {
@@ -82,6 +82,8 @@ pub inline fn Watch.new(strip: Strip, shape: Shape, range: F32) -> Watch {
 
 // One watch that sees all that these do.
 pub inline fn Watch.around(watches: [Watch]) -> Watch {
+  proved require watches.size > 0
+
   var all = Watch { ..watches[watches.size / 2], along: 0.0, across: 0.0, padding: 0.0 }
   for watch in watches {
     (offset, run) = (watch.middle - all.middle, watch.half_run - all.half_run)
@@ -97,17 +99,25 @@ pub inline fn Watch.around(watches: [Watch]) -> Watch {
 
 pub fn Swaths.new(capacity: Size) -> Swaths { Swaths { rows: with_room(capacity.ceil_div(marks)) } }
 
-pub inline fn Swaths.push(edit self, number: Int, swath: Swath) {
+pub inline fn Swaths.push(edit self, number: Size, swath: Swath) {
+  claim every limit: Int {
+    if (old self).are_below(limit) and number < limit { @are_below(limit) }
+  }
+
   if @count == @rows.size * marks { @rows.push(SwathRow {}) }
   edit row = @rows[@count / marks]
   row.put(@count % marks, swath)
-  row.numbers[@count % marks] = u32(number)
+  row.numbers[@count % marks] = number
   @count += 1
 }
 
 // Adds each of a fleet's swaths that the watch may see in a window, except that of the track at
 // `own`.
 pub inline fn Swaths.add_seen(edit self, fleet: Fleet, own: Int, window: Interval, watch: Watch) {
+  claim every limit: Int {
+    if (old self).are_below(limit) and fleet.tracks.size <= limit { @are_below(limit) }
+  }
+
   for i, block in fleet.blocks {
     row = SwathRow.new(block, window)
     var seen = row.seen_by(watch)
@@ -122,14 +132,23 @@ pub inline fn Swaths.add_seen(edit self, fleet: Fleet, own: Int, window: Interva
 
 pub fn Swaths.clear(edit self) { @count = 0 }
 
+// Whether every swath's number is below the limit.
+pub spec fn Swaths.are_below(self, limit: Int) -> Bool {
+  limit > 0 and every row in @rows {
+    every number in row.numbers { number < limit }
+  }
+}
+
 // Visits the swaths that the watch may see, in order.
-pub inline fn Swaths.each_seen(self, watch: Watch, visit: fn(Int, Swath)) {
+pub inline fn Swaths.each_seen(self, watch: Watch, visit: fn(Size, Swath)) {
   for first in 0..@count by 4 * marks {
     rows = @rows[first / marks..min(first + 4 * marks, @count).ceil_div(marks)]
     var seen: u64 = 0
     for i, row in rows { seen |= row.seen_by(watch) <<% (i * marks) }
     seen &= u64.max_value() >> max(first + 4 * marks - @count, 0)
     while seen != 0 {
+      invariant seen < 1 << (rows.size * marks)
+
       at = seen.trailing_zeros()
       row = rows[at / marks]
       visit(row.numbers[at % marks], row.get(at % marks))

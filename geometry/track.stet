@@ -3,8 +3,6 @@
 // Everything in this folder is in meters, seconds and radians. x is east, y is north, and a
 // positive angle is counterclockwise. Time 0 is the start of the look-ahead period.
 
-must only panic explicitly
-
 import math { pi }
 import vectors { Vec2, vec2 }
 import ./floats { greater, lesser, rotated, stepped }

@@ -21,13 +21,15 @@ const batch = 64
 // A hazard's number is its index in the fleet. The segments' numbers follow those.
 pub type Hazards {
   fleet: read Fleet,
-  own: Int,
+  own: Size,
   segments: [Segment],
   posts: List<Post>,
   fixed: Swaths,
   // The hull's gap to something is at most this at time 0.
   gap_now: F64,
 }
+  claim @own < @fleet.tracks.size and @posts.size == @segments.size
+  claim @fixed.are_below(@fleet.tracks.size + @segments.size)
 
 // A segment's sketch.
 data Post { position: Vec2<F32>, heading: Vec2<F32>, shape: Shape }
@@ -36,7 +38,7 @@ data Post { position: Vec2<F32>, heading: Vec2<F32>, shape: Shape }
 // at most `ceiling`. `leg` is her latest, and those from `first_leg` up to `end_leg` in the
 // search's list cover the present window.
 data Runner {
-  question: Int,
+  question: Size,
   ceiling: F32,
   shape: Shape,
   leg: Leg,
@@ -45,7 +47,7 @@ data Runner {
 }
 
 // A hazard that the runner at `place` may come near in the present window, and in which steps.
-data Sighting { place: u32, hazard: u32, steps: Intervals = 0 }
+data Sighting { place: Size, hazard: Size, steps: Intervals = 0 }
 
 // `strips` and `watches` have an item for each runner, and `others` and `gaps` for each sighting.
 data Search {
@@ -64,7 +66,9 @@ data Search {
 }
 
 // Everything but the track at `own`.
-pub simd fn Hazards.new(fleet: Fleet, own: Int, segments: [Segment]) -> Hazards {
+pub simd fn Hazards.new(fleet: Fleet, own: Size, segments: [Segment]) -> Hazards {
+  proved require own < fleet.tracks.size
+
   (hull, pose) = (fleet.tracks[own].hull, fleet.tracks[own].legs[0].pose)
   var least = F64.infinity()
   for number, other in fleet.tracks {
@@ -75,6 +79,8 @@ pub simd fn Hazards.new(fleet: Fleet, own: Int, segments: [Segment]) -> Hazards 
 
   var posts = with_room<Post>(segments.size), fixed = Swaths.new(segments.size)
   for i, segment in segments {
+    invariant posts.size == i and fixed.are_below(fleet.tracks.size + segments.size)
+
     least = lesser(least, squared_range(hull, pose, segment.from))
     post = Post.new(segment, fleet.grid)
     posts.push(post)
@@ -96,7 +102,8 @@ inline fn squared_range(hull: Hull, pose: Pose, point: Vector) -> F64 {
 // The motions all start as the hull's own track does. It's fastest if they stay near each other. If
 // there are no hazards, the distances are infinite.
 pub simd fn Hazards.approaches(self, motions: [Motion]) -> Approaches {
-  require motions.size > 0
+  proved require motions.size > 0
+  claim result.size() == motions.size
 
   simd512.enable()
   (grid, hull) = (@fleet.grid, @fleet.tracks[@own].hull)
@@ -111,12 +118,20 @@ pub simd fn Hazards.approaches(self, motions: [Motion]) -> Approaches {
   }
 
   for question, motion in motions {
+    invariant search.is_for(self, motions.size)
+      and search.runners.size == question
+      and search.sightings.is_empty()
+
     shape = Shape.new(hull, motion.pose.position, motion.top_speed(), motion.top_turn_rate(), grid)
     ceiling = F32(@gap_now) + shape.error
     search.runners.push(Runner { question, ceiling, shape, leg: motion.first_leg(grid.horizon) })
   }
 
   for window in 0..intervals {
+    invariant search.is_for(self, motions.size)
+      and search.runners.size > 0
+      and search.sightings.is_empty()
+
     search.advance(motions, grid, window)
     search.look_around(self, window)
     search.runners.retain(runner => runner.ceiling >= 0.0)
@@ -128,10 +143,17 @@ pub simd fn Hazards.approaches(self, motions: [Motion]) -> Approaches {
 
 // Follows each runner through a window.
 simd fn Search.advance(edit self, motions: [Motion], grid: Grid, window: Interval) {
+  proved require every runner in @runners { runner.question < motions.size }
+  claim every runner in @runners { runner.question < motions.size }
+  claim @runners.size == old @runners.size and @has_advanced()
+
   simd512.enable()
   end = grid.time((window + 1) * intervals)
   @legs.clear()
-  for edit runner in @runners {
+  for place, edit runner in @runners {
+    invariant every other in @runners { other.question < motions.size }
+    invariant every i in 0..place { @runners[i].first_leg <= @runners[i].end_leg <= @legs.size }
+
     runner.first_leg = @legs.size
     @legs.push(runner.leg)
     motions[runner.question].follow(edit runner.leg, end, grid.horizon, leg => @legs.push(leg))
@@ -157,14 +179,19 @@ simd fn Search.advance(edit self, motions: [Motion], grid: Grid, window: Interva
 }
 
 simd fn Search.look_around(edit self, hazards: Hazards, window: Interval) {
+  proved require @can_sift(hazards) and @runners.size > 0
+  claim @is_for(hazards, old @solver.size()) and @sightings.is_empty()
+
   simd512.enable()
   all = Watch.around(@watches)
   @nearby.clear()
   @nearby.add_seen(hazards.fleet, hazards.own, window, all)
   hazards.fixed.each_seen(all, (number, swath) => @nearby.push(number, swath))
   for place in 0..@watches.size {
+    invariant @can_sift(hazards) and @solver.size() == old @solver.size()
+
     @nearby.each_seen(@watches[place], (number, _) => {
-      @sightings.push(Sighting { place: u32(place), hazard: u32(number) })
+      @sightings.push(Sighting { place, hazard: number })
     })
 
     if @sightings.size >= batch { @sift(hazards, window) }
@@ -175,6 +202,9 @@ simd fn Search.look_around(edit self, hazards: Hazards, window: Interval) {
 
 // Lowers the runners' ceilings by what they've sighted, and gives the solver the suspect steps.
 simd fn Search.sift(edit self, hazards: Hazards, window: Interval) {
+  proved require @can_sift(hazards)
+  claim @can_sift(hazards) and @solver.size() == old @solver.size() and @sightings.is_empty()
+
   simd512.enable()
   @others.grow_to(@sightings.size, Strip {})
   @gaps.grow_to(@sightings.size, Gaps {})
@@ -192,6 +222,11 @@ simd fn Search.sift(edit self, hazards: Hazards, window: Interval) {
 
   var count: Size = 0
   for i, Sighting { place, hazard, .. } in @sightings {
+    invariant count <= i
+    invariant every k in 0..count {
+      @suspects[k].place < @runners.size and @suspects[k].hazard < hazards.count()
+    }
+
     runner = @runners[place]
     known = sieve.Known { start: window > 0, end: false }
     steps = @gaps[i].suspects(runner.shape, hazards.shape(hazard), runner.ceiling, known)
@@ -210,11 +245,15 @@ simd fn Search.sift(edit self, hazards: Hazards, window: Interval) {
   @sightings.clear()
 }
 
-inline fn Hazards.shape(self, number: Int) -> Shape {
+inline fn Hazards.shape(self, number: Size) -> Shape {
+  proved require number < @count()
+
   @fleet.sketches.get(number)?.shape else @posts[number - @fleet.tracks.size].shape
 }
 
-inline fn Hazards.strip(self, number: Int, window: Interval) -> Strip {
+inline fn Hazards.strip(self, number: Size, window: Interval) -> Strip {
+  proved require number < @count()
+
   if @fleet.sketches.get(number) is some(vessel) { return vessel.window(window) }
   Post { position, heading, .. } = @posts[number - @fleet.tracks.size]
   Strip {
@@ -225,7 +264,7 @@ inline fn Hazards.strip(self, number: Int, window: Interval) -> Strip {
   }
 }
 
-inline fn Hazards.with_path(self, number: Int, window: Interval, use: fn(Path)) {
+inline fn Hazards.with_path(self, number: Size, window: Interval, use: fn(Path)) {
   if number < @fleet.tracks.size { return use(@fleet.path(number, window)) }
   @segments[number - @fleet.tracks.size].with_path(@fleet.grid.horizon, use)
 }
@@ -247,4 +286,27 @@ inline fn Post.swath(self) -> Swath {
     half_length: @shape.half_length,
     padding: @shape.error,
   }
+}
+
+// The claims above are written in these terms.
+
+spec fn Hazards.count(self) -> Int { @fleet.tracks.size + @segments.size }
+
+spec fn Search.is_for(self, hazards: Hazards, trial_count: Int) -> Bool {
+  @solver.size() == trial_count
+    and @nearby.are_below(hazards.count())
+    and every runner in @runners { runner.question < trial_count }
+}
+
+// Each runner has her legs, strip and watch for the present window.
+spec fn Search.has_advanced(self) -> Bool {
+  @rough_legs.size == @legs.size
+    and @watches.size == @runners.size <= @strips.size
+    and every runner in @runners { runner.first_leg <= runner.end_leg <= @legs.size }
+}
+
+spec fn Search.can_sift(self, hazards: Hazards) -> Bool {
+  @is_for(hazards, @solver.size())
+    and @has_advanced()
+    and every seen in @sightings { seen.place < @runners.size and seen.hazard < hazards.count() }
 }

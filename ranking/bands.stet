@@ -1,7 +1,5 @@
 // Orders distances by their bits: first into bands, and then within one.
 
-must only panic explicitly
-
 import cpu/simd512
 import sorted/numbers
 

@@ -1,7 +1,5 @@
 // The passes of a few tracks with all those before them, packed and split into bands.
 
-must only panic explicitly
-
 import cpu/simd512
 import ../geometry/scratch { with_room }
 import ./bands { Band, band_count }

@@ -5,8 +5,6 @@
 // Threads write into lists that the caller made, and return none of their own. Memory that one
 // thread allocates and another frees is slow to be used again, and tripled a replay's peak.
 
-must only panic explicitly
-
 import ../geometry/scratch { with_room }
 import ./bands { Band, band_count, band_of }
 import ./batches { Batch, Pass, TrackCount, cover, pairs_among }
@@ -20,24 +18,12 @@ pub type Ranking {
 }
   claim cover(@batches, @track_count) and are_filled(@batches, @least)
 
-// `search(first, end)` returns the distances of a batch's pairs and their times in seconds, by the
-// later track and then the earlier.
-pub inline fn Ranking.new(
-  track_count: TrackCount,
-  least: F64,
-  search: pure fn(Size, Size) -> (List<F64>, List<F64>),
-) -> Ranking {
+// The batches are those of `batches.plan`, once they've been filled.
+pub fn Ranking.new(track_count: TrackCount, least: F64, take filled: List<Batch>) -> Ranking {
+  proved require cover(filled, track_count) and are_filled(filled, least)
   claim result.track_count == track_count and identical(result.least, least)
 
-  var planned = batches.plan(track_count)
-  planned.parallel_each((at, edit batch) => {
-    invariant cover(planned, track_count) and every i in 0..at { planned[i].is_filled(least) }
-
-    (distances, times) = search(batch.first, batch.end)
-    batch.fill(distances, times, least)
-  })
-
-  Ranking { track_count, least, batches: planned }
+  Ranking { track_count, least, batches: filled }
 }
 
 pub fn Ranking.batch_count(self) -> Size { @batches.size }
@@ -179,7 +165,7 @@ spec fn below(from: [Batch], band: Int) -> Int {
   from.sum(batch => Int(batch.starts.get(band) else 0))
 }
 
-spec fn are_filled(from: [Batch], least: F64) -> Bool {
+pub spec fn are_filled(from: [Batch], least: F64) -> Bool {
   every batch in from { batch.is_filled(least) }
 }
 

@@ -4,11 +4,17 @@ import random
 const least_ranked = 3.0
 
 fn ranked(count: Size, passes: [Pass]) -> List<Pass> {
-  found = Ranking.new(count, least_ranked, (first, end) => {
-    own = passes.filter(pass => first <= pass.later < end)
-    (own.map(pass => pass.distance), own.map(pass => pass.time.float_seconds()))
-  })
+  var planned = batches.plan(count)
+  for edit batch in planned {
+    own = passes.filter(pass => batch.first <= pass.later < batch.end)
+    batch.fill(
+      own.map(pass => pass.distance),
+      own.map(pass => pass.time.float_seconds()),
+      least_ranked,
+    )
+  }
 
+  found = Ranking.new(count, least_ranked, planned)
   var listed = List<Pass>()
   for part, end in found.ends()[1..] {
     own = found.passes(part)
