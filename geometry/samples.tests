@@ -38,6 +38,12 @@ pub fn random_track(edit rng: Rng, spread: F64, horizon: F64) -> Track {
   Track.of_motion(hull, random_motion(edit rng, spread, horizon), horizon)
 }
 
+pub fn random_segment(edit rng: Rng, spread: F64) -> Segment {
+  from = vec2(between(edit rng, -spread, spread), between(edit rng, -spread, spread))
+  size = [0.0, 30.0, 2000.0][rng.below(3)]
+  Segment { from, to: from + vec2(between(edit rng, -size, size), between(edit rng, -size, size)) }
+}
+
 pub fn fixed(from: Vector, to: Vector, horizon: F64) -> Track {
   (hull, pose) = Segment { from, to }.at_rest()
   Track { hull, legs: [Leg { start: 0.0, end: horizon, pose, speed: 0.0 }] }

@@ -1,5 +1,5 @@
 import random
-import ./samples { between, expect_alike, horizons, random_motion, random_track, spreads, unsifted }
+import ./samples { expect_alike, horizons, random_motion, random_track, spreads, unsifted }
 import ./track { Track }
 
 test "ruling hazards out loses no trial's closest approach" (seed: u32) {
@@ -7,15 +7,7 @@ test "ruling hazards out loses no trial's closest approach" (seed: u32) {
   var rng = random.new(seed)
   (horizon, spread) = (horizons[rng.below(horizons.size)], 3.0 * spreads[rng.below(spreads.size)])
   tracks = List.filled_by(rng.between(2, 20), _ => random_track(edit rng, spread, horizon))
-  segments = List.filled_by(rng.below(80), _ => {
-    from = vec2(between(edit rng, -spread, spread), between(edit rng, -spread, spread))
-    size = [0.0, 30.0, 2000.0][rng.below(3)]
-    Segment {
-      from,
-      to: from + vec2(between(edit rng, -size, size), between(edit rng, -size, size)),
-    }
-  })
-
+  segments = List.filled_by(rng.below(80), _ => samples.random_segment(edit rng, spread))
   (hull, pose) = (tracks[0].hull, tracks[0].legs[0].pose)
   motions = List.filled_by(5, _ => Motion { ..random_motion(edit rng, spread, horizon), pose })
   numbered = tracks + segments.map(segment => samples.fixed(segment.from, segment.to, horizon))
