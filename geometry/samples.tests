@@ -2,7 +2,9 @@
 
 import random { Rng }
 import vectors { vec2 }
+import ./fleet { Fleet }
 import ./helm { Order }
+import ./keels { Keel }
 import ./solver { Approach, Approaches, Label, Solver }
 import ./track { Hull, Leg, Motion, Pose, Ramp, Segment, Track, Vector }
 
@@ -68,3 +70,42 @@ pub fn expect_alike(found: Approach, expected: Approach) {
     expect (found.time - expected.time).abs() <= 0.1
   }
 }
+
+// The first `count` tracks are near each other. In half of the fleets, others that are far away
+// draw the grid's origin to them, which makes 32-bit floats coarse.
+pub fn random_fleet(edit rng: Rng, count: Size) -> Fleet {
+  (horizon, spread) = (horizons[rng.below(horizons.size)], spreads[rng.below(spreads.size)])
+  tracks = List.filled_by(count, _ => random_track(edit rng, spread, horizon))
+  far = vec2(between(edit rng, -1e8, 1e8), between(edit rng, -1e8, 1e8))
+  others = List.filled(if rng.chance(0.5) { 0 } else { 2 * count }, fixed(far, far, horizon))
+  Fleet.new(tracks + others, horizon)
+}
+
+// Two tracks' closest approach in some steps, from the one at `first` on.
+pub fn least_gap(fleet: Fleet, a: Int, b: Int, first: Int, steps: Int) -> Approach {
+  var search = Solver.new(Approaches.unknown(1))
+  (start, end) = (fleet.grid.time(first), fleet.grid.time(first + steps))
+  search.add(
+    Label { question: 0, other: b },
+    fleet.tracks[a].path(),
+    fleet.tracks[b].path(),
+    start,
+    end,
+  )
+  search.finish().get(0)
+}
+
+pub fn gap_at(fleet: Fleet, a: Int, b: Int, time: F64) -> F64 {
+  (own, other) = (fleet.tracks[a], fleet.tracks[b])
+  ((position, keel), (other_position, other_keel)) = (keel_at(own, time), keel_at(other, time))
+  keels.between(position - other_position, keel, other_keel).length()
+    - own.hull.radius
+    - other.hull.radius
+}
+
+fn keel_at(path: Track, time: F64) -> (Vector, Keel<F64>) {
+  pose = path.legs[path.legs.count(leg => leg.start <= time) - 1].pose_at(time)
+  (pose.position, Keel { heading: pose.heading, half_length: path.hull.half_length })
+}
+
+pub fn just_above(gap: F64) -> F32 { F32(gap * (1.0 + 2e-7) + 1e-5) }
