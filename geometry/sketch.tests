@@ -34,3 +34,17 @@ test "a keel's ends stay as near to their chords as a sketch says" (seed: u32) {
     expect_holds_keel(sketch.window(window), sketch.shape, path, grid, window * intervals, 1)
   }
 }
+
+test "so do they after a turn that's too brief for a 32-bit time" {
+  grid = Grid { origin: vec2(0.0, 0.0), horizon: 604_800.0 }
+  start = 570_000.0 + 1234.5 * F64(each(0..20))
+  motion = track.Motion {
+    pose: track.Pose { position: grid.origin, heading: vec2(1.0, 0.0) },
+    speed: 10.0,
+    swings: [track.Ramp { start, end: start + 0.01, rate: 1.0 }],
+  }
+
+  path = Track.of_motion(Hull { half_length: 0.01, radius: 1.0 }, motion, grid.horizon)
+  (sketch, last) = (Sketch.new(path, grid), intervals - 1)
+  expect_holds_keel(sketch.window(last), sketch.shape, path, grid, last * intervals, 1)
+}
