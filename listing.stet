@@ -16,7 +16,6 @@ fn list_all(
   claim are_parts(listed, ranked, ends, ranked.part_count(), targets)
 
   // A few vessels' list isn't worth waking a thread for.
-  proof ends_rise(ranked, ends)
   if ranked.batch_count() <= 1 {
     for part in 0..ends.size - 1 {
       invariant are_parts(listed, ranked, ends, part, targets)
@@ -161,6 +160,8 @@ spec fn Encounter.is_from(self, ranked: Ranking, part: Int, targets: [Target]) -
 
 // They're different pairs, and if both keep the margin then this one isn't the further.
 spec fn Encounter.may_precede(self, next: Encounter) -> Bool {
+  opaque
+
   (@first.id != next.first.id or @second.id != next.second.id)
     and (@margin_lost_in is not none
       or (next.margin_lost_in is none and @distance <= next.distance))

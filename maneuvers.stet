@@ -124,18 +124,24 @@ fn Scene.trial(
 
 // The course changes and the speed changes to try, for a ship that's making `knots`.
 fn Fan.axes(self, knots: F64) -> (List<F64>, List<F64>) {
-  claim if succeeds and knots >= 0.0 { @has_axes(result.0, result.1, knots) }
+  proved require knots >= 0.0
+  claim if succeeds { @has_axes(result.0, result.1, knots) }
 
   @validate()
   (axis(@course_changes), axis(@speed_changes.map(change => max(change, -knots))))
 }
 
 fn axis(changes: [F64]) -> List<F64> {
-  claim if changes.all(change => not change.is_nan()) { is_axis(result, changes) }
+  proved require every change in changes { not change.is_nan() }
+  claim is_axis(result, changes)
 
   var axis = changes.filter(change => change != 0.0)
   axis.push(0.0)
+  prove every change in changes { axis.has(change) }
+  prove every change in axis { change == 0.0 or changes.has(change) }
   axis.sort()
+  prove axis.has(0.0) and every change in changes { axis.has(change) }
+  prove every change in axis { change == 0.0 or changes.has(change) }
   axis.dedup()
   axis
 }

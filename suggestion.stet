@@ -15,14 +15,25 @@ pub fn Chart.suggestion(self) -> Suggestion {
     :none_clear(ids) => ids == @stale_ids and every trial in @trials { not trial.is_clear }
   }
 
+  // It's the trial that `Scene.chart` has confirmed.
+  claim if result is :clear(best) | :clear_but_stale(best, _) {
+    smallest_clear(@trials) is some(confirmed) and identical(best, confirmed)
+  }
+
   best = smallest_clear(@trials) else return :none_clear(@stale_ids)
   if @stale_ids.is_empty() { :clear(best) } else { :clear_but_stale(best, @stale_ids) }
 }
 
 spec fn is_smallest_clear(best: Trial, trials: [Trial]) -> Bool {
-  best.is_clear and (any trial in trials { identical(trial, best) }) and every trial in trials {
-    not (trial.is_clear and trial.change_size < best.change_size)
-  }
+  best.is_clear
+    and (any trial in trials { identical(trial, best) })
+    and every trial in trials { not (trial.is_clear and comes_before(trial, best)) }
+}
+
+spec fn comes_before(a: Trial, b: Trial) -> Bool {
+  wins_tie = a.course_change > b.course_change
+    or (a.course_change == b.course_change and a.speed_change < b.speed_change)
+  a.change_size < b.change_size or (a.change_size == b.change_size and wins_tie)
 }
 
 // Searches again for the trial that would be suggested. If that search finds her nearer to

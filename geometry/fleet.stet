@@ -2,7 +2,8 @@
 
 import vectors { vec2 }
 import cpu/simd512
-import ./sketch { Block, Grid, Interval, Sketch, intervals, marks }
+import ./scratch { with_room }
+import ./sketch { Block, Grid, Interval, Sketch, marks }
 import ./track { Path, Track, Vector }
 
 pub type Fleet {
@@ -11,16 +12,20 @@ pub type Fleet {
   pub readonly sketches: List<Sketch>,
   pub readonly blocks: List<Block>,
 } where sketches.size == tracks.size, tracks.size <= blocks.size * marks
-  claim every i, drawn in @sketches {
-    every n in 0..intervals { drawn.first_legs[n] < @tracks[i].legs.size }
-  }
+  claim every i, drawn in @sketches { drawn.is_of(@tracks[i]) }
 
 pub simd fn Fleet.new(take tracks: List<Track>, horizon: F64) -> Fleet {
   claim result.tracks.size == old tracks.size
 
   simd512.enable()
   grid = Grid { origin: middle(tracks), horizon }
-  sketches = tracks.map(track => Sketch.new(track, grid))
+  var sketches = with_room<Sketch>(tracks.size)
+  for at, track in tracks {
+    invariant sketches.size == at and every i, drawn in sketches { drawn.is_of(tracks[i]) }
+
+    sketches.push(Sketch.new(track, grid))
+  }
+
   var blocks = List.filled(tracks.size.ceil_div(marks), Block {})
   for i, drawn in sketches { blocks[i / marks].put(i % marks, drawn) }
   Fleet { grid, tracks, sketches, blocks }

@@ -121,7 +121,7 @@ pub inline fn RoughLeg.new(hull: Hull, leg: Leg, last_rate: F64, grid: Grid) -> 
 }
 
 pub inline fn Sketch.new(path: Track, grid: Grid) -> Sketch {
-  claim every n in 0..intervals { result.first_legs[n] < path.legs.size }
+  claim result.is_of(path)
 
   var speed = 0.0, turn_rate = 0.0, last_rate = path.legs[0].turn_rate
   legs = path.legs.map(leg => {
@@ -142,6 +142,11 @@ pub inline fn Sketch.new(path: Track, grid: Grid) -> Sketch {
 
   shape = Shape.new(path.hull, path.legs[0].pose.position, speed, turn_rate, grid)
   Sketch { shape, is_steady: path.is_steady(), legs, first_legs }
+}
+
+// Each window starts in one of the track's legs.
+pub spec fn Sketch.is_of(self, path: Track) -> Bool {
+  every first in @first_legs { first < path.legs.size }
 }
 
 // The strip that has a mark for each window.

@@ -204,6 +204,8 @@ pub spec fn cover(batches: [Batch], end: Int) -> Bool {
 
 // The batch has each of its pairs once, in the band for its distance.
 pub spec fn Batch.is_filled(self, least: F64) -> Bool {
+  opaque
+
   @has_starts()
     and @codes.size == pairs_among(@end) - pairs_among(@first)
     and are_pairs(@codes, @codes.size, @first, @end)
