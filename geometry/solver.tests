@@ -86,3 +86,9 @@ test "a near miss is measured even where a contact couldn't be ruled out at firs
     approach(ship(0.0, 0.0, 5.0, 0.01), [post(range * angle.sin(), 500.0 - range * angle.cos())])
   expect gap - tolerance <= found.distance <= gap + tie
 }
+
+test "the search ends for a ship that all but touches a post throughout her turn" {
+  gap = each(0.0, 1e-6, 3e-6, 5e-6, 1e-5)
+  found = approach(ship(0.0, 0.0, (10.0 + gap) * 0.01, 0.01), [post(0.0, 10.0 + gap)])
+  expect 0.0 <= found.distance <= gap and (found.distance > 0.0 or gap < touching)
+}
