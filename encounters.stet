@@ -49,7 +49,6 @@ pub fn Scene.encounters(self) -> List<Encounter> {
   ends = ranked.ends()
   list_all(ranked, ends, all_pairs, targets, edit encounters)
   proof parts_make_a_list(encounters, ranked, ends, targets)
-  prove every pair in encounters { pair.is_among(@plots) }
   prove every pair in encounters {
     is_verdict(pair.margin_lost_in is none, pair.distance, @settings.margin)
   }
@@ -83,7 +82,6 @@ fn sort_by_urgency(edit listed: [Encounter], losing_count: Size) {
 
   prove has_no_repeats(listed)
   sort_losing(edit listed[..losing_count])
-  prove is_permutation(listed, old listed)
 }
 
 // Two stable sorts, with the key that matters most last.

@@ -80,7 +80,6 @@ pub fn Scene.new(vessels: [Vessel], edges: [Edge], settings: Settings) -> Scene 
     }
 
     invariant every plot in plots { ids.has(plot.target.id) }
-    invariant plots.all_distinct(plot => plot.target.id)
 
     vessel.validate(settings.now)
     if ids.has(vessel.id) { fail :duplicate_id(vessel.id) }

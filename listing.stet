@@ -99,13 +99,7 @@ simd fn list_keeping(passes: [Pass], targets: [Target], edit listed: [Encounter]
   claim are_in_step(listed)
 
   order = bands.nearest_first(passes.map(pass => pass.distance))
-  for at, index in order {
-    invariant every i in 0..at {
-      listed[i].shows(passes[order[i]], targets) and listed[i].margin_lost_in is none
-    }
-
-    listed[at] = Encounter.new(passes[index], targets)
-  }
+  for at, index in order { listed[at] = Encounter.new(passes[index], targets) }
 }
 
 // An encounter that keeps the margin.

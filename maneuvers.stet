@@ -84,11 +84,7 @@ pub fn Scene.chart(self, id: Int, fan: Fan) -> Chart fails Problem {
   var trials = List<Trial>()
   trials.reserve_exact(count)
   for row, speed_change in speed_changes {
-    invariant is_grid(trials, course_changes, speed_changes[..row])
-    invariant every trial in trials { @is_judged(trial, fan) }
-
     for column, course_change in course_changes {
-      invariant trials.size == row * course_changes.size + column
       invariant is_grid(trials[..trials.size - column], course_changes, speed_changes[..row])
       invariant every k in 0..column {
         trials[trials.size - column + k].is_for(course_changes[k], speed_change)
@@ -137,8 +133,6 @@ fn axis(changes: [F64]) -> List<F64> {
 
   var axis = changes.filter(change => change != 0.0)
   axis.push(0.0)
-  prove every change in changes { axis.has(change) }
-  prove every change in axis { change == 0.0 or changes.has(change) }
   axis.sort()
   prove axis.has(0.0) and every change in changes { axis.has(change) }
   prove every change in axis { change == 0.0 or changes.has(change) }

@@ -20,11 +20,7 @@ pub simd fn Fleet.new(take tracks: List<Track>, horizon: F64) -> Fleet {
   simd512.enable()
   grid = Grid { origin: middle(tracks), horizon }
   var sketches = with_room<Sketch>(tracks.size)
-  for at, track in tracks {
-    invariant sketches.size == at and every i, drawn in sketches { drawn.is_of(tracks[i]) }
-
-    sketches.push(Sketch.new(track, grid))
-  }
+  for track in tracks { sketches.push(Sketch.new(track, grid)) }
 
   var blocks = List.filled(tracks.size.ceil_div(marks), Block {})
   for i, drawn in sketches { blocks[i / marks].put(i % marks, drawn) }

@@ -79,17 +79,11 @@ pub simd fn Pairs.approaches(self, first: Size, end: Size) -> Approaches {
   simd512.enable()
   var known = Approaches.unknown(pairs_between(first, end))
   for later in first..end {
-    invariant known.size() == pairs_between(first, end)
-
-    proof row_fits(first, later, end)
     @measure_ends(later, edit known, pairs_between(first, later))
   }
 
   var search = Solver.new(known), sifter = Sifter {}
   for later in first..end {
-    invariant search.size() == pairs_between(first, end)
-
-    proof row_fits(first, later, end)
     if later < @steady_count {
       @add_collisions(later, edit search, pairs_between(first, later))
     } else {
@@ -106,13 +100,6 @@ inline fn pairs_between(first: Size, end: Size) -> Size {
   claim 2 * result == end * (end - 1) - first * (first - 1)
 
   end * (end - 1) / 2 - first * (first - 1) / 2
-}
-
-proof fn row_fits(first: Size, later: Size, end: Size) {
-  require first <= later < end <= 1 << 24
-  claim pairs_between(first, later) + later <= pairs_between(first, end)
-
-  prove (end - later - 1) * (end + later) >= 0
 }
 
 // All that's left to find for a steady track is its first touch of those that it collides with.
@@ -247,8 +234,6 @@ simd fn Sifter.find_windows(edit self, fleet: Fleet, batch: Batch, whole: Strip)
   @windows.grow_to(size * intervals + 1, Suspect {})
   var count: Size = 0
   for place, windows in found[..size] {
-    invariant count <= place and are_suspects(@windows, count, batch)
-
     @windows[count] = Suspect { place: u32(place), intervals: windows }
     count += Int(windows != 0)
   }

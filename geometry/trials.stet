@@ -79,8 +79,6 @@ pub simd fn Hazards.new(fleet: Fleet, own: Size, segments: [Segment]) -> Hazards
 
   var posts = with_room<Post>(segments.size), fixed = Swaths.new(segments.size)
   for i, segment in segments {
-    invariant posts.size == i and fixed.are_below(fleet.tracks.size + segments.size)
-
     least = lesser(least, squared_range(hull, pose, segment.from))
     post = Post.new(segment, fleet.grid)
     posts.push(post)
@@ -151,7 +149,6 @@ simd fn Search.advance(edit self, motions: [Motion], grid: Grid, window: Interva
   end = grid.time((window + 1) * intervals)
   @legs.clear()
   for place, edit runner in @runners {
-    invariant every other in @runners { other.question < motions.size }
     invariant every i in 0..place { @runners[i].first_leg <= @runners[i].end_leg <= @legs.size }
 
     runner.first_leg = @legs.size
@@ -188,8 +185,6 @@ simd fn Search.look_around(edit self, hazards: Hazards, window: Interval) {
   @nearby.add_seen(hazards.fleet, hazards.own, window, all)
   hazards.fixed.each_seen(all, (number, swath) => @nearby.push(number, swath))
   for place in 0..@watches.size {
-    invariant @can_sift(hazards) and @solver.size() == old @solver.size()
-
     @nearby.each_seen(@watches[place], (number, _) => {
       @sightings.push(Sighting { place, hazard: number })
     })

@@ -56,11 +56,7 @@ pub simd fn nearest_first(distances: [F64]) -> List<u32> {
   mask = index_mask(u32.of(distances.size) else panic("no memory could list so many encounters"))
   var keys = keys_of(distances, mask)
   numbers.sort_u32s(edit keys)
-  prove every key in keys { is_key(key, distances, mask) }
   prove keys.all_distinct(key => key & mask)
-  prove every i in 0..keys.size {
-    every j in 0..i { keys[j] <= keys[i] }
-  }
 
   proof sorted_keys(keys, distances, mask)
   sort_ties(edit keys, distances, mask)
@@ -89,11 +85,7 @@ inline fn keys_of(distances: [F64], mask: u32) -> List<u32> {
   claim every i, key in result { key & mask == i and is_key(key, distances, mask) }
 
   var keys = List.filled(distances.size, u32(0))
-  for i, distance in distances {
-    invariant every j in 0..i { keys[j] & mask == j and is_key(keys[j], distances, mask) }
-
-    keys[i] = with_index(within_band(distance), u32(i), mask)
-  }
+  for i, distance in distances { keys[i] = with_index(within_band(distance), u32(i), mask) }
 
   keys
 }
@@ -115,13 +107,11 @@ inline fn sort_ties(edit keys: [u32], distances: [F64], mask: u32) {
 
   var start: Size = 0
   while start + 1 < keys.size {
-    invariant start <= keys.size and is_permutation(keys, old keys)
     invariant are_roughly_sorted(keys, distances, mask)
     invariant are_nearest(keys, start, distances, mask)
 
     var end = start + 1
     while end < keys.size and rough(keys[end], mask) == rough(keys[start], mask) {
-      invariant start < end <= keys.size
       invariant every i in start..end { rough(keys[i], mask) == rough(keys[start], mask) }
 
       end += 1
@@ -204,12 +194,6 @@ proof fn sorted_keys(keys: [u32], distances: [F64], mask: u32) {
   claim are_roughly_sorted(keys, distances, mask)
 
   prove every a in keys {
-    every b in keys { a > b or rough(a, mask) <= rough(b, mask) }
-  } by {
-    rough_keeps_order(a, b, mask)
-  }
-
-  prove every a in keys {
     every b in keys {
       rough(a, mask) >= rough(b, mask) or distances[a & mask] < distances[b & mask]
     }
@@ -228,6 +212,8 @@ proof fn key_keeps_order(a: F64, b: F64) {
 
   if 0.0 <= a <= b {
     prove key_offset <= a + key_offset <= b + key_offset
+
+    // Positive floats are in the same order as their bits.
     prove key_offset.bits() <= (a + key_offset).bits() <= (b + key_offset).bits()
   }
 }

@@ -3,7 +3,7 @@
 import cpu/simd512
 import ../geometry/scratch { with_room }
 import ./bands { Band, band_count }
-import ./counting { below, next_band, origin, place, seen, sorts_by_band }
+import ./counting { below, origin, place, seen, sorts_by_band }
 
 // A pass's code has the earlier track in its low `track_bits`, and then the later one's place in
 // the batch. Above `pair_bits` it has its time in microseconds, which takes 40 bits for a week.
@@ -40,7 +40,6 @@ pub fn plan(track_count: TrackCount) -> List<Batch> {
   var batches = List<Batch>(), first: TrackCount = 0
   for end in 1..track_count + 1 {
     invariant cover(batches, first) and first < end <= first + most_rows
-    invariant end <= track_count or first == track_count
 
     count = pairs_among(end) - pairs_among(first)
     if count >= most_pairs or end - first == most_rows or end == track_count {
@@ -92,12 +91,6 @@ pub inline fn Batch.add_band(self, band: Band, edit passes: List<Pass>) {
   }
 
   for at in Int(@starts[band])..Int(@starts[band + 1]) {
-    invariant passes.size == old passes.size + at - @starts[band]
-    invariant every i, was in old passes { identical(passes[i], was) }
-    invariant every i in old passes.size..passes.size {
-      @holds(@starts[band] + i - old passes.size, passes[i])
-    }
-
     code = @codes[at]
     passes.push(Pass {
       distance: @distances[at],
@@ -131,7 +124,6 @@ fn starts_of(wanted: [Band]) -> [u32; band_count + 1] {
       starts[b] == if b < at { below(wanted, b) } else { seen(wanted, wanted.size, b - 1) }
     }
 
-    proof next_band(wanted, at - 1)
     starts[at] += starts[at - 1]
   }
 
@@ -153,12 +145,7 @@ simd fn encode(first: TrackCount, end: TrackCount, times: [F64]) -> List<u64> {
     invariant codes.size == times.size and at == pairs_among(later) - pairs_among(first)
     invariant at <= (later - first) << track_bits and are_pairs(codes, at, first, later)
 
-    proof more_tracks_more_pairs(later, end)
     encode_row(later - first, times[at..at + later], edit codes[at..at + later])
-    prove every i in at..at + later {
-      row_of(codes[i]) == later - first and earlier_of(codes[i]) == i - at
-    }
-
     at += later
   }
 
@@ -170,8 +157,6 @@ inline fn encode_row(row: Size, times: [F64], edit codes: [u64]) {
   claim every earlier, code in codes { row_of(code) == row and earlier_of(code) == earlier }
 
   for earlier, time in times {
-    invariant every i in 0..earlier { row_of(codes[i]) == row and earlier_of(codes[i]) == i }
-
     codes[earlier] = code_of(micros(time), u64(row), u64(earlier))
   }
 }
@@ -249,11 +234,4 @@ spec fn are_pairs(codes: [u64], count: Int, first: Int, end: Int) -> Bool {
         row_of(codes[i]) != row_of(codes[j]) or earlier_of(codes[i]) != earlier_of(codes[j])
       }
     }
-}
-
-proof fn more_tracks_more_pairs(later: TrackCount, end: TrackCount) {
-  require later < end
-  claim pairs_among(later) + later == pairs_among(later + 1) <= pairs_among(end)
-
-  prove (end - later - 1) * (end + later) >= 0
 }

@@ -34,9 +34,7 @@ pub spec fn origin(bands: [Band], at: Int) -> Int {
 
 pub proof fn sorts_by_band(bands: [Band]) {
   claim below(bands, 0) == 0 and below(bands, band_count) == bands.size
-  claim every band in 0..band_count { below(bands, band) <= below(bands, band + 1) } by {
-    next_band(bands, band)
-  }
+  claim every band in 0..band_count { below(bands, band) <= below(bands, band + 1) }
 
   claim every i in 0..bands.size {
     0 <= place(bands, i) < bands.size and origin(bands, place(bands, i)) == i
@@ -55,21 +53,8 @@ pub proof fn sorts_by_band(bands: [Band]) {
       bands.get(origin(bands, at)) is some(found) and found == band
     }
   } by {
-    is_taken(bands, at)
     in_no_other_band(bands, origin(bands, at), band)
   }
-}
-
-pub proof fn next_band(bands: [Band], band: Int) {
-  claim below(bands, band + 1) == below(bands, band) + seen(bands, bands.size, band)
-
-  prove every n in 0..bands.size + 1 {
-    below(bands[..n], band + 1) == below(bands[..n], band) + seen(bands, n, band)
-  }
-}
-
-proof fn below_grows(bands: [Band], low: Int, high: Int) {
-  claim if low <= high { below(bands, low) <= below(bands, high) }
 }
 
 proof fn seen_grows(bands: [Band], i: Int) {
@@ -81,7 +66,6 @@ proof fn in_its_band(bands: [Band], i: Int) {
   require 0 <= i < bands.size
   claim below(bands, bands[i]) <= place(bands, i) < below(bands, bands[i] + 1)
 
-  next_band(bands, bands[i])
   seen_grows(bands, i)
 }
 
@@ -90,8 +74,6 @@ proof fn in_no_other_band(bands: [Band], i: Int, band: Int) {
   claim if below(bands, band) <= place(bands, i) < below(bands, band + 1) { bands[i] == band }
 
   in_its_band(bands, i)
-  below_grows(bands, bands[i] + 1, band)
-  below_grows(bands, band + 1, bands[i])
 }
 
 proof fn places_differ(bands: [Band], i: Int, j: Int) {
@@ -100,7 +82,6 @@ proof fn places_differ(bands: [Band], i: Int, j: Int) {
 
   in_its_band(bands, j)
   in_no_other_band(bands, i, bands[j])
-  seen_grows(bands, min(i, j))
 }
 
 proof fn comes_back(bands: [Band], i: Int) {

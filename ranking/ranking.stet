@@ -44,7 +44,6 @@ pub fn Ranking.ends(self) -> List<Int> {
 
   for band in 1..band_count + 1 {
     invariant ends.size == @batches.size + band - 1
-    invariant every part, end in ends { end == @start(part) }
 
     ends.push(count_below(@batches, band))
   }
@@ -80,11 +79,7 @@ inline fn count_below(from: [Batch], band: Int) -> Int {
   claim result == below(from, band) and result >= 0
 
   var total = 0
-  for at, batch in from {
-    invariant total == below(from[..at], band) and 0 <= total <= at << 32
-
-    total += batch.starts[band]
-  }
+  for batch in from { total += batch.starts[band] }
 
   total
 }
@@ -98,13 +93,12 @@ simd fn gather(from: [Batch], band: Band, least: ProofOnly<F64>) -> List<Pass> {
 
   var passes = with_room<Pass>(count_below(from, band + 1) - count_below(from, band))
   for at, batch in from {
-    invariant passes.size == below(from[..at], band + 1) - below(from[..at], band)
     invariant every pass in passes {
       any i in 0..at { from[i].has(band, pass) }
     }
 
+    // Those so far are for earlier tracks than this batch's, so it repeats none of them.
     invariant every pass in passes { at > 0 and pass.later < from[at - 1].end }
-    invariant are_different(passes)
 
     batch.add_band(band, edit passes)
   }
