@@ -13,6 +13,7 @@ SPEC.md leaves these open. Each has the answer that the package gives today.
 3. Each pair of vessels is listed once, with the most urgent first.
 4. A stale position is always flagged.
 5. Distances match a plain version's within the tolerance, and never promise more room than there is.
+6. The time of a first touch, or of losing the margin, may be up to 0.1 s early, and is never late.
 
 ## Other rules
 - A hull is everything within half a beam of a keel as long as the vessel. That covers a square bow's corners, and so reaches half a beam past the bow and the stern.
@@ -22,7 +23,8 @@ SPEC.md leaves these open. Each has the answer that the package gives today.
 - A margin has to be kept by a millimeter. So in a turn or a change of speed, a pass up to about 5 cm outside the margin may count as losing it.
 - A ship that's already inside the margin has no clear trial, even if she's drawing away.
 - An edge has no inside or outside. It's kept clear of from either side.
-- The time of a first touch, or of losing the margin, may be up to 0.1 s early, and is never late. Any other time of closest approach is one at which the gap is within the tolerance of its least. For steady vessels, it's the earliest at which it's least.
+- For hulls that don't touch, the time of closest approach is one at which the gap is within the tolerance of its least. For steady vessels, it's the earliest at which it's least.
 - Hulls that miss by under 0.01 mm may count as touching, since rounding could hide an overlap there.
 - If a trial comes as near to two things, within the tolerance, or hits them within 0.1 s of each other, it may name either.
 - A report from after `now` is refused, as are a repeated id, an edge with no points, a look-ahead of 0 or of over a week, and a number outside its range in inputs.stet.
+- Asking for the encounters of more than 262,144 vessels panics. Their list would take two terabytes.

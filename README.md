@@ -2,7 +2,7 @@
 A Stet package for pilot training. From vessels' positions, sizes, speeds and planned turns, it finds when each pair will be closest, and tests hundreds of course and speed changes for one ship against the traffic and the channel's edges.
 
 ## Using it
-Add it with `stet add PATH/TO/THIS/FOLDER pilots/harbor`. Positions are in meters on a flat grid, speeds in knots, and courses in degrees from north. A positive turn is to starboard.
+Add it with `stet add PATH/TO/THIS/FOLDER pilots/harbor`. Positions are in meters on a flat grid, speeds in knots, and courses in degrees from north. A positive turn is to starboard. Your first `stet prove` or `stet release` repeats the proofs of the package's guards, which takes a minute or two.
 
 ```stet
 import pilots/harbor { Edge, Fan, Point, Scene, Settings, Turn, Vessel }
@@ -93,17 +93,27 @@ The list of encounters grows with the square of the traffic. 5,000 vessels in th
 
 `encounters` and `chart` use the cores that are idle, unless you set `STET_CORES=1`. The answers are the same on any number.
 
-The search is in geometry/, and has two stages. The first works on 16 lanes of 32-bit floats, and only rules out the hazards and times that can't hold a closest approach (sketch, swaths and sieve). The second measures what's left in eight lanes of 64-bit floats, so that large grid coordinates keep their precision (spans and solver). pairs.stet and trials.stet run them, and ranking/ sorts the encounters.
+The search is in geometry/, and has two stages. The first works on 16 lanes of 32-bit floats, and only rules out the hazards and times that can't hold a closest approach (sketch, swaths and sieve). The second measures what's left in eight lanes of 64-bit floats, so that large grid coordinates keep their precision (spans and solver). pairs.stet and trials.stet run them, recheck.stet confirms the suggestion without the first, and ranking/ sorts the encounters.
 
 ## What's proved
-These hold for every call that returns an answer.
-- A scene flags a vessel exactly if her report is older than the limit. Every stale vessel is in the list of stale ids of the scene, of each chart and of its suggestion, which is then never a plain `:clear`.
-- A trial that's marked clear never reports a distance below the margin.
-- If any trial is marked clear, one of those is suggested, and none of them has a smaller `change_size`.
+These hold for every call that returns an answer. **They're about the distances and times that the package reports. That those are the true ones is only tested.**
+- Each pair of vessels is listed exactly once. Pairs that lose the margin come first, soonest first and then nearest first. The rest follow, nearest first.
+- A pair keeps the margin, and a trial is marked clear, only if its distance is above the margin, and always if it's 1.1 mm above.
+- In every encounter, and as a trial's nearest hazard, a vessel is flagged exactly if her report is older than the limit. The lists of stale ids of a scene, a chart and its suggestion have every such vessel and no other. If there is one, the suggestion is never a plain `:clear`.
+- A chart has just one trial for each of the fan's course changes at each of its speed changes, with no change included, and a stop in place of anything slower.
+- A trial has nothing nearest exactly if the ship is alone, with no edges, and then it's clear.
+- If any trial is marked clear, the one with the least `change_size` is suggested. That's its degrees plus `degrees_per_knot` for each knot. A tie goes to starboard, and then to the slower.
+- No index is out of range, no integer overflows, and every loop ends. So `stet add` shows no unproved guard, and no loop that may not end. That rests on the panics below.
+
+## What's checked on every call
+**The suggested maneuver is searched twice.** The second search has no 32-bit stage, and if it finds that the margin is lost, that trial is marked blocked and the next is tried. It's proved that every suggestion has passed it. Both searches use the same tracks and the same 64-bit solver, so **that a suggested maneuver really keeps its margin is still tested, and not proved.** The chart's other clear trials are searched once.
+
+Ten calls of `panic` remain, and aren't proved unreachable. Two are for a list of encounters that would take hundreds of gigabytes. Two end a loop that has stopped making progress, along a track or in the solver. The others would also take a bug, such as a time that's far outside the look-ahead period.
 
 ## What's only tested
-The geometry is only tested, and so **that a suggested maneuver really keeps its margin is tested, and not proved.** The tests compare encounters and trials with a plain version (compare/plain.stet), which steps the vessels through time, on random harbors and on samples of the busy port. Others check each stage's error bounds, and use passes worked out by hand, and inputs at the ends of their ranges.
+The geometry is only tested: each vessel's track, every distance and time, which pair or trial they're reported for, which hazard is named, and that a first touch or a lost margin is never late.
+- **Against a plain version** (compare/plain.stet), which steps the vessels through time and is good to 5 mm. test/compare.sh builds the package, with its threads and vector instructions, and compares every encounter and trial of about 160 harbors. They have up to 600 vessels, 100 edges or 1,000 segments, and look ahead by ten seconds to several days. To try others, build compare/main.stet and give it new seeds. Only the vector instructions of the machine that runs it are tested.
+- **Each stage's error bounds,** with hazards that are barely near enough to matter, in geometry/.
+- **Passes worked out by hand,** including overlaps down to a nanometer, and inputs at the ends of their ranges.
 
-These rules on the list of encounters are stated as claims, but are only tested: **that each pair of vessels is listed exactly once,** that pairs which lose the margin come first, soonest first, and that each encounter carries its vessels' stale flags.
-
-Also only tested are the order by distance, how a change's size is worked out, ties, the stale flag on a trial's nearest vessel, the drawing, which inputs are refused, that the number of cores changes no answer, and that the search ends without a panic.
+Also only tested are the drawing, which inputs are accepted and refused, and that the number of cores changes no answer.
