@@ -112,7 +112,7 @@ Ten calls of `panic` remain, and aren't proved unreachable. Two are for a list o
 
 ## What's only tested
 The geometry is only tested: each vessel's track, every distance and time, which pair or trial they're reported for, which hazard is named, and that a first touch or a lost margin is never late.
-- **Against a plain version** (compare/plain.stet), which steps the vessels through time and is good to 5 mm. test/compare.sh builds the package, with its threads and vector instructions, and compares every encounter and trial of about 160 harbors. They have up to 600 vessels, 100 edges or 1,000 segments, and look ahead by ten seconds to several days. To try others, build compare/main.stet and give it new seeds. Only the vector instructions of the machine that runs it are tested.
+- **Against a plain version** (compare/plain.stet), which steps the vessels through time. Its gaps are good to 5 mm, but it can overlook a dip of under a quarter of a second. test/compare.sh builds the package, with its threads and vector instructions, and compares every encounter and trial of about 160 harbors. They have up to 600 vessels, 100 edges or 1,000 segments, and look ahead by ten seconds to several days. To try others, build compare/main.stet and give it new seeds. Only the vector instructions of the machine that runs it are tested.
 - **Each stage's error bounds,** with hazards that are barely near enough to matter, in geometry/.
 - **Passes worked out by hand,** including overlaps down to a nanometer, and inputs at the ends of their ranges.
 

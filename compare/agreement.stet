@@ -73,7 +73,9 @@ fn Model.check_closest(
     return 0.0
   }
 
-  gap = @least(own, hazards, distance + 2.0 * tolerance, @settings.look_ahead)
+  // The plain search can miss a dip that's briefer than its step, so it starts from its own
+  // measurement at the reported time.
+  gap = @least(own, hazards, @gap(own, nearest, time.float_seconds()), @settings.look_ahead)
   check(0.0 < distance <= gap + slack, "a distance promises no more room than there is")
   check(distance >= gap - tolerance - slack, "a distance is within the tolerance")
   check(@reaches(own, nearest, distance + tolerance, time), "the hulls are closest at their time")

@@ -25,3 +25,7 @@ check 300 1 3
 # Ships seldom meet on an ocean, and no trial is clear in so full a port.
 "$folder/compare" week 1 2
 "$folder/compare" 600 1 1
+
+# Each of these has a pass that's briefer than one of the plain version's steps.
+"$folder/compare" brief 459 459
+"$folder/compare" wide_fan 264 264
