@@ -84,6 +84,18 @@ test "a ship that slows down still follows a bend" {
   expect not trial(found, 10.0, 0.0).is_clear
 }
 
+test "a ship that has all but stopped still makes her planned turn as she gathers way" {
+  // A simulator that takes a tenth off her speed at each tick never gets it to 0.
+  var speed = 12.0
+  for _ in 0..10_000 { speed *= 0.9 }
+  turn = Turn { starts_at: now + 1s, degrees: 90.0, rate: 30.0 }
+  drifting = Vessel { ..northbound, speed, turns: [turn] }
+  quay = edge([(500.0, -5000.0), (500.0, 5000.0)])
+  fan = Fan { ..handling, speed_changes: [8.0] }
+  under_way = trial(chart([drifting], [quay], fan), 0.0, 8.0)
+  expect not under_way.is_clear and under_way.nearest?.distance == 0.0
+}
+
 test "a bad fan or id is refused" {
   expect chart([ship(2, 0.0, 0.0)]) fails :unknown_id(1)
   fans = [
