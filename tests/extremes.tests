@@ -2,7 +2,8 @@
 
 import harbor { Fan, Point, Scene, Settings, Turn, Vessel, tolerance }
 import random { Rng }
-import ./samples { edge, now, random_vessel, settings }
+import /compare/agreement { Model }
+import ./samples { between, edge, now, random_vessel, settings }
 
 fn pick<T: Copy>(edit rng: Rng, choices: [T]) -> T { choices[rng.below(choices.size)] }
 
@@ -66,6 +67,48 @@ test "extreme inputs get finite answers, within the look-ahead period" (seed: u8
 test "so do reports that are thousands of years old" {
   set_time_limit(120s)
   expect_finite_answers(each(0..12), 100_000_000h)
+}
+
+// A fan that stops her, takes off a third of her speed, doubles it, or gets her under way.
+fn Fan.at_speed(self, knots: F64) -> Fan {
+  Fan { ..self, speed_changes: [-knots, -knots / 3.0, knots] + @speed_changes }
+}
+
+// The plain version checks the chart at a speed that it can still work with.
+test "a ship that has all but stopped has the same chart, however little way she has" (seed: u32) {
+  set_time_limit(120s)
+  var rng = random.new(seed)
+  brief = Settings { ..settings, look_ahead: 90s }
+  turns = List.filled_by(rng.between(1, 3), _ => Turn {
+    starts_at: now + 1us * rng.between(1, pick(edit rng, [10, 1_000_000, 30_000_000])),
+    degrees: between(edit rng, -120.0, 120.0),
+    rate: between(edit rng, 20.0, 180.0),
+  })
+
+  slow = Vessel { ..random_vessel(edit rng, 0, 100.0), speed: 3e-30, turns }
+  edges = List.filled_by(2, _ => samples.random_edge(edit rng, 800.0))
+  fan = Fan {
+    course_changes: [between(edit rng, -120.0, 120.0)],
+    speed_changes: [between(edit rng, 1.0, 20.0)],
+    turn_rate: between(edit rng, 10.0, 180.0),
+    acceleration: between(edit rng, 1.0, 30.0),
+  }
+
+  model = Model.new([slow], edges, brief)
+  expected = Scene.new([slow], edges, brief).chart(0, fan.at_speed(slow.speed)).trials
+  for trial in expected { expect model.check_trial(trial, fan) succeeds }
+
+  // These bits are those of the smallest floats, of one with no square, and of any size between.
+  for bits in [1, 1 + rng.below(1000), Int((1e-170).bits()), rng.between(1, Int((1e-30).bits()))] {
+    speed = 3.0 * F64.from_bits(u64(bits))
+    found = Scene.new([Vessel { ..slow, speed }], edges, brief).chart(0, fan.at_speed(speed)).trials
+    expect found.size == expected.size
+    for i, trial in found {
+      expect trial.nearest is some(nearest)
+        and expected[i].nearest is some(wanted)
+        and nearest.distance.is_near(wanted.distance, tolerance)
+    }
+  }
 }
 
 fn distances_by_pair(vessels: [Vessel]) -> List<F64> {
