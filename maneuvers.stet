@@ -176,14 +176,13 @@ fn Scene.shore(self) -> Shore {
 fn Plot.motions(self, present: Leg, course_changes: [F64], knots: F64, fan: Fan) -> List<Motion> {
   claim result.size == course_changes.size
 
-  speed_change = Ramp {
+  in_knots = Ramp {
     end: knots.abs() / fan.acceleration * 60.0,
-    rate: fan.acceleration.copysign(knots) * meters_per_second_per_knot / 60.0,
+    rate: fan.acceleration.copysign(knots) / 60.0,
   }
 
-  new_speed = (@knots + knots) * meters_per_second_per_knot
-  var orders =
-    @orders.filter_map(order => order.at_same_place(present.speed, new_speed, speed_change))
+  speed_change = Ramp { ..in_knots, rate: in_knots.rate * meters_per_second_per_knot }
+  var orders = @orders.filter_map(order => order.at_same_place(@knots, @knots + knots, in_knots))
   orders.sort_by(order => order.time)
   place = orders.partition_point(order => order.time <= 0.0)
   orders.insert(place, helm_order(0.0, 0.0, fan.turn_rate))
