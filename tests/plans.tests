@@ -1,8 +1,8 @@
 // Plans with very many turns. Time that grew with the square of their number would overrun stet's
 // limit on a test.
 
-import harbor { Scene, Settings, Turn, Vessel }
-import ./samples { now, settings, ship }
+import harbor { Fan, Scene, Settings, Turn, Vessel, tolerance }
+import ./samples { cruising, now, settings, ship }
 
 const count = 100_000
 
@@ -10,4 +10,26 @@ test "turns that are all ordered at once don't stall a scene" {
   turns = List.filled(count, Turn { starts_at: now, degrees: 360.0, rate: 3600.0 })
   vessels = [ship(1, 0.0, 0.0), Vessel { ..ship(2, 1000.0, 0.0), turns }]
   expect Scene.new(vessels, [], Settings { ..settings, look_ahead: 168h }) succeeds
+}
+
+test "a long plan is followed, however its turns overlap and wherever it has got to" {
+  // Each turn takes 6 s, so all of these plans have her circle without a break. They're listed
+  // last first.
+  (apart, age) = (each(0s, 1s, 6s), each(0s, 6s * (count - 10)))
+  turns = List.filled_by(count, i => Turn {
+    starts_at: now - age + apart * (count - 1 - i),
+    degrees: 360.0,
+    rate: 3600.0,
+  })
+
+  circling = Vessel { ..ship(1, 0.0, 0.0, 0.0, cruising), reported_at: now - age, turns }
+  brief = Settings { ..settings, look_ahead: 1m }
+  scene = Scene.new([circling, ship(2, 1000.0, 0.0)], [], brief)
+  radius = 5.0 / 60.0.to_radians()
+  gap = 1000.0 - radius - radius.hypot(50.0) - 20.0
+  expect scene.encounters()[0].distance.is_near(gap, tolerance)
+
+  fan = Fan { course_changes: [], speed_changes: [], turn_rate: 30.0, acceleration: 1.0 }
+  expect scene.chart(each(1, 2), fan).trials[0].nearest is some(nearest)
+    and nearest.distance.is_near(gap, tolerance)
 }
