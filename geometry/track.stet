@@ -240,7 +240,10 @@ inline fn Ramp.cut_after(self, time: F64, horizon: F64) -> F64 {
   angle = @rate.abs() * seconds
   if angle > max_leg_angle and time >= @start {
     count = (angle / max_leg_angle).ceil().to_int() else panic("a swing's angle is finite")
-    for i in 1..count {
+
+    // This is the last cut that she has reached, or the next if it's rounded up.
+    reached = ((time - @start) / seconds * F64(count)).to_int_clamped(low: 1)
+    for i in reached..count {
       cut = @start + seconds * F64(i) / F64(count)
       if cut > time { return cut }
     }
