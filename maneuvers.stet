@@ -56,10 +56,11 @@ pub fn Scene.chart(self, id: Int, fan: Fan) -> Chart fails Problem {
     every trial in result.trials { @is_judged(trial, fan) }
   }
 
-  // The trial that it suggests has passed a second search, which has no 32-bit stage.
+  // The trial that it suggests has passed a second search, which has no 32-bit stage. Its distance
+  // has to be above the margin, since a collision's is 0.
   claim if succeeds and smallest_clear(result.trials) is some(best) {
     any index, own in @plots {
-      own.target.id == id and @search_again(index, fan, @shore(), best).distance >= @settings.margin
+      own.target.id == id and @search_again(index, fan, @shore(), best).distance > @settings.margin
     }
   }
 

@@ -11,7 +11,8 @@ pub type Suggestion = clear(Trial) | clear_but_stale(Trial, List<Int>) | none_cl
 pub fn Chart.suggestion(self) -> Suggestion {
   claim match result {
     :clear(best) => is_smallest_clear(best, @trials) and @stale_ids.is_empty()
-    :clear_but_stale(best, ids) => is_smallest_clear(best, @trials) and ids == @stale_ids
+    :clear_but_stale(best, ids) =>
+      is_smallest_clear(best, @trials) and ids == @stale_ids and not ids.is_empty()
     :none_clear(ids) => ids == @stale_ids and every trial in @trials { not trial.is_clear }
   }
 
@@ -42,7 +43,7 @@ spec fn comes_before(a: Trial, b: Trial) -> Bool {
 fn Scene.confirm_suggestion(self, own: Size, fan: Fan, shore: Shore, edit trials: [Trial]) {
   proved require own < @plots.size
   claim if smallest_clear(trials) is some(best) {
-    @search_again(own, fan, shore, best).distance >= @settings.margin
+    @search_again(own, fan, shore, best).distance > @settings.margin
   }
 
   claim every i, was in old trials {
