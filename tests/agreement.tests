@@ -50,6 +50,27 @@ test "a clear trial keeps its margin in the plain version, and a blocked one doe
   }
 }
 
+// Random numbers never give parallel hulls, ties, or a turn that starts just as a window does.
+test "a harbor of round numbers agrees with the plain version" (seed: u32) {
+  set_time_limit(120s)
+  var rng = random.new(seed)
+  settings = Settings { now, look_ahead: 150s, margin: 20.0 * F64(rng.below(6)) }
+  vessels = List.filled_by(rng.between(2, 6), id => samples.round_vessel(edit rng, id))
+  edges = List.filled_by(rng.below(3), _ => samples.round_edge(edit rng))
+  fan = Fan {
+    course_changes: [-90.0, 45.0],
+    speed_changes: [-cruising],
+    turn_rate: 90.0,
+    acceleration: 2.0 * cruising,
+  }
+
+  (scene, model) = (Scene.new(vessels, edges, settings), Model.new(vessels, edges, settings))
+  encounters = scene.encounters()
+  expect model.check_listing(encounters) succeeds
+  for pair in encounters { expect model.check_encounter(pair) succeeds }
+  for trial in scene.chart(0, fan).trials { expect model.check_trial(trial, fan) succeeds }
+}
+
 test "a winding channel's chart agrees with the plain version" {
   set_time_limit(120s)
   busy = Port.new(24, 1)

@@ -67,3 +67,24 @@ pub fn random_edge(edit rng: Rng, spread: F64) -> Edge {
 
   edge(points)
 }
+
+// A ship at a point of a 50 m grid, whose course, speed and turns are all round numbers.
+pub fn round_vessel(edit rng: Rng, id: Int) -> Vessel {
+  turns = List.filled_by(rng.below(3), _ => Turn {
+    starts_at: now + 10s * rng.between(-1, 15),
+    degrees: 90.0 * F64(rng.between(-2, 2)),
+    rate: 90.0 * F64(rng.between(1, 2)),
+  })
+
+  (east, north) = round_point(edit rng)
+  (course, speed) = (45.0 * F64(rng.below(8)), cruising * F64(rng.below(3)))
+  Vessel { ..ship(id, east, north, course, speed), turns }
+}
+
+pub fn round_edge(edit rng: Rng) -> Edge {
+  edge(List.filled_by(rng.between(1, 3), _ => round_point(edit rng)))
+}
+
+fn round_point(edit rng: Rng) -> (F64, F64) {
+  (50.0 * F64(rng.between(-8, 8)), 50.0 * F64(rng.between(-8, 8)))
+}
