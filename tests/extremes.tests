@@ -62,11 +62,9 @@ test "extreme inputs get finite answers, within the look-ahead period" (seed: u8
   expect_finite_answers(seed, 24h)
 }
 
-// The search's work grows with the square root of a turning vessel's range. These are carried far
-// off the Earth, and can take seconds, so they get fewer seeds.
-test "so do reports that are thousands of years old" {
+test "so do reports that are thousands of years old" (seed: u8) {
   set_time_limit(120s)
-  expect_finite_answers(each(0..12), 100_000_000h)
+  expect_finite_answers(seed, 100_000_000h)
 }
 
 // A fan that stops her, takes off a third of her speed, doubles it, or gets her under way.
