@@ -48,7 +48,9 @@ fn main() {
 | `scene.chart(id, fan)` | For each trial, whether it's clear and what it comes nearest to. The default fan has 61 courses at up to 11 speeds | maneuvers.stet |
 | `chart.suggestion()` | The smallest clear change in the fan | suggestion.stet |
 
-Distances are open water, from hull to hull. They hold for every instant of the look-ahead period, and err on the safe side, by at most 5 cm. A maneuver starts now and is added to the ship's planned turns, while the others keep to their plans. There's no wind, current or sideways slip, so this is for reviewing simulated passages, and not for navigating. NOTES.md has the rest of the model.
+Distances are open water, from hull to hull. A hull has round ends, which reach half a beam past the bow and the stern. For that shape, distances hold for every instant of the look-ahead period, and err on the safe side, by at most 5 cm.
+
+A maneuver starts now and is added to the ship's planned turns, while the others keep to their plans. **If she's in a planned turn, a course change also has her finish that turn at the fan's `turn_rate`,** and the suggestion may depend on that. A planned turn that starts during the change sets the rate for both. There's no wind, current or sideways slip, so this is for reviewing simulated passages, and not for navigating. NOTES.md has the rest of the model.
 
 ## The demo
 demo/main.stet reviews a tanker's passage across a basin. Build it with `stet build demo/main.stet -o tmp/demo`, and `tmp/demo` prints:
@@ -99,21 +101,22 @@ The search is in geometry/, and has two stages. The first works on 16 lanes of 3
 These hold for every call that returns an answer. **They're about the distances and times that the package reports. That those are the true ones is only tested.**
 - Each pair of vessels is listed exactly once. Pairs that lose the margin come first, soonest first and then nearest first. The rest follow, nearest first.
 - A pair keeps the margin, and a trial is marked clear, only if its distance is above the margin, and always if it's 1.1 mm above.
-- In every encounter, and as a trial's nearest hazard, a vessel is flagged exactly if her report is older than the limit. The lists of stale ids of a scene, a chart and its suggestion have every such vessel and no other. If there is one, the suggestion is never a plain `:clear`.
+- In every encounter, and as a trial's nearest hazard, a vessel is flagged exactly if her report is older than the limit. The lists of stale ids of a scene, a chart and its suggestion have every such vessel and no other. A suggested trial comes as `:clear_but_stale` if there is one, and as `:clear` if not.
 - A chart has just one trial for each of the fan's course changes at each of its speed changes, with no change included, and a stop in place of anything slower.
 - A trial has nothing nearest exactly if the ship is alone, with no edges, and then it's clear.
 - If any trial is marked clear, the one with the least `change_size` is suggested. That's its degrees plus `degrees_per_knot` for each knot. A tie goes to starboard, and then to the slower.
 - No index is out of range, no integer overflows, and every loop ends. So `stet add` shows no unproved guard, and no loop that may not end. That rests on the panics below.
 
 ## What's checked on every call
-**The suggested maneuver is searched twice.** The second search has no 32-bit stage, and if it finds that the margin is lost, that trial is marked blocked and the next is tried. It's proved that every suggestion has passed it. Both searches use the same tracks and the same 64-bit solver, so **that a suggested maneuver really keeps its margin is still tested, and not proved.** The chart's other clear trials are searched once.
+**The suggested maneuver is searched twice.** The second search has no 32-bit stage, and if it finds that the margin is lost, that trial is marked blocked and the next is tried. It's proved that for every suggestion, it reported a distance above the margin. Nothing is proved of how it gets that distance, and both searches use the same tracks and the same 64-bit solver, so **that a suggested maneuver really keeps its margin is still tested, and not proved.** The chart's other clear trials are searched once.
 
 Ten calls of `panic` remain, and aren't proved unreachable. Two are for a list of encounters that would take hundreds of gigabytes. Two end a loop that has stopped making progress, along a track or in the solver. The others would also take a bug, such as a time that's far outside the look-ahead period.
 
 ## What's only tested
 The geometry is only tested: each vessel's track, every distance and time, which pair or trial they're reported for, which hazard is named, and that a first touch or a lost margin is never late.
-- **Against a plain version** (compare/plain.stet), which steps the vessels through time. Its gaps are good to 5 mm, but it can overlook a dip of under a quarter of a second. test/compare.sh builds the package, with its threads and vector instructions, and compares every encounter and trial of about 160 harbors. They have up to 600 vessels, 100 edges or 1,000 segments, and look ahead by ten seconds to several days. To try others, build compare/main.stet and give it new seeds. Only the vector instructions of the machine that runs it are tested.
+- **Against a plain version** (compare/plain.stet), which steps the vessels through time. Its gaps are good to 5 mm, but it can overlook a dip of under a quarter of a second. test/compare.sh builds the package, with its threads and vector instructions, and compares every encounter and trial of about 160 harbors. They have up to 600 vessels, 100 edges or 1,000 segments, and look ahead by ten seconds to several days. To try others, build compare/main.stet and give it new seeds. tests/agreement.tests adds small harbors of round numbers, which have ties and parallel hulls. The plain version follows the same rules for hulls and turns, so it doesn't test whether those are the right ones.
 - **Each stage's error bounds,** with hazards that are barely near enough to matter, in geometry/.
-- **Passes worked out by hand,** including overlaps down to a nanometer, and inputs at the ends of their ranges.
+- **Passes worked out by hand,** including overlaps down to a nanometer and plans of 100,000 turns.
+- **Inputs at the ends of their ranges,** though for most of them only that the answers are finite.
 
-Also only tested are the drawing, which inputs are accepted and refused, and that the number of cores changes no answer.
+Also only tested are the drawing, which inputs are accepted and refused, and that neither the number of cores nor the use of AVX-512 changes an answer. Only the vector instructions of the machine that runs the tests are tried.

@@ -89,7 +89,8 @@ pub fn Scene.new(vessels: [Vessel], edges: [Edge], settings: Settings) -> Scene 
     tracks.push(predicted)
   }
 
-  // Steady tracks come first, since their pairs have a closed form. Both sorts are stable.
+  // Tracks of one leg come first, since most are steady, and steady pairs have a closed form. Both
+  // sorts are stable and have the same keys, so each plot stays with its track.
   plots.sort_by_int(plot => plot.leg_count)
   tracks.sort_by_int(predicted => predicted.legs.size)
   Scene { plots, fleet: Fleet.new(tracks, settings.look_ahead.float_seconds()), edges, settings }
