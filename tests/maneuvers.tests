@@ -1,17 +1,11 @@
-import harbor { Chart, Edge, Fan, Scene, Target, Trial, Turn, Vessel, tolerance }
-import ./samples { cruising, edge, now, settings, ship }
+import harbor { Chart, Edge, Fan, Scene, Target, Turn, Vessel, tolerance }
+import ./samples { cruising, edge, now, settings, ship, trial }
 
 const handling = Fan { turn_rate: 30.0, acceleration: 4.0 }
 const northbound = ship(1, 0.0, 0.0, 0.0, cruising)
 
 fn chart(vessels: [Vessel], edges: [Edge] = [], fan: Fan = handling) -> Chart {
   Scene.new(vessels, edges, settings).chart(1, fan)
-}
-
-fn trial(chart: Chart, degrees: F64, knots: F64) -> Trial {
-  found =
-    chart.trials.first_where(trial => (trial.course_change, trial.speed_change) == (degrees, knots))
-  found else panic("the chart has no such trial")
 }
 
 test "a ship that's alone is clear whatever she does" {

@@ -1,6 +1,6 @@
 // Vessels and scenes for the other tests to start from.
 
-import harbor { Edge, Point, Settings, Turn, Vessel }
+import harbor { Chart, Edge, Point, Settings, Trial, Turn, Vessel }
 import random { Rng }
 
 pub const now = Moment.from_seconds(1_800_000_000)
@@ -22,8 +22,19 @@ pub fn ship(id: Int, east: F64, north: F64, course: F64 = 0.0, speed: F64 = 0.0)
   }
 }
 
+// The same, but 200 m by 32 m.
+pub fn panamax(id: Int, east: F64, north: F64, course: F64 = 0.0, speed: F64 = 0.0) -> Vessel {
+  Vessel { ..ship(id, east, north, course, speed), length: 200.0, beam: 32.0 }
+}
+
 pub fn edge(points: [(F64, F64)]) -> Edge {
   Edge { points: points.map(((east, north)) => Point { east, north }) }
+}
+
+pub fn trial(chart: Chart, degrees: F64, knots: F64) -> Trial {
+  found =
+    chart.trials.first_where(trial => (trial.course_change, trial.speed_change) == (degrees, knots))
+  found else panic("the chart has no such trial")
 }
 
 pub fn between(edit rng: Rng, low: F64, high: F64) -> F64 { low + (high - low) * rng.float() }

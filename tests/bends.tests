@@ -1,0 +1,49 @@
+// Maneuvers in a planned turn. The distances are the owner's, to the nearest centimeter.
+
+import harbor { Chart, Edge, Fan, Scene, Settings, Turn, Vessel, tolerance }
+import ./samples { edge, now, panamax, settings, trial }
+
+const handling = Fan { turn_rate: 25.0, acceleration: 1.5 }
+const slow_bend = Turn { starts_at: now, degrees: 60.0, rate: 5.0 }
+const anchored = panamax(2, 400.0, 1800.0, 30.0)
+
+fn chart(turn: Turn, others: [Vessel], edges: [Edge], fan: Fan = handling) -> Chart {
+  own = Vessel { ..panamax(1, 0.0, 0.0, 0.0, 12.0), turns: [turn] }
+  Scene.new([own] + others, edges, Settings { ..settings, margin: 50.0 }).chart(1, fan)
+}
+
+fn expect_pass(found: Chart, degrees: F64, knots: F64, meters: F64) {
+  tried = trial(found, degrees, knots)
+  expect tried.nearest is some(nearest)
+    and meters - tolerance - 0.005 <= nearest.distance <= meters + 0.005
+  expect tried.is_clear == (meters > 50.0)
+}
+
+test "a course change doesn't hasten a bend that has begun" {
+  found = chart(slow_bend, [anchored], [])
+  for (degrees, meters) in [(-4.0, 75.92), (-2.0, 17.14), (0.0, 0.0), (2.0, 25.09), (4.0, 88.54)] {
+    expect_pass(found, degrees, 0.0, meters)
+  }
+
+  expect found.suggestion() == :clear(trial(found, 4.0, 0.0))
+}
+
+test "a bend that's about to start doesn't slow a course change" {
+  found = chart(Turn { ..slow_bend, starts_at: now + 1s }, [anchored], [])
+  for (degrees, meters) in [(-4.0, 78.43), (-2.0, 19.64), (0.0, 0.0), (2.0, 22.41), (4.0, 85.93)] {
+    expect_pass(found, degrees, 0.0, meters)
+  }
+
+  expect found.suggestion() == :clear(trial(found, 4.0, 0.0))
+}
+
+test "a change into a bend gets the rate that's left, and one against it gets all" {
+  found = chart(slow_bend, [], [edge([(300.0, 1000.0)])])
+  expect_pass(found, 10.0, 0.0, 0.0)
+  expect_pass(found, -10.0, 0.0, 326.85)
+}
+
+test "a change waits for a bend that leaves it nothing" {
+  found = chart(Turn { ..slow_bend, rate: 30.0 }, [], [edge([(1000.0, 800.0)])])
+  expect_pass(found, 10.0, 0.0, 41.88)
+}
