@@ -8,17 +8,31 @@ const step = 0.25
 // How many seconds `least_below` steps through at a time.
 const stretch = 15.0
 
+// A time long after any look-ahead period.
+const far_off = 1e6
+
 const knot = 1852.0 / 3600.0
 
 data Order { time: F64, degrees: F64, rate: F64 }
 
-// Times are in seconds from now. There's a position for each step after `start`.
+// A time in which the plan turns her at one rate.
+data Swing { start: F64, end: F64 }
+
+// By `time`, the plan has turned her by `planned` degrees, and has left `spare` for a course
+// change.
+data Mark { time: F64, planned: F64, spare: F64 }
+
+// Times are in seconds from now. There's a position for each step after `start`. A voyage that has
+// been altered has a mark for now, and for each later start and end of a swing.
 pub data Voyage {
   vessel: Vessel,
   start: F64,
   orders: List<Order>,
+  course_change: F64 = 0.0,
+  turn_rate: F64 = 0.0,
   speed_change: F64 = 0.0,
   acceleration: F64 = 1.0,
+  marks: List<Mark> = [],
   positions: List<Point> = [],
 }
 
@@ -32,7 +46,7 @@ pub fn voyage(vessel: Vessel, settings: Settings) -> Voyage {
   })
 
   start = (vessel.reported_at - settings.now).float_seconds()
-  Voyage { vessel, start, orders }.sailed(settings)
+  Voyage { vessel, start, orders: orders.sorted_by(order => order.time) }.sailed(settings)
 }
 
 // The same voyage, with a change of course and speed that starts now.
@@ -42,6 +56,8 @@ pub fn Voyage.altered(self, degrees: F64, knots: F64, fan: Fan, settings: Settin
     vessel,
     start: 0.0,
     orders: [],
+    course_change: degrees,
+    turn_rate: fan.turn_rate,
     speed_change: knots,
     acceleration: fan.acceleration,
   }
@@ -56,11 +72,24 @@ pub fn Voyage.altered(self, degrees: F64, knots: F64, fan: Fan, settings: Settin
     }
   }
 
-  if degrees != 0.0 {
-    altered.orders.push(Order { time: 0.0, degrees, rate: fan.turn_rate })
+  var mark = Mark { time: 0.0, planned: altered.planned(0.0), spare: 0.0 }
+  altered.marks.push(mark)
+  for swing in altered.swings() {
+    for time in [swing.start, swing.end] {
+      if not (mark.time < time < far_off) { continue }
+      mark = altered.mark_after(mark, time)
+      altered.marks.push(mark)
+    }
   }
 
   altered.sailed(settings)
+}
+
+// The change gets all of `turn_rate`, less what the plan takes in turning her to the same side.
+fn Voyage.mark_after(self, last: Mark, time: F64) -> Mark {
+  (planned, most) = (@planned(time), @turn_rate * (time - last.time) / 60.0)
+  taken = if @course_change > 0.0 { planned - last.planned } else { last.planned - planned }
+  Mark { time, planned, spare: last.spare + (most - taken).clamp(0.0, most) }
 }
 
 fn Voyage.speed(self, time: F64) -> F64 {
@@ -70,13 +99,13 @@ fn Voyage.speed(self, time: F64) -> F64 {
 
 // No point of her keel ever moves faster than this many meters a second.
 pub fn Voyage.top_speed(self) -> F64 {
-  rate = @orders.map(order => order.rate).max() else 0.0
+  rate = max(@orders.map(order => order.rate).max() else 0.0, @turn_rate)
   (@vessel.speed + max(@speed_change, 0.0)) * knot + rate.to_radians() / 60.0 * @vessel.length / 2.0
 }
 
-// By bisection. If she never gets that far, it's a time long after any test's look-ahead period.
+// By bisection. It's `far_off` if she never gets that far.
 fn Voyage.time_to_run(self, knot_seconds: F64) -> F64 {
-  var low = 0.0, high = 1e6
+  var low = 0.0, high = far_off
   for _ in 0..60 {
     time = (low + high) / 2.0
     changing = min(time, 60.0 * @speed_change.abs() / @acceleration)
@@ -88,7 +117,6 @@ fn Voyage.time_to_run(self, knot_seconds: F64) -> F64 {
 }
 
 fn Voyage.sailed(take self, settings: Settings) -> Voyage {
-  @orders.sort_by(order => order.time)
   var position = @vessel.position, time = @start
   while time <= settings.look_ahead.float_seconds() + step {
     @positions.push(position)
@@ -99,8 +127,8 @@ fn Voyage.sailed(take self, settings: Settings) -> Voyage {
   self
 }
 
-// How many degrees she has turned since her first order.
-fn Voyage.turned(self, time: F64) -> F64 {
+// How many degrees the plan has turned her since its first order.
+fn Voyage.planned(self, time: F64) -> F64 {
   var ordered = 0.0, turned = 0.0
   for i, order in @orders {
     if order.time > time { break }
@@ -113,8 +141,27 @@ fn Voyage.turned(self, time: F64) -> F64 {
   turned
 }
 
+fn Voyage.swings(self) -> List<Swing> {
+  var swings = List<Swing>(), ordered = 0.0
+  for i, order in @orders {
+    ordered += order.degrees
+    end = order.time + 60.0 * (ordered - @planned(order.time)).abs() / order.rate
+    swings.push(Swing { start: order.time, end: min(end, @orders.get(i + 1)?.time else end) })
+  }
+
+  swings
+}
+
+// What the plan has turned her by, and as much of the course change as she has made.
+fn Voyage.turned(self, time: F64) -> F64 {
+  last =
+    @marks.get(@marks.partition_point(mark => mark.time <= time) - 1) else return @planned(time)
+  Mark { planned, spare, .. } = @mark_after(last, time)
+  planned + @course_change.clamp(-spare, spare)
+}
+
 fn Voyage.course(self, time: F64) -> F64 {
-  (@vessel.course + @turned(time) - @turned(@start)).to_radians()
+  (@vessel.course + @turned(time) - @planned(@start)).to_radians()
 }
 
 // Simpson's rule.

@@ -1,7 +1,8 @@
 // Maneuvers in a planned turn. The distances are the owner's, to the nearest centimeter.
 
 import harbor { Chart, Edge, Fan, Scene, Settings, Turn, Vessel, tolerance }
-import ./samples { edge, now, panamax, settings, trial }
+import random
+import ./samples { between, edge, now, panamax, random_edge, random_vessel, settings, trial }
 
 const handling = Fan { turn_rate: 25.0, acceleration: 1.5 }
 const slow_bend = Turn { starts_at: now, degrees: 60.0, rate: 5.0 }
@@ -46,4 +47,26 @@ test "a change into a bend gets the rate that's left, and one against it gets al
 test "a change waits for a bend that leaves it nothing" {
   found = chart(Turn { ..slow_bend, rate: 30.0 }, [], [edge([(1000.0, 800.0)])])
   expect_pass(found, 10.0, 0.0, 41.88)
+}
+
+// If her course is never further from the plan's than the change, then no part of her is further
+// from its planned place than that angle times her run and half her length.
+test "a small course change makes a small difference, whatever is planned" (seed: u32) {
+  var rng = random.new(seed)
+  own = random_vessel(edit rng, 1, 100.0)
+  fan = Fan {
+    course_changes: [between(edit rng, -1.0, 0.0), between(edit rng, 0.0, 1.0)],
+    speed_changes: [between(edit rng, -20.0, 0.0), between(edit rng, 0.0, 10.0)],
+    turn_rate: between(edit rng, 1.0, 180.0),
+    acceleration: between(edit rng, 1.0, 30.0),
+  }
+
+  found = Scene.new([own], [random_edge(edit rng, 3000.0)], settings).chart(1, fan)
+  for tried in found.trials {
+    run = (own.speed + max(tried.speed_change, 0.0)) * 1852.0 / 6.0
+    most = tried.course_change.abs().to_radians() * (run + own.length / 2.0)
+    expect tried.nearest is some(nearest)
+      and trial(found, 0.0, tried.speed_change).nearest is some(planned)
+      and (nearest.distance - planned.distance).abs() <= most + tolerance
+  }
 }
