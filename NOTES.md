@@ -2,7 +2,6 @@
 
 ## Open questions
 SPEC.md leaves these open. Each has the answer that the package gives today.
-- **Whose rate of turn applies when a course change overlaps a planned turn?** The later order's, for all that's left of both, and this can decide the suggestion. If a 60° bend at 5° a minute has begun, "2° to starboard" means making all 62° at the fan's rate, though it counts as a change of 2. If the bend starts a moment from now, every trial turns at just 5° a minute, so a way out can be missed. The alternative is to make the change at the fan's rate, and the bend at its own.
 - **Should a ship that slows down hold the line of a bend?** She does only if she has finished slowing when it starts. Otherwise she cuts inside it: from 12 knots to 6, at 1.5 knots a minute, by about 380 m in a 90° bend of radius 1,400 m. The chart measures that path. The alternative is a rate of turn that falls with her speed.
 - **What shape is a hull?** Everything within half a beam of a keel as long as the vessel. That covers a square bow's corners, but reaches half a beam past the bow and the stern. So two ships of 42 m beam that lie 40 m apart, end to end, are reported as touching. The alternative is a rectangle, or a shorter keel that leaves the corners out.
 - **What makes an encounter urgent?** Pairs that lose the margin come first, by how soon they lose it, and then by distance. The other pairs follow, nearest first. So ships that are berthed within the margin of each other come before a collision that's seconds away, unless its margin is lost already.
@@ -17,10 +16,13 @@ SPEC.md leaves these open. Each has the answer that the package gives today.
 4. A stale position is always flagged.
 5. Distances match a plain version's within the tolerance, and never promise more room than there is.
 6. The time of a first touch, or of losing the margin, may be up to 0.1 s early, and is never late.
+7. A course change never alters when or how fast a planned turn is made.
+8. No trial has my ship turn faster than the greater of `turn_rate` and her plan's rate at that moment.
 
 ## Other rules
 - A vessel points along her course and turns about her middle, at a steady rate, even if she's stopped.
-- A turn that's ordered during another adds to what's left of it, and sets the rate for both. A trial's course change is such an order.
+- A planned turn that starts during another adds to what's left of it, and sets the rate for both.
+- A trial's course is the plan's, plus as much of the course change as she has made. The change starts now, at the fan's `turn_rate`. While the plan turns her to the same side, the change gets only what that leaves of `turn_rate`, and waits if that's nothing. While the plan turns her to the other side, the change gets all of it.
 - If a trial changes her speed, a planned turn starts after the same distance run, or never if she stops short. If she's slower as it starts, its rate is lower in proportion. A turn that has begun keeps its rate, and a ship whose speed is 0 keeps her turns' times.
 - A margin has to be kept by a millimeter. So in a turn or a change of speed, a pass up to about 5 cm outside the margin may count as losing it.
 - A ship that's already inside the margin has no clear trial, even if she's drawing away.

@@ -127,8 +127,10 @@ fn predict(vessel: Vessel, settings: Settings) -> (Plot, Track) {
   claim stands_for(result.0, vessel, settings)
 
   age = settings.now - vessel.reported_at
-  orders = vessel.turns.map(turn => {
-    helm_order((turn.starts_at - settings.now).float_seconds(), turn.degrees, turn.rate)
+  orders = vessel.turns.map(turn => Order {
+    time: (turn.starts_at - settings.now).float_seconds(),
+    angle: helm_angle(turn.degrees),
+    rate: helm_rate(turn.rate),
   })
 
   course = vessel.course.floor_mod(360.0).to_radians()
@@ -145,13 +147,9 @@ fn predict(vessel: Vessel, settings: Settings) -> (Plot, Track) {
   (Plot { target, knots: vessel.speed, orders, leg_count: predicted.legs.size }, predicted)
 }
 
-fn helm_order(time: F64, degrees_to_starboard: F64, degrees_per_minute: F64) -> Order {
-  Order {
-    time,
-    angle: -degrees_to_starboard.to_radians(),
-    rate: degrees_per_minute.to_radians() / 60.0,
-  }
-}
+fn helm_angle(degrees_to_starboard: F64) -> F64 { -degrees_to_starboard.to_radians() }
+
+fn helm_rate(degrees_per_minute: F64) -> F64 { degrees_per_minute.to_radians() / 60.0 }
 
 fn Point.vector(self) -> Vector { vec2(@east, @north) }
 

@@ -41,7 +41,7 @@ pub data Fan {
   // Knots. Taking off more than the ship's speed stops her. The default takes off up to 10, and
   // adds none, since she may have none to spare.
   speed_changes: List<F64> = List.filled_by(11, i => F64(-i)),
-  // Degrees a minute. If she's in a planned turn, a course change has her finish it at this rate.
+  // Degrees a minute. A course change gets what a planned turn to the same side leaves of this.
   turn_rate: F64,
   // Knots a minute, whether she's gaining speed or losing it.
   acceleration: F64,

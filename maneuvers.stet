@@ -172,8 +172,7 @@ fn Scene.shore(self) -> Shore {
   Shore { segments, edge_ends: ends }
 }
 
-// Her motion after each course change, with one change of speed. A course change is one more helm
-// order, on top of those that were planned.
+// Her motion after each course change, with one change of speed.
 fn Plot.motions(self, present: Leg, course_changes: [F64], knots: F64, fan: Fan) -> List<Motion> {
   claim result.size == course_changes.size
 
@@ -183,13 +182,11 @@ fn Plot.motions(self, present: Leg, course_changes: [F64], knots: F64, fan: Fan)
   }
 
   speed_change = Ramp { ..in_knots, rate: in_knots.rate * meters_per_second_per_knot }
-  var orders = @orders.filter_map(order => order.at_same_place(@knots, @knots + knots, in_knots))
-  orders.sort_by(order => order.time)
-  place = orders.partition_point(order => order.time <= 0.0)
-  orders.insert(place, helm_order(0.0, 0.0, fan.turn_rate))
+  plan =
+    helm.swings(@orders.filter_map(order => order.at_same_place(@knots, @knots + knots, in_knots)))
   course_changes.map(degrees => {
-    orders[place] = helm_order(0.0, degrees, fan.turn_rate)
-    Motion { pose: present.pose, speed: present.speed, swings: helm.swings(orders), speed_change }
+    swings = helm.with_change(plan, helm_angle(degrees), helm_rate(fan.turn_rate))
+    Motion { pose: present.pose, speed: present.speed, swings, speed_change }
   })
 }
 

@@ -1,7 +1,9 @@
 // Turns helm orders into the swings that a ship makes. Each order moves the ordered course, and the
 // ship swings toward that course at the latest order's rate. So orders may overlap, and she never
-// turns faster than one of them asks.
+// turns faster than one of them asks. A trial's course change isn't an order, but goes on top.
 
+import ./floats { greater, lesser }
+import ./scratch { with_room }
 import ./track { Ramp }
 
 // `rate` isn't negative, since `angle` gives the side.
@@ -35,6 +37,49 @@ fn carry_out(by_time: [Order]) -> List<Ramp> {
 
   swings.retain(swing => swing.end > swing.start)
   swings
+}
+
+// A course change that starts at time 0, and has `left` radians to go. `side` is 1 or -1.
+data Change { side: F64, left: F64, rate: F64 }
+
+// Her swings from time 0 on, if she changes course by `angle` on top of the planned ones.
+pub fn with_change(plan: [Ramp], angle: F64, rate: F64) -> List<Ramp> {
+  var change = Change { side: 1.0.copysign(angle), left: angle.abs(), rate }
+  var swings = with_room<Ramp>(plan.size + 4), time = 0.0
+  for planned in plan {
+    if planned.end <= 0.0 { continue }
+    start = greater(planned.start, 0.0)
+    change.make_during(Ramp { start: time, end: start }, edit swings)
+    change.make_during(Ramp { ..planned, start }, edit swings)
+    time = planned.end
+  }
+
+  change.make_during(Ramp { start: time, end: F64.infinity() }, edit swings)
+  swings
+}
+
+// Adds her swings for a time in which the plan has one rate of turn, which may be 0.
+inline fn Change.make_during(edit self, planned: Ramp, edit swings: List<Ramp>) {
+  (spare, together) = @rates(planned.rate)
+  var until = planned.start
+  if @left > 0.0 and spare > 0.0 {
+    until = lesser(planned.start + @left / spare, planned.end)
+    @left = greater(@left - spare * (planned.end - planned.start), 0.0)
+  }
+
+  if planned.start < until { swings.push(Ramp { ..planned, end: until, rate: together }) }
+  if until < planned.end and planned.rate != 0.0 { swings.push(Ramp { ..planned, start: until }) }
+}
+
+// The rate that a planned one leaves for the change, and her rate of turn with both.
+inline fn Change.rates(self, planned: F64) -> (F64, F64) {
+  claim if @side.abs() == 1.0 and @rate >= 0.0 and @rate.is_finite() and planned.is_finite() {
+    0.0 <= result.0 <= @rate and result.1.abs() <= max(@rate, planned.abs())
+  }
+
+  along = planned * @side
+  if along >= @rate { return (0.0, planned) }
+  if along >= 0.0 { (@rate - along, @rate * @side) } else { (@rate, (@rate + along) * @side) }
 }
 
 // Moves an order that was planned at a steady `speed`, for a ship that starts at time 0 to change
