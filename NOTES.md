@@ -1,29 +1,31 @@
 # Notes
 
 ## Open questions
-SPEC.md leaves these open. Each has the answer that the package gives today.
-- **Should a ship that slows down hold the line of a bend?** She does only if she has finished slowing when it starts. Otherwise she cuts inside it: from 12 knots to 6, at 1.5 knots a minute, by about 380 m in a 90° bend of radius 1,400 m. The chart measures that path. The alternative is a rate of turn that falls with her speed.
-- **What shape is a hull?** Everything within half a beam of a keel as long as the vessel. That covers a square bow's corners, but reaches half a beam past the bow and the stern. So two ships of 42 m beam that lie 40 m apart, end to end, are reported as touching. The alternative is a rectangle, or a shorter keel that leaves the corners out.
-- **What makes an encounter urgent?** Pairs that lose the margin come first, by how soon they lose it, and then by distance. The other pairs follow, nearest first. So ships that are berthed within the margin of each other come before a collision that's seconds away, unless its margin is lost already.
-- **Which change is the smallest?** The least of degrees plus 5 for each knot, among the trials of the fan. The caller can change the 5. A tie goes to the change furthest to starboard, and then to the slower one.
-- **Does a maneuver cancel the ship's planned turns?** No, so "no change" means the passage as planned, and a ship that slows down still turns at a bend.
-- **When is a position stale, and what then?** When it's more than 30 seconds old, which the caller can change. The vessel is carried forward along its plan and flagged. It gets no wider margin.
+None.
 
 ## Rules that must always hold
 1. A suggested maneuver keeps my margin from every vessel and channel edge, at every instant of the look-ahead period.
 2. If any trial is clear I get a suggestion, and no clear trial is a smaller change.
-3. Each pair of vessels is listed once, with the most urgent first.
+3. Each pair of vessels is listed once, with the most urgent first. A pair that lies still never comes before one that doesn't.
 4. A stale position is always flagged.
 5. Distances match a plain version's within the tolerance, and never promise more room than there is.
 6. The time of a first touch, or of losing the margin, may be up to 0.1 s early, and is never late.
 7. A course change never alters when or how fast a planned turn is made.
 8. No trial has my ship turn faster than the greater of `turn_rate` and her plan's rate at that moment.
+9. Slowing down alone never takes my ship more than 1 m off her planned line.
 
 ## Other rules
+- A hull is everything within half a beam of a keel as long as the vessel. So its round ends reach half a beam past the bow and the stern, and two ships of 42 m beam that lie 40 m apart, end to end, touch.
+- A position is stale when it's more than 30 seconds old, which the caller can change. The vessel is carried forward along her plan and flagged. She gets no wider margin.
+- Pairs that lose the margin come first, by how soon they lose it, and then by distance. The others follow, nearest first. But pairs in which both vessels lie still come after all of those, nearest first, even if they're inside the margin.
+- A vessel lies still if her speed is exactly 0, and she doesn't turn at any time in the look-ahead period.
+- The smallest change is the least of degrees plus 5 for each knot, among the trials of the fan. The caller can change the 5. A tie goes to the change furthest to starboard, and then to the slower one.
+- A maneuver keeps the ship's planned turns, so "no change" means the passage as planned.
 - A vessel points along her course and turns about her middle, at a steady rate, even if she's stopped.
 - A planned turn that starts during another adds to what's left of it, and sets the rate for both.
 - A trial's course is the plan's, plus as much of the course change as she has made. The change starts now, at the fan's `turn_rate`. While the plan turns her to the same side, the change gets only what that leaves of `turn_rate`, and waits if that's nothing. While the plan turns her to the other side, the change gets all of it.
-- If a trial changes her speed, a planned turn starts after the same distance run, or never if she stops short. If she's slower as it starts, its rate is lower in proportion. A turn that has begun keeps its rate, and a ship whose speed is 0 keeps her turns' times.
+- If a trial slows her, the plan's course is the one that it has when she has gone that far. So a planned turn's rate falls with her speed, even in a turn that has begun, and if she stops, the rest is never made. A course change goes on top of the rate as slowed, and is still made if she has stopped.
+- If a trial speeds her up, a planned turn starts after the same distance run, and keeps its rate. A ship whose speed is 0 keeps her turns' times.
 - A margin has to be kept by a millimeter. So in a turn or a change of speed, a pass up to about 5 cm outside the margin may count as losing it.
 - A ship that's already inside the margin has no clear trial, even if she's drawing away.
 - An edge has no inside or outside. It's kept clear of from either side.
