@@ -50,7 +50,9 @@ fn main() {
 
 Distances are open water, from hull to hull. A hull has round ends, which reach half a beam past the bow and the stern. For that shape, distances hold for every instant of the look-ahead period, and err on the safe side, by at most 5 cm.
 
-A maneuver starts now and is added to the ship's planned turns, while the others keep to their plans. A course change never alters a planned turn: while that's to the same side, the change gets only what it leaves of the fan's `turn_rate`. There's no wind, current or sideways slip, so this is for reviewing simulated passages, and not for navigating. NOTES.md has the rest of the model.
+A maneuver starts now and is added to the ship's planned turns, while the others keep to their plans. A course change never alters a planned turn: while that's to the same side, the change gets only what it leaves of the fan's `turn_rate`. A ship that slows down holds the line of a bend. **While she's losing speed in one, the package follows it in steps, which take her bow and stern up to 25 cm from the exact path,** then or later. Distances and margins are for the stepped path, so on the exact one she may pass that much nearer.
+
+There's no wind, current or sideways slip, so this is for reviewing simulated passages, and not for navigating. NOTES.md has the rest of the model.
 
 ## The demo
 demo/main.stet reviews a tanker's passage across a basin. Build it with `stet build demo/main.stet -o tmp/demo`, and `tmp/demo` prints:

@@ -17,6 +17,7 @@ import ./geometry/helm { Order }
 import ./geometry/pairs { Closest, Pairs }
 import ./geometry/recheck
 import ./geometry/scratch { with_room }
+import ./geometry/slowing { Slowing }
 import ./geometry/solver { Approach }
 import ./geometry/track { Hull, Leg, Motion, Pose, Ramp, Segment, Track, Vector }
 import ./geometry/trials { Hazards }

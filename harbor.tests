@@ -1,4 +1,6 @@
-import /tests/samples { cruising, edge, settings, ship }
+import random
+import /compare/plain
+import /tests/samples { between, cruising, edge, now, panamax, pick, random_vessel, settings, ship }
 
 test "a suggestion keeps its margin even if the first search missed every hazard" {
   // Each is the first or the last of its kind, and blocks one course.
@@ -20,4 +22,111 @@ test "a suggestion keeps its margin even if the first search missed every hazard
   expect trials.map(trial => trial.is_clear) == [true, false, false, false, false]
   expect trials[1..].map(trial => trial.nearest?.hazard)
     == honest[1..].map(trial => trial.nearest?.hazard)
+}
+
+// README.md's limit for a ship that loses speed in a planned turn.
+const most_stray = 0.25
+
+// The track that a trial has the only vessel follow.
+fn Scene.steered(self, degrees: F64, knots: F64, fan: Fan) -> Track {
+  motion = @motions(0, [degrees], knots, fan)[0]
+  Track.of_motion(@fleet.tracks[0].hull, motion, @fleet.grid.horizon)
+}
+
+fn leg_at(path: Track, time: F64) -> Leg {
+  path.legs[path.legs.partition_point(leg => leg.start <= time) - 1]
+}
+
+fn bow_and_stern(path: Track, time: F64) -> (Vector, Vector) {
+  Pose { position, heading } = leg_at(path, time).pose_at(time)
+  (position + heading * path.hull.half_length, position - heading * path.hull.half_length)
+}
+
+// When the plan has her as far along as she is at `time`, if she takes off some knots.
+fn planned_time(own: Vessel, knots: F64, fan: Fan, time: F64) -> F64 {
+  braking = min(time, -60.0 * knots / fan.acceleration)
+  time - fan.acceleration / 60.0 * braking * (time - braking / 2.0) / own.speed
+}
+
+test "a ship that stops in a bend never makes the rest of it, but still changes course" {
+  turns: List<Turn> = [Turn { starts_at: now, degrees: 90.0, rate: 15.0 }]
+  scene = Scene.new([Vessel { ..panamax(1, 0.0, 0.0, 0.0, 12.0), turns }], [], settings)
+  fan = Fan { turn_rate: 25.0, acceleration: 1.5 }
+  for time in [480.0, 600.0] {
+    pose = leg_at(scene.steered(0.0, -12.0, fan), time).pose_at(time)
+    expect (pose.position - vec2(707.41, 1225.27)).length() <= most_stray
+    expect pose.heading.x.atan2(pose.heading.y).to_degrees().is_near(60.0, 1e-9)
+  }
+
+  // This change takes until a minute after she has stopped.
+  heading = leg_at(scene.steered(-225.0, -12.0, fan), 600.0).pose_at(600.0).heading
+  expect heading.x.atan2(heading.y).to_degrees().is_near(-165.0, 1e-9)
+}
+
+test "a trial keeps near the exact path, and on it unless she slows" (seed: u32) {
+  set_time_limit(120s)
+  var rng = random.new(seed)
+  own = random_vessel(edit rng, 1, 100.0)
+  fan = Fan {
+    turn_rate: between(edit rng, 1.0, pick(edit rng, [10.0, 120.0])),
+    acceleration: between(edit rng, 0.5, pick(edit rng, [5.0, 30.0])),
+  }
+
+  (degrees, knots) =
+    (between(edit rng, -180.0, 180.0), max(between(edit rng, -20.0, 5.0), -own.speed))
+  followed = Scene.new([own], [], settings).steered(degrees, knots, fan)
+  exact = plain.voyage(own, settings).altered(degrees, knots, fan, settings)
+  limit = if knots < 0.0 { most_stray } else { 0.005 }
+  for second in 0..=600 {
+    ((bow, stern), keel) = (bow_and_stern(followed, F64(second)), exact.keel(F64(second)))
+    expect (bow - keel.0.vector()).length() <= limit
+    expect (stern - keel.1.vector()).length() <= limit
+  }
+}
+
+test "slowing down alone keeps her on her planned line, at any scale" (seed: u32) {
+  var rng = random.new(seed)
+  look_ahead = pick(edit rng, [10s, 15m, 6h, 168h])
+  turns = List.filled_by(rng.between(1, 6), _ => Turn {
+    starts_at: now + 1ms * rng.between(-60_000, look_ahead.ms() / pick(edit rng, [2, 100])),
+    degrees: between(edit rng, -360.0, 360.0),
+    rate: pick(edit rng, [0.001, 0.1, 15.0, 200.0, 3600.0]),
+  })
+
+  (speed, length) = (pick(edit rng, [0.01, 12.0, 1000.0]), pick(edit rng, [0.01, 200.0, 1e5]))
+  own = Vessel { ..ship(1, 0.0, 0.0, 0.0, speed), length, turns }
+  fan = Fan { turn_rate: 25.0, acceleration: pick(edit rng, [0.001, 0.1, 1.5, 1000.0]) }
+  knots = -speed * pick(edit rng, [1e-9, 0.2, 0.999, 1.0])
+  scene = Scene.new([own], [], Settings { ..settings, look_ahead })
+  slowed = scene.steered(0.0, knots, fan)
+  for leg in slowed.legs {
+    for time in [(leg.start + leg.end) / 2.0, leg.end] {
+      (bow, stern) = bow_and_stern(slowed, time)
+      planned = bow_and_stern(scene.fleet.tracks[0], planned_time(own, knots, fan, time))
+      expect (bow - planned.0).length() <= most_stray and (stern - planned.1).length() <= most_stray
+    }
+  }
+}
+
+test "no trial turns her faster than the greater of the fan's rate and the plan's" (seed: u32) {
+  var rng = random.new(seed)
+  own = Vessel { ..random_vessel(edit rng, 1, 100.0), speed: 12.0 }
+  fan = Fan { turn_rate: between(edit rng, 1.0, 120.0), acceleration: between(edit rng, 0.5, 9.0) }
+  scene = Scene.new([own], [], settings)
+  for knots in [-12.0, between(edit rng, -12.0, 0.0), 0.0, between(edit rng, 0.0, 9.0)] {
+    planned = scene.steered(0.0, knots, fan)
+    for leg in scene.steered(between(edit rng, -360.0, 360.0), knots, fan).legs {
+      rate = leg_at(planned, (leg.start + leg.end) / 2.0).turn_rate
+      expect leg.turn_rate.abs() <= max(fan.turn_rate.to_radians() / 60.0, rate.abs())
+    }
+
+    // Each step has the slowed plan's mean rate, which is the one at its middle.
+    if knots >= 0.0 { continue }
+    for step in scene.motions(0, [0.0], knots, fan)[0].swings {
+      (time, unslowed) = ((step.start + step.end) / 2.0, scene.fleet.tracks[0])
+      pace = leg_at(planned, time).speed_at(time) / unslowed.legs[0].speed
+      rate = leg_at(unslowed, planned_time(own, knots, fan, time)).turn_rate
+      expect step.rate.is_near(rate * pace, 1e-12)
+    }
+  }
 }

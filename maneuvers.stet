@@ -65,15 +65,14 @@ pub fn Scene.chart(self, id: Int, fan: Fan) -> Chart fails Problem {
   }
 
   index = @plots.find_where(plot => plot.target.id == id) else fail :unknown_id(id)
-  (own, planned) = (@plots[index], @fleet.tracks[index])
-  (course_changes, speed_changes) = fan.axes(own.knots)
+  (course_changes, speed_changes) = fan.axes(@plots[index].knots)
   shore = @shore()
   hazards = Hazards.new(@fleet, index, shore.segments)
   count = speed_changes.size.checked_mul(course_changes.size) else out_of_memory()
   groups_in_row = course_changes.size.ceil_div(group_size)
   groups = parallel.filled_by(speed_changes.size * groups_in_row, i => {
     courses = course_changes.chunk_up_to(i % groups_in_row, group_size)
-    motions = own.motions(planned.legs[0], courses, speed_changes[i / groups_in_row], fan)
+    motions = @motions(index, courses, speed_changes[i / groups_in_row], fan)
     approaches = hazards.approaches(motions)
 
     // An array, since a list would be freed by another thread, and be slow to be used again.
@@ -172,20 +171,28 @@ fn Scene.shore(self) -> Shore {
   Shore { segments, edge_ends: ends }
 }
 
-// Her motion after each course change, with one change of speed.
-fn Plot.motions(self, present: Leg, course_changes: [F64], knots: F64, fan: Fan) -> List<Motion> {
+// The motion of the ship at `own` after each course change, with one change of speed.
+fn Scene.motions(self, own: Size, course_changes: [F64], knots: F64, fan: Fan) -> List<Motion> {
+  proved require own < @plots.size
   claim result.size == course_changes.size
 
+  (plot, hull, present) = (@plots[own], @fleet.tracks[own].hull, @fleet.tracks[own].legs[0])
+  (new_knots, turn_rate) = (plot.knots + knots, helm_rate(fan.turn_rate))
   in_knots = Ramp {
     end: knots.abs() / fan.acceleration * 60.0,
     rate: fan.acceleration.copysign(knots) / 60.0,
   }
 
+  plan = if knots < 0.0 {
+    slowed = Slowing { speed: present.speed, ratio: new_knots / plot.knots, end: in_knots.end }
+    slowed.swings(helm.swings(plot.orders), hull, turn_rate, @fleet.grid.horizon)
+  } else {
+    helm.swings(plot.orders.map(order => order.at_same_place(plot.knots, new_knots, in_knots)))
+  }
+
   speed_change = Ramp { ..in_knots, rate: in_knots.rate * meters_per_second_per_knot }
-  plan =
-    helm.swings(@orders.filter_map(order => order.at_same_place(@knots, @knots + knots, in_knots)))
   course_changes.map(degrees => {
-    swings = helm.with_change(plan, helm_angle(degrees), helm_rate(fan.turn_rate))
+    swings = helm.with_change(plan, helm_angle(degrees), turn_rate)
     Motion { pose: present.pose, speed: present.speed, swings, speed_change }
   })
 }

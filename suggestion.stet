@@ -66,8 +66,7 @@ fn Scene.confirm_suggestion(self, own: Size, fan: Fan, shore: Shore, edit trials
 fn Scene.search_again(self, own: Size, fan: Fan, shore: Shore, trial: Trial) -> Approach {
   proved require own < @plots.size
 
-  present = @fleet.tracks[own].legs[0]
-  motions = @plots[own].motions(present, [trial.course_change], trial.speed_change, fan)
+  motions = @motions(own, [trial.course_change], trial.speed_change, fan)
   limit = @settings.margin + 2.0 * tolerance
   recheck.nearest(@fleet.tracks, shore.segments, own, motions[0], @fleet.grid.horizon, limit)
 }

@@ -48,7 +48,13 @@ pub fn Model.check_trial(self, trial: Trial, fan: Fan) fails Disagreement {
     + @voyages[1..].map(other => Hazard.vessel(@target(other.vessel.id)))
   nearest = trial.nearest else return check(hazards.is_empty(), "a trial has something nearest")
   check(hazards.has(nearest.hazard), "the nearest thing is one of the others, with her flag")
-  own = @voyages[0].altered(trial.course_change, trial.speed_change, fan, @settings)
+  own = @voyages[0].altered(
+    trial.course_change,
+    trial.speed_change,
+    fan,
+    @settings,
+    is_stepped: true,
+  )
   gap = @check_closest(own, hazards, nearest.hazard, nearest.distance, nearest.closest_in)
   if trial.is_clear {
     check(gap >= @settings.margin - slack, "a clear trial keeps the margin")

@@ -16,14 +16,15 @@ const knot = 1852.0 / 3600.0
 data Order { time: F64, degrees: F64, rate: F64 }
 
 // A time in which the plan turns her at one rate.
-data Swing { start: F64, end: F64 }
+data Swing { start: F64, end: F64, rate: F64 }
 
 // By `time`, the plan has turned her by `planned` degrees, and has left `spare` for a course
 // change.
 data Mark { time: F64, planned: F64, spare: F64 }
 
 // Times are in seconds from now. There's a position for each step after `start`. A voyage that has
-// been altered has a mark for now, and for each later start and end of a swing.
+// been altered has a mark for now and for each of its cuts. If it `is_stepped`, the plan turns her
+// steadily from each mark to the next.
 pub data Voyage {
   vessel: Vessel,
   start: F64,
@@ -33,6 +34,7 @@ pub data Voyage {
   speed_change: F64 = 0.0,
   acceleration: F64 = 1.0,
   marks: List<Mark> = [],
+  is_stepped: Bool = false,
   positions: List<Point> = [],
 }
 
@@ -49,8 +51,16 @@ pub fn voyage(vessel: Vessel, settings: Settings) -> Voyage {
   Voyage { vessel, start, orders: orders.sorted_by(order => order.time) }.sailed(settings)
 }
 
-// The same voyage, with a change of course and speed that starts now.
-pub fn Voyage.altered(self, degrees: F64, knots: F64, fan: Fan, settings: Settings) -> Voyage {
+// The same voyage, with a change of course and speed that starts now. If she loses speed in a
+// planned turn, `is_stepped` has her follow NOTES.md's steps, and not the exact path.
+pub fn Voyage.altered(
+  self,
+  degrees: F64,
+  knots: F64,
+  fan: Fan,
+  settings: Settings,
+  is_stepped: Bool = false,
+) -> Voyage {
   vessel = Vessel { ..@vessel, position: @position(0.0), course: @course(0.0).to_degrees() }
   var altered = Voyage {
     vessel,
@@ -60,34 +70,56 @@ pub fn Voyage.altered(self, degrees: F64, knots: F64, fan: Fan, settings: Settin
     turn_rate: fan.turn_rate,
     speed_change: knots,
     acceleration: fan.acceleration,
+    is_stepped,
   }
 
   for order in @orders {
-    if order.time <= 0.0 or vessel.speed == 0.0 {
-      altered.orders.push(order)
-    } else {
-      time = altered.time_to_run(vessel.speed * order.time)
-      rate = order.rate * min(altered.speed(time) / vessel.speed, 1.0)
-      altered.orders.push(Order { time, degrees: order.degrees, rate })
-    }
+    is_sooner = knots > 0.0 and order.time > 0.0 and vessel.speed > 0.0
+    time = if is_sooner { altered.time_to_run(vessel.speed * order.time) } else { order.time }
+    altered.orders.push(Order { ..order, time })
   }
 
   var mark = Mark { time: 0.0, planned: altered.planned(0.0), spare: 0.0 }
   altered.marks.push(mark)
-  for swing in altered.swings() {
-    for time in [swing.start, swing.end] {
-      if not (mark.time < time < far_off) { continue }
-      mark = altered.mark_after(mark, time)
-      altered.marks.push(mark)
-    }
+  for time in altered.cuts(settings.look_ahead.float_seconds()) {
+    if time <= mark.time { continue }
+    mark = altered.mark_after(mark, time, altered.planned_here(time))
+    altered.marks.push(mark)
   }
 
   altered.sailed(settings)
 }
 
+// Between two of these times, the plan turns her to one side at most, and its rate stays above
+// `turn_rate` or below it. They include the ends of NOTES.md's steps.
+fn Voyage.cuts(self, horizon: F64) -> List<F64> {
+  if @speed_change >= 0.0 { return @swings().flat_map(swing => [swing.start, swing.end]) }
+  (knots, slowed_at) = (@vessel.speed, -60.0 * @speed_change / @acceleration)
+  var cuts = List<F64>(), easing = List<Swing>()
+  for Swing { start, end, rate } in @swings() {
+    (from, to) = (@time_to_run(knots * start), @time_to_run(knots * end))
+    cuts.extend([from, to])
+    until = min(to, min(slowed_at, horizon))
+    if from >= until { continue }
+    matched = (60.0 * knots * (1.0 - @turn_rate / rate) / @acceleration).clamp(from, until)
+    easing.push(Swing { start: from, end: matched, rate })
+    easing.push(Swing { start: matched, end: until, rate })
+  }
+
+  meters = easing.sum(part => @run(part.end) - @run(part.start)) * knot
+  lag = 0.25 / (2.0 / 3.0 * meters + (@vessel.length + @vessel.beam) / 2.0)
+  for Swing { start, end, rate } in easing {
+    fall = rate.to_radians() * @acceleration / knots / 3600.0
+    count = ((end - start) / (8.0 * lag / fall).sqrt()).ceil().to_int() else panic("it's finite")
+    for i in 1..=count { cuts.push(start + (end - start) * F64(i) / F64(count)) }
+  }
+
+  cuts.sorted()
+}
+
 // The change gets all of `turn_rate`, less what the plan takes in turning her to the same side.
-fn Voyage.mark_after(self, last: Mark, time: F64) -> Mark {
-  (planned, most) = (@planned(time), @turn_rate * (time - last.time) / 60.0)
+fn Voyage.mark_after(self, last: Mark, time: F64, planned: F64) -> Mark {
+  most = @turn_rate * (time - last.time) / 60.0
   taken = if @course_change > 0.0 { planned - last.planned } else { last.planned - planned }
   Mark { time, planned, spare: last.spare + (most - taken).clamp(0.0, most) }
 }
@@ -103,14 +135,18 @@ pub fn Voyage.top_speed(self) -> F64 {
   (@vessel.speed + max(@speed_change, 0.0)) * knot + rate.to_radians() / 60.0 * @vessel.length / 2.0
 }
 
+// How far she has run since now, in knot-seconds.
+fn Voyage.run(self, time: F64) -> F64 {
+  changing = min(time, 60.0 * @speed_change.abs() / @acceleration)
+  @speed(changing / 2.0) * changing + @speed(time) * (time - changing)
+}
+
 // By bisection. It's `far_off` if she never gets that far.
 fn Voyage.time_to_run(self, knot_seconds: F64) -> F64 {
   var low = 0.0, high = far_off
   for _ in 0..60 {
     time = (low + high) / 2.0
-    changing = min(time, 60.0 * @speed_change.abs() / @acceleration)
-    run = @speed(changing / 2.0) * changing + @speed(time) * (time - changing)
-    if run < knot_seconds { low = time } else { high = time }
+    if @run(time) < knot_seconds { low = time } else { high = time }
   }
 
   high
@@ -141,12 +177,18 @@ fn Voyage.planned(self, time: F64) -> F64 {
   turned
 }
 
+// The same, for the place that she has got to by `time` if she has slowed down.
+fn Voyage.planned_here(self, time: F64) -> F64 {
+  @planned(if @speed_change < 0.0 { @run(time) / @vessel.speed } else { time })
+}
+
 fn Voyage.swings(self) -> List<Swing> {
   var swings = List<Swing>(), ordered = 0.0
   for i, order in @orders {
     ordered += order.degrees
     end = order.time + 60.0 * (ordered - @planned(order.time)).abs() / order.rate
-    swings.push(Swing { start: order.time, end: min(end, @orders.get(i + 1)?.time else end) })
+    next = @orders.get(i + 1)?.time else end
+    swings.push(Swing { start: order.time, end: min(end, next), rate: order.rate })
   }
 
   swings
@@ -154,9 +196,15 @@ fn Voyage.swings(self) -> List<Swing> {
 
 // What the plan has turned her by, and as much of the course change as she has made.
 fn Voyage.turned(self, time: F64) -> F64 {
-  last =
-    @marks.get(@marks.partition_point(mark => mark.time <= time) - 1) else return @planned(time)
-  Mark { planned, spare, .. } = @mark_after(last, time)
+  passed = @marks.partition_point(mark => mark.time <= time)
+  last = @marks.get(passed - 1) else return @planned(time)
+  planned = if @is_stepped and @marks.get(passed) is some(next) {
+    last.planned + (next.planned - last.planned) * (time - last.time) / (next.time - last.time)
+  } else {
+    @planned_here(time)
+  }
+
+  spare = @mark_after(last, time, planned).spare
   planned + @course_change.clamp(-spare, spare)
 }
 
@@ -183,7 +231,7 @@ fn Voyage.position(self, time: F64) -> Point {
   @advance(@positions[index], @start + F64(index) * step, time)
 }
 
-fn Voyage.keel(self, time: F64) -> (Point, Point) {
+pub fn Voyage.keel(self, time: F64) -> (Point, Point) {
   position = @position(time)
   course = @course(time)
   (ahead(position, course, @vessel.length / 2.0), ahead(position, course, -@vessel.length / 2.0))

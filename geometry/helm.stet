@@ -82,28 +82,21 @@ inline fn Change.rates(self, planned: F64) -> (F64, F64) {
   if along >= 0.0 { (@rate - along, @rate * @side) } else { (@rate, (@rate + along) * @side) }
 }
 
-// Moves an order that was planned at a steady `speed`, for a ship that starts at time 0 to change
-// to `new_speed`. It's given when she has run the same distance, or never if she stops short. If
-// she's slower by then, so is the turn, which keeps its radius.
+// Moves an order that was planned at a steady `speed`, for a ship that starts at time 0 to speed up
+// to `new_speed`. It's given when she has run the same distance, and keeps its rate.
 //
 // The speeds may be in any one unit. This works with their ratios and not with distances, which
 // would round to 0 for a ship that has all but stopped.
-pub fn Order.at_same_place(self, speed: F64, new_speed: F64, change: Ramp) -> Order? {
+pub fn Order.at_same_place(self, speed: F64, new_speed: F64, change: Ramp) -> Order {
   if @time <= 0.0 or speed == 0.0 or new_speed == speed { return self }
   ratio = new_speed / speed
 
   // The time at which the plan has her where the change ends.
   planned_end = (1.0 + ratio) / 2.0 * change.end
   if @time < planned_end {
-    // Rounding can take the first square just below 0 as she stops.
-    ratio_there = max(speed + 2.0 * change.rate * @time, 0.0).sqrt() / speed.sqrt()
-    return @moved(2.0 * @time / (1.0 + ratio_there), ratio_there)
+    ratio_there = (speed + 2.0 * change.rate * @time).sqrt() / speed.sqrt()
+    return Order { ..self, time: 2.0 * @time / (1.0 + ratio_there) }
   }
 
-  if new_speed == 0.0 { return none }
-  @moved(change.end + (@time - planned_end) / ratio, ratio)
-}
-
-fn Order.moved(self, time: F64, speed_ratio: F64) -> Order {
-  Order { time, angle: @angle, rate: @rate * min(speed_ratio, 1.0) }
+  Order { ..self, time: change.end + (@time - planned_end) / ratio }
 }

@@ -39,18 +39,15 @@ test "a course change starts now, and carries on between planned turns" {
     == [(0.0, 1.0, -25.0), (1.0, 2.0, -25.0), plan[2], (3.0, 4.0, -25.0), plan[3]]
 }
 
-// The time and rate of an order that was planned at 5 m/s, if the speed changes by 1 m/s each
-// second.
-fn moved(time: F64, new_speed: F64) -> (F64, F64)? {
-  change = Ramp { end: (new_speed - 5.0).abs(), rate: (new_speed - 5.0).sign() }
-  order = try Order { time, angle: 1.0, rate: 1.0 }.at_same_place(5.0, new_speed, change)
+// The time and rate of an order that was planned at 5 m/s, if she gains 1 m/s each second.
+fn moved(time: F64, new_speed: F64) -> (F64, F64) {
+  change = Ramp { end: new_speed - 5.0, rate: 1.0 }
+  order = Order { time, angle: 1.0, rate: 1.0 }.at_same_place(5.0, new_speed, change)
   (order.time, order.rate)
 }
 
-test "a planned turn stays at its place when the speed changes" {
-  expect moved(1.6, 1.0) == (2.0, 0.6)
-  expect moved(4.0, 1.0) == (12.0, 0.2)
+test "a planned turn keeps its place and its rate when she speeds up" {
+  expect moved(7.5, 20.0) == (5.0, 1.0)
   expect moved(9.5, 10.0) == (6.0, 1.0)
-  expect moved(4.0, 0.0) is none
-  expect moved(-4.0, 0.0) == (-4.0, 1.0)
+  expect moved(-4.0, 10.0) == (-4.0, 1.0)
 }

@@ -6,6 +6,7 @@ import ./samples { between, edge, now, panamax, random_edge, random_vessel, sett
 
 const handling = Fan { turn_rate: 25.0, acceleration: 1.5 }
 const slow_bend = Turn { starts_at: now, degrees: 60.0, rate: 5.0 }
+const right_angle = Turn { starts_at: now, degrees: 90.0, rate: 15.0 }
 const anchored = panamax(2, 400.0, 1800.0, 30.0)
 
 fn chart(turn: Turn, others: [Vessel], edges: [Edge], fan: Fan = handling) -> Chart {
@@ -13,10 +14,13 @@ fn chart(turn: Turn, others: [Vessel], edges: [Edge], fan: Fan = handling) -> Ch
   Scene.new([own] + others, edges, Settings { ..settings, margin: 50.0 }).chart(1, fan)
 }
 
-fn expect_pass(found: Chart, degrees: F64, knots: F64, meters: F64) {
+// README.md's limit for a ship that loses speed in a planned turn.
+const most_stray = 0.25
+
+fn expect_pass(found: Chart, degrees: F64, knots: F64, meters: F64, stray: F64 = 0.0) {
   tried = trial(found, degrees, knots)
   expect tried.nearest is some(nearest)
-    and meters - tolerance - 0.005 <= nearest.distance <= meters + 0.005
+    and meters - stray - tolerance - 0.005 <= nearest.distance <= meters + stray + 0.005
   expect tried.is_clear == (meters > 50.0)
 }
 
@@ -47,6 +51,21 @@ test "a change into a bend gets the rate that's left, and one against it gets al
 test "a change waits for a bend that leaves it nothing" {
   found = chart(Turn { ..slow_bend, rate: 30.0 }, [], [edge([(1000.0, 800.0)])])
   expect_pass(found, 10.0, 0.0, 41.88)
+}
+
+test "a ship that slows down in a bend holds its line, with any course change on top" {
+  fan = Fan { ..handling, speed_changes: [-6.0, -12.0] }
+  found = chart(right_angle, [], [edge([(700.0, 950.0)])], fan)
+  expect_pass(found, 0.0, 0.0, 209.93)
+  for knots in [-6.0, -12.0] { expect_pass(found, 0.0, knots, 209.93, most_stray) }
+  expect_pass(found, 10.0, -6.0, 35.73, most_stray)
+  expect_pass(found, -10.0, -6.0, 402.32, most_stray)
+}
+
+test "a ship that speeds up starts a bend at its place, and makes it at its rate" {
+  fan = Fan { ..handling, speed_changes: [3.0] }
+  found = chart(Turn { ..right_angle, starts_at: now + 60s }, [], [edge([(700.0, 950.0)])], fan)
+  expect_pass(found, 0.0, 3.0, 526.56)
 }
 
 // If her course is never further from the plan's than the change, then no part of her is further

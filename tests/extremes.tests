@@ -3,9 +3,7 @@
 import harbor { Fan, Point, Scene, Settings, Turn, Vessel, tolerance }
 import random { Rng }
 import /compare/agreement { Model }
-import ./samples { between, edge, now, random_vessel, settings }
-
-fn pick<T: Copy>(edit rng: Rng, choices: [T]) -> T { choices[rng.below(choices.size)] }
+import ./samples { between, edge, now, pick, random_vessel, settings }
 
 fn extreme_coordinate(edit rng: Rng) -> F64 { pick(edit rng, [-1e8, 0.0, 1e-300, 500.0, 1e8]) }
 

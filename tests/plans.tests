@@ -33,3 +33,14 @@ test "a long plan is followed, however its turns overlap and wherever it has got
   expect scene.chart(each(1, 2), fan).trials[0].nearest is some(nearest)
     and nearest.distance.is_near(gap, tolerance)
 }
+
+test "a ship that slows down holds the line of a long plan" {
+  turns = List.filled_by(count, i => Turn { starts_at: now + 6s * i, degrees: 360.0, rate: 3600.0 })
+  circling = Vessel { ..ship(1, 0.0, 0.0, 0.0, cruising), turns }
+  scene = Scene.new([circling, ship(2, 1000.0, 0.0)], [], settings)
+  radius = 5.0 / 60.0.to_radians()
+  gap = 1000.0 - radius - radius.hypot(50.0) - 20.0
+  fan = Fan { course_changes: [], speed_changes: [-cruising], turn_rate: 30.0, acceleration: 1.0 }
+  expect scene.chart(1, fan).trials[0].nearest is some(nearest)
+    and nearest.distance.is_near(gap, 0.25 + tolerance)
+}

@@ -39,6 +39,8 @@ pub fn trial(chart: Chart, degrees: F64, knots: F64) -> Trial {
 
 pub fn between(edit rng: Rng, low: F64, high: F64) -> F64 { low + (high - low) * rng.float() }
 
+pub fn pick<T: Copy>(edit rng: Rng, choices: [T]) -> T { choices[rng.below(choices.size)] }
+
 // Anything from a launch to a tanker, within `spread` of the origin. Her report may be stale, and
 // her turns may overlap or have begun already.
 pub fn random_vessel(edit rng: Rng, id: Int, spread: F64) -> Vessel {
