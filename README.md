@@ -43,7 +43,7 @@ fn main() {
 | Call | What it gives | Its types are in |
 |-|-|-|
 | `Scene.new(vessels, edges, settings)` | The harbor at one moment, or a `Problem` that names the bad value | inputs.stet |
-| `scene.encounters()` | Every pair once: those that lose the margin, soonest first, and then the rest, nearest first | encounters.stet |
+| `scene.encounters()` | Every pair once: those that lose the margin, soonest first, and then the rest, nearest first. Pairs that lie still, such as berthed ships, come last, even if they're inside the margin | encounters.stet |
 | `scene.stale_ids()` | The vessels whose reports are older than `stale_after`, which is 30 s unless you set it | |
 | `scene.chart(id, fan)` | For each trial, whether it's clear and what it comes nearest to. The default fan has 61 courses at up to 11 speeds | maneuvers.stet |
 | `chart.suggestion()` | The smallest clear change in the fan | suggestion.stet |

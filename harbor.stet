@@ -22,7 +22,7 @@ import ./geometry/solver { Approach }
 import ./geometry/track { Hull, Leg, Motion, Pose, Ramp, Segment, Track, Vector }
 import ./geometry/trials { Hazards }
 import ./ranking/bands
-import ./ranking/batches { Pass, TrackCount, pairs_among }
+import ./ranking/batches { Pass, TrackCount, Triage, pairs_among }
 import ./ranking/ranking { Ranking }
 
 // A reported distance may be less than the true one by this many meters. It isn't more.
@@ -42,13 +42,17 @@ pub type Scene { plots: List<Plot>, fleet: Fleet, edges: List<Edge>, settings: S
   }
 
 // The plan that a vessel's track came from.
-data Plot { target: Target, knots: F64, orders: List<Order>, leg_count: Size }
+data Plot { target: Target, knots: F64, lies_still: Bool, orders: List<Order>, leg_count: Size }
 
 const meters_per_second_per_knot = 1852.0 / 3600.0
 
 // A margin has to be kept by a millimeter, which is far more than rounding can add to a distance.
 // This also means that hulls that touch don't keep a margin of 0.
 const rounding_allowance = 0.001
+
+// Rounding can leave a sliver of a turn that ends just now, or of turns that cancel. This many
+// degrees is more than that, and less than the slowest turn makes in a microsecond.
+const least_turn = 1e-11
 
 pub fn Scene.new(vessels: [Vessel], edges: [Edge], settings: Settings) -> Scene fails Problem {
   // The scene has just the vessels that it was given, each flagged exactly if her report is too
@@ -101,6 +105,7 @@ spec fn stands_for(plot: Plot, vessel: Vessel, settings: Settings) -> Bool {
   plot.target.id == vessel.id
     and plot.target.is_stale == (settings.now - vessel.reported_at > settings.stale_after)
     and identical(plot.knots, vessel.speed)
+    and (not plot.lies_still or vessel.speed == 0.0)
 }
 
 // The ids of the vessels whose positions are older than `stale_after`, in ascending order.
@@ -145,7 +150,9 @@ fn predict(vessel: Vessel, settings: Settings) -> (Plot, Track) {
   hull = Hull { half_length: vessel.length / 2.0, radius: vessel.beam / 2.0 }
   predicted = Track.of_motion(hull, motion, settings.look_ahead.float_seconds())
   target = Target { id: vessel.id, is_stale: age > settings.stale_after }
-  (Plot { target, knots: vessel.speed, orders, leg_count: predicted.legs.size }, predicted)
+  lies_still = vessel.speed == 0.0 and predicted.angle_turned().to_degrees() < least_turn
+  plot = Plot { target, knots: vessel.speed, lies_still, orders, leg_count: predicted.legs.size }
+  (plot, predicted)
 }
 
 fn helm_angle(degrees_to_starboard: F64) -> F64 { -degrees_to_starboard.to_radians() }

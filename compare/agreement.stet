@@ -26,7 +26,13 @@ pub fn Model.check_listing(self, encounters: [Encounter]) fails Disagreement {
   check(ids.size == count * (count - 1) / 2, "every pair is listed")
   check(Set.of(ids).size == ids.size, "no pair is listed twice")
   never_lost = @settings.look_ahead + 1s
-  urgency = encounters.map(pair => (pair.margin_lost_in else never_lost, pair.distance))
+  still = @voyages.map(voyage => voyage.lies_still(@settings.look_ahead.float_seconds()))
+  urgency = encounters.map(pair => {
+    lies_still = still[pair.first.id] and still[pair.second.id]
+    lost_in = if lies_still { never_lost } else { pair.margin_lost_in else never_lost }
+    (lies_still, lost_in, pair.distance)
+  })
+
   check(urgency.is_sorted(), "the most urgent pair is first")
 }
 

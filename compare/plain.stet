@@ -194,6 +194,13 @@ fn Voyage.swings(self) -> List<Swing> {
   swings
 }
 
+// Whether she has no speed, and doesn't turn from now until `end`. Under a nanosecond of a swing is
+// only rounding.
+pub fn Voyage.lies_still(self, end: F64) -> Bool {
+  @vessel.speed == 0.0
+    and @swings().all(swing => min(swing.end, end) - max(swing.start, 0.0) < 1e-9)
+}
+
 // What the plan has turned her by, and as much of the course change as she has made.
 fn Voyage.turned(self, time: F64) -> F64 {
   passed = @marks.partition_point(mark => mark.time <= time)

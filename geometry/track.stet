@@ -225,6 +225,11 @@ pub inline fn Path.grown(self, padding: F64) -> Path {
 
 pub fn Track.is_steady(self) -> Bool { @legs.size == 1 and @legs[0].is_steady() }
 
+// All that she turns by, to either side.
+pub fn Track.angle_turned(self) -> F64 {
+  @legs.sum(leg => leg.turn_rate.abs() * (leg.end - leg.start))
+}
+
 fn Ramp.rate_at(self, time: F64) -> F64 {
   if @start <= time < @end { @rate } else { 0.0 }
 }

@@ -4,37 +4,51 @@ import cpu/simd512
 import sorted/numbers
 
 // Band 0 has the distances that are set aside. After it, there are eight bands for each doubling of
-// a distance plus `key_offset` meters, and the last has everything that's further.
-pub const band_count = 126
+// a distance plus `key_offset` meters, and the last has everything that's further. The same bands
+// then follow again, for the pairs that lie still.
+const distance_bands = 125
+pub const first_still_band = 1 + distance_bands
+pub const band_count = first_still_band + distance_bands
 const key_offset = 256.0
 const band_shift = 49
 
 pub type Band = u8 where it < band_count
 
-// A distance is set aside unless it's at least `least`, which isn't negative.
-pub inline fn band_of(distance: F64, least: F64) -> Band {
-  if distance >= least { u8(key_of(distance) >> band_shift) + 1 } else { 0 }
+// A distance is set aside unless its pair lies still, or it's at least `least`, which isn't
+// negative.
+pub inline fn band_of(distance: F64, lies_still: Bool, least: F64) -> Band {
+  step = u8(key_of(distance) >> band_shift)
+  if lies_still { step + first_still_band } else if distance >= least { step + 1 } else { 0 }
 }
 
-pub simd fn bands_of(distances: [F64], least: F64) -> List<Band> {
+pub simd fn bands_of(distances: [F64], still: [Bool], least: F64) -> List<Band> {
+  proved require still.size == distances.size
   claim result.size == distances.size
-  claim every i, distance in distances { result[i] == band_of(distance, least) }
+  claim every i, distance in distances {
+    distance >= 0.0 and result[i] == band_of(distance, still[i], least)
+  }
 
   simd512.enable()
+  if distances.count(distance => not (distance >= 0.0)) > 0 { panic("a distance is at least 0") }
   var bands = List<Band>.filled(distances.size, 0)
-  for i, distance in distances { bands[i] = band_of(distance, least) }
+  for i, distance in distances { bands[i] = band_of(distance, still[i], least) }
   bands
 }
 
-// A band's distances are all less than those of any later one.
-pub proof fn bands_are_in_order(a: F64, b: F64, least: F64) {
-  claim if least >= 0.0 and 0 < band_of(a, least) < band_of(b, least) { a < b }
+// A band's distances are all less than those of any later one for the same kind of pair.
+pub proof fn bands_are_in_order(a: F64, b: F64, lies_still: Bool, least: F64) {
+  claim if a >= 0.0
+      and b >= 0.0
+      and 0 < band_of(a, lies_still, least) < band_of(b, lies_still, least) {
+    a < b
+  }
 
   key_keeps_order(b, a)
 }
 
 pub spec fn is_in_band(distance: F64, band: Int) -> Bool {
-  distance >= 0.0 and (key_of(distance) >> band_shift) + 1 == band
+  first = if band < first_still_band { 1 } else { first_still_band }
+  distance >= 0.0 and (key_of(distance) >> band_shift) + first == band
 }
 
 // The indexes of some distances that are all in one band, nearest first.
@@ -144,7 +158,7 @@ inline fn rough(key: u32, mask: u32) -> u32 { key | mask }
 
 // A greater distance never has a lesser key.
 inline fn key_of(distance: F64) -> u64 {
-  min((distance + key_offset).bits() -% key_offset.bits(), ((band_count - 1) << band_shift) - 1)
+  min((distance + key_offset).bits() -% key_offset.bits(), (distance_bands << band_shift) - 1)
 }
 
 // The 32 bits of the key that follow its band.

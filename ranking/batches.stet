@@ -20,6 +20,10 @@ pub type TrackCount = Int where 0 <= it <= max_tracks
 // How the track at `later` passes an earlier one.
 pub data Pass { distance: F64, time: Duration, later: u32, earlier: u32 }
 
+// What decides a pass's band: the least distance that keeps the margin, and whether each track lies
+// still.
+pub data Triage { least: F64, still: List<Bool> }
+
 // The passes of each track from `first` up to `end` with those before it. Band n is from
 // `starts[n]` up to `starts[n + 1]`.
 pub type Batch {
@@ -52,11 +56,13 @@ pub fn plan(track_count: TrackCount) -> List<Batch> {
 }
 
 // Takes the pairs' distances and their times in seconds, by the later track and then the earlier.
-pub fn Batch.fill(edit self, distances: [F64], times: [F64], least: F64) {
+pub fn Batch.fill(edit self, distances: [F64], times: [F64], triage: Triage) {
+  proved require @end <= triage.still.size
   require distances.size == pairs_among(@end) - pairs_among(@first), times.size == distances.size
-  claim @first == old @first and @end == old @end and @is_filled(least)
+  claim @first == old @first and @end == old @end and @is_filled(triage)
 
-  (wanted, codes) = (bands.bands_of(distances, least), encode(@first, @end, times))
+  codes = encode(@first, @end, times)
+  wanted = triage.bands(@first, codes, distances)
   @starts = starts_of(wanted)
   @distances.clear()
   @codes.clear()
@@ -80,6 +86,19 @@ pub fn Batch.fill(edit self, distances: [F64], times: [F64], least: F64) {
     identical(@distances[at], distances[origin(wanted, at)])
       and @codes[at] == codes[origin(wanted, at)]
   }
+}
+
+// The band of each pass in a batch that starts at the track `first`.
+fn Triage.bands(self, first: TrackCount, codes: [u64], distances: [F64]) -> List<Band> {
+  proved require distances.size == codes.size
+  proved require every code in codes { earlier_of(code) < first + row_of(code) < @still.size }
+  claim result.size == codes.size
+  claim every i, code in codes {
+    @puts_in(result[i], distances[i], first + row_of(code), earlier_of(code))
+  }
+
+  still = codes.map(code => @still[first + row_of(code)] and @still[earlier_of(code)])
+  bands.bands_of(distances, still, @least)
 }
 
 pub inline fn Batch.add_band(self, band: Band, edit passes: List<Pass>) {
@@ -187,8 +206,16 @@ pub spec fn cover(batches: [Batch], end: Int) -> Bool {
     }
 }
 
-// The batch has each of its pairs once, in the band for its distance.
-pub spec fn Batch.is_filled(self, least: F64) -> Bool {
+pub spec fn Triage.lies_still(self, later: Int, earlier: Int) -> Bool {
+  0 <= earlier < later < @still.size and @still[later] and @still[earlier]
+}
+
+pub spec fn Triage.puts_in(self, band: Int, distance: F64, later: Int, earlier: Int) -> Bool {
+  distance >= 0.0 and bands.band_of(distance, @lies_still(later, earlier), @least) == band
+}
+
+// The batch has each of its pairs once, in the band where it belongs.
+pub spec fn Batch.is_filled(self, triage: Triage) -> Bool {
   opaque
 
   @has_starts()
@@ -196,7 +223,7 @@ pub spec fn Batch.is_filled(self, least: F64) -> Bool {
     and are_pairs(@codes, @codes.size, @first, @end)
     and every band in 0..band_count {
       every at in Int(@starts[band])..Int(@starts[band + 1]) {
-        bands.band_of(@distances[at], least) == band
+        triage.puts_in(band, @distances[at], @first + row_of(@codes[at]), earlier_of(@codes[at]))
       }
     }
 }

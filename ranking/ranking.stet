@@ -6,24 +6,28 @@
 // thread allocates and another frees is slow to be used again, and tripled a replay's peak.
 
 import ../geometry/scratch { with_room }
-import ./bands { Band, band_count, band_of }
-import ./batches { Batch, Pass, TrackCount, cover, pairs_among }
+import ./bands { Band, band_count, first_still_band }
+import ./batches { Batch, Pass, TrackCount, Triage, cover, pairs_among }
 
 // A pass for each pair of some tracks, in parts. There's first a part for each batch, with its
-// passes that are nearer than `least`, and then one for each band of the others.
+// passes that are set aside, and then one for each band of the others.
 pub type Ranking {
   pub readonly track_count: TrackCount,
-  pub readonly least: F64,
+  pub readonly triage: Triage,
   batches: List<Batch>,
 }
-  claim cover(@batches, @track_count) and are_filled(@batches, @least)
+  claim cover(@batches, @track_count) and are_filled(@batches, @triage)
 
 // The batches are those of `batches.plan`, once they've been filled.
-pub fn Ranking.new(track_count: TrackCount, least: F64, take filled: List<Batch>) -> Ranking {
-  proved require cover(filled, track_count) and are_filled(filled, least)
-  claim result.track_count == track_count and identical(result.least, least)
+pub fn Ranking.new(
+  track_count: TrackCount,
+  take triage: Triage,
+  take filled: List<Batch>,
+) -> Ranking {
+  proved require cover(filled, track_count) and are_filled(filled, triage)
+  claim result.track_count == track_count and identical(result.triage, old triage)
 
-  Ranking { track_count, least, batches: filled }
+  Ranking { track_count, triage, batches: filled }
 }
 
 pub fn Ranking.batch_count(self) -> Size { @batches.size }
@@ -33,7 +37,7 @@ pub fn Ranking.ends(self) -> List<Int> {
   claim @are_ends(result)
 
   var ends = with_room<Int>(@batches.size + band_count), total = 0
-  proof counts_fit(@batches, @least, @track_count)
+  proof counts_fit(@batches, @triage, @track_count)
   for at, batch in @batches {
     invariant ends.size == at and every part in 0..at { ends[part] == @start(part) }
     invariant total == below(@batches[..at], 1) and 0 <= total <= at << 32
@@ -63,14 +67,14 @@ pub inline fn Ranking.passes(self, part: Size) -> List<Pass> {
   claim result.size == @start(part + 1) - @start(part) and are_different(result)
   claim every pass in result { @has(part, pass) }
   claim every pass in result { pass.earlier < pass.later < @track_count }
-  claim every pass in result { band_of(pass.distance, @least) == @band(part) }
+  claim every pass in result { @suits(part, pass) }
 
-  proof counts_fit(@batches, @least, @track_count)
+  proof counts_fit(@batches, @triage, @track_count)
   proof batches_are_apart(@batches, @track_count)
   if part < @batches.size {
-    gather(@batches[part..part + 1], 0, proof_only(@least))
+    gather(@batches[part..part + 1], 0, proof_only(@triage))
   } else {
-    gather(@batches, u8(part - @batches.size + 1), proof_only(@least))
+    gather(@batches, u8(part - @batches.size + 1), proof_only(@triage))
   }
 }
 
@@ -84,8 +88,8 @@ inline fn count_below(from: [Batch], band: Int) -> Int {
   total
 }
 
-simd fn gather(from: [Batch], band: Band, least: ProofOnly<F64>) -> List<Pass> {
-  proved require are_filled(from, least) and are_apart(from) and from.size <= batches.max_tracks
+simd fn gather(from: [Batch], band: Band, triage: ProofOnly<Triage>) -> List<Pass> {
+  proved require are_filled(from, triage) and are_apart(from) and from.size <= batches.max_tracks
   claim result.size == below(from, band + 1) - below(from, band) and are_different(result)
   claim every pass in result {
     any batch in from { batch.has(band, pass) }
@@ -106,16 +110,22 @@ simd fn gather(from: [Batch], band: Band, least: ProofOnly<F64>) -> List<Pass> {
   passes
 }
 
-// No pair is in two parts, and the bands' parts are in order of distance.
+// No pair is in two parts, and the parts of each section but the first are in order of distance.
 pub proof fn parts_are_in_order(ranked: Ranking, early: Int, a: Pass, late: Int, b: Pass) {
   require early < late, ranked.has(early, a), ranked.has(late, b)
   claim not a.is_same_pair(b)
-  claim if early >= ranked.batch_count() and ranked.least >= 0.0 { a.distance < b.distance }
+  claim if ranked.section(early) == ranked.section(late) and ranked.section(late) is not :losing {
+    a.distance < b.distance
+  }
 
   batches_are_apart(ranked.batches, ranked.track_count)
-  prove band_of(a.distance, ranked.least) == ranked.band(early)
-  prove band_of(b.distance, ranked.least) == ranked.band(late)
-  bands.bands_are_in_order(a.distance, b.distance, ranked.least)
+  prove ranked.suits(early, a) and ranked.suits(late, b)
+  bands.bands_are_in_order(
+    a.distance,
+    b.distance,
+    ranked.section(late) is :still,
+    ranked.triage.least,
+  )
 }
 
 // The claims above are written in these terms.
@@ -123,6 +133,23 @@ pub proof fn parts_are_in_order(ranked: Ranking, early: Int, a: Pass, late: Int,
 pub spec fn Ranking.part_count(self) -> Int { @batches.size + band_count - 1 }
 
 pub spec fn Ranking.band(self, part: Int) -> Int { max(part - @batches.size + 1, 0) }
+
+// The pairs that lose the margin, those that keep it, and apart from both, those that lie still.
+pub type Section = losing | keeping | still
+
+pub spec fn Ranking.section(self, part: Int) -> Section {
+  if part < @batches.size {
+    :losing
+  } else if @band(part) < first_still_band {
+    :keeping
+  } else {
+    :still
+  }
+}
+
+pub spec fn Ranking.suits(self, part: Int, pass: Pass) -> Bool {
+  @triage.puts_in(@band(part), pass.distance, pass.later, pass.earlier)
+}
 
 pub spec fn Ranking.has(self, part: Int, pass: Pass) -> Bool {
   opaque
@@ -159,8 +186,8 @@ spec fn below(from: [Batch], band: Int) -> Int {
   from.sum(batch => Int(batch.starts.get(band) else 0))
 }
 
-pub spec fn are_filled(from: [Batch], least: F64) -> Bool {
-  every batch in from { batch.is_filled(least) }
+pub spec fn are_filled(from: [Batch], triage: Triage) -> Bool {
+  every batch in from { batch.is_filled(triage) }
 }
 
 spec fn are_apart(from: [Batch]) -> Bool {
@@ -179,30 +206,30 @@ proof fn batches_are_apart(from: [Batch], end: Int) {
   }
 }
 
-proof fn counts_fit(from: [Batch], least: F64, end: TrackCount) {
-  require cover(from, end), are_filled(from, least)
+proof fn counts_fit(from: [Batch], triage: Triage, end: TrackCount) {
+  require cover(from, end), are_filled(from, triage)
   decreases from.size
   claim from.size <= end and below(from, band_count) == pairs_among(end)
 
   if from.size > 0 {
-    counts_fit(from[..from.size - 1], least, from[from.size - 1].first)
+    counts_fit(from[..from.size - 1], triage, from[from.size - 1].first)
   }
 }
 
-proof fn bands_follow(from: [Batch], least: F64, band: Int) {
-  require are_filled(from, least), 0 <= band < band_count
+proof fn bands_follow(from: [Batch], triage: Triage, band: Int) {
+  require are_filled(from, triage), 0 <= band < band_count
   decreases from.size
   claim 0 <= below(from, band) <= below(from, band + 1) <= below(from, band_count)
 
-  if from.size > 0 { bands_follow(from[..from.size - 1], least, band) }
+  if from.size > 0 { bands_follow(from[..from.size - 1], triage, band) }
 }
 
 proof fn parts_follow(ranked: Ranking, part: Int) {
   require 0 <= part < ranked.part_count()
   claim 0 <= ranked.start(part) <= ranked.start(part + 1) <= pairs_among(ranked.track_count)
 
-  counts_fit(ranked.batches, ranked.least, ranked.track_count)
-  bands_follow(ranked.batches, ranked.least, max(ranked.band(part), 1))
+  counts_fit(ranked.batches, ranked.triage, ranked.track_count)
+  bands_follow(ranked.batches, ranked.triage, max(ranked.band(part), 1))
   if part < ranked.batches.size { batches_follow(ranked.batches, part) }
 }
 

@@ -1,20 +1,17 @@
 import random
 
-// Passes that are nearer than this are set aside.
+// Passes that are nearer than this are set aside, unless they lie still.
 const least_ranked = 3.0
 
-fn ranked(count: Size, passes: [Pass]) -> List<Pass> {
+fn ranked(still: [Bool], passes: [Pass]) -> List<Pass> {
+  (count, triage) = (still.size, Triage { least: least_ranked, still })
   var planned = batches.plan(count)
   for edit batch in planned {
     own = passes.filter(pass => batch.first <= pass.later < batch.end)
-    batch.fill(
-      own.map(pass => pass.distance),
-      own.map(pass => pass.time.float_seconds()),
-      least_ranked,
-    )
+    batch.fill(own.map(pass => pass.distance), own.map(pass => pass.time.float_seconds()), triage)
   }
 
-  found = Ranking.new(count, least_ranked, planned)
+  found = Ranking.new(count, triage, planned)
   var listed = List<Pass>()
   for part, end in found.ends()[1..] {
     own = found.passes(part)
@@ -26,7 +23,7 @@ fn ranked(count: Size, passes: [Pass]) -> List<Pass> {
   listed
 }
 
-test "the bands together are a stable sort by distance" (seed: u32) {
+test "the bands together are a stable sort by distance, with still pairs last" (seed: u32) {
   var rng = random.new(seed)
   count = rng.below(70)
   (least, spread) = (
@@ -42,7 +39,12 @@ test "the bands together are a stable sort by distance" (seed: u32) {
     }
   }
 
-  expect ranked(count, passes)
-    == passes.filter(pass => pass.distance < least_ranked)
-      + passes.filter(pass => pass.distance >= least_ranked).sorted_by(pass => pass.distance)
+  share = [0.0, 0.5, 1.0][rng.below(3)]
+  still = List.filled_by(count, _ => rng.chance(share))
+  lying = passes.filter(pass => still[pass.later] and still[pass.earlier])
+  moving = passes.filter(pass => not (still[pass.later] and still[pass.earlier]))
+  expect ranked(still, passes)
+    == moving.filter(pass => pass.distance < least_ranked)
+      + moving.filter(pass => pass.distance >= least_ranked).sorted_by(pass => pass.distance)
+      + lying.sorted_by(pass => pass.distance)
 }

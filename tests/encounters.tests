@@ -53,18 +53,18 @@ test "a stale vessel is carried forward, and flagged in each of her encounters" 
   silent = Vessel { ..ship(2, 0.0, 1000.0, 0.0, cruising), reported_at: now - 100s }
   found = encounters([ship(1, 0.0, 0.0), silent, ship(3, 0.0, -500.0)])
   expect found.map(pair => (pair.first.is_stale, pair.second.is_stale, pair.distance.round()))
-    == [(false, false, 380.0), (false, true, 1380.0), (true, false, 1880.0)]
+    == [(false, true, 1380.0), (true, false, 1880.0), (false, false, 380.0)]
 }
 
 test "losing the margin sooner is more urgent than passing closer" {
   vessels = [
     ship(1, 0.0, 0.0, 0.0, cruising),
-    ship(2, 0.0, 2500.0),    // She's hit, but late.
-    ship(3, 100.0, 1000.0),  // She's passed at 80 m, earlier.
-    ship(4, -130.0, 300.0),  // She's passed first, outside the margin.
-    ship(5, 9000.0, 0.0),    // These three are too close already.
-    ship(6, 9090.0, 0.0),
-    ship(7, 9140.0, 0.0),
+    ship(2, 0.0, 2500.0),                 // She's hit, but late.
+    ship(3, 100.0, 1000.0),               // She's passed at 80 m, earlier.
+    ship(4, -130.0, 300.0),               // She's passed first, outside the margin.
+    ship(5, 9000.0, 0.0, 0.0, cruising),  // These three are too close already.
+    ship(6, 9090.0, 0.0, 0.0, cruising),
+    ship(7, 9140.0, 0.0, 0.0, cruising),
   ]
 
   pairs = encounters(vessels).map(pair => (pair.first.id, pair.second.id))
