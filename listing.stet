@@ -254,7 +254,9 @@ proof fn parts_are_in_step(
     every other: Pass {
       if ranked.has(early, one) and ranked.has(late, other) {
         not one.is_same_pair(other)
-          and (early < ranked.batch_count() or one.distance < other.distance)
+          and (early < ranked.batch_count()
+            or ranked.section(early) != ranked.section(late)
+            or one.distance < other.distance)
       }
     }
   } by {
