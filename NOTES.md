@@ -1,7 +1,7 @@
 # Notes
 
 ## Open questions
-None.
+- **May rule 8 go by a step's mean rate?** It does today. A ship that's steered exactly keeps the rule at every instant. But where she's losing speed in a bend, the package follows steps of steady rate (see below), and in the second half of each, that's a little above the plan's rate as slowed. It's never above the rate that was planned for that place.
 
 ## Rules that must always hold
 1. A suggested maneuver keeps my margin from every vessel and channel edge, at every instant of the look-ahead period.

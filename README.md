@@ -101,7 +101,7 @@ The search is in geometry/, and has two stages. The first works on 16 lanes of 3
 
 ## What's proved
 These hold for every call that returns an answer. **They're about the distances and times that the package reports. That those are the true ones is only tested.**
-- Each pair of vessels is listed exactly once. Pairs that lose the margin come first, soonest first and then nearest first. The rest follow, nearest first.
+- Each pair of vessels is listed exactly once. Pairs that lose the margin come first, soonest first and then nearest first. The rest follow, nearest first. But pairs in which both vessels are found to lie still come after all of those, nearest first. Only a vessel whose speed is 0 is found to lie still. The rest of that finding is only tested.
 - A pair keeps the margin, and a trial is marked clear, only if its distance is above the margin, and always if it's 1.1 mm above.
 - In every encounter, and as a trial's nearest hazard, a vessel is flagged exactly if her report is older than the limit. The lists of stale ids of a scene, a chart and its suggestion have every such vessel and no other. A suggested trial comes as `:clear_but_stale` if there is one, and as `:clear` if not.
 - A chart has just one trial for each of the fan's course changes at each of its speed changes, with no change included, and a stop in place of anything slower.
@@ -112,11 +112,12 @@ These hold for every call that returns an answer. **They're about the distances 
 ## What's checked on every call
 **The suggested maneuver is searched twice.** The second search has no 32-bit stage, and if it finds that the margin is lost, that trial is marked blocked and the next is tried. It's proved that for every suggestion, it reported a distance above the margin. Nothing is proved of how it gets that distance, and both searches use the same tracks and the same 64-bit solver, so **that a suggested maneuver really keeps its margin is still tested, and not proved.** The chart's other clear trials are searched once.
 
-Ten calls of `panic` remain, and aren't proved unreachable. Two are for a list of encounters that would take hundreds of gigabytes. Two end a loop that has stopped making progress, along a track or in the solver. The others would also take a bug, such as a time that's far outside the look-ahead period.
+Twelve calls of `panic` remain, and aren't proved unreachable. Two are for a list of encounters that would take hundreds of gigabytes. Two end a loop that has stopped making progress, along a track or in the solver. The others would also take a bug, such as a time that's far outside the look-ahead period.
 
 ## What's only tested
-The geometry is only tested: each vessel's track, every distance and time, which pair or trial they're reported for, which hazard is named, and that a first touch or a lost margin is never late.
-- **Against a plain version** (compare/plain.stet), which steps the vessels through time. Its gaps are good to 5 mm, but it can overlook a dip of under a quarter of a second. test/compare.sh builds the package, with its threads and vector instructions, and compares every encounter and trial of about 160 harbors. They have up to 600 vessels, 100 edges or 1,000 segments, and look ahead by ten seconds to several days. To try others, build compare/main.stet and give it new seeds. tests/agreement.tests adds small harbors of round numbers, which have ties and parallel hulls. The plain version follows the same rules for hulls and turns, so it doesn't test whether those are the right ones.
+The geometry is only tested: each vessel's track, how a trial is steered, every distance and time, which pair or trial they're reported for, which hazard is named, and that a first touch or a lost margin is never late.
+- **Against a plain version** (compare/plain.stet), which steps the vessels through time. Its gaps are good to 5 mm, but it can overlook a dip of under a quarter of a second. test/compare.sh builds the package, with its threads and vector instructions, and compares every encounter and trial of about 160 harbors. They have up to 600 vessels, 100 edges or 1,000 segments, and look ahead by ten seconds to several days. To try others, build compare/main.stet and give it new seeds. tests/agreement.tests adds small harbors of round numbers, which have ties and parallel hulls. The plain version follows the same rules for hulls, turns and a slowing ship's steps, so it doesn't test whether those are the right ones.
+- **A trial's track** (harbor.tests), for random plans and fans. It stays within 25 cm of the exact path, and of her planned line if she only slows down. She never turns faster than the greater of `turn_rate` and the plan's rate, which in a step is its mean.
 - **Each stage's error bounds,** with hazards that are barely near enough to matter, in geometry/.
 - **Passes worked out by hand,** including overlaps down to a nanometer and plans of 100,000 turns.
 - **Inputs at the ends of their ranges,** though for most of them only that the answers are finite.
