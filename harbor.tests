@@ -84,7 +84,7 @@ test "a trial keeps near the exact path, and on it unless she slows" (seed: u32)
   }
 }
 
-test "slowing down alone keeps her on her planned line, at any scale" (seed: u32) {
+fn expect_on_planned_line(seed: Int) {
   var rng = random.new(seed)
   look_ahead = pick(edit rng, [10s, 15m, 6h, 168h])
   turns = List.filled_by(rng.between(1, 6), _ => Turn {
@@ -106,6 +106,14 @@ test "slowing down alone keeps her on her planned line, at any scale" (seed: u32
       expect (bow - planned.0).length() <= most_stray and (stern - planned.1).length() <= most_stray
     }
   }
+}
+
+test "slowing down alone keeps her on her planned line, at any scale" (seed: u32) {
+  expect_on_planned_line(seed)
+}
+
+test "it does so too where a week at 1,000 knots adds a centimeter of rounding" {
+  expect_on_planned_line(4_072_598_057)
 }
 
 test "no trial turns her faster than the greater of the fan's rate and the plan's" (seed: u32) {
