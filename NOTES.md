@@ -25,7 +25,7 @@
 - A planned turn that starts during another adds to what's left of it, and sets the rate for both.
 - A trial's course is the plan's, plus as much of the course change as she has made. The change starts now, at the fan's `turn_rate`. While the plan turns her to the same side, the change gets only what that leaves of `turn_rate`, and waits if that's nothing. While the plan turns her to the other side, the change gets all of it.
 - If a trial slows her, the plan's course is the one that it has when she has gone that far. So a planned turn's rate falls with her speed, even in a turn that has begun, and if she stops, the rest is never made. A course change goes on top of the rate as slowed, and is still made if she has stopped.
-- While she's losing speed in a planned turn, the package follows that turn in steps, and its distances and margins are for this path. In each step the plan turns her at its mean rate for that step, which is also the rate that rule 8 goes by. So her course is exact at the step's ends. The turn is first cut where its rate falls to `turn_rate`. Each part then has the fewest equal steps in which her course lags by at most 0.25 m / (2/3 D + half her length + half her beam) radians, where D is all that she runs in the look-ahead period while losing speed in planned turns. That keeps her whole hull within 25 cm of the exact path.
+- While she's losing speed in a planned turn, the package follows that turn in steps, and its distances and margins are for this path. In each step the plan turns her at its mean rate for that step, which is also the rate that rule 8 goes by. So her course is exact at the step's ends. The turn is first cut where its rate falls to `turn_rate`. Each part then has the fewest equal steps in which her course lags by at most 0.2 m / (2/3 D + half her length + half her beam) radians, where D is all that she runs in the look-ahead period while losing speed in planned turns. That keeps her whole hull within 25 cm of the exact path.
 - If a trial speeds her up, a planned turn starts after the same distance run, and keeps its rate. A ship whose speed is 0 keeps her turns' times.
 - A margin has to be kept by a millimeter. So in a turn or a change of speed, a pass up to about 5 cm outside the margin may count as losing it.
 - A ship that's already inside the margin has no clear trial, even if she's drawing away.

@@ -83,7 +83,7 @@ Change course by 14 degrees and speed by 0 knots, but check on: yacht.
 ```
 
 ## Speed
-bench/replay replays a passage through a busy port, with 300 vessels, 1,000 edge segments and a look-ahead of 15 minutes. Each second it makes a scene, reads its 44,850 encounters, and charts 671 trials. That takes **1.7 ms on four cores, or 3.5 ms on one,** and the program peaks at 8.5 MB, or 6 MB on one core. Build it with `stet build bench/replay/main.stet -o tmp/replay`.
+bench/replay replays a passage through a busy port, with 300 vessels, 1,000 edge segments and a look-ahead of 15 minutes. Each second it makes a scene, reads its 44,850 encounters, and charts 671 trials. That takes **about 1.8 ms on four cores, or 3.7 ms on one,** and the program peaks at 9 MB, or 6 MB on one core. Build it with `stet build bench/replay/main.stet -o tmp/replay`.
 
 All times are for an AMD EPYC with AVX-512. With only AVX2 they're about half as long again. These are from bench/main.stet, an open harbor, on four cores and then on one:
 

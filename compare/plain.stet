@@ -107,7 +107,7 @@ fn Voyage.cuts(self, horizon: F64) -> List<F64> {
   }
 
   meters = easing.sum(part => @run(part.end) - @run(part.start)) * knot
-  lag = 0.25 / (2.0 / 3.0 * meters + (@vessel.length + @vessel.beam) / 2.0)
+  lag = 0.2 / (2.0 / 3.0 * meters + (@vessel.length + @vessel.beam) / 2.0)
   for Swing { start, end, rate } in easing {
     fall = rate.to_radians() * @acceleration / knots / 3600.0
     count = ((end - start) / (8.0 * lag / fall).sqrt()).ceil().to_int() else panic("it's finite")

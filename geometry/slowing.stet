@@ -8,8 +8,9 @@ import ./floats { greater, lesser, within }
 import ./scratch { with_room }
 import ./track { Hull, Ramp }
 
-// The steps take no point of her hull further than this from where it would be without them.
-const most_stray = 0.25
+// The steps take no point of her hull further than this from where it would be without them. That
+// leaves some of README.md's 25 cm for rounding, which can add centimeters on the longest runs.
+const most_stray = 0.2
 
 // She has `speed` at time 0, and loses it steadily until `end`. She then keeps `ratio` of it.
 //
