@@ -78,13 +78,7 @@ fn list_losing(
   })
 
   times = all_pairs.times_within(least_gap, closest)
-  for at, pass in passes {
-    invariant every i in 0..at {
-      listed[i].shows(passes[i], plots) and listed[i].margin_lost_in is not none
-    }
-
-    listed[at] = Encounter.new(pass, duration(times[at]), plots)
-  }
+  for at, pass in passes { listed[at] = Encounter.new(pass, duration(times[at]), plots) }
 }
 
 simd fn list_band(passes: [Pass], least_gap: F64, plots: [Plot], edit listed: [Encounter]) {

@@ -43,6 +43,7 @@ pub fn plan(track_count: TrackCount) -> List<Batch> {
   most_pairs = (pairs_among(track_count) / 32).clamp(512, 16_384)
   var batches = List<Batch>(), first: TrackCount = 0
   for end in 1..track_count + 1 {
+    // The batches so far reach up to `first`, where the next one starts.
     invariant cover(batches, first) and first < end <= first + most_rows
 
     count = pairs_among(end) - pairs_among(first)
