@@ -39,31 +39,70 @@ fn carry_out(by_time: [Order]) -> List<Ramp> {
   swings
 }
 
-// A course change that starts at time 0, and has `left` radians to go. `side` is 1 or -1.
-data Change { side: F64, left: F64, rate: F64 }
+// A course change that has `left` radians to go. `side` is 1 or -1.
+data Change { side: F64, left: F64, rate: F64, made_at: F64? = none }
+
+// A change counts as made if it needs no longer than this. Otherwise rounding could leave a sliver
+// of one that ends exactly on time, or have that sliver wait out a planned turn.
+const half_a_microsecond = 5e-7
 
 // Her swings from time 0 on, if she changes course by `angle` on top of the planned ones.
 pub fn with_change(plan: [Ramp], angle: F64, rate: F64) -> List<Ramp> {
-  var change = Change { side: 1.0.copysign(angle), left: angle.abs(), rate }
-  var swings = with_room<Ramp>(plan.size + 4), time = 0.0
+  var change = Change.new(angle, rate), swings = with_room<Ramp>(plan.size + 4)
+  change.make_between(0.0, F64.infinity(), plan, edit swings)
+  swings
+}
+
+// Her swings until `horizon`, if she starts at `turn_back` to take that change off again, and when
+// she's back on the plan's course. The time is none if either half isn't made in time.
+pub fn with_sidestep(
+  plan: [Ramp],
+  angle: F64,
+  rate: F64,
+  turn_back: F64,
+  horizon: F64,
+) -> (List<Ramp>, F64?) {
+  var out = Change.new(angle, rate), swings = with_room<Ramp>(plan.size + 4)
+  out.make_between(0.0, turn_back, plan, edit swings)
+  var back = Change { side: -out.side, left: angle.abs() - out.left, rate }
+  back.make_between(turn_back, horizon, plan, edit swings)
+  (swings, if out.made_at is none { none } else { back.made_at })
+}
+
+inline fn Change.new(angle: F64, rate: F64) -> Change {
+  Change { side: 1.0.copysign(angle), left: angle.abs(), rate }
+}
+
+// Adds her swings between two times.
+inline fn Change.make_between(
+  edit self,
+  from: F64,
+  to: F64,
+  plan: [Ramp],
+  edit swings: List<Ramp>,
+) {
+  var time = from
   for planned in plan {
-    if planned.end <= 0.0 { continue }
-    start = greater(planned.start, 0.0)
-    change.make_during(Ramp { start: time, end: start }, edit swings)
-    change.make_during(Ramp { ..planned, start }, edit swings)
-    time = planned.end
+    if planned.end <= from { continue }
+    if planned.start > to { break }
+    (start, end) = (greater(planned.start, from), lesser(planned.end, to))
+    if time < start { @make_during(Ramp { start: time, end: start }, edit swings) }
+    @make_during(Ramp { ..planned, start, end }, edit swings)
+    if end == to { return }
+    time = end
   }
 
-  change.make_during(Ramp { start: time, end: F64.infinity() }, edit swings)
-  swings
+  @make_during(Ramp { start: time, end: to }, edit swings)
 }
 
 // Adds her swings for a time in which the plan has one rate of turn, which may be 0.
 inline fn Change.make_during(edit self, planned: Ramp, edit swings: List<Ramp>) {
   (spare, together) = @rates(planned.rate)
   var until = planned.start
-  if @left > 0.0 and spare > 0.0 {
-    until = lesser(planned.start + @left / spare, planned.end)
+  if spare > 0.0 {
+    done_at = planned.start + @left / spare
+    if @made_at is none and done_at <= planned.end + half_a_microsecond { @made_at = done_at }
+    until = lesser(done_at, planned.end)
     @left = greater(@left - spare * (planned.end - planned.start), 0.0)
   }
 

@@ -39,6 +39,44 @@ test "a course change starts now, and carries on between planned turns" {
     == [(0.0, 1.0, -25.0), (1.0, 2.0, -25.0), plan[2], (3.0, 4.0, -25.0), plan[3]]
 }
 
+// The same for a sidestep, with the time that she's back on course.
+fn sidestepped(
+  plan: [(F64, F64, F64)],
+  degrees: F64,
+  turn_back: F64,
+  horizon: F64 = 20.0,
+) -> (List<(F64, F64, F64)>, F64?) {
+  ramps = plan.map(((start, end, rate)) => Ramp { start, end, rate })
+  (found, back_at) = with_sidestep(ramps, degrees, 25.0, turn_back, horizon)
+  (found.map(swing => (swing.start, swing.end, swing.rate)), back_at)
+}
+
+test "turning back is a course change to the other side" {
+  expect sidestepped([], 50.0, 3.0) == ([(0.0, 2.0, 25.0), (3.0, 5.0, -25.0)], 5.0)
+  expect sidestepped([(0.0, 12.0, 5.0)], -10.0, 1.0)
+    == ([(0.0, 0.4, -20.0), (0.4, 1.0, 5.0), (1.0, 1.5, 25.0), (1.5, 12.0, 5.0)], 1.5)
+  expect sidestepped([(1.5, 4.0, -30.0)], 25.0, 2.0)
+    == ([(0.0, 1.0, 25.0), (1.5, 2.0, -30.0), (2.0, 4.0, -30.0), (4.0, 5.0, -25.0)], 5.0)
+}
+
+test "each half of a sidestep has to be made in time, give or take rounding" {
+  expect sidestepped([], 50.0, 2.0, 4.0).1 == 4.0
+  expect sidestepped([], 50.0, 2.0 - 4e-7).1 is not none
+  expect sidestepped([], 50.0, 2.0 - 6e-7).1 is none
+  expect sidestepped([], 50.0, 2.0, 4.0 - 4e-7).1 == 4.0
+  expect sidestepped([], 50.0, 2.0, 4.0 - 6e-7).1 is none
+  expect sidestepped([], 1e-300, 4.0, 4.0).1 == 4.0
+  expect sidestepped([], 1e-300, 4.000001, 4.0).1 is none
+}
+
+test "a sliver of a change doesn't wait out a planned turn, but a whole one does, however small" {
+  expect sidestepped([(1.0 - 1e-12, 9.0, 30.0)], 25.0, 2.0).1 is some(time)
+    and time.is_near(3.0, 1e-9)
+  expect sidestepped([(3.0 - 1e-12, 9.0, -30.0)], 25.0, 2.0).1 == 3.0
+  expect sidestepped([(0.0, 5.0, 30.0), (5.0, 9.0, 30.0)], 1e-9, 6.0).1 is none
+  expect sidestepped([(0.0, 5.0, 30.0), (5.0, 9.0, 30.0)], -1e-9, 2.0, 9.0).1 is none
+}
+
 // The time and rate of an order that was planned at 5 m/s, if she gains 1 m/s each second.
 fn moved(time: F64, new_speed: F64) -> (F64, F64) {
   change = Ramp { end: new_speed - 5.0, rate: 1.0 }
