@@ -8,7 +8,7 @@ pub module
 // So every index and sum is proved safe, here and in the modules that this imports.
 must only panic explicitly
 
-part inputs, encounters, listing, maneuvers, suggestion, drawing
+part inputs, encounters, listing, maneuvers, sidesteps, suggestion, drawing
 
 import parallel
 import vectors { vec2 }

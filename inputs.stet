@@ -47,6 +47,9 @@ pub data Fan {
   acceleration: F64,
   // When changes are compared, one knot counts as this many degrees.
   degrees_per_knot: F64 = 5.0,
+  // Counted from now. For each of these, every maneuver is also tried as a sidestep, in which she
+  // starts then to take the course change off again.
+  turn_back_times: List<Duration> = [],
 }
 
 // A Text here says which value is wrong, and what it has to be.
@@ -151,6 +154,9 @@ fn Fan.validate(self) {
     Quantity.turn_rate.validate("turn_rate", @turn_rate)
     Quantity.acceleration.validate("acceleration", @acceleration)
     Quantity.weight.validate("degrees_per_knot", @degrees_per_knot)
+    if not @turn_back_times.all(time => 0s < time <= max_look_ahead) {
+      fail Invalid { reason: "a turn-back time must be more than 0, and at most a week" }
+    }
   } catch e {
     fail Problem.bad_fan(e.reason)
   }

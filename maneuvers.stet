@@ -18,17 +18,20 @@ pub data Trial {
   nearest: Clearance?,
   // Whether she keeps the margin from everything, throughout the look-ahead period.
   is_clear: Bool,
+  // This is none for a lasting trial, in which she doesn't turn back.
+  sidestep: Sidestep? = none,
 }
 
-// A row of trials for each speed change, and in each row a trial for each course change. Both lists
-// of changes are in ascending order.
+// `trials` has a row of lasting trials for each speed change, and in each row a trial for each
+// course change. Any sidesteps follow those. The lists of changes and times are in ascending order.
 pub type Chart {
   pub readonly course_changes: List<F64>,
   pub readonly speed_changes: List<F64>,
+  pub readonly turn_back_times: List<Duration>,
   pub readonly trials: List<Trial>,
   // The whole chart rests on these vessels' stale positions, which may include the ship's own.
   pub readonly stale_ids: List<Int>,
-} where trials.size == speed_changes.size * course_changes.size
+} where trials.size >= speed_changes.size * course_changes.size
 
 // Every segment of every edge, and where in that list each edge ends.
 data Shore { segments: List<Segment>, edge_ends: List<Size> }
@@ -49,7 +52,8 @@ pub fn Scene.chart(self, id: Int, fan: Fan) -> Chart fails Problem {
   }
 
   claim if succeeds {
-    is_grid(result.trials, result.course_changes, result.speed_changes)
+    lasting = result.trials[..result.trials.size - result.sidesteps().size]
+    is_grid(lasting, result.course_changes, result.speed_changes)
   }
 
   claim if succeeds {
@@ -87,24 +91,34 @@ pub fn Scene.chart(self, id: Int, fan: Fan) -> Chart fails Problem {
     for column, course_change in course_changes {
       invariant is_grid(trials[..trials.size - column], course_changes, speed_changes[..row])
       invariant every k in 0..column {
-        trials[trials.size - column + k].is_for(course_changes[k], speed_change)
+        trials[trials.size - column + k].is_for(course_changes[k], speed_change, none)
       }
 
       invariant every trial in trials { @is_judged(trial, fan) }
 
       approach = groups[row * groups_in_row + column / group_size][column % group_size]
-      trials.push(@trial(course_change, speed_change, fan, @clearance(approach, shore)))
+      trials.push(@trial(course_change, speed_change, none, fan, @clearance(approach, shore)))
     }
   }
 
+  turn_back_times = fan.sorted_times()
+  blocks = parallel.map(turn_back_times, time => parallel.map(speed_changes, knots => {
+    @sidestep_row(index, fan, shore, hazards, course_changes, knots, time)
+  }))
+
+  for rows in blocks {
+    for row in rows { trials.extend(row) }
+  }
+
   @confirm_suggestion(index, fan, shore, edit trials)
-  Chart { course_changes, speed_changes, trials, stale_ids: @stale_ids() }
+  Chart { course_changes, speed_changes, turn_back_times, trials, stale_ids: @stale_ids() }
 }
 
 fn Scene.trial(
   self,
   course_change: F64,
   speed_change: F64,
+  sidestep: Sidestep?,
   fan: Fan,
   nearest: Clearance?,
 ) -> Trial {
@@ -115,7 +129,7 @@ fn Scene.trial(
     true
   }
 
-  Trial { course_change, speed_change, change_size, nearest, is_clear }
+  Trial { course_change, speed_change, change_size, nearest, is_clear, sidestep }
 }
 
 // The course changes and the speed changes to try, for a ship that's making `knots`.
@@ -172,9 +186,31 @@ fn Scene.shore(self) -> Shore {
 }
 
 // The motion of the ship at `own` after each course change, with one change of speed.
-fn Scene.motions(self, own: Size, course_changes: [F64], knots: F64, fan: Fan) -> List<Motion> {
+fn Scene.motions(
+  self,
+  own: Size,
+  course_changes: [F64],
+  knots: F64,
+  fan: Fan,
+  turn_back: Duration? = none,
+) -> List<Motion> {
   proved require own < @plots.size
   claim result.size == course_changes.size
+
+  planned = @at_speed(own, knots, fan)
+  if turn_back is some(time) {
+    return course_changes.map(degrees => @steer_sidestep(planned, degrees, fan, time).0)
+  }
+
+  turn_rate = helm_rate(fan.turn_rate)
+  course_changes.map(degrees => {
+    Motion { ..planned, swings: helm.with_change(planned.swings, helm_angle(degrees), turn_rate) }
+  })
+}
+
+// Her motion with a change of speed alone.
+fn Scene.at_speed(self, own: Size, knots: F64, fan: Fan) -> Motion {
+  proved require own < @plots.size
 
   (plot, hull, present) = (@plots[own], @fleet.tracks[own].hull, @fleet.tracks[own].legs[0])
   (new_knots, turn_rate) = (plot.knots + knots, helm_rate(fan.turn_rate))
@@ -183,7 +219,7 @@ fn Scene.motions(self, own: Size, course_changes: [F64], knots: F64, fan: Fan) -
     rate: fan.acceleration.copysign(knots) / 60.0,
   }
 
-  plan = if knots < 0.0 {
+  swings = if knots < 0.0 {
     slowed = Slowing { speed: present.speed, ratio: new_knots / plot.knots, end: in_knots.end }
     slowed.swings(helm.swings(plot.orders), hull, turn_rate, @fleet.grid.horizon)
   } else {
@@ -191,10 +227,7 @@ fn Scene.motions(self, own: Size, course_changes: [F64], knots: F64, fan: Fan) -
   }
 
   speed_change = Ramp { ..in_knots, rate: in_knots.rate * meters_per_second_per_knot }
-  course_changes.map(degrees => {
-    swings = helm.with_change(plan, helm_angle(degrees), turn_rate)
-    Motion { pose: present.pose, speed: present.speed, swings, speed_change }
-  })
+  Motion { pose: present.pose, speed: present.speed, swings, speed_change }
 }
 
 // The claims above are written in these terms.
@@ -214,12 +247,16 @@ spec fn is_axis(listed: [F64], changes: [F64]) -> Bool {
 
 spec fn is_grid(trials: [Trial], courses: [F64], speeds: [F64]) -> Bool {
   trials.size == speeds.size * courses.size and every row, speed in speeds {
-    every column, course in courses { trials[row * courses.size + column].is_for(course, speed) }
+    every column, course in courses {
+      trials[row * courses.size + column].is_for(course, speed, none)
+    }
   }
 }
 
-spec fn Trial.is_for(self, course_change: F64, speed_change: F64) -> Bool {
-  identical(@course_change, course_change) and identical(@speed_change, speed_change)
+spec fn Trial.is_for(self, course_change: F64, speed_change: F64, sidestep: Sidestep?) -> Bool {
+  identical(@course_change, course_change)
+    and identical(@speed_change, speed_change)
+    and identical(@sidestep, sidestep)
 }
 
 // Only a ship that's alone has nothing nearest, and she's clear.

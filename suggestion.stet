@@ -47,7 +47,7 @@ fn Scene.confirm_suggestion(self, own: Size, fan: Fan, shore: Shore, edit trials
   }
 
   claim every i, was in old trials {
-    trials[i].is_for(was.course_change, was.speed_change)
+    trials[i].is_for(was.course_change, was.speed_change, was.sidestep)
       and (identical(trials[i], was) or @is_judged(trials[i], fan))
   }
 
@@ -55,18 +55,19 @@ fn Scene.confirm_suggestion(self, own: Size, fan: Fan, shore: Shore, edit trials
     invariant trials.count(trial => trial.is_clear) <= rounds_left
 
     at = find_smallest_clear(trials) else return
-    Trial { course_change, speed_change, .. } = trials[at]
+    Trial { course_change, speed_change, sidestep, .. } = trials[at]
     approach = @search_again(own, fan, shore, trials[at])
     if @settings.keeps_margin(approach.distance) { return }
     nearest = @clearance(approach, shore) else panic("a ship that's alone keeps any margin")
-    trials[at] = @trial(course_change, speed_change, fan, nearest)
+    trials[at] = @trial(course_change, speed_change, sidestep, fan, nearest)
   }
 }
 
 fn Scene.search_again(self, own: Size, fan: Fan, shore: Shore, trial: Trial) -> Approach {
   proved require own < @plots.size
 
-  motions = @motions(own, [trial.course_change], trial.speed_change, fan)
+  turn_back = trial.sidestep?.turn_back_in
+  motions = @motions(own, [trial.course_change], trial.speed_change, fan, turn_back)
   limit = @settings.margin + 2.0 * tolerance
   recheck.nearest(@fleet.tracks, shore.segments, own, motions[0], @fleet.grid.horizon, limit)
 }

@@ -5,7 +5,7 @@
 
 import math { pi }
 import vectors { Vec2, vec2 }
-import ./floats { greater, lesser, rotated, stepped }
+import ./floats { cross, greater, lesser, rotated, stepped }
 
 pub type Vector = Vec2<F64>
 
@@ -149,6 +149,18 @@ pub simd fn Track.of_motion(hull: Hull, motion: Motion, horizon: F64) -> Track {
   legs.push(leg)
   motion.follow(edit leg, horizon, horizon, next => legs.push(next))
   Track { hull, legs }
+}
+
+// How far she is to starboard of where another motion has her, at a time after 0.
+pub simd fn Motion.to_starboard_of(self, other: Motion, time: F64) -> F64 {
+  pose = @pose_at(time)
+  cross(pose.position - other.pose_at(time).position, pose.heading)
+}
+
+inline fn Motion.pose_at(self, time: F64) -> Pose {
+  var leg = @first_leg(time)
+  @follow(edit leg, time, time, _ => {})
+  leg.pose_at(time)
 }
 
 // The leg that starts at time 0.

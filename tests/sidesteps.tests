@@ -1,0 +1,179 @@
+// Sidesteps. The distances and offsets are the owner's, to the nearest centimeter.
+
+import harbor { Chart, Edge, Fan, Scene, Settings, Target, Trial, Turn, Vessel, tolerance }
+import ./samples { edge, now, panamax }
+
+const handling = Fan { turn_rate: 25.0, acceleration: 1.5 }
+const oncoming = panamax(2, -30.0, 2400.0, 180.0, 12.0)
+
+const banks = [
+  edge([(-200.0, -2000.0), (-200.0, 9000.0)]),
+  edge([(200.0, -2000.0), (200.0, 9000.0)]),
+]
+
+fn scene(turns: [Turn], others: [Vessel], edges: [Edge], look_ahead: Duration = 10m) -> Scene {
+  own = Vessel { ..panamax(1, 0.0, 0.0, 0.0, 12.0), turns }
+  Scene.new([own] + others, edges, Settings { now, look_ahead, margin: 50.0 })
+}
+
+fn until(times: [Duration]) -> Fan { Fan { ..handling, turn_back_times: times } }
+
+fn sidestep(chart: Chart, degrees: F64, time: Duration, knots: F64 = 0.0) -> Trial? {
+  chart.sidesteps().first_where(tried => {
+    tried.sidestep?.turn_back_in == time
+      and (tried.course_change, tried.speed_change) == (degrees, knots)
+  })
+}
+
+fn expect_pass(found: Trial?, meters: F64, stray: F64 = 0.0) {
+  expect found?.nearest is some(nearest)
+    and meters - stray - tolerance - 0.005 <= nearest.distance <= meters + stray + 0.005
+  expect found?.is_clear == (meters > 50.0)
+}
+
+fn expect_back(found: Trial?, time: Duration, offset: F64) {
+  expect found?.sidestep is some(step)
+    and step.back_on_course_in == time
+    and step.offset.is_near(offset, 0.005)
+}
+
+test "in a channel she moves over and straightens up, where a lasting change has her slow down" {
+  meeting = scene([], [oncoming], banks)
+  lasting = meeting.chart(1, handling)
+  expect lasting.suggestion() == :clear(samples.trial(lasting, 4.0, -9.0))
+  expect lasting.sidesteps().is_empty()
+
+  found = meeting.chart(1, until([60s, 120s]))
+  expect found.trials == lasting.trials + found.sidesteps()
+  expect found.suggestion() is :clear(best) and sidestep(found, 6.0, 120s) == best
+  expect_back(sidestep(found, 6.0, 120s), 134.4s, 77.44)
+  expect_pass(sidestep(found, 6.0, 120s), 75.44)
+  expect_pass(sidestep(found, 10.0, 60s), 62.38)
+  expect_pass(sidestep(found, 4.0, 120s), 49.68)
+  expect_pass(sidestep(found, 12.0, 120s), 23.97)
+  expect sidestep(found, 4.0, 120s)?.nearest?.hazard == :vessel(Target { id: 2, is_stale: false })
+  expect sidestep(found, 12.0, 120s)?.nearest?.hazard == :edge(1)
+}
+
+test "a chart has just the sidesteps that fit, in order" {
+  found = scene([], [], []).chart(1, until([600s, 24s, 576s, 60s, 24s]))
+  expect found.turn_back_times == [24s, 60s, 576s, 600s]
+  var expected = List<(Duration?, F64, F64)>()
+  for (time, most) in [(24s, 10), (60s, 24), (576s, 10)] {
+    for knots in -10..=0 {
+      for degrees in -most..=most by 2 {
+        if degrees != 0 { expected.push((time, F64(knots), F64(degrees))) }
+      }
+    }
+  }
+
+  expect found.trials.size == 671 + 484
+  expect expected == found.sidesteps().map(tried => {
+    (tried.sidestep?.turn_back_in, tried.speed_change, tried.course_change)
+  })
+
+  expect found.trials.all(tried => tried.is_clear and tried.nearest is none)
+  expect found.suggestion() is :clear(best) and best.change_size == 0.0 and best.sidestep is none
+}
+
+test "a turn-back time has to be more than 0, and at most a week" {
+  alone = scene([], [], [])
+  for time in [0s, -1s, 168h + 1us, 168h + 1s] {
+    expect alone.chart(1, until([60s, time])) fails :bad_fan(_)
+  }
+
+  expect alone.chart(1, until([1us, 168h])).sidesteps().is_empty()
+}
+
+test "exactly on time fits, and a microsecond late doesn't" {
+  degrees = each(1..=60)
+  time = 2.4s * degrees
+  fan = Fan {
+    ..until([time - 1us, time, time + 1us]),
+    course_changes: [F64(degrees)],
+    speed_changes: [],
+  }
+
+  expect scene([], [], [], time * 2).chart(1, fan).sidesteps() is [only]
+    and only.sidestep?.turn_back_in == time
+    and only.sidestep?.back_on_course_in == time * 2
+}
+
+test "a turn that ends just as a bend starts doesn't wait for it" {
+  degrees = each(1..=60)
+  time = 2.4s * degrees
+  fan = Fan { ..until([time + 1s]), course_changes: [F64(degrees)], speed_changes: [] }
+  for (ends_in, side) in [(time, 1.0), (time * 2 + 1s, -1.0)] {
+    bend = Turn { starts_at: now + ends_in, degrees: 360.0 * side, rate: 25.0 }
+    expect scene([bend], [], []).chart(1, fan).sidesteps() is [only]
+      and only.sidestep?.back_on_course_in == time * 2 + 1s
+    sooner = Turn { ..bend, starts_at: bend.starts_at - 1us }
+    expect scene([sooner], [], []).chart(1, fan).sidesteps().is_empty()
+  }
+}
+
+test "both turns share her rate with a bend" {
+  bend = Turn { starts_at: now, degrees: 60.0, rate: 5.0 }
+  found = scene([bend], [], [edge([(300.0, 1000.0)])]).chart(1, until([27s, 60s]))
+  expect_back(sidestep(found, 10.0, 60s), 84s, 61.31)
+  expect_pass(sidestep(found, 10.0, 60s), 98.27)
+  expect_back(sidestep(found, -10.0, 60s), 90s, -67.08)
+  expect_pass(sidestep(found, -10.0, 60s), 224.67)
+  expect sidestep(found, -10.0, 27s)?.sidestep?.back_on_course_in == 57s
+  expect sidestep(found, 10.0, 27s) is none
+}
+
+test "turning back waits for a bend that leaves it nothing, and may then be too late" {
+  bend = Turn { starts_at: now + 50s, degrees: -60.0, rate: 30.0 }
+  found = scene([bend], [], [edge([(-600.0, 1300.0)])]).chart(1, until([60s]))
+  expect_back(sidestep(found, 10.0, 60s), 194s, 131.53)
+  expect_pass(sidestep(found, 10.0, 60s), 57.29)
+  expect_back(sidestep(found, -10.0, 60s), 84s, -63.40)
+  expect_pass(sidestep(found, -10.0, 60s), 227.21)
+  brief = scene([bend], [], [], 3m).chart(1, until([60s]))
+  expect sidestep(brief, 10.0, 60s) is none and sidestep(brief, -10.0, 60s) is not none
+}
+
+test "a ship that slows down in a bend turns back, even if she has stopped" {
+  bend = Turn { starts_at: now, degrees: 90.0, rate: 15.0 }
+  fan = Fan { ..until([120s, 500s]), speed_changes: [-6.0, -12.0] }
+  found = scene([bend], [], [edge([(700.0, 950.0)])]).chart(1, fan)
+  for (knots, degrees, time, back, offset, meters) in [
+    (-6.0, 10.0, 120s, 144s, 91.27, 130.13),
+    (-6.0, -10.0, 120s, 161.7s, -107.36, 294.36),
+    (-12.0, -10.0, 500s, 524s, -196.59, 402.32),
+  ] {
+    tried = sidestep(found, degrees, time, knots)
+    expect_pass(tried, meters, stray: 0.25)
+    expect tried?.sidestep is some(step)
+      and (step.back_on_course_in - back).abs() <= 0.5s
+      and step.offset.is_near(offset, 0.5)
+  }
+}
+
+test "the offset is from where the speed change alone would have her" {
+  bend = Turn { starts_at: now + 60s, degrees: 90.0, rate: 15.0 }
+  fan = Fan { ..until([120s]), speed_changes: [3.0] }
+  tried = sidestep(scene([bend], [], [edge([(700.0, 950.0)])]).chart(1, fan), -10.0, 120s, 3.0)
+  expect_back(tried, 180s, -152.27)
+  expect_pass(tried, 677.96)
+}
+
+test "each sidestep of a wide fan is the same as it is in a fan of its own" {
+  open = scene([], [], [edge([(4500.0, 0.0)])])
+  wide = Fan {
+    ..until([200s]),
+    course_changes: List.filled_by(181, i => F64(i - 90)),
+    speed_changes: [],
+  }
+
+  found = open.chart(1, wide).sidesteps()
+  expect found.size == 166
+  for i in [0, 63, 64, 127, 128, 165] {
+    expect open.chart(1, Fan { ..wide, course_changes: [found[i].course_change] }).sidesteps()
+        is [only]
+      and only.sidestep == found[i].sidestep
+      and (only.nearest, found[i].nearest) is (some(expected), some(nearest))
+      and nearest.distance.is_near(expected.distance, tolerance)
+  }
+}
