@@ -24,6 +24,26 @@ test "a suggestion keeps its margin even if the first search missed every hazard
     == honest[1..].map(trial => trial.nearest?.hazard)
 }
 
+test "the second search follows a sidestep as she turns out, turns back and carries on" {
+  // Each buoy blocks the plan too. Only the last leaves room for the lasting change.
+  (buoy, suggested) =
+    each(((-80.0, 150.0), none), ((100.0, 600.0), none), ((100.0, 2900.0), some(20.0)))
+  fan = Fan {
+    course_changes: [20.0],
+    speed_changes: [],
+    turn_rate: 30.0,
+    acceleration: 1.0,
+    turn_back_times: [100s],
+  }
+
+  scene = Scene.new([ship(1, 0.0, 0.0, 0.0, cruising)], [edge([buoy])], settings)
+  honest = scene.chart(1, fan).trials
+  var trials = honest.map(trial => Trial { ..trial, is_clear: true })
+  scene.confirm_suggestion(0, fan, scene.shore(), edit trials)
+  expect smallest_clear(trials)?.course_change == suggested
+  expect trials is [_, _, last] and not last.is_clear and last.sidestep == honest[2].sidestep
+}
+
 // README.md's limit for a ship that loses speed in a planned turn.
 const most_stray = 0.25
 

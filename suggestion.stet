@@ -7,7 +7,8 @@ part of harbor
 pub type Suggestion = clear(Trial) | clear_but_stale(Trial, List<Int>) | none_clear(List<Int>)
 
 // The clear trial with the least `change_size`, which is no change if the plan is clear already. A
-// tie goes to the one that's furthest to starboard, and then to the slower.
+// tie goes to the one that's furthest to starboard, then to the slower, and then to the earliest
+// turn-back time, with the lasting trial last. Its `sidestep` says which kind it is.
 pub fn Chart.suggestion(self) -> Suggestion {
   claim match result {
     :clear(best) => is_smallest_clear(best, @trials) and @stale_ids.is_empty()
@@ -32,8 +33,17 @@ spec fn is_smallest_clear(best: Trial, trials: [Trial]) -> Bool {
 }
 
 spec fn comes_before(a: Trial, b: Trial) -> Bool {
+  turns_back_first = match (a.sidestep, b.sidestep) {
+    (none, _) => false
+    (some(_), none) => true
+    (some(one), some(other)) => one.turn_back_in < other.turn_back_in
+  }
+
   wins_tie = a.course_change > b.course_change
     or (a.course_change == b.course_change and a.speed_change < b.speed_change)
+    or (a.course_change == b.course_change
+      and a.speed_change == b.speed_change
+      and turns_back_first)
   a.change_size < b.change_size or (a.change_size == b.change_size and wins_tie)
 }
 
@@ -90,5 +100,8 @@ fn find_smallest_clear(trials: [Trial]) -> Size? {
 fn Trial.is_better_than(self, other: Trial) -> Bool {
   if @change_size != other.change_size { return @change_size < other.change_size }
   if @course_change != other.course_change { return @course_change > other.course_change }
-  @speed_change < other.speed_change
+  if @speed_change != other.speed_change { return @speed_change < other.speed_change }
+  time = @sidestep?.turn_back_in else return false
+  other_time = other.sidestep?.turn_back_in else return true
+  time < other_time
 }

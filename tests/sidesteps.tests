@@ -55,6 +55,33 @@ test "in a channel she moves over and straightens up, where a lasting change has
   expect sidestep(found, 12.0, 120s)?.nearest?.hazard == :edge(1)
 }
 
+test "a tie goes to the earliest turn-back time that's clear, with the lasting trial last" {
+  meeting = scene([], [oncoming], [])
+  found = meeting.chart(1, until([240s, 180s, 60s, 180s]))
+  lasting = samples.trial(found, 4.0, 0.0)
+  expect_pass(lasting, 72.69)
+  for (time, meters) in [(240s, 72.69), (180s, 75.21), (60s, 23.84)] {
+    expect_pass(sidestep(found, 4.0, time), meters)
+    expect sidestep(found, 4.0, time)?.change_size == 4.0
+  }
+
+  expect found.suggestion() is :clear(best)
+    and sidestep(found, 4.0, 180s) == best
+    and found.trials.count(tried => tried == best) == 1
+  for time in [60s, 595s] {
+    expect meeting.chart(1, until([time])).suggestion() == :clear(lasting)
+  }
+}
+
+test "a lasting change to starboard still wins a tie with a sidestep to port" {
+  // The second buoy is where a sidestep to starboard would leave her.
+  buoys = [edge([(0.0, 2000.0)]), edge([(80.0, 3500.0)])]
+  fan = Fan { ..until([120s]), course_changes: [-6.0, 6.0], speed_changes: [] }
+  found = scene([], [], buoys).chart(1, fan)
+  expect sidestep(found, -6.0, 120s)?.is_clear == true
+  expect found.suggestion() == :clear(samples.trial(found, 6.0, 0.0))
+}
+
 test "a chart has just the sidesteps that fit, in order" {
   found = scene([], [], []).chart(1, until([600s, 24s, 576s, 60s, 24s]))
   expect found.turn_back_times == [24s, 60s, 576s, 600s]
