@@ -1,27 +1,55 @@
-// A chart as text, with the fastest row at the top and starboard on the right.
+// A chart as text, with the fastest row at the top and starboard on the right. The lasting trials
+// come first, and then a block for each turn-back time.
 
 part of harbor
 
 pub Chart is Shown {
   fn text(self) -> Text {
     best = smallest_clear(@trials)
-    labels = @speed_changes.map(knots => "{signed(knots)} kn ")
-    indent = labels.map(label => label.size).max() else 0
-    width = @course_changes.size
-    var lines = List<Text>()
-    for row, label in reverse labels {
-      marks = @trials[row * width..(row + 1) * width].map(trial => trial.mark(best))
-      lines.push(label.pad_start(indent) + marks.join(""))
+    sidesteps = @sidesteps()
+    lasting = @trials[..@trials.size - sidesteps.size]
+    var lines = @block(lasting, best), rest = sidesteps
+    for time in @turn_back_times {
+      count = rest.partition_point(trial => trial.sidestep?.turn_back_in == time)
+      lines.push("Turn back at {time.float_seconds()} s")
+      lines.append(@block(rest[..count], best))
+      rest = rest[count..]
     }
 
-    lines.push(" ".repeat(indent) + course_scale(@course_changes))
-    lines.push("@ suggested   . clear   x vessel   ? stale vessel   # edge")
+    not_tried = if @turn_back_times.is_empty() { "" } else { "   - not tried" }
+    lines.push("@ suggested   . clear   x vessel   ? stale vessel   # edge{not_tried}")
     if not @stale_ids.is_empty() {
       lines.push("Stale positions: {@stale_ids.map(id => "{id}").join(", ")}")
     }
 
     lines.join("\n")
   }
+}
+
+// The rows and the scale for some trials, which are in ascending order of speed and course.
+fn Chart.block(self, trials: [Trial], best: Trial?) -> List<Text> {
+  labels = @speed_changes.map(knots => "{signed(knots)} kn ")
+  indent = labels.map(label => label.size).max() else 0
+  var lines = List<Text>(), rest = trials
+  for row, knots in @speed_changes {
+    var line = labels[row].pad_start(indent)
+    for degrees in @course_changes {
+      if rest.first() is some(next)
+          and next.speed_change == knots
+          and next.course_change == degrees {
+        line.add(next.mark(best))
+        rest = rest[1..]
+      } else {
+        line.add("-")
+      }
+    }
+
+    lines.push(line)
+  }
+
+  lines.reverse()
+  lines.push(" ".repeat(indent) + course_scale(@course_changes))
+  lines
 }
 
 fn Trial.mark(self, best: Trial?) -> Str {
