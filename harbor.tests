@@ -48,8 +48,8 @@ test "the second search follows a sidestep as she turns out, turns back and carr
 const most_stray = 0.25
 
 // The track that a trial has the only vessel follow.
-fn Scene.steered(self, degrees: F64, knots: F64, fan: Fan) -> Track {
-  motion = @motions(0, [degrees], knots, fan)[0]
+fn Scene.steered(self, degrees: F64, knots: F64, fan: Fan, turn_back: Duration? = none) -> Track {
+  motion = @motions(0, [degrees], knots, fan, turn_back)[0]
   Track.of_motion(@fleet.tracks[0].hull, motion, @fleet.grid.horizon)
 }
 
@@ -83,6 +83,17 @@ test "a ship that stops in a bend never makes the rest of it, but still changes 
   expect heading.x.atan2(heading.y).to_degrees().is_near(-165.0, 1e-9)
 }
 
+fn expect_near_exact_path(own: Vessel, degrees: F64, knots: F64, fan: Fan, turn_back: Duration?) {
+  followed = Scene.new([own], [], settings).steered(degrees, knots, fan, turn_back)
+  exact = plain.voyage(own, settings).altered(degrees, knots, fan, settings, turn_back: turn_back)
+  limit = if knots < 0.0 { most_stray } else { 0.005 }
+  for second in 0..=600 {
+    ((bow, stern), keel) = (bow_and_stern(followed, F64(second)), exact.keel(F64(second)))
+    expect (bow - keel.0.vector()).length() <= limit
+    expect (stern - keel.1.vector()).length() <= limit
+  }
+}
+
 test "a trial keeps near the exact path, and on it unless she slows" (seed: u32) {
   set_time_limit(120s)
   var rng = random.new(seed)
@@ -94,14 +105,19 @@ test "a trial keeps near the exact path, and on it unless she slows" (seed: u32)
 
   (degrees, knots) =
     (between(edit rng, -180.0, 180.0), max(between(edit rng, -20.0, 5.0), -own.speed))
-  followed = Scene.new([own], [], settings).steered(degrees, knots, fan)
-  exact = plain.voyage(own, settings).altered(degrees, knots, fan, settings)
-  limit = if knots < 0.0 { most_stray } else { 0.005 }
-  for second in 0..=600 {
-    ((bow, stern), keel) = (bow_and_stern(followed, F64(second)), exact.keel(F64(second)))
-    expect (bow - keel.0.vector()).length() <= limit
-    expect (stern - keel.1.vector()).length() <= limit
+  for turn_back in [none, some(1ms * rng.between(1, 300_000))] {
+    expect_near_exact_path(own, degrees, knots, fan, turn_back)
   }
+}
+
+test "so does a sidestep that turns back in the middle of a step, and then waits for a long bend" {
+  turns: List<Turn> = [
+    Turn { starts_at: now + 50s, degrees: -2.0, rate: 15.0 },
+    Turn { starts_at: now + 60s, degrees: -200.0, rate: 60.0 },
+  ]
+
+  own = Vessel { ..ship(1, 0.0, 0.0, 0.0, 24.0), length: 20.0, beam: 5.0, turns }
+  expect_near_exact_path(own, 10.0, -12.0, Fan { turn_rate: 25.0, acceleration: 8.0 }, 66s)
 }
 
 fn expect_on_planned_line(seed: Int) {

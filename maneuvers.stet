@@ -197,7 +197,7 @@ fn Scene.motions(
   proved require own < @plots.size
   claim result.size == course_changes.size
 
-  planned = @at_speed(own, knots, fan)
+  planned = @at_speed(own, knots, fan, turn_back)
   if turn_back is some(time) {
     return course_changes.map(degrees => @steer_sidestep(planned, degrees, fan, time).0)
   }
@@ -208,8 +208,8 @@ fn Scene.motions(
   })
 }
 
-// Her motion with a change of speed alone.
-fn Scene.at_speed(self, own: Size, knots: F64, fan: Fan) -> Motion {
+// Her motion with a change of speed alone. If that has steps, none spans `turn_back`.
+fn Scene.at_speed(self, own: Size, knots: F64, fan: Fan, turn_back: Duration?) -> Motion {
   proved require own < @plots.size
 
   (plot, hull, present) = (@plots[own], @fleet.tracks[own].hull, @fleet.tracks[own].legs[0])
@@ -221,7 +221,8 @@ fn Scene.at_speed(self, own: Size, knots: F64, fan: Fan) -> Motion {
 
   swings = if knots < 0.0 {
     slowed = Slowing { speed: present.speed, ratio: new_knots / plot.knots, end: in_knots.end }
-    slowed.swings(helm.swings(plot.orders), hull, turn_rate, @fleet.grid.horizon)
+    cut = turn_back.map(time => time.float_seconds())
+    slowed.swings(helm.swings(plot.orders), hull, turn_rate, cut, @fleet.grid.horizon)
   } else {
     helm.swings(plot.orders.map(order => order.at_same_place(plot.knots, new_knots, in_knots)))
   }

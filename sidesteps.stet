@@ -29,7 +29,7 @@ fn Scene.sidestep_row(
 ) -> List<Trial> {
   proved require own < @plots.size
 
-  planned = @at_speed(own, knots, fan)
+  planned = @at_speed(own, knots, fan, turn_back)
   var courses = with_room<F64>(course_changes.size)
   var sidesteps = with_room<Sidestep>(course_changes.size)
   for degrees in course_changes {

@@ -19,17 +19,18 @@ data Order { time: F64, degrees: F64, rate: F64 }
 data Swing { start: F64, end: F64, rate: F64 }
 
 // By `time`, the plan has turned her by `planned` degrees, and has left `spare` for a course
-// change.
-data Mark { time: F64, planned: F64, spare: F64 }
+// change, and `spare_back` for taking it off again.
+data Mark { time: F64, planned: F64, spare: F64 = 0.0, spare_back: F64 = 0.0 }
 
 // Times are in seconds from now. There's a position for each step after `start`. A voyage that has
-// been altered has a mark for now and for each of its cuts. If it `is_stepped`, the plan turns her
-// steadily from each mark to the next.
+// been altered has a mark for now, for each of its cuts and for any turn-back time. If it
+// `is_stepped`, the plan turns her steadily from each mark to the next.
 pub data Voyage {
   vessel: Vessel,
   start: F64,
   orders: List<Order>,
   course_change: F64 = 0.0,
+  turn_back: F64 = far_off,
   turn_rate: F64 = 0.0,
   speed_change: F64 = 0.0,
   acceleration: F64 = 1.0,
@@ -60,6 +61,7 @@ pub fn Voyage.altered(
   fan: Fan,
   settings: Settings,
   is_stepped: Bool = false,
+  turn_back: Duration? = none,
 ) -> Voyage {
   vessel = Vessel { ..@vessel, position: @position(0.0), course: @course(0.0).to_degrees() }
   var altered = Voyage {
@@ -79,9 +81,15 @@ pub fn Voyage.altered(
     altered.orders.push(Order { ..order, time })
   }
 
-  var mark = Mark { time: 0.0, planned: altered.planned(0.0), spare: 0.0 }
+  var cuts = altered.cuts(settings.look_ahead.float_seconds())
+  if turn_back is some(time) {
+    altered.turn_back = time.float_seconds()
+    cuts.push(altered.turn_back)
+  }
+
+  var mark = Mark { time: 0.0, planned: altered.planned(0.0) }
   altered.marks.push(mark)
-  for time in altered.cuts(settings.look_ahead.float_seconds()) {
+  for time in cuts.sorted() {
     if time <= mark.time { continue }
     mark = altered.mark_after(mark, time, altered.planned_here(time))
     altered.marks.push(mark)
@@ -114,14 +122,18 @@ fn Voyage.cuts(self, horizon: F64) -> List<F64> {
     for i in 1..=count { cuts.push(start + (end - start) * F64(i) / F64(count)) }
   }
 
-  cuts.sorted()
+  cuts
 }
 
 // The change gets all of `turn_rate`, less what the plan takes in turning her to the same side.
 fn Voyage.mark_after(self, last: Mark, time: F64, planned: F64) -> Mark {
   most = @turn_rate * (time - last.time) / 60.0
   taken = if @course_change > 0.0 { planned - last.planned } else { last.planned - planned }
-  Mark { time, planned, spare: last.spare + (most - taken).clamp(0.0, most) }
+  if last.time < @turn_back {
+    Mark { ..last, time, planned, spare: last.spare + (most - taken).clamp(0.0, most) }
+  } else {
+    Mark { ..last, time, planned, spare_back: last.spare_back + (most + taken).clamp(0.0, most) }
+  }
 }
 
 fn Voyage.speed(self, time: F64) -> F64 {
@@ -201,18 +213,23 @@ pub fn Voyage.lies_still(self, end: F64) -> Bool {
     and @swings().all(swing => min(swing.end, end) - max(swing.start, 0.0) < 1e-9)
 }
 
-// What the plan has turned her by, and as much of the course change as she has made.
-fn Voyage.turned(self, time: F64) -> F64 {
+fn Voyage.mark_at(self, time: F64) -> Mark {
   passed = @marks.partition_point(mark => mark.time <= time)
-  last = @marks.get(passed - 1) else return @planned(time)
+  last = @marks.get(passed - 1) else return Mark { time, planned: @planned(time) }
   planned = if @is_stepped and @marks.get(passed) is some(next) {
     last.planned + (next.planned - last.planned) * (time - last.time) / (next.time - last.time)
   } else {
     @planned_here(time)
   }
 
-  spare = @mark_after(last, time, planned).spare
-  planned + @course_change.clamp(-spare, spare)
+  @mark_after(last, time, planned)
+}
+
+// What the plan has turned her by, and as much of the course change as she has made and still has.
+fn Voyage.turned(self, time: F64) -> F64 {
+  Mark { planned, spare, spare_back, .. } = @mark_at(time)
+  made = @course_change.clamp(-spare, spare)
+  planned + made - made.clamp(-spare_back, spare_back)
 }
 
 fn Voyage.course(self, time: F64) -> F64 {

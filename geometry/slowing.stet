@@ -19,8 +19,15 @@ const most_stray = 0.2
 pub data Slowing { speed: F64, ratio: F64, end: F64 }
 
 // What she makes of the planned swings, from time 0 to `horizon`. `turn_rate` is that of any course
-// change that's to go on top.
-pub fn Slowing.swings(self, plan: [Ramp], hull: Hull, turn_rate: F64, horizon: F64) -> List<Ramp> {
+// change that's to go on top, and `turn_back` is when she starts to take that off again.
+pub fn Slowing.swings(
+  self,
+  plan: [Ramp],
+  hull: Hull,
+  turn_rate: F64,
+  turn_back: F64?,
+  horizon: F64,
+) -> List<Ramp> {
   moved = plan.filter_map(swing => {
     (start, end) = (@time_at_place(swing.start), lesser(@time_at_place(swing.end), horizon))
     if start < end { some(Ramp { ..swing, start, end }) } else { none }
@@ -40,7 +47,7 @@ pub fn Slowing.swings(self, plan: [Ramp], hull: Hull, turn_rate: F64, horizon: F
     freed_at = within(@time_at_pace(turn_rate / swing.rate.abs()), swing.start, slowed_at)
     for (start, end) in [(swing.start, freed_at), (freed_at, slowed_at), (slowed_at, swing.end)] {
       if start < end {
-        @add_steps(Ramp { ..swing, start, end }, most_lag, edit steps)
+        @add_steps(Ramp { ..swing, start, end }, most_lag, turn_back, edit steps)
       }
     }
   }
@@ -50,7 +57,7 @@ pub fn Slowing.swings(self, plan: [Ramp], hull: Hull, turn_rate: F64, horizon: F
 
 // `part` has her times, and the rate that was planned. In a step, her course lags by at most an
 // eighth of its length times the fall in her rate.
-fn Slowing.add_steps(self, part: Ramp, most_lag: F64, edit steps: List<Ramp>) {
+fn Slowing.add_steps(self, part: Ramp, most_lag: F64, turn_back: F64?, edit steps: List<Ramp>) {
   seconds = part.end - part.start
   lag = part.rate.abs() * (@pace(part.start) - @pace(part.end)) * seconds / 8.0
   count =
@@ -58,9 +65,20 @@ fn Slowing.add_steps(self, part: Ramp, most_lag: F64, edit steps: List<Ramp>) {
   var start = part.start
   for i in 1..=count {
     end = if i == count { part.end } else { part.start + seconds * F64(i) / F64(count) }
-    steps.push(Ramp { start, end, rate: part.rate * @pace((start + end) / 2.0) })
+
+    // If she turned back within a step, she'd keep its lag for as long as turning back took.
+    if turn_back is some(cut) and start < cut < end {
+      steps.push(@step(start, cut, part.rate))
+      start = cut
+    }
+
+    steps.push(@step(start, end, part.rate))
     start = end
   }
+}
+
+fn Slowing.step(self, start: F64, end: F64, planned_rate: F64) -> Ramp {
+  Ramp { start, end, rate: planned_rate * @pace((start + end) / 2.0) }
 }
 
 // Her speed, as a share of the planned one.
