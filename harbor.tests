@@ -157,20 +157,61 @@ test "no trial turns her faster than the greater of the fan's rate and the plan'
   own = Vessel { ..random_vessel(edit rng, 1, 100.0), speed: 12.0 }
   fan = Fan { turn_rate: between(edit rng, 1.0, 120.0), acceleration: between(edit rng, 0.5, 9.0) }
   scene = Scene.new([own], [], settings)
+  turn_back = each(none, some(1ms * rng.between(1, 300_000)))
   for knots in [-12.0, between(edit rng, -12.0, 0.0), 0.0, between(edit rng, 0.0, 9.0)] {
-    planned = scene.steered(0.0, knots, fan)
-    for leg in scene.steered(between(edit rng, -360.0, 360.0), knots, fan).legs {
+    planned = scene.steered(0.0, knots, fan, turn_back)
+    for leg in scene.steered(between(edit rng, -360.0, 360.0), knots, fan, turn_back).legs {
       rate = leg_at(planned, (leg.start + leg.end) / 2.0).turn_rate
       expect leg.turn_rate.abs() <= max(fan.turn_rate.to_radians() / 60.0, rate.abs())
     }
 
     // Each step has the slowed plan's mean rate, which is the one at its middle.
     if knots >= 0.0 { continue }
-    for step in scene.motions(0, [0.0], knots, fan)[0].swings {
+    for step in scene.motions(0, [0.0], knots, fan, turn_back)[0].swings {
       (time, unslowed) = ((step.start + step.end) / 2.0, scene.fleet.tracks[0])
       pace = leg_at(planned, time).speed_at(time) / unslowed.legs[0].speed
       rate = leg_at(unslowed, planned_time(own, knots, fan, time)).turn_rate
       expect step.rate.is_near(rate * pace, 1e-12)
     }
+  }
+}
+
+test "a chart's sidesteps have her on the plan's course from the time that they give" (seed: u32) {
+  var rng = random.new(seed)
+  own = random_vessel(edit rng, 1, 100.0)
+  fan = Fan {
+    course_changes: List.filled_by(3, _ => between(edit rng, -90.0, 90.0)),
+    speed_changes: [between(edit rng, -20.0, 0.0), between(edit rng, 0.0, 9.0)],
+    turn_rate: between(edit rng, 10.0, 120.0),
+    acceleration: between(edit rng, 0.5, 9.0),
+    turn_back_times: List.filled_by(2, _ => 1ms * rng.between(1, 600_000)),
+  }
+
+  scene = Scene.new([own], [], settings)
+  for Trial { course_change, speed_change, sidestep, .. } in scene.chart(1, fan).sidesteps() {
+    Sidestep { turn_back_in, back_on_course_in, .. } = sidestep else panic("it's a sidestep")
+    expect turn_back_in <= back_on_course_in <= settings.look_ahead
+    followed = scene.steered(course_change, speed_change, fan, turn_back_in)
+    planned = scene.steered(0.0, speed_change, fan, turn_back_in)
+    for time in [back_on_course_in + 1us, settings.look_ahead].map(time => time.float_seconds()) {
+      heading = leg_at(followed, time).pose_at(time).heading
+      expect (heading - leg_at(planned, time).pose_at(time).heading).length() < 1e-12
+    }
+  }
+}
+
+test "she comes back to the owner's courses, in a bend and after one" {
+  slow = Turn { starts_at: now, degrees: 60.0, rate: 5.0 }
+  sharp = Turn { starts_at: now + 50s, degrees: -60.0, rate: 30.0 }
+  for (turn, degrees, time, course) in [
+    (slow, 10.0, 84.0, 7.0),
+    (slow, -10.0, 90.0, 7.5),
+    (sharp, 10.0, 194.0, 300.0),
+    (sharp, -10.0, 84.0, 343.0),
+  ] {
+    scene = Scene.new([Vessel { ..panamax(1, 0.0, 0.0, 0.0, 12.0), turns: [turn] }], [], settings)
+    followed = scene.steered(degrees, 0.0, Fan { turn_rate: 25.0, acceleration: 1.5 }, 60s)
+    heading = leg_at(followed, time).pose_at(time).heading
+    expect heading.x.atan2(heading.y).to_degrees().floor_mod(360.0).is_near(course, 1e-9)
   }
 }

@@ -46,12 +46,16 @@ fn expect_finite_answers(seed: Int, oldest: Duration) {
     speed_changes: [pick(edit rng, [-1000.0, 1e-300, 1000.0])],
     turn_rate: pick(edit rng, [0.001, 3600.0]),
     acceleration: pick(edit rng, [0.001, 1000.0]),
+    turn_back_times: [pick(edit rng, [1us, 5m, 84h, 168h])],
   }
 
   for trial in scene.chart(0, fan).trials {
     expect trial.nearest is some(nearest)
       and 0.0 <= nearest.distance < 1e16
       and 0s <= nearest.closest_in <= look_ahead
+    if trial.sidestep is some(step) {
+      expect step.turn_back_in <= step.back_on_course_in <= look_ahead and step.offset.abs() < 1e16
+    }
   }
 }
 
