@@ -85,7 +85,9 @@ test "a ship that stops in a bend never makes the rest of it, but still changes 
 
 fn expect_near_exact_path(own: Vessel, degrees: F64, knots: F64, fan: Fan, turn_back: Duration?) {
   followed = Scene.new([own], [], settings).steered(degrees, knots, fan, turn_back)
-  exact = plain.voyage(own, settings).altered(degrees, knots, fan, settings, turn_back: turn_back)
+  exact = plain.voyage(own, settings)
+    .altered(degrees, knots, fan, settings, turn_back: turn_back)
+    .sailed(settings)
   limit = if knots < 0.0 { most_stray } else { 0.005 }
   for second in 0..=600 {
     ((bow, stern), keel) = (bow_and_stern(followed, F64(second)), exact.keel(F64(second)))

@@ -1,6 +1,6 @@
 // Checks the package's answers against the plain version.
 
-import harbor { Edge, Encounter, Fan, Hazard, Settings, Target, Trial, Vessel }
+import harbor { Chart, Edge, Encounter, Fan, Hazard, Settings, Sidestep, Target, Trial, Vessel }
 import ./plain { Voyage }
 
 // These are README.md's and NOTES.md's figures, and aren't taken from the package.
@@ -48,25 +48,59 @@ pub fn Model.check_encounter(self, pair: Encounter) fails Disagreement {
   check(@keeps(own, [other], margin, lost), "the time of losing the margin isn't late")
 }
 
+// Checks which sidesteps the first vessel's chart has, but not what it says of each.
+pub fn Model.check_fits(self, chart: Chart, fan: Fan) fails Disagreement {
+  var fitting = List<(Duration?, F64, F64)>()
+  for time in Set.of(fan.turn_back_times).keys().sorted() {
+    for knots in chart.speed_changes {
+      for degrees in chart.course_changes {
+        own = @altered(degrees, knots, fan, time)
+        if own.back_on_course(@settings.look_ahead.float_seconds()) is none { continue }
+        fitting.push((time, knots, degrees))
+      }
+    }
+  }
+
+  charted = chart.sidesteps().map(trial => {
+    (trial.sidestep?.turn_back_in, trial.speed_change, trial.course_change)
+  })
+
+  check(charted == fitting, "a chart has just the sidesteps that fit, in order")
+}
+
 // The trial is for the first of the vessels.
 pub fn Model.check_trial(self, trial: Trial, fan: Fan) fails Disagreement {
+  turn_back = trial.sidestep?.turn_back_in
+  own = @altered(trial.course_change, trial.speed_change, fan, turn_back).sailed(@settings)
+  if trial.sidestep is some(step) {
+    @check_sidestep(step, own, @altered(0.0, trial.speed_change, fan, turn_back).sailed(@settings))
+  }
+
   hazards = List.filled_by(@edges.size, index => Hazard.edge(index))
     + @voyages[1..].map(other => Hazard.vessel(@target(other.vessel.id)))
   nearest = trial.nearest else return check(hazards.is_empty(), "a trial has something nearest")
   check(hazards.has(nearest.hazard), "the nearest thing is one of the others, with her flag")
-  own = @voyages[0].altered(
-    trial.course_change,
-    trial.speed_change,
-    fan,
-    @settings,
-    is_stepped: true,
-  )
   gap = @check_closest(own, hazards, nearest.hazard, nearest.distance, nearest.closest_in)
   if trial.is_clear {
     check(gap >= @settings.margin - slack, "a clear trial keeps the margin")
   } else {
     check(gap < @settings.margin + tolerance + slack, "a trial that keeps the margin is clear")
   }
+}
+
+fn Model.altered(self, degrees: F64, knots: F64, fan: Fan, turn_back: Duration?) -> Voyage {
+  @voyages[0].altered(degrees, knots, fan, @settings, is_stepped: true, turn_back: turn_back)
+}
+
+// `planned` has her speed change alone.
+fn Model.check_sidestep(self, step: Sidestep, own: Voyage, planned: Voyage) {
+  horizon = @settings.look_ahead.float_seconds()
+  time = own.back_on_course(horizon) else fail Disagreement { rule: "a sidestep fits" }
+  check(step.back_on_course_in.float_seconds().is_near(time, 1e-4), "she's back at her time")
+
+  // This isn't at the reported time, which is rounded. After days on another course, the last half
+  // microsecond of her turn moves the offset by centimeters.
+  check(step.offset.is_near(own.to_starboard_of(planned, time), 2.0 * slack), "she has her offset")
 }
 
 // Checks a closest approach to any of the hazards, and returns the true gap.

@@ -42,6 +42,7 @@ pub fn Harbor.random(kind: Kind, seed: Int) -> Harbor {
     speed_changes: [between(edit rng, -20.0, 0.0), between(edit rng, 0.0, 10.0)],
     turn_rate: between(edit rng, 10.0, 180.0),
     acceleration: between(edit rng, 0.5, 30.0),
+    turn_back_times: [1ms * rng.between(1, settings.look_ahead.ms())],
   }
 
   Harbor { vessels, edges, settings, fan }
@@ -55,7 +56,7 @@ pub fn Harbor.port(seed: Int, vessel_count: Size) -> Harbor {
     vessels: busy.vessels(second),
     edges: busy.edges(),
     settings: traffic.settings(second),
-    fan: Fan { turn_rate: 25.0, acceleration: 1.5 },
+    fan: Fan { turn_rate: 25.0, acceleration: 1.5, turn_back_times: [1s * rng.between(20, 120)] },
   }
 }
 

@@ -16,6 +16,8 @@ data Counts {
   collisions: Int = 0,
   clear_trials: Int = 0,
   blocked_trials: Int = 0,
+  clear_sidesteps: Int = 0,
+  blocked_sidesteps: Int = 0,
 }
 
 fn main() -> u8 {
@@ -54,9 +56,11 @@ fn compare(sample: Harbor, edit counts: Counts) {
     fail Disagreement { rule: "{e.rule}: {pair.first.id} and {pair.second.id}" }
   })
 
+  model.check_fits(chart, sample.fan)
   _ = parallel.map(chart.trials, trial => model.check_trial(trial, sample.fan) catch e {
+    until = trial.sidestep.map(step => " until {step.turn_back_in}") else ""
     fail Disagreement {
-      rule: "{e.rule}: {trial.course_change} degrees, {trial.speed_change} knots",
+      rule: "{e.rule}: {trial.course_change} degrees{until}, {trial.speed_change} knots",
     }
   })
 
@@ -65,4 +69,6 @@ fn compare(sample: Harbor, edit counts: Counts) {
   counts.collisions += encounters.count(pair => pair.distance == 0.0)
   counts.clear_trials += chart.trials.count(trial => trial.is_clear)
   counts.blocked_trials += chart.trials.count(trial => not trial.is_clear)
+  counts.clear_sidesteps += chart.sidesteps().count(trial => trial.is_clear)
+  counts.blocked_sidesteps += chart.sidesteps().count(trial => not trial.is_clear)
 }

@@ -53,7 +53,8 @@ pub fn voyage(vessel: Vessel, settings: Settings) -> Voyage {
 }
 
 // The same voyage, with a change of course and speed that starts now. If she loses speed in a
-// planned turn, `is_stepped` has her follow NOTES.md's steps, and not the exact path.
+// planned turn, `is_stepped` has her follow NOTES.md's steps, and not the exact path. It has no
+// positions until it's `sailed`.
 pub fn Voyage.altered(
   self,
   degrees: F64,
@@ -95,7 +96,7 @@ pub fn Voyage.altered(
     altered.marks.push(mark)
   }
 
-  altered.sailed(settings)
+  altered
 }
 
 // Between two of these times, the plan turns her to one side at most, and its rate stays above
@@ -164,7 +165,7 @@ fn Voyage.time_to_run(self, knot_seconds: F64) -> F64 {
   high
 }
 
-fn Voyage.sailed(take self, settings: Settings) -> Voyage {
+pub fn Voyage.sailed(take self, settings: Settings) -> Voyage {
   var position = @vessel.position, time = @start
   while time <= settings.look_ahead.float_seconds() + step {
     @positions.push(position)
@@ -230,6 +231,26 @@ fn Voyage.turned(self, time: F64) -> F64 {
   Mark { planned, spare, spare_back, .. } = @mark_at(time)
   made = @course_change.clamp(-spare, spare)
   planned + made - made.clamp(-spare_back, spare_back)
+}
+
+// When she's back on the plan's course, if this is a sidestep that fits. Under 1e-9 degrees of a
+// change is only rounding.
+pub fn Voyage.back_on_course(self, horizon: F64) -> F64? {
+  needed = @course_change.abs() - 1e-9
+  Mark { spare, spare_back, .. } = @mark_at(horizon)
+  if @course_change == 0.0 or spare < needed or spare_back < needed { return none }
+  var low = @turn_back, high = horizon
+  for _ in 0..60 {
+    time = (low + high) / 2.0
+    if @mark_at(time).spare_back < needed { low = time } else { high = time }
+  }
+
+  high
+}
+
+pub fn Voyage.to_starboard_of(self, other: Voyage, time: F64) -> F64 {
+  (here, there, course) = (@position(time), other.position(time), @course(time))
+  (here.east - there.east) * course.cos() - (here.north - there.north) * course.sin()
 }
 
 fn Voyage.course(self, time: F64) -> F64 {

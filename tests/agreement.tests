@@ -1,7 +1,7 @@
 // Compares the package with the plain version, on small harbors and samples of a busy port.
 // test/compare.sh does the same for the built code, on larger ones.
 
-import harbor { Clearance, Encounter, Fan, Scene, Settings, Target, Trial }
+import harbor { Clearance, Encounter, Fan, Scene, Settings, Sidestep, Target, Trial }
 import random
 import /bench/replay/traffic { Port }
 import /compare/agreement { Disagreement, Model }
@@ -42,12 +42,13 @@ test "a clear trial keeps its margin in the plain version, and a blocked one doe
     speed_changes: List.filled_by(2, _ => between(edit rng, -20.0, 10.0)),
     turn_rate: between(edit rng, 10.0, 180.0),
     acceleration: between(edit rng, 1.0, 30.0),
+    turn_back_times: [1ms * rng.between(1, 150_000)],
   }
 
   model = Model.new(vessels, edges, settings)
-  for trial in Scene.new(vessels, edges, settings).chart(0, fan).trials {
-    expect model.check_trial(trial, fan) succeeds
-  }
+  chart = Scene.new(vessels, edges, settings).chart(0, fan)
+  expect model.check_fits(chart, fan) succeeds
+  for trial in chart.trials { expect model.check_trial(trial, fan) succeeds }
 }
 
 // Random numbers never give parallel hulls, ties, or a turn that starts just as a window does.
@@ -62,13 +63,16 @@ test "a harbor of round numbers agrees with the plain version" (seed: u32) {
     speed_changes: [-cruising],
     turn_rate: 90.0,
     acceleration: 2.0 * cruising,
+    turn_back_times: [30s * rng.between(1, 4)],
   }
 
   (scene, model) = (Scene.new(vessels, edges, settings), Model.new(vessels, edges, settings))
   encounters = scene.encounters()
   expect model.check_listing(encounters) succeeds
   for pair in encounters { expect model.check_encounter(pair) succeeds }
-  for trial in scene.chart(0, fan).trials { expect model.check_trial(trial, fan) succeeds }
+  chart = scene.chart(0, fan)
+  expect model.check_fits(chart, fan) succeeds
+  for trial in chart.trials { expect model.check_trial(trial, fan) succeeds }
 }
 
 test "a winding channel's chart agrees with the plain version" {
@@ -122,4 +126,24 @@ test "the comparison notices an answer that's slightly wrong" {
   expect model.check_trial(trial, fan) succeeds
   expect model.check_trial(Trial { ..trial, is_clear: true }, fan) fails Disagreement { .. }
   expect model.check_trial(Trial { ..trial, nearest: passed }, fan) fails Disagreement { .. }
+}
+
+test "it notices a sidestep that's slightly wrong, or one that's missing" {
+  vessels = [ship(0, 0.0, 0.0, 0.0, cruising)]
+  fan = Fan { course_changes: [10.0], turn_rate: 30.0, acceleration: 1.0, turn_back_times: [60s] }
+  chart = Scene.new(vessels, [], samples.settings).chart(0, fan)
+  (model, trial) = (Model.new(vessels, [], samples.settings), chart.sidesteps()[0])
+  expect model.check_fits(chart, fan) succeeds
+  expect model.check_fits(chart, Fan { ..fan, turn_back_times: [20s, 60s] }) fails Disagreement {
+    ..,
+  }
+
+  expect model.check_trial(trial, fan) succeeds
+  step = trial.sidestep else panic("it's a sidestep")
+  for sidestep in [
+    Sidestep { ..step, back_on_course_in: step.back_on_course_in + 1ms },
+    Sidestep { ..step, offset: step.offset + 0.02 },
+  ] {
+    expect model.check_trial(Trial { ..trial, sidestep }, fan) fails Disagreement { .. }
+  }
 }
