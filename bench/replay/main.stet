@@ -1,11 +1,13 @@
 // Replays a passage through a busy port, second by second, as a review would.
 //
-//     replay [SECONDS [VESSELS [SEED]]]
+//     replay [SECONDS [VESSELS [SEED [TURN_BACKS]]]]
+//
+// TURN_BACKS is how many turn-back times the fan has, at 30 s, 60 s and so on.
 
 import harbor { Encounter, Fan, Scene }
 import ./traffic { Port, own_id }
 
-const fan = Fan { turn_rate: 25.0, acceleration: 1.5 }
+const handling = Fan { turn_rate: 25.0, acceleration: 1.5 }
 
 // Sums over every answer, so that none goes unread.
 data Totals {
@@ -16,6 +18,8 @@ data Totals {
   margins_lost: Int = 0,
   clear_trials: Int = 0,
   suggestions: Int = 0,
+  sidesteps: Int = 0,
+  offsets: F64 = 0.0,
 }
 
 fn argument(index: Int, default: Int) -> Int {
@@ -27,6 +31,8 @@ fn argument(index: Int, default: Int) -> Int {
 fn main() {
   seconds = argument(0, 1800)
   busy = Port.new(argument(1, 300), argument(2, 1))
+  times = List.filled_by(argument(3, 0), i => 30s * (i + 1))
+  fan = Fan { ..handling, turn_back_times: times }
   edges = busy.edges()
   var vessels = busy.vessels(0), totals = Totals {}, spent = [0s; 4]
   for second in 0..seconds {
@@ -37,6 +43,10 @@ fn main() {
     chart = timed(edit spent[3], () => scene.chart(own_id, fan))
     totals.clear_trials += chart.trials.count(trial => trial.is_clear)
     totals.suggestions += Int(chart.suggestion() is not :none_clear(_))
+    totals.sidesteps += chart.sidesteps().size
+    for trial in chart.sidesteps() {
+      if trial.sidestep is some(step) { totals.offsets += step.offset.abs() }
+    }
   }
 
   Console.print("{totals}")
