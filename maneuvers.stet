@@ -76,13 +76,7 @@ pub fn Scene.chart(self, id: Int, fan: Fan) -> Chart fails Problem {
   groups_in_row = course_changes.size.ceil_div(group_size)
   groups = parallel.filled_by(speed_changes.size * groups_in_row, i => {
     courses = course_changes.chunk_up_to(i % groups_in_row, group_size)
-    motions = @motions(index, courses, speed_changes[i / groups_in_row], fan)
-    approaches = hazards.approaches(motions)
-
-    // An array, since a list would be freed by another thread, and be slow to be used again.
-    var found = [Approach {}; group_size]
-    for k in 0..courses.size { found[k] = approaches.get(k) }
-    found
+    search_group(hazards, @motions(index, courses, speed_changes[i / groups_in_row], fan))
   })
 
   var trials = List<Trial>()
@@ -102,16 +96,21 @@ pub fn Scene.chart(self, id: Int, fan: Fan) -> Chart fails Problem {
   }
 
   turn_back_times = fan.sorted_times()
-  blocks = parallel.map(turn_back_times, time => parallel.map(speed_changes, knots => {
-    @sidestep_row(index, fan, shore, hazards, course_changes, knots, time)
-  }))
-
-  for rows in blocks {
-    for row in rows { trials.extend(row) }
-  }
-
+  trials.append(
+    @sidesteps(index, fan, shore, hazards, turn_back_times, speed_changes, course_changes)
+  )
   @confirm_suggestion(index, fan, shore, edit trials)
   Chart { course_changes, speed_changes, turn_back_times, trials, stale_ids: @stale_ids() }
+}
+
+// It's an array, since a list would be freed by another thread, and be slow to be used again.
+inline fn search_group(hazards: Hazards, motions: [Motion]) -> [Approach; group_size] {
+  proved require 0 < motions.size <= group_size
+
+  approaches = hazards.approaches(motions)
+  var found = [Approach {}; group_size]
+  for k in 0..motions.size { found[k] = approaches.get(k) }
+  found
 }
 
 fn Scene.trial(

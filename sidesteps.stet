@@ -16,6 +16,28 @@ pub data Sidestep {
 // and course change that fits, in ascending order of those three.
 pub fn Chart.sidesteps(self) -> [Trial] { @trials[@speed_changes.size * @course_changes.size..] }
 
+fn Scene.sidesteps(
+  self,
+  own: Size,
+  fan: Fan,
+  shore: Shore,
+  hazards: Hazards,
+  times: [Duration],
+  speeds: [F64],
+  courses: [F64],
+) -> List<Trial> {
+  proved require own < @plots.size
+  claim every trial in result { @is_judged(trial, fan) }
+
+  blocks = parallel.map(times, time => {
+    parallel
+      .map(speeds, knots => @sidestep_row(own, fan, shore, hazards, courses, knots, time))
+      .flatten()
+  })
+
+  blocks.flatten()
+}
+
 // Tries each course change that fits, with one change of speed and one turn-back time.
 fn Scene.sidestep_row(
   self,
@@ -28,6 +50,7 @@ fn Scene.sidestep_row(
   turn_back: Duration,
 ) -> List<Trial> {
   proved require own < @plots.size
+  claim every trial in result { @is_judged(trial, fan) }
 
   planned = @at_speed(own, knots, fan, turn_back)
   var courses = with_room<F64>(course_changes.size)
@@ -38,11 +61,11 @@ fn Scene.sidestep_row(
   }
 
   groups = parallel.filled_by(courses.size.ceil_div(group_size), i => {
-    hazards.approaches(@motions(own, courses.chunk_up_to(i, group_size), knots, fan, turn_back))
+    search_group(hazards, @motions(own, courses.chunk_up_to(i, group_size), knots, fan, turn_back))
   })
 
   List.filled_by(courses.size, i => {
-    approach = groups[i / group_size].get(i % group_size)
+    approach = groups[i / group_size][i % group_size]
     @trial(courses[i], knots, sidesteps[i], fan, @clearance(approach, shore))
   })
 }
