@@ -56,6 +56,27 @@ pub fn Scene.chart(self, id: Int, fan: Fan) -> Chart fails Problem {
     is_grid(lasting, result.course_changes, result.speed_changes)
   }
 
+  // After those it has the sidesteps that fit, each once and in order, and nothing else.
+  claim if succeeds {
+    fan.has_times(result.turn_back_times) and are_in_order(result.sidesteps())
+  }
+
+  claim if succeeds {
+    (times, speeds, courses) = (result.turn_back_times, result.speed_changes, result.course_changes)
+    any index, own in @plots {
+      own.target.id == id and @are_sidesteps(result.sidesteps(), index, fan, times, speeds, courses)
+    }
+  }
+
+  // Each of them changes her course, and reports her back on it within the look-ahead period.
+  claim if succeeds {
+    every trial in result.sidesteps() {
+      trial.sidestep is some(step)
+        and step.back_on_course_in <= @settings.look_ahead
+        and trial.course_change != 0.0
+    }
+  }
+
   claim if succeeds {
     every trial in result.trials { @is_judged(trial, fan) }
   }
@@ -95,12 +116,21 @@ pub fn Scene.chart(self, id: Int, fan: Fan) -> Chart fails Problem {
     }
   }
 
-  turn_back_times = fan.sorted_times()
-  trials.append(
-    @sidesteps(index, fan, shore, hazards, turn_back_times, speed_changes, course_changes)
-  )
+  times = fan.sorted_times()
+  sidesteps = @sidesteps(index, fan, shore, hazards, times, speed_changes, course_changes)
+  trials.extend(sidesteps)
   @confirm_suggestion(index, fan, shore, edit trials)
-  Chart { course_changes, speed_changes, turn_back_times, trials, stale_ids: @stale_ids() }
+  proof same_sidesteps(
+    self,
+    sidesteps,
+    trials[count..],
+    index,
+    fan,
+    times,
+    speed_changes,
+    course_changes,
+  )
+  Chart { course_changes, speed_changes, turn_back_times: times, trials, stale_ids: @stale_ids() }
 }
 
 // It's an array, since a list would be freed by another thread, and be slow to be used again.

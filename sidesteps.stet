@@ -16,6 +16,7 @@ pub data Sidestep {
 // and course change that fits, in ascending order of those three.
 pub fn Chart.sidesteps(self) -> [Trial] { @trials[@speed_changes.size * @course_changes.size..] }
 
+// Tries every sidestep that fits. There's a block for each time, and in that a row for each speed.
 fn Scene.sidesteps(
   self,
   own: Size,
@@ -26,47 +27,87 @@ fn Scene.sidesteps(
   speeds: [F64],
   courses: [F64],
 ) -> List<Trial> {
-  proved require own < @plots.size
+  proved require own < @plots.size and ascends(times) and ascends(speeds) and ascends(courses)
   claim every trial in result { @is_judged(trial, fan) }
+  claim @are_sidesteps(result, own, fan, times, speeds, courses) and are_in_order(result)
 
-  blocks = parallel.map(times, time => {
-    parallel
-      .map(speeds, knots => @sidestep_row(own, fan, shore, hazards, courses, knots, time))
-      .flatten()
-  })
+  blocks =
+    parallel.map(times, time => @sidestep_block(own, fan, shore, hazards, time, speeds, courses))
+  prove every i, time in times {
+    every knots in speeds { @has_row(blocks[i], own, fan, time, knots, courses) }
+  }
 
+  prove every block in blocks {
+    every trial in block {
+      trial.is_among(times, speeds, courses) and @fits(own, fan, trial)
+    }
+  }
+
+  proof joined(blocks)
   blocks.flatten()
 }
 
-// Tries each course change that fits, with one change of speed and one turn-back time.
+fn Scene.sidestep_block(
+  self,
+  own: Size,
+  fan: Fan,
+  shore: Shore,
+  hazards: Hazards,
+  turn_back: Duration,
+  speeds: [F64],
+  courses: [F64],
+) -> List<Trial> {
+  proved require own < @plots.size and ascends(speeds) and ascends(courses)
+  claim every trial in result { @is_judged(trial, fan) }
+  claim @are_sidesteps(result, own, fan, [turn_back], speeds, courses) and are_in_order(result)
+
+  rows = parallel.map(
+    speeds,
+    knots => @sidestep_row(own, fan, shore, hazards, turn_back, knots, courses),
+  )
+  proof joined(rows)
+  rows.flatten()
+}
+
+// Tries each course change that fits, with one turn-back time and one change of speed.
 fn Scene.sidestep_row(
   self,
   own: Size,
   fan: Fan,
   shore: Shore,
   hazards: Hazards,
-  course_changes: [F64],
-  knots: F64,
   turn_back: Duration,
+  knots: F64,
+  courses: [F64],
 ) -> List<Trial> {
-  proved require own < @plots.size
+  proved require own < @plots.size and not knots.is_nan() and ascends(courses)
   claim every trial in result { @is_judged(trial, fan) }
+  claim @are_sidesteps(result, own, fan, [turn_back], [knots], courses) and are_in_order(result)
 
   planned = @at_speed(own, knots, fan, turn_back)
-  var courses = with_room<F64>(course_changes.size)
-  var sidesteps = with_room<Sidestep>(course_changes.size)
-  for degrees in course_changes {
+  var fitting = with_room<F64>(courses.size), sidesteps = with_room<Sidestep>(courses.size)
+  for at, degrees in courses {
+    invariant sidesteps.size == fitting.size and ascends(fitting)
+    invariant every change in fitting { courses[..at].has(change) }
+    invariant every i, change in fitting {
+      identical(@sidestep_for(own, fan, turn_back, knots, change), some(sidesteps[i]))
+    }
+
+    invariant every k in 0..at {
+      @sidestep_for(own, fan, turn_back, knots, courses[k]) is none or fitting.has(courses[k])
+    }
+
     sidesteps.push(@sidestep(planned, degrees, fan, turn_back) else continue)
-    courses.push(degrees)
+    fitting.push(degrees)
   }
 
-  groups = parallel.filled_by(courses.size.ceil_div(group_size), i => {
-    search_group(hazards, @motions(own, courses.chunk_up_to(i, group_size), knots, fan, turn_back))
+  groups = parallel.filled_by(fitting.size.ceil_div(group_size), i => {
+    search_group(hazards, @motions(own, fitting.chunk_up_to(i, group_size), knots, fan, turn_back))
   })
 
-  List.filled_by(courses.size, i => {
+  List.filled_by(fitting.size, i => {
     approach = groups[i / group_size][i % group_size]
-    @trial(courses[i], knots, sidesteps[i], fan, @clearance(approach, shore))
+    @trial(fitting[i], knots, sidesteps[i], fan, @clearance(approach, shore))
   })
 }
 
@@ -98,7 +139,145 @@ fn Scene.steer_sidestep(
 }
 
 fn Fan.sorted_times(self) -> List<Duration> {
+  claim @has_times(result)
+
   var times = @turn_back_times.sorted()
   times.dedup()
   times
+}
+
+// The claims above are written in these terms.
+
+// The trials are all sidesteps that fit, and there's one for each that does.
+spec fn Scene.are_sidesteps(
+  self,
+  trials: [Trial],
+  own: Size,
+  fan: Fan,
+  times: [Duration],
+  speeds: [F64],
+  courses: [F64],
+) -> Bool {
+  (every trial in trials {
+    trial.is_among(times, speeds, courses) and @fits(own, fan, trial)
+  })
+    and every time in times {
+      every knots in speeds { @has_row(trials, own, fan, time, knots, courses) }
+    }
+}
+
+spec fn Scene.has_row(
+  self,
+  trials: [Trial],
+  own: Size,
+  fan: Fan,
+  time: Duration,
+  knots: F64,
+  courses: [F64],
+) -> Bool {
+  own < @plots.size and every degrees in courses {
+    @sidestep_for(own, fan, time, knots, degrees) is none
+      or any trial in trials { trial.is_among([time], [knots], [degrees]) }
+  }
+}
+
+spec fn Fan.has_times(self, times: [Duration]) -> Bool {
+  ascends(times)
+    and (every time in times { @turn_back_times.has(time) })
+    and every time in @turn_back_times { times.has(time) }
+}
+
+// No item is repeated, or is NaN.
+spec fn ascends<T: Ordered>(items: [T]) -> Bool {
+  every i, item in items {
+    item <= item and every j in 0..i { items[j] < item }
+  }
+}
+
+// This isn't a spec function, since it runs code that may panic. To a proof, it's then none.
+fn Scene.sidestep_for(
+  self,
+  own: Size,
+  fan: Fan,
+  turn_back: Duration,
+  knots: F64,
+  degrees: F64,
+) -> Sidestep? {
+  proved require own < @plots.size
+
+  @sidestep(@at_speed(own, knots, fan, turn_back), degrees, fan, turn_back)
+}
+
+spec fn Scene.fits(self, own: Size, fan: Fan, trial: Trial) -> Bool {
+  step = trial.sidestep else return false
+  own < @plots.size
+    and identical(
+      @sidestep_for(own, fan, step.turn_back_in, trial.speed_change, trial.course_change),
+      trial.sidestep,
+    )
+}
+
+spec fn Trial.is_among(self, times: [Duration], speeds: [F64], courses: [F64]) -> Bool {
+  step = @sidestep else return false
+  times.has(step.turn_back_in) and speeds.has(@speed_change) and courses.has(@course_change)
+}
+
+// By turn-back time, speed change and course change, with no two alike.
+spec fn are_in_order(sidesteps: [Trial]) -> Bool {
+  every i in 1..sidesteps.size { is_listed_before(sidesteps[i - 1], sidesteps[i]) }
+}
+
+spec fn is_listed_before(a: Trial, b: Trial) -> Bool {
+  (some(one), some(other)) = (a.sidestep, b.sidestep) else return false
+  if one.turn_back_in != other.turn_back_in { return one.turn_back_in < other.turn_back_in }
+  if a.speed_change != b.speed_change { return a.speed_change < b.speed_change }
+  a.course_change < b.course_change
+}
+
+// Joining lists that follow one another keeps their order, and neither adds nor loses a trial.
+proof fn joined(parts: [List<Trial>]) {
+  require every part in parts { are_in_order(part) }
+  require every i, part in parts {
+    every j in 0..i {
+      every a in parts[j] {
+        every b in part { is_listed_before(a, b) }
+      }
+    }
+  }
+
+  spec whole = parts.flat_map(part => part)
+  claim are_in_order(whole)
+  claim every part in parts {
+    every trial in part {
+      any kept in whole { identical(kept, trial) }
+    }
+  }
+
+  claim every kept in whole {
+    any part in parts {
+      any trial in part { identical(kept, trial) }
+    }
+  }
+
+  if parts.size > 0 { joined(parts[..parts.size - 1]) }
+}
+
+// A second search changes a trial's verdict, but not which trial it is.
+proof fn same_sidesteps(
+  scene: Scene,
+  before: [Trial],
+  after: [Trial],
+  own: Size,
+  fan: Fan,
+  times: [Duration],
+  speeds: [F64],
+  courses: [F64],
+) {
+  require scene.are_sidesteps(before, own, fan, times, speeds, courses)
+    and after.size == before.size
+  require every i, was in before {
+    after[i].is_for(was.course_change, was.speed_change, was.sidestep)
+  }
+
+  claim scene.are_sidesteps(after, own, fan, times, speeds, courses)
 }
