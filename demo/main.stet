@@ -1,12 +1,14 @@
-// One moment of a training passage. A tanker is inbound across a basin, toward a bend to starboard.
+// Two moments of a training passage. A tanker is inbound across a basin, toward a bend to
+// starboard. Later she meets a container ship in a channel.
 
-import harbor { Edge, Fan, Point, Scene, Settings, Target, Trial, Turn, Vessel }
+import harbor { Chart, Edge, Fan, Point, Scene, Settings, Target, Trial, Turn, Vessel }
 
 const now = Moment.from_seconds(1_800_000_000)
 
 // A vessel's id is her place in this list.
 const names = ["tanker", "container ship", "ferry", "dredger", "yacht"]
 const tanker = 0
+const handling = Fan { turn_rate: 25.0, acceleration: 1.5 }
 
 fn at(east: F64, north: F64) -> Point { Point { east, north } }
 
@@ -79,10 +81,25 @@ fn minutes(time: Duration) -> Text { "{time.seconds() / 60}:{(time.seconds() % 6
 
 fn advice(trial: Trial) -> Text {
   if trial.change_size == 0.0 { return "Carry on as planned" }
-  "Change course by {trial.course_change} degrees and speed by {trial.speed_change} knots"
+  change = "Change course by {trial.course_change} degrees and speed by {trial.speed_change} knots"
+  step = trial.sidestep else return change
+  side = if step.offset < 0.0 { "port" } else { "starboard" }
+  "{change}, and turn back in {minutes(step.turn_back_in)}.\n"
+    + "She's back on course in {minutes(step.back_on_course_in)}, "
+    + "{step.offset.abs().to_fixed(0)} m to {side}"
 }
 
-fn main() {
+fn show(chart: Chart) {
+  Console.print("\n{chart}\n")
+  Console.print(match chart.suggestion() {
+    :clear(trial) => "{advice(trial)}."
+    :clear_but_stale(trial, ids) =>
+      "{advice(trial)}, but check on: {ids.map(id => names[id]).join(", ")}."
+    :none_clear(_) => "No maneuver in the fan keeps the margin."
+  })
+}
+
+fn cross_the_basin() {
   scene = Scene.new(traffic(), channel(), Settings { now, look_ahead: 7m, margin: 80.0 })
   for pair in scene.encounters().first_items(5) {
     vessels = "{name(pair.first)} and {name(pair.second)}".pad_end(34)
@@ -92,12 +109,20 @@ fn main() {
     )
   }
 
-  chart = scene.chart(tanker, Fan { turn_rate: 25.0, acceleration: 1.5 })
-  Console.print("\n{chart}\n")
-  Console.print(match chart.suggestion() {
-    :clear(trial) => "{advice(trial)}."
-    :clear_but_stale(trial, ids) =>
-      "{advice(trial)}, but check on: {ids.map(id => names[id]).join(", ")}."
-    :none_clear(_) => "No maneuver in the fan keeps the margin."
-  })
+  show(scene.chart(tanker, handling))
+}
+
+// The channel is 400 m wide, so at full speed any lasting change would take her to a bank.
+fn meet_in_the_channel() {
+  own = Vessel { ..traffic()[tanker], position: at(0.0, 0.0), turns: [] }
+  oncoming = Vessel { ..traffic()[1], position: at(-30.0, 2400.0), course: 180.0, turns: [] }
+  banks = [-200.0, 200.0].map(east => Edge { points: [at(east, -2000.0), at(east, 9000.0)] })
+  scene = Scene.new([own, oncoming], banks, Settings { now, look_ahead: 10m, margin: 50.0 })
+  Console.print("\nLater, she meets the container ship in a channel.")
+  show(scene.chart(tanker, Fan { ..handling, speed_changes: [-2.0], turn_back_times: [60s, 120s] }))
+}
+
+fn main() {
+  cross_the_basin()
+  meet_in_the_channel()
 }
