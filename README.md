@@ -5,7 +5,7 @@ A Stet package for pilot training. From vessels' positions, sizes, speeds and pl
 Add it with `stet add PATH/TO/THIS/FOLDER pilots/harbor`. Positions are in meters on a flat grid, speeds in knots, and courses in degrees from north. A positive turn is to starboard. Your first `stet prove` or `stet release` repeats the proofs of the package's guards, which takes a minute or two.
 
 ```stet
-import pilots/harbor { Edge, Fan, Point, Scene, Settings, Turn, Vessel }
+import pilots/harbor { Edge, Fan, Point, Scene, Settings, Trial, Turn, Vessel }
 
 fn main() {
   now = Moment.from_seconds(1_800_000_000)
@@ -29,14 +29,23 @@ fn main() {
     Console.print("{pair.first.id} and {pair.second.id}: {closest}{stale}")
   }
 
-  // She can turn by 25 degrees a minute, and change speed by 1.5 knots a minute.
-  chart = scene.chart(tanker.id, Fan { turn_rate: 25.0, acceleration: 1.5 })
+  // She can turn by 25 degrees a minute, and change speed by 1.5 knots a minute. The turn-back
+  // times ask for sidesteps too, and can be left out.
+  fan = Fan { turn_rate: 25.0, acceleration: 1.5, turn_back_times: [60s, 120s, 180s] }
+  chart = scene.chart(tanker.id, fan)
   Console.print("{chart}")
   Console.print(match chart.suggestion() {
-    :clear(trial) => "Change by {trial.course_change} degrees and {trial.speed_change} knots."
+    :clear(trial) => advice(trial)
     :clear_but_stale(_, ids) => "There's a way through, but first confirm where {ids} are."
     :none_clear(_) => "No maneuver in the fan keeps the margin."
   })
+}
+
+fn advice(trial: Trial) -> Text {
+  change = "Change by {trial.course_change} degrees and {trial.speed_change} knots"
+  step = trial.sidestep else return "{change}, and hold that."
+  "{change}, and turn back in {step.turn_back_in}. "
+    + "She's on course in {step.back_on_course_in}, with an offset of {step.offset.round()} m."
 }
 ```
 
@@ -46,7 +55,8 @@ fn main() {
 | `scene.encounters()` | Every pair once: those that lose the margin, soonest first, and then the rest, nearest first. Pairs that lie still, such as berthed ships, come last, even if they're inside the margin | encounters.stet |
 | `scene.stale_ids()` | The vessels whose reports are older than `stale_after`, which is 30 s unless you set it | |
 | `scene.chart(id, fan)` | For each trial, whether it's clear and what it comes nearest to. The default fan has 61 courses at up to 11 speeds | maneuvers.stet |
-| `chart.suggestion()` | The smallest clear change in the fan | suggestion.stet |
+| `chart.sidesteps()` | The trials in which she turns back, if you asked for any | sidesteps.stet |
+| `chart.suggestion()` | The smallest clear change in the fan, whether it's lasting or a sidestep | suggestion.stet |
 
 Distances are open water, from hull to hull. A hull has round ends, which reach half a beam past the bow and the stern. For that shape, distances hold for every instant of the look-ahead period, and err on the safe side, by at most 5 cm.
 
@@ -54,8 +64,23 @@ A maneuver starts now and is added to the ship's planned turns, while the others
 
 There's no wind, current or sideways slip, so this is for reviewing simulated passages, and not for navigating. NOTES.md has the rest of the model.
 
+### Sidesteps
+A course change lasts, so in a channel it runs into the bank. In a sidestep, she takes it off again at a turn-back time, and regains the plan's course. Turning back shares `turn_rate` with planned turns as any course change does, so it may have to wait. The speed change stays, and she doesn't steer back to her old line.
+
+To ask for sidesteps, list `turn_back_times` in the fan, counted from now, as the example does. `chart.trials` then has the lasting trials, followed by `chart.sidesteps()`: one for each turn-back time, speed change and course change that fits, in ascending order of those three. One fits if its course change isn't 0, is fully made by the turn-back time, and is fully taken off by the end of the look-ahead period. The drawing has a `-` for each that doesn't.
+
+A sidestep is a `Trial`, and is judged over the whole look-ahead period. **Check a suggestion's `sidestep`, since the same change may not be clear if it lasts.** That's none for a lasting trial, and otherwise has:
+
+| Field | What it is |
+|-|-|
+| `turn_back_in` | When she starts to turn back |
+| `back_on_course_in` | When she's back on the plan's course |
+| `offset` | How many meters her middle is then to starboard of where the speed change alone would have it, at right angles to her course. To port is negative |
+
+Where she loses speed in a bend, all that a sidestep reports is for a stepped path, and **that too stays within 25 cm of the exact one.**
+
 ## The demo
-demo/main.stet reviews a tanker's passage across a basin. Build it with `stet build demo/main.stet -o tmp/demo`, and `tmp/demo` prints:
+demo/main.stet reviews a tanker's passage across a basin, and a meeting in a channel. Build it with `stet build demo/main.stet -o tmp/demo`, and `tmp/demo` prints:
 
 ```text
 tanker and ferry                     0 m in 3:09, margin lost in 2:54
@@ -80,12 +105,32 @@ ferry and yacht (stale)            428 m in 0:56
 Stale positions: 4
 
 Change course by 14 degrees and speed by 0 knots, but check on: yacht.
+
+Later, she meets the container ship in a channel.
+
+ 0 kn ############################xxxx#############################
+-2 kn ############################xxxx#############################
+      ^-60      ^-40      ^-20      ^0        ^+20      ^+40      ^+60 deg
+Turn back at 60 s
+ 0 kn ------------------###xxxxxxxxx-xxxxx....###------------------
+-2 kn ------------------##xxxxxxxxxx-xxxxx.....##------------------
+      ^-60      ^-40      ^-20      ^0        ^+20      ^+40      ^+60 deg
+Turn back at 120 s
+ 0 kn -----#####################xxxx-xx@.#####################-----
+-2 kn -----####################xxxxx-xx...####################-----
+      ^-60      ^-40      ^-20      ^0        ^+20      ^+40      ^+60 deg
+@ suggested   . clear   x vessel   ? stale vessel   # edge   - not tried
+
+Change course by 6 degrees and speed by 0 knots, and turn back in 2:00.
+She's back on course in 2:14, 77 m to starboard.
 ```
 
 ## Speed
 bench/replay replays a passage through a busy port, with 300 vessels, 1,000 edge segments and a look-ahead of 15 minutes. Each second it makes a scene, reads its 44,850 encounters, and charts 671 trials. That takes **about 1.8 ms on four cores, or 3.7 ms on one,** and the program peaks at 9 MB, or 6 MB on one core. Build it with `stet build bench/replay/main.stet -o tmp/replay`.
 
-All times are for an AMD EPYC with AVX-512. With only AVX2 they're about half as long again. These are from bench/main.stet, an open harbor, on four cores and then on one:
+**With six turn-back times,** from 30 to 180 s, each chart also has about 2,300 sidesteps. Run that as `tmp/replay 1800 300 1 6`. It was timed on a slower machine, a shared Intel Xeon, where each second takes **about 6.6 ms on four cores, or 16 ms on one,** against 3.7 ms and 9.2 ms there with no turn-back times.
+
+All other times are for an AMD EPYC with AVX-512. With only AVX2 they're about half as long again. These are from bench/main.stet, an open harbor, on four cores and then on one:
 
 | Vessels | All encounters | 671 trials, against them and 500 edge segments |
 |-:|-:|-:|
@@ -100,24 +145,25 @@ The list of encounters grows with the square of the traffic. 5,000 vessels in th
 The search is in geometry/, and has two stages. The first works on 16 lanes of 32-bit floats, and only rules out the hazards and times that can't hold a closest approach (sketch, swaths and sieve). The second measures what's left in eight lanes of 64-bit floats, so that large grid coordinates keep their precision (spans and solver). pairs.stet and trials.stet run them, recheck.stet confirms the suggestion without the first, and ranking/ sorts the encounters.
 
 ## What's proved
-These hold for every call that returns an answer. **They're about the distances and times that the package reports. That those are the true ones is only tested.**
+These hold for every call that returns an answer. **They're about the distances and times that the package reports. That those are the true ones is only tested.** A trial here is either a lasting one or a sidestep.
 - Each pair of vessels is listed exactly once. Pairs that lose the margin come first, soonest first and then nearest first. The rest follow, nearest first. But pairs in which both vessels are found to lie still come after all of those, nearest first. Only a vessel whose speed is 0 is found to lie still. The rest of that finding is only tested.
 - A pair keeps the margin, and a trial is marked clear, only if its distance is above the margin, and always if it's 1.1 mm above.
 - In every encounter, and as a trial's nearest hazard, a vessel is flagged exactly if her report is older than the limit. The lists of stale ids of a scene, a chart and its suggestion have every such vessel and no other. A suggested trial comes as `:clear_but_stale` if there is one, and as `:clear` if not.
-- A chart has just one trial for each of the fan's course changes at each of its speed changes, with no change included, and a stop in place of anything slower.
+- A chart has just one lasting trial for each of the fan's course changes at each of its speed changes, with no change included, and a stop in place of anything slower.
+- After those, it has just one sidestep for each of the fan's turn-back times, speed changes and course changes that's found to fit, in ascending order, and nothing else. Each has a course change other than 0, and reports her back on course by the end of the look-ahead period. The rest of finding which fit is only tested.
 - A trial has nothing nearest exactly if the ship is alone, with no edges, and then it's clear.
-- If any trial is marked clear, the one with the least `change_size` is suggested. That's its degrees plus `degrees_per_knot` for each knot. A tie goes to starboard, and then to the slower.
+- If any trial is marked clear, the one with the least `change_size` is suggested. That's its degrees plus `degrees_per_knot` for each knot. A tie goes to starboard, then to the slower, and then to the earliest turn-back time, with the lasting trial last.
 - No index is out of range, no integer overflows, and every loop ends. So `stet add` shows no unproved guard, and no loop that may not end. That rests on the panics below.
 
 ## What's checked on every call
-**The suggested maneuver is searched twice.** The second search has no 32-bit stage, and if it finds that the margin is lost, that trial is marked blocked and the next is tried. It's proved that for every suggestion, it reported a distance above the margin. Nothing is proved of how it gets that distance, and both searches use the same tracks and the same 64-bit solver, so **that a suggested maneuver really keeps its margin is still tested, and not proved.** The chart's other clear trials are searched once.
+**The suggested maneuver is searched twice,** whether it's lasting or a sidestep. The second search has no 32-bit stage, and if it finds that the margin is lost, that trial is marked blocked and the next is tried. It's proved that for every suggestion, it reported a distance above the margin. Nothing is proved of how it gets that distance, and both searches use the same tracks and the same 64-bit solver, so **that a suggested maneuver really keeps its margin is still tested, and not proved.** The chart's other clear trials are searched once.
 
 Twelve calls of `panic` remain, and aren't proved unreachable. Two are for a list of encounters that would take hundreds of gigabytes. Two end a loop that has stopped making progress, along a track or in the solver. The others would also take a bug, such as a time that's far outside the look-ahead period.
 
 ## What's only tested
-The geometry is only tested: each vessel's track, how a trial is steered, every distance and time, which pair or trial they're reported for, which hazard is named, and that a first touch or a lost margin is never late.
-- **Against a plain version** (compare/plain.stet), which steps the vessels through time. Its gaps are good to 5 mm, but it can overlook a dip of under a quarter of a second. test/compare.sh builds the package, with its threads and vector instructions, and compares every encounter and trial of about 160 harbors. They have up to 600 vessels, 100 edges or 1,000 segments, and look ahead by ten seconds to several days. To try others, build compare/main.stet and give it new seeds. tests/agreement.tests adds small harbors of round numbers, which have ties and parallel hulls. The plain version follows the same rules for hulls, turns and a slowing ship's steps, so it doesn't test whether those are the right ones.
-- **A trial's track** (harbor.tests), for random plans and fans. It stays within 25 cm of the exact path, and of her planned line if she only slows down. She never turns faster than the greater of `turn_rate` and the plan's rate, which in a step is its mean.
+The geometry is only tested: each vessel's track, how a trial is steered, every distance, time and offset, which pair or trial they're reported for, which hazard is named, and that a first touch or a lost margin is never late.
+- **Against a plain version** (compare/plain.stet), which steps the vessels through time. Its gaps are good to 5 mm, but it can overlook a dip of under a quarter of a second. test/compare.sh builds the package, with its threads and vector instructions, and compares every encounter and trial of about 160 harbors, and which sidesteps fit. They have up to 600 vessels, 100 edges or 1,000 segments, and look ahead by ten seconds to several days. To try others, build compare/main.stet and give it new seeds. tests/agreement.tests adds small harbors of round numbers, which have ties and parallel hulls. The plain version follows the same rules for hulls, turns and a slowing ship's steps, so it doesn't test whether those are the right ones.
+- **A trial's track** (harbor.tests), for random plans and fans. It stays within 25 cm of the exact path, and of her planned line if she only slows down. She never turns faster than the greater of `turn_rate` and the plan's rate, which in a step is its mean. A sidestep has her on the plan's course at the time that it reports, and at the end of the look-ahead period.
 - **Each stage's error bounds,** with hazards that are barely near enough to matter, in geometry/.
 - **Passes worked out by hand,** including overlaps down to a nanometer and plans of 100,000 turns.
 - **Inputs at the ends of their ranges,** though for most of them only that the answers are finite.

@@ -13,4 +13,6 @@ if grep -E "unproved guard|may not terminate" ../added; then exit 1; fi
 
 sed -n '/^```stet$/,/^```$/p' "$package/README.md" | grep -v '^```' > src/main.stet
 stet build -o ../example
-../example | grep "^1 and 2: 0 m in 220 s$"
+../example > ../printed
+grep "^1 and 2: 0 m in 220 s$" ../printed
+grep "and turn back in 180s. She's on course in" ../printed
