@@ -1,10 +1,10 @@
 # Notes
 
 ## Open questions
-None.
+- **Is it right that a trial can be blocked by something other than its nearest thing?** The edge margin's ticket judges only the nearest. With margins of 100 m and 30 m, that would suggest passing a ship at 60 m, so long as a bank was 40 m off, which breaks rule 1. So every vessel and edge is held to its own margin. `nearest` is still the nearest thing, and `blocked_by` names what blocks the trial.
 
 ## Rules that must always hold
-1. A suggested maneuver keeps my margin from every vessel and channel edge, at every instant of the look-ahead period. A sidestep does so while I turn out, while I turn back, and afterward.
+1. A suggested maneuver keeps my margin from every vessel, and my edge margin from every edge, at every instant of the look-ahead period. A sidestep does so while I turn out, while I turn back, and afterward.
 2. If any trial is clear I get a suggestion, and no clear trial is a smaller change, whether it's lasting or a sidestep.
 3. Each pair of vessels is listed once, with the most urgent first. A pair that lies still never comes before one that doesn't.
 4. A stale position is always flagged.
@@ -14,6 +14,8 @@ None.
 8. No trial has my ship turn faster than the greater of `turn_rate` and her plan's rate at that moment. Where she's followed in steps, that's the step's mean rate.
 9. Slowing down alone never takes my ship more than 1 m off her planned line.
 10. Every sidestep in a chart has me back on my planned course within the look-ahead period.
+11. With no edge margin, or one equal to the margin, every answer is that of one margin for both.
+12. An edge that I pass outside my edge margin, allowing for the tolerance, is never what blocks a trial.
 
 ## Other rules
 - A hull is everything within half a beam of a keel as long as the vessel. So its round ends reach half a beam past the bow and the stern, and two ships of 42 m beam that lie 40 m apart, end to end, touch.
@@ -32,8 +34,9 @@ None.
 - A sidestep is left out unless its course change isn't 0, is fully made by the turn-back time, and is fully taken off by the end of the look-ahead period, each to the nearest microsecond. A change that has under half a microsecond to go when a planned turn makes it wait counts as made.
 - For a sidestep, the step that has the turn-back time in it is cut in two there, and each half has its own mean rate. That keeps a sidestep within 25 cm of the exact path too. Its offset is measured from a path with the same steps.
 - The drawing's key has `- not tried` only if the fan has a turn-back time.
-- A margin has to be kept by a millimeter. So in a turn or a change of speed, a pass up to about 5 cm outside the margin may count as losing it.
-- A ship that's already inside the margin has no clear trial, even if she's drawing away.
+- A trial is blocked by its nearest thing if that's inside its own margin. Otherwise it's blocked by the nearest thing of the kind that has the wider margin, if that's inside it. The drawing's mark is for what blocks it.
+- A margin or an edge margin has to be kept by a millimeter. So in a turn or a change of speed, a pass up to about 5 cm outside the margin may count as losing it.
+- A ship that's already inside either margin has no clear trial, even if she's drawing away.
 - An edge has no inside or outside. It's kept clear of from either side.
 - For hulls that don't touch, the time of closest approach is one at which the gap is within the tolerance of its least. For steady vessels, it's the earliest at which it's least.
 - Hulls that miss by under 0.01 mm may count as touching, since rounding could hide an overlap there.
