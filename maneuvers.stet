@@ -92,7 +92,7 @@ pub fn Scene.chart(self, id: Int, fan: Fan) -> Chart fails Problem {
   index = @plots.find_where(plot => plot.target.id == id) else fail :unknown_id(id)
   (course_changes, speed_changes) = fan.axes(@plots[index].knots)
   shore = @shore()
-  hazards = Hazards.new(@fleet, index, shore.segments)
+  hazards = Hazards.new(@fleet, index, shore.segments, :everything)
   count = speed_changes.size.checked_mul(course_changes.size) else out_of_memory()
   groups_in_row = course_changes.size.ceil_div(group_size)
   groups = parallel.filled_by(speed_changes.size * groups_in_row, i => {

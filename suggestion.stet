@@ -79,7 +79,15 @@ fn Scene.search_again(self, own: Size, fan: Fan, shore: Shore, trial: Trial) -> 
   turn_back = trial.sidestep?.turn_back_in
   motions = @motions(own, [trial.course_change], trial.speed_change, fan, turn_back)
   limit = @settings.margin + 2.0 * tolerance
-  recheck.nearest(@fleet.tracks, shore.segments, own, motions[0], @fleet.grid.horizon, limit)
+  recheck.nearest(
+    @fleet.tracks,
+    shore.segments,
+    :everything,
+    own,
+    motions[0],
+    @fleet.grid.horizon,
+    limit,
+  )
 }
 
 fn smallest_clear(trials: [Trial]) -> Trial? { trials[try find_smallest_clear(trials)] }

@@ -1,7 +1,8 @@
-// Measures one motion against every hazard, for the whole look-ahead period. Unlike trials.stet, it
-// uses no 32-bit floats, so its answer doesn't rest on their error bounds.
+// Measures one motion against every hazard in a scope, for the whole look-ahead period. Unlike
+// trials.stet, it uses no 32-bit floats, so its answer doesn't rest on their error bounds.
 
 import ./floats { lesser }
+import ./scope { Scope }
 import ./solver { Approach, Approaches, Label, Solver }
 import ./track { Hull, Leg, Motion, Path, Segment, Track, Vector }
 
@@ -12,6 +13,7 @@ data Disk { center: Vector, radius: F64 }
 pub simd fn nearest(
   tracks: [Track],
   segments: [Segment],
+  scope: Scope,
   own: Size,
   motion: Motion,
   horizon: F64,
@@ -25,10 +27,11 @@ pub simd fn nearest(
   known.put(0, Approach { distance: limit, ceiling: limit })
   var search = Solver.new(known)
   for number, other in tracks {
-    if number == own { continue }
+    if number == own or not scope.has_vessels { continue }
     search.add(Label { question: 0, other: number }, followed.path(), other.path(), 0.0, horizon)
   }
 
+  if not scope.has_edges { return search.finish().get(0) }
   for n, leg in followed.legs {
     (swept, rest) = (Disk.swept(hull, leg), Path { hull, legs: followed.legs[n..] })
     for i, segment in segments {

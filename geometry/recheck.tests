@@ -10,11 +10,11 @@ test "a hazard that's just within the limit is found, and one just outside isn't
   own = Track.of_motion(tracks[0].hull, motion, horizon)
   numbered = tracks + segments.map(segment => samples.fixed(segment.from, segment.to, horizon))
   expected = unsifted(own, numbered[1..], horizon)
-  found = nearest(tracks, segments, 0, motion, horizon, expected.ceiling + 0.1)
+  found = nearest(tracks, segments, :everything, 0, motion, horizon, expected.ceiling + 0.1)
   expect_alike(found, expected)
   expect_alike(found, unsifted(own, [numbered[found.other]], horizon))
   limit = expected.distance - 0.1
   if limit > 0.0 {
-    expect nearest(tracks, segments, 0, motion, horizon, limit).ceiling == limit
+    expect nearest(tracks, segments, :everything, 0, motion, horizon, limit).ceiling == limit
   }
 }

@@ -8,6 +8,7 @@ import vectors { Vec2, vec2 }
 import cpu/simd512
 import ./fleet { Fleet }
 import ./floats { dot, greater, lesser, stepped, within }
+import ./scope { Scope }
 import ./scratch { with_room }
 import ./sieve { Gaps, Intervals }
 import ./sketch { Grid, Interval, RoughLeg, Shape, Strip, intervals, marks }
@@ -22,6 +23,7 @@ const batch = 64
 pub type Hazards {
   fleet: read Fleet,
   own: Size,
+  scope: Scope,
   segments: [Segment],
   posts: List<Post>,
   fixed: Swaths,
@@ -65,14 +67,15 @@ data Search {
   suspects: List<Sighting> = with_room(2 * batch),
 }
 
-// Everything but the track at `own`.
-pub simd fn Hazards.new(fleet: Fleet, own: Size, segments: [Segment]) -> Hazards {
+// Everything in the scope but the track at `own`.
+pub simd fn Hazards.new(fleet: Fleet, own: Size, all_segments: [Segment], scope: Scope) -> Hazards {
   proved require own < fleet.tracks.size
 
+  segments = if scope.has_edges { all_segments } else { all_segments[..0] }
   (hull, pose) = (fleet.tracks[own].hull, fleet.tracks[own].legs[0].pose)
   var least = F64.infinity()
   for number, other in fleet.tracks {
-    if number != own {
+    if scope.has_vessels and number != own {
       least = lesser(least, squared_range(hull, pose, other.legs[0].pose.position))
     }
   }
@@ -87,7 +90,7 @@ pub simd fn Hazards.new(fleet: Fleet, own: Size, segments: [Segment]) -> Hazards
 
   // This is rounded up by more than a 32-bit float can take off.
   gap_now = least.sqrt() * (1.0 + 1e-6) - hull.radius
-  Hazards { fleet, own, segments, posts, fixed, gap_now }
+  Hazards { fleet, own, scope, segments, posts, fixed, gap_now }
 }
 
 // From the keel to a point.
@@ -182,7 +185,7 @@ simd fn Search.look_around(edit self, hazards: Hazards, window: Interval) {
   simd512.enable()
   all = Watch.around(@watches)
   @nearby.clear()
-  @nearby.add_seen(hazards.fleet, hazards.own, window, all)
+  if hazards.scope.has_vessels { @nearby.add_seen(hazards.fleet, hazards.own, window, all) }
   hazards.fixed.each_seen(all, (number, swath) => @nearby.push(number, swath))
   for place in 0..@watches.size {
     @nearby.each_seen(@watches[place], (number, _) => {

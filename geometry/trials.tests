@@ -1,4 +1,5 @@
 import random
+import ./recheck
 import ./samples { expect_alike, horizons, random_motion, random_track, spreads, unsifted }
 import ./track { Track }
 
@@ -12,11 +13,35 @@ test "ruling hazards out loses no trial's closest approach" (seed: u32) {
   motions = List.filled_by(5, _ => Motion { ..random_motion(edit rng, spread, horizon), pose })
   numbered = tracks + segments.map(segment => samples.fixed(segment.from, segment.to, horizon))
   fleet = Fleet.new(tracks, horizon)
-  approaches = Hazards.new(fleet, 0, segments).approaches(motions)
+  approaches = Hazards.new(fleet, 0, segments, :everything).approaches(motions)
   for i, motion in motions {
     (found, own) = (approaches.get(i), Track.of_motion(hull, motion, horizon))
     expect found.other != 0
     expect_alike(found, unsifted(own, numbered[1..], horizon))
     expect_alike(found, unsifted(own, [numbered[found.other]], horizon))
+  }
+}
+
+test "both searches can look at just the vessels, or just the edges" (seed: u32) {
+  set_time_limit(120s)
+  var rng = random.new(seed)
+  (horizon, spread) = (horizons[rng.below(horizons.size)], 3.0 * spreads[rng.below(spreads.size)])
+  tracks = List.filled_by(rng.between(2, 8), _ => random_track(edit rng, spread, horizon))
+  segments = List.filled_by(rng.between(1, 20), _ => samples.random_segment(edit rng, spread))
+  motion = Motion { ..random_motion(edit rng, spread, horizon), pose: tracks[0].legs[0].pose }
+  numbered = tracks + segments.map(segment => samples.fixed(segment.from, segment.to, horizon))
+  (fleet, own) = (Fleet.new(tracks, horizon), Track.of_motion(tracks[0].hull, motion, horizon))
+  for (scope, first, end) in [
+    (Scope.vessels, 1, tracks.size),
+    (Scope.edges, tracks.size, numbered.size),
+  ] {
+    expected = unsifted(own, numbered[first..end], horizon)
+    sifted = Hazards.new(fleet, 0, segments, scope).approaches([motion]).get(0)
+    rechecked = recheck.nearest(tracks, segments, scope, 0, motion, horizon, expected.ceiling + 0.1)
+    for found in [sifted, rechecked] {
+      expect first <= found.other < end
+      expect_alike(found, expected)
+      expect_alike(found, unsifted(own, [numbered[found.other]], horizon))
+    }
   }
 }
