@@ -54,8 +54,8 @@ fn Chart.block(self, trials: [Trial], best: Trial?) -> List<Text> {
 
 fn Trial.mark(self, best: Trial?) -> Str {
   if best == self { return "@" }
-  if @is_clear { return "." }
-  :vessel(target) = @nearest?.hazard else return "#"
+  blocker = @blocked_by else return "."
+  :vessel(target) = blocker.hazard else return "#"
   if target.is_stale { "?" } else { "x" }
 }
 

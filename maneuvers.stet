@@ -5,8 +5,7 @@ part of harbor
 // `edge` holds an index into the edges that the scene was given.
 pub type Hazard = vessel(Target) | edge(Int)
 
-// What a trial comes nearest to, how near, and when. If she hits anything, it's the first thing
-// hit.
+// Something that a trial passes, how near she comes to it, and when.
 pub data Clearance { hazard: Hazard, distance: F64, closest_in: Duration }
 
 pub data Trial {
@@ -14,12 +13,14 @@ pub data Trial {
   speed_change: F64,
   // The two changes together, in degrees, by the fan's `degrees_per_knot`.
   change_size: F64,
-  // This is none if the ship is alone, with no edges.
+  // If she hits anything, it's the first thing hit. It's none if she's alone, with no edges.
   nearest: Clearance?,
   // Whether she keeps the margin from everything, throughout the look-ahead period.
   is_clear: Bool,
   // This is none for a lasting trial, in which she doesn't turn back.
   sidestep: Sidestep? = none,
+  // What she comes too near, or none if she's clear.
+  blocked_by: Clearance? = none,
 }
 
 // `trials` has a row of lasting trials for each speed change, and in each row a trial for each
@@ -152,13 +153,14 @@ fn Scene.trial(
   nearest: Clearance?,
 ) -> Trial {
   change_size = course_change.abs() + speed_change.abs() * fan.degrees_per_knot
-  is_clear = if nearest is some(clearance) {
-    @settings.keeps_margin(clearance.distance)
-  } else {
-    true
-  }
+  blocked_by = @settings.too_near(nearest)
+  is_clear = blocked_by is none
+  Trial { course_change, speed_change, change_size, nearest, is_clear, sidestep, blocked_by }
+}
 
-  Trial { course_change, speed_change, change_size, nearest, is_clear, sidestep }
+// The pass, unless it keeps its margin.
+fn Settings.too_near(self, pass: Clearance?) -> Clearance? {
+  if @keeps_margin(try pass?.distance) { none } else { pass }
 }
 
 // The course changes and the speed changes to try, for a ship that's making `knots`.

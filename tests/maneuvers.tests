@@ -50,6 +50,9 @@ test "a trial names what's in its way" {
   expect trial(found, -20.0, 0.0).nearest?.hazard == :edge(1)
   expect [-20.0, 0.0, 20.0].map(degrees => trial(found, degrees, 0.0).is_clear)
     == [false, false, true]
+  for tried in found.trials {
+    expect tried.blocked_by == if tried.is_clear { none } else { tried.nearest }
+  }
 }
 
 test "a ship takes room to stop" {
