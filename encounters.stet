@@ -59,9 +59,13 @@ pub fn Scene.encounters(self) -> List<Encounter> {
 
 fn Scene.rank(self, count: TrackCount, all_pairs: Pairs) -> Ranking {
   proved require all_pairs.track_count() == count == @plots.size
-  claim is_for(result, @plots) and identical(result.triage.least, @settings.least_gap())
+  claim is_for(result, @plots) and identical(result.triage.least, least_gap_for(@settings.margin))
 
-  triage = Triage { least: @settings.least_gap(), still: @plots.map(plot => plot.lies_still) }
+  triage = Triage {
+    least: least_gap_for(@settings.margin),
+    still: @plots.map(plot => plot.lies_still),
+  }
+
   var planned = batches.plan(count)
   planned.parallel_each((at, edit batch) => {
     invariant batches.cover(planned, count) and every i in 0..at { planned[i].is_filled(triage) }

@@ -8,7 +8,7 @@ pub module
 // So every index and sum is proved safe, here and in the modules that this imports.
 must only panic explicitly
 
-part inputs, encounters, listing, maneuvers, sidesteps, suggestion, drawing
+part inputs, margins, encounters, listing, maneuvers, sidesteps, suggestion, drawing
 
 import parallel
 import vectors { vec2 }
@@ -16,6 +16,7 @@ import ./geometry/fleet { Fleet }
 import ./geometry/helm { Order }
 import ./geometry/pairs { Closest, Pairs }
 import ./geometry/recheck
+import ./geometry/scope { Scope }
 import ./geometry/scratch { with_room }
 import ./geometry/slowing { Slowing }
 import ./geometry/solver { Approach }
@@ -36,6 +37,7 @@ pub data Target { id: Int, is_stale: Bool }
 pub type Scene { plots: List<Plot>, fleet: Fleet, edges: List<Edge>, settings: Settings }
   where fleet.tracks.size == plots.size
   claim 0.0 <= @settings.margin <= 1e8 and every plot in @plots { plot.knots >= 0.0 }
+  claim if @settings.edge_margin is some(given) { 0.0 <= given <= 1e8 }
   claim every edge in @edges { edge.points.size > 0 }
   claim every i in 0..@plots.size {
     every j in 0..i { @plots[i].target.id != @plots[j].target.id }
@@ -45,10 +47,6 @@ pub type Scene { plots: List<Plot>, fleet: Fleet, edges: List<Edge>, settings: S
 data Plot { target: Target, knots: F64, lies_still: Bool, orders: List<Order>, leg_count: Size }
 
 const meters_per_second_per_knot = 1852.0 / 3600.0
-
-// A margin has to be kept by a millimeter, which is far more than rounding can add to a distance.
-// This also means that hulls that touch don't keep a margin of 0.
-const rounding_allowance = 0.001
 
 // Rounding can leave a sliver of a turn that ends just now, or of turns that cancel. This many
 // degrees is more than that, and less than the slowest turn makes in a microsecond.
@@ -160,19 +158,6 @@ fn helm_angle(degrees_to_starboard: F64) -> F64 { -degrees_to_starboard.to_radia
 fn helm_rate(degrees_per_minute: F64) -> F64 { degrees_per_minute.to_radians() / 60.0 }
 
 fn Point.vector(self) -> Vector { vec2(@east, @north) }
-
-fn Settings.keeps_margin(self, distance: F64) -> Bool { distance >= @least_gap() }
-
-fn Settings.least_gap(self) -> F64 {
-  claim if 0.0 <= @margin <= 1e8 { @margin < result <= @margin + 0.0011 }
-
-  @margin + rounding_allowance
-}
-
-// A distance counts as keeping the margin only if it's above it, and always if it's 1.1 mm above.
-spec fn is_verdict(is_kept: Bool, distance: F64, margin: F64) -> Bool {
-  if is_kept { distance > margin } else { not (distance >= margin + 0.0011) }
-}
 
 fn duration(seconds: F64) -> Duration {
   Duration.from_float_seconds(seconds) else panic("an approach is within the look-ahead period")

@@ -24,6 +24,22 @@ test "a suggestion keeps its margin even if the first search missed every hazard
     == honest[1..].map(trial => trial.nearest?.hazard)
 }
 
+test "the second search holds a vessel and an edge each to its own margin" {
+  // She passes the buoy at 40 m or 80 m, and the ship at 60 m.
+  (east, margin, edge_margin) = (each(50.0, 90.0), each(30.0, 50.0, 100.0), each(30.0, 50.0, 100.0))
+  vessels = [ship(1, 0.0, 0.0, 0.0, cruising), ship(2, -80.0, 2000.0)]
+  scene = Scene.new(vessels, [edge([(east, 1000.0)])], Settings { ..settings, margin, edge_margin })
+  fan = Fan { course_changes: [], speed_changes: [], turn_rate: 30.0, acceleration: 1.0 }
+  var trials =
+    scene.chart(1, fan).trials.map(trial => Trial { ..trial, is_clear: true, blocked_by: none })
+  scene.confirm_suggestion(0, fan, scene.shore(), edit trials)
+  (keeps_from_ship, keeps_from_buoy) = (60.0 > margin, east - 10.0 > edge_margin)
+  expect trials[0].is_clear == (keeps_from_ship and keeps_from_buoy)
+  if trials[0].blocked_by is some(blocker) {
+    expect not if blocker.hazard is :edge(_) { keeps_from_buoy } else { keeps_from_ship }
+  }
+}
+
 test "the second search follows a sidestep as she turns out, turns back and carries on" {
   // Each buoy blocks the plan too. Only the last leaves room for the lasting change.
   (buoy, suggested) =

@@ -28,9 +28,11 @@ pub data Edge { points: List<Point> }
 pub data Settings {
   now: Moment,
   look_ahead: Duration,
-  // The open water to keep between a hull and anything else.
+  // The open water to keep between a hull and anything else, unless `edge_margin` applies.
   margin: F64,
   stale_after: Duration = 30s,
+  // The open water that a trial has to keep from every edge. If it's none, that's the margin.
+  edge_margin: F64? = none,
 }
 
 // The maneuvers to try, which are each course change with each speed change, and how the ship
@@ -106,6 +108,7 @@ fn Point.validate(self) {
 fn Settings.validate(self) {
   {
     Quantity.margin.validate("margin", @margin)
+    Quantity.margin.validate("edge_margin", @margin_for(:edges))
     if @stale_after < 0s { fail Invalid { reason: "stale_after can't be negative" } }
     if not (0s < @look_ahead <= max_look_ahead) {
       fail Invalid { reason: "look_ahead must be more than 0, and at most a week" }

@@ -15,11 +15,13 @@ pub data Trial {
   change_size: F64,
   // If she hits anything, it's the first thing hit. It's none if she's alone, with no edges.
   nearest: Clearance?,
-  // Whether she keeps the margin from everything, throughout the look-ahead period.
+  // Whether she keeps the margin from every vessel, and the edge margin from every edge, throughout
+  // the look-ahead period.
   is_clear: Bool,
   // This is none for a lasting trial, in which she doesn't turn back.
   sidestep: Sidestep? = none,
-  // What she comes too near, or none if she's clear.
+  // What she comes too near, or none if she's clear. It's the nearest thing, unless that keeps its
+  // margin and something further off doesn't keep a wider one.
   blocked_by: Clearance? = none,
 }
 
@@ -36,6 +38,12 @@ pub type Chart {
 
 // Every segment of every edge, and where in that list each edge ends.
 data Shore { segments: List<Segment>, edge_ends: List<Size> }
+
+// All the hazards, and those that have a wider margin than the rest, if any do.
+data Lookout { all: Hazards, wider: Hazards? }
+
+// A trial's closest approach to each of those. The second is only sought if the verdict needs it.
+data Findings { nearest: Approach = Approach {}, wider: Approach? = none }
 
 // How many trials of one speed are searched together.
 const group_size = 64
@@ -82,23 +90,30 @@ pub fn Scene.chart(self, id: Int, fan: Fan) -> Chart fails Problem {
     every trial in result.trials { @is_judged(trial, fan) }
   }
 
-  // The trial that it suggests has passed a second search, which has no 32-bit stage. Its distance
-  // has to be above the margin, since a collision's is 0.
+  // The trial that it suggests has passed a second search, which has no 32-bit stage.
   claim if succeeds and smallest_clear(result.trials) is some(best) {
     any index, own in @plots {
-      own.target.id == id and @search_again(index, fan, @shore(), best).distance > @settings.margin
+      own.target.id == id and @is_confirmed(index, fan, @shore(), best)
     }
   }
 
   index = @plots.find_where(plot => plot.target.id == id) else fail :unknown_id(id)
   (course_changes, speed_changes) = fan.axes(@plots[index].knots)
   shore = @shore()
-  hazards = Hazards.new(@fleet, index, shore.segments, :everything)
+  var lookout = Lookout {
+    all: Hazards.new(@fleet, index, shore.segments, :everything),
+    wider: none,
+  }
+
+  if @settings.wider_scope() is some(scope) and @has_hazards(scope) {
+    lookout.wider = Hazards.new(@fleet, index, shore.segments, scope)
+  }
+
   count = speed_changes.size.checked_mul(course_changes.size) else out_of_memory()
   groups_in_row = course_changes.size.ceil_div(group_size)
   groups = parallel.filled_by(speed_changes.size * groups_in_row, i => {
     courses = course_changes.chunk_up_to(i % groups_in_row, group_size)
-    search_group(hazards, @motions(index, courses, speed_changes[i / groups_in_row], fan))
+    @search_group(lookout, shore, @motions(index, courses, speed_changes[i / groups_in_row], fan))
   })
 
   var trials = List<Trial>()
@@ -112,13 +127,13 @@ pub fn Scene.chart(self, id: Int, fan: Fan) -> Chart fails Problem {
 
       invariant every trial in trials { @is_judged(trial, fan) }
 
-      approach = groups[row * groups_in_row + column / group_size][column % group_size]
-      trials.push(@trial(course_change, speed_change, none, fan, @clearance(approach, shore)))
+      found = groups[row * groups_in_row + column / group_size][column % group_size]
+      trials.push(@trial(course_change, speed_change, none, fan, found, shore))
     }
   }
 
   times = fan.sorted_times()
-  sidesteps = @sidesteps(index, fan, shore, hazards, times, speed_changes, course_changes)
+  sidesteps = @sidesteps(index, fan, shore, lookout, times, speed_changes, course_changes)
   trials.extend(sidesteps)
   @confirm_suggestion(index, fan, shore, edit trials)
   proof same_sidesteps(
@@ -135,13 +150,34 @@ pub fn Scene.chart(self, id: Int, fan: Fan) -> Chart fails Problem {
 }
 
 // It's an array, since a list would be freed by another thread, and be slow to be used again.
-inline fn search_group(hazards: Hazards, motions: [Motion]) -> [Approach; group_size] {
+inline fn Scene.search_group(
+  self,
+  lookout: Lookout,
+  shore: Shore,
+  motions: [Motion],
+) -> [Findings; group_size] {
   proved require 0 < motions.size <= group_size
 
-  approaches = hazards.approaches(motions)
-  var found = [Approach {}; group_size]
-  for k in 0..motions.size { found[k] = approaches.get(k) }
+  approaches = lookout.all.approaches(motions)
+  var found = [Findings {}; group_size]
+  for k in 0..motions.size { found[k].nearest = approaches.get(k) }
+
+  wider = lookout.wider else return found
+  var doubtful = List<Size>()
+  for k in 0..motions.size {
+    if @leaves_doubt(found[k].nearest, shore) { doubtful.push(k) }
+  }
+
+  if doubtful.is_empty() { return found }
+  further = wider.approaches(doubtful.map(k => motions[k]))
+  for i, k in doubtful { found[k].wider = further.get(i) }
   found
+}
+
+// Whether the nearest thing keeps its margin, while something further off may not keep a wider one.
+fn Scene.leaves_doubt(self, nearest: Approach, shore: Shore) -> Bool {
+  @settings.too_near(@clearance(nearest, shore)) is none
+    and not keeps_margin(nearest.distance, max(@settings.margin, @settings.margin_for(:edges)))
 }
 
 fn Scene.trial(
@@ -150,17 +186,22 @@ fn Scene.trial(
   speed_change: F64,
   sidestep: Sidestep?,
   fan: Fan,
-  nearest: Clearance?,
+  found: Findings,
+  shore: Shore,
 ) -> Trial {
   change_size = course_change.abs() + speed_change.abs() * fan.degrees_per_knot
-  blocked_by = @settings.too_near(nearest)
-  is_clear = blocked_by is none
-  Trial { course_change, speed_change, change_size, nearest, is_clear, sidestep, blocked_by }
+  nearest = @clearance(found.nearest, shore)
+  tried = Trial { course_change, speed_change, change_size, nearest, is_clear: true, sidestep }
+  if @settings.too_near(nearest) is some(blocker) { return tried.blocked(blocker) }
+  wider = found.wider else return tried
+  tried.blocked(@settings.too_near(@clearance(wider, shore)) else return tried)
 }
 
-// The pass, unless it keeps its margin.
-fn Settings.too_near(self, pass: Clearance?) -> Clearance? {
-  if @keeps_margin(try pass?.distance) { none } else { pass }
+// Searches can differ within the tolerance, so what blocks her may turn out to be the nearest.
+fn Trial.blocked(self, blocker: Clearance) -> Trial {
+  is_further = @nearest is some(known) and known.distance < blocker.distance
+  nearest = if is_further { @nearest } else { some(blocker) }
+  Trial { ..self, nearest, is_clear: false, blocked_by: blocker }
 }
 
 // The course changes and the speed changes to try, for a ship that's making `knots`.
@@ -185,8 +226,13 @@ fn axis(changes: [F64]) -> List<F64> {
   axis
 }
 
+// One of the vessels is the ship herself.
+fn Scene.has_hazards(self, scope: Scope) -> Bool {
+  (scope.has_vessels and @plots.size != 1) or (scope.has_edges and not @edges.is_empty())
+}
+
 fn Scene.clearance(self, approach: Approach, shore: Shore) -> Clearance? {
-  if @plots.size == 1 and @edges.is_empty() { return none }
+  if not @has_hazards(:everything) { return none }
   hazard = if @plots.get(approach.other) is some(plot) {
     Hazard.vessel(plot.target)
   } else {
@@ -295,12 +341,29 @@ spec fn Trial.is_for(self, course_change: F64, speed_change: F64, sidestep: Side
 spec fn Scene.is_judged(self, trial: Trial, fan: Fan) -> Bool {
   size = trial.course_change.abs() + trial.speed_change.abs() * fan.degrees_per_knot
   is_alone = @plots.size == 1 and @edges.is_empty()
-  identical(trial.change_size, size) and match trial.nearest {
-    none => is_alone and trial.is_clear
-    some(nearest) => not is_alone
-      and @is_flagged(nearest.hazard)
-      and is_verdict(trial.is_clear, nearest.distance, @settings.margin)
-  }
+  identical(trial.change_size, size)
+    and trial.is_clear == (trial.blocked_by is none)
+    and match trial.nearest {
+      none => is_alone and trial.is_clear
+      some(nearest) =>
+        not is_alone and @is_flagged(nearest.hazard) and @explains(trial.blocked_by, nearest)
+    }
+}
+
+// What blocks a trial is inside its own margin. If that isn't the nearest thing, then the nearest
+// keeps its margin, which is the narrower one.
+spec fn Scene.explains(self, blocked_by: Clearance?, nearest: Clearance) -> Bool {
+  margin = margin_from(nearest.hazard, @settings)
+  blocker = blocked_by else return is_verdict(true, nearest.distance, margin)
+  lost = margin_from(blocker.hazard, @settings)
+  @is_flagged(blocker.hazard)
+    and is_verdict(false, blocker.distance, lost)
+    and (identical(blocker, nearest)
+      or (margin < nearest.distance < blocker.distance and margin < lost))
+}
+
+spec fn margin_from(hazard: Hazard, settings: Settings) -> F64 {
+  if hazard is :edge(_) and settings.edge_margin is some(given) { given } else { settings.margin }
 }
 
 // A vessel that's named has her own stale flag.

@@ -22,7 +22,7 @@ fn Scene.sidesteps(
   own: Size,
   fan: Fan,
   shore: Shore,
-  hazards: Hazards,
+  lookout: Lookout,
   times: [Duration],
   speeds: [F64],
   courses: [F64],
@@ -32,7 +32,7 @@ fn Scene.sidesteps(
   claim @are_sidesteps(result, own, fan, times, speeds, courses) and are_in_order(result)
 
   blocks =
-    parallel.map(times, time => @sidestep_block(own, fan, shore, hazards, time, speeds, courses))
+    parallel.map(times, time => @sidestep_block(own, fan, shore, lookout, time, speeds, courses))
   prove every i, time in times {
     every knots in speeds { @has_row(blocks[i], own, fan, time, knots, courses) }
   }
@@ -52,7 +52,7 @@ fn Scene.sidestep_block(
   own: Size,
   fan: Fan,
   shore: Shore,
-  hazards: Hazards,
+  lookout: Lookout,
   turn_back: Duration,
   speeds: [F64],
   courses: [F64],
@@ -63,7 +63,7 @@ fn Scene.sidestep_block(
 
   rows = parallel.map(
     speeds,
-    knots => @sidestep_row(own, fan, shore, hazards, turn_back, knots, courses),
+    knots => @sidestep_row(own, fan, shore, lookout, turn_back, knots, courses),
   )
   proof joined(rows)
   rows.flatten()
@@ -75,7 +75,7 @@ fn Scene.sidestep_row(
   own: Size,
   fan: Fan,
   shore: Shore,
-  hazards: Hazards,
+  lookout: Lookout,
   turn_back: Duration,
   knots: F64,
   courses: [F64],
@@ -102,12 +102,13 @@ fn Scene.sidestep_row(
   }
 
   groups = parallel.filled_by(fitting.size.ceil_div(group_size), i => {
-    search_group(hazards, @motions(own, fitting.chunk_up_to(i, group_size), knots, fan, turn_back))
+    motions = @motions(own, fitting.chunk_up_to(i, group_size), knots, fan, turn_back)
+    @search_group(lookout, shore, motions)
   })
 
   List.filled_by(fitting.size, i => {
-    approach = groups[i / group_size][i % group_size]
-    @trial(fitting[i], knots, sidesteps[i], fan, @clearance(approach, shore))
+    found = groups[i / group_size][i % group_size]
+    @trial(fitting[i], knots, sidesteps[i], fan, found, shore)
   })
 }
 

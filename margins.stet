@@ -1,0 +1,44 @@
+// Which margin applies to what, and whether a distance keeps it.
+
+part of harbor
+
+// A margin has to be kept by a millimeter, which is far more than rounding can add to a distance.
+// This also means that hulls that touch don't keep a margin of 0.
+const rounding_allowance = 0.001
+
+// What has to be kept from all that's in the scope.
+fn Settings.margin_for(self, scope: Scope) -> F64 {
+  edge_margin = @edge_margin else @margin
+  match scope {
+    :vessels => @margin
+    :edges => edge_margin
+    :everything => min(@margin, edge_margin)
+  }
+}
+
+// The kind of hazard that has the wider margin, unless they're equal.
+fn Settings.wider_scope(self) -> Scope? {
+  edge_margin = @margin_for(:edges)
+  if edge_margin == @margin { return none }
+  if edge_margin > @margin { :edges } else { :vessels }
+}
+
+// The pass, unless it keeps its margin.
+fn Settings.too_near(self, pass: Clearance?) -> Clearance? {
+  Clearance { hazard, distance, .. } = try pass
+  margin = @margin_for(if hazard is :edge(_) { :edges } else { :vessels })
+  if keeps_margin(distance, margin) { none } else { pass }
+}
+
+fn keeps_margin(distance: F64, margin: F64) -> Bool { distance >= least_gap_for(margin) }
+
+fn least_gap_for(margin: F64) -> F64 {
+  claim if 0.0 <= margin <= 1e8 { margin < result <= margin + 0.0011 }
+
+  margin + rounding_allowance
+}
+
+// A distance counts as keeping the margin only if it's above it, and always if it's 1.1 mm above.
+spec fn is_verdict(is_kept: Bool, distance: F64, margin: F64) -> Bool {
+  if is_kept { distance > margin } else { not (distance >= margin + 0.0011) }
+}
