@@ -80,11 +80,35 @@ pub fn Model.check_trial(self, trial: Trial, fan: Fan) fails Disagreement {
     + @voyages[1..].map(other => Hazard.vessel(@target(other.vessel.id)))
   nearest = trial.nearest else return check(hazards.is_empty(), "a trial has something nearest")
   check(hazards.has(nearest.hazard), "the nearest thing is one of the others, with her flag")
-  gap = @check_closest(own, hazards, nearest.hazard, nearest.distance, nearest.closest_in)
-  if trial.is_clear {
-    check(gap >= @settings.margin - slack, "a clear trial keeps the margin")
-  } else {
-    check(gap < @settings.margin + tolerance + slack, "a trial that keeps the margin is clear")
+  var gap = @check_closest(own, hazards, nearest.hazard, nearest.distance, nearest.closest_in)
+  check(trial.is_clear == (trial.blocked_by is none), "a trial is clear unless something blocks it")
+  blocker = trial.blocked_by else {
+    for hazard in hazards {
+      margin = @margin_from(hazard)
+      is_kept = gap >= margin - slack
+        or (margin > @margin_from(nearest.hazard)
+          and @keeps(own, [hazard], margin, @settings.look_ahead))
+      check(is_kept, "a clear trial keeps each thing's margin")
+    }
+
+    return
+  }
+
+  margin = @margin_from(blocker.hazard)
+  if blocker != nearest {
+    check(gap >= @margin_from(nearest.hazard) - slack, "the nearest thing blocks her if it can")
+    alike = hazards.filter(hazard => @margin_from(hazard) == margin)
+    check(alike.has(blocker.hazard), "what blocks her is one of the others, with her flag")
+    gap = @check_closest(own, alike, blocker.hazard, blocker.distance, blocker.closest_in)
+  }
+
+  check(gap < margin + tolerance + slack, "nothing that's outside its margin blocks a trial")
+}
+
+fn Model.margin_from(self, hazard: Hazard) -> F64 {
+  match hazard {
+    :vessel(_) => @settings.margin
+    :edge(_) => @settings.edge_margin else @settings.margin
   }
 }
 

@@ -1,6 +1,6 @@
 // Compares every encounter and every trial with the plain version, for a harbor from each seed.
 //
-//     compare KIND FIRST_SEED LAST_SEED
+//     compare KIND FIRST_SEED LAST_SEED [EDGE_MARGIN]
 //
 // KIND is one of those in harbors.stet, or a number of vessels for the replay's port.
 
@@ -18,14 +18,20 @@ data Counts {
   blocked_trials: Int = 0,
   clear_sidesteps: Int = 0,
   blocked_sidesteps: Int = 0,
+  // Trials that aren't blocked by their nearest thing, but by another. That takes an edge margin.
+  blocked_from_further_off: Int? = none,
 }
 
 fn main() -> u8 {
-  [name, first, last] = Env.args() else return usage()
+  args = Env.args()
+  [name, first, last, ..] = args else return usage()
+  edge_margin = args.get(3)?.to_float()
+  if args.size != 3 + Int(edge_margin is not none) { return usage() }
   (some(from), some(to)) = (first.to_int(), last.to_int()) else return usage()
-  var counts = Counts {}
+  var counts = Counts { blocked_from_further_off: edge_margin.map(_ => 0) }
   for seed in from..=to {
-    sample = named("{name}", seed) else return usage()
+    var sample = named("{name}", seed) else return usage()
+    sample.settings.edge_margin = edge_margin
     compare(sample, edit counts) catch Disagreement(e) {
       Console.print("{name} {seed} breaks the rule that {e.rule}")
       return 1
@@ -37,7 +43,7 @@ fn main() -> u8 {
 }
 
 fn usage() -> u8 {
-  Log.line("usage: compare KIND FIRST_SEED LAST_SEED")
+  Log.line("usage: compare KIND FIRST_SEED LAST_SEED [EDGE_MARGIN]")
   2
 }
 
@@ -71,4 +77,7 @@ fn compare(sample: Harbor, edit counts: Counts) {
   counts.blocked_trials += chart.trials.count(trial => not trial.is_clear)
   counts.clear_sidesteps += chart.sidesteps().count(trial => trial.is_clear)
   counts.blocked_sidesteps += chart.sidesteps().count(trial => not trial.is_clear)
+  if edit counts.blocked_from_further_off is some(count) {
+    count += chart.trials.count(trial => not trial.is_clear and trial.blocked_by != trial.nearest)
+  }
 }

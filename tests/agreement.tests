@@ -51,6 +51,36 @@ test "a clear trial keeps its margin in the plain version, and a blocked one doe
   for trial in chart.trials { expect model.check_trial(trial, fan) succeeds }
 }
 
+test "so it is with an edge margin, which changes nothing if it equals the margin" (seed: u32) {
+  set_time_limit(120s)
+  var rng = random.new(seed)
+
+  // These are far apart, so that many trials have their nearest thing between the two.
+  var margins = [between(edit rng, 0.0, 50.0), between(edit rng, 200.0, 1000.0)]
+  rng.shuffle(edit margins)
+  settings = Settings { now, look_ahead: 150s, margin: margins[0], edge_margin: margins[1] }
+  vessels = List.filled_by(rng.between(1, 4), id => random_vessel(edit rng, id, 1000.0))
+  edges = List.filled_by(rng.below(4), _ => random_edge(edit rng, 1000.0))
+  fan = Fan {
+    course_changes: List.filled_by(3, _ => between(edit rng, -120.0, 120.0)),
+    speed_changes: [between(edit rng, -20.0, 10.0)],
+    turn_rate: between(edit rng, 60.0, 180.0),
+    acceleration: between(edit rng, 1.0, 30.0),
+    turn_back_times: [1ms * rng.between(1, 150_000)],
+  }
+
+  (model, chart) =
+    (Model.new(vessels, edges, settings), Scene.new(vessels, edges, settings).chart(0, fan))
+  expect model.check_fits(chart, fan) succeeds
+  for trial in chart.trials { expect model.check_trial(trial, fan) succeeds }
+
+  alike = [none, some(settings.margin)].map(edge_margin => {
+    Scene.new(vessels, edges, Settings { ..settings, edge_margin }).chart(0, fan).trials
+  })
+
+  expect alike[0] == alike[1]
+}
+
 // Random numbers never give parallel hulls, ties, or a turn that starts just as a window does.
 test "a harbor of round numbers agrees with the plain version" (seed: u32) {
   set_time_limit(120s)
@@ -126,6 +156,20 @@ test "the comparison notices an answer that's slightly wrong" {
   expect model.check_trial(trial, fan) succeeds
   expect model.check_trial(Trial { ..trial, is_clear: true }, fan) fails Disagreement { .. }
   expect model.check_trial(Trial { ..trial, nearest: passed }, fan) fails Disagreement { .. }
+}
+
+test "it notices a verdict that goes by the nearest thing alone, or blames it wrongly" {
+  vessels = [ship(0, 0.0, 0.0, 0.0, cruising), ship(1, -80.0, 2000.0)]
+  (edges, settings) =
+    ([samples.edge([(50.0, 1000.0)])], Settings { ..samples.settings, edge_margin: 30.0 })
+  fan = Fan { course_changes: [], speed_changes: [], turn_rate: 30.0, acceleration: 1.0 }
+  trial = Scene.new(vessels, edges, settings).chart(0, fan).trials[0]
+  model = Model.new(vessels, edges, settings)
+  expect model.check_trial(trial, fan) succeeds
+  for blocked_by in [none, trial.nearest] {
+    wrong = Trial { ..trial, is_clear: blocked_by is none, blocked_by }
+    expect model.check_trial(wrong, fan) fails Disagreement { .. }
+  }
 }
 
 test "it notices a sidestep that's slightly wrong, or one that's missing" {

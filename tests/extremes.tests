@@ -26,17 +26,14 @@ fn extreme_vessel(edit rng: Rng, id: Int, oldest: Duration) -> Vessel {
   }
 }
 
-fn expect_finite_answers(seed: Int, oldest: Duration) {
+fn expect_finite_answers(seed: Int, oldest: Duration, has_edge_margin: Bool = false) {
   var rng = random.new(seed)
   look_ahead = pick(edit rng, [1us, 10m, 168h])
   vessels = List.filled_by(3, id => extreme_vessel(edit rng, id, oldest))
   points = List.filled_by(2, _ => (extreme_coordinate(edit rng), extreme_coordinate(edit rng)))
-  scene = Scene.new(vessels, [edge(points)], Settings {
-    now,
-    look_ahead,
-    margin: pick(edit rng, [0.0, 1e8]),
-  })
-
+  margin = pick(edit rng, [0.0, 1e8])
+  edge_margin = if has_edge_margin { some(1e8 - margin) } else { none }
+  scene = Scene.new(vessels, [edge(points)], Settings { now, look_ahead, margin, edge_margin })
   for pair in scene.encounters() {
     expect 0.0 <= pair.distance < 1e16 and 0s <= pair.closest_in <= look_ahead
   }
@@ -67,6 +64,11 @@ test "extreme inputs get finite answers, within the look-ahead period" (seed: u8
 test "so do reports that are thousands of years old" (seed: u8) {
   set_time_limit(120s)
   expect_finite_answers(seed, 100_000_000h)
+}
+
+test "so does an edge margin at the other end of the range from the margin" (seed: u8) {
+  set_time_limit(120s)
+  expect_finite_answers(seed, 24h, has_edge_margin: true)
 }
 
 // A fan that stops her, takes off a third of her speed, doubles it, or gets her under way.
