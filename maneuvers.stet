@@ -189,12 +189,16 @@ fn Scene.trial(
   found: Findings,
   shore: Shore,
 ) -> Trial {
+  claim result.is_for(course_change, speed_change, sidestep) and @is_judged(result, fan)
+
   change_size = course_change.abs() + speed_change.abs() * fan.degrees_per_knot
   nearest = @clearance(found.nearest, shore)
   tried = Trial { course_change, speed_change, change_size, nearest, is_clear: true, sidestep }
   if @settings.too_near(nearest) is some(blocker) { return tried.blocked(blocker) }
   wider = found.wider else return tried
-  tried.blocked(@settings.too_near(@clearance(wider, shore)) else return tried)
+  further = @settings.too_near(@clearance(wider, shore)) else return tried
+  proof stays_judged(self, tried, further, fan)
+  tried.blocked(further)
 }
 
 // Searches can differ within the tolerance, so what blocks her may turn out to be the nearest.
@@ -354,12 +358,13 @@ spec fn Scene.is_judged(self, trial: Trial, fan: Fan) -> Bool {
 // keeps its margin, which is the narrower one.
 spec fn Scene.explains(self, blocked_by: Clearance?, nearest: Clearance) -> Bool {
   margin = margin_from(nearest.hazard, @settings)
-  blocker = blocked_by else return is_verdict(true, nearest.distance, margin)
+  is_kept = keeps_margin(nearest.distance, margin) and is_verdict(true, nearest.distance, margin)
+  blocker = blocked_by else return is_kept
   lost = margin_from(blocker.hazard, @settings)
   @is_flagged(blocker.hazard)
     and is_verdict(false, blocker.distance, lost)
     and (identical(blocker, nearest)
-      or (margin < nearest.distance < blocker.distance and margin < lost))
+      or (is_kept and nearest.distance < blocker.distance and margin < lost))
 }
 
 spec fn margin_from(hazard: Hazard, settings: Settings) -> F64 {
@@ -370,4 +375,23 @@ spec fn margin_from(hazard: Hazard, settings: Settings) -> F64 {
 spec fn Scene.is_flagged(self, hazard: Hazard) -> Bool {
   :vessel(target) = hazard else return true
   any plot in @plots { plot.target == target }
+}
+
+spec fn Scene.is_too_near(self, pass: Clearance) -> Bool {
+  @has_hazards(:everything)
+    and @is_flagged(pass.hazard)
+    and not keeps_margin(pass.distance, margin_from(pass.hazard, @settings))
+}
+
+// Anything that's too near can block a trial that was clear.
+proof fn stays_judged(scene: Scene, trial: Trial, blocker: Clearance, fan: Fan) {
+  require trial.is_clear and scene.is_too_near(blocker)
+  claim if scene.is_judged(trial, fan) { scene.is_judged(trial.blocked(blocker), fan) }
+
+  if trial.nearest is some(nearest) {
+    gaps_ascend(
+      margin_from(blocker.hazard, scene.settings),
+      margin_from(nearest.hazard, scene.settings),
+    )
+  }
 }

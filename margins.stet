@@ -42,3 +42,7 @@ fn least_gap_for(margin: F64) -> F64 {
 spec fn is_verdict(is_kept: Bool, distance: F64, margin: F64) -> Bool {
   if is_kept { distance > margin } else { not (distance >= margin + 0.0011) }
 }
+
+proof fn gaps_ascend(narrow: F64, wide: F64) {
+  claim if 0.0 <= narrow <= wide <= 1e8 { least_gap_for(narrow) <= least_gap_for(wide) }
+}

@@ -63,7 +63,9 @@ fn Scene.confirm_suggestion(self, own: Size, fan: Fan, shore: Shore, edit trials
     invariant trials.count(trial => trial.is_clear) <= rounds_left
 
     at = find_smallest_clear(trials) else return
-    trials[at] = trials[at].blocked(@missed_blocker(own, fan, shore, trials[at]) else return)
+    blocker = @missed_blocker(own, fan, shore, trials[at]) else return
+    proof stays_judged(self, trials[at], blocker, fan)
+    trials[at] = trials[at].blocked(blocker)
   }
 }
 
@@ -82,6 +84,11 @@ spec fn Scene.is_confirmed(self, own: Size, fan: Fan, shore: Shore, trial: Trial
 // Holds everything to the narrower margin, and then one kind of hazard to any wider one.
 fn Scene.missed_blocker(self, own: Size, fan: Fan, shore: Shore, trial: Trial) -> Clearance? {
   proved require own < @plots.size
+  claim if result is some(blocker) {
+    @is_too_near(blocker)
+  } else {
+    @is_confirmed(own, fan, shore, trial)
+  }
 
   var approach = @search_again(own, fan, shore, trial, :everything)
   if keeps_margin(approach.distance, @settings.margin_for(:everything)) {
@@ -90,7 +97,8 @@ fn Scene.missed_blocker(self, own: Size, fan: Fan, shore: Shore, trial: Trial) -
     if keeps_margin(approach.distance, @settings.margin_for(wider)) { return none }
   }
 
-  @clearance(approach, shore) else panic("a ship that's alone keeps any margin")
+  blocker = @settings.too_near(@clearance(approach, shore))
+  blocker else panic("a search that finds a margin lost names a hazard in its scope")
 }
 
 fn Scene.search_again(
