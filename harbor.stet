@@ -78,6 +78,8 @@ pub fn Scene.new(vessels: [Vessel], edges: [Edge], settings: Settings) -> Scene 
   var plots = List<Plot>(), tracks = List<Track>(), ids = Set<Int>()
   for at, vessel in vessels {
     invariant plots.size == at and tracks.size == at
+
+    // Until they're sorted, each plot has its vessel's index.
     invariant every i, plot in plots {
       stands_for(plot, vessels[i], settings) and plot.knots >= 0.0
     }
