@@ -1,10 +1,10 @@
 // Replays a passage through a busy port, second by second, as a review would.
 //
-//     replay [SECONDS [VESSELS [SEED [TURN_BACKS]]]]
+//     replay [SECONDS [VESSELS [SEED [TURN_BACKS [EDGE_MARGIN]]]]]
 //
 // TURN_BACKS is how many turn-back times the fan has, at 30 s, 60 s and so on.
 
-import harbor { Encounter, Fan, Scene }
+import harbor { Encounter, Fan, Scene, Settings }
 import ./traffic { Port, own_id }
 
 const handling = Fan { turn_rate: 25.0, acceleration: 1.5 }
@@ -33,11 +33,13 @@ fn main() {
   busy = Port.new(argument(1, 300), argument(2, 1))
   times = List.filled_by(argument(3, 0), i => 30s * (i + 1))
   fan = Fan { ..handling, turn_back_times: times }
+  edge_margin = if Env.args().size > 4 { some(F64(argument(4, 0))) } else { none }
   edges = busy.edges()
   var vessels = busy.vessels(0), totals = Totals {}, spent = [0s; 4]
   for second in 0..seconds {
     busy.update(edit vessels, second)
-    scene = timed(edit spent[0], () => Scene.new(vessels, edges, traffic.settings(second)))
+    settings = Settings { ..traffic.settings(second), edge_margin }
+    scene = timed(edit spent[0], () => Scene.new(vessels, edges, settings))
     encounters = timed(edit spent[1], () => scene.encounters())
     totals = timed(edit spent[2], () => totals.plus(encounters))
     chart = timed(edit spent[3], () => scene.chart(own_id, fan))
