@@ -22,7 +22,10 @@ fn main() {
 
   oncoming = Vessel { ..tanker, id: 2, position: Point { east: 0.0, north: 3000.0 }, course: 180.0 }
   bank = Edge { points: [Point { east: -300.0, north: 0.0 }, Point { east: -300.0, north: 5e3 }] }
-  scene = Scene.new([tanker, oncoming], [bank], Settings { now, look_ahead: 10m, margin: 100.0 })
+
+  // She keeps 100 m from vessels and 30 m from edges. With no edge margin, it's 100 m from both.
+  settings = Settings { now, look_ahead: 10m, margin: 100.0, edge_margin: 30.0 }
+  scene = Scene.new([tanker, oncoming], [bank], settings)
   for pair in scene.encounters() {
     stale = if pair.first.is_stale or pair.second.is_stale { " (stale)" } else { "" }
     closest = "{pair.distance.round()} m in {pair.closest_in.seconds()} s"
@@ -54,7 +57,7 @@ fn advice(trial: Trial) -> Text {
 | `Scene.new(vessels, edges, settings)` | The harbor at one moment, or a `Problem` that names the bad value | inputs.stet |
 | `scene.encounters()` | Every pair once: those that lose the margin, soonest first, and then the rest, nearest first. Pairs that lie still, such as berthed ships, come last, even if they're inside the margin | encounters.stet |
 | `scene.stale_ids()` | The vessels whose reports are older than `stale_after`, which is 30 s unless you set it | |
-| `scene.chart(id, fan)` | For each trial, whether it's clear and what it comes nearest to. The default fan has 61 courses at up to 11 speeds | maneuvers.stet |
+| `scene.chart(id, fan)` | For each trial, whether it's clear, what it comes nearest to, and what blocks it. The default fan has 61 courses at up to 11 speeds | maneuvers.stet |
 | `chart.sidesteps()` | The trials in which she turns back, if you asked for any | sidesteps.stet |
 | `chart.suggestion()` | The smallest clear change in the fan, whether it's lasting or a sidestep | suggestion.stet |
 
@@ -63,6 +66,11 @@ Distances are open water, from hull to hull. A hull has round ends, which reach 
 A maneuver starts now and is added to the ship's planned turns, while the others keep to their plans. A course change never alters a planned turn: while that's to the same side, the change gets only what it leaves of the fan's `turn_rate`. A ship that slows down holds the line of a bend. **While she's losing speed in one, the package follows it in steps, which take her bow and stern up to 25 cm from the exact path,** then or later. Distances and margins are for the stepped path, so on the exact one she may pass that much nearer.
 
 There's no wind, current or sideways slip, so this is for reviewing simulated passages, and not for navigating. NOTES.md has the rest of the model.
+
+### The edge margin
+Set `edge_margin` in the settings, as the example does, to pass banks, quays and buoys nearer than vessels, or further off. Like `margin`, it's from 0 to 100,000,000 m, and it equals `margin` if you leave it out. A trial is clear if it keeps `margin` from every vessel and `edge_margin` from every edge. The encounters only use `margin`.
+
+**To say why a trial isn't clear, read its `blocked_by`, and not its `nearest`.** With the example's margins, a trial that passes a bank at 40 m and a ship at 60 m is nearest to the bank, but is blocked by the ship, and is drawn as `x`. Each has a `hazard`, a `distance` and a `closest_in`, and `blocked_by` is none for a clear trial.
 
 ### Sidesteps
 A course change lasts, so in a channel it runs into the bank. In a sidestep, she takes it off again at a turn-back time, and regains the plan's course. Turning back shares `turn_rate` with planned turns as any course change does, so it may have to wait. The speed change stays, and she doesn't steer back to her old line.
@@ -128,7 +136,7 @@ She's back on course in 2:14, 77 m to starboard.
 ## Speed
 bench/replay replays a passage through a busy port, with 300 vessels, 1,000 edge segments and a look-ahead of 15 minutes. Each second it makes a scene, reads its 44,850 encounters, and charts 671 trials. That takes **about 1.8 ms on four cores, or 3.7 ms on one,** and the program peaks at 9 MB, or 6 MB on one core. Build it with `stet build bench/replay/main.stet -o tmp/replay`.
 
-**With six turn-back times,** from 30 to 180 s, each chart also has about 2,300 sidesteps. Run that as `tmp/replay 1800 300 1 6`. It was timed on a slower machine, a shared Intel Xeon, where each second takes **about 6.6 ms on four cores, or 16 ms on one,** against 3.7 ms and 9.2 ms there with no turn-back times.
+**With six turn-back times,** from 30 to 180 s, each chart also has about 2,300 sidesteps. Run that as `tmp/replay 1800 300 1 6`. It was timed on a slower machine, a shared Intel Xeon, where each second takes **about 6.6 ms on four cores, or 16 ms on one,** against 3.7 ms and 9.2 ms there with no turn-back times. An edge margin, as in `tmp/replay 1800 300 1 6 15`, adds up to a fifth to the chart's time there, for one of 15 m or 150 m against a margin of 50 m. A trial that passes its nearest thing between the two margins may need another search.
 
 All other times are for an AMD EPYC with AVX-512. With only AVX2 they're about half as long again. These are from bench/main.stet, an open harbor, on four cores and then on one:
 
@@ -147,8 +155,10 @@ The search is in geometry/, and has two stages. The first works on 16 lanes of 3
 ## What's proved
 These hold for every call that returns an answer. **They're about the distances and times that the package reports. That those are the true ones is only tested.** A trial here is either a lasting one or a sidestep.
 - Each pair of vessels is listed exactly once. Pairs that lose the margin come first, soonest first and then nearest first. The rest follow, nearest first. But pairs in which both vessels are found to lie still come after all of those, nearest first. Only a vessel whose speed is 0 is found to lie still. The rest of that finding is only tested.
-- A pair keeps the margin, and a trial is marked clear, only if its distance is above the margin, and always if it's 1.1 mm above.
-- In every encounter, and as a trial's nearest hazard, a vessel is flagged exactly if her report is older than the limit. The lists of stale ids of a scene, a chart and its suggestion have every such vessel and no other. A suggested trial comes as `:clear_but_stale` if there is one, and as `:clear` if not.
+- A pair keeps the margin only if its distance is above the margin, and always if it's 1.1 mm above.
+- A trial is marked clear only if its nearest thing is beyond that thing's own margin, which for an edge is the edge margin. That nothing further off is inside a wider margin is checked again for the suggestion (see below), and is only tested for the other trials.
+- A trial has a `blocked_by` exactly if it isn't clear, and that's never something that it passes 1.1 mm or more outside that thing's own margin. It's the nearest thing, unless that keeps its margin and has the narrower one. So with equal margins, a trial is always clear if its distance is 1.1 mm above them.
+- In every encounter, and as a trial's nearest hazard or what blocks it, a vessel is flagged exactly if her report is older than the limit. The lists of stale ids of a scene, a chart and its suggestion have every such vessel and no other. A suggested trial comes as `:clear_but_stale` if there is one, and as `:clear` if not.
 - A chart has just one lasting trial for each of the fan's course changes at each of its speed changes, with no change included, and a stop in place of anything slower.
 - After those, it has just one sidestep for each of the fan's turn-back times, speed changes and course changes that's found to fit, in ascending order, and nothing else. Each has a course change other than 0, and reports her back on course by the end of the look-ahead period. The rest of finding which fit is only tested.
 - A trial has nothing nearest exactly if the ship is alone, with no edges, and then it's clear.
@@ -156,16 +166,16 @@ These hold for every call that returns an answer. **They're about the distances 
 - No index is out of range, no integer overflows, and every loop ends. So `stet add` shows no unproved guard, and no loop that may not end. That rests on the panics below.
 
 ## What's checked on every call
-**The suggested maneuver is searched twice,** whether it's lasting or a sidestep. The second search has no 32-bit stage, and if it finds that the margin is lost, that trial is marked blocked and the next is tried. It's proved that for every suggestion, it reported a distance above the margin. Nothing is proved of how it gets that distance, and both searches use the same tracks and the same 64-bit solver, so **that a suggested maneuver really keeps its margin is still tested, and not proved.** The chart's other clear trials are searched once.
+**The suggested maneuver is searched twice,** whether it's lasting or a sidestep. The second search has no 32-bit stage, and if it finds that either margin is lost, that trial is marked blocked and the next is tried. It's proved that for every suggestion, it reported the vessels beyond the margin, and the edges beyond the edge margin. Nothing is proved of how it gets those distances, and both searches use the same tracks and the same 64-bit solver, so **that a suggested maneuver really keeps its margins is still tested, and not proved.** The chart's other clear trials get no such second search.
 
 Twelve calls of `panic` remain, and aren't proved unreachable. Two are for a list of encounters that would take hundreds of gigabytes. Two end a loop that has stopped making progress, along a track or in the solver. The others would also take a bug, such as a time that's far outside the look-ahead period.
 
 ## What's only tested
 The geometry is only tested: each vessel's track, how a trial is steered, every distance, time and offset, which pair or trial they're reported for, which hazard is named, and that a first touch or a lost margin is never late.
-- **Against a plain version** (compare/plain.stet), which steps the vessels through time. Its gaps are good to 5 mm, but it can overlook a dip of under a quarter of a second. test/compare.sh builds the package, with its threads and vector instructions, and compares every encounter and trial of about 160 harbors, and which sidesteps fit. They have up to 600 vessels, 100 edges or 1,000 segments, and look ahead by ten seconds to several days. To try others, build compare/main.stet and give it new seeds. tests/agreement.tests adds small harbors of round numbers, which have ties and parallel hulls. The plain version follows the same rules for hulls, turns and a slowing ship's steps, so it doesn't test whether those are the right ones.
+- **Against a plain version** (compare/plain.stet), which steps the vessels through time. Its gaps are good to 5 mm, but it can overlook a dip of under a quarter of a second. test/compare.sh builds the package, with its threads and vector instructions, and compares every encounter and trial of about 160 harbors, and which sidesteps fit. They have up to 600 vessels, 100 edges or 1,000 segments, and look ahead by ten seconds to several days. test/compare_margins.sh does the same for about 100 with a narrow or a wide edge margin, and holds each vessel and edge to its own. To try others, build compare/main.stet and give it new seeds. tests/agreement.tests adds small harbors of round numbers, which have ties and parallel hulls. The plain version follows the same rules for hulls, turns and a slowing ship's steps, so it doesn't test whether those are the right ones.
 - **A trial's track** (harbor.tests), for random plans and fans. It stays within 25 cm of the exact path, and of her planned line if she only slows down. She never turns faster than the greater of `turn_rate` and the plan's rate, which in a step is its mean. A sidestep has her on the plan's course at the time that it reports, and at the end of the look-ahead period.
 - **Each stage's error bounds,** with hazards that are barely near enough to matter, in geometry/.
 - **Passes worked out by hand,** including overlaps down to a nanometer and plans of 100,000 turns.
 - **Inputs at the ends of their ranges,** though for most of them only that the answers are finite.
 
-Also only tested are the drawing, which inputs are accepted and refused, and that neither the number of cores nor the use of AVX-512 changes an answer. Only the vector instructions of the machine that runs the tests are tried.
+Also only tested are the drawing, that an edge margin equal to the margin gives the same chart as none, which inputs are accepted and refused, and that neither the number of cores nor the use of AVX-512 changes an answer. Only the vector instructions of the machine that runs the tests are tried.
