@@ -153,20 +153,38 @@ The list of encounters grows with the square of the traffic. 5,000 vessels in th
 The search is in geometry/, and has two stages. The first works on 16 lanes of 32-bit floats, and only rules out the hazards and times that can't hold a closest approach (sketch, swaths and sieve). The second measures what's left in eight lanes of 64-bit floats, so that large grid coordinates keep their precision (spans and solver). pairs.stet and trials.stet run them, recheck.stet confirms the suggestion without the first, and ranking/ sorts the encounters.
 
 ## What's proved
-These hold for every call that returns an answer. **They're about the distances and times that the package reports. That those are the true ones is only tested.** A trial here is either a lasting one or a sidestep.
-- Each pair of vessels is listed exactly once. Pairs that lose the margin come first, soonest first and then nearest first. The rest follow, nearest first. But pairs in which both vessels are found to lie still come after all of those, nearest first. Only a vessel whose speed is 0 is found to lie still. The rest of that finding is only tested.
-- A pair keeps the margin only if its distance is above the margin, and always if it's 1.1 mm above.
-- A trial is marked clear only if its nearest thing is beyond that thing's own margin, which for an edge is the edge margin. That nothing further off is inside a wider margin is checked again for the suggestion (see below), and is only tested for the other trials.
-- A trial has a `blocked_by` exactly if it isn't clear, and that's never something that it passes 1.1 mm or more outside that thing's own margin. It's the nearest thing, unless that keeps its margin and has the narrower one. So with equal margins, a trial is always clear if its distance is 1.1 mm above them.
-- In every encounter, and as a trial's nearest hazard or what blocks it, a vessel is flagged exactly if her report is older than the limit. The lists of stale ids of a scene, a chart and its suggestion have every such vessel and no other. A suggested trial comes as `:clear_but_stale` if there is one, and as `:clear` if not.
-- A chart has just one lasting trial for each of the fan's course changes at each of its speed changes, with no change included, and a stop in place of anything slower.
-- After those, it has just one sidestep for each of the fan's turn-back times, speed changes and course changes that's found to fit, in ascending order, and nothing else. Each has a course change other than 0, and reports her back on course by the end of the look-ahead period. The rest of finding which fit is only tested.
-- A trial has nothing nearest exactly if the ship is alone, with no edges, and then it's clear.
-- If any trial is marked clear, the one with the least `change_size` is suggested. That's its degrees plus `degrees_per_knot` for each knot. A tie goes to starboard, then to the slower, and then to the earliest turn-back time, with the lasting trial last.
-- No index is out of range, no integer overflows, and every loop ends. So `stet add` shows no unproved guard, and no loop that may not end. That rests on the panics below.
+These hold for every call that returns an answer, and for lasting trials and sidesteps alike. **They're about the distances and times that the package reports. It's only tested that those are the true ones, that they belong to the vessel or edge that's named, and that nothing nearer was missed.**
+
+**Encounters**
+- Each pair of vessels is listed exactly once.
+- Pairs that lose the margin come first, soonest first and then nearest first. The rest follow, nearest first. But pairs in which both vessels lie still come last, nearest first.
+- A vessel counts as lying still only if her speed is 0. Which stopped vessels count is only tested.
+- A pair keeps the margin only if its distance is above the margin, and always if it's at least 1.1 mm above.
+
+**Stale positions**
+- Wherever an encounter or a trial names a vessel, she's flagged if her report is older than `stale_after`, and not otherwise.
+- The stale ids of a scene, a chart and its suggestion list every stale vessel and no other. A suggested trial comes as `:clear_but_stale` if any vessel is stale, and as `:clear` if none is.
+
+**Which trials a chart has**
+- It has one lasting trial for each of the fan's course changes at each of its speed changes. No change is always included, and taking off more speed than she has is tried as a stop.
+- After those, it has each sidestep that the package finds to fit, once and in order, and nothing else. Each changes her course, and reports her back on course within the look-ahead period. That it finds the right ones to fit is only tested.
+
+**Whether a trial is clear.** Here a vessel's margin is `margin`, and an edge's is `edge_margin`.
+- A clear trial's nearest thing is outside its margin. If the margins differ, something further off could still be inside the wider one. That this blocks the trial is only tested, except for the suggestion (see below).
+- A trial has a `blocked_by` if it isn't clear, and not otherwise. What blocks it is inside its margin, or less than 1.1 mm outside.
+- What blocks a trial is its nearest thing, unless she keeps that thing's margin and something further off has a wider one. So with equal margins, a trial is always clear if its nearest thing is at least 1.1 mm outside them.
+- A ship that's alone, with no edges, has nothing nearest, and all her trials are clear. Every other trial has a nearest thing.
+
+**The suggestion**
+- If any trial is marked clear, the clear one with the least `change_size` is suggested. That's its degrees plus `degrees_per_knot` for each knot. A tie goes to starboard, then to the slower, and then to the earliest turn-back time, with the lasting trial last.
+
+**Crashes**
+- No index is out of range, no integer overflows, and every loop ends. A call could still run out of memory, or stop at one of the panics below.
 
 ## What's checked on every call
-**The suggested maneuver is searched twice,** whether it's lasting or a sidestep. The second search has no 32-bit stage, and if it finds that either margin is lost, that trial is marked blocked and the next is tried. It's proved that for every suggestion, it reported the vessels beyond the margin, and the edges beyond the edge margin. Nothing is proved of how it gets those distances, and both searches use the same tracks and the same 64-bit solver, so **that a suggested maneuver really keeps its margins is still tested, and not proved.** The chart's other clear trials get no such second search.
+**The suggested maneuver is searched twice.** The second search has no 32-bit stage. If it finds that either margin is lost, that trial is marked blocked and the next is tried. The chart's other clear trials don't get this check.
+
+It's proved that a trial is suggested only if the second search reported the vessels outside the margin, and the edges outside the edge margin. But both searches use the same tracks, the same edge segments and the same 64-bit solver, and none of those is proved right. So **that a suggested maneuver really keeps its margins is only tested.**
 
 Twelve calls of `panic` remain, and aren't proved unreachable. Two are for a list of encounters that would take hundreds of gigabytes. Two end a loop that has stopped making progress, along a track or in the solver. The others would also take a bug, such as a time that's far outside the look-ahead period.
 
