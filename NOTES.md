@@ -16,6 +16,7 @@
 10. Every sidestep in a chart has me back on my planned course within the look-ahead period.
 11. With no edge margin, or one equal to the margin, every answer is that of one margin for both.
 12. An edge that I pass outside my edge margin, allowing for the tolerance, is never what blocks a trial.
+13. The order in which turns are listed never changes an answer.
 
 ## Other rules
 - A hull is everything within half a beam of a keel as long as the vessel. So its round ends reach half a beam past the bow and the stern, and two ships of 42 m beam that lie 40 m apart, end to end, touch.
@@ -25,7 +26,7 @@
 - The smallest change is the least of degrees plus 5 for each knot, among the trials of the fan. The caller can change the 5. Turning back adds nothing. A tie goes to the change furthest to starboard, then to the slower one, and then to the earliest turn-back time, with the lasting trial last.
 - A maneuver keeps the ship's planned turns, so "no change" means the passage as planned.
 - A vessel points along her course and turns about her middle, at a steady rate, even if she's stopped.
-- A planned turn that starts during another adds to what's left of it, and sets the rate for both.
+- Turns that start together cancel if their sum is 0 but for rounding, as with 0.1°, 0.2° and -0.3°. They then don't set the rate of a turn that's under way.
 - A trial's course is the plan's, plus as much of the course change as she has made. The change starts now, at the fan's `turn_rate`. While the plan turns her to the same side, the change gets only what that leaves of `turn_rate`, and waits if that's nothing. While the plan turns her to the other side, the change gets all of it.
 - If a trial slows her, the plan's course is the one that it has when she has gone that far. So a planned turn's rate falls with her speed, even in a turn that has begun, and if she stops, the rest is never made. A course change goes on top of the rate as slowed, and is still made if she has stopped.
 - While she's losing speed in a planned turn, the package follows that turn in steps, and its distances and margins are for this path. In each step the plan turns her at its mean rate for that step. So her course is exact at the step's ends. The turn is first cut where its rate falls to `turn_rate`. Each part then has the fewest equal steps in which her course lags by at most 0.2 m / (2/3 D + half her length + half her beam) radians, where D is all that she runs in the look-ahead period while losing speed in planned turns. That keeps her whole hull within 25 cm of the exact path.

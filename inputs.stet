@@ -14,7 +14,8 @@ pub data Vessel {
   speed: F64,
   length: F64,
   beam: F64,
-  // In any order. Whatever part of a turn is before `reported_at` is already in `course`.
+  // In any order. Those that start together add up, at the greatest of their rates. Whatever part
+  // of a turn is before `reported_at` is already in `course`.
   turns: List<Turn> = [],
 }
 
@@ -141,10 +142,10 @@ fn Vessel.validate(self, now: Moment) {
     Quantity.speed.validate("speed", @speed)
     Quantity.hull_size.validate("length", @length)
     Quantity.hull_size.validate("beam", @beam)
-    for turn in @turns {
-      Quantity.turn_angle.validate("a turn", turn.degrees)
-      Quantity.turn_rate.validate("a turn's rate", turn.rate)
-    }
+
+    // With two loops, the reason doesn't depend on the order of the turns.
+    for turn in @turns { Quantity.turn_angle.validate("a turn", turn.degrees) }
+    for turn in @turns { Quantity.turn_rate.validate("a turn's rate", turn.rate) }
   } catch e {
     fail Problem.bad_vessel(@id, e.reason)
   }

@@ -40,16 +40,22 @@ pub data Voyage {
 }
 
 pub fn voyage(vessel: Vessel, settings: Settings) -> Voyage {
-  orders = vessel.turns.filter(turn => turn.degrees != 0.0).map(turn => {
-    Order {
-      time: (turn.starts_at - settings.now).float_seconds(),
-      degrees: turn.degrees,
-      rate: turn.rate,
+  turns = vessel.turns.filter(turn => turn.degrees != 0.0)
+  var orders = List<Order>()
+  for starts_at in Set.of(turns.map(turn => turn.starts_at)).keys().sorted() {
+    var order = Order { time: (starts_at - settings.now).float_seconds(), degrees: 0.0, rate: 0.0 }
+    together = turns.filter(turn => turn.starts_at == starts_at)
+    for turn in together {
+      order.degrees += turn.degrees
+      order.rate = max(order.rate, turn.rate)
     }
-  })
+
+    // If turns cancel, what's left is only rounding.
+    if together.size == 1 or order.degrees.abs() > 1e-11 { orders.push(order) }
+  }
 
   start = (vessel.reported_at - settings.now).float_seconds()
-  Voyage { vessel, start, orders: orders.sorted_by(order => order.time) }.sailed(settings)
+  Voyage { vessel, start, orders }.sailed(settings)
 }
 
 // The same voyage, with a change of course and speed that starts now. If she loses speed in a

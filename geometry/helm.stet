@@ -9,13 +9,31 @@ import ./track { Ramp }
 // `rate` isn't negative, since `angle` gives the side.
 pub data Order { time: F64, angle: F64, rate: F64 }
 
-// Orders that have the same time are given in the order of the list.
+// Orders that have the same time are given as one, so their places in the list never matter.
 pub fn swings(orders: [Order]) -> List<Ramp> {
-  if orders.is_sorted_by(order => order.time) and orders.all(order => order.angle != 0.0) {
-    return carry_out(orders)
+  if are_in_sequence(orders) { return carry_out(orders) }
+
+  // The angle is in the key since a sum's rounding depends on its order.
+  by_time = orders.filter(order => order.angle != 0.0).sorted_by(order => (order.time, order.angle))
+  carry_out(by_time.chunks_by(order => order.time).filter_map(together => as_one(together)))
+}
+
+// Whether each order is for some angle, and is later than the one before.
+fn are_in_sequence(orders: [Order]) -> Bool {
+  for i, order in orders {
+    if order.angle == 0.0 or (i > 0 and order.time <= orders[i - 1].time) { return false }
   }
 
-  carry_out(orders.filter(order => order.angle != 0.0).sorted_by(order => order.time))
+  true
+}
+
+// Their angles add up, and the greatest rate holds. It's none if they cancel, to within what
+// rounding can leave, since even a sliver would set the rate of a turn that's under way.
+fn as_one(together: [Order]) -> Order? {
+  angle = together.sum(order => order.angle)
+  rounding = together.sum(order => order.angle.abs()) * F64(together.size) * F64.epsilon()
+  if angle.abs() <= rounding { return none }
+  Order { ..try together.max_by(order => order.rate), angle }
 }
 
 fn carry_out(by_time: [Order]) -> List<Ramp> {
