@@ -95,15 +95,35 @@ pub fn Model.check_trial(self, trial: Trial, fan: Fan) fails Disagreement {
   }
 
   margin = @margin_from(blocker.hazard)
+  known = hazards.filter(hazard => not is_stale(hazard))
+  if is_stale(blocker.hazard) {
+    for hazard in known {
+      is_kept = @keeps(own, [hazard], @margin_from(hazard), @settings.look_ahead)
+      check(is_kept, "a stale vessel blocks her only if nothing else does")
+    }
+  }
+
   if blocker != nearest {
-    check(gap >= @margin_from(nearest.hazard) - slack, "the nearest thing blocks her if it can")
-    alike = hazards.filter(hazard => @margin_from(hazard) == margin)
+    looks_past = is_stale(nearest.hazard) and not is_stale(blocker.hazard)
+    is_kept = gap >= @margin_from(nearest.hazard) - slack
+    check(is_kept or looks_past, "the nearest thing blocks her if it can")
+    rivals = if is_stale(blocker.hazard) { hazards } else { known }
+    alike = rivals.filter(hazard => blocker.distance == 0.0 or @margin_from(hazard) == margin)
     check(alike.has(blocker.hazard), "what blocks her is one of the others, with her flag")
     gap = @check_closest(own, alike, blocker.hazard, blocker.distance, blocker.closest_in)
+    for hazard in rivals.filter(hazard => looks_past and not alike.has(hazard)) {
+      level = min(gap - tolerance, @margin_from(hazard))
+      check(
+        @keeps(own, [hazard], level, @settings.look_ahead),
+        "the next nearest blocks her if it can",
+      )
+    }
   }
 
   check(gap < margin + tolerance + slack, "nothing that's outside its margin blocks a trial")
 }
+
+fn is_stale(hazard: Hazard) -> Bool { hazard is :vessel(target) and target.is_stale }
 
 fn Model.margin_from(self, hazard: Hazard) -> F64 {
   match hazard {

@@ -1,7 +1,8 @@
 // What blocks a trial that comes too near a stale vessel. The figures are the owner's.
 
 import harbor { Chart, Clearance, Edge, Fan, Hazard, Scene, Settings, Target, Vessel, tolerance }
-import ./samples { edge, now, panamax, trial }
+import random
+import ./samples { between, edge, now, panamax, pick, random_edge, random_vessel, trial }
 
 const own = panamax(1, 0.0, 0.0, 0.0, 12.0)
 const silent = Vessel { ..panamax(2, 0.0, 1000.0), reported_at: now - 60s }
@@ -48,4 +49,55 @@ test "beyond a stale ship, a fresh one and a buoy are each held to their own mar
   expect first_row(found) == "0 kn {mark}"
   expect_pass(found.trials[0].nearest, stale_ship, 0.0)
   expect_pass(found.trials[0].blocked_by, blocker, meters)
+}
+
+fn is_stale(pass: Clearance?) -> Bool { pass?.hazard is some(:vessel(target)) and target.is_stale }
+
+fn unflagged(pass: Clearance?) -> Clearance? {
+  found = try pass
+  :vessel(target) = found.hazard else return found
+  Clearance { ..found, hazard: :vessel(Target { ..target, is_stale: false }) }
+}
+
+test "a trial is blocked as if the stale vessels weren't there, unless only they block it" (
+  seed: u32,
+) {
+  set_time_limit(120s)
+  var rng = random.new(seed)
+  margins = [between(edit rng, 0.0, 50.0), between(edit rng, 100.0, 600.0)]
+  chosen = Settings {
+    now,
+    look_ahead: 5m,
+    margin: pick(edit rng, margins),
+    edge_margin: pick(edit rng, margins),
+    stale_after: 1s * rng.below(40),
+  }
+
+  vessels = List.filled_by(rng.between(2, 9), id => random_vessel(edit rng, id, 1200.0))
+  edges = List.filled_by(rng.below(4), _ => random_edge(edit rng, 1200.0))
+  fan = Fan {
+    ..as_planned,
+    course_changes: List.filled_by(6, _ => between(edit rng, -90.0, 90.0)),
+    speed_changes: [between(edit rng, -20.0, 10.0)],
+    turn_rate: 90.0,
+    turn_back_times: [1ms * rng.between(1, 150_000)],
+  }
+
+  scene = Scene.new(vessels, edges, chosen)
+  kept = vessels.filter(vessel => vessel.id == 0 or not scene.stale_ids().has(vessel.id))
+  without = Scene.new(kept, edges, chosen).chart(0, fan).trials
+  trusting = Scene.new(vessels, edges, Settings { ..chosen, stale_after: 1h }).chart(0, fan).trials
+  for i, tried in scene.chart(0, fan).trials {
+    // Being stale changes nothing but the blame.
+    expect tried.is_clear == trusting[i].is_clear
+      and unflagged(tried.nearest) == trusting[i].nearest
+    if without[i].blocked_by is some(wanted) {
+      expect tried.blocked_by is some(blocker)
+        and not is_stale(blocker)
+        and blocker.distance.is_near(wanted.distance, tolerance)
+    } else {
+      expect tried.is_clear or is_stale(tried.blocked_by)
+      expect unflagged(tried.blocked_by) == trusting[i].blocked_by
+    }
+  }
 }
