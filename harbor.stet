@@ -148,8 +148,9 @@ fn predict(vessel: Vessel, settings: Settings) -> (Plot, Track) {
   }
 
   hull = Hull { half_length: vessel.length / 2.0, radius: vessel.beam / 2.0 }
-  predicted = Track.of_motion(hull, motion, settings.look_ahead.float_seconds())
   target = Target { id: vessel.id, is_stale: age > settings.stale_after }
+  var predicted = Track.of_motion(hull, motion, settings.look_ahead.float_seconds())
+  predicted.is_stale = target.is_stale
   lies_still = vessel.speed == 0.0 and predicted.angle_turned().to_degrees() < least_turn
   plot = Plot { target, knots: vessel.speed, lies_still, orders, leg_count: predicted.legs.size }
   (plot, predicted)

@@ -10,9 +10,9 @@ const rounding_allowance = 0.001
 fn Settings.margin_for(self, scope: Scope) -> F64 {
   edge_margin = @edge_margin else @margin
   match scope {
-    :vessels => @margin
+    :vessels | :fresh_vessels => @margin
     :edges => edge_margin
-    :everything => min(@margin, edge_margin)
+    :everything | :all_but_stale => min(@margin, edge_margin)
   }
 }
 

@@ -27,7 +27,7 @@ pub simd fn nearest(
   known.put(0, Approach { distance: limit, ceiling: limit })
   var search = Solver.new(known)
   for number, other in tracks {
-    if number == own or not scope.has_vessels { continue }
+    if number == own or not scope.has(other) { continue }
     search.add(Label { question: 0, other: number }, followed.path(), other.path(), 0.0, horizon)
   }
 

@@ -1,7 +1,15 @@
 // Which hazards a search looks at. They keep their numbers, whichever are left out.
 
-pub table Scope | has_vessels: Bool | has_edges: Bool {
-  everything    | true              | true
-  vessels       | true              | false
-  edges         | false             | true
+import ./track { Track }
+
+pub table Scope | has_vessels: Bool | has_stale: Bool | has_edges: Bool {
+  everything    | true              | true            | true
+  vessels       | true              | true            | false
+  edges         | false             | false           | true
+  all_but_stale | true              | false           | true
+  fresh_vessels | true              | false           | false
+}
+
+pub inline fn Scope.has(self, vessel: Track) -> Bool {
+  @has_vessels and (@has_stale or not vessel.is_stale)
 }

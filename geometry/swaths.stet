@@ -3,6 +3,7 @@
 import vectors { Vec2, vec2 }
 import ./fleet { Fleet }
 import ./floats { cross, dot, greater, stepped }
+import ./scope { Scope }
 import ./scratch { with_room }
 import ./sketch { Block, Interval, Mark, Row, Shape, Strip, intervals, marks, zeros }
 
@@ -111,9 +112,16 @@ pub inline fn Swaths.push(edit self, number: Size, swath: Swath) {
   @count += 1
 }
 
-// Adds each of a fleet's swaths that the watch may see in a window, except that of the track at
-// `own`.
-pub inline fn Swaths.add_seen(edit self, fleet: Fleet, own: Int, window: Interval, watch: Watch) {
+// Adds each of a fleet's swaths that the watch may see in a window, if its track is in the scope
+// and isn't the one at `own`.
+pub inline fn Swaths.add_seen(
+  edit self,
+  fleet: Fleet,
+  own: Int,
+  window: Interval,
+  watch: Watch,
+  scope: Scope,
+) {
   claim every limit: Int {
     if (old self).are_below(limit) and fleet.tracks.size <= limit { @are_below(limit) }
   }
@@ -124,7 +132,10 @@ pub inline fn Swaths.add_seen(edit self, fleet: Fleet, own: Int, window: Interva
     while seen != 0 {
       k = seen.trailing_zeros()
       number = i * marks + k
-      if number != own and number < fleet.tracks.size { @push(number, row.get(k)) }
+      if number != own and number < fleet.tracks.size and scope.has(fleet.tracks[number]) {
+        @push(number, row.get(k))
+      }
+
       seen &= seen - 1
     }
   }

@@ -3,7 +3,7 @@ import ./samples { just_above, least_gap, random_fleet }
 
 fn seen(fleet: Fleet, own: Int, window: Interval, watch: Watch, around: Watch) -> List<Int> {
   var nearby = Swaths.new(0), numbers = List<Int>()
-  nearby.add_seen(fleet, own, window, around)
+  nearby.add_seen(fleet, own, window, around, :everything)
   nearby.each_seen(watch, (number, _) => numbers.push(number))
   numbers
 }

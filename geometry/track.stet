@@ -28,7 +28,8 @@ pub data Leg {
 }
 
 // The legs run from time 0 to the end of the look-ahead period, each starting as the last one ends.
-pub data Track { hull: Hull, legs: List<Leg> } where legs.size > 0
+// One that `is_stale` was carried forward from too old a report.
+pub data Track { hull: Hull, legs: List<Leg>, is_stale: Bool = false } where legs.size > 0
 
 // A hull, and some of its legs in order.
 pub data Path { hull: Hull, legs: [Leg] }

@@ -75,7 +75,7 @@ pub simd fn Hazards.new(fleet: Fleet, own: Size, all_segments: [Segment], scope:
   (hull, pose) = (fleet.tracks[own].hull, fleet.tracks[own].legs[0].pose)
   var least = F64.infinity()
   for number, other in fleet.tracks {
-    if scope.has_vessels and number != own {
+    if scope.has(other) and number != own {
       least = lesser(least, squared_range(hull, pose, other.legs[0].pose.position))
     }
   }
@@ -185,7 +185,10 @@ simd fn Search.look_around(edit self, hazards: Hazards, window: Interval) {
   simd512.enable()
   all = Watch.around(@watches)
   @nearby.clear()
-  if hazards.scope.has_vessels { @nearby.add_seen(hazards.fleet, hazards.own, window, all) }
+  if hazards.scope.has_vessels {
+    @nearby.add_seen(hazards.fleet, hazards.own, window, all, hazards.scope)
+  }
+
   hazards.fixed.each_seen(all, (number, swath) => @nearby.push(number, swath))
   for place in 0..@watches.size {
     @nearby.each_seen(@watches[place], (number, _) => {
