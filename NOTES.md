@@ -1,7 +1,7 @@
 # Notes
 
 ## Open questions
-- **Is it right that a trial can be blocked by something other than its nearest thing?** The edge margin's ticket judges only the nearest. With margins of 100 m and 30 m, that would suggest passing a ship at 60 m, so long as a bank was 40 m off, which breaks rule 1. So every vessel and edge is held to its own margin. `nearest` is still the nearest thing, and `blocked_by` names what blocks the trial.
+None.
 
 ## Rules that must always hold
 1. A suggested maneuver keeps my margin from every vessel, and my edge margin from every edge, at every instant of the look-ahead period. A sidestep does so while I turn out, while I turn back, and afterward.
@@ -17,6 +17,7 @@
 11. With no edge margin, or one equal to the margin, every answer is that of one margin for both.
 12. An edge that I pass outside my edge margin, allowing for the tolerance, is never what blocks a trial.
 13. The order in which turns are listed never changes an answer.
+14. A `?` means that only stale vessels block that trial.
 
 ## Other rules
 - A hull is everything within half a beam of a keel as long as the vessel. So its round ends reach half a beam past the bow and the stern, and two ships of 42 m beam that lie 40 m apart, end to end, touch.
@@ -35,7 +36,7 @@
 - A sidestep is left out unless its course change isn't 0, is fully made by the turn-back time, and is fully taken off by the end of the look-ahead period, each to the nearest microsecond. A change that has under half a microsecond to go when a planned turn makes it wait counts as made.
 - For a sidestep, the step that has the turn-back time in it is cut in two there, and each half has its own mean rate. That keeps a sidestep within 25 cm of the exact path too. Its offset is measured from a path with the same steps.
 - The drawing's key has `- not tried` only if the fan has a turn-back time.
-- A trial is blocked by its nearest thing if that's inside its own margin. Otherwise it's blocked by the nearest thing of the kind that has the wider margin, if that's inside it. The drawing's mark is for what blocks it.
+- A trial is blocked by its nearest thing if that's inside its own margin. Otherwise it's blocked by the nearest thing of the kind that has the wider margin, if that's inside it. If that would be a stale vessel, the same rule is tried without the stale vessels, and she's named only if it finds nothing. The drawing's mark is for what blocks it.
 - A margin or an edge margin has to be kept by a millimeter. So in a turn or a change of speed, a pass up to about 5 cm outside the margin may count as losing it.
 - A ship that's already inside either margin has no clear trial, even if she's drawing away.
 - An edge has no inside or outside. It's kept clear of from either side.

@@ -74,6 +74,9 @@ Set `edge_margin` in the settings, as the example does, to pass banks, quays and
 
 **To say why a trial isn't clear, read its `blocked_by`, and not its `nearest`.** With the example's margins, a trial that passes a bank at 40 m and a ship at 60 m is nearest to the bank, but is blocked by the ship, and is drawn as `x`. Each has a `hazard`, a `distance` and a `closest_in`, and `blocked_by` is none for a clear trial.
 
+### Stale vessels in a chart
+**A `?` means that only stale vessels block that trial.** If a fresh vessel or an edge is too near as well, `blocked_by` is chosen as if the stale vessels weren't there, and the trial is drawn as `x` or `#`. Its `nearest` may still be a stale vessel.
+
 ### Sidesteps
 A course change lasts, so in a channel it runs into the bank. In a sidestep, she takes it off again at a turn-back time, and regains the plan's course. Turning back shares `turn_rate` with planned turns as any course change does, so it may have to wait. The speed change stays, and she doesn't steer back to her old line.
 
@@ -99,9 +102,9 @@ container ship and dredger         234 m in 2:55
 tanker and container ship          363 m in 4:00
 ferry and yacht (stale)            428 m in 0:56
 
-  0 kn ##############...xxxxxxxxxxxxxxxxxxxx@.......###??###########
- -1 kn #############....xxxxxxxxxxxxxxxxxx...........????###########
- -2 kn ############.....xxxxxxxxxxxxxxxxx............?????##########
+  0 kn ##############...xxxxxxxxxxxxxxxxxxxx@.......################
+ -1 kn #############....xxxxxxxxxxxxxxxxxx...........??#############
+ -2 kn ############.....xxxxxxxxxxxxxxxxx............????###########
  -3 kn ##########...xxxxxxxxxxxxxxxxxxxx.............???????########
  -4 kn ######xxxxxxxxxxxxxxxxxxxxxxxxxx...............???????...####
  -5 kn ##.xxxxxxxxxxxxxxxxxxxxxxxxxxxx................???????......#
@@ -138,7 +141,7 @@ She's back on course in 2:14, 77 m to starboard.
 ## Speed
 bench/replay replays a passage through a busy port, with 300 vessels, 1,000 edge segments and a look-ahead of 15 minutes. Each second it makes a scene, reads its 44,850 encounters, and charts 671 trials. That takes **about 1.8 ms on four cores, or 3.7 ms on one,** and the program peaks at 9 MB, or 6 MB on one core. Build it with `stet build bench/replay/main.stet -o tmp/replay`.
 
-**With six turn-back times,** from 30 to 180 s, each chart also has about 2,300 sidesteps. Run that as `tmp/replay 1800 300 1 6`. It was timed on a slower machine, a shared Intel Xeon, where each second takes **about 6.6 ms on four cores, or 16 ms on one,** against 3.7 ms and 9.2 ms there with no turn-back times. An edge margin, as in `tmp/replay 1800 300 1 6 15`, adds up to a fifth to the chart's time there, for one of 15 m or 150 m against a margin of 50 m. A trial that passes its nearest thing between the two margins may need another search.
+**With six turn-back times,** from 30 to 180 s, each chart also has about 2,300 sidesteps. Run that as `tmp/replay 1800 300 1 6`. It was timed on a slower machine, a shared Intel Xeon, where each second takes **about 6.6 ms on four cores, or 16 ms on one,** against 3.7 ms and 9.2 ms there with no turn-back times. An edge margin, as in `tmp/replay 1800 300 1 6 15`, adds up to a fifth to the chart's time there, for one of 15 m or 150 m against a margin of 50 m. A trial that passes its nearest thing between the two margins may need another search, and so does one that comes too near a stale vessel.
 
 All other times are for an AMD EPYC with AVX-512. With only AVX2 they're about half as long again. These are from bench/main.stet, an open harbor, on four cores and then on one:
 
@@ -174,7 +177,7 @@ These hold for every call that returns an answer, and for lasting trials and sid
 **Whether a trial is clear.** Here a vessel's margin is `margin`, and an edge's is `edge_margin`.
 - A clear trial's nearest thing is outside its margin. If the margins differ, something further off could still be inside the wider one. That this blocks the trial is only tested, except for the suggestion (see below).
 - A trial has a `blocked_by` if it isn't clear, and not otherwise. What blocks it is inside its margin, or less than 1.1 mm outside.
-- What blocks a trial is its nearest thing, unless she keeps that thing's margin and something further off has a wider one. So with equal margins, a trial is always clear if its nearest thing is at least 1.1 mm outside them.
+- What blocks a trial is its nearest thing, unless she keeps that thing's margin and something further off has a wider one, or else the nearest is a stale vessel that's too near, and what blocks her is no nearer and isn't stale. So with equal margins, a trial is always clear if its nearest thing is at least 1.1 mm outside them. That a stale vessel is named only if nothing else blocks the trial is only tested.
 - A ship that's alone, with no edges, has nothing nearest, and all her trials are clear. Every other trial has a nearest thing.
 
 **The suggestion**
@@ -188,13 +191,14 @@ These hold for every call that returns an answer, and for lasting trials and sid
 
 It's proved that a trial is suggested only if the second search reported the vessels outside the margin, and the edges outside the edge margin. But both searches use the same tracks, the same edge segments and the same 64-bit solver, and none of those is proved right. So **that a suggested maneuver really keeps its margins is only tested.**
 
-Twelve calls of `panic` remain, and aren't proved unreachable. Two are for a list of encounters that would take hundreds of gigabytes. Two end a loop that has stopped making progress, along a track or in the solver. The others would also take a bug, such as a time that's far outside the look-ahead period.
+Thirteen calls of `panic` remain, and aren't proved unreachable. Two are for a list of encounters that would take hundreds of gigabytes. Two end a loop that has stopped making progress, along a track or in the solver. The others would also take a bug, such as a time that's far outside the look-ahead period.
 
 ## What's only tested
 The geometry is only tested: each vessel's track, how a trial is steered, every distance, time and offset, which pair or trial they're reported for, which hazard is named, and that a first touch or a lost margin is never late.
 - **Against a plain version** (compare/plain.stet), which steps the vessels through time. Its gaps are good to 5 mm, but it can overlook a dip of under a quarter of a second. test/compare.sh builds the package, with its threads and vector instructions, and compares every encounter and trial of about 160 harbors, and which sidesteps fit. They have up to 600 vessels, 100 edges or 1,000 segments, and look ahead by ten seconds to several days. test/compare_margins.sh does the same for about 100 with a narrow or a wide edge margin, and holds each vessel and edge to its own. To try others, build compare/main.stet and give it new seeds. tests/agreement.tests adds small harbors of round numbers, which have ties and parallel hulls. The plain version follows the same rules for hulls, turns and a slowing ship's steps, so it doesn't test whether those are the right ones.
 - **A trial's track** (harbor.tests), for random plans and fans. It stays within 25 cm of the exact path, and of her planned line if she only slows down. She never turns faster than the greater of `turn_rate` and the plan's rate, which in a step is its mean. A sidestep has her on the plan's course at the time that it reports, and at the end of the look-ahead period.
 - **Plans that are listed another way** (tests/turns.tests). Shuffling the turns changes no answer, and turns that start together are made as one.
+- **What a `?` means** (tests/stale.tests), against the same harbor without its stale vessels, and in every comparison with the plain version.
 - **Each stage's error bounds,** with hazards that are barely near enough to matter, in geometry/.
 - **Passes worked out by hand,** including overlaps down to a nanometer and plans of 100,000 turns.
 - **Inputs at the ends of their ranges,** though for most of them only that the answers are finite.

@@ -8,11 +8,12 @@ pub module
 // So every index and sum is proved safe, here and in the modules that this imports.
 must only panic explicitly
 
-part inputs, margins, encounters, listing, maneuvers, sidesteps, suggestion, drawing
+part inputs, margins, encounters, listing, maneuvers, blame, sidesteps, suggestion, drawing
 
 import parallel
 import vectors { vec2 }
 import ./geometry/fleet { Fleet }
+import ./geometry/floats { greater }
 import ./geometry/helm { Order }
 import ./geometry/pairs { Closest, Pairs }
 import ./geometry/recheck

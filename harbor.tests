@@ -40,6 +40,27 @@ test "the second search holds a vessel and an edge each to its own margin" {
   }
 }
 
+test "the second search blames a stale ship only if nothing else is too near" {
+  // She hits the stale ship, and then passes the buoy at 40 m and the fresh ship at 60 m.
+  (margin, edge_margin, mark) = each(
+    (50.0, 30.0, "?"),
+    (30.0, 30.0, "?"),
+    (100.0, 30.0, "x"),
+    (30.0, 50.0, "#"),
+    (100.0, 50.0, "#"),
+  )
+
+  silent = Vessel { ..ship(2, 0.0, 500.0), reported_at: now - 60s }
+  vessels = [ship(1, 0.0, 0.0, 0.0, cruising), silent, ship(3, -80.0, 2000.0)]
+  scene = Scene.new(vessels, [edge([(50.0, 1000.0)])], Settings { ..settings, margin, edge_margin })
+  fan = Fan { course_changes: [], speed_changes: [], turn_rate: 30.0, acceleration: 1.0 }
+  var trials =
+    scene.chart(1, fan).trials.map(trial => Trial { ..trial, is_clear: true, blocked_by: none })
+  scene.confirm_suggestion(0, fan, scene.shore(), edit trials)
+  expect trials[0].mark(none) == mark
+  expect trials[0].nearest?.hazard == :vessel(Target { id: 2, is_stale: true })
+}
+
 test "the second search follows a sidestep as she turns out, turns back and carries on" {
   // Each buoy blocks the plan too. Only the last leaves room for the lasting change.
   (buoy, suggested) =

@@ -21,7 +21,8 @@ pub data Trial {
   // This is none for a lasting trial, in which she doesn't turn back.
   sidestep: Sidestep? = none,
   // What she comes too near, or none if she's clear. It's the nearest thing, unless that keeps its
-  // margin and something further off doesn't keep a wider one.
+  // margin and something further off doesn't keep a wider one. But it's a stale vessel only if
+  // nothing else is too near, and is otherwise chosen as if the stale vessels weren't there.
   blocked_by: Clearance? = none,
 }
 
@@ -39,11 +40,17 @@ pub type Chart {
 // Every segment of every edge, and where in that list each edge ends.
 data Shore { segments: List<Segment>, edge_ends: List<Size> }
 
-// All the hazards, and those that have a wider margin than the rest, if any do.
-data Lookout { all: Hazards, wider: Hazards? }
+// All the hazards, those that have a wider margin than the rest, if any do, and those of each
+// search that looks past a stale vessel.
+data Lookout { all: Hazards, wider: Hazards? = none, fresh: List<Hazards> = [] }
 
-// A trial's closest approach to each of those. The second is only sought if the verdict needs it.
-data Findings { nearest: Approach = Approach {}, wider: Approach? = none }
+// A trial's closest approach to each of those. All but the first are only sought if they're needed,
+// and `fresh` is from the last such search that was.
+data Findings {
+  nearest: Approach = Approach {},
+  wider: Approach? = none,
+  fresh: Approach = Approach {},
+}
 
 // How many trials of one speed are searched together.
 const group_size = 64
@@ -100,15 +107,7 @@ pub fn Scene.chart(self, id: Int, fan: Fan) -> Chart fails Problem {
   index = @plots.find_where(plot => plot.target.id == id) else fail :unknown_id(id)
   (course_changes, speed_changes) = fan.axes(@plots[index].knots)
   shore = @shore()
-  var lookout = Lookout {
-    all: Hazards.new(@fleet, index, shore.segments, :everything),
-    wider: none,
-  }
-
-  if @settings.wider_scope() is some(scope) and @has_hazards(scope) {
-    lookout.wider = Hazards.new(@fleet, index, shore.segments, scope)
-  }
-
+  lookout = @lookout(index, shore)
   count = speed_changes.size.checked_mul(course_changes.size) else out_of_memory()
   groups_in_row = course_changes.size.ceil_div(group_size)
   groups = parallel.filled_by(speed_changes.size * groups_in_row, i => {
@@ -149,6 +148,23 @@ pub fn Scene.chart(self, id: Int, fan: Fan) -> Chart fails Problem {
   Chart { course_changes, speed_changes, turn_back_times: times, trials, stale_ids: @stale_ids() }
 }
 
+fn Scene.lookout(self, own: Size, shore: Shore) -> Lookout {
+  proved require own < @plots.size
+
+  var lookout = Lookout { all: Hazards.new(@fleet, own, shore.segments, :everything) }
+  if @settings.wider_scope() is some(scope) and @has_hazards(scope) {
+    lookout.wider = Hazards.new(@fleet, own, shore.segments, scope)
+  }
+
+  if @plots.any(plot => plot.target.is_stale) {
+    for scope in @settings.fresh_scopes() {
+      lookout.fresh.push(Hazards.new(@fleet, own, shore.segments, scope))
+    }
+  }
+
+  lookout
+}
+
 // It's an array, since a list would be freed by another thread, and be slow to be used again.
 inline fn Scene.search_group(
   self,
@@ -162,22 +178,51 @@ inline fn Scene.search_group(
   var found = [Findings {}; group_size]
   for k in 0..motions.size { found[k].nearest = approaches.get(k) }
 
-  wider = lookout.wider else return found
-  var doubtful = List<Size>()
-  for k in 0..motions.size {
-    if @leaves_doubt(found[k].nearest, shore) { doubtful.push(k) }
+  if lookout.wider is some(wider) {
+    further = search_some(wider, motions, k => @leaves_doubt(found[k].nearest, shore))
+    for (k, approach) in further { found[k].wider = approach }
   }
 
-  if doubtful.is_empty() { return found }
-  further = wider.approaches(doubtful.map(k => motions[k]))
-  for i, k in doubtful { found[k].wider = further.get(i) }
+  for fresh in lookout.fresh {
+    further = search_some(fresh, motions, k => @blames_stale(found[k], shore))
+    for (k, approach) in further { found[k].fresh = approach }
+  }
+
   found
+}
+
+// The index and the closest approach of each motion that's in doubt.
+inline fn search_some(
+  hazards: Hazards,
+  motions: [Motion],
+  is_in_doubt: fn(Size) -> Bool,
+) -> List<(Size, Approach)> {
+  var doubtful = List<Size>()
+  for k in 0..motions.size {
+    if is_in_doubt(k) { doubtful.push(k) }
+  }
+
+  if doubtful.is_empty() { return [] }
+  further = hazards.approaches(doubtful.map(k => motions[k]))
+  List.filled_by(doubtful.size, i => (doubtful[i], further.get(i)))
 }
 
 // Whether the nearest thing keeps its margin, while something further off may not keep a wider one.
 fn Scene.leaves_doubt(self, nearest: Approach, shore: Shore) -> Bool {
   @settings.too_near(@clearance(nearest, shore)) is none
     and not keeps_margin(nearest.distance, max(@settings.margin, @settings.margin_for(:edges)))
+}
+
+// Whether all that's been found to be too near is a stale vessel.
+fn Scene.blames_stale(self, found: Findings, shore: Shore) -> Bool {
+  @blocker(found, shore) is some(blocker)
+    and @look_past(blocker, found.fresh, shore).hazard.is_stale()
+}
+
+// What's too near, whether it's stale or not.
+fn Scene.blocker(self, found: Findings, shore: Shore) -> Clearance? {
+  @settings.too_near(@clearance(found.nearest, shore))
+    else @settings.too_near(@clearance(try found.wider, shore))
 }
 
 fn Scene.trial(
@@ -194,11 +239,9 @@ fn Scene.trial(
   change_size = course_change.abs() + speed_change.abs() * fan.degrees_per_knot
   nearest = @clearance(found.nearest, shore)
   tried = Trial { course_change, speed_change, change_size, nearest, is_clear: true, sidestep }
-  if @settings.too_near(nearest) is some(blocker) { return tried.blocked(blocker) }
-  wider = found.wider else return tried
-  further = @settings.too_near(@clearance(wider, shore)) else return tried
-  proof stays_judged(self, tried, further, fan)
-  tried.blocked(further)
+  blocker = @blocker(found, shore) else return tried
+  proof stays_judged(self, tried, blocker, fan)
+  @blamed(tried.blocked(blocker), found.fresh, shore)
 }
 
 // Searches can differ within the tolerance, so what blocks her may turn out to be the nearest.
@@ -355,16 +398,21 @@ spec fn Scene.is_judged(self, trial: Trial, fan: Fan) -> Bool {
 }
 
 // What blocks a trial is inside its own margin. If that isn't the nearest thing, then the nearest
-// keeps its margin, which is the narrower one.
+// keeps its margin, which is the narrower one, or else it's a stale vessel, and the blocker isn't.
 spec fn Scene.explains(self, blocked_by: Clearance?, nearest: Clearance) -> Bool {
   margin = margin_from(nearest.hazard, @settings)
   is_kept = keeps_margin(nearest.distance, margin) and is_verdict(true, nearest.distance, margin)
   blocker = blocked_by else return is_kept
   lost = margin_from(blocker.hazard, @settings)
+  looks_past = nearest.hazard.is_stale()
+    and not blocker.hazard.is_stale()
+    and is_verdict(false, nearest.distance, margin)
+    and not (blocker.distance < nearest.distance)
   @is_flagged(blocker.hazard)
     and is_verdict(false, blocker.distance, lost)
     and (identical(blocker, nearest)
-      or (is_kept and nearest.distance < blocker.distance and margin < lost))
+      or (is_kept and nearest.distance < blocker.distance and margin < lost)
+      or looks_past)
 }
 
 spec fn margin_from(hazard: Hazard, settings: Settings) -> F64 {

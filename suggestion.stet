@@ -65,7 +65,14 @@ fn Scene.confirm_suggestion(self, own: Size, fan: Fan, shore: Shore, edit trials
     at = find_smallest_clear(trials) else return
     blocker = @missed_blocker(own, fan, shore, trials[at]) else return
     proof stays_judged(self, trials[at], blocker, fan)
-    trials[at] = trials[at].blocked(blocker)
+    var blocked = trials[at].blocked(blocker)
+    if blocker.hazard.is_stale() {
+      for scope in @settings.fresh_scopes() {
+        blocked = @blamed(blocked, @search_again(own, fan, shore, blocked, scope), shore)
+      }
+    }
+
+    trials[at] = blocked
   }
 }
 

@@ -202,6 +202,9 @@ inline fn Queue.push(edit self, label: Label, span: Span) {
   @labels.push(label)
 }
 
+// It doesn't if nothing came nearer than the ceiling that it started with.
+pub inline fn Approach.names_hazard(self) -> Bool { @time.is_finite() }
+
 // Notes that the gap to `other` is at most `ceiling` at `time`.
 inline fn Approach.offer(edit self, ceiling: F64, time: F64, other: Size) {
   is_better = (ceiling < @ceiling - tie) | ((ceiling < @ceiling + tie) & (time < @time))
