@@ -99,10 +99,10 @@ fn bow_and_stern(path: Track, time: F64) -> (Vector, Vector) {
   (position + heading * path.hull.half_length, position - heading * path.hull.half_length)
 }
 
-// When the plan has her as far along as she is at `time`, if she takes off some knots.
+// When the plan has her as far along as she is at `time`, if she changes speed by some knots.
 fn planned_time(own: Vessel, knots: F64, fan: Fan, time: F64) -> F64 {
-  braking = min(time, -60.0 * knots / fan.acceleration)
-  time - fan.acceleration / 60.0 * braking * (time - braking / 2.0) / own.speed
+  changing = min(time, 60.0 * knots.abs() / fan.acceleration)
+  time + fan.acceleration.copysign(knots) / 60.0 * changing * (time - changing / 2.0) / own.speed
 }
 
 test "a ship that stops in a bend never makes the rest of it, but still changes course" {
@@ -252,5 +252,49 @@ test "she comes back to the owner's courses, in a bend and after one" {
     followed = scene.steered(degrees, 0.0, Fan { turn_rate: 25.0, acceleration: 1.5 }, 60s)
     heading = leg_at(followed, time).pose_at(time).heading
     expect heading.x.atan2(heading.y).to_degrees().floor_mod(360.0).is_near(course, 1e-9)
+  }
+}
+
+test "speeding up makes each planned swing whole, at its place or else as soon as she can" (
+  seed: u32,
+) {
+  var rng = random.new(seed)
+  turns = List.filled_by(rng.between(1, 8), _ => Turn {
+    starts_at: now + 10s * rng.between(-8, 60),
+    degrees: between(edit rng, -90.0, 90.0),
+    rate: pick(edit rng, [5.0, 30.0, between(edit rng, 1.0, 180.0)]),
+  })
+
+  own = Vessel { ..random_vessel(edit rng, 1, 100.0), turns }
+  fan = Fan { turn_rate: 25.0, acceleration: between(edit rng, 0.5, 30.0) }
+  (scene, knots) = (Scene.new([own], [], settings), between(edit rng, 0.0, 30.0))
+  planned = scene.motions(0, [0.0], 0.0, fan)[0].swings
+  made = scene.motions(0, [0.0], knots, fan)[0].swings
+  expect made.size == planned.size
+  var free_at = 0.0
+  for i, swing in made {
+    Ramp { start, end, rate } = planned[i]
+    expect swing.rate == rate and (swing.end - swing.start).is_near(end - start, 1e-9)
+    place = if own.speed == 0.0 { swing.start } else { planned_time(own, knots, fan, swing.start) }
+    expect swing.start >= free_at
+    expect place.is_near(start, 1e-6) or (place > start and swing.start == free_at)
+    free_at = swing.end
+  }
+}
+
+test "she comes to the owner's courses as she speeds up through two turns" {
+  bend = Turn { starts_at: now + 60s, degrees: 90.0, rate: 30.0 }
+  for (starts_in, degrees, rate, courses) in [
+    (240s, 2.0, 1.0, [(56.66, 0.0), (236.66, 90.0), (356.66, 92.0)]),
+    (239s, 2.0, 1.0, [(56.66, 0.0), (235.66, 89.5), (385.66, 92.0)]),
+    (240s, -90.0, 30.0, [(56.66, 0.0), (236.66, 90.0), (416.66, 0.0)]),
+  ] {
+    turns: List<Turn> = [bend, Turn { starts_at: now + starts_in, degrees, rate }]
+    scene = Scene.new([Vessel { ..panamax(1, 0.0, 0.0, 0.0, 12.0), turns }], [], settings)
+    followed = scene.steered(0.0, 3.0, Fan { turn_rate: 25.0, acceleration: 1.5 })
+    for (time, course) in courses {
+      heading = leg_at(followed, time).pose_at(time).heading
+      expect heading.x.atan2(heading.y).to_degrees().is_near(course, 0.0025)
+    }
   }
 }
