@@ -18,6 +18,7 @@ None.
 12. An edge that I pass outside my edge margin, allowing for the tolerance, is never what blocks a trial.
 13. The order in which turns are listed never changes an answer.
 14. A `?` means that only stale vessels block that trial.
+15. Speeding up never changes the angle or the rate of a planned swing.
 
 ## Other rules
 - A hull is everything within half a beam of a keel as long as the vessel. So its round ends reach half a beam past the bow and the stern, and two ships of 42 m beam that lie 40 m apart, end to end, touch.
@@ -31,7 +32,7 @@ None.
 - A trial's course is the plan's, plus as much of the course change as she has made. The change starts now, at the fan's `turn_rate`. While the plan turns her to the same side, the change gets only what that leaves of `turn_rate`, and waits if that's nothing. While the plan turns her to the other side, the change gets all of it.
 - If a trial slows her, the plan's course is the one that it has when she has gone that far. So a planned turn's rate falls with her speed, even in a turn that has begun, and if she stops, the rest is never made. A course change goes on top of the rate as slowed, and is still made if she has stopped.
 - While she's losing speed in a planned turn, the package follows that turn in steps, and its distances and margins are for this path. In each step the plan turns her at its mean rate for that step. So her course is exact at the step's ends. The turn is first cut where its rate falls to `turn_rate`. Each part then has the fewest equal steps in which her course lags by at most 0.2 m / (2/3 D + half her length + half her beam) radians, where D is all that she runs in the look-ahead period while losing speed in planned turns. That keeps her whole hull within 25 cm of the exact path.
-- If a trial speeds her up, a planned turn starts after the same distance run, and keeps its rate. A ship whose speed is 0 keeps her turns' times.
+- A swing is a stretch of the plan in which she turns at one rate, once overlapping turns are combined as planned. If a trial speeds her up, she makes the plan's swings in order. Each starts after the same distance run as in the plan, or when the one before it ends, if that's later. One that has begun goes on as planned, and a ship whose speed is 0 keeps her turns' times.
 - A sidestep is steered like a lasting trial until its turn-back time. Then she makes the same course change to the other side, by the same rules, so it may have to wait for a planned turn. The speed change stays.
 - A sidestep is left out unless its course change isn't 0, is fully made by the turn-back time, and is fully taken off by the end of the look-ahead period, each to the nearest microsecond. A change that has under half a microsecond to go when a planned turn makes it wait counts as made.
 - For a sidestep, the step that has the turn-back time in it is cut in two there, and each half has its own mean rate. That keeps a sidestep within 25 cm of the exact path too. Its offset is measured from a path with the same steps.

@@ -65,7 +65,7 @@ Distances are open water, from hull to hull. A hull has round ends, which reach 
 
 A vessel's turns can be listed in any order. Turns that start at the same moment add up, and the greatest of their rates holds, as if they were one turn. A turn of 0° has no effect, and nor do turns that start together and cancel. A turn that starts during another adds to what's left of it, and sets the rate for both.
 
-A maneuver starts now and is added to the ship's planned turns, while the others keep to their plans. A course change never alters a planned turn: while that's to the same side, the change gets only what it leaves of the fan's `turn_rate`. A ship that slows down holds the line of a bend. **While she's losing speed in one, the package follows it in steps, which take her bow and stern up to 25 cm from the exact path,** then or later. Distances and margins are for the stepped path, so on the exact one she may pass that much nearer.
+A maneuver starts now and is added to the ship's planned turns, while the others keep to their plans. A course change never alters a planned turn: while that's to the same side, the change gets only what it leaves of the fan's `turn_rate`. A ship that speeds up reaches her turns sooner, but makes each through its planned angle at its planned rate, so one may have to wait for another. A ship that slows down holds the line of a bend. **While she's losing speed in one, the package follows it in steps, which take her bow and stern up to 25 cm from the exact path,** then or later. Distances and margins are for the stepped path, so on the exact one she may pass that much nearer.
 
 There's no wind, current or sideways slip, so this is for reviewing simulated passages, and not for navigating. NOTES.md has the rest of the model.
 
@@ -196,7 +196,7 @@ Thirteen calls of `panic` remain, and aren't proved unreachable. Two are for a l
 ## What's only tested
 The geometry is only tested: each vessel's track, how a trial is steered, every distance, time and offset, which pair or trial they're reported for, which hazard is named, and that a first touch or a lost margin is never late.
 - **Against a plain version** (compare/plain.stet), which steps the vessels through time. Its gaps are good to 5 mm, but it can overlook a dip of under a quarter of a second. test/compare.sh builds the package, with its threads and vector instructions, and compares every encounter and trial of about 160 harbors, and which sidesteps fit. They have up to 600 vessels, 100 edges or 1,000 segments, and look ahead by ten seconds to several days. test/compare_margins.sh does the same for about 100 with a narrow or a wide edge margin, and holds each vessel and edge to its own. To try others, build compare/main.stet and give it new seeds. tests/agreement.tests adds small harbors of round numbers, which have ties and parallel hulls. The plain version follows the same rules for hulls, turns and a slowing ship's steps, so it doesn't test whether those are the right ones.
-- **A trial's track** (harbor.tests), for random plans and fans. It stays within 25 cm of the exact path, and of her planned line if she only slows down. She never turns faster than the greater of `turn_rate` and the plan's rate, which in a step is its mean. A sidestep has her on the plan's course at the time that it reports, and at the end of the look-ahead period.
+- **A trial's track** (harbor.tests), for random plans and fans. It stays within 25 cm of the exact path, and of her planned line if she only slows down. She never turns faster than the greater of `turn_rate` and the plan's rate, which in a step is its mean. If she speeds up, she makes each stretch of the plan's turning in order, through the same angle at the same rate. A sidestep has her on the plan's course at the time that it reports, and at the end of the look-ahead period.
 - **Plans that are listed another way** (tests/turns.tests). Shuffling the turns changes no answer, and turns that start together are made as one.
 - **What a `?` means** (tests/stale.tests), against the same harbor without its stale vessels, and in every comparison with the plain version.
 - **Each stage's error bounds,** with hazards that are barely near enough to matter, in geometry/.

@@ -45,7 +45,7 @@ pub type Scene { plots: List<Plot>, fleet: Fleet, edges: List<Edge>, settings: S
   }
 
 // The plan that a vessel's track came from.
-data Plot { target: Target, knots: F64, lies_still: Bool, orders: List<Order>, leg_count: Size }
+data Plot { target: Target, knots: F64, lies_still: Bool, swings: List<Ramp>, leg_count: Size }
 
 const meters_per_second_per_knot = 1852.0 / 3600.0
 
@@ -153,8 +153,8 @@ fn predict(vessel: Vessel, settings: Settings) -> (Plot, Track) {
   var predicted = Track.of_motion(hull, motion, settings.look_ahead.float_seconds())
   predicted.is_stale = target.is_stale
   lies_still = vessel.speed == 0.0 and predicted.angle_turned().to_degrees() < least_turn
-  plot = Plot { target, knots: vessel.speed, lies_still, orders, leg_count: predicted.legs.size }
-  (plot, predicted)
+  leg_count = predicted.legs.size
+  (Plot { target, knots: vessel.speed, lies_still, swings: motion.swings, leg_count }, predicted)
 }
 
 fn helm_angle(degrees_to_starboard: F64) -> F64 { -degrees_to_starboard.to_radians() }

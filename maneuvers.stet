@@ -346,9 +346,9 @@ fn Scene.at_speed(self, own: Size, knots: F64, fan: Fan, turn_back: Duration?) -
   swings = if knots < 0.0 {
     slowed = Slowing { speed: present.speed, ratio: new_knots / plot.knots, end: in_knots.end }
     cut = turn_back.map(time => time.float_seconds())
-    slowed.swings(helm.swings(plot.orders), hull, turn_rate, cut, @fleet.grid.horizon)
+    slowed.swings(plot.swings, hull, turn_rate, cut, @fleet.grid.horizon)
   } else {
-    helm.swings(plot.orders.map(order => order.at_same_place(plot.knots, new_knots, in_knots)))
+    helm.sped_up(plot.swings, plot.knots, new_knots, in_knots)
   }
 
   speed_change = Ramp { ..in_knots, rate: in_knots.rate * meters_per_second_per_knot }

@@ -82,10 +82,20 @@ pub fn Voyage.altered(
     is_stepped,
   }
 
-  for order in @orders {
-    is_sooner = knots > 0.0 and order.time > 0.0 and vessel.speed > 0.0
-    time = if is_sooner { altered.time_to_run(vessel.speed * order.time) } else { order.time }
-    altered.orders.push(Order { ..order, time })
+  if knots > 0.0 and vessel.speed > 0.0 {
+    var free_at = -F64.infinity()
+    for Swing { start, end, rate } in @swings() {
+      time = if start > 0.0 {
+        max(altered.time_to_run(vessel.speed * start), free_at)
+      } else {
+        start
+      }
+
+      altered.orders.push(Order { time, degrees: @planned(end) - @planned(start), rate })
+      free_at = time + (end - start)
+    }
+  } else {
+    altered.orders = @orders
   }
 
   var cuts = altered.cuts(settings.look_ahead.float_seconds())

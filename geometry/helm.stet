@@ -139,21 +139,37 @@ inline fn Change.rates(self, planned: F64) -> (F64, F64) {
   if along >= 0.0 { (@rate - along, @rate * @side) } else { (@rate, (@rate + along) * @side) }
 }
 
-// Moves an order that was planned at a steady `speed`, for a ship that starts at time 0 to speed up
-// to `new_speed`. It's given when she has run the same distance, and keeps its rate.
+// The swings that were planned at a steady `speed`, for a ship that starts at time 0 to speed up to
+// `new_speed`. Each keeps its angle and its rate, and starts when she has run the same distance, or
+// when the one before it ends, if that's later.
+pub fn sped_up(take swings: List<Ramp>, speed: F64, new_speed: F64, change: Ramp) -> List<Ramp> {
+  if speed == 0.0 or new_speed == speed { return swings }
+  var free_at = 0.0
+  for edit swing in swings {
+    if swing.start > 0.0 {
+      start = greater(time_at_place(swing.start, speed, new_speed, change), free_at)
+      swing = Ramp { ..swing, start, end: start + (swing.end - swing.start) }
+    }
+
+    free_at = swing.end
+  }
+
+  swings
+}
+
+// When she gets to where the plan has her at a time after 0.
 //
 // The speeds may be in any one unit. This works with their ratios and not with distances, which
 // would round to 0 for a ship that has all but stopped.
-pub fn Order.at_same_place(self, speed: F64, new_speed: F64, change: Ramp) -> Order {
-  if @time <= 0.0 or speed == 0.0 or new_speed == speed { return self }
+fn time_at_place(planned: F64, speed: F64, new_speed: F64, change: Ramp) -> F64 {
   ratio = new_speed / speed
 
   // The time at which the plan has her where the change ends.
   planned_end = (1.0 + ratio) / 2.0 * change.end
-  if @time < planned_end {
-    ratio_there = (speed + 2.0 * change.rate * @time).sqrt() / speed.sqrt()
-    return Order { ..self, time: 2.0 * @time / (1.0 + ratio_there) }
+  if planned < planned_end {
+    ratio_there = (speed + 2.0 * change.rate * planned).sqrt() / speed.sqrt()
+    return 2.0 * planned / (1.0 + ratio_there)
   }
 
-  Order { ..self, time: change.end + (@time - planned_end) / ratio }
+  change.end + (planned - planned_end) / ratio
 }
