@@ -1,0 +1,8 @@
+#!/bin/sh
+# Checks that reports which are far from the harbor don't slow the built package down.
+set -eu
+
+folder=$(mktemp -d)
+trap 'rm -rf "$folder"' EXIT
+stet build bench/strays.stet -o "$folder/strays"
+timeout 120 "$folder/strays"
