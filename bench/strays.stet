@@ -1,7 +1,8 @@
-// Times charts of a channel with detailed banks, among reports dated 1970. Those are carried
-// forward by millions of kilometers. It fails if they make a chart much slower.
+// Times charts of a channel with detailed banks, among reports that a wrong date or position puts
+// far from it. It fails if they make a chart much slower.
 
 import harbor { Chart, Edge, Fan, Point, Scene, Settings, Turn, Vessel, tolerance }
+import random { Rng }
 
 const now = Moment.from_seconds(1_800_000_000)
 const settings = Settings { now, look_ahead: 10m, margin: 50.0 }
@@ -70,6 +71,30 @@ fn check_case(name: Str, vessels: [Vessel], meters: F64) {
   }
 }
 
+// Her ship, which may be stale and may have a turn, somewhere among up to 40 that are far off. They
+// may be a few or most of the traffic, and together or scattered.
+fn random_traffic(edit rng: Rng) -> List<Vessel> {
+  turns: List<Turn> = [Turn { starts_at: now + 300s, degrees: 4.0, rate: 15.0 }]
+  var vessels: List<Vessel> = [Vessel { ..own, reported_at: now - 1s * rng.below(60) }]
+  scatter = if rng.chance(0.5) { 0.0 } else { 360.0 }
+  for id in 2..=rng.between(2, 41) {
+    dated = Vessel { ..stray(id, 100.0, 100.0 * F64(id)), course: 180.0 + scatter * rng.float() }
+    misplaced = Vessel { ..dated, position: Point { east: -1e8, north: -1e8 }, reported_at: now }
+    vessels.push(if rng.chance(0.7) { dated } else { misplaced })
+  }
+
+  for id in 100..100 + rng.below(4) {
+    vessels.push(Vessel { ..own, id, position: Point { east: 200.0, north: 20.0 * F64(id) } })
+  }
+
+  for edit vessel in vessels {
+    if rng.chance(0.3) { vessel.turns = turns }
+  }
+
+  rng.shuffle(edit vessels)
+  vessels
+}
+
 fn main() {
   (second, third) = (stray(2, 100.0, 3000.0), stray(3, -100.0, 5000.0))
   turning = Vessel { ..own, turns: [Turn { starts_at: now + 300s, degrees: 4.0, rate: 15.0 }] }
@@ -77,4 +102,8 @@ fn main() {
   check_case("listed first", [second, own], 384.0)
   check_case("two of them", [own, second, third], 384.0)
   check_case("with a turn", [turning, second], 251.28)
+  for seed in 1..=12 {
+    var rng = random.new(seed)
+    _ = quick_chart("seed {seed}", random_traffic(edit rng))
+  }
 }
