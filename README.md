@@ -153,6 +153,8 @@ All other times are for an AMD EPYC with AVX-512. With only AVX2 they're about h
 
 The list of encounters grows with the square of the traffic. 5,000 vessels in the port take 0.8 s and 0.9 GB. A long look-ahead is slower too: with a week's, the port's chart takes 17 ms on four cores.
 
+A vessel whose report is dated 1970 is carried forward by millions of kilometers. Other vessels like that don't slow a chart, however they're listed, so long as something nearer is in the scene.
+
 `encounters` and `chart` use the cores that are idle, unless you set `STET_CORES=1`. The answers are the same on any number.
 
 The search is in geometry/, and has two stages. The first works on 16 lanes of 32-bit floats, and only rules out the hazards and times that can't hold a closest approach (sketch, swaths and sieve). The second measures what's left in eight lanes of 64-bit floats, so that large grid coordinates keep their precision (spans and solver). pairs.stet and trials.stet run them, recheck.stet confirms the suggestion without the first, and ranking/ sorts the encounters.
@@ -199,6 +201,7 @@ The geometry is only tested: each vessel's track, how a trial is steered, every 
 - **A trial's track** (harbor.tests), for random plans and fans. It stays within 25 cm of the exact path, and of her planned line if she only slows down. She never turns faster than the greater of `turn_rate` and the plan's rate, which in a step is its mean. If she speeds up, she makes each stretch of the plan's turning in order, through the same angle at the same rate. A sidestep has her on the plan's course at the time that it reports, and at the end of the look-ahead period.
 - **Plans that are listed another way** (tests/turns.tests). Shuffling the turns changes no answer, and turns that start together are made as one.
 - **What a `?` means** (tests/stale.tests), against the same harbor without its stale vessels, and in every comparison with the plain version.
+- **A chart's speed among stray reports** (test/strays.sh), in a channel whose banks have 40,000 points.
 - **Each stage's error bounds,** with hazards that are barely near enough to matter, in geometry/.
 - **Passes worked out by hand,** including overlaps down to a nanometer and plans of 100,000 turns.
 - **Inputs at the ends of their ranges,** though for most of them only that the answers are finite.

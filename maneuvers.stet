@@ -107,7 +107,8 @@ pub fn Scene.chart(self, id: Int, fan: Fan) -> Chart fails Problem {
   index = @plots.find_where(plot => plot.target.id == id) else fail :unknown_id(id)
   (course_changes, speed_changes) = fan.axes(@plots[index].knots)
   shore = @shore()
-  lookout = @lookout(index, shore)
+  centered = @fleet.centered_on(index)
+  lookout = @lookout(centered else @fleet, index, shore)
   count = speed_changes.size.checked_mul(course_changes.size) else out_of_memory()
   groups_in_row = course_changes.size.ceil_div(group_size)
   groups = parallel.filled_by(speed_changes.size * groups_in_row, i => {
@@ -148,17 +149,18 @@ pub fn Scene.chart(self, id: Int, fan: Fan) -> Chart fails Problem {
   Chart { course_changes, speed_changes, turn_back_times: times, trials, stale_ids: @stale_ids() }
 }
 
-fn Scene.lookout(self, own: Size, shore: Shore) -> Lookout {
-  proved require own < @plots.size
+// `traffic` has the scene's tracks.
+fn Scene.lookout(self, traffic: Fleet, own: Size, shore: Shore) -> Lookout {
+  proved require own < traffic.tracks.size
 
-  var lookout = Lookout { all: Hazards.new(@fleet, own, shore.segments, :everything) }
+  var lookout = Lookout { all: Hazards.new(traffic, own, shore.segments, :everything) }
   if @settings.wider_scope() is some(scope) and @has_hazards(scope) {
-    lookout.wider = Hazards.new(@fleet, own, shore.segments, scope)
+    lookout.wider = Hazards.new(traffic, own, shore.segments, scope)
   }
 
   if @plots.any(plot => plot.target.is_stale) {
     for scope in @settings.fresh_scopes() {
-      lookout.fresh.push(Hazards.new(@fleet, own, shore.segments, scope))
+      lookout.fresh.push(Hazards.new(traffic, own, shore.segments, scope))
     }
   }
 
