@@ -48,7 +48,7 @@ data Lookout { all: Hazards, wider: Hazards? = none, fresh: List<Hazards> = [] }
 // and `fresh` is from the last such search that was.
 data Findings {
   nearest: Approach = Approach {},
-  wider: Approach? = none,
+  wider: Approach = Approach {},
   fresh: Approach = Approach {},
 }
 
@@ -154,13 +154,16 @@ fn Scene.lookout(self, traffic: Fleet, own: Size, shore: Shore) -> Lookout {
   proved require own < traffic.tracks.size
 
   var lookout = Lookout { all: Hazards.new(traffic, own, shore.segments, :everything) }
+
+  // The further searches are only for what's too near.
+  limit = @settings.widest_margin() + 2.0 * tolerance
   if @settings.wider_scope() is some(scope) and @has_hazards(scope) {
-    lookout.wider = Hazards.new(traffic, own, shore.segments, scope)
+    lookout.wider = Hazards.new(traffic, own, shore.segments, scope, limit)
   }
 
   if @plots.any(plot => plot.target.is_stale) {
     for scope in @settings.fresh_scopes() {
-      lookout.fresh.push(Hazards.new(traffic, own, shore.segments, scope))
+      lookout.fresh.push(Hazards.new(traffic, own, shore.segments, scope, limit))
     }
   }
 
@@ -212,7 +215,7 @@ inline fn search_some(
 // Whether the nearest thing keeps its margin, while something further off may not keep a wider one.
 fn Scene.leaves_doubt(self, nearest: Approach, shore: Shore) -> Bool {
   @settings.too_near(@clearance(nearest, shore)) is none
-    and not keeps_margin(nearest.distance, max(@settings.margin, @settings.margin_for(:edges)))
+    and not keeps_margin(nearest.distance, @settings.widest_margin())
 }
 
 // Whether all that's been found to be too near is a stale vessel.
@@ -223,8 +226,8 @@ fn Scene.blames_stale(self, found: Findings, shore: Shore) -> Bool {
 
 // What's too near, whether it's stale or not.
 fn Scene.blocker(self, found: Findings, shore: Shore) -> Clearance? {
-  @settings.too_near(@clearance(found.nearest, shore))
-    else @settings.too_near(@clearance(try found.wider, shore))
+  if @settings.too_near(@clearance(found.nearest, shore)) is some(nearest) { return nearest }
+  if found.wider.names_hazard() { @settings.too_near(@clearance(found.wider, shore)) } else { none }
 }
 
 fn Scene.trial(

@@ -16,6 +16,8 @@ fn Settings.margin_for(self, scope: Scope) -> F64 {
   }
 }
 
+fn Settings.widest_margin(self) -> F64 { max(@margin, @margin_for(:edges)) }
+
 // The kind of hazard that has the wider margin, unless they're equal.
 fn Settings.wider_scope(self) -> Scope? {
   edge_margin = @margin_for(:edges)

@@ -39,11 +39,11 @@ fn banks() -> List<Edge> {
 }
 
 // Her chart, if the best of three tries is about as quick as one with her alone in the channel.
-fn quick_chart(name: Str, vessels: [Vessel]) -> Chart {
+fn quick_chart(name: Str, vessels: [Vessel], chosen: Settings = settings) -> Chart {
   (alone, edges) = (vessels.filter(vessel => vessel.id == own.id), banks())
   for _ in 0..3 {
-    (usual, _) = timed(() => Scene.new(alone, edges, settings).chart(own.id, fan))
-    (spent, chart) = timed(() => Scene.new(vessels, edges, settings).chart(own.id, fan))
+    (usual, _) = timed(() => Scene.new(alone, edges, chosen).chart(own.id, fan))
+    (spent, chart) = timed(() => Scene.new(vessels, edges, chosen).chart(own.id, fan))
     Console.print("{name}: {spent}, against {usual}")
     if spent <= usual * most_slowdown { return chart }
   }
@@ -102,6 +102,15 @@ fn main() {
   check_case("listed first", [second, own], 384.0)
   check_case("two of them", [own, second, third], 384.0)
   check_case("with a turn", [turning, second], 251.28)
+
+  // Here many trials pass a bank between the two margins, so the vessels are searched apart.
+  convoy = List.filled_by(5000, i => stray(i + 2, 100.0, F64(i)))
+  _ = quick_chart("a convoy", convoy + [own], Settings {
+    ..settings,
+    margin: 500.0,
+    edge_margin: 10.0,
+  })
+
   for seed in 1..=12 {
     var rng = random.new(seed)
     _ = quick_chart("seed {seed}", random_traffic(edit rng))

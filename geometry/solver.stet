@@ -202,7 +202,7 @@ inline fn Queue.push(edit self, label: Label, span: Span) {
   @labels.push(label)
 }
 
-// It doesn't if nothing came nearer than the ceiling that it started with.
+// It may not if nothing came within the search's limit.
 pub inline fn Approach.names_hazard(self) -> Bool { @time.is_finite() }
 
 // Notes that the gap to `other` is at most `ceiling` at `time`.

@@ -27,8 +27,8 @@ pub type Hazards {
   segments: [Segment],
   posts: List<Post>,
   fixed: Swaths,
-  // The hull's gap to something is at most this at time 0.
-  gap_now: F64,
+  // No wider gap matters, since it's the limit, or the hull is this near to something at time 0.
+  first_ceiling: F64,
 }
   claim @own < @fleet.tracks.size and @posts.size == @segments.size
   claim @fixed.are_below(@fleet.tracks.size + @segments.size)
@@ -37,8 +37,8 @@ pub type Hazards {
 data Post { position: Vec2<F32>, heading: Vec2<F32>, shape: Shape }
 
 // A trial that hasn't surely hit anything yet. At one of the marks so far, her gap to something is
-// at most `ceiling`. `leg` is her latest, and those from `first_leg` up to `end_leg` in the
-// search's list cover the present window.
+// at most `ceiling`, unless that's the limit. `leg` is her latest, and those from `first_leg` up to
+// `end_leg` in the search's list cover the present window.
 data Runner {
   question: Size,
   ceiling: F32,
@@ -67,8 +67,15 @@ data Search {
   suspects: List<Sighting> = with_room(2 * batch),
 }
 
-// Everything in the scope but the track at `own`.
-pub simd fn Hazards.new(fleet: Fleet, own: Size, all_segments: [Segment], scope: Scope) -> Hazards {
+// Everything in the scope but the track at `own`. If nothing comes within `limit` of a motion, its
+// approach may name any hazard, or none.
+pub simd fn Hazards.new(
+  fleet: Fleet,
+  own: Size,
+  all_segments: [Segment],
+  scope: Scope,
+  limit: F64 = F64.infinity(),
+) -> Hazards {
   proved require own < fleet.tracks.size
 
   segments = if scope.has_edges { all_segments } else { all_segments[..0] }
@@ -89,8 +96,8 @@ pub simd fn Hazards.new(fleet: Fleet, own: Size, all_segments: [Segment], scope:
   }
 
   // This is rounded up by more than a 32-bit float can take off.
-  gap_now = least.sqrt() * (1.0 + 1e-6) - hull.radius
-  Hazards { fleet, own, scope, segments, posts, fixed, gap_now }
+  first_ceiling = lesser(least.sqrt(), limit + hull.radius) * (1.0 + 1e-6) - hull.radius
+  Hazards { fleet, own, scope, segments, posts, fixed, first_ceiling }
 }
 
 // From the keel to a point.
@@ -124,7 +131,7 @@ pub simd fn Hazards.approaches(self, motions: [Motion]) -> Approaches {
       and search.sightings.is_empty()
 
     shape = Shape.new(hull, motion.pose.position, motion.top_speed(), motion.top_turn_rate(), grid)
-    ceiling = F32(@gap_now) + shape.error
+    ceiling = F32(@first_ceiling) + shape.error
     search.runners.push(Runner { question, ceiling, shape, leg: motion.first_leg(grid.horizon) })
   }
 

@@ -43,8 +43,10 @@ test "both searches can leave out the vessels, the stale ones or the edges" (see
     others = numbered[first..end].filter(other => not (skips_stale and other.is_stale))
     expected = unsifted(own, others, horizon)
     sifted = Hazards.new(fleet, 0, segments, scope).approaches([motion]).get(0)
-    rechecked = recheck.nearest(tracks, segments, scope, 0, motion, horizon, expected.ceiling + 0.1)
-    for found in [sifted, rechecked] {
+    limit = expected.ceiling + 0.1
+    limited = Hazards.new(fleet, 0, segments, scope, limit).approaches([motion]).get(0)
+    rechecked = recheck.nearest(tracks, segments, scope, 0, motion, horizon, limit)
+    for found in [sifted, limited, rechecked] {
       expect first <= found.other < end and not (skips_stale and numbered[found.other].is_stale)
       expect_alike(found, expected)
       expect_alike(found, unsifted(own, [numbered[found.other]], horizon))
