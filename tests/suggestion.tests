@@ -1,5 +1,5 @@
-import harbor { Edge, Fan, Scene, Suggestion, Vessel }
-import ./samples { cruising, edge, now, settings, ship }
+import harbor { Edge, Fan, Scene, Settings, Suggestion, Vessel, tolerance }
+import ./samples { cruising, edge, now, panamax, settings, ship, trial }
 
 const handling = Fan { turn_rate: 30.0, acceleration: 4.0 }
 const northbound = ship(1, 0.0, 0.0, 0.0, cruising)
@@ -42,4 +42,31 @@ test "any stale position shows in the suggestion, including the ship's own" {
   vessels[silent].reported_at = now - 31s
   expect suggestion(vessels) is :clear_but_stale(_, ids) and ids == [silent + 1]
   expect suggestion(vessels, [edge([(0.0, 100.0)])]) == :none_clear([silent + 1])
+}
+
+test "changes that are equal on paper are a tie, and a millionth of a degree isn't" {
+  (degrees_per_knot, sizes, degrees, knots) =
+    each((1.2, (7.2, 7.2), 6.0, -1.0), (1.199999, (7.199994, 7.199999), 0.0, -6.0))
+  vessels = [panamax(1, 0.0, 0.0, 0.0, 12.0), panamax(2, 1000.0, 1700.0, 270.0, 10.0)]
+  chart = Scene.new(vessels, [], Settings { ..settings, margin: 300.0 }).chart(1, Fan {
+    course_changes: [6.0],
+    speed_changes: [-1.0, -6.0],
+    turn_rate: 25.0,
+    acceleration: 1.5,
+    degrees_per_knot,
+  })
+
+  clear = chart.trials.filter(tried => tried.is_clear)
+  expect clear.map(tried => (tried.course_change, tried.speed_change))
+    == [(0.0, -6.0), (6.0, -6.0), (6.0, -1.0)]
+  expect chart.suggestion() == :clear(trial(chart, degrees, knots))
+  expect (clear[0].change_size, clear[2].change_size) == sizes
+  expect clear[2].nearest is some(nearest) and 337.405 - tolerance <= nearest.distance <= 337.415
+}
+
+test "the slightest change has a size, so no change is still suggested" {
+  fan = Fan { ..handling, course_changes: [0.0000001], speed_changes: [] }
+  chart = Scene.new([northbound], [], settings).chart(1, fan)
+  expect chart.trials.map(tried => tried.change_size) == [0.0, 0.000001]
+  expect chart.suggestion() == :clear(trial(chart, 0.0, 0.0))
 }
