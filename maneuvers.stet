@@ -391,15 +391,21 @@ spec fn Trial.is_for(self, course_change: F64, speed_change: F64, sidestep: Side
 
 // Only a ship that's alone has nothing nearest, and she's clear.
 spec fn Scene.is_judged(self, trial: Trial, fan: Fan) -> Bool {
-  size = trial.course_change.abs() + trial.speed_change.abs() * fan.degrees_per_knot
   is_alone = @plots.size == 1 and @edges.is_empty()
-  identical(trial.change_size, size)
+  trial.is_sized(fan)
     and trial.is_clear == (trial.blocked_by is none)
     and match trial.nearest {
       none => is_alone and trial.is_clear
       some(nearest) =>
         not is_alone and @is_flagged(nearest.hazard) and @explains(trial.blocked_by, nearest)
     }
+}
+
+// The size is a whole number of millionths. Only no change has none, so nothing ties with it.
+spec fn Trial.is_sized(self, fan: Fan) -> Bool {
+  if @course_change == 0.0 and @speed_change == 0.0 { return @change_size == 0.0 }
+  millionths = ((@course_change.abs() + @speed_change.abs() * fan.degrees_per_knot) * 1e6).round()
+  identical(@change_size, if millionths < 1.0 { 0.000001 } else { millionths / 1e6 })
 }
 
 // What blocks a trial is inside its own margin. If that isn't the nearest thing, then the nearest

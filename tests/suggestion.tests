@@ -1,4 +1,5 @@
 import harbor { Edge, Fan, Scene, Settings, Suggestion, Vessel, tolerance }
+import random
 import ./samples { cruising, edge, now, panamax, settings, ship, trial }
 
 const handling = Fan { turn_rate: 30.0, acceleration: 4.0 }
@@ -69,4 +70,30 @@ test "the slightest change has a size, so no change is still suggested" {
   chart = Scene.new([northbound], [], settings).chart(1, fan)
   expect chart.trials.map(tried => tried.change_size) == [0.0, 0.000001]
   expect chart.suggestion() == :clear(trial(chart, 0.0, 0.0))
+}
+
+// The changes and the weight are whole numbers of some small unit, so the size can be worked out
+// exactly, in billionths of a degree.
+test "a trial's size is the nearest millionth to the one on paper" (seed: u32) {
+  var rng = random.new(seed)
+  (unit, weight) = ([1, 1000, 100_000_000][rng.below(3)], rng.between(10, 99_999))
+  billionths = List.filled_by(6, _ => unit * rng.between(-3600, 3600))
+  hundredths = List.filled_by(4, _ => rng.between(-900, 900))
+  fan = Fan {
+    ..handling,
+    course_changes: billionths.map(count => F64(count) / 1e9),
+    speed_changes: hundredths.map(count => F64(count) / 100.0),
+    degrees_per_knot: F64(weight) / 1e4,
+    turn_back_times: [100s],
+  }
+
+  for tried in Scene.new([northbound], [], settings).chart(1, fan).trials {
+    course = (tried.course_change.abs() * 1e9).round().to_int() else panic("it's in range")
+    speed = (tried.speed_change.abs() * 100.0).round().to_int() else panic("it's in range")
+    exact = course + speed * weight * 1000
+
+    // There are two nearest millionths if it's halfway between them.
+    nearest = [(exact + 499) / 1000, (exact + 500) / 1000]
+    expect nearest.any(count => tried.change_size == F64(max(count, exact.sign())) / 1e6)
+  }
 }
