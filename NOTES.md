@@ -25,7 +25,7 @@ None.
 - A position is stale when it's more than 30 seconds old, which the caller can change. The vessel is carried forward along her plan and flagged. She gets no wider margin.
 - Pairs that lose the margin come first, by how soon they lose it, and then by distance. The others follow, nearest first. But pairs in which both vessels lie still come after all of those, nearest first, even if they're inside the margin.
 - A vessel lies still if her speed is exactly 0, and she doesn't turn at any time in the look-ahead period. Under 1e-11 degrees in all counts as no turn, since rounding can leave that much of one that ends just now.
-- The smallest change is the least of degrees plus 5 for each knot, among the trials of the fan. The caller can change the 5. Turning back adds nothing. A tie goes to the change furthest to starboard, then to the slower one, and then to the earliest turn-back time, with the lasting trial last.
+- The smallest change is the least of degrees plus 5 for each knot, among the trials of the fan. The caller can change the 5. Turning back adds nothing. Sizes are compared to the nearest millionth of a degree, and one that's exactly halfway between two may go to either. A tie goes to the change furthest to starboard, then to the slower one, and then to the earliest turn-back time, with the lasting trial last.
 - A maneuver keeps the ship's planned turns, so "no change" means the passage as planned.
 - A vessel points along her course and turns about her middle, at a steady rate, even if she's stopped.
 - Turns that start together cancel if their sum is 0 but for rounding, as with 0.1°, 0.2° and -0.3°. They then don't set the rate of a turn that's under way.

@@ -183,7 +183,7 @@ These hold for every call that returns an answer, and for lasting trials and sid
 - A ship that's alone, with no edges, has nothing nearest, and all her trials are clear. Every other trial has a nearest thing.
 
 **The suggestion**
-- If any trial is marked clear, the clear one with the least `change_size` is suggested. That's its degrees plus `degrees_per_knot` for each knot. A tie goes to starboard, then to the slower, and then to the earliest turn-back time, with the lasting trial last.
+- If any trial is marked clear, the clear one with the least `change_size` is suggested. That's its degrees plus `degrees_per_knot` for each knot, rounded to the nearest millionth. Only no change has the size 0, so any other is at least 0.000001. A tie goes to starboard, then to the slower, and then to the earliest turn-back time, with the lasting trial last.
 
 **Crashes**
 - No index is out of range, no integer overflows, and every loop ends. A call could still run out of memory, or stop at one of the panics below.

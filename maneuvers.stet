@@ -11,7 +11,8 @@ pub data Clearance { hazard: Hazard, distance: F64, closest_in: Duration }
 pub data Trial {
   course_change: F64,
   speed_change: F64,
-  // The two changes together, in degrees, by the fan's `degrees_per_knot`.
+  // The two changes together, in degrees, by the fan's `degrees_per_knot`, to the nearest
+  // millionth. Only no change has the size 0.
   change_size: F64,
   // If she hits anything, it's the first thing hit. It's none if she's alone, with no edges.
   nearest: Clearance?,
@@ -241,12 +242,22 @@ fn Scene.trial(
 ) -> Trial {
   claim result.is_for(course_change, speed_change, sidestep) and @is_judged(result, fan)
 
-  change_size = course_change.abs() + speed_change.abs() * fan.degrees_per_knot
+  change_size = fan.size_of(course_change, speed_change)
   nearest = @clearance(found.nearest, shore)
   tried = Trial { course_change, speed_change, change_size, nearest, is_clear: true, sidestep }
   blocker = @blocker(found, shore) else return tried
   proof stays_judged(self, tried, blocker, fan)
   @blamed(tried.blocked(blocker), found.fresh, shore)
+}
+
+// It's rounded so that changes which are equal on paper tie, however their floats add up.
+fn Fan.size_of(self, degrees: F64, knots: F64) -> F64 {
+  // Nothing ties with no change, or it could be suggested in place of a plan that's clear.
+  claim (result < 0.000001) == (degrees == 0.0 and knots == 0.0)
+
+  if degrees == 0.0 and knots == 0.0 { return 0.0 }
+  millionths = ((degrees.abs() + knots.abs() * @degrees_per_knot) * 1e6).round()
+  if millionths < 1.0 { 0.000001 } else { millionths / 1e6 }
 }
 
 // Searches can differ within the tolerance, so what blocks her may turn out to be the nearest.
@@ -392,16 +403,14 @@ spec fn Trial.is_for(self, course_change: F64, speed_change: F64, sidestep: Side
 // Only a ship that's alone has nothing nearest, and she's clear.
 spec fn Scene.is_judged(self, trial: Trial, fan: Fan) -> Bool {
   is_alone = @plots.size == 1 and @edges.is_empty()
-  trial.is_sized(fan)
-    and trial.is_clear == (trial.blocked_by is none)
-    and match trial.nearest {
-      none => is_alone and trial.is_clear
-      some(nearest) =>
-        not is_alone and @is_flagged(nearest.hazard) and @explains(trial.blocked_by, nearest)
-    }
+  trial.is_sized(fan) and trial.is_clear == (trial.blocked_by is none) and match trial.nearest {
+    none => is_alone and trial.is_clear
+    some(nearest) =>
+      not is_alone and @is_flagged(nearest.hazard) and @explains(trial.blocked_by, nearest)
+  }
 }
 
-// The size is a whole number of millionths. Only no change has none, so nothing ties with it.
+// The size is a whole number of millionths, and only no change has none.
 spec fn Trial.is_sized(self, fan: Fan) -> Bool {
   if @course_change == 0.0 and @speed_change == 0.0 { return @change_size == 0.0 }
   millionths = ((@course_change.abs() + @speed_change.abs() * fan.degrees_per_knot) * 1e6).round()
