@@ -402,6 +402,8 @@ spec fn Trial.is_for(self, course_change: F64, speed_change: F64, sidestep: Side
 
 // Only a ship that's alone has nothing nearest, and she's clear.
 spec fn Scene.is_judged(self, trial: Trial, fan: Fan) -> Bool {
+  opaque
+
   is_alone = @plots.size == 1 and @edges.is_empty()
   trial.is_sized(fan) and trial.is_clear == (trial.blocked_by is none) and match trial.nearest {
     none => is_alone and trial.is_clear
