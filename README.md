@@ -153,7 +153,7 @@ All other times are for an AMD EPYC with AVX-512. With only AVX2 they're about h
 
 The list of encounters grows with the square of the traffic. 5,000 vessels in the port take 0.8 s and 0.9 GB. A long look-ahead is slower too: with a week's, the port's chart takes 17 ms on four cores.
 
-A vessel whose report is dated 1970 is carried forward by millions of kilometers. Other vessels like that don't slow a chart, however many there are and however they're listed, so long as the scene has an edge or a vessel that's nearer. If it has none, all that are about as far off as the nearest have to be measured: 300 on one course and speed make it about 70 times as slow. **A chart for such a ship herself is slow,** for the same reason, and takes minutes if the banks have 40,000 points.
+A vessel whose report is dated 1970 is carried forward by millions of kilometers. Other vessels like that don't slow a chart, however many there are and however they're listed, so long as the scene has an edge or a vessel that's nearer. If it has none, all that are about as far off as the nearest have to be measured: 300 on one course and speed make it about 70 times as slow. **A chart for such a ship herself is slow,** for the same reason: 3,333 trials take about a second for every 400 edge segments.
 
 `encounters` and `chart` use the cores that are idle, unless you set `STET_CORES=1`. The answers are the same on any number.
 
