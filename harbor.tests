@@ -1,10 +1,14 @@
 import random
 import /compare/plain
-import /tests/samples { between, cruising, edge, now, panamax, pick, random_vessel, settings, ship }
+import /tests/passes { most_stray, stale_vessel }
+import /tests/samples {
+  between, edge, full_fan, no_change, northbound, now, passage, pick, random_vessel, settings, ship,
+  stale,
+}
 
 test "a suggestion keeps its margin even if the first search missed every hazard" {
   // Each is the first or the last of its kind, and blocks one course.
-  vessels = [ship(2, 0.0, 2000.0), ship(1, 0.0, 0.0, 0.0, cruising), ship(3, 340.0, 2000.0)]
+  vessels = [ship(2, 0.0, 2000.0), northbound, ship(3, 340.0, 2000.0)]
   edges = [edge([(-340.0, 2000.0)]), edge([(2000.0, 0.0), (2000.0, 2000.0), (700.0, 2000.0)])]
   fan = Fan {
     course_changes: [-10.0, 10.0, 20.0, -25.0],
@@ -27,12 +31,11 @@ test "a suggestion keeps its margin even if the first search missed every hazard
 test "the second search holds a vessel and an edge each to its own margin" {
   // She passes the buoy at 40 m or 80 m, and the ship at 60 m.
   (east, margin, edge_margin) = (each(50.0, 90.0), each(30.0, 50.0, 100.0), each(30.0, 50.0, 100.0))
-  vessels = [ship(1, 0.0, 0.0, 0.0, cruising), ship(2, -80.0, 2000.0)]
+  vessels = [northbound, ship(2, -80.0, 2000.0)]
   scene = Scene.new(vessels, [edge([(east, 1000.0)])], Settings { ..settings, margin, edge_margin })
-  fan = Fan { course_changes: [], speed_changes: [], turn_rate: 30.0, acceleration: 1.0 }
-  var trials =
-    scene.chart(1, fan).trials.map(trial => Trial { ..trial, is_clear: true, blocked_by: none })
-  scene.confirm_suggestion(0, fan, scene.shore(), edit trials)
+  var trials = scene.chart(1, no_change).trials
+    .map(trial => Trial { ..trial, is_clear: true, blocked_by: none })
+  scene.confirm_suggestion(0, no_change, scene.shore(), edit trials)
   (keeps_from_ship, keeps_from_buoy) = (60.0 > margin, east - 10.0 > edge_margin)
   expect trials[0].is_clear == (keeps_from_ship and keeps_from_buoy)
   if trials[0].blocked_by is some(blocker) {
@@ -50,15 +53,14 @@ test "the second search blames a stale ship only if nothing else is too near" {
     (100.0, 50.0, "#"),
   )
 
-  silent = Vessel { ..ship(2, 0.0, 500.0), reported_at: now - 60s }
-  vessels = [ship(1, 0.0, 0.0, 0.0, cruising), silent, ship(3, -80.0, 2000.0)]
+  silent = stale(ship(2, 0.0, 500.0))
+  vessels = [northbound, silent, ship(3, -80.0, 2000.0)]
   scene = Scene.new(vessels, [edge([(50.0, 1000.0)])], Settings { ..settings, margin, edge_margin })
-  fan = Fan { course_changes: [], speed_changes: [], turn_rate: 30.0, acceleration: 1.0 }
-  var trials =
-    scene.chart(1, fan).trials.map(trial => Trial { ..trial, is_clear: true, blocked_by: none })
-  scene.confirm_suggestion(0, fan, scene.shore(), edit trials)
+  var trials = scene.chart(1, no_change).trials
+    .map(trial => Trial { ..trial, is_clear: true, blocked_by: none })
+  scene.confirm_suggestion(0, no_change, scene.shore(), edit trials)
   expect trials[0].mark(none) == mark
-  expect trials[0].nearest?.hazard == :vessel(Target { id: 2, is_stale: true })
+  expect trials[0].nearest?.hazard == stale_vessel(2)
 }
 
 test "the second search follows a sidestep as she turns out, turns back and carries on" {
@@ -73,16 +75,13 @@ test "the second search follows a sidestep as she turns out, turns back and carr
     turn_back_times: [100s],
   }
 
-  scene = Scene.new([ship(1, 0.0, 0.0, 0.0, cruising)], [edge([buoy])], settings)
+  scene = Scene.new([northbound], [edge([buoy])], settings)
   honest = scene.chart(1, fan).trials
   var trials = honest.map(trial => Trial { ..trial, is_clear: true })
   scene.confirm_suggestion(0, fan, scene.shore(), edit trials)
   expect smallest_clear(trials)?.course_change == suggested
   expect trials is [_, _, last] and not last.is_clear and last.sidestep == honest[2].sidestep
 }
-
-// README.md's limit for a ship that loses speed in a planned turn.
-const most_stray = 0.25
 
 // The track that a trial has the only vessel follow.
 fn Scene.steered(self, degrees: F64, knots: F64, fan: Fan, turn_back: Duration? = none) -> Track {
@@ -107,16 +106,15 @@ fn planned_time(own: Vessel, knots: F64, fan: Fan, time: F64) -> F64 {
 
 test "a ship that stops in a bend never makes the rest of it, but still changes course" {
   turns: List<Turn> = [Turn { starts_at: now, degrees: 90.0, rate: 15.0 }]
-  scene = Scene.new([Vessel { ..panamax(1, 0.0, 0.0, 0.0, 12.0), turns }], [], settings)
-  fan = Fan { turn_rate: 25.0, acceleration: 1.5 }
+  scene = passage(turns)
   for time in [480.0, 600.0] {
-    pose = leg_at(scene.steered(0.0, -12.0, fan), time).pose_at(time)
+    pose = leg_at(scene.steered(0.0, -12.0, full_fan), time).pose_at(time)
     expect (pose.position - vec2(707.41, 1225.27)).length() <= most_stray
     expect pose.heading.x.atan2(pose.heading.y).to_degrees().is_near(60.0, 1e-9)
   }
 
   // This change takes until a minute after she has stopped.
-  heading = leg_at(scene.steered(-225.0, -12.0, fan), 600.0).pose_at(600.0).heading
+  heading = leg_at(scene.steered(-225.0, -12.0, full_fan), 600.0).pose_at(600.0).heading
   expect heading.x.atan2(heading.y).to_degrees().is_near(-165.0, 1e-9)
 }
 
@@ -248,8 +246,8 @@ test "she comes back to the owner's courses, in a bend and after one" {
     (sharp, 10.0, 194.0, 300.0),
     (sharp, -10.0, 84.0, 343.0),
   ] {
-    scene = Scene.new([Vessel { ..panamax(1, 0.0, 0.0, 0.0, 12.0), turns: [turn] }], [], settings)
-    followed = scene.steered(degrees, 0.0, Fan { turn_rate: 25.0, acceleration: 1.5 }, 60s)
+    scene = passage([turn])
+    followed = scene.steered(degrees, 0.0, full_fan, 60s)
     heading = leg_at(followed, time).pose_at(time).heading
     expect heading.x.atan2(heading.y).to_degrees().floor_mod(360.0).is_near(course, 1e-9)
   }
@@ -290,8 +288,8 @@ test "she comes to the owner's courses as she speeds up through two turns" {
     (240s, -90.0, 30.0, [(56.66, 0.0), (236.66, 90.0), (416.66, 0.0)]),
   ] {
     turns: List<Turn> = [bend, Turn { starts_at: now + starts_in, degrees, rate }]
-    scene = Scene.new([Vessel { ..panamax(1, 0.0, 0.0, 0.0, 12.0), turns }], [], settings)
-    followed = scene.steered(0.0, 3.0, Fan { turn_rate: 25.0, acceleration: 1.5 })
+    scene = passage(turns)
+    followed = scene.steered(0.0, 3.0, full_fan)
     for (time, course) in courses {
       heading = leg_at(followed, time).pose_at(time).heading
       expect heading.x.atan2(heading.y).to_degrees().is_near(course, 0.0025)

@@ -6,7 +6,7 @@ import random
 import /bench/replay/traffic { Port }
 import /compare/agreement { Disagreement, Model }
 import /compare/plain
-import ./samples { between, cruising, now, random_edge, random_vessel, ship }
+import ./samples { between, cruising, full_fan, no_change, now, random_edge, random_vessel, ship }
 
 test "encounters agree with the plain version" (seed: u32) {
   set_time_limit(120s)
@@ -110,10 +110,9 @@ test "a winding channel's chart agrees with the plain version" {
   busy = Port.new(24, 1)
   (vessels, edges, settings) = (busy.vessels(200), busy.edges(50), traffic.settings(200))
   model = Model.new(vessels, edges, settings)
-  fan = Fan { turn_rate: 25.0, acceleration: 1.5 }
-  trials = Scene.new(vessels, edges, settings).chart(traffic.own_id, fan).trials
+  trials = Scene.new(vessels, edges, settings).chart(traffic.own_id, full_fan).trials
   expect trials.any(trial => trial.is_clear) and trials.any(trial => not trial.is_clear)
-  for i in 0..trials.size by 30 { expect model.check_trial(trials[i], fan) succeeds }
+  for i in 0..trials.size by 30 { expect model.check_trial(trials[i], full_fan) succeeds }
 }
 
 test "the plain version finds the same gap when it skips the time that can't matter" (seed: u32) {
@@ -150,25 +149,23 @@ test "the comparison notices an answer that's slightly wrong" {
   ]
 
   for pair in wrong { expect model.check_encounter(pair) fails Disagreement { .. } }
-  fan = Fan { course_changes: [], speed_changes: [], turn_rate: 30.0, acceleration: 1.0 }
-  trial = scene.chart(0, fan).trials[0]
+  trial = scene.chart(0, no_change).trials[0]
   passed = Clearance { hazard: :vessel(pass.second), distance: 70.0, closest_in: pass.closest_in }
-  expect model.check_trial(trial, fan) succeeds
-  expect model.check_trial(Trial { ..trial, is_clear: true }, fan) fails Disagreement { .. }
-  expect model.check_trial(Trial { ..trial, nearest: passed }, fan) fails Disagreement { .. }
+  expect model.check_trial(trial, no_change) succeeds
+  expect model.check_trial(Trial { ..trial, is_clear: true }, no_change) fails Disagreement { .. }
+  expect model.check_trial(Trial { ..trial, nearest: passed }, no_change) fails Disagreement { .. }
 }
 
 test "it notices a verdict that goes by the nearest thing alone, or blames it wrongly" {
   vessels = [ship(0, 0.0, 0.0, 0.0, cruising), ship(1, -80.0, 2000.0)]
   (edges, settings) =
     ([samples.edge([(50.0, 1000.0)])], Settings { ..samples.settings, edge_margin: 30.0 })
-  fan = Fan { course_changes: [], speed_changes: [], turn_rate: 30.0, acceleration: 1.0 }
-  trial = Scene.new(vessels, edges, settings).chart(0, fan).trials[0]
+  trial = Scene.new(vessels, edges, settings).chart(0, no_change).trials[0]
   model = Model.new(vessels, edges, settings)
-  expect model.check_trial(trial, fan) succeeds
+  expect model.check_trial(trial, no_change) succeeds
   for blocked_by in [none, trial.nearest] {
     wrong = Trial { ..trial, is_clear: blocked_by is none, blocked_by }
-    expect model.check_trial(wrong, fan) fails Disagreement { .. }
+    expect model.check_trial(wrong, no_change) fails Disagreement { .. }
   }
 }
 

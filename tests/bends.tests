@@ -1,33 +1,24 @@
 // Maneuvers in a planned turn. The distances are the owner's, to the nearest centimeter.
 
-import harbor { Chart, Edge, Fan, Scene, Settings, Turn, Vessel, tolerance }
+import harbor { Chart, Edge, Fan, Scene, Turn, Vessel, tolerance }
 import random
-import ./samples { between, edge, now, panamax, random_edge, random_vessel, settings, trial }
+import ./passes { expect_verdict, most_stray }
+import ./samples {
+  between, edge, full_fan, now, panamax, passage, random_edge, random_vessel, settings, trial,
+}
 
-const handling = Fan { turn_rate: 25.0, acceleration: 1.5 }
 const slow_bend = Turn { starts_at: now, degrees: 60.0, rate: 5.0 }
 const right_angle = Turn { starts_at: now, degrees: 90.0, rate: 15.0 }
 const anchored = panamax(2, 400.0, 1800.0, 30.0)
 
-fn chart(turn: Turn, others: [Vessel], edges: [Edge], fan: Fan = handling) -> Chart {
-  own = Vessel { ..panamax(1, 0.0, 0.0, 0.0, 12.0), turns: [turn] }
-  Scene.new([own] + others, edges, Settings { ..settings, margin: 50.0 }).chart(1, fan)
-}
-
-// README.md's limit for a ship that loses speed in a planned turn.
-const most_stray = 0.25
-
-fn expect_pass(found: Chart, degrees: F64, knots: F64, meters: F64, stray: F64 = 0.0) {
-  tried = trial(found, degrees, knots)
-  expect tried.nearest is some(nearest)
-    and meters - stray - tolerance - 0.005 <= nearest.distance <= meters + stray + 0.005
-  expect tried.is_clear == (meters > 50.0)
+fn chart(turn: Turn, others: [Vessel], edges: [Edge], fan: Fan = full_fan) -> Chart {
+  passage([turn], others, edges).chart(1, fan)
 }
 
 test "a course change doesn't hasten a bend that has begun" {
   found = chart(slow_bend, [anchored], [])
   for (degrees, meters) in [(-4.0, 75.92), (-2.0, 17.14), (0.0, 0.0), (2.0, 25.09), (4.0, 88.54)] {
-    expect_pass(found, degrees, 0.0, meters)
+    expect_verdict(trial(found, degrees, 0.0), meters)
   }
 
   expect found.suggestion() == :clear(trial(found, 4.0, 0.0))
@@ -36,7 +27,7 @@ test "a course change doesn't hasten a bend that has begun" {
 test "a bend that's about to start doesn't slow a course change" {
   found = chart(Turn { ..slow_bend, starts_at: now + 1s }, [anchored], [])
   for (degrees, meters) in [(-4.0, 78.43), (-2.0, 19.64), (0.0, 0.0), (2.0, 22.41), (4.0, 85.93)] {
-    expect_pass(found, degrees, 0.0, meters)
+    expect_verdict(trial(found, degrees, 0.0), meters)
   }
 
   expect found.suggestion() == :clear(trial(found, 4.0, 0.0))
@@ -44,28 +35,28 @@ test "a bend that's about to start doesn't slow a course change" {
 
 test "a change into a bend gets the rate that's left, and one against it gets all" {
   found = chart(slow_bend, [], [edge([(300.0, 1000.0)])])
-  expect_pass(found, 10.0, 0.0, 0.0)
-  expect_pass(found, -10.0, 0.0, 326.85)
+  expect_verdict(trial(found, 10.0, 0.0), 0.0)
+  expect_verdict(trial(found, -10.0, 0.0), 326.85)
 }
 
 test "a change waits for a bend that leaves it nothing" {
   found = chart(Turn { ..slow_bend, rate: 30.0 }, [], [edge([(1000.0, 800.0)])])
-  expect_pass(found, 10.0, 0.0, 41.88)
+  expect_verdict(trial(found, 10.0, 0.0), 41.88)
 }
 
 test "a ship that slows down in a bend holds its line, with any course change on top" {
-  fan = Fan { ..handling, speed_changes: [-6.0, -12.0] }
+  fan = Fan { ..full_fan, speed_changes: [-6.0, -12.0] }
   found = chart(right_angle, [], [edge([(700.0, 950.0)])], fan)
-  expect_pass(found, 0.0, 0.0, 209.93)
-  for knots in [-6.0, -12.0] { expect_pass(found, 0.0, knots, 209.93, most_stray) }
-  expect_pass(found, 10.0, -6.0, 35.73, most_stray)
-  expect_pass(found, -10.0, -6.0, 402.32, most_stray)
+  expect_verdict(trial(found, 0.0, 0.0), 209.93)
+  for knots in [-6.0, -12.0] { expect_verdict(trial(found, 0.0, knots), 209.93, most_stray) }
+  expect_verdict(trial(found, 10.0, -6.0), 35.73, most_stray)
+  expect_verdict(trial(found, -10.0, -6.0), 402.32, most_stray)
 }
 
 test "a ship that speeds up starts a bend at its place, and makes it at its rate" {
-  fan = Fan { ..handling, speed_changes: [3.0] }
+  fan = Fan { ..full_fan, speed_changes: [3.0] }
   found = chart(Turn { ..right_angle, starts_at: now + 60s }, [], [edge([(700.0, 950.0)])], fan)
-  expect_pass(found, 0.0, 3.0, 526.56)
+  expect_verdict(trial(found, 0.0, 3.0), 526.56)
 }
 
 // If her course is never further from the plan's than the change, then no part of her is further

@@ -1,20 +1,13 @@
 // Where the pairs that lie still are listed.
 
-import harbor { Encounter, Scene, Settings, Target, Turn, Vessel, tolerance }
-import ./samples { now, panamax, settings }
+import harbor { Encounter, Scene, Target, Turn, Vessel, tolerance }
+import ./samples { now, oncoming, panamax, passage, settings, stale }
 
-const berthed = Vessel { ..panamax(4, 2060.0, 0.0), reported_at: now - 60s }
+const berthed = stale(panamax(4, 2060.0, 0.0))
 
 // Two ships are about to collide, and `fourth` is beside one that's berthed.
 fn encounters(fourth: Vessel) -> List<Encounter> {
-  vessels = [
-    panamax(1, 0.0, 0.0, 0.0, 12.0),
-    panamax(2, 0.0, 500.0, 180.0, 12.0),
-    panamax(3, 2000.0, 0.0),
-    fourth,
-  ]
-
-  Scene.new(vessels, [], Settings { ..settings, margin: 50.0 }).encounters()
+  passage(others: [oncoming(2, 0.0, 500.0), panamax(3, 2000.0, 0.0), fourth]).encounters()
 }
 
 fn swinging(starts_in: Duration, degrees: [F64], rate: F64 = 30.0) -> Vessel {

@@ -1,9 +1,11 @@
-import harbor { Fan, Scene, Settings, Vessel }
-import ./samples { cruising, edge, now, panamax, settings, ship }
+import harbor { Fan, Scene, Vessel }
+import ./samples {
+  banks, drawn_row, edge, no_change, northbound, now, oncoming, passage, settings, ship, stale,
+}
 
 test "a chart shows what blocks each trial, the suggestion and the stale vessels" {
   silent = Vessel { ..ship(3, 1000.0, 1732.0), reported_at: now - 5m }
-  vessels = [ship(1, 0.0, 0.0, 0.0, cruising), ship(2, 0.0, 2000.0), silent]
+  vessels = [northbound, ship(2, 0.0, 2000.0), silent]
   scene = Scene.new(vessels, [edge([(-600.0, 0.0), (-600.0, 5000.0)])], settings)
   fan = Fan {
     course_changes: [-20.0, 10.0, 30.0],
@@ -25,19 +27,14 @@ test "a chart shows what blocks each trial, the suggestion and the stale vessels
 test "a wide chart has a label on every tenth course" {
   chart = Scene.new([ship(1, 0.0, 0.0)], [], settings)
     .chart(1, Fan { turn_rate: 30.0, acceleration: 1.0 })
-  expect "{chart}".lines()[1]
+  expect drawn_row(chart, 1)
     == "     ^-60      ^-40      ^-20      ^0        ^+20      ^+40      ^+60 deg"
 }
 
 test "each turn-back time has a block, and only the suggestion is marked" {
-  oncoming = Vessel { ..panamax(2, -30.0, 2770.4, 180.0, 12.0), reported_at: now - 60s }
-  banks = [-200.0, 200.0].map(east => edge([(east, -2000.0), (east, 9000.0)]))
-  vessels = [panamax(1, 0.0, 0.0, 0.0, 12.0), oncoming]
-  chart = Scene.new(vessels, banks, Settings { ..settings, margin: 50.0 }).chart(1, Fan {
+  chart = passage(others: [stale(oncoming(2, -30.0, 2770.4))], edges: banks).chart(1, Fan {
+    ..no_change,
     course_changes: [4.0, 6.0, 12.0, 30.0],
-    speed_changes: [],
-    turn_rate: 25.0,
-    acceleration: 1.5,
     turn_back_times: [60s, 120s],
   })
 
@@ -59,7 +56,7 @@ test "each turn-back time has a block, and only the suggestion is marked" {
 }
 
 test "a block has a row for each speed, even if nothing in it fits" {
-  vessels = [ship(1, 0.0, 0.0, 0.0, cruising), ship(2, 0.0, 2000.0)]
+  vessels = [northbound, ship(2, 0.0, 2000.0)]
   chart = Scene.new(vessels, [], settings).chart(1, Fan {
     course_changes: [-5.0, 10.0],
     speed_changes: [-5.0],

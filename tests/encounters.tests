@@ -1,5 +1,5 @@
 import harbor { Encounter, Scene, Settings, Turn, Vessel, tolerance }
-import ./samples { cruising, now, settings, ship }
+import ./samples { cruising, northbound, now, settings, ship }
 
 fn encounters(vessels: [Vessel], margin: F64 = 100.0) -> List<Encounter> {
   Scene.new(vessels, [], Settings { ..settings, margin }).encounters()
@@ -42,10 +42,9 @@ test "ships that are parting, or keeping station, are closest now" {
 test "a planned turn to starboard leads to a vessel that the present course misses" {
   // The turn starts 300 m north, and has a radius of 573 m.
   turn = Turn { starts_at: now + 60s, degrees: 90.0, rate: 30.0 }
-  inbound = ship(1, 0.0, 0.0, 0.0, cruising)
   anchored = ship(2, 1500.0, 940.0, 90.0)
-  expect encounters([inbound, anchored])[0].distance.is_near(1430.0, 1e-6)
-  found = encounters([Vessel { ..inbound, turns: [turn] }, anchored])[0]
+  expect encounters([northbound, anchored])[0].distance.is_near(1430.0, 1e-6)
+  found = encounters([Vessel { ..northbound, turns: [turn] }, anchored])[0]
   expect found.distance.is_near(940.0 - 300.0 - 5.0 / 0.5.to_radians() - 20.0, tolerance)
 }
 
@@ -58,7 +57,7 @@ test "a stale vessel is carried forward, and flagged in each of her encounters" 
 
 test "losing the margin sooner is more urgent than passing closer" {
   vessels = [
-    ship(1, 0.0, 0.0, 0.0, cruising),
+    northbound,
     ship(2, 0.0, 2500.0),                 // She's hit, but late.
     ship(3, 100.0, 1000.0),               // She's passed at 80 m, earlier.
     ship(4, -130.0, 300.0),               // She's passed first, outside the margin.

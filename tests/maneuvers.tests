@@ -1,10 +1,8 @@
-import harbor { Chart, Edge, Fan, Scene, Target, Turn, Vessel, tolerance }
-import ./samples { cruising, edge, now, settings, ship, trial }
+import harbor { Chart, Edge, Fan, Scene, Turn, Vessel, tolerance }
+import ./passes { fresh_vessel }
+import ./samples { cruising, edge, nimble_fan, northbound, now, settings, ship, trial }
 
-const handling = Fan { turn_rate: 30.0, acceleration: 4.0 }
-const northbound = ship(1, 0.0, 0.0, 0.0, cruising)
-
-fn chart(vessels: [Vessel], edges: [Edge] = [], fan: Fan = handling) -> Chart {
+fn chart(vessels: [Vessel], edges: [Edge] = [], fan: Fan = nimble_fan) -> Chart {
   Scene.new(vessels, edges, settings).chart(1, fan)
 }
 
@@ -15,7 +13,7 @@ test "a ship that's alone is clear whatever she does" {
 }
 
 test "the changes are sorted, include no change, and go no slower than a stop" {
-  fan = Fan { ..handling, course_changes: [10.0, -5.0, 10.0], speed_changes: [2.0, -20.0, -30.0] }
+  fan = Fan { ..nimble_fan, course_changes: [10.0, -5.0, 10.0], speed_changes: [2.0, -20.0, -30.0] }
   found = chart([northbound], [], fan)
   expect found.course_changes == [-5.0, 0.0, 10.0] and found.speed_changes == [-cruising, 0.0, 2.0]
   expect (found.trials[5].course_change, found.trials[5].speed_change) == (10.0, 0.0)
@@ -26,7 +24,7 @@ test "the changes are sorted, include no change, and go no slower than a stop" {
 test "each trial of a wide fan is the same as it is in a fan of its own" {
   (vessels, edges) = ([northbound, ship(2, 0.0, 5000.0)], [edge([(4500.0, 0.0)])])
   wide = Fan {
-    ..handling,
+    ..nimble_fan,
     course_changes: List.filled_by(130, i => F64(i - 40)),
     speed_changes: [-2.0],
   }
@@ -46,7 +44,7 @@ test "each trial of a wide fan is the same as it is in a fan of its own" {
 test "a trial names what's in its way" {
   bank = edge([(-400.0, -5000.0), (-400.0, 0.0), (-400.0, 5000.0)])
   found = chart([northbound, ship(2, 0.0, 2000.0)], [edge([(9000.0, 0.0)]), bank])
-  expect trial(found, 0.0, 0.0).nearest?.hazard == :vessel(Target { id: 2, is_stale: false })
+  expect trial(found, 0.0, 0.0).nearest?.hazard == fresh_vessel(2)
   expect trial(found, -20.0, 0.0).nearest?.hazard == :edge(1)
   expect [-20.0, 0.0, 20.0].map(degrees => trial(found, degrees, 0.0).is_clear)
     == [false, false, true]
@@ -88,7 +86,7 @@ test "a ship that has all but stopped still makes her planned turn as she gather
   turn = Turn { starts_at: now + 1s, degrees: 90.0, rate: 30.0 }
   drifting = Vessel { ..northbound, speed, turns: [turn] }
   quay = edge([(500.0, -5000.0), (500.0, 5000.0)])
-  fan = Fan { ..handling, speed_changes: [8.0] }
+  fan = Fan { ..nimble_fan, speed_changes: [8.0] }
   under_way = trial(chart([drifting], [quay], fan), 0.0, 8.0)
   expect not under_way.is_clear and under_way.nearest?.distance == 0.0
 }
@@ -96,10 +94,10 @@ test "a ship that has all but stopped still makes her planned turn as she gather
 test "a bad fan or id is refused" {
   expect chart([ship(2, 0.0, 0.0)]) fails :unknown_id(1)
   fans = [
-    Fan { ..handling, course_changes: [F64.nan()] },
-    Fan { ..handling, speed_changes: [F64.infinity()] },
-    Fan { ..handling, turn_rate: 0.0 },
-    Fan { ..handling, acceleration: -1.0 },
+    Fan { ..nimble_fan, course_changes: [F64.nan()] },
+    Fan { ..nimble_fan, speed_changes: [F64.infinity()] },
+    Fan { ..nimble_fan, turn_rate: 0.0 },
+    Fan { ..nimble_fan, acceleration: -1.0 },
   ]
 
   for fan in fans { expect chart([northbound], [], fan) fails :bad_fan(_) }

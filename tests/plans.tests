@@ -2,7 +2,8 @@
 // limit on a test.
 
 import harbor { Fan, Scene, Settings, Turn, Vessel, tolerance }
-import ./samples { cruising, now, settings, ship }
+import ./passes { most_stray }
+import ./samples { cruising, no_change, northbound, now, settings, ship }
 
 const count = 100_000
 
@@ -22,25 +23,24 @@ test "a long plan is followed, however its turns overlap and wherever it has got
     rate: 3600.0,
   })
 
-  circling = Vessel { ..ship(1, 0.0, 0.0, 0.0, cruising), reported_at: now - age, turns }
+  circling = Vessel { ..northbound, reported_at: now - age, turns }
   brief = Settings { ..settings, look_ahead: 1m }
   scene = Scene.new([circling, ship(2, 1000.0, 0.0)], [], brief)
   radius = 5.0 / 60.0.to_radians()
   gap = 1000.0 - radius - radius.hypot(50.0) - 20.0
   expect scene.encounters()[0].distance.is_near(gap, tolerance)
 
-  fan = Fan { course_changes: [], speed_changes: [], turn_rate: 30.0, acceleration: 1.0 }
-  expect scene.chart(each(1, 2), fan).trials[0].nearest is some(nearest)
+  expect scene.chart(each(1, 2), no_change).trials[0].nearest is some(nearest)
     and nearest.distance.is_near(gap, tolerance)
 }
 
 test "a ship that slows down holds the line of a long plan" {
   turns = List.filled_by(count, i => Turn { starts_at: now + 6s * i, degrees: 360.0, rate: 3600.0 })
-  circling = Vessel { ..ship(1, 0.0, 0.0, 0.0, cruising), turns }
+  circling = Vessel { ..northbound, turns }
   scene = Scene.new([circling, ship(2, 1000.0, 0.0)], [], settings)
   radius = 5.0 / 60.0.to_radians()
   gap = 1000.0 - radius - radius.hypot(50.0) - 20.0
   fan = Fan { course_changes: [], speed_changes: [-cruising], turn_rate: 30.0, acceleration: 1.0 }
   expect scene.chart(1, fan).trials[0].nearest is some(nearest)
-    and nearest.distance.is_near(gap, 0.25 + tolerance)
+    and nearest.distance.is_near(gap, most_stray + tolerance)
 }

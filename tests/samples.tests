@@ -1,10 +1,17 @@
-// Vessels and scenes for the other tests to start from.
+// Vessels, fans and scenes for the other tests to start from.
 
-import harbor { Chart, Edge, Point, Settings, Trial, Turn, Vessel }
+import harbor { Chart, Edge, Fan, Point, Scene, Settings, Trial, Turn, Vessel }
 import random { Rng }
 
 pub const now = Moment.from_seconds(1_800_000_000)
 pub const settings = Settings { now, look_ahead: 10m, margin: 100.0 }
+pub const narrow_settings = Settings { ..settings, margin: 50.0 }
+
+// The default changes, for a big ship and for one that answers sooner.
+pub const full_fan = Fan { turn_rate: 25.0, acceleration: 1.5 }
+pub const nimble_fan = Fan { turn_rate: 30.0, acceleration: 4.0 }
+
+pub const no_change = Fan { ..full_fan, course_changes: [], speed_changes: [] }
 
 // Five meters a second, in knots.
 pub const cruising = 5.0 * 3600.0 / 1852.0
@@ -27,6 +34,28 @@ pub fn panamax(id: Int, east: F64, north: F64, course: F64 = 0.0, speed: F64 = 0
   Vessel { ..ship(id, east, north, course, speed), length: 200.0, beam: 32.0 }
 }
 
+// The ship that a chart is for, in each size.
+pub const northbound = ship(1, 0.0, 0.0, 0.0, cruising)
+pub const own_panamax = panamax(1, 0.0, 0.0, 0.0, 12.0)
+
+pub fn oncoming(id: Int, east: F64, north: F64) -> Vessel { panamax(id, east, north, 180.0, 12.0) }
+
+// The same report, but a minute old.
+pub fn stale(vessel: Vessel) -> Vessel { Vessel { ..vessel, reported_at: now - 60s } }
+
+// A straight channel, 400 m wide.
+pub const banks = [-200.0, 200.0].map(east => edge([(east, -2000.0), (east, 9000.0)]))
+
+// `own_panamax` with these turns, among the others.
+pub fn passage(
+  turns: [Turn] = [],
+  others: [Vessel] = [],
+  edges: [Edge] = [],
+  chosen: Settings = narrow_settings,
+) -> Scene {
+  Scene.new([Vessel { ..own_panamax, turns }] + others, edges, chosen)
+}
+
 pub fn edge(points: [(F64, F64)]) -> Edge {
   Edge { points: points.map(((east, north)) => Point { east, north }) }
 }
@@ -36,6 +65,9 @@ pub fn trial(chart: Chart, degrees: F64, knots: F64) -> Trial {
     chart.trials.first_where(trial => (trial.course_change, trial.speed_change) == (degrees, knots))
   found else panic("the chart has no such trial")
 }
+
+// A row of the drawing, counted from the top.
+pub fn drawn_row(chart: Chart, row: Int = 0) -> Text { "{chart}".lines()[row] }
 
 pub fn between(edit rng: Rng, low: F64, high: F64) -> F64 { low + (high - low) * rng.float() }
 

@@ -1,34 +1,18 @@
 // Sidesteps. The distances and offsets are the owner's, to the nearest centimeter.
 
-import harbor { Chart, Edge, Fan, Scene, Settings, Target, Trial, Turn, Vessel, tolerance }
-import ./samples { edge, now, panamax }
+import harbor { Chart, Fan, Settings, Trial, Turn, tolerance }
+import ./passes { expect_verdict, fresh_vessel, most_stray }
+import ./samples { banks, edge, full_fan, narrow_settings, now, oncoming, passage, trial }
 
-const handling = Fan { turn_rate: 25.0, acceleration: 1.5 }
-const oncoming = panamax(2, -30.0, 2400.0, 180.0, 12.0)
+const meeting_ship = oncoming(2, -30.0, 2400.0)
 
-const banks = [
-  edge([(-200.0, -2000.0), (-200.0, 9000.0)]),
-  edge([(200.0, -2000.0), (200.0, 9000.0)]),
-]
-
-fn scene(turns: [Turn], others: [Vessel], edges: [Edge], look_ahead: Duration = 10m) -> Scene {
-  own = Vessel { ..panamax(1, 0.0, 0.0, 0.0, 12.0), turns }
-  Scene.new([own] + others, edges, Settings { now, look_ahead, margin: 50.0 })
-}
-
-fn until(times: [Duration]) -> Fan { Fan { ..handling, turn_back_times: times } }
+fn until(times: [Duration]) -> Fan { Fan { ..full_fan, turn_back_times: times } }
 
 fn sidestep(chart: Chart, degrees: F64, time: Duration, knots: F64 = 0.0) -> Trial? {
   chart.sidesteps().first_where(tried => {
     tried.sidestep?.turn_back_in == time
       and (tried.course_change, tried.speed_change) == (degrees, knots)
   })
-}
-
-fn expect_pass(found: Trial?, meters: F64, stray: F64 = 0.0) {
-  expect found?.nearest is some(nearest)
-    and meters - stray - tolerance - 0.005 <= nearest.distance <= meters + stray + 0.005
-  expect found?.is_clear == (meters > 50.0)
 }
 
 fn expect_back(found: Trial?, time: Duration, offset: F64) {
@@ -38,30 +22,30 @@ fn expect_back(found: Trial?, time: Duration, offset: F64) {
 }
 
 test "in a channel she moves over and straightens up, where a lasting change has her slow down" {
-  meeting = scene([], [oncoming], banks)
-  lasting = meeting.chart(1, handling)
-  expect lasting.suggestion() == :clear(samples.trial(lasting, 4.0, -9.0))
+  meeting = passage(others: [meeting_ship], edges: banks)
+  lasting = meeting.chart(1, full_fan)
+  expect lasting.suggestion() == :clear(trial(lasting, 4.0, -9.0))
   expect lasting.sidesteps().is_empty()
 
   found = meeting.chart(1, until([60s, 120s]))
   expect found.trials == lasting.trials + found.sidesteps()
   expect found.suggestion() is :clear(best) and sidestep(found, 6.0, 120s) == best
   expect_back(sidestep(found, 6.0, 120s), 134.4s, 77.44)
-  expect_pass(sidestep(found, 6.0, 120s), 75.44)
-  expect_pass(sidestep(found, 10.0, 60s), 62.38)
-  expect_pass(sidestep(found, 4.0, 120s), 49.68)
-  expect_pass(sidestep(found, 12.0, 120s), 23.97)
-  expect sidestep(found, 4.0, 120s)?.nearest?.hazard == :vessel(Target { id: 2, is_stale: false })
+  expect_verdict(sidestep(found, 6.0, 120s), 75.44)
+  expect_verdict(sidestep(found, 10.0, 60s), 62.38)
+  expect_verdict(sidestep(found, 4.0, 120s), 49.68)
+  expect_verdict(sidestep(found, 12.0, 120s), 23.97)
+  expect sidestep(found, 4.0, 120s)?.nearest?.hazard == fresh_vessel(2)
   expect sidestep(found, 12.0, 120s)?.nearest?.hazard == :edge(1)
 }
 
 test "a tie goes to the earliest turn-back time that's clear, with the lasting trial last" {
-  meeting = scene([], [oncoming], [])
+  meeting = passage(others: [meeting_ship])
   found = meeting.chart(1, until([240s, 180s, 60s, 180s]))
-  lasting = samples.trial(found, 4.0, 0.0)
-  expect_pass(lasting, 72.69)
+  lasting = trial(found, 4.0, 0.0)
+  expect_verdict(lasting, 72.69)
   for (time, meters) in [(240s, 72.69), (180s, 75.21), (60s, 23.84)] {
-    expect_pass(sidestep(found, 4.0, time), meters)
+    expect_verdict(sidestep(found, 4.0, time), meters)
     expect sidestep(found, 4.0, time)?.change_size == 4.0
   }
 
@@ -77,13 +61,13 @@ test "a lasting change to starboard still wins a tie with a sidestep to port" {
   // The second buoy is where a sidestep to starboard would leave her.
   buoys = [edge([(0.0, 2000.0)]), edge([(80.0, 3500.0)])]
   fan = Fan { ..until([120s]), course_changes: [-6.0, 6.0], speed_changes: [] }
-  found = scene([], [], buoys).chart(1, fan)
+  found = passage(edges: buoys).chart(1, fan)
   expect sidestep(found, -6.0, 120s)?.is_clear == true
-  expect found.suggestion() == :clear(samples.trial(found, 6.0, 0.0))
+  expect found.suggestion() == :clear(trial(found, 6.0, 0.0))
 }
 
 test "a chart has just the sidesteps that fit, in order" {
-  found = scene([], [], []).chart(1, until([600s, 24s, 576s, 60s, 24s]))
+  found = passage().chart(1, until([600s, 24s, 576s, 60s, 24s]))
   expect found.turn_back_times == [24s, 60s, 576s, 600s]
   var expected = List<(Duration?, F64, F64)>()
   for (time, most) in [(24s, 10), (60s, 24), (576s, 10)] {
@@ -104,7 +88,7 @@ test "a chart has just the sidesteps that fit, in order" {
 }
 
 test "a turn-back time has to be more than 0, and at most a week" {
-  alone = scene([], [], [])
+  alone = passage()
   for time in [0s, -1s, 168h + 1us, 168h + 1s] {
     expect alone.chart(1, until([60s, time])) fails :bad_fan(_)
   }
@@ -121,7 +105,10 @@ test "exactly on time fits, and a microsecond late doesn't" {
     speed_changes: [],
   }
 
-  expect scene([], [], [], time * 2).chart(1, fan).sidesteps() is [only]
+  expect passage(chosen: Settings { ..narrow_settings, look_ahead: time * 2 })
+        .chart(1, fan)
+        .sidesteps()
+      is [only]
     and only.sidestep?.turn_back_in == time
     and only.sidestep?.back_on_course_in == time * 2
 }
@@ -132,46 +119,47 @@ test "a turn that ends just as a bend starts doesn't wait for it" {
   fan = Fan { ..until([time + 1s]), course_changes: [F64(degrees)], speed_changes: [] }
   for (ends_in, side) in [(time, 1.0), (time * 2 + 1s, -1.0)] {
     bend = Turn { starts_at: now + ends_in, degrees: 360.0 * side, rate: 25.0 }
-    expect scene([bend], [], []).chart(1, fan).sidesteps() is [only]
+    expect passage([bend]).chart(1, fan).sidesteps() is [only]
       and only.sidestep?.back_on_course_in == time * 2 + 1s
     sooner = Turn { ..bend, starts_at: bend.starts_at - 1us }
-    expect scene([sooner], [], []).chart(1, fan).sidesteps().is_empty()
+    expect passage([sooner]).chart(1, fan).sidesteps().is_empty()
   }
 }
 
 test "both turns share her rate with a bend" {
   bend = Turn { starts_at: now, degrees: 60.0, rate: 5.0 }
-  found = scene([bend], [], [edge([(300.0, 1000.0)])]).chart(1, until([27s, 60s]))
+  found = passage([bend], edges: [edge([(300.0, 1000.0)])]).chart(1, until([27s, 60s]))
   expect_back(sidestep(found, 10.0, 60s), 84s, 61.31)
-  expect_pass(sidestep(found, 10.0, 60s), 98.27)
+  expect_verdict(sidestep(found, 10.0, 60s), 98.27)
   expect_back(sidestep(found, -10.0, 60s), 90s, -67.08)
-  expect_pass(sidestep(found, -10.0, 60s), 224.67)
+  expect_verdict(sidestep(found, -10.0, 60s), 224.67)
   expect sidestep(found, -10.0, 27s)?.sidestep?.back_on_course_in == 57s
   expect sidestep(found, 10.0, 27s) is none
 }
 
 test "turning back waits for a bend that leaves it nothing, and may then be too late" {
   bend = Turn { starts_at: now + 50s, degrees: -60.0, rate: 30.0 }
-  found = scene([bend], [], [edge([(-600.0, 1300.0)])]).chart(1, until([60s]))
+  found = passage([bend], edges: [edge([(-600.0, 1300.0)])]).chart(1, until([60s]))
   expect_back(sidestep(found, 10.0, 60s), 194s, 131.53)
-  expect_pass(sidestep(found, 10.0, 60s), 57.29)
+  expect_verdict(sidestep(found, 10.0, 60s), 57.29)
   expect_back(sidestep(found, -10.0, 60s), 84s, -63.40)
-  expect_pass(sidestep(found, -10.0, 60s), 227.21)
-  brief = scene([bend], [], [], 3m).chart(1, until([60s]))
+  expect_verdict(sidestep(found, -10.0, 60s), 227.21)
+  brief =
+    passage([bend], chosen: Settings { ..narrow_settings, look_ahead: 3m }).chart(1, until([60s]))
   expect sidestep(brief, 10.0, 60s) is none and sidestep(brief, -10.0, 60s) is not none
 }
 
 test "a ship that slows down in a bend turns back, even if she has stopped" {
   bend = Turn { starts_at: now, degrees: 90.0, rate: 15.0 }
   fan = Fan { ..until([120s, 500s]), speed_changes: [-6.0, -12.0] }
-  found = scene([bend], [], [edge([(700.0, 950.0)])]).chart(1, fan)
+  found = passage([bend], edges: [edge([(700.0, 950.0)])]).chart(1, fan)
   for (knots, degrees, time, back, offset, meters) in [
     (-6.0, 10.0, 120s, 144s, 91.27, 130.13),
     (-6.0, -10.0, 120s, 161.7s, -107.36, 294.36),
     (-12.0, -10.0, 500s, 524s, -196.59, 402.32),
   ] {
     tried = sidestep(found, degrees, time, knots)
-    expect_pass(tried, meters, stray: 0.25)
+    expect_verdict(tried, meters, most_stray)
     expect tried?.sidestep is some(step)
       and (step.back_on_course_in - back).abs() <= 0.5s
       and step.offset.is_near(offset, 0.5)
@@ -181,13 +169,13 @@ test "a ship that slows down in a bend turns back, even if she has stopped" {
 test "the offset is from where the speed change alone would have her" {
   bend = Turn { starts_at: now + 60s, degrees: 90.0, rate: 15.0 }
   fan = Fan { ..until([120s]), speed_changes: [3.0] }
-  tried = sidestep(scene([bend], [], [edge([(700.0, 950.0)])]).chart(1, fan), -10.0, 120s, 3.0)
+  tried = sidestep(passage([bend], edges: [edge([(700.0, 950.0)])]).chart(1, fan), -10.0, 120s, 3.0)
   expect_back(tried, 180s, -152.27)
-  expect_pass(tried, 677.96)
+  expect_verdict(tried, 677.96)
 }
 
 test "each sidestep of a wide fan is the same as it is in a fan of its own" {
-  open = scene([], [], [edge([(4500.0, 0.0)])])
+  open = passage(edges: [edge([(4500.0, 0.0)])])
   wide = Fan {
     ..until([200s]),
     course_changes: List.filled_by(181, i => F64(i - 90)),

@@ -1,53 +1,42 @@
 // What blocks a trial that comes too near a stale vessel. The figures are the owner's.
 
-import harbor { Chart, Clearance, Edge, Fan, Hazard, Scene, Settings, Target, Vessel, tolerance }
+import harbor { Clearance, Fan, Hazard, Scene, Settings, Target, tolerance }
 import random
-import ./samples { between, edge, now, panamax, pick, random_edge, random_vessel, trial }
-
-const own = panamax(1, 0.0, 0.0, 0.0, 12.0)
-const silent = Vessel { ..panamax(2, 0.0, 1000.0), reported_at: now - 60s }
-const stale_ship = Hazard.vessel(Target { id: 2, is_stale: true })
-const fresh_ship = Hazard.vessel(Target { id: 3, is_stale: false })
-const settings = Settings { now, look_ahead: 10m, margin: 50.0 }
-const as_planned = Fan { course_changes: [], speed_changes: [], turn_rate: 25.0, acceleration: 1.5 }
-
-fn oncoming(east: F64) -> Vessel { panamax(3, east, 3000.0, 180.0, 12.0) }
-
-fn first_row(chart: Chart) -> Text { "{chart}".lines()[0] }
-
-fn expect_pass(found: Clearance?, hazard: Hazard, meters: F64) {
-  expect found is some(pass)
-    and pass.hazard == hazard
-    and meters - tolerance - 0.005 <= pass.distance <= meters + 0.005
+import ./passes { expect_pass, fresh_vessel, stale_vessel }
+import ./samples {
+  between, drawn_row, edge, no_change, now, oncoming, panamax, passage, pick, random_edge,
+  random_vessel, settings, stale, trial,
 }
 
+const silent = stale(panamax(2, 0.0, 1000.0))
+
 test "a stale ship doesn't hide a collision with a fresh one beyond her" {
-  fan = Fan { ..as_planned, course_changes: [-4.0, 2.0, 4.0, 20.0] }
-  found = Scene.new([own, silent, oncoming(0.0)], [], settings).chart(1, fan)
-  expect first_row(found) == "0 kn ?xx?@"
-  expect found.trials.all(tried => tried.nearest?.hazard == stale_ship)
+  fan = Fan { ..no_change, course_changes: [-4.0, 2.0, 4.0, 20.0] }
+  found = passage(others: [silent, oncoming(3, 0.0, 3000.0)]).chart(1, fan)
+  expect drawn_row(found) == "0 kn ?xx?@"
+  expect found.trials.all(tried => tried.nearest?.hazard == stale_vessel(2))
   expect found.suggestion() == :clear_but_stale(trial(found, 20.0, 0.0), [2])
   expect trial(found, 0.0, 0.0).blocked_by is some(hit) and 224.085s <= hit.closest_in <= 224.195s
-  expect_pass(trial(found, 0.0, 0.0).blocked_by, fresh_ship, 0.0)
-  expect_pass(trial(found, 2.0, 0.0).blocked_by, fresh_ship, 16.35)
+  expect_pass(trial(found, 0.0, 0.0).blocked_by, fresh_vessel(3), 0.0)
+  expect_pass(trial(found, 2.0, 0.0).blocked_by, fresh_vessel(3), 16.35)
   for degrees in [-4.0, 4.0] {
-    expect_pass(trial(found, degrees, 0.0).blocked_by, stale_ship, 28.71)
+    expect_pass(trial(found, degrees, 0.0).blocked_by, stale_vessel(2), 28.71)
   }
 }
 
 test "beyond a stale ship, a fresh one and a buoy are each held to their own margin" {
   (margin, edge_margin, mark, blocker, meters) = each(
-    (50.0, 30.0, "?", stale_ship, 0.0),
-    (100.0, 30.0, "x", fresh_ship, 64.0),
+    (50.0, 30.0, "?", stale_vessel(2), 0.0),
+    (100.0, 30.0, "x", fresh_vessel(3), 64.0),
     (50.0, 45.0, "#", Hazard.edge(0), 40.0),
     (100.0, 45.0, "#", Hazard.edge(0), 40.0),
   )
 
-  (vessels, buoy) = ([own, silent, oncoming(96.0)], edge([(-56.0, 2000.0)]))
+  (others, buoy) = ([silent, oncoming(3, 96.0, 3000.0)], edge([(-56.0, 2000.0)]))
   found =
-    Scene.new(vessels, [buoy], Settings { ..settings, margin, edge_margin }).chart(1, as_planned)
-  expect first_row(found) == "0 kn {mark}"
-  expect_pass(found.trials[0].nearest, stale_ship, 0.0)
+    passage([], others, [buoy], Settings { ..settings, margin, edge_margin }).chart(1, no_change)
+  expect drawn_row(found) == "0 kn {mark}"
+  expect_pass(found.trials[0].nearest, stale_vessel(2), 0.0)
   expect_pass(found.trials[0].blocked_by, blocker, meters)
 }
 
@@ -76,7 +65,7 @@ test "a trial is blocked as if the stale vessels weren't there, unless only they
   vessels = List.filled_by(rng.between(2, 9), id => random_vessel(edit rng, id, 1200.0))
   edges = List.filled_by(rng.below(4), _ => random_edge(edit rng, 1200.0))
   fan = Fan {
-    ..as_planned,
+    ..no_change,
     course_changes: List.filled_by(6, _ => between(edit rng, -90.0, 90.0)),
     speed_changes: [between(edit rng, -20.0, 10.0)],
     turn_rate: 90.0,

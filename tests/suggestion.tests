@@ -1,16 +1,17 @@
-import harbor { Edge, Fan, Scene, Settings, Suggestion, Vessel, tolerance }
+import harbor { Edge, Fan, Scene, Settings, Suggestion, Vessel }
 import random
-import ./samples { cruising, edge, now, panamax, settings, ship, trial }
+import ./passes { expect_distance }
+import ./samples {
+  cruising, edge, full_fan, nimble_fan, northbound, now, own_panamax, panamax, settings, ship,
+  trial,
+}
 
-const handling = Fan { turn_rate: 30.0, acceleration: 4.0 }
-const northbound = ship(1, 0.0, 0.0, 0.0, cruising)
-
-fn suggestion(vessels: [Vessel], edges: [Edge] = [], fan: Fan = handling) -> Suggestion {
+fn suggestion(vessels: [Vessel], edges: [Edge] = [], fan: Fan = nimble_fan) -> Suggestion {
   Scene.new(vessels, edges, settings).chart(1, fan).suggestion()
 }
 
 // The degrees and knots that are suggested for the northbound ship.
-fn change(other: Vessel, edges: [Edge] = [], fan: Fan = handling) -> (F64, F64)? {
+fn change(other: Vessel, edges: [Edge] = [], fan: Fan = nimble_fan) -> (F64, F64)? {
   :clear(trial) = suggestion([northbound, other], edges, fan) else return none
   (trial.course_change, trial.speed_change)
 }
@@ -23,12 +24,13 @@ test "she turns to starboard for a vessel dead ahead, unless the bank is there" 
 }
 
 test "the weight of a knot decides between turning and slowing" {
-  expect change(ship(2, 0.0, 2000.0), [], Fan { ..handling, degrees_per_knot: 0.5 }) == (0.0, -5.0)
+  expect change(ship(2, 0.0, 2000.0), [], Fan { ..nimble_fan, degrees_per_knot: 0.5 })
+    == (0.0, -5.0)
 }
 
 test "slowing down is preferred to speeding up by as much" {
   crossing = ship(2, 1500.0, 1500.0, 270.0, cruising)
-  fan = Fan { ..handling, course_changes: [], speed_changes: [5.0] }
+  fan = Fan { ..nimble_fan, course_changes: [], speed_changes: [5.0] }
   expect change(crossing, [], fan) == (0.0, 5.0)
   expect change(crossing, [], Fan { ..fan, speed_changes: [5.0, -5.0] }) == (0.0, -5.0)
 }
@@ -48,12 +50,11 @@ test "any stale position shows in the suggestion, including the ship's own" {
 test "changes that are equal on paper are a tie, and a millionth of a degree isn't" {
   (degrees_per_knot, sizes, degrees, knots) =
     each((1.2, (7.2, 7.2), 6.0, -1.0), (1.199999, (7.199994, 7.199999), 0.0, -6.0))
-  vessels = [panamax(1, 0.0, 0.0, 0.0, 12.0), panamax(2, 1000.0, 1700.0, 270.0, 10.0)]
+  vessels = [own_panamax, panamax(2, 1000.0, 1700.0, 270.0, 10.0)]
   chart = Scene.new(vessels, [], Settings { ..settings, margin: 300.0 }).chart(1, Fan {
+    ..full_fan,
     course_changes: [6.0],
     speed_changes: [-1.0, -6.0],
-    turn_rate: 25.0,
-    acceleration: 1.5,
     degrees_per_knot,
   })
 
@@ -62,11 +63,11 @@ test "changes that are equal on paper are a tie, and a millionth of a degree isn
     == [(0.0, -6.0), (6.0, -6.0), (6.0, -1.0)]
   expect chart.suggestion() == :clear(trial(chart, degrees, knots))
   expect (clear[0].change_size, clear[2].change_size) == sizes
-  expect clear[2].nearest is some(nearest) and 337.405 - tolerance <= nearest.distance <= 337.415
+  expect_distance(clear[2].nearest, 337.41)
 }
 
 test "the slightest change has a size, so no change is still suggested" {
-  fan = Fan { ..handling, course_changes: [0.0000001], speed_changes: [] }
+  fan = Fan { ..nimble_fan, course_changes: [0.0000001], speed_changes: [] }
   chart = Scene.new([northbound], [], settings).chart(1, fan)
   expect chart.trials.map(tried => tried.change_size) == [0.0, 0.000001]
   expect chart.suggestion() == :clear(trial(chart, 0.0, 0.0))
@@ -80,7 +81,7 @@ test "a trial's size is the nearest millionth to the one on paper" (seed: u32) {
   billionths = List.filled_by(6, _ => unit * rng.between(-3600, 3600))
   hundredths = List.filled_by(4, _ => rng.between(-900, 900))
   fan = Fan {
-    ..handling,
+    ..nimble_fan,
     course_changes: billionths.map(count => F64(count) / 1e9),
     speed_changes: hundredths.map(count => F64(count) / 100.0),
     degrees_per_knot: F64(weight) / 1e4,

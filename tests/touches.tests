@@ -1,11 +1,10 @@
 // The time of a first touch, or of losing the margin, against times that are worked out by hand.
 // These overlaps are too slight for the plain version to see.
 
-import harbor { Fan, Scene, Settings, Turn, Vessel }
-import ./samples { cruising, edge, now, settings, ship }
+import harbor { Scene, Settings, Turn, Vessel }
+import ./samples { cruising, edge, no_change, now, settings, ship }
 
 const depths = [1e-9, 1e-7, 1e-6, 1e-5, 5e-5, 1e-3]
-const no_change = Fan { course_changes: [], speed_changes: [], turn_rate: 30.0, acceleration: 1.0 }
 
 // She swings on the spot, by 6 degrees a second.
 const swinging = Vessel {
