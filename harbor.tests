@@ -147,7 +147,7 @@ test "a trial keeps near the exact path, and on it unless she slows" (seed: u32)
   }
 }
 
-test "so does a sidestep that turns back in the middle of a step, and then waits for a long bend" {
+test "a sidestep keeps near the exact path if she turns back in mid-step and waits for a bend" {
   turns: List<Turn> = [
     Turn { starts_at: now + 50s, degrees: -2.0, rate: 15.0 },
     Turn { starts_at: now + 60s, degrees: -200.0, rate: 60.0 },
@@ -185,7 +185,7 @@ test "slowing down alone keeps her on her planned line, at any scale" (seed: u32
   expect_on_planned_line(seed)
 }
 
-test "it does so too where a week at 1,000 knots adds a centimeter of rounding" {
+test "slowing down keeps her on her line where a week at 1,000 knots adds rounding" {
   expect_on_planned_line(4_072_598_057)
 }
 
@@ -237,7 +237,7 @@ test "a chart's sidesteps have her on the plan's course from the time that they 
   }
 }
 
-test "she comes back to the owner's courses, in a bend and after one" {
+test "a sidestep ends on the course that the plan then has, in a bend or after one" {
   slow = Turn { starts_at: now, degrees: 60.0, rate: 5.0 }
   sharp = Turn { starts_at: now + 50s, degrees: -60.0, rate: 30.0 }
   for (turn, degrees, time, course) in [
@@ -280,7 +280,7 @@ test "speeding up makes each planned swing whole, at its place or else as soon a
   }
 }
 
-test "she comes to the owner's courses as she speeds up through two turns" {
+test "speeding up through two turns, she finishes the first before she starts the second" {
   bend = Turn { starts_at: now + 60s, degrees: 90.0, rate: 30.0 }
   for (starts_in, degrees, rate, courses) in [
     (240s, 2.0, 1.0, [(56.66, 0.0), (236.66, 90.0), (356.66, 92.0)]),

@@ -90,7 +90,7 @@ test "a planned turn keeps its place and its rate when she speeds up" {
   expect moved([(-4.0, -3.0, 1.0)], 10.0) == [(-4.0, -3.0, 1.0)]
 }
 
-test "it waits for one that isn't over, which goes on as planned if it has begun" {
+test "a turn that comes sooner waits for the one before, which goes on as planned if it has begun" {
   expect moved([(-4.0, 9.0, 1.0), (9.5, 10.5, -2.0), (11.0, 12.0, 3.0), (27.5, 28.5, 1.0)], 10.0)
     == [(-4.0, 9.0, 1.0), (9.0, 10.0, -2.0), (10.0, 11.0, 3.0), (15.0, 16.0, 1.0)]
 }

@@ -35,7 +35,7 @@ test "a keel's ends stay as near to their chords as a sketch says" (seed: u32) {
   }
 }
 
-test "so do they after a turn that's too brief for a 32-bit time" {
+test "a sketch holds a keel's ends after a turn that's too brief for a 32-bit time" {
   grid = Grid { origin: vec2(0.0, 0.0), horizon: 604_800.0 }
   start = 570_000.0 + 1234.5 * F64(each(0..20))
   motion = track.Motion {

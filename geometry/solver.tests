@@ -63,7 +63,7 @@ test "a collision is timed at the first touch of the first thing that's hit" {
   expect 100.0 - contact_resolution <= found.time <= 100.0
 }
 
-test "a first touch is found in a turn too" {
+test "a first touch is found in the middle of a turn" {
   wall = fixed(vec2(-2000.0, 35.0), vec2(2000.0, 35.0), horizon)
   found = approach(ship(0.0, 0.0, 0.0, 0.01), [wall])
   touch = pi / 6.0 / 0.01

@@ -51,7 +51,9 @@ test "a clear trial keeps its margin in the plain version, and a blocked one doe
   for trial in chart.trials { expect model.check_trial(trial, fan) succeeds }
 }
 
-test "so it is with an edge margin, which changes nothing if it equals the margin" (seed: u32) {
+test "trials agree with the plain version under two margins, and equal ones act as one" (
+  seed: u32,
+) {
   set_time_limit(120s)
   var rng = random.new(seed)
 
@@ -156,7 +158,7 @@ test "the comparison notices an answer that's slightly wrong" {
   expect model.check_trial(Trial { ..trial, nearest: passed }, no_change) fails Disagreement { .. }
 }
 
-test "it notices a verdict that goes by the nearest thing alone, or blames it wrongly" {
+test "the comparison notices a verdict that goes by the nearest thing alone, or blames it wrongly" {
   vessels = [ship(0, 0.0, 0.0, 0.0, cruising), ship(1, -80.0, 2000.0)]
   (edges, settings) =
     ([samples.edge([(50.0, 1000.0)])], Settings { ..samples.settings, edge_margin: 30.0 })
@@ -169,7 +171,7 @@ test "it notices a verdict that goes by the nearest thing alone, or blames it wr
   }
 }
 
-test "it notices a sidestep that's slightly wrong, or one that's missing" {
+test "the comparison notices a sidestep that's slightly wrong, or one that's missing" {
   vessels = [ship(0, 0.0, 0.0, 0.0, cruising)]
   fan = Fan { course_changes: [10.0], turn_rate: 30.0, acceleration: 1.0, turn_back_times: [60s] }
   chart = Scene.new(vessels, [], samples.settings).chart(0, fan)

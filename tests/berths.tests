@@ -37,7 +37,7 @@ test "a ship that swings at her berth doesn't lie still" {
   expect found[0].distance == 0.0 and 92.35s <= found[0].closest_in <= 92.55s
 }
 
-test "nor does one with the least way, or the least turn at either end of the period" {
+test "the least way, or the least turn at either end of the period, keeps a ship from lying still" {
   moving = [
     Vessel { ..berthed, speed: F64.from_bits(1) },
     swinging(10m - 1us, [90.0], 0.001),
@@ -48,11 +48,11 @@ test "nor does one with the least way, or the least turn at either end of the pe
   for fourth in moving { expect ids(encounters(fourth))[0] == (3, 4) }
 }
 
-test "a turn that starts as the period ends doesn't count" {
+test "a ship lies still if her turn starts as the period ends" {
   expect encounters(swinging(10m, [90.0])) == encounters(berthed)
 }
 
-test "nor do turns that end just now, or that cancel, however they round" {
+test "a ship lies still if her turns end just now, or cancel, however they round" {
   for n in 1..=60 {
     size = F64(n)
     expect ids(encounters(swinging(-3m, [3.0 * size], size)))[5] == (3, 4)

@@ -61,12 +61,12 @@ test "extreme inputs get finite answers, within the look-ahead period" (seed: u8
   expect_finite_answers(seed, 24h)
 }
 
-test "so do reports that are thousands of years old" (seed: u8) {
+test "reports that are thousands of years old get finite answers" (seed: u8) {
   set_time_limit(120s)
   expect_finite_answers(seed, 100_000_000h)
 }
 
-test "so does an edge margin at the other end of the range from the margin" (seed: u8) {
+test "margins at opposite ends of their range get finite answers" (seed: u8) {
   set_time_limit(120s)
   expect_finite_answers(seed, 24h, has_edge_margin: true)
 }

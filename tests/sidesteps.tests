@@ -126,7 +126,7 @@ test "a turn that ends just as a bend starts doesn't wait for it" {
   }
 }
 
-test "both turns share her rate with a bend" {
+test "turning out and turning back both share her rate with a bend" {
   bend = Turn { starts_at: now, degrees: 60.0, rate: 5.0 }
   found = passage([bend], edges: [edge([(300.0, 1000.0)])]).chart(1, until([27s, 60s]))
   expect_back(sidestep(found, 10.0, 60s), 84s, 61.31)

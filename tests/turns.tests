@@ -57,7 +57,7 @@ test "the order in which any vessel's turns are listed never changes an answer" 
   expect shuffled.chart(0, both_ways).trials == listed.chart(0, both_ways).trials
 }
 
-test "nor does it change why a plan is refused" {
+test "the order in which turns are listed doesn't change why a plan is refused" {
   too_far = Turn { starts_at: now, degrees: 400.0, rate: 5.0 }
   too_slow = Turn { starts_at: now, degrees: 40.0, rate: 0.0 }
   turns = each<List<Turn>>([too_far, too_slow], [too_slow, too_far])
