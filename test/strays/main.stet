@@ -57,7 +57,7 @@ fn timed<T, E>(work: fn() -> T fails E) -> (Duration, T) fails E {
   (Clock.monotonic() - start, answer)
 }
 
-// The owner's cases, in which no change is suggested, at this many meters from a bank.
+// Checks too that no change is suggested, at this many meters from a bank.
 fn check_case(name: Str, vessels: [Vessel], meters: F64) {
   chart = quick_chart(name, vessels)
   is_right = chart.suggestion() is :clear_but_stale(best, _)
