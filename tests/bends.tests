@@ -4,7 +4,8 @@ import harbor { Chart, Edge, Fan, Scene, Turn, Vessel, tolerance }
 import random
 import ./passes { expect_verdict, most_stray }
 import ./samples {
-  between, edge, full_fan, now, panamax, passage, random_edge, random_vessel, settings, trial,
+  between, edge, full_fan, no_change, now, panamax, passage, random_edge, random_vessel, settings,
+  trial,
 }
 
 const slow_bend = Turn { starts_at: now, degrees: 60.0, rate: 5.0 }
@@ -57,6 +58,19 @@ test "a ship that speeds up starts a bend at its place, and makes it at its rate
   fan = Fan { ..full_fan, speed_changes: [3.0] }
   found = chart(Turn { ..right_angle, starts_at: now + 60s }, [], [edge([(700.0, 950.0)])], fan)
   expect_verdict(trial(found, 0.0, 3.0), 526.56)
+}
+
+test "a bend is wider if she speeds up in it, but not if she slows, or has turns that cancel" {
+  (bend, bank) = (Turn { ..right_angle, rate: 30.0 }, edge([(0.0, 1000.0), (9000.0, 1000.0)]))
+  fan = Fan { ..no_change, speed_changes: [-3.0, 3.0] }
+  found = chart(bend, [], [bank], fan)
+  expect_verdict(trial(found, 0.0, 0.0), 269.56)
+  expect_verdict(trial(found, 0.0, 3.0), 178.54)
+  expect_verdict(trial(found, 0.0, -3.0), 269.56, most_stray)
+
+  out = Turn { starts_at: now + 60s, degrees: 20.0, rate: 90.0 }
+  back = Turn { ..out, degrees: -20.0, rate: 5.0 }
+  expect passage([bend, out, back], edges: [bank]).chart(1, fan).trials == found.trials
 }
 
 // If her course is never further from the plan's than the change, then no part of her is further

@@ -2,10 +2,10 @@
 
 import harbor { Clearance, Fan, Hazard, Scene, Settings, Target, tolerance }
 import random
-import ./passes { expect_pass, fresh_vessel, stale_vessel }
+import ./passes { expect_pass, expect_verdict, fresh_vessel, stale_vessel }
 import ./samples {
-  between, drawn_row, edge, no_change, now, oncoming, panamax, passage, pick, random_edge,
-  random_vessel, settings, stale, trial,
+  between, drawn_row, edge, narrow_settings, no_change, now, oncoming, panamax, passage, pick,
+  random_edge, random_vessel, settings, stale, trial,
 }
 
 const silent = stale(panamax(2, 0.0, 1000.0))
@@ -38,6 +38,38 @@ test "beyond a stale ship, a fresh one and a buoy are each held to their own mar
   expect drawn_row(found) == "0 kn {mark}"
   expect_pass(found.trials[0].nearest, stale_vessel(2), 0.0)
   expect_pass(found.trials[0].blocked_by, blocker, meters)
+}
+
+test "a sidestep is blamed on a stale ship only if she keeps both margins from the rest" {
+  (others, buoy) = ([silent, oncoming(3, 150.0, 3000.0)], edge([(-130.0, 2000.0)]))
+  fan = Fan { ..no_change, course_changes: [-8.0, -4.0, 4.0, 8.0], turn_back_times: [120s] }
+  found = passage([], others, [buoy], Settings { ..settings, edge_margin: 30.0 }).chart(1, fan)
+  expect (drawn_row(found), drawn_row(found, 3)) == ("0 kn ?#?xx", "0 kn #?-xx")
+  expect found.suggestion() == :none_clear([2])
+  [wide_to_port, to_port, to_starboard, _] = found.sidesteps() else panic("all four fit")
+  for tried in [to_port, to_starboard] { expect_pass(tried.nearest, stale_vessel(2), 19.68) }
+  expect_pass(to_port.blocked_by, stale_vessel(2), 19.68)
+  expect_pass(to_starboard.blocked_by, fresh_vessel(3), 66.32)
+  expect_pass(wide_to_port.blocked_by, :edge(0), 10.87)
+}
+
+test "the ship's own stale report shows in the suggestion, but marks no trial" {
+  vessels = [stale(panamax(1, 0.0, -370.4, 0.0, 12.0)), panamax(2, 60.0, 2000.0)]
+  fan = Fan { ..no_change, course_changes: [-4.0, 4.0] }
+  found = Scene.new(vessels, [], narrow_settings).chart(1, fan)
+  expect drawn_row(found) == "0 kn @xx"
+  expect_pass(trial(found, 0.0, 0.0).blocked_by, fresh_vessel(2), 28.0)
+  expect_pass(trial(found, 4.0, 0.0).blocked_by, fresh_vessel(2), 38.62)
+  expect found.suggestion() == :clear_but_stale(trial(found, -4.0, 0.0), [1])
+  expect_verdict(trial(found, -4.0, 0.0), 158.32)
+}
+
+test "of two stale ships, the nearer blocks her, and not the first that she passes" {
+  others = [stale(panamax(2, 70.0, 1000.0)), stale(panamax(3, -50.0, 2000.0))]
+  chosen = Settings { ..narrow_settings, edge_margin: 30.0 }
+  found = passage([], others, [edge([(56.0, 3000.0)])], chosen).chart(1, no_change)
+  expect drawn_row(found) == "0 kn ?"
+  expect_pass(found.trials[0].blocked_by, stale_vessel(3), 18.0)
 }
 
 fn is_stale(pass: Clearance?) -> Bool { pass?.hazard is some(:vessel(target)) and target.is_stale }
