@@ -31,3 +31,10 @@ fn Scene.look_past(self, blocker: Clearance, fresh: Approach, shore: Shore) -> C
   if other.hazard.is_stale() { panic("a search names a hazard in its scope") }
   other
 }
+
+// Searches can differ within the tolerance, so what blocks her may turn out to be the nearest.
+fn Trial.blocked(self, blocker: Clearance) -> Trial {
+  is_further = @nearest is some(known) and known.distance < blocker.distance
+  nearest = if is_further { @nearest } else { some(blocker) }
+  Trial { ..self, nearest, is_clear: false, blocked_by: blocker }
+}

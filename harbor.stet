@@ -8,7 +8,9 @@ pub module
 // So every index and sum is proved safe, here and in the modules that this imports.
 must only panic explicitly
 
-part inputs, margins, encounters, listing, maneuvers, blame, sidesteps, suggestion, drawing
+part inputs, margins, encounters, listing
+part maneuvers, axes, shore, steering, sidesteps, chart_terms
+part blame, first_search, second_search, suggestion, drawing
 
 import parallel
 import vectors { vec2 }

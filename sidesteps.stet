@@ -112,41 +112,6 @@ fn Scene.sidestep_row(
   })
 }
 
-// A sidestep from the `planned` motion, or none if it doesn't fit.
-fn Scene.sidestep(self, planned: Motion, degrees: F64, fan: Fan, turn_back: Duration) -> Sidestep? {
-  if degrees == 0.0 { return none }
-  (motion, back_at) = @steer_sidestep(planned, degrees, fan, turn_back)
-  time = try back_at
-  back_on_course_in = duration(time)
-
-  // A time that's just half a microsecond late can be rounded up.
-  if back_on_course_in > @settings.look_ahead { return none }
-  offset = motion.to_starboard_of(planned, time)
-  Sidestep { turn_back_in: turn_back, back_on_course_in, offset }
-}
-
-// Her motion, and when she's back on course if both of her turns are made in time.
-fn Scene.steer_sidestep(
-  self,
-  planned: Motion,
-  degrees: F64,
-  fan: Fan,
-  turn_back: Duration,
-) -> (Motion, F64?) {
-  (angle, rate) = (helm_angle(degrees), helm_rate(fan.turn_rate))
-  (swings, back_at) =
-    helm.with_sidestep(planned.swings, angle, rate, turn_back.float_seconds(), @fleet.grid.horizon)
-  (Motion { ..planned, swings }, back_at)
-}
-
-fn Fan.sorted_times(self) -> List<Duration> {
-  claim @has_times(result)
-
-  var times = @turn_back_times.sorted()
-  times.dedup()
-  times
-}
-
 // The claims above are written in these terms.
 
 // The trials are all sidesteps that fit, and there's one for each that does.
@@ -179,19 +144,6 @@ spec fn Scene.has_row(
   own < @plots.size and every degrees in courses {
     @sidestep_for(own, fan, time, knots, degrees) is none
       or any trial in trials { trial.is_among([time], [knots], [degrees]) }
-  }
-}
-
-spec fn Fan.has_times(self, times: [Duration]) -> Bool {
-  ascends(times)
-    and (every time in times { @turn_back_times.has(time) })
-    and every time in @turn_back_times { times.has(time) }
-}
-
-// No item is repeated, or is NaN.
-spec fn ascends<T: Ordered>(items: [T]) -> Bool {
-  every i, item in items {
-    item <= item and every j in 0..i { items[j] < item }
   }
 }
 
