@@ -63,7 +63,13 @@ pub fn Scene.chart(self, id: Int, fan: Fan) -> Chart fails Problem {
   claim if succeeds {
     (times, speeds, courses) = (result.turn_back_times, result.speed_changes, result.course_changes)
     any index, own in @plots {
-      own.target.id == id and @are_sidesteps(result.sidesteps(), index, fan, times, speeds, courses)
+      own.target.id == id
+        and Steering { scene: self, own: index, fan }.are_sidesteps(
+          result.sidesteps(),
+          times,
+          speeds,
+          courses,
+        )
     }
   }
 
@@ -83,20 +89,20 @@ pub fn Scene.chart(self, id: Int, fan: Fan) -> Chart fails Problem {
   // The trial that it suggests has passed a second search, which has no 32-bit stage.
   claim if succeeds and smallest_clear(result.trials) is some(best) {
     any index, own in @plots {
-      own.target.id == id and @is_confirmed(index, fan, @shore(), best)
+      own.target.id == id and Steering { scene: self, own: index, fan }.is_confirmed(@shore(), best)
     }
   }
 
   index = @plots.find_where(plot => plot.target.id == id) else fail :unknown_id(id)
   (course_changes, speed_changes) = fan.axes(@plots[index].knots)
-  shore = @shore()
+  (steering, shore) = (Steering { scene: self, own: index, fan }, @shore())
   centered = @fleet.centered_on(index)
   lookout = @lookout(centered else @fleet, index, shore)
   count = speed_changes.size.checked_mul(course_changes.size) else out_of_memory()
   groups_in_row = course_changes.size.ceil_div(group_size)
   groups = parallel.filled_by(speed_changes.size * groups_in_row, i => {
     courses = course_changes.chunk_up_to(i % groups_in_row, group_size)
-    @search_group(lookout, shore, @motions(index, courses, speed_changes[i / groups_in_row], fan))
+    @search_group(lookout, shore, steering.motions(courses, speed_changes[i / groups_in_row], none))
   })
 
   var trials = List<Trial>()
@@ -116,18 +122,9 @@ pub fn Scene.chart(self, id: Int, fan: Fan) -> Chart fails Problem {
   }
 
   times = fan.sorted_times()
-  sidesteps = @sidesteps(index, fan, shore, lookout, times, speed_changes, course_changes)
+  sidesteps = steering.sidesteps(shore, lookout, times, speed_changes, course_changes)
   trials.extend(sidesteps)
-  @confirm_suggestion(index, fan, shore, edit trials)
-  proof same_sidesteps(
-    self,
-    sidesteps,
-    trials[count..],
-    index,
-    fan,
-    times,
-    speed_changes,
-    course_changes,
-  )
+  steering.confirm_suggestion(shore, edit trials)
+  proof same_sidesteps(steering, sidesteps, trials[count..], times, speed_changes, course_changes)
   Chart { course_changes, speed_changes, turn_back_times: times, trials, stale_ids: @stale_ids() }
 }

@@ -17,157 +17,129 @@ pub data Sidestep {
 pub fn Chart.sidesteps(self) -> [Trial] { @trials[@speed_changes.size * @course_changes.size..] }
 
 // Tries every sidestep that fits. There's a block for each time, and in that a row for each speed.
-fn Scene.sidesteps(
+fn Steering.sidesteps(
   self,
-  own: Size,
-  fan: Fan,
   shore: Shore,
   lookout: Lookout,
   times: [Duration],
   speeds: [F64],
   courses: [F64],
 ) -> List<Trial> {
-  proved require own < @plots.size and ascends(times) and ascends(speeds) and ascends(courses)
-  claim every trial in result { @is_judged(trial, fan) }
-  claim @are_sidesteps(result, own, fan, times, speeds, courses) and are_in_order(result)
+  proved require ascends(times) and ascends(speeds) and ascends(courses)
+  claim every trial in result { @scene.is_judged(trial, @fan) }
+  claim @are_sidesteps(result, times, speeds, courses) and are_in_order(result)
 
-  blocks =
-    parallel.map(times, time => @sidestep_block(own, fan, shore, lookout, time, speeds, courses))
+  blocks = parallel.map(times, time => @sidestep_block(shore, lookout, time, speeds, courses))
   prove every i, time in times {
-    every knots in speeds { @has_row(blocks[i], own, fan, time, knots, courses) }
+    every knots in speeds { @has_row(blocks[i], time, knots, courses) }
   }
 
   prove every block in blocks {
-    every trial in block {
-      trial.is_among(times, speeds, courses) and @fits(own, fan, trial)
-    }
+    every trial in block { trial.is_among(times, speeds, courses) and @fits(trial) }
   }
 
   proof joined(blocks)
   blocks.flatten()
 }
 
-fn Scene.sidestep_block(
+fn Steering.sidestep_block(
   self,
-  own: Size,
-  fan: Fan,
   shore: Shore,
   lookout: Lookout,
   turn_back: Duration,
   speeds: [F64],
   courses: [F64],
 ) -> List<Trial> {
-  proved require own < @plots.size and ascends(speeds) and ascends(courses)
-  claim every trial in result { @is_judged(trial, fan) }
-  claim @are_sidesteps(result, own, fan, [turn_back], speeds, courses) and are_in_order(result)
+  proved require ascends(speeds) and ascends(courses)
+  claim every trial in result { @scene.is_judged(trial, @fan) }
+  claim @are_sidesteps(result, [turn_back], speeds, courses) and are_in_order(result)
 
-  rows = parallel.map(
-    speeds,
-    knots => @sidestep_row(own, fan, shore, lookout, turn_back, knots, courses),
-  )
+  rows = parallel.map(speeds, knots => @sidestep_row(shore, lookout, turn_back, knots, courses))
   proof joined(rows)
   rows.flatten()
 }
 
 // Tries each course change that fits, with one turn-back time and one change of speed.
-fn Scene.sidestep_row(
+fn Steering.sidestep_row(
   self,
-  own: Size,
-  fan: Fan,
   shore: Shore,
   lookout: Lookout,
   turn_back: Duration,
   knots: F64,
   courses: [F64],
 ) -> List<Trial> {
-  proved require own < @plots.size and not knots.is_nan() and ascends(courses)
-  claim every trial in result { @is_judged(trial, fan) }
-  claim @are_sidesteps(result, own, fan, [turn_back], [knots], courses) and are_in_order(result)
+  proved require not knots.is_nan() and ascends(courses)
+  claim every trial in result { @scene.is_judged(trial, @fan) }
+  claim @are_sidesteps(result, [turn_back], [knots], courses) and are_in_order(result)
 
-  planned = @at_speed(own, knots, fan, turn_back)
+  planned = @at_speed(knots, turn_back)
   var fitting = with_room<F64>(courses.size), sidesteps = with_room<Sidestep>(courses.size)
   for at, degrees in courses {
     invariant sidesteps.size == fitting.size and ascends(fitting)
     invariant every change in fitting { courses[..at].has(change) }
     invariant every i, change in fitting {
-      identical(@sidestep_for(own, fan, turn_back, knots, change), some(sidesteps[i]))
+      identical(@sidestep_for(turn_back, knots, change), some(sidesteps[i]))
     }
 
     invariant every k in 0..at {
-      @sidestep_for(own, fan, turn_back, knots, courses[k]) is none or fitting.has(courses[k])
+      @sidestep_for(turn_back, knots, courses[k]) is none or fitting.has(courses[k])
     }
 
-    sidesteps.push(@sidestep(planned, degrees, fan, turn_back) else continue)
+    sidesteps.push(@sidestep(planned, degrees, turn_back) else continue)
     fitting.push(degrees)
   }
 
   groups = parallel.filled_by(fitting.size.ceil_div(group_size), i => {
-    motions = @motions(own, fitting.chunk_up_to(i, group_size), knots, fan, turn_back)
-    @search_group(lookout, shore, motions)
+    motions = @motions(fitting.chunk_up_to(i, group_size), knots, turn_back)
+    @scene.search_group(lookout, shore, motions)
   })
 
   List.filled_by(fitting.size, i => {
     found = groups[i / group_size][i % group_size]
-    @trial(fitting[i], knots, sidesteps[i], fan, found, shore)
+    @scene.trial(fitting[i], knots, sidesteps[i], @fan, found, shore)
   })
 }
 
 // The claims above are written in these terms.
 
 // The trials are all sidesteps that fit, and there's one for each that does.
-spec fn Scene.are_sidesteps(
+spec fn Steering.are_sidesteps(
   self,
   trials: [Trial],
-  own: Size,
-  fan: Fan,
   times: [Duration],
   speeds: [F64],
   courses: [F64],
 ) -> Bool {
-  (every trial in trials {
-    trial.is_among(times, speeds, courses) and @fits(own, fan, trial)
-  })
+  (every trial in trials { trial.is_among(times, speeds, courses) and @fits(trial) })
     and every time in times {
-      every knots in speeds { @has_row(trials, own, fan, time, knots, courses) }
+      every knots in speeds { @has_row(trials, time, knots, courses) }
     }
 }
 
-spec fn Scene.has_row(
+spec fn Steering.has_row(
   self,
   trials: [Trial],
-  own: Size,
-  fan: Fan,
   time: Duration,
   knots: F64,
   courses: [F64],
 ) -> Bool {
-  own < @plots.size and every degrees in courses {
-    @sidestep_for(own, fan, time, knots, degrees) is none
+  every degrees in courses {
+    @sidestep_for(time, knots, degrees) is none
       or any trial in trials { trial.is_among([time], [knots], [degrees]) }
   }
 }
 
 // This isn't a spec function, since it runs code that may panic. To a proof, it's then none.
-fn Scene.sidestep_for(
-  self,
-  own: Size,
-  fan: Fan,
-  turn_back: Duration,
-  knots: F64,
-  degrees: F64,
-) -> Sidestep? {
-  proved require own < @plots.size
-
-  @sidestep(@at_speed(own, knots, fan, turn_back), degrees, fan, turn_back)
+fn Steering.sidestep_for(self, turn_back: Duration, knots: F64, degrees: F64) -> Sidestep? {
+  @sidestep(@at_speed(knots, turn_back), degrees, turn_back)
 }
 
-spec fn Scene.fits(self, own: Size, fan: Fan, trial: Trial) -> Bool {
+spec fn Steering.fits(self, trial: Trial) -> Bool {
   step = trial.sidestep else return false
-  own < @plots.size
-    and identical(
-      @sidestep_for(own, fan, step.turn_back_in, trial.speed_change, trial.course_change),
-      trial.sidestep,
-    )
+  identical(
+    @sidestep_for(step.turn_back_in, trial.speed_change, trial.course_change),
+    trial.sidestep,
+  )
 }
 
 spec fn Trial.is_among(self, times: [Duration], speeds: [F64], courses: [F64]) -> Bool {
@@ -217,20 +189,17 @@ proof fn joined(parts: [List<Trial>]) {
 
 // A second search changes a trial's verdict, but not which trial it is.
 proof fn same_sidesteps(
-  scene: Scene,
+  steering: Steering,
   before: [Trial],
   after: [Trial],
-  own: Size,
-  fan: Fan,
   times: [Duration],
   speeds: [F64],
   courses: [F64],
 ) {
-  require scene.are_sidesteps(before, own, fan, times, speeds, courses)
-    and after.size == before.size
+  require steering.are_sidesteps(before, times, speeds, courses) and after.size == before.size
   require every i, was in before {
     after[i].is_for(was.course_change, was.speed_change, was.sidestep)
   }
 
-  claim scene.are_sidesteps(after, own, fan, times, speeds, courses)
+  claim steering.are_sidesteps(after, times, speeds, courses)
 }

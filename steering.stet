@@ -1,45 +1,38 @@
-// The motion that a trial gives the ship. This is where knots and degrees become geometry/'s units.
+// The motion that a trial gives the ship.
 
 part of harbor
 
-// The motion of the ship at `own` after each course change, with one change of speed.
-fn Scene.motions(
-  self,
-  own: Size,
-  course_changes: [F64],
-  knots: F64,
-  fan: Fan,
-  turn_back: Duration? = none,
-) -> List<Motion> {
-  proved require own < @plots.size
+// The ship that a chart is for, by her index in the scene, and the fan that says how she handles.
+data Steering { scene: read Scene, own: Size, fan: read Fan } where own < scene.plots.size
+
+// Her motion after each course change, with one change of speed and any turn-back time.
+fn Steering.motions(self, course_changes: [F64], knots: F64, turn_back: Duration?) -> List<Motion> {
   claim result.size == course_changes.size
 
-  planned = @at_speed(own, knots, fan, turn_back)
+  planned = @at_speed(knots, turn_back)
   if turn_back is some(time) {
-    return course_changes.map(degrees => @steer_sidestep(planned, degrees, fan, time).0)
+    return course_changes.map(degrees => @turned_back(planned, degrees, time).0)
   }
 
-  turn_rate = helm_rate(fan.turn_rate)
+  turn_rate = helm_rate(@fan.turn_rate)
   course_changes.map(degrees => {
     Motion { ..planned, swings: helm.with_change(planned.swings, helm_angle(degrees), turn_rate) }
   })
 }
 
 // Her motion with a change of speed alone. If that has steps, none spans `turn_back`.
-fn Scene.at_speed(self, own: Size, knots: F64, fan: Fan, turn_back: Duration?) -> Motion {
-  proved require own < @plots.size
-
-  (plot, hull, present) = (@plots[own], @fleet.tracks[own].hull, @fleet.tracks[own].legs[0])
-  (new_knots, turn_rate) = (plot.knots + knots, helm_rate(fan.turn_rate))
+fn Steering.at_speed(self, knots: F64, turn_back: Duration?) -> Motion {
+  (plot, track) = (@scene.plots[@own], @scene.fleet.tracks[@own])
+  (present, new_knots, turn_rate) = (track.legs[0], plot.knots + knots, helm_rate(@fan.turn_rate))
   in_knots = Ramp {
-    end: knots.abs() / fan.acceleration * 60.0,
-    rate: fan.acceleration.copysign(knots) / 60.0,
+    end: knots.abs() / @fan.acceleration * 60.0,
+    rate: @fan.acceleration.copysign(knots) / 60.0,
   }
 
   swings = if knots < 0.0 {
     slowed = Slowing { speed: present.speed, ratio: new_knots / plot.knots, end: in_knots.end }
     cut = turn_back.map(time => time.float_seconds())
-    slowed.swings(plot.swings, hull, turn_rate, cut, @fleet.grid.horizon)
+    slowed.swings(plot.swings, track.hull, turn_rate, cut, @horizon())
   } else {
     helm.sped_up(plot.swings, plot.knots, new_knots, in_knots)
   }
@@ -48,29 +41,30 @@ fn Scene.at_speed(self, own: Size, knots: F64, fan: Fan, turn_back: Duration?) -
   Motion { pose: present.pose, speed: present.speed, swings, speed_change }
 }
 
-// A sidestep from the `planned` motion, or none if it doesn't fit.
-fn Scene.sidestep(self, planned: Motion, degrees: F64, fan: Fan, turn_back: Duration) -> Sidestep? {
+// What a sidestep from the `planned` motion reports, or none if it doesn't fit.
+fn Steering.sidestep(self, planned: Motion, degrees: F64, turn_back: Duration) -> Sidestep? {
   if degrees == 0.0 { return none }
-  (motion, back_at) = @steer_sidestep(planned, degrees, fan, turn_back)
+  (motion, back_at) = @turned_back(planned, degrees, turn_back)
   time = try back_at
   back_on_course_in = duration(time)
 
   // A time that's just half a microsecond late can be rounded up.
-  if back_on_course_in > @settings.look_ahead { return none }
+  if back_on_course_in > @scene.settings.look_ahead { return none }
   offset = motion.to_starboard_of(planned, time)
   Sidestep { turn_back_in: turn_back, back_on_course_in, offset }
 }
 
-// Her motion, and when she's back on course if both of her turns are made in time.
-fn Scene.steer_sidestep(
+// Her motion in a sidestep, and when she's back on course if both of her turns are made in time.
+fn Steering.turned_back(
   self,
   planned: Motion,
   degrees: F64,
-  fan: Fan,
   turn_back: Duration,
 ) -> (Motion, F64?) {
-  (angle, rate) = (helm_angle(degrees), helm_rate(fan.turn_rate))
+  (angle, rate) = (helm_angle(degrees), helm_rate(@fan.turn_rate))
   (swings, back_at) =
-    helm.with_sidestep(planned.swings, angle, rate, turn_back.float_seconds(), @fleet.grid.horizon)
+    helm.with_sidestep(planned.swings, angle, rate, turn_back.float_seconds(), @horizon())
   (Motion { ..planned, swings }, back_at)
 }
+
+fn Steering.horizon(self) -> F64 { @scene.fleet.grid.horizon }

@@ -5,9 +5,13 @@ import /compare/plain
 import /tests/passes { most_stray }
 import /tests/samples { between, full_fan, now, passage, pick, random_vessel, settings, ship }
 
-// The track that a trial has the only vessel follow.
+// The motion that a trial gives the only vessel.
+fn Scene.motion(self, degrees: F64, knots: F64, fan: Fan, turn_back: Duration? = none) -> Motion {
+  Steering { scene: self, own: 0, fan }.motions([degrees], knots, turn_back)[0]
+}
+
 fn Scene.steered(self, degrees: F64, knots: F64, fan: Fan, turn_back: Duration? = none) -> Track {
-  motion = @motions(0, [degrees], knots, fan, turn_back)[0]
+  motion = @motion(degrees, knots, fan, turn_back)
   Track.of_motion(@fleet.tracks[0].hull, motion, @fleet.grid.horizon)
 }
 
@@ -126,7 +130,7 @@ test "no trial turns her faster than the greater of the fan's rate and the plan'
 
     // Each step has the slowed plan's mean rate, which is the one at its middle.
     if knots >= 0.0 { continue }
-    for step in scene.motions(0, [0.0], knots, fan, turn_back)[0].swings {
+    for step in scene.motion(0.0, knots, fan, turn_back).swings {
       (time, unslowed) = ((step.start + step.end) / 2.0, scene.fleet.tracks[0])
       pace = leg_at(planned, time).speed_at(time) / unslowed.legs[0].speed
       rate = leg_at(unslowed, planned_time(own, knots, fan, time)).turn_rate
@@ -188,8 +192,8 @@ test "speeding up makes each planned swing whole, at its place or else as soon a
   own = Vessel { ..random_vessel(edit rng, 1, 100.0), turns }
   fan = Fan { turn_rate: 25.0, acceleration: between(edit rng, 0.5, 30.0) }
   (scene, knots) = (Scene.new([own], [], settings), between(edit rng, 0.0, 30.0))
-  planned = scene.motions(0, [0.0], 0.0, fan)[0].swings
-  made = scene.motions(0, [0.0], knots, fan)[0].swings
+  planned = scene.motion(0.0, 0.0, fan).swings
+  made = scene.motion(0.0, knots, fan).swings
   expect made.size == planned.size
   var free_at = 0.0
   for i, swing in made {
