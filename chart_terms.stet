@@ -16,6 +16,10 @@ spec fn Trial.is_for(self, course_change: F64, speed_change: F64, sidestep: Side
     and identical(@sidestep, sidestep)
 }
 
+spec fn Trial.is_same_as(self, other: Trial) -> Bool {
+  @is_for(other.course_change, other.speed_change, other.sidestep)
+}
+
 // Only a ship that's alone has nothing nearest, and she's clear.
 spec fn Scene.is_judged(self, trial: Trial, fan: Fan) -> Bool {
   opaque

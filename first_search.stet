@@ -2,6 +2,9 @@
 
 part of harbor
 
+// How many trials of one row are searched together.
+const group_size = 64
+
 // All the hazards, those that have a wider margin than the rest, if any do, and those of each
 // search that looks past a stale vessel.
 data Lookout { all: Hazards, wider: Hazards? = none, fresh: List<Hazards> = [] }
@@ -14,8 +17,46 @@ data Findings {
   fresh: Approach = Approach {},
 }
 
-// How many trials of one speed are searched together.
-const group_size = 64
+fn Steering.judge_all(self, shore: Shore, edit trials: [Trial]) {
+  proved require every trial in trials { trial.is_sized(@fan) }
+  claim every i, was in old trials {
+    trials[i].is_same_as(was) and @scene.is_judged(trials[i], @fan)
+  }
+
+  centered = @scene.fleet.centered_on(@own)
+  lookout = @scene.lookout(centered else @scene.fleet, @own, shore)
+  parallel.parts(edit trials, group_bounds(trials), (_, edit group) => {
+    @judge_group(lookout, shore, edit group)
+  })
+}
+
+// Group n is from `result[n]` up to `result[n + 1]`. Its trials differ only in their course
+// changes.
+fn group_bounds(trials: [Trial]) -> List<Int> {
+  var bounds: List<Int> = [0], start = 0
+  for end in 1..trials.size + 1 {
+    if end == trials.size
+        or end - start == group_size
+        or not trials[end].shares_row(trials[start]) {
+      bounds.push(end)
+      start = end
+    }
+  }
+
+  bounds
+}
+
+fn Trial.shares_row(self, other: Trial) -> Bool {
+  @speed_change == other.speed_change and @sidestep?.turn_back_in == other.sidestep?.turn_back_in
+}
+
+fn Steering.judge_group(self, lookout: Lookout, shore: Shore, edit group: [Trial]) {
+  found = @scene.search_group(lookout, shore, @motions(group))
+  for k, edit trial in group {
+    trial =
+      @scene.trial(trial.course_change, trial.speed_change, trial.sidestep, @fan, found[k], shore)
+  }
+}
 
 // `traffic` has the scene's tracks.
 fn Scene.lookout(self, traffic: Fleet, own: Size, shore: Shore) -> Lookout {

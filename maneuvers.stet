@@ -93,38 +93,51 @@ pub fn Scene.chart(self, id: Int, fan: Fan) -> Chart fails Problem {
     }
   }
 
-  index = @plots.find_where(plot => plot.target.id == id) else fail :unknown_id(id)
-  (course_changes, speed_changes) = fan.axes(@plots[index].knots)
-  (steering, shore) = (Steering { scene: self, own: index, fan }, @shore())
-  centered = @fleet.centered_on(index)
-  lookout = @lookout(centered else @fleet, index, shore)
-  count = speed_changes.size.checked_mul(course_changes.size) else out_of_memory()
-  groups_in_row = course_changes.size.ceil_div(group_size)
-  groups = parallel.filled_by(speed_changes.size * groups_in_row, i => {
-    courses = course_changes.chunk_up_to(i % groups_in_row, group_size)
-    @search_group(lookout, shore, steering.motions(courses, speed_changes[i / groups_in_row], none))
-  })
+  own = @plots.find_where(plot => plot.target.id == id) else fail :unknown_id(id)
+  (courses, speeds) = fan.axes(@plots[own].knots)
+  (steering, shore, times) = (Steering { scene: self, own, fan }, @shore(), fan.sorted_times())
+  sidesteps = steering.sidesteps(times, speeds, courses)
+  var trials = fan.lasting_trials(speeds, courses)
+  lasting_count = trials.size
+  trials.reserve_exact(sidesteps.size)
+  trials.extend(sidesteps)
+  steering.judge_all(shore, edit trials)
+  steering.confirm_suggestion(shore, edit trials)
+  proof same_sidesteps(steering, sidesteps, trials[lasting_count..], times, speeds, courses)
+  Chart {
+    course_changes: courses,
+    speed_changes: speeds,
+    turn_back_times: times,
+    trials,
+    stale_ids: @stale_ids(),
+  }
+}
 
-  var trials = List<Trial>()
-  trials.reserve_exact(count)
-  for row, speed_change in speed_changes {
-    for column, course_change in course_changes {
-      invariant is_grid(trials[..trials.size - column], course_changes, speed_changes[..row])
+// A row of unjudged trials for each speed change.
+fn Fan.lasting_trials(self, speeds: [F64], courses: [F64]) -> List<Trial> {
+  claim is_grid(result, courses, speeds) and every trial in result { trial.is_sized(self) }
+
+  var trials = with_room<Trial>(speeds.size.checked_mul(courses.size) else out_of_memory())
+  for row, knots in speeds {
+    for column, degrees in courses {
+      invariant is_grid(trials[..trials.size - column], courses, speeds[..row])
       invariant every k in 0..column {
-        trials[trials.size - column + k].is_for(course_changes[k], speed_change, none)
+        trials[trials.size - column + k].is_for(courses[k], knots, none)
       }
 
-      invariant every trial in trials { @is_judged(trial, fan) }
+      invariant every trial in trials { trial.is_sized(self) }
 
-      found = groups[row * groups_in_row + column / group_size][column % group_size]
-      trials.push(@trial(course_change, speed_change, none, fan, found, shore))
+      trials.push(@unjudged(degrees, knots, none))
     }
   }
 
-  times = fan.sorted_times()
-  sidesteps = steering.sidesteps(shore, lookout, times, speed_changes, course_changes)
-  trials.extend(sidesteps)
-  steering.confirm_suggestion(shore, edit trials)
-  proof same_sidesteps(steering, sidesteps, trials[count..], times, speed_changes, course_changes)
-  Chart { course_changes, speed_changes, turn_back_times: times, trials, stale_ids: @stale_ids() }
+  trials
+}
+
+// A trial that says only which maneuver it is, until a search has judged it.
+fn Fan.unjudged(self, course_change: F64, speed_change: F64, sidestep: Sidestep?) -> Trial {
+  claim result.is_for(course_change, speed_change, sidestep) and result.is_sized(self)
+
+  change_size = @size_of(course_change, speed_change)
+  Trial { course_change, speed_change, change_size, nearest: none, is_clear: false, sidestep }
 }

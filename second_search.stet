@@ -9,7 +9,7 @@ fn Steering.confirm_suggestion(self, shore: Shore, edit trials: [Trial]) {
   claim if smallest_clear(trials) is some(best) { @is_confirmed(shore, best) }
 
   claim every i, was in old trials {
-    trials[i].is_for(was.course_change, was.speed_change, was.sidestep)
+    trials[i].is_same_as(was)
       and (not @scene.is_judged(was, @fan) or @scene.is_judged(trials[i], @fan))
   }
 
@@ -61,8 +61,7 @@ fn Steering.missed_blocker(self, shore: Shore, trial: Trial) -> Clearance? {
 }
 
 fn Steering.search_again(self, shore: Shore, trial: Trial, scope: Scope) -> Approach {
-  turn_back = trial.sidestep?.turn_back_in
-  motions = @motions([trial.course_change], trial.speed_change, turn_back)
+  motions = @motions([trial])
   limit = @scene.settings.margin_for(scope) + 2.0 * tolerance
   recheck.nearest(@scene.fleet.tracks, shore.segments, scope, @own, motions[0], @horizon(), limit)
 }

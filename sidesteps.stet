@@ -16,20 +16,17 @@ pub data Sidestep {
 // and course change that fits, in ascending order of those three.
 pub fn Chart.sidesteps(self) -> [Trial] { @trials[@speed_changes.size * @course_changes.size..] }
 
-// Tries every sidestep that fits. There's a block for each time, and in that a row for each speed.
-fn Steering.sidesteps(
-  self,
-  shore: Shore,
-  lookout: Lookout,
-  times: [Duration],
-  speeds: [F64],
-  courses: [F64],
-) -> List<Trial> {
+// An unjudged trial for each sidestep that fits. There's a block for each time, and in that a row
+// for each speed.
+//
+// Each is steered here to see whether it fits, and again when it's searched. Its motion isn't kept,
+// since that's as long as the plan, and a whole fan's could fill the memory.
+fn Steering.sidesteps(self, times: [Duration], speeds: [F64], courses: [F64]) -> List<Trial> {
   proved require ascends(times) and ascends(speeds) and ascends(courses)
-  claim every trial in result { @scene.is_judged(trial, @fan) }
+  claim every trial in result { trial.is_sized(@fan) }
   claim @are_sidesteps(result, times, speeds, courses) and are_in_order(result)
 
-  blocks = parallel.map(times, time => @sidestep_block(shore, lookout, time, speeds, courses))
+  blocks = parallel.map(times, time => @sidestep_block(time, speeds, courses))
   prove every i, time in times {
     every knots in speeds { @has_row(blocks[i], time, knots, courses) }
   }
@@ -42,62 +39,32 @@ fn Steering.sidesteps(
   blocks.flatten()
 }
 
-fn Steering.sidestep_block(
-  self,
-  shore: Shore,
-  lookout: Lookout,
-  turn_back: Duration,
-  speeds: [F64],
-  courses: [F64],
-) -> List<Trial> {
+fn Steering.sidestep_block(self, time: Duration, speeds: [F64], courses: [F64]) -> List<Trial> {
   proved require ascends(speeds) and ascends(courses)
-  claim every trial in result { @scene.is_judged(trial, @fan) }
-  claim @are_sidesteps(result, [turn_back], speeds, courses) and are_in_order(result)
+  claim every trial in result { trial.is_sized(@fan) }
+  claim @are_sidesteps(result, [time], speeds, courses) and are_in_order(result)
 
-  rows = parallel.map(speeds, knots => @sidestep_row(shore, lookout, turn_back, knots, courses))
+  rows = parallel.map(speeds, knots => @sidestep_row(time, knots, courses))
   proof joined(rows)
   rows.flatten()
 }
 
-// Tries each course change that fits, with one turn-back time and one change of speed.
-fn Steering.sidestep_row(
-  self,
-  shore: Shore,
-  lookout: Lookout,
-  turn_back: Duration,
-  knots: F64,
-  courses: [F64],
-) -> List<Trial> {
+fn Steering.sidestep_row(self, time: Duration, knots: F64, courses: [F64]) -> List<Trial> {
   proved require not knots.is_nan() and ascends(courses)
-  claim every trial in result { @scene.is_judged(trial, @fan) }
-  claim @are_sidesteps(result, [turn_back], [knots], courses) and are_in_order(result)
+  claim every trial in result { trial.is_sized(@fan) }
+  claim @are_sidesteps(result, [time], [knots], courses) and are_in_order(result)
 
-  planned = @at_speed(knots, turn_back)
-  var fitting = with_room<F64>(courses.size), sidesteps = with_room<Sidestep>(courses.size)
+  planned = @at_speed(knots, time)
+  var row = with_room<Trial>(courses.size)
   for at, degrees in courses {
-    invariant sidesteps.size == fitting.size and ascends(fitting)
-    invariant every change in fitting { courses[..at].has(change) }
-    invariant every i, change in fitting {
-      identical(@sidestep_for(turn_back, knots, change), some(sidesteps[i]))
-    }
+    invariant every trial in row { trial.is_sized(@fan) }
+    invariant @are_sidesteps(row, [time], [knots], courses[..at]) and are_in_order(row)
 
-    invariant every k in 0..at {
-      @sidestep_for(turn_back, knots, courses[k]) is none or fitting.has(courses[k])
-    }
-
-    sidesteps.push(@sidestep(planned, degrees, turn_back) else continue)
-    fitting.push(degrees)
+    sidestep = @sidestep(planned, degrees, time) else continue
+    row.push(@fan.unjudged(degrees, knots, sidestep))
   }
 
-  groups = parallel.filled_by(fitting.size.ceil_div(group_size), i => {
-    motions = @motions(fitting.chunk_up_to(i, group_size), knots, turn_back)
-    @scene.search_group(lookout, shore, motions)
-  })
-
-  List.filled_by(fitting.size, i => {
-    found = groups[i / group_size][i % group_size]
-    @scene.trial(fitting[i], knots, sidesteps[i], @fan, found, shore)
-  })
+  row
 }
 
 // The claims above are written in these terms.
@@ -187,7 +154,7 @@ proof fn joined(parts: [List<Trial>]) {
   if parts.size > 0 { joined(parts[..parts.size - 1]) }
 }
 
-// A second search changes a trial's verdict, but not which trial it is.
+// A search changes a trial's verdict, but not which trial it is.
 proof fn same_sidesteps(
   steering: Steering,
   before: [Trial],
@@ -197,9 +164,7 @@ proof fn same_sidesteps(
   courses: [F64],
 ) {
   require steering.are_sidesteps(before, times, speeds, courses) and after.size == before.size
-  require every i, was in before {
-    after[i].is_for(was.course_change, was.speed_change, was.sidestep)
-  }
+  require every i, was in before { after[i].is_same_as(was) }
 
   claim steering.are_sidesteps(after, times, speeds, courses)
 }

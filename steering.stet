@@ -5,19 +5,14 @@ part of harbor
 // The ship that a chart is for, by her index in the scene, and the fan that says how she handles.
 data Steering { scene: read Scene, own: Size, fan: read Fan } where own < scene.plots.size
 
-// Her motion after each course change, with one change of speed and any turn-back time.
-fn Steering.motions(self, course_changes: [F64], knots: F64, turn_back: Duration?) -> List<Motion> {
-  claim result.size == course_changes.size
+// Her motion in each of some trials that differ only in their course changes.
+fn Steering.motions(self, trials: [Trial]) -> List<Motion> {
+  proved require trials.size > 0
+  claim result.size == trials.size
 
-  planned = @at_speed(knots, turn_back)
-  if turn_back is some(time) {
-    return course_changes.map(degrees => @turned_back(planned, degrees, time).0)
-  }
-
-  turn_rate = helm_rate(@fan.turn_rate)
-  course_changes.map(degrees => {
-    Motion { ..planned, swings: helm.with_change(planned.swings, helm_angle(degrees), turn_rate) }
-  })
+  turn_back = trials[0].sidestep?.turn_back_in
+  planned = @at_speed(trials[0].speed_change, turn_back)
+  trials.map(trial => @with_course_change(planned, trial.course_change, turn_back))
 }
 
 // Her motion with a change of speed alone. If that has steps, none spans `turn_back`.
@@ -39,6 +34,17 @@ fn Steering.at_speed(self, knots: F64, turn_back: Duration?) -> Motion {
 
   speed_change = Ramp { ..in_knots, rate: in_knots.rate * meters_per_second_per_knot }
   Motion { pose: present.pose, speed: present.speed, swings, speed_change }
+}
+
+fn Steering.with_course_change(
+  self,
+  planned: Motion,
+  degrees: F64,
+  turn_back: Duration?,
+) -> Motion {
+  if turn_back is some(time) { return @turned_back(planned, degrees, time).0 }
+  swings = helm.with_change(planned.swings, helm_angle(degrees), helm_rate(@fan.turn_rate))
+  Motion { ..planned, swings }
 }
 
 // What a sidestep from the `planned` motion reports, or none if it doesn't fit.

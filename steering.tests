@@ -7,7 +7,8 @@ import /tests/samples { between, full_fan, now, passage, pick, random_vessel, se
 
 // The motion that a trial gives the only vessel.
 fn Scene.motion(self, degrees: F64, knots: F64, fan: Fan, turn_back: Duration? = none) -> Motion {
-  Steering { scene: self, own: 0, fan }.motions([degrees], knots, turn_back)[0]
+  steering = Steering { scene: self, own: 0, fan }
+  steering.with_course_change(steering.at_speed(knots, turn_back), degrees, turn_back)
 }
 
 fn Scene.steered(self, degrees: F64, knots: F64, fan: Fan, turn_back: Duration? = none) -> Track {
