@@ -66,22 +66,3 @@ spec fn Scene.is_flagged(self, hazard: Hazard) -> Bool {
   :vessel(target) = hazard else return true
   any plot in @plots { plot.target == target }
 }
-
-spec fn Scene.is_too_near(self, pass: Clearance) -> Bool {
-  @has_hazards(:everything)
-    and @is_flagged(pass.hazard)
-    and not keeps_margin(pass.distance, margin_from(pass.hazard, @settings))
-}
-
-// Anything that's too near can block a trial that was clear.
-proof fn stays_judged(scene: Scene, trial: Trial, blocker: Clearance, fan: Fan) {
-  require trial.is_clear and scene.is_too_near(blocker)
-  claim if scene.is_judged(trial, fan) { scene.is_judged(trial.blocked(blocker), fan) }
-
-  if trial.nearest is some(nearest) {
-    gaps_ascend(
-      margin_from(blocker.hazard, scene.settings),
-      margin_from(nearest.hazard, scene.settings),
-    )
-  }
-}

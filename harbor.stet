@@ -10,7 +10,7 @@ must only panic explicitly
 
 part inputs, margins, encounters, listing
 part maneuvers, axes, shore, steering, sidesteps, chart_terms
-part blame, first_search, second_search, suggestion, drawing
+part blocking, first_search, second_search, suggestion, drawing
 
 import parallel
 import vectors { vec2 }

@@ -12,7 +12,7 @@ fn Settings.margin_for(self, scope: Scope) -> F64 {
   match scope {
     :vessels | :fresh_vessels => @margin
     :edges => edge_margin
-    :everything | :all_but_stale => min(@margin, edge_margin)
+    :everything | :fresh_vessels_and_edges => min(@margin, edge_margin)
   }
 }
 
@@ -25,11 +25,11 @@ fn Settings.wider_scope(self) -> Scope? {
   if edge_margin > @margin { :edges } else { :vessels }
 }
 
-// The pass, unless it keeps its margin.
-fn Settings.too_near(self, pass: Clearance?) -> Clearance? {
-  Clearance { hazard, distance, .. } = try pass
-  margin = @margin_for(if hazard is :edge(_) { :edges } else { :vessels })
-  if keeps_margin(distance, margin) { none } else { pass }
+fn Settings.is_too_near(self, pass: Clearance) -> Bool {
+  not keeps_margin(
+    pass.distance,
+    @margin_for(if pass.hazard is :edge(_) { :edges } else { :vessels }),
+  )
 }
 
 fn keeps_margin(distance: F64, margin: F64) -> Bool { distance >= least_gap_for(margin) }

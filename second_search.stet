@@ -17,18 +17,44 @@ fn Steering.confirm_suggestion(self, shore: Shore, edit trials: [Trial]) {
     invariant trials.count(trial => trial.is_clear) <= rounds_left
 
     at = find_smallest_clear(trials) else return
-    blocker = @missed_blocker(shore, trials[at]) else return
-    proof stays_judged(@scene, trials[at], blocker, @fan)
-    var blocked = trials[at].blocked(blocker)
-    if blocker.hazard.is_stale() {
-      for scope in @scene.settings.fresh_scopes() {
-        blocked = @scene.blamed(blocked, @search_again(shore, blocked, scope), shore)
-      }
-    }
-
-    trials[at] = blocked
+    trials[at] = @rejudge(shore, trials[at])
+    if trials[at].is_clear { return }
   }
 }
+
+// A clear trial's verdict, after blocking.stet's queries are made afresh.
+fn Steering.rejudge(self, shore: Shore, trial: Trial) -> Trial {
+  claim result.is_same_as(trial)
+  claim not @scene.is_judged(trial, @fan) or @scene.is_judged(result, @fan)
+  claim if result.is_clear { identical(result, trial) and @is_confirmed(shore, trial) }
+
+  var verdict = trial
+  for query in Query.all {
+    scope = query.scope(@scene.settings) else continue
+    if not verdict.needs(query) { continue }
+    approach = @search_again(shore, trial, scope)
+
+    // This search looks no further than the scope's margin, so she stays clear by distance alone.
+    if verdict.is_clear and keeps_margin(approach.distance, @scene.settings.margin_for(scope)) {
+      continue
+    }
+
+    verdict = @scene.weigh(verdict, approach, shore)
+    if verdict.is_clear {
+      panic("a search that finds a margin lost names a hazard in its scope")
+    }
+  }
+
+  verdict
+}
+
+fn Steering.search_again(self, shore: Shore, trial: Trial, scope: Scope) -> Approach {
+  motions = @motions([trial])
+  limit = @scene.settings.margin_for(scope) + 2.0 * tolerance
+  recheck.nearest(@scene.fleet.tracks, shore.segments, scope, @own, motions[0], @horizon(), limit)
+}
+
+// The claims above are written in these terms.
 
 // A second search that looked at the vessels found them all beyond the margin, and one that looked
 // at the edges found them all beyond the edge margin. It has to be beyond, since a collision is
@@ -39,29 +65,4 @@ spec fn Steering.is_confirmed(self, shore: Shore, trial: Trial) -> Bool {
   nearest = @search_again(shore, trial, :everything).distance
   (nearest > margin or @search_again(shore, trial, :vessels).distance > margin)
     and (nearest > edge_margin or @search_again(shore, trial, :edges).distance > edge_margin)
-}
-
-// Holds everything to the narrower margin, and then one kind of hazard to any wider one.
-fn Steering.missed_blocker(self, shore: Shore, trial: Trial) -> Clearance? {
-  claim if result is some(blocker) {
-    @scene.is_too_near(blocker)
-  } else {
-    @is_confirmed(shore, trial)
-  }
-
-  var approach = @search_again(shore, trial, :everything)
-  if keeps_margin(approach.distance, @scene.settings.margin_for(:everything)) {
-    wider = try @scene.settings.wider_scope()
-    approach = @search_again(shore, trial, wider)
-    if keeps_margin(approach.distance, @scene.settings.margin_for(wider)) { return none }
-  }
-
-  blocker = @scene.settings.too_near(@scene.clearance(approach, shore))
-  blocker else panic("a search that finds a margin lost names a hazard in its scope")
-}
-
-fn Steering.search_again(self, shore: Shore, trial: Trial, scope: Scope) -> Approach {
-  motions = @motions([trial])
-  limit = @scene.settings.margin_for(scope) + 2.0 * tolerance
-  recheck.nearest(@scene.fleet.tracks, shore.segments, scope, @own, motions[0], @horizon(), limit)
 }

@@ -37,7 +37,7 @@ test "both searches can leave out the vessels, the stale ones or the edges" (see
   for (scope, first, end, skips_stale) in [
     (Scope.vessels, 1, tracks.size, false),
     (Scope.edges, tracks.size, numbered.size, false),
-    (Scope.all_but_stale, 1, numbered.size, true),
+    (Scope.fresh_vessels_and_edges, 1, numbered.size, true),
     (Scope.fresh_vessels, 1, tracks.size, true),
   ] {
     others = numbered[first..end].filter(other => not (skips_stale and other.is_stale))
