@@ -5,21 +5,9 @@ part of harbor
 // How many trials of one row are searched together.
 const group_size = 64
 
-// The hazards for the first query, and for each later one that could find anything.
-data Lookout { all: Hazards, later: List<(Query, Hazards)> }
-
-fn Steering.judge_all(self, shore: Shore, edit trials: [Trial]) {
-  proved require every trial in trials { trial.is_sized(@fan) }
-  claim every i, was in old trials {
-    trials[i].is_same_as(was) and @scene.is_judged(trials[i], @fan)
-  }
-
-  centered = @scene.fleet.centered_on(@own)
-  lookout = @scene.lookout(centered else @scene.fleet, @own, shore)
-  parallel.parts(edit trials, group_bounds(trials), (_, edit group) => {
-    @judge_group(lookout, shore, edit group)
-  })
-}
+// All that a chart's trials are judged against. It has the hazards for the first query, and for
+// each later one that could find anything.
+data Lookout { shore: read Shore, all: Hazards, later: List<(Query, Hazards)> }
 
 // `traffic` has the scene's tracks.
 fn Scene.lookout(self, traffic: Fleet, own: Size, shore: Shore) -> Lookout {
@@ -36,30 +24,18 @@ fn Scene.lookout(self, traffic: Fleet, own: Size, shore: Shore) -> Lookout {
     }
   }
 
-  Lookout { all: Hazards.new(traffic, own, shore.segments, :everything), later }
+  Lookout { shore, all: Hazards.new(traffic, own, shore.segments, :everything), later }
 }
 
-// Group n is from `result[n]` up to `result[n + 1]`. Its trials differ only in their course
-// changes.
-fn group_bounds(trials: [Trial]) -> List<Int> {
-  var bounds: List<Int> = [0], start = 0
-  for end in 1..trials.size + 1 {
-    if end == trials.size
-        or end - start == group_size
-        or not trials[end].shares_row(trials[start]) {
-      bounds.push(end)
-      start = end
-    }
-  }
+// The trials of a row differ only in their course changes.
+fn Steering.judge_row(self, lookout: Lookout, edit row: [Trial]) {
+  proved require every trial in row { trial.is_sized(@fan) }
+  claim every i, was in old row { row[i].is_same_as(was) and @scene.is_judged(row[i], @fan) }
 
-  bounds
+  row.parallel_chunks(group_size, (_, edit group) => @judge_group(lookout, edit group))
 }
 
-fn Trial.shares_row(self, other: Trial) -> Bool {
-  @speed_change == other.speed_change and @sidestep?.turn_back_in == other.sidestep?.turn_back_in
-}
-
-fn Steering.judge_group(self, lookout: Lookout, shore: Shore, edit group: [Trial]) {
+fn Steering.judge_group(self, lookout: Lookout, edit group: [Trial]) {
   proved require group.size > 0 and every trial in group { trial.is_sized(@fan) }
   claim every i, was in old group {
     group[i].is_same_as(was) and @scene.is_judged(group[i], @fan)
@@ -67,7 +43,7 @@ fn Steering.judge_group(self, lookout: Lookout, shore: Shore, edit group: [Trial
 
   motions = @motions(group)
   nearest = lookout.all.approaches(motions)
-  for k, edit trial in group { trial = @scene.judge(trial, nearest.get(k), shore) }
+  for k, edit trial in group { trial = @scene.judge(trial, nearest.get(k), lookout.shore) }
 
   // Nothing can be too near if the nearest thing keeps the widest margin.
   widest = @scene.settings.widest_margin()
@@ -79,6 +55,8 @@ fn Steering.judge_group(self, lookout: Lookout, shore: Shore, edit group: [Trial
 
     if asking.is_empty() { continue }
     answers = hazards.approaches(asking.map(k => motions[k]))
-    for i, k in asking { group[k] = @scene.weigh(group[k], answers.get(i), shore) }
+    for i, k in asking {
+      group[k] = @scene.weigh(group[k], answers.get(i), lookout.shore)
+    }
   }
 }

@@ -96,12 +96,12 @@ pub fn Scene.chart(self, id: Int, fan: Fan) -> Chart fails Problem {
   own = @plots.find_where(plot => plot.target.id == id) else fail :unknown_id(id)
   (courses, speeds) = fan.axes(@plots[own].knots)
   (steering, shore, times) = (Steering { scene: self, own, fan }, @shore(), fan.sorted_times())
-  sidesteps = steering.sidesteps(times, speeds, courses)
-  var trials = fan.lasting_trials(speeds, courses)
+  centered = @fleet.centered_on(own)
+  lookout = @lookout(centered else @fleet, own, shore)
+  var trials = steering.lasting_trials(lookout, speeds, courses)
+  sidesteps = steering.sidesteps(lookout, times, speeds, courses)
   lasting_count = trials.size
-  trials.reserve_exact(sidesteps.size)
   trials.extend(sidesteps)
-  steering.judge_all(shore, edit trials)
   steering.confirm_suggestion(shore, edit trials)
   proof same_sidesteps(steering, sidesteps, trials[lasting_count..], times, speeds, courses)
   Chart {
@@ -113,8 +113,17 @@ pub fn Scene.chart(self, id: Int, fan: Fan) -> Chart fails Problem {
   }
 }
 
-// A row of unjudged trials for each speed change.
-fn Fan.lasting_trials(self, speeds: [F64], courses: [F64]) -> List<Trial> {
+// Tries each course change at each speed, with a row for each speed.
+fn Steering.lasting_trials(self, lookout: Lookout, speeds: [F64], courses: [F64]) -> List<Trial> {
+  proved require courses.size > 0
+  claim is_grid(result, courses, speeds) and every trial in result { @scene.is_judged(trial, @fan) }
+
+  var trials = @fan.grid(speeds, courses)
+  trials.parallel_chunks(courses.size, (_, edit row) => @judge_row(lookout, edit row))
+  trials
+}
+
+fn Fan.grid(self, speeds: [F64], courses: [F64]) -> List<Trial> {
   claim is_grid(result, courses, speeds) and every trial in result { trial.is_sized(self) }
 
   var trials = with_room<Trial>(speeds.size.checked_mul(courses.size) else out_of_memory())

@@ -16,17 +16,19 @@ pub data Sidestep {
 // and course change that fits, in ascending order of those three.
 pub fn Chart.sidesteps(self) -> [Trial] { @trials[@speed_changes.size * @course_changes.size..] }
 
-// An unjudged trial for each sidestep that fits. There's a block for each time, and in that a row
-// for each speed.
-//
-// Each is steered here to see whether it fits, and again when it's searched. Its motion isn't kept,
-// since that's as long as the plan, and a whole fan's could fill the memory.
-fn Steering.sidesteps(self, times: [Duration], speeds: [F64], courses: [F64]) -> List<Trial> {
+// Tries every sidestep that fits. There's a block for each time, and in that a row for each speed.
+fn Steering.sidesteps(
+  self,
+  lookout: Lookout,
+  times: [Duration],
+  speeds: [F64],
+  courses: [F64],
+) -> List<Trial> {
   proved require ascends(times) and ascends(speeds) and ascends(courses)
-  claim every trial in result { trial.is_sized(@fan) }
+  claim every trial in result { @scene.is_judged(trial, @fan) }
   claim @are_sidesteps(result, times, speeds, courses) and are_in_order(result)
 
-  blocks = parallel.map(times, time => @sidestep_block(time, speeds, courses))
+  blocks = parallel.map(times, time => @sidestep_block(lookout, time, speeds, courses))
   prove every i, time in times {
     every knots in speeds { @has_row(blocks[i], time, knots, courses) }
   }
@@ -39,17 +41,43 @@ fn Steering.sidesteps(self, times: [Duration], speeds: [F64], courses: [F64]) ->
   blocks.flatten()
 }
 
-fn Steering.sidestep_block(self, time: Duration, speeds: [F64], courses: [F64]) -> List<Trial> {
+fn Steering.sidestep_block(
+  self,
+  lookout: Lookout,
+  time: Duration,
+  speeds: [F64],
+  courses: [F64],
+) -> List<Trial> {
   proved require ascends(speeds) and ascends(courses)
-  claim every trial in result { trial.is_sized(@fan) }
+  claim every trial in result { @scene.is_judged(trial, @fan) }
   claim @are_sidesteps(result, [time], speeds, courses) and are_in_order(result)
 
-  rows = parallel.map(speeds, knots => @sidestep_row(time, knots, courses))
+  rows = parallel.map(speeds, knots => @sidestep_row(lookout, time, knots, courses))
   proof joined(rows)
   rows.flatten()
 }
 
-fn Steering.sidestep_row(self, time: Duration, knots: F64, courses: [F64]) -> List<Trial> {
+// Each sidestep is steered twice: to see whether it fits, and again with its group, to be judged. A
+// motion is as long as the plan, so keeping those of a whole row could fill the memory.
+fn Steering.sidestep_row(
+  self,
+  lookout: Lookout,
+  time: Duration,
+  knots: F64,
+  courses: [F64],
+) -> List<Trial> {
+  proved require not knots.is_nan() and ascends(courses)
+  claim every trial in result { @scene.is_judged(trial, @fan) }
+  claim @are_sidesteps(result, [time], [knots], courses) and are_in_order(result)
+
+  var row = @fitting_row(time, knots, courses)
+  spec unjudged = row
+  @judge_row(lookout, edit row)
+  proof same_sidesteps(self, unjudged, row, [time], [knots], courses)
+  row
+}
+
+fn Steering.fitting_row(self, time: Duration, knots: F64, courses: [F64]) -> List<Trial> {
   proved require not knots.is_nan() and ascends(courses)
   claim every trial in result { trial.is_sized(@fan) }
   claim @are_sidesteps(result, [time], [knots], courses) and are_in_order(result)
