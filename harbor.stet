@@ -21,8 +21,8 @@ import ./geometry/pairs { Closest, Pairs }
 import ./geometry/recheck
 import ./geometry/scope { Scope }
 import ./geometry/scratch { with_room }
-import ./geometry/slowing { Slowing }
 import ./geometry/solver { Approach }
+import ./geometry/speed_change { SpeedChange }
 import ./geometry/track { Hull, Leg, Motion, Pose, Ramp, Segment, Track, Vector }
 import ./geometry/trials { Hazards }
 import ./ranking/bands

@@ -18,22 +18,18 @@ fn Steering.motions(self, trials: [Trial]) -> List<Motion> {
 // Her motion with a change of speed alone. If that has steps, none spans `turn_back`.
 fn Steering.at_speed(self, knots: F64, turn_back: Duration?) -> Motion {
   (plot, track) = (@scene.plots[@own], @scene.fleet.tracks[@own])
-  (present, new_knots, turn_rate) = (track.legs[0], plot.knots + knots, helm_rate(@fan.turn_rate))
-  in_knots = Ramp {
-    end: knots.abs() / @fan.acceleration * 60.0,
-    rate: @fan.acceleration.copysign(knots) / 60.0,
-  }
-
+  Leg { pose, speed, .. } = track.legs[0]
+  end = knots.abs() / @fan.acceleration * 60.0
+  change = SpeedChange { speed, ratio: (plot.knots + knots) / plot.knots, end }
   swings = if knots < 0.0 {
-    slowed = Slowing { speed: present.speed, ratio: new_knots / plot.knots, end: in_knots.end }
     cut = turn_back.map(time => time.float_seconds())
-    slowed.swings(plot.swings, track.hull, turn_rate, cut, @horizon())
+    change.slowed(plot.swings, track.hull, helm_rate(@fan.turn_rate), cut, @horizon())
   } else {
-    helm.sped_up(plot.swings, plot.knots, new_knots, in_knots)
+    change.sped_up(plot.swings)
   }
 
-  speed_change = Ramp { ..in_knots, rate: in_knots.rate * meters_per_second_per_knot }
-  Motion { pose: present.pose, speed: present.speed, swings, speed_change }
+  rate = @fan.acceleration.copysign(knots) / 60.0 * meters_per_second_per_knot
+  Motion { pose, speed, swings, speed_change: Ramp { end, rate } }
 }
 
 fn Steering.with_course_change(
