@@ -59,10 +59,11 @@ pub fn Scene.encounters(self) -> List<Encounter> {
 
 fn Scene.rank(self, count: TrackCount, all_pairs: Pairs) -> Ranking {
   proved require all_pairs.track_count() == count == @plots.size
-  claim is_for(result, @plots) and identical(result.triage.least, least_gap_for(@settings.margin))
+  claim is_for(result, @plots)
+    and identical(result.triage.least_gap, least_gap_for(@settings.margin))
 
   triage = Triage {
-    least: least_gap_for(@settings.margin),
+    least_gap: least_gap_for(@settings.margin),
     still: @plots.map(plot => plot.lies_still),
   }
 

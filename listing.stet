@@ -49,10 +49,10 @@ fn list_part(
   passes = ranked.passes(part)
   proof ids_tell_who_is_still(plots)
   if part < ranked.batch_count() {
-    list_losing(passes, all_pairs, ranked.triage.least, plots, edit listed)
+    list_losing(passes, all_pairs, ranked.triage.least_gap, plots, edit listed)
   } else {
     prove every pass in passes { bands.is_in_band(pass.distance, ranked.band(part)) }
-    list_band(passes, ranked.triage.least, plots, edit listed)
+    list_band(passes, ranked.triage.least_gap, plots, edit listed)
   }
 }
 
@@ -153,7 +153,7 @@ spec fn Encounter.is_from(self, ranked: Ranking, part: Int, plots: [Plot]) -> Bo
 
   @is_losing(plots) == (ranked.section(part) is :losing)
     and @lies_still(plots) == (ranked.section(part) is :still)
-    and (@margin_lost_in is none) == (@distance >= ranked.triage.least)
+    and (@margin_lost_in is none) == (@distance >= ranked.triage.least_gap)
     and any pass: Pass { ranked.has(part, pass) and @shows(pass, plots) }
 }
 
@@ -197,7 +197,7 @@ proof fn parts_make_a_list(listed: [Encounter], ranked: Ranking, ends: [Int], pl
   require are_parts(listed, ranked, ends, ranked.part_count(), plots)
   claim every i, pair in listed {
     pair.is_losing(plots) == (i < ends[ranked.batch_count()])
-      and (pair.margin_lost_in is none) == (pair.distance >= ranked.triage.least)
+      and (pair.margin_lost_in is none) == (pair.distance >= ranked.triage.least_gap)
       and pair.is_among(plots)
   }
 

@@ -16,13 +16,13 @@ fn Scene.steered(self, degrees: F64, knots: F64, fan: Fan, turn_back: Duration? 
   Track.of_motion(@fleet.tracks[0].hull, motion, @fleet.grid.horizon)
 }
 
-fn leg_at(path: Track, time: F64) -> Leg {
-  path.legs[path.legs.partition_point(leg => leg.start <= time) - 1]
+fn leg_at(track: Track, time: F64) -> Leg {
+  track.legs[track.legs.partition_point(leg => leg.start <= time) - 1]
 }
 
-fn bow_and_stern(path: Track, time: F64) -> (Vector, Vector) {
-  Pose { position, heading } = leg_at(path, time).pose_at(time)
-  (position + heading * path.hull.half_length, position - heading * path.hull.half_length)
+fn bow_and_stern(track: Track, time: F64) -> (Vector, Vector) {
+  Pose { position, heading } = leg_at(track, time).pose_at(time)
+  (position + heading * track.hull.half_length, position - heading * track.hull.half_length)
 }
 
 // When the plan has her as far along as she is at `time`, if she changes speed by some knots.

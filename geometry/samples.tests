@@ -103,9 +103,9 @@ pub fn gap_at(fleet: Fleet, a: Int, b: Int, time: F64) -> F64 {
     - other.hull.radius
 }
 
-fn keel_at(path: Track, time: F64) -> (Vector, Keel<F64>) {
-  pose = path.legs[path.legs.count(leg => leg.start <= time) - 1].pose_at(time)
-  (pose.position, Keel { heading: pose.heading, half_length: path.hull.half_length })
+fn keel_at(track: Track, time: F64) -> (Vector, Keel<F64>) {
+  pose = track.legs[track.legs.count(leg => leg.start <= time) - 1].pose_at(time)
+  (pose.position, Keel { heading: pose.heading, half_length: track.hull.half_length })
 }
 
 pub fn just_above(gap: F64) -> F32 { F32(gap * (1.0 + 2e-7) + 1e-5) }

@@ -25,7 +25,7 @@ data Pairing { radius: F32, error: F32 }
 
 // Bit k of these is set if interval k stays above the level, if it ends at or below it, and if it
 // starts with the hulls surely overlapping.
-data Findings { safe: u32, ends_near: u32, overlaps: u32 }
+data IntervalFlags { safe: u32, ends_near: u32, overlaps: u32 }
 
 // Each of the strips' intervals is `steps` long.
 pub inline fn Gaps.measure(
@@ -77,7 +77,8 @@ pub inline fn Gaps.suspects(self, a: Shape, b: Shape, ceiling: F32, known: Known
   }
 
   starts_near = (spare[0] == 0.0) & (not known.start)
-  pairing.suspects(Findings { safe, ends_near, overlaps }, ceiling, known.end) | bit(0, starts_near)
+  pairing.suspects(IntervalFlags { safe, ends_near, overlaps }, ceiling, known.end)
+    | bit(0, starts_near)
 }
 
 // Gives the ceiling and the suspect windows of a whole strip with each sketch in a block, as `Gaps`
@@ -127,8 +128,8 @@ pub inline fn suspect_windows(
 
   var windows = [Intervals(0); marks]
   for k in 0..marks {
-    found = Findings { safe: safe[k], ends_near: ends_near[k], overlaps: overlaps[k] }
-    windows[k] = Pairing.new(shape, block.shape(k)).suspects(found, ceilings[k], true)
+    flags = IntervalFlags { safe: safe[k], ends_near: ends_near[k], overlaps: overlaps[k] }
+    windows[k] = Pairing.new(shape, block.shape(k)).suspects(flags, ceilings[k], true)
   }
 
   (ceilings, windows)
@@ -184,13 +185,18 @@ inline fn Pairing.spare(self, distance: F32, level: F32) -> F32 {
 
 inline fn Pairing.overlaps(self, distance: F32) -> Bool { distance < @radius - @error }
 
-inline fn Pairing.suspects(self, found: Findings, ceiling: F32, is_end_known: Bool) -> Intervals {
-  unsafe = ~found.safe & all_intervals
+inline fn Pairing.suspects(
+  self,
+  flags: IntervalFlags,
+  ceiling: F32,
+  is_end_known: Bool,
+) -> Intervals {
+  unsafe = ~flags.safe & all_intervals
   covered = (unsafe >> 1) | bit(intervals - 1, is_end_known)
-  near = found.ends_near & if ceiling > 2.0 * @error { ~covered } else { all_intervals }
+  near = flags.ends_near & if ceiling > 2.0 * @error { ~covered } else { all_intervals }
 
   // With no overlap, this wraps around to every bit.
-  before_overlap = (found.overlaps -% 1) & ~found.overlaps
+  before_overlap = (flags.overlaps -% 1) & ~flags.overlaps
   (unsafe | near) & before_overlap & all_intervals
 }
 

@@ -120,33 +120,33 @@ pub inline fn RoughLeg.new(hull: Hull, leg: Leg, last_rate: F64, grid: Grid) -> 
   }
 }
 
-pub inline fn Sketch.new(path: Track, grid: Grid) -> Sketch {
-  claim result.is_of(path)
+pub inline fn Sketch.new(track: Track, grid: Grid) -> Sketch {
+  claim result.is_of(track)
 
-  var speed = 0.0, turn_rate = 0.0, last_rate = path.legs[0].turn_rate
-  legs = path.legs.map(leg => {
+  var speed = 0.0, turn_rate = 0.0, last_rate = track.legs[0].turn_rate
+  legs = track.legs.map(leg => {
     speed = greater(speed, greater(leg.speed, leg.speed_at(leg.end)))
     turn_rate = greater(turn_rate, leg.turn_rate.abs())
-    RoughLeg.new(path.hull, leg, replace(edit last_rate, leg.turn_rate), grid)
+    RoughLeg.new(track.hull, leg, replace(edit last_rate, leg.turn_rate), grid)
   })
 
   var first_legs = [Size(0); marks], at: Size = 0
   for n in 1..marks {
-    invariant at < path.legs.size and first_legs[n - 1] == at
+    invariant at < track.legs.size and first_legs[n - 1] == at
     invariant every k in 1..n { first_legs[k - 1] <= first_legs[k] <= at }
 
     start = grid.time(n * intervals)
-    while at + 1 < path.legs.size and path.legs[at + 1].start <= start { at += 1 }
+    while at + 1 < track.legs.size and track.legs[at + 1].start <= start { at += 1 }
     first_legs[n] = at
   }
 
-  shape = Shape.new(path.hull, path.legs[0].pose.position, speed, turn_rate, grid)
-  Sketch { shape, is_steady: path.is_steady(), legs, first_legs }
+  shape = Shape.new(track.hull, track.legs[0].pose.position, speed, turn_rate, grid)
+  Sketch { shape, is_steady: track.is_steady(), legs, first_legs }
 }
 
 // Each window starts in one of the track's legs.
-pub spec fn Sketch.is_of(self, path: Track) -> Bool {
-  every first in @first_legs { first < path.legs.size }
+pub spec fn Sketch.is_of(self, track: Track) -> Bool {
+  every first in @first_legs { first < track.legs.size }
 }
 
 // The strip that has a mark for each window.

@@ -3,7 +3,7 @@
 import cpu/simd512
 import sorted/numbers
 
-// Band 0 has the distances that are set aside. After it, there are eight bands for each doubling of
+// Band 0 has the pairs that lose the margin. After it, there are eight bands for each doubling of
 // a distance plus `key_offset` meters, and the last has everything that's further. The same bands
 // then follow again, for the pairs that lie still.
 const distance_bands = 125
@@ -14,32 +14,32 @@ const band_shift = 49
 
 pub type Band = u8 where it < band_count
 
-// A distance is set aside unless its pair lies still, or it's at least `least`, which isn't
-// negative.
-pub inline fn band_of(distance: F64, lies_still: Bool, least: F64) -> Band {
+// A pair loses the margin if its distance is below `least_gap`, which isn't negative. But one that
+// lies still is never in the losing band.
+pub inline fn band_of(distance: F64, lies_still: Bool, least_gap: F64) -> Band {
   step = u8(key_of(distance) >> band_shift)
-  if lies_still { step + first_still_band } else if distance >= least { step + 1 } else { 0 }
+  if lies_still { step + first_still_band } else if distance >= least_gap { step + 1 } else { 0 }
 }
 
-pub simd fn bands_of(distances: [F64], still: [Bool], least: F64) -> List<Band> {
+pub simd fn bands_of(distances: [F64], still: [Bool], least_gap: F64) -> List<Band> {
   proved require still.size == distances.size
   claim result.size == distances.size
   claim every i, distance in distances {
-    distance >= 0.0 and result[i] == band_of(distance, still[i], least)
+    distance >= 0.0 and result[i] == band_of(distance, still[i], least_gap)
   }
 
   simd512.enable()
   if distances.count(distance => not (distance >= 0.0)) > 0 { panic("a distance is at least 0") }
   var bands = List<Band>.filled(distances.size, 0)
-  for i, distance in distances { bands[i] = band_of(distance, still[i], least) }
+  for i, distance in distances { bands[i] = band_of(distance, still[i], least_gap) }
   bands
 }
 
 // A band's distances are all less than those of any later one for the same kind of pair.
-pub proof fn bands_are_in_order(a: F64, b: F64, lies_still: Bool, least: F64) {
+pub proof fn bands_are_in_order(a: F64, b: F64, lies_still: Bool, least_gap: F64) {
   claim if a >= 0.0
       and b >= 0.0
-      and 0 < band_of(a, lies_still, least) < band_of(b, lies_still, least) {
+      and 0 < band_of(a, lies_still, least_gap) < band_of(b, lies_still, least_gap) {
     a < b
   }
 

@@ -22,7 +22,7 @@ pub data Pass { distance: F64, time: Duration, later: u32, earlier: u32 }
 
 // What decides a pass's band: the least distance that keeps the margin, and whether each track lies
 // still.
-pub data Triage { least: F64, still: List<Bool> }
+pub data Triage { least_gap: F64, still: List<Bool> }
 
 // The passes of each track from `first` up to `end` with those before it. Band n is from
 // `starts[n]` up to `starts[n + 1]`.
@@ -99,7 +99,7 @@ fn Triage.bands(self, first: TrackCount, codes: [u64], distances: [F64]) -> List
   }
 
   still = codes.map(code => @still[first + row_of(code)] and @still[earlier_of(code)])
-  bands.bands_of(distances, still, @least)
+  bands.bands_of(distances, still, @least_gap)
 }
 
 pub inline fn Batch.add_band(self, band: Band, edit passes: List<Pass>) {
@@ -212,7 +212,7 @@ pub spec fn Triage.lies_still(self, later: Int, earlier: Int) -> Bool {
 }
 
 pub spec fn Triage.puts_in(self, band: Int, distance: F64, later: Int, earlier: Int) -> Bool {
-  distance >= 0.0 and bands.band_of(distance, @lies_still(later, earlier), @least) == band
+  distance >= 0.0 and bands.band_of(distance, @lies_still(later, earlier), @least_gap) == band
 }
 
 // The batch has each of its pairs once, in the band where it belongs.

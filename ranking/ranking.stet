@@ -1,6 +1,7 @@
-// Sorts passes by distance, in two stages that can each be shared among threads. Each batch of
-// passes is split into bands of distance, and then each band is gathered from the batches and
-// sorted. Both go by the bits of the distance, and keep ties in order.
+// Divides the passes of some filled batches into parts that can each be listed by one thread, and
+// says where each part goes in the whole list. It sorts nothing. batches.stet has already split the
+// passes into bands of distance, and listing.stet has bands.stet sort each band that's gathered
+// here.
 //
 // Threads write into lists that the caller made, and return none of their own. Memory that one
 // thread allocates and another frees is slow to be used again, and tripled a replay's peak.
@@ -10,7 +11,7 @@ import ./bands { Band, band_count, first_still_band }
 import ./batches { Batch, Pass, TrackCount, Triage, cover, pairs_among }
 
 // A pass for each pair of some tracks, in parts. There's first a part for each batch, with its
-// passes that are set aside, and then one for each band of the others.
+// passes that lose the margin, and then one for each band of the others.
 pub type Ranking {
   pub readonly track_count: TrackCount,
   pub readonly triage: Triage,
@@ -124,7 +125,7 @@ pub proof fn parts_are_in_order(ranked: Ranking, early: Int, a: Pass, late: Int,
     a.distance,
     b.distance,
     ranked.section(late) is :still,
-    ranked.triage.least,
+    ranked.triage.least_gap,
   )
 }
 
