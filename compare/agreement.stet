@@ -1,6 +1,8 @@
 // Checks the package's answers against the plain version.
 
-import harbor { Chart, Edge, Encounter, Fan, Hazard, Settings, Sidestep, Target, Trial, Vessel }
+import harbor {
+  Chart, Clearance, Edge, Encounter, Fan, Hazard, Settings, Sidestep, Target, Trial, Vessel,
+}
 import ./plain { Voyage }
 
 // These are README.md's and NOTES.md's figures, and aren't taken from the package.
@@ -79,48 +81,72 @@ pub fn Model.check_trial(self, trial: Trial, fan: Fan) fails Disagreement {
   hazards = List.filled_by(@edges.size, index => Hazard.edge(index))
     + @voyages[1..].map(other => Hazard.vessel(@target(other.vessel.id)))
   nearest = trial.nearest else return check(hazards.is_empty(), "a trial has something nearest")
-  check(hazards.has(nearest.hazard), "the nearest thing is one of the others, with her flag")
-  var gap = @check_closest(own, hazards, nearest.hazard, nearest.distance, nearest.closest_in)
+  gap = @check_nearest(own, hazards, nearest)
   check(trial.is_clear == (trial.blocked_by is none), "a trial is clear unless something blocks it")
-  blocker = trial.blocked_by else {
-    for hazard in hazards {
-      margin = @margin_from(hazard)
-      is_kept = gap >= margin - slack
-        or (margin > @margin_from(nearest.hazard)
-          and @keeps(own, [hazard], margin, @settings.look_ahead))
-      check(is_kept, "a clear trial keeps each thing's margin")
-    }
-
-    return
+  blocker = trial.blocked_by else return @check_margins_kept(own, hazards, nearest.hazard, gap)
+  blamable = @check_stale_blame(own, hazards, blocker.hazard)
+  if blocker == nearest { return @check_margin_lost(blocker.hazard, gap) }
+  if blamable.has(nearest.hazard) {
+    check(gap >= @margin_from(nearest.hazard) - slack, "the nearest thing blocks her if it can")
   }
 
+  @check_further_blocker(own, blamable, blocker)
+}
+
+// The rule of the nearest thing: no hazard comes nearer. This returns the true gap.
+fn Model.check_nearest(self, own: Voyage, hazards: [Hazard], nearest: Clearance) -> F64 {
+  check(hazards.has(nearest.hazard), "the nearest thing is one of the others, with her flag")
+  @check_closest(own, hazards, nearest.hazard, nearest.distance, nearest.closest_in)
+}
+
+// The rule of stale vessels: one is blamed only if nothing else can be. This returns the hazards
+// from which the blocker had to be chosen.
+fn Model.check_stale_blame(self, own: Voyage, hazards: [Hazard], blocker: Hazard) -> List<Hazard> {
+  not_stale = hazards.filter(hazard => not is_stale(hazard))
+  if not is_stale(blocker) { return not_stale }
+  for hazard in not_stale {
+    check(@keeps_margin(own, hazard), "a stale vessel blocks her only if nothing else does")
+  }
+
+  hazards
+}
+
+// The rule of the two margins, for a clear trial: each hazard keeps its own. None is nearer than
+// `gap`, so only one with a wider margin than the nearest's may have to be measured.
+fn Model.check_margins_kept(self, own: Voyage, hazards: [Hazard], nearest: Hazard, gap: F64) {
+  for hazard in hazards {
+    margin = @margin_from(hazard)
+    is_kept =
+      gap >= margin - slack or (margin > @margin_from(nearest) and @keeps_margin(own, hazard))
+    check(is_kept, "a clear trial keeps each thing's margin")
+  }
+}
+
+// The rule of the two margins, for any blocker: it's inside its own.
+fn Model.check_margin_lost(self, blocker: Hazard, gap: F64) {
+  is_inside = gap < @margin_from(blocker) + tolerance + slack
+  check(is_inside, "nothing that's outside its margin blocks a trial")
+}
+
+// The rule of the two margins, for a blocker that isn't the nearest thing: whatever is nearer has
+// the other margin, and keeps it. A touch keeps neither, so a blocker that's hit is the first hit.
+fn Model.check_further_blocker(self, own: Voyage, hazards: [Hazard], blocker: Clearance) {
   margin = @margin_from(blocker.hazard)
-  known = hazards.filter(hazard => not is_stale(hazard))
-  if is_stale(blocker.hazard) {
-    for hazard in known {
-      is_kept = @keeps(own, [hazard], @margin_from(hazard), @settings.look_ahead)
-      check(is_kept, "a stale vessel blocks her only if nothing else does")
-    }
+  no_nearer = hazards.filter(hazard => blocker.distance == 0.0 or @margin_from(hazard) == margin)
+  check(no_nearer.has(blocker.hazard), "what blocks her is one of the others, with her flag")
+  gap = @check_closest(own, no_nearer, blocker.hazard, blocker.distance, blocker.closest_in)
+  @check_margin_lost(blocker.hazard, gap)
+  for hazard in hazards.filter(hazard => not no_nearer.has(hazard)) {
+    level = min(gap - tolerance, @margin_from(hazard))
+    check(
+      @keeps(own, [hazard], level, @settings.look_ahead),
+      "the next nearest blocks her if it can",
+    )
   }
+}
 
-  if blocker != nearest {
-    looks_past = is_stale(nearest.hazard) and not is_stale(blocker.hazard)
-    is_kept = gap >= @margin_from(nearest.hazard) - slack
-    check(is_kept or looks_past, "the nearest thing blocks her if it can")
-    rivals = if is_stale(blocker.hazard) { hazards } else { known }
-    alike = rivals.filter(hazard => blocker.distance == 0.0 or @margin_from(hazard) == margin)
-    check(alike.has(blocker.hazard), "what blocks her is one of the others, with her flag")
-    gap = @check_closest(own, alike, blocker.hazard, blocker.distance, blocker.closest_in)
-    for hazard in rivals.filter(hazard => looks_past and not alike.has(hazard)) {
-      level = min(gap - tolerance, @margin_from(hazard))
-      check(
-        @keeps(own, [hazard], level, @settings.look_ahead),
-        "the next nearest blocks her if it can",
-      )
-    }
-  }
-
-  check(gap < margin + tolerance + slack, "nothing that's outside its margin blocks a trial")
+fn Model.keeps_margin(self, own: Voyage, hazard: Hazard) -> Bool {
+  @keeps(own, [hazard], @margin_from(hazard), @settings.look_ahead)
 }
 
 fn is_stale(hazard: Hazard) -> Bool { hazard is :vessel(target) and target.is_stale }

@@ -1,12 +1,15 @@
 // Compares the package with the plain version, on small harbors and samples of a busy port.
 // test/compare.sh does the same for the built code, on larger ones.
 
-import harbor { Clearance, Encounter, Fan, Scene, Settings, Sidestep, Target, Trial }
+import harbor { Clearance, Encounter, Fan, Hazard, Scene, Settings, Sidestep, Target, Trial }
 import random
 import /bench/replay/traffic { Port }
 import /compare/agreement { Disagreement, Model }
 import /compare/plain
-import ./samples { between, cruising, full_fan, no_change, now, random_edge, random_vessel, ship }
+import ./passes { fresh_vessel, stale_vessel }
+import ./samples {
+  between, cruising, full_fan, no_change, now, random_edge, random_vessel, ship, stale,
+}
 
 test "encounters agree with the plain version" (seed: u32) {
   set_time_limit(120s)
@@ -169,6 +172,31 @@ test "the comparison notices a verdict that goes by the nearest thing alone, or 
     wrong = Trial { ..trial, is_clear: blocked_by is none, blocked_by }
     expect model.check_trial(wrong, no_change) fails Disagreement { .. }
   }
+}
+
+fn broken_rule(model: Model, trial: Trial) -> Text? {
+  model.check_trial(trial, no_change) catch e { return e.rule }
+  none
+}
+
+test "the comparison notices each way of blaming the wrong thing beyond a stale ship" {
+  // She hits the stale ship, and passes the buoy at 40 m and the fresh ships at 60 m and 80 m.
+  (silent, near, far) = (stale(ship(1, 0.0, 500.0)), ship(2, -80.0, 2000.0), ship(3, 100.0, 2500.0))
+  (vessels, edges) =
+    ([ship(0, 0.0, 0.0, 0.0, cruising), silent, near, far], [samples.edge([(50.0, 1000.0)])])
+  (edge_margin, hazard, distance, closest_in, rule) = each(
+    (30.0, stale_vessel(1), 0.0, 76s, "a stale vessel blocks her only if nothing else does"),
+    (30.0, Hazard.edge(0), 40.0, 200s, "nothing that's outside its margin blocks a trial"),
+    (30.0, fresh_vessel(3), 80.0, 500s, "a distance promises no more room than there is"),
+    (50.0, fresh_vessel(2), 60.0, 400s, "the next nearest blocks her if it can"),
+  )
+
+  settings = Settings { ..samples.settings, edge_margin }
+  trial = Scene.new(vessels, edges, settings).chart(0, no_change).trials[0]
+  model = Model.new(vessels, edges, settings)
+  expect model.check_trial(trial, no_change) succeeds
+  wrong = Trial { ..trial, blocked_by: Clearance { hazard, distance, closest_in } }
+  expect broken_rule(model, wrong) == rule
 }
 
 test "the comparison notices a sidestep that's slightly wrong, or one that's missing" {
