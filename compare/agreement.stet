@@ -93,6 +93,11 @@ pub fn Model.check_trial(self, trial: Trial, fan: Fan) fails Disagreement {
   @check_further_blocker(own, blamable, blocker)
 }
 
+// Whether the distance that's reported for the nearest thing is surely outside its margin.
+pub fn Model.keeps_nearest_margin(self, trial: Trial) -> Bool {
+  trial.nearest is some(nearest) and nearest.distance > @margin_from(nearest.hazard) + slack
+}
+
 // The rule of the nearest thing: no hazard comes nearer. This returns the true gap.
 fn Model.check_nearest(self, own: Voyage, hazards: [Hazard], nearest: Clearance) -> F64 {
   check(hazards.has(nearest.hazard), "the nearest thing is one of the others, with her flag")

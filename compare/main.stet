@@ -18,7 +18,7 @@ data Counts {
   blocked_trials: Int = 0,
   clear_sidesteps: Int = 0,
   blocked_sidesteps: Int = 0,
-  // Trials that aren't blocked by their nearest thing, but by another. That takes an edge margin.
+  // Trials that are blocked though their nearest thing keeps its margin. That takes two margins.
   blocked_from_further_off: Int? = none,
 }
 
@@ -78,6 +78,6 @@ fn compare(sample: Harbor, edit counts: Counts) {
   counts.clear_sidesteps += chart.sidesteps().count(trial => trial.is_clear)
   counts.blocked_sidesteps += chart.sidesteps().count(trial => not trial.is_clear)
   if edit counts.blocked_from_further_off is some(count) {
-    count += chart.trials.count(trial => not trial.is_clear and trial.blocked_by != trial.nearest)
+    count += chart.trials.count(trial => not trial.is_clear and model.keeps_nearest_margin(trial))
   }
 }
