@@ -30,19 +30,23 @@ fn Query.scope(self, settings: Settings) -> Scope? {
 
 // Whether the query could still change what blocks the trial.
 fn Trial.needs(self, query: Query) -> Bool {
-  blocker = @blocked_by else return not query.skips_stale
-  query.skips_stale and blocker.hazard.is_stale()
+  if query.skips_stale { @stale_blocker() is not none } else { @is_clear }
 }
 
-// The verdict on a new trial, from the answer to the first query.
-fn Scene.judge(self, trial: Trial, approach: Approach, shore: Shore) -> Trial {
-  claim result.is_same_as(trial)
-  claim every fan: Fan { not trial.is_sized(fan) or @is_judged(result, fan) }
+fn Trial.stale_blocker(self) -> Clearance? {
+  blocker = try @blocked_by
+  if blocker.hazard.is_stale() { blocker } else { none }
+}
+
+// Fills in an unjudged trial, from the answer to the first query.
+fn Scene.judge(self, trial: Trial, fan: Fan, approach: Approach, shore: Shore) -> Trial {
+  claim result.is_same_as(trial) and @is_judged(result, fan)
 
   nearest = @clearance(approach, shore)
   is_blocked = nearest is some(found) and @settings.is_too_near(found)
   Trial {
     ..trial,
+    change_size: fan.size_of(trial.course_change, trial.speed_change),
     nearest,
     is_clear: not is_blocked,
     blocked_by: if is_blocked { nearest } else { none },
@@ -51,7 +55,6 @@ fn Scene.judge(self, trial: Trial, approach: Approach, shore: Shore) -> Trial {
 
 // The verdict on a judged trial, once it has the answer to a query that it needs.
 fn Scene.weigh(self, trial: Trial, approach: Approach, shore: Shore) -> Trial {
-  proved require trial.blocked_by is none or trial.needs(:fresh_nearest)
   claim result.is_same_as(trial) and (trial.is_clear or not result.is_clear)
   claim every fan: Fan { not @is_judged(trial, fan) or @is_judged(result, fan) }
 
@@ -61,10 +64,8 @@ fn Scene.weigh(self, trial: Trial, approach: Approach, shore: Shore) -> Trial {
     proof gaps_ascend(margin_from(found.hazard, @settings), margin_from(nearest.hazard, @settings))
   }
 
-  match trial.blocked_by {
-    none => trial.block_if_too_near(found, @settings)
-    some(stale) => trial.shift_blame_if_too_near(stale, found, @settings)
-  }
+  if trial.is_clear { return trial.block_if_too_near(found, @settings) }
+  trial.shift_blame_if_too_near(found, @settings)
 }
 
 fn Trial.block_if_too_near(self, found: Clearance, settings: Settings) -> Trial {
@@ -76,12 +77,9 @@ fn Trial.block_if_too_near(self, found: Clearance, settings: Settings) -> Trial 
   Trial { ..self, nearest, is_clear: false, blocked_by: found }
 }
 
-fn Trial.shift_blame_if_too_near(
-  self,
-  stale: Clearance,
-  found: Clearance,
-  settings: Settings,
-) -> Trial {
+fn Trial.shift_blame_if_too_near(self, found: Clearance, settings: Settings) -> Trial {
+  stale = @stale_blocker() else return self
+
   // Whatever this answer says, the earlier ones have shown that nothing nearer than the stale
   // vessel is too near.
   fresh = Clearance { ..found, distance: greater(found.distance, stale.distance) }

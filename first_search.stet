@@ -29,21 +29,22 @@ fn Scene.lookout(self, traffic: Fleet, own: Size, shore: Shore) -> Lookout {
 
 // The trials of a row differ only in their course changes.
 fn Steering.judge_row(self, lookout: Lookout, edit row: [Trial]) {
-  proved require every trial in row { trial.is_sized(@fan) }
   claim every i, was in old row { row[i].is_same_as(was) and @scene.is_judged(row[i], @fan) }
 
   row.parallel_chunks(group_size, (_, edit group) => @judge_group(lookout, edit group))
 }
 
 fn Steering.judge_group(self, lookout: Lookout, edit group: [Trial]) {
-  proved require group.size > 0 and every trial in group { trial.is_sized(@fan) }
+  proved require group.size > 0
   claim every i, was in old group {
     group[i].is_same_as(was) and @scene.is_judged(group[i], @fan)
   }
 
   motions = @motions(group)
   nearest = lookout.all.approaches(motions)
-  for k, edit trial in group { trial = @scene.judge(trial, nearest.get(k), lookout.shore) }
+  for k, edit trial in group {
+    trial = @scene.judge(trial, @fan, nearest.get(k), lookout.shore)
+  }
 
   // Nothing can be too near if the nearest thing keeps the widest margin.
   widest = @scene.settings.widest_margin()

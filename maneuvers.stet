@@ -118,13 +118,13 @@ fn Steering.lasting_trials(self, lookout: Lookout, speeds: [F64], courses: [F64]
   proved require courses.size > 0
   claim is_grid(result, courses, speeds) and every trial in result { @scene.is_judged(trial, @fan) }
 
-  var trials = @fan.grid(speeds, courses)
+  var trials = unjudged_grid(speeds, courses)
   trials.parallel_chunks(courses.size, (_, edit row) => @judge_row(lookout, edit row))
   trials
 }
 
-fn Fan.grid(self, speeds: [F64], courses: [F64]) -> List<Trial> {
-  claim is_grid(result, courses, speeds) and every trial in result { trial.is_sized(self) }
+fn unjudged_grid(speeds: [F64], courses: [F64]) -> List<Trial> {
+  claim is_grid(result, courses, speeds)
 
   var trials = with_room<Trial>(speeds.size.checked_mul(courses.size) else out_of_memory())
   for row, knots in speeds {
@@ -134,9 +134,7 @@ fn Fan.grid(self, speeds: [F64], courses: [F64]) -> List<Trial> {
         trials[trials.size - column + k].is_for(courses[k], knots, none)
       }
 
-      invariant every trial in trials { trial.is_sized(self) }
-
-      trials.push(@unjudged(degrees, knots, none))
+      trials.push(Trial.unjudged(degrees, knots, none))
     }
   }
 
@@ -144,9 +142,6 @@ fn Fan.grid(self, speeds: [F64], courses: [F64]) -> List<Trial> {
 }
 
 // A trial that says only which maneuver it is, until a search has judged it.
-fn Fan.unjudged(self, course_change: F64, speed_change: F64, sidestep: Sidestep?) -> Trial {
-  claim result.is_for(course_change, speed_change, sidestep) and result.is_sized(self)
-
-  change_size = @size_of(course_change, speed_change)
-  Trial { course_change, speed_change, change_size, nearest: none, is_clear: false, sidestep }
+fn Trial.unjudged(course_change: F64, speed_change: F64, sidestep: Sidestep?) -> Trial {
+  Trial { course_change, speed_change, change_size: 0.0, nearest: none, is_clear: false, sidestep }
 }

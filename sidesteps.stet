@@ -28,7 +28,7 @@ fn Steering.sidesteps(
   claim every trial in result { @scene.is_judged(trial, @fan) }
   claim @are_sidesteps(result, times, speeds, courses) and are_in_order(result)
 
-  blocks = parallel.map(times, time => @sidestep_block(lookout, time, speeds, courses))
+  blocks = parallel.filled_by(times.size, i => @sidestep_block(lookout, times[i], speeds, courses))
   prove every i, time in times {
     every knots in speeds { @has_row(blocks[i], time, knots, courses) }
   }
@@ -52,7 +52,7 @@ fn Steering.sidestep_block(
   claim every trial in result { @scene.is_judged(trial, @fan) }
   claim @are_sidesteps(result, [time], speeds, courses) and are_in_order(result)
 
-  rows = parallel.map(speeds, knots => @sidestep_row(lookout, time, knots, courses))
+  rows = parallel.filled_by(speeds.size, i => @sidestep_row(lookout, time, speeds[i], courses))
   proof joined(rows)
   rows.flatten()
 }
@@ -79,17 +79,15 @@ fn Steering.sidestep_row(
 
 fn Steering.fitting_row(self, time: Duration, knots: F64, courses: [F64]) -> List<Trial> {
   proved require not knots.is_nan() and ascends(courses)
-  claim every trial in result { trial.is_sized(@fan) }
   claim @are_sidesteps(result, [time], [knots], courses) and are_in_order(result)
 
   planned = @at_speed(knots, time)
   var row = with_room<Trial>(courses.size)
   for at, degrees in courses {
-    invariant every trial in row { trial.is_sized(@fan) }
     invariant @are_sidesteps(row, [time], [knots], courses[..at]) and are_in_order(row)
 
     sidestep = @sidestep(planned, degrees, time) else continue
-    row.push(@fan.unjudged(degrees, knots, sidestep))
+    row.push(Trial.unjudged(degrees, knots, sidestep))
   }
 
   row
