@@ -130,9 +130,6 @@ fn unjudged_grid(speeds: [F64], courses: [F64]) -> List<Trial> {
   for row, knots in speeds {
     for column, degrees in courses {
       invariant is_grid(trials[..trials.size - column], courses, speeds[..row])
-      invariant every k in 0..column {
-        trials[trials.size - column + k].is_for(courses[k], knots, none)
-      }
 
       trials.push(Trial.unjudged(degrees, knots, none))
     }

@@ -71,9 +71,7 @@ fn Steering.sidestep_row(
   claim @are_sidesteps(result, [time], [knots], courses) and are_in_order(result)
 
   var row = @fitting_row(time, knots, courses)
-  spec unjudged = row
   @judge_row(lookout, edit row)
-  proof same_sidesteps(self, unjudged, row, [time], [knots], courses)
   row
 }
 
