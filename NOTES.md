@@ -18,8 +18,8 @@ None.
 12. The order in which turns are listed never changes an answer.
 
 ## Other rules
-**Plans**
-- A vessel points along her course and turns about her middle, at a steady rate, even if she's stopped.
+**Vessels and their plans**
+- A hull is everything within half a beam of a keel as long as the vessel. She points along her course and turns about her middle, at a steady rate, even if she's stopped.
 - A turn that starts during another adds to what's left of it, and sets the rate for both. A swing is a stretch of the combined plan in which she turns at one rate.
 - Turns that start together are one turn, by their sum, at the greatest of their rates. A turn of 0° has no effect, even on a rate, and nor do turns that cancel but for rounding, as 0.1°, 0.2° and -0.3° do.
 - A vessel lies still if her speed is 0, and she doesn't turn in the look-ahead period. Under 1e-11 degrees in all counts as no turn, since rounding can leave that much of one that ends just now.
@@ -29,8 +29,9 @@ None.
 - If she speeds up, she makes the plan's swings in order. Each starts after the same distance run as in the plan, or when the one before it ends, if that's later. One that has begun goes on as planned.
 - If she slows down, the plan's course is the one that it has when she has gone that far. So a planned turn's rate falls with her speed, even in a turn that has begun, and if she stops, the rest is never made. A course change goes on top of the rate as slowed, and is still made if she has stopped.
 - While she's losing speed in a planned turn, she follows it in steps, each at the plan's mean rate for that step. The turn is first cut where its rate falls to `turn_rate`. Each part then has the fewest equal steps in which her course lags by at most 0.2 m / (2/3 D + half her length + half her beam) radians, where D is all that she runs in the look-ahead period while losing speed in planned turns. A step that has a sidestep's turn-back time in it is cut in two there, and the offset is measured from a path with the same steps.
-- A sidestep is steered like a lasting trial until its turn-back time. Then she makes the same course change to the other side, by the same rules, so it may have to wait for a planned turn.
+- A sidestep is steered like a lasting trial until its turn-back time. Then she makes the same course change to the other side, by the same rules, so it may have to wait for a planned turn. Its offset is taken once she's back on course, at right angles to that course, from where the speed change alone would have her.
 - A sidestep fits if its course change isn't 0, is fully made by the turn-back time, and is fully taken off by the end of the look-ahead period, each to the nearest microsecond. A change that has under half a microsecond to go when a planned turn makes it wait counts as made. The drawing's key lists `- not tried` only if the fan has a turn-back time.
+- A chart lists its lasting trials by speed change and then course change, and then its sidesteps by turn-back time and those two, all in ascending order.
 
 **Judging a pass**
 - A trial is blocked by its nearest thing if that's inside its own margin. Otherwise it's blocked by the nearest thing of the kind that has the wider margin, if that's inside it. If that would be a stale vessel, the same rule is tried without the stale vessels, and she's named only if it finds nothing.

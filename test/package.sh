@@ -1,6 +1,7 @@
 #!/bin/sh
-# Adds the package to an empty program, as a user would, and runs the README's example there. They
-# mustn't be shown any unproved guard, or any loop that may not end.
+# Adds the package to an empty program, as a user would, and runs the README's example there. It has
+# to print what README.md shows. The user mustn't be shown any unproved guard, or any loop that may
+# not end.
 set -eu
 
 package=$PWD
@@ -11,8 +12,10 @@ cd "$folder/user"
 stet add "$package" pilots/harbor > ../added 2>&1 || { cat ../added; exit 1; }
 if grep -E "unproved guard|may not terminate" ../added; then exit 1; fi
 
-sed -n '/^```stet$/,/^```$/p' "$package/README.md" | grep -v '^```' > src/main.stet
+# The lines of README.md's code block in this language.
+block() { sed -n '/^```'"$1"'$/,/^```$/p' "$package/README.md" | grep -v '^```'; }
+
+block stet > src/main.stet
 stet build -o ../example
 ../example > ../printed
-grep "^1 and 2: 0 m in 220 s$" ../printed
-grep "and turn back in 180s. She's on course in" ../printed
+block text | diff - ../printed
