@@ -4,5 +4,5 @@ set -eu
 
 folder=$(mktemp -d)
 trap 'rm -rf "$folder"' EXIT
-stet build test/strays/main.stet -o "$folder/strays"
+stet build tests/strays/main.stet -o "$folder/strays"
 timeout 120 "$folder/strays"
